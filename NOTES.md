@@ -1,0 +1,36 @@
+# Notes
+
+## Open questions
+- **Can there be more than one kiln master?** A firing lasts for days, so we let a master make others masters too. Any of them can then give the word, and can demote or disable the rest.
+- **What if the cones never bend?** The chamber can't be finished, even by the master. They can end the firing early, which leaves it unfinished.
+- **Should the app be in Japanese?** The brief is in English, so the app is. Names and notes can be in any script.
+
+## Rules that always hold
+Who may do what:
+- A **newcomer** has made an account, and sees nothing of the kiln until a master lets them in.
+- A **stoker** sees the board, the crews and every firing's record. They check in, log wood that's brought in, and strike out their own mistakes.
+- A **kiln master** does all that too. Only a master plans, lights or ends a firing, finishes a chamber, arranges the crews or lets people in.
+- Only you and the masters see your email address and your phone number.
+
+Chambers:
+- Chambers finish one at a time, from the bottom of the hill to the top.
+- A chamber finishes only on a master's word.
+- A chamber finishes only while the cones on both its sides are reported bent.
+- A finished chamber stays finished, and its plan can't be rewritten.
+- Once the kiln is lit, no chamber is added, removed or moved, and the firing can't be deleted.
+- There's only one firing planned or burning at a time.
+
+Wood and the log:
+- Wood stays with the chamber that the stoker's screen showed, even if the fire has moved on.
+- Every entry counts, and counts once. Nobody's entry replaces another's.
+- Nobody logs anything in someone else's name, or for a chamber that the fire hasn't reached.
+- An entry is never changed or erased. Its author or a master can strike it out, and it then stays in the log without counting.
+
+The forecast:
+- A resting crew is never given a start that has already passed.
+- The board never says that the wood will last if the chambers are expected to need more than is left.
+
+## Other rules
+- All times are the kiln's, in Japan, wherever the reader is.
+- Any stoker may check in, whether or not their crew is on.
+- Each side's cone is as the latest check-in that looked at it says. So "standing" after "bent" takes that side's readiness back.
