@@ -5,7 +5,7 @@ import ./main { play }
 
 test "crews are listed in the order that they were added" with scenarios, test_tabs {
   play(() => {
-    tab = signed_in("admin").open_tab("/")
+    tab = signed_in("master").open_tab("/")
     for name in ["Pine", "Cedar"] {
       tab.type("New crew", name)
       tab.click("Add crew")

@@ -27,16 +27,15 @@ pub const store_options: saved_state.Options = saved_state.Options {
   members: members.Options {
     token_transport: :cookie,
     names: :confirmed_emails,
-    // So that an admin who leaves can be removed by another. Any admin can then demote or disable
-    // the rest, so say that in your README.
-    top_role: Role.admin.rank(),
+    // So that a master who leaves can be removed by another.
+    top_role: Role.master.rank(),
   },
 }
 
 pub State is saved_state.Stored {
   keeps_members = true
   keeps_jobs = true
-  staff_role = Role.staff.rank()  // The lowest rank for an export that takes `Staff`.
+  staff_role = Role.master.rank()  // The lowest rank for an export that takes `Staff`.
 
   // This runs after every change, whichever mutation, job or sign-up made it. If a rule is broken,
   // nothing is saved. To add a rule, copy one of these, and test it in state.tests.
@@ -44,13 +43,12 @@ pub State is saved_state.Stored {
     // A new table won't compile until it's listed here. Give it a rule, or write `name: _`.
     State { names, crews } = after
 
+    is_master = tx.role >= Role.master.rank()
+
     only_own_name = names.all_changes(before.names, (member_id, _, _) => member_id == tx.user_id)
-    tx.guard_rule(
-      "only staff can set someone else's name",
-      only_own_name or tx.role >= Role.staff.rank(),
-    )
+    tx.guard_rule("only a master can set someone else's name", only_own_name or is_master)
 
     crews_unchanged = crews.all_changes(before.crews, (_, _, _) => false)
-    tx.guard_rule("only staff arrange the crews", crews_unchanged or tx.role >= Role.staff.rank())
+    tx.guard_rule("only a master arranges the crews", crews_unchanged or is_master)
   }
 }

@@ -11,13 +11,13 @@ fn is_allowed(user_id: Str, role: Int = 0, make_edit: fn(edit State)) -> Bool {
   tx.broken_rule is none  // It's an Error, whose text() is the rule's message, or else its name.
 }
 
-test "only staff can set someone else's name" {
+test "only a master can set someone else's name" {
   expect is_allowed("ann", current => current.names.put("ann", "Ann"))
   expect not is_allowed("bo", current => current.names.put("ann", "Ann"))
-  expect is_allowed("bo", Role.staff.rank(), current => current.names.put("ann", "Ann"))
+  expect is_allowed("bo", Role.master.rank(), current => current.names.put("ann", "Ann"))
 }
 
-test "only staff arrange the crews" {
+test "only a master arranges the crews" {
   expect not is_allowed("ann", current => current.crews.remove("pine"))
-  expect is_allowed("ann", Role.staff.rank(), current => current.crews.remove("pine"))
+  expect is_allowed("ann", Role.master.rank(), current => current.crews.remove("pine"))
 }

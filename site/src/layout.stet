@@ -1,6 +1,8 @@
 // What the screens share.
 import avatar { Avatar }
 import icons { Icon }
+import router
+import widgets/toasts
 import ../../src/account
 import ./sign_in { SignInAgain }
 
@@ -21,20 +23,37 @@ pub view Doorstep(children: view()) in Layout { <main class="flow narrow">childr
 
 // Goes around the screens that need an account.
 pub view Shell(children: view()) in Layout {
-  live name = await Server.account.my_name()
+  live me = await Server.account.me()
 
   task live { await Server.follow_changes() }
 
   <div class="shell">
     <header>
       <a class="brand" href="/"><Icon name={icons.flame}/>"Fire Climbing the Hill"</a>
+      <nav>
+        if @me.role is not :newcomer {
+          <NavLink to="/" section="" icon={icons.users}>"Crews"</NavLink>
+        }
+        if @me.role is :master {
+          <NavLink to="/people" section="people" icon={icons.contact}>"People"</NavLink>
+        }
+      </nav>
       <div class="row">
-        <a href="/account" aria-label="Your account"><Avatar name={@name}/></a>
+        <a href="/account" aria-label="Your account"><Avatar name={@me.name}/></a>
         <button class="ghost" on.click={Server.sign_out("/")}>"Sign out"</button>
       </div>
     </header>
     <main class="flow">children()</main>
   </div>
+  <toasts.ToastList/>
+}
+
+view NavLink(to: Href, section: Str, icon: icons.Drawing, children: view()) {
+  live is_current = (router.segments().first() else "") == section
+
+  <a href={to} aria-current={if @is_current { "page" }}>
+    <Icon name={icon}/>children()
+  </a>
 }
 
 // An input and its label. If what's typed is refused, Stet puts the reason after the label, inside

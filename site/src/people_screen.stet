@@ -1,22 +1,40 @@
-// The staff's list of accounts. For anyone else the query is refused, and they get the error page.
-import ../../src/account
+// The kiln master's list of accounts. Anyone else is refused the query, and gets the error page.
+import avatar { Avatar }
+import icons { Icon }
+import widgets/menus
 import ../../src/people { Person }
 import ../../src/roles { Role }
 import ./layout { Field, Shell }
 
+table role_title(role: Role) -> Str {
+  :newcomer => "Newcomer"
+  :stoker   => "Stoker"
+  :master   => "Kiln master"
+}
+
 view PeopleScreen() at "/people" in Shell {
   live everyone = await Server.people.list()
-  live is_admin = await Server.account.is_admin()
 
   <title>"People"</title>
-  <nav><a href="/account">"Back"</a></nav>
   <h1>"People"</h1>
-  <ul class="list">
-    for person in @everyone { <PersonRow person={person} is_admin={@is_admin}/> }
-  </ul>
-  <h2>"Invite someone"</h2>
+  <div class="columns">
+    <section class="wide">
+      <h2>"Accounts"</h2>
+      <ul class="list">
+        for person in @everyone.sorted_by(it => it.role is not :newcomer or it.is_disabled) {
+          <PersonRow person={person}/>
+        }
+      </ul>
+    </section>
+    <section>
+      <h2>"Invite someone"</h2>
+      <InvitationForm/>
+    </section>
+  </div>
+}
+
+view InvitationForm() {
   <form
-    class="card"
     on.submit={
       await Server.people.invite(form)
       form.reset()
@@ -27,51 +45,55 @@ view PeopleScreen() at "/people" in Shell {
     <label>
       "Their role"
       <select name="role">
-        for role in Role.all.filter(it => @is_admin or it is :member) key role {
-          <option value={role}>{role.name}</option>
+        for role in [Role.stoker, Role.master] key role {
+          <option value={role}>{role_title(role)}</option>
         }
       </select>
     </label>
-    if @is_admin {
-      <p class="muted">"An admin can demote or disable any other admin, including you."</p>
-    }
+    <p class="muted">"A kiln master can demote or disable any other, including you."</p>
     <button class="primary">"Invite"</button>
   </form>
 }
 
-view PersonRow(person: Person, is_admin: Bool) {
+view PersonRow(person: Person) {
   <li tabindex="-1">
+    <Avatar name={person.name}/>
     <div>
-      "{person.name} ({person.email})"
+      {person.name}
       <small>
-        {person.role.name}
-        if person.is_invited { ", invited" }
+        "{role_title(person.role)} · {person.email}"
+        if person.is_invited { " · invited" }
+        if person.is_disabled { " · disabled" }
       </small>
     </div>
-    if person.may_change {
-      for role in Role.all.filter(it => is_admin and it != person.role) key role {
-        <button
-          aria-label="Make {person.email} {role.name}"
-          on.click={await Server.people.set_role(person.id, role)}
-        >
-          "Make {role.name}"
-        </button>
-      }
-      verb = if person.is_disabled { "Enable" } else { "Disable" }
+    if person.role is :newcomer and not person.is_disabled {
       <button
-        aria-label="{verb} {person.email}"
-        on.click={await Server.people.set_disabled(person.id, not person.is_disabled)}
+        class="primary small"
+        aria-label="Let {person.email} in"
+        on.click={await Server.people.let_in(person.id)}
       >
-        {verb}
+        "Let in"
       </button>
-      if person.is_invited {
-        <button
-          aria-label="Delete {person.email}"
-          on.click={await Server.people.withdraw(person.id)}
-        >
-          "Delete"
-        </button>
-      }
     }
+    if person.may_change { <PersonMenu person={person}/> }
   </li>
+}
+
+view PersonMenu(person: Person) {
+  <menus.Menu class="ghost icon" aria-label="Change {person.email}">
+    view label() { <Icon name={icons.ellipsis}/> }
+    for role in Role.all.filter(it => it != person.role) key role {
+      <menus.MenuItem on.click={await Server.people.set_role(person.id, role)}>
+        "Make {role_title(role).lower_ascii()}"
+      </menus.MenuItem>
+    }
+    <menus.MenuItem on.click={await Server.people.set_disabled(person.id, not person.is_disabled)}>
+      if person.is_disabled { "Enable" } else { "Disable" }
+    </menus.MenuItem>
+    if person.is_invited {
+      <menus.MenuItem on.click={await Server.people.withdraw(person.id)}>
+        "Withdraw the invitation"
+      </menus.MenuItem>
+    }
+  </menus.Menu>
 }
