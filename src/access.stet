@@ -1,6 +1,7 @@
 // Who may do what. Queries and mutations get their rows from these functions, and don't test the
 // user themselves. A query passes `user.role`. A mutation passes `tx.role`, which the rules see.
 import calls
+import server/members { Member }
 import ./roles { Role }
 import ./state { CrewName, State }
 
@@ -15,8 +16,15 @@ pub fn permit(rank: Int, action: Action) {
   if not may(rank, action) { fail calls.forbidden(action.refusal) }
 }
 
+pub fn can_stoke(member: Member) -> Bool { not member.disabled and may(member.role, :look) }
+
 // In the order that they were added.
 pub fn crews(db: State, rank: Int) -> List<(Text, CrewName)> {
   permit(rank, :look)
   db.crews.all().to_list()
+}
+
+pub fn crew(db: State, rank: Int, id: Str, action: Action) -> CrewName {
+  permit(rank, action)
+  db.crews.get(id) else fail calls.not_found("That crew has been removed.")
 }

@@ -4,6 +4,7 @@ import server/two_worlds
 import ./account { joined, signed_in }
 import ./main { play }
 import ./people { invited }
+import ./crews
 
 // The village shares one board, so this tests the roles. It finds each export by itself, and fails
 // if a visitor, a newcomer, a stoker or someone who has left can use one that isn't listed for
@@ -35,13 +36,15 @@ const not_for_newcomers = """
 
 const not_for_stokers = """
   /_calls/* except /_calls/account/* /_calls/reset/* /_calls/session /_calls/sign_out
-  /_calls/crews/list
+  /_calls/crews/roster
   """
 
 // This is called for each of two users, on one server. If the test can't make an export work, it
 // prints a line to add here.
 fn set_up_users(name: Str) -> Customer {
-  (master, (stoker, _), newcomer) = (signed_in("master"), invited(name), joined("new-{name}"))
+  (master, newcomer) = (signed_in("master"), joined("new-{name}"))
+  (stoker, stoker_id) = invited(name)
+  master.send(Server.crews.assign(stoker_id, master.send(Server.crews.add("Crew {name}"))))
   (signed_out, _) = invited("old-{name}")
   expect signed_out.post("/_calls/sign_out", "").status() == 204
   (leaver, leaver_id) = invited("left-{name}", :master)

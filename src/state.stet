@@ -12,10 +12,19 @@ pub type UserName = Text
 pub type CrewName = Text
   where not it.is_blank() and it.char_count() <= 30, "Enter a name of up to 30 characters."
 
+pub data CrewIndexes { crew: store.Index<Text> }
+
+pub CrewIndexes is store.Indexes<Text, Text> {
+  fn add_keys(edit self, _user_id: Text, crew_id: Text) { @crew.add(crew_id) }
+}
+
 pub type State {
   // By user id. Show these to others, and not email addresses.
   pub names: store.Table<Text, UserName> = store.Table(),
   pub crews: store.Table<Text, CrewName> = store.Table(),  // by id
+
+  // The id of each person's crew, by user id.
+  pub crew_of: store.Table<Text, Text, store.InMemory, CrewIndexes> = store.Table(),
 }
 
 pub State is store.Tables
@@ -41,7 +50,7 @@ pub State is saved_state.Stored {
   // nothing is saved. To add a rule, copy one of these, and test it in state.tests.
   fn rules(before: State, after: State, edit tx: saved_state.Tx) {
     // A new table won't compile until it's listed here. Give it a rule, or write `name: _`.
-    State { names, crews } = after
+    State { names, crews, crew_of } = after
 
     is_master = tx.role >= Role.master.rank()
 
@@ -49,6 +58,7 @@ pub State is saved_state.Stored {
     tx.guard_rule("only a master can set someone else's name", only_own_name or is_master)
 
     crews_unchanged = crews.all_changes(before.crews, (_, _, _) => false)
+      and crew_of.all_changes(before.crew_of, (_, _, _) => false)
     tx.guard_rule("only a master arranges the crews", crews_unchanged or is_master)
   }
 }

@@ -19,5 +19,6 @@ test "only a master can set someone else's name" {
 
 test "only a master arranges the crews" {
   expect not is_allowed("ann", current => current.crews.remove("pine"))
+  expect not is_allowed("ann", current => current.crew_of.put("ann", "pine"))
   expect is_allowed("ann", Role.master.rank(), current => current.crews.remove("pine"))
 }
