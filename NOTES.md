@@ -34,3 +34,5 @@ The forecast:
 - All times are the kiln's, in Japan, wherever the reader is.
 - Any stoker may check in, whether or not their crew is on.
 - Each side's cone is as the latest check-in that looked at it says. So "standing" after "bent" takes that side's readiness back.
+- A person is in at most one crew, and a chamber has at most one. A crew that any firing's plan names can be renamed, but not removed.
+- A firing can't be planned for a day that has passed.

@@ -2,12 +2,14 @@
 // user themselves. A query passes `user.role`. A mutation passes `tx.role`, which the rules see.
 import calls
 import server/members { Member }
+import ./firing { Firing }
 import ./roles { Role }
 import ./state { CrewName, State }
 
 pub table Action | least: Role | refusal: Str {
   look           | :stoker     | "Ask the kiln master to let you in."
   arrange_crews  | :master     | "Only the kiln master can arrange the crews."
+  plan           | :master     | "Only the kiln master can plan a firing."
 }
 
 pub fn may(rank: Int, action: Action) -> Bool { rank >= action.least.rank() }
@@ -27,4 +29,16 @@ pub fn crews(db: State, rank: Int) -> List<(Text, CrewName)> {
 pub fn crew(db: State, rank: Int, id: Str, action: Action) -> CrewName {
   permit(rank, action)
   db.crews.get(id) else fail calls.not_found("That crew has been removed.")
+}
+
+// Only the latest firing can be open.
+pub fn latest_firing(db: State, rank: Int) -> (Text, Firing)? {
+  permit(rank, :look)
+  db.firings.all().reversed().limit(1).to_list().first()
+}
+
+pub fn firing(db: State, rank: Int, id: Str, action: Action) -> Firing {
+  permit(rank, action)
+  db.firings.get(id)
+    else fail calls.not_found("There's no such firing. It may have been discarded.")
 }

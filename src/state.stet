@@ -3,6 +3,8 @@
 import server/members
 import server/saved_state
 import server/store
+import ./firing { Firing }
+import ./plan { Plan }
 import ./roles { Role }
 
 // A form shows the message that follows each `where`.
@@ -25,6 +27,7 @@ pub type State {
 
   // The id of each person's crew, by user id.
   pub crew_of: store.Table<Text, Text, store.InMemory, CrewIndexes> = store.Table(),
+  pub firings: store.Table<Text, Firing> = store.Table(),  // by id, so the oldest is first
 }
 
 pub State is store.Tables
@@ -50,7 +53,7 @@ pub State is saved_state.Stored {
   // nothing is saved. To add a rule, copy one of these, and test it in state.tests.
   fn rules(before: State, after: State, edit tx: saved_state.Tx) {
     // A new table won't compile until it's listed here. Give it a rule, or write `name: _`.
-    State { names, crews, crew_of } = after
+    State { names, crews, crew_of, firings } = after
 
     is_master = tx.role >= Role.master.rank()
 
@@ -60,5 +63,12 @@ pub State is saved_state.Stored {
     crews_unchanged = crews.all_changes(before.crews, (_, _, _) => false)
       and crew_of.all_changes(before.crew_of, (_, _, _) => false)
     tx.guard_rule("only a master arranges the crews", crews_unchanged or is_master)
+
+    firings_unchanged = firings.all_changes(before.firings, (_, _, _) => false)
+    tx.guard_rule("only a master plans or changes a firing", firings_unchanged or is_master)
   }
+}
+
+pub fn State.has_crews_for(self, plan: Plan) -> Bool {
+  plan.chambers.all(chamber => chamber.crew_id is not some(id) or @crews.has(id))
 }

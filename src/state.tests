@@ -1,5 +1,6 @@
 // These tests break each rule in `State.rules` on purpose. The mutations never do, so nothing else
 // would notice if a rule were weakened or removed. The same works for a rule that you add.
+import ./planning { spring_plan }
 
 // Returns whether the rules let `user_id` make this edit, starting from a State that has one crew.
 fn is_allowed(user_id: Str, role: Int = 0, make_edit: fn(edit State)) -> Bool {
@@ -21,4 +22,10 @@ test "only a master arranges the crews" {
   expect not is_allowed("ann", current => current.crews.remove("pine"))
   expect not is_allowed("ann", current => current.crew_of.put("ann", "pine"))
   expect is_allowed("ann", Role.master.rank(), current => current.crews.remove("pine"))
+}
+
+test "only a master plans or changes a firing" {
+  firing = Firing { plan: spring_plan() }
+  expect not is_allowed("ann", Role.stoker.rank(), current => current.firings.put("1", firing))
+  expect is_allowed("ann", Role.master.rank(), current => current.firings.put("1", firing))
 }

@@ -36,6 +36,7 @@ pub view Shell(children: view()) in Layout {
           <NavLink to="/" section="" icon={icons.users}>"Crews"</NavLink>
         }
         if @me.role is :master {
+          <NavLink to="/plan" section="plan" icon={icons.pencil_ruler}>"Plan"</NavLink>
           <NavLink to="/people" section="people" icon={icons.contact}>"People"</NavLink>
         }
       </nav>

@@ -1,0 +1,38 @@
+// Times as the clocks at the kiln show them, so that a board, a mail and a helper's phone from
+// abroad all agree. Japan has no daylight saving time.
+import time
+
+const ahead_of_utc = 9h
+const weekdays: [Str] = ["Mon", "Tue", "Wed", "Thu", "Fri", "Sat", "Sun"]
+
+pub fn moment(day: time.Date, of_day: time.TimeOfDay) -> Moment { day.at(of_day) - ahead_of_utc }
+
+pub fn day(at: Moment) -> time.Date { time.date(at + ahead_of_utc) }
+
+// As in "03:40".
+pub fn clock(at: Moment) -> Text {
+  of_day = time.time_of_day(at + ahead_of_utc)
+  "{of_day.hour.zero_pad(2)}:{of_day.minute.zero_pad(2)}"
+}
+
+// As in "Tue 2 Mar".
+pub fn date(at: Moment) -> Text {
+  local = day(at)
+  "{weekdays[local.weekday() - 1]} {local.day} {time.month_names[local.month - 1].first_bytes(3)}"
+}
+
+// As in "Tue 2 Mar, 03:40".
+pub fn date_and_clock(at: Moment) -> Text { "{date(at)}, {clock(at)}" }
+
+// As in "2 h 5 min". Seconds are dropped.
+pub fn span(length: Duration) -> Text {
+  minutes = max(length, 0s) / 1m
+  if minutes < 60 { return "{minutes} min" }
+  if minutes % 60 == 0 { "{minutes / 60} h" } else { "{minutes / 60} h {minutes % 60} min" }
+}
+
+expect date_and_clock(time.parse("2027-02-28T15:05:00Z") else panic("valid")) == "Mon 1 Mar, 00:05"
+expect date_and_clock(time.parse("2027-02-28T14:59:59Z") else panic("valid")) == "Sun 28 Feb, 23:59"
+
+expect [span(-5m), span(59m + 59s), span(2h), span(26h + 5m)]
+  == ["0 min", "59 min", "2 h", "26 h 5 min"]

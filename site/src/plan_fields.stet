@@ -1,0 +1,88 @@
+// The fields of a plan, for a new firing or one that's being changed.
+import editing { Draft }
+import icons { Icon }
+import ../../share/kiln_time
+import ../../src/plan { Chamber, Plan }
+import ../../src/planning { CrewChoice, PlanSheet }
+import ./layout { Field }
+
+pub view PlanFields(edit plan: Draft<Plan>, sheet: PlanSheet) {
+  fn add_chamber() { @plan.chambers.add().id.set(Random.below(1 << 50)) }
+
+  <div class="plan-basics">
+    <Field label="Name" value={edit @plan.name} required/>
+    <Field label="Day to light" type="date" value={edit @plan.day} required/>
+    <Field label="Time, in Japan" type="time" value={edit @plan.time} required/>
+    <Field
+      label="Bundles stacked at the start"
+      inputmode="numeric"
+      value={edit @plan.stock}
+      required
+    />
+  </div>
+  <h2>"Chambers, from the bottom of the hill"</h2>
+  <ol class="plan-chambers">
+    for i, chamber in @plan.chambers {
+      <li>
+        <span class="position">"{i + 1}"</span>
+        <ChamberFields chamber={edit @plan.chambers[i]} number={i + 1} crews={sheet.crews}/>
+        <button
+          type="button"
+          class="ghost icon"
+          aria-label="Remove chamber {i + 1}"
+          disabled={@plan.chambers.size == 1}
+          on.click={_ = @plan.chambers.remove(i)}
+        >
+          <Icon name={icons.x}/>
+        </button>
+      </li>
+    }
+  </ol>
+  <div class="row">
+    <button type="button" on.click={add_chamber()}><Icon name={icons.plus}/>"Add a chamber"</button>
+    <Totals plan={@plan}/>
+  </div>
+  if sheet.crews.is_empty() {
+    <p class="muted">
+      "Once you've " <a href="/crews">"added crews"</a> ", you can give each chamber to one."
+    </p>
+  }
+}
+
+view ChamberFields(edit chamber: Draft<Chamber>, number: Int, crews: [CrewChoice]) {
+  <fieldset>
+    <Field label="Name" aria-label="Name of chamber {number}" value={edit @chamber.name} required/>
+    <Field
+      label="Hours"
+      aria-label="Hours for chamber {number}"
+      inputmode="decimal"
+      value={edit @chamber.hours}
+      required
+    />
+    <Field
+      label="Bundles"
+      aria-label="Bundles for chamber {number}"
+      inputmode="numeric"
+      value={edit @chamber.bundles}
+      required
+    />
+    <div>
+      <label>
+        "Crew"
+        <select aria-label="Crew for chamber {number}" value={edit @chamber.crew_id}>
+          <option value="">"No crew yet"</option>
+          for crew in crews { <option value={crew.id}>{crew.name}</option> }
+        </select>
+      </label>
+    </div>
+  </fieldset>
+}
+
+view Totals(plan: Draft<Plan>) {
+  live tenths_of_hours = plan.chambers.sum(chamber => chamber.hours.value()?.units else 0)
+  live bundles = plan.chambers.sum(chamber => chamber.bundles.value() else 0)
+
+  <output class="end">
+    "In all: {kiln_time.span(6m * @tenths_of_hours)} and {@bundles.with_noun("bundle", "bundles")}"
+  </output>
+}

@@ -1,0 +1,43 @@
+// The master's plan for a firing. A form shows the message that follows each `where`.
+import time
+import ../share/kiln_time
+
+pub type Name = Text
+  where not it.is_blank() and it.char_count() <= 40, "Enter a name of up to 40 characters."
+
+pub type Hours = Decimal(1) where 0.5 <= it <= 99.0, "Enter from 0.5 to 99 hours."
+pub type Bundles = Int where 1 <= it <= 9_999, "Enter from 1 to 9,999 bundles."
+pub type Stock = Int where 0 <= it <= 99_999, "Enter from 0 to 99,999 bundles."
+
+// `id` only tells the rows of the plan's form apart. Everything else goes by a chamber's position.
+pub data Chamber { key id: Int, name: Name, hours: Hours, bundles: Bundles, crew_id: Text? = none }
+
+// From the bottom of the hill to the top.
+pub type Chambers = List<Chamber> where 1 <= it.size <= 20, "A kiln has from 1 to 20 chambers."
+
+pub data Plan { name: Name, day: time.Date, time: time.TimeOfDay, stock: Stock, chambers: Chambers }
+
+pub fn Plan.start(self) -> Moment { kiln_time.moment(@day, @time) }
+
+pub fn Chamber.minutes(self) -> Int { @hours.units * 6 }
+
+pub fn Plan.gives_work_to(self, crew_id: Str) -> Bool {
+  @chambers.any(chamber => chamber.crew_id == crew_id)
+}
+
+// What the master starts from if the kiln has never been fired.
+pub fn typical(day: time.Date) -> Plan {
+  Plan {
+    name: "First firing",
+    day,
+    time: time.TimeOfDay { hour: 6, minute: 0, second: 0, ms: 0 },
+    stock: 420,
+    chambers: [
+      Chamber { id: 1, name: "Firebox", hours: 16.0, bundles: 140 },
+      Chamber { id: 2, name: "First chamber", hours: 8.0, bundles: 70 },
+      Chamber { id: 3, name: "Second chamber", hours: 6.0, bundles: 60 },
+      Chamber { id: 4, name: "Third chamber", hours: 6.0, bundles: 55 },
+      Chamber { id: 5, name: "Top chamber", hours: 5.0, bundles: 50 },
+    ],
+  }
+}

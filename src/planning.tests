@@ -1,0 +1,101 @@
+import test_tabs { css }
+import time
+import server/scenarios { TestClient }
+import ./account { signed_in }
+import ./main { play }
+import ./people { invited }
+import ./plan { Chamber }
+import ./crews
+
+// Scenes begin at 18:00 on Monday 1 March at the kiln. This is to be lit an hour later, and takes
+// 20 hours and 200 bundles.
+pub fn spring_plan(pine: Text? = none, cedar: Text? = none) -> Plan {
+  Plan {
+    name: "Spring firing",
+    day: time.Date { year: 2027, month: 3, day: 1 },
+    time: time.TimeOfDay { hour: 19, minute: 0, second: 0, ms: 0 },
+    stock: 220,
+    chambers: [
+      Chamber { id: 1, name: "Firebox", hours: 10.0, bundles: 100, crew_id: pine },
+      Chamber { id: 2, name: "Middle", hours: 6.0, bundles: 60, crew_id: cedar },
+      Chamber { id: 3, name: "Top", hours: 4.0, bundles: 40, crew_id: pine },
+    ],
+  }
+}
+
+pub fn saved_plan(master: TestClient) -> Plan { master.send(Server.planning.sheet()).plan }
+
+test "the master plans a firing, starting from a typical kiln" with scenarios, test_tabs {
+  play(() => {
+    master = signed_in("master")
+    pine = master.send(Server.crews.add("Pine"))
+    tab = master.open_tab("/plan")
+    expect tab.value("Day to light") == "2027-03-02"
+    expect tab.texts(css("output")) == ["In all: 41 h and 375 bundles"]
+
+    tab.click("Remove chamber 2")
+    tab.click("Add a chamber")
+    tab.type("Name of chamber 5", "Salt chamber")
+    tab.type("Hours for chamber 5", "0.2")
+    tab.type("Bundles for chamber 5", "20")
+    tab.type("Crew for chamber 5", "Pine")
+    tab.click("Put it on the board")
+    expect tab.is_visible("Enter from 0.5 to 99 hours.")
+
+    tab.type("Hours for chamber 5", "2.5")
+    expect tab.texts(css("output")) == ["In all: 35 h 30 min and 325 bundles"]
+    tab.click("Put it on the board")
+    chambers = saved_plan(master).chambers
+    expect chambers.map(it => it.minutes()) == [960, 360, 360, 300, 150]
+    expect chambers[4].crew_id == pine and chambers[3].crew_id is none
+  })
+}
+
+test "a firing can't be planned for a day that has passed in Japan" with scenarios, test_tabs {
+  play(() => {
+    master = signed_in("master")
+    scenarios.move_clock(7h)  // It's still 1 March in UTC.
+    tab = master.open_tab("/plan")
+    tab.type("Day to light", "2027-03-01")
+    tab.click("Put it on the board")
+    expect tab.is_visible("That day has already passed.")
+  })
+}
+
+test "the kiln takes one plan at a time" with scenarios, test_tabs {
+  play(() => {
+    master = signed_in("master")
+    _ = master.send(Server.planning.create(spring_plan()))
+    expect master.send(Server.planning.create(spring_plan())) fails e
+      and e.message.contains("one at a time")
+
+    tab = master.open_tab("/plan")
+    tab.click("Discard the plan")
+    tab.click("Discard")
+    expect tab.is_visible("Plan the next firing")
+    _ = master.send(Server.planning.create(spring_plan()))
+  })
+}
+
+test "an old copy of the plan can't undo another master's change" with scenarios {
+  play(() => {
+    (master, (deputy, _), seen) = (signed_in("master"), invited("deputy", :master), spring_plan())
+    id = master.send(Server.planning.create(seen))
+    _ = deputy.send(Server.planning.update(id, Edit.of(seen, Plan { ..seen, stock: 300 })))
+    renaming = Edit.of(seen, Plan { ..seen, name: "Plum firing" })
+    expect master.send(Server.planning.update(id, renaming)) fails _
+    expect saved_plan(master).stock == 300
+  })
+}
+
+test "a plan only names crews that exist, and keeps them from being removed" with scenarios {
+  play(() => {
+    master = signed_in("master")
+    expect master.send(Server.planning.create(spring_plan("gone"))) fails e
+      and e.message.contains("has been removed")
+
+    pine = master.send(Server.crews.add("Pine"))
+    _ = master.send(Server.planning.create(spring_plan(pine)))
+    expect master.send(Server.crews.remove(pine)) fails e and e.message.contains("Spring firing")
+  })
+}
