@@ -8,8 +8,12 @@ import ./state { CrewName, State }
 
 pub table Action | least: Role | refusal: Str {
   look           | :stoker     | "Ask the kiln master to let you in."
+  stoke          | :stoker     | "Ask the kiln master to let you in."
   arrange_crews  | :master     | "Only the kiln master can arrange the crews."
   plan           | :master     | "Only the kiln master can plan a firing."
+  light          | :master     | "Only the kiln master can light the kiln."
+  finish         | :master     | "Only the kiln master can finish a chamber."
+  stop           | :master     | "Only the kiln master can end a firing."
 }
 
 pub fn may(rank: Int, action: Action) -> Bool { rank >= action.least.rank() }

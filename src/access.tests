@@ -1,10 +1,14 @@
 import server/access_test { Customer }
-import server/scenarios { anonymous }
+import server/scenarios { TestClient, anonymous }
 import server/two_worlds
 import ./account { joined, signed_in }
+import ./kiln_log { CheckIn }
 import ./main { play }
 import ./people { invited }
+import ./planning { spring_plan }
 import ./crews
+import ./leading
+import ./stoking
 
 // The village shares one board, so this tests the roles. It finds each export by itself, and fails
 // if a visitor, a newcomer, a stoker or someone who has left can use one that isn't listed for
@@ -36,7 +40,7 @@ const not_for_newcomers = """
 
 const not_for_stokers = """
   /_calls/* except /_calls/account/* /_calls/reset/* /_calls/session /_calls/sign_out
-  /_calls/crews/roster
+  /_calls/crews/roster /_calls/stoking/*
   """
 
 // This is called for each of two users, on one server. If the test can't make an export work, it
@@ -49,6 +53,7 @@ fn set_up_users(name: Str) -> Customer {
   expect signed_out.post("/_calls/sign_out", "").status() == 204
   (leaver, leaver_id) = invited("left-{name}", :master)
   master.send(Server.people.set_disabled(leaver_id, true))
+  fire_a_chamber(master, stoker)
   Customer {
     people: [copy stoker],
     staff: [master],
@@ -60,4 +65,14 @@ fn set_up_users(name: Str) -> Customer {
       (stoker, not_for_stokers),
     ],
   }
+}
+
+// Sends each call that only works at the right moment, and leaves the kiln free for the next user.
+fn fire_a_chamber(master: TestClient, stoker: TestClient) {
+  id = master.send(Server.planning.create(spring_plan()))
+  _ = master.send(Server.planning.update(id, calls.Edit.of(spring_plan(), spring_plan())))
+  master.send(Server.leading.light(id))
+  stoker.send(Server.stoking.check_in(id, CheckIn { chamber: 0, left: :bent, right: :bent }))
+  master.send(Server.leading.finish(id, 0))
+  master.send(Server.leading.stop(id))
 }

@@ -1,4 +1,43 @@
-// One firing of the kiln, as it's saved.
+// One firing of the kiln, as it's saved. A chamber goes by its position in the plan, from 0 at the
+// bottom of the hill.
 import ./plan { Plan }
 
-pub data Firing { plan: Plan }
+pub data Finish { at: Moment, master_id: Text }
+
+// `finishes` has the master's word on each chamber so far, so there's no way to write down a
+// finished chamber above an unfinished one.
+pub data Firing {
+  plan: Plan,
+  lit_at: Moment? = none,
+  finishes: List<Finish> = [],
+  stopped_at: Moment? = none,  // when the master ended it early
+}
+  where finishes.size <= plan.chambers.size
+    and (lit_at is not none or (finishes.is_empty() and stopped_at is none))
+
+pub type Stage = planned | burning | finished | stopped
+
+pub fn Firing.stage(self) -> Stage {
+  if @lit_at is none { return :planned }
+  if @finishes.size == @plan.chambers.size { return :finished }
+  if @stopped_at is none { :burning } else { :stopped }
+}
+
+pub fn Firing.is_open(self) -> Bool { @stage() is :planned | :burning }
+
+// The lowest chamber that isn't finished, or one past the top if they all are.
+pub fn Firing.current(self) -> Size { @finishes.size }
+
+pub fn Firing.has_reached(self, chamber: Int) -> Bool {
+  @lit_at is not none and 0 <= chamber <= @current() and chamber < @plan.chambers.size
+}
+
+// The log goes by position, so once there's a fire the chambers have to stay where they are.
+pub fn Firing.keeps_chambers(self, new_plan: Plan) -> Bool {
+  @lit_at is none or new_plan.chambers.map(it => it.id) == @plan.chambers.map(it => it.id)
+}
+
+pub fn Firing.keeps_finished_plans(self, new_plan: Plan) -> Bool {
+  @current() <= new_plan.chambers.size
+    and new_plan.chambers[..@current()] == @plan.chambers[..@current()]
+}

@@ -10,22 +10,39 @@ import ./state { State }
 pub data CrewChoice { key id: Text, name: Text }
 
 // If no firing is open, `firing_id` is none, and `plan` is a suggestion for the next.
-pub data PlanSheet { firing_id: Text?, plan: Plan, crews: List<CrewChoice> }
+pub data PlanSheet {
+  firing_id: Text? = none,
+  plan: Plan,
+  crews: List<CrewChoice>,
+  is_lit: Bool = false,
+  finished_count: Int = 0,
+}
 
 export query sheet(user: User, db: State, now: Now) -> PlanSheet {
   access.permit(user.role, :plan)
   crews = access.crews(db, user.role).map(((id, name)) => CrewChoice { id, name })
   tomorrow = kiln_time.day(now + 24h)
-  match access.latest_firing(db, user.role) {
-    some((id, open)) => PlanSheet { firing_id: id, plan: open.plan, crews }
-    none => PlanSheet { firing_id: none, plan: plan.typical(tomorrow), crews }
+  (id, latest) = access.latest_firing(db, user.role)
+    else return PlanSheet { plan: plan.typical(tomorrow), crews }
+  if not latest.is_open() {
+    return PlanSheet { plan: Plan { ..latest.plan, name: "Next firing", day: tomorrow }, crews }
+  }
+
+  PlanSheet {
+    firing_id: id,
+    plan: latest.plan,
+    crews,
+    is_lit: latest.stage() is :burning,
+    finished_count: latest.current(),
   }
 }
 
 export mutation create(edit db: State, edit tx: Tx, new_plan: Plan) -> Text {
   access.permit(tx.role, :plan)
-  if db.firings.size() > 0 {
-    fail calls.invalid("Another firing is already planned. The kiln takes one at a time.")
+  if db.has_open_firing() {
+    fail calls.invalid(
+      "Another firing is already planned or burning. The kiln takes one at a time."
+    )
   }
 
   check_day(new_plan, tx.now)
@@ -37,7 +54,19 @@ export mutation create(edit db: State, edit tx: Tx, new_plan: Plan) -> Text {
 
 export mutation update(edit db: State, edit tx: Tx, id: Text, change: Edit<Plan>) -> Plan {
   saved = access.firing(db, tx.role, id, :plan)
+  if not saved.is_open() {
+    fail calls.invalid("This firing is over, so its plan can't change.")
+  }
+
   new_plan = change.over(saved.plan)
+  if not saved.keeps_chambers(new_plan) {
+    fail calls.invalid("The kiln has been lit, so chambers can't be added, removed or moved.")
+  }
+
+  if not saved.keeps_finished_plans(new_plan) {
+    fail calls.invalid("The plan for a finished chamber can't change.")
+  }
+
   if new_plan.day != saved.plan.day { check_day(new_plan, tx.now) }
   check_chambers(db, new_plan)
   db.firings.put(id, Firing { ..saved, plan: new_plan })
@@ -45,7 +74,10 @@ export mutation update(edit db: State, edit tx: Tx, id: Text, change: Edit<Plan>
 }
 
 export mutation discard(edit db: State, edit tx: Tx, id: Text) {
-  _ = access.firing(db, tx.role, id, :plan)
+  if access.firing(db, tx.role, id, :plan).stage() is not :planned {
+    fail calls.invalid("The kiln has been lit, so this firing stays in the records.")
+  }
+
   db.firings.remove(id)
 }
 

@@ -4,8 +4,11 @@ import server/members
 import server/saved_state
 import server/store
 import ./firing { Firing }
+import ./kiln_log
+import ./kiln_log { Entry }
 import ./plan { Plan }
 import ./roles { Role }
+import ./rules
 
 // A form shows the message that follows each `where`.
 pub type UserName = Text
@@ -27,7 +30,8 @@ pub type State {
 
   // The id of each person's crew, by user id.
   pub crew_of: store.Table<Text, Text, store.InMemory, CrewIndexes> = store.Table(),
-  pub firings: store.Table<Text, Firing> = store.Table(),  // by id, so the oldest is first
+  pub firings: store.Table<Text, Firing> = store.Table(),     // by id, so the oldest is first
+  pub log: store.Table<(Text, Text), Entry> = store.Table(),  // by firing, oldest first
 }
 
 pub State is store.Tables
@@ -53,7 +57,7 @@ pub State is saved_state.Stored {
   // nothing is saved. To add a rule, copy one of these, and test it in state.tests.
   fn rules(before: State, after: State, edit tx: saved_state.Tx) {
     // A new table won't compile until it's listed here. Give it a rule, or write `name: _`.
-    State { names, crews, crew_of, firings } = after
+    State { names, crews, crew_of, firings, log } = after
 
     is_master = tx.role >= Role.master.rank()
 
@@ -66,9 +70,57 @@ pub State is saved_state.Stored {
 
     firings_unchanged = firings.all_changes(before.firings, (_, _, _) => false)
     tx.guard_rule("only a master plans or changes a firing", firings_unchanged or is_master)
+
+    in_order = firings.all_changes(before.firings, (_, was, is_now) => {
+      rules.finishes_in_order(was, is_now)
+    })
+
+    tx.guard_rule("chambers finish one at a time, in order, and stay finished", in_order)
+
+    only_when_ready = firings.all_changes(before.firings, (id, was, is_now) => {
+      chamber = rules.finish_count(was)
+      rules.finish_count(is_now) <= chamber or kiln_log.is_ready(before.log_of(id), chamber)
+    })
+
+    tx.guard_rule("a chamber only finishes once both sides are reported bent", only_when_ready)
+
+    history_kept =
+      firings.all_changes(before.firings, (_, was, is_now) => { rules.keeps_history(was, is_now) })
+    tx.guard_rule("what has been fired isn't replanned or deleted", history_kept)
+
+    one_at_a_time = firings.all_changes(before.firings, (id, _, _) => {
+      before.firings.has(id) or not before.has_open_firing()
+    })
+
+    tx.guard_rule("a firing is only added once the others are over", one_at_a_time)
+
+    own_entries = log.all_new_values(
+      before.log,
+      entry => entry.author_id,
+      id => { id == tx.user_id and tx.role >= Role.stoker.rank() },
+    )
+    tx.guard_rule("only a stoker writes in the log, and only in their own name", own_entries)
+
+    entries_kept = log.all_changes(before.log, (_, was, is_now) => {
+      rules.keeps_entry(was, is_now, tx.user_id, is_master)
+    })
+
+    tx.guard_rule("an entry is only ever struck out, by its author or a master", entries_kept)
+
+    within_reach = log.all_changes(before.log, (key, was, is_now) => {
+      entry = is_now else return true
+      was is not none
+        or (firings.get(key.0) is some(firing) and rules.is_within_reach(entry, firing))
+    })
+
+    tx.guard_rule("a check-in is for a chamber that the fire has reached", within_reach)
   }
 }
 
 pub fn State.has_crews_for(self, plan: Plan) -> Bool {
   plan.chambers.all(chamber => chamber.crew_id is not some(id) or @crews.has(id))
 }
+
+pub fn State.has_open_firing(self) -> Bool { @firings.all().values().any(it => it.is_open()) }
+
+pub fn State.log_of(self, firing_id: Str) -> List<Entry> { @log.all().under(firing_id).values() }

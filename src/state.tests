@@ -1,31 +1,119 @@
 // These tests break each rule in `State.rules` on purpose. The mutations never do, so nothing else
-// would notice if a rule were weakened or removed. The same works for a rule that you add.
+// would notice if a rule were weakened or removed.
+import ./firing { Finish }
+import ./kiln_log { CheckIn, entry }
 import ./planning { spring_plan }
 
-// Returns whether the rules let `user_id` make this edit, starting from a State that has one crew.
-fn is_allowed(user_id: Str, role: Int = 0, make_edit: fn(edit State)) -> Bool {
-  var before = State {}
-  before.crews.insert("pine", "Pine")
-  var after = copy before, tx = saved_state.fake_tx(user_id, Moment.epoch(), role)
+const word = Finish { at: Moment.epoch(), master_id: "master" }
+
+// A firing whose first `count` chambers are finished.
+fn after_finishing(count: Size) -> Firing {
+  Firing { plan: spring_plan(), lit_at: Moment.epoch(), finishes: List.filled(count, word) }
+}
+
+// The firebox is finished, and Ann has reported the middle chamber's left side bent.
+fn midway(right: kiln_log.Cone = :bent) -> State {
+  var state = State {}
+  state.crews.insert("pine", "Pine")
+  state.firings.insert("1", after_finishing(1))
+  state.log.insert(("1", "a"), entry(CheckIn { chamber: 1, bundles: 5, left: :bent, right }))
+  state
+}
+
+// Returns the name of the rule that this edit breaks, or "". Everyone is a stoker but "master" and
+// "newcomer".
+fn broken(user_id: Str, before: State, make_edit: fn(edit State)) -> Text {
+  role = Role.from_name(user_id) else :stoker
+  var after = copy before, tx = saved_state.fake_tx(user_id, Moment.epoch(), role.rank())
   make_edit(edit after)
   saved_state.run_rules(before, after, edit tx)
-  tx.broken_rule is none  // It's an Error, whose text() is the rule's message, or else its name.
+  if tx.broken_rule is some(error) { "{error.text()}" } else { "" }
+}
+
+fn broken_by_saving(user_id: Str, before: State, firing: Firing) -> Text {
+  broken(user_id, before, state => state.firings.put("1", firing))
+}
+
+fn broken_by_logging(user_id: Str, id: Str, written: Entry) -> Text {
+  broken(user_id, midway(), state => state.log.put(("1", id), written))
 }
 
 test "only a master can set someone else's name" {
-  expect is_allowed("ann", current => current.names.put("ann", "Ann"))
-  expect not is_allowed("bo", current => current.names.put("ann", "Ann"))
-  expect is_allowed("bo", Role.master.rank(), current => current.names.put("ann", "Ann"))
+  expect broken(each("ann", "master"), State {}, state => state.names.put("ann", "Ann")) == ""
+  expect broken("bo", State {}, state => state.names.put("ann", "Ann")).contains("else's name")
 }
 
 test "only a master arranges the crews" {
-  expect not is_allowed("ann", current => current.crews.remove("pine"))
-  expect not is_allowed("ann", current => current.crew_of.put("ann", "pine"))
-  expect is_allowed("ann", Role.master.rank(), current => current.crews.remove("pine"))
+  expect broken("ann", midway(), state => state.crews.remove("pine")).contains("crews")
+  expect broken("ann", midway(), state => state.crew_of.put("ann", "pine")).contains("crews")
+  expect broken("master", midway(), state => state.crews.remove("pine")) == ""
 }
 
-test "only a master plans or changes a firing" {
-  firing = Firing { plan: spring_plan() }
-  expect not is_allowed("ann", Role.stoker.rank(), current => current.firings.put("1", firing))
-  expect is_allowed("ann", Role.master.rank(), current => current.firings.put("1", firing))
+test "only a master plans a firing or finishes a chamber" {
+  expect broken_by_saving("ann", State {}, Firing { plan: spring_plan() }).contains("only a master")
+  expect broken_by_saving("ann", midway(), after_finishing(2)).contains("only a master")
+  expect broken_by_saving("master", State {}, Firing { plan: spring_plan() }) == ""
+  expect broken_by_saving("master", midway(), after_finishing(2)) == ""
+}
+
+test "chambers finish one at a time, and stay finished" {
+  expect broken_by_saving("master", midway(), after_finishing(each(0, 3))).contains("in order")
+  expect broken_by_saving("master", State {}, after_finishing(1)).contains("in order")
+  rewritten = Firing { ..after_finishing(1), finishes: [Finish { ..word, master_id: "bo" }] }
+  expect broken_by_saving("master", midway(), rewritten).contains("in order")
+}
+
+test "a chamber only finishes once both sides are reported bent" {
+  before = midway(right: each(:standing, :leaning))
+  expect broken_by_saving("master", before, after_finishing(2)).contains("both sides")
+}
+
+test "what has been fired isn't replanned or deleted" {
+  var firing = after_finishing(1)
+  firing.plan.chambers[1].bundles = 70
+  expect broken_by_saving("master", midway(), firing) == ""
+
+  match each(0..4) {
+    0 => firing.plan.chambers[0].bundles = 70
+    1 => firing.plan.chambers.swap(1, 2)
+    2 => firing.plan.chambers.truncate(2)
+    else => firing.lit_at = Moment.epoch() + 1h
+  }
+
+  expect broken_by_saving("master", midway(), firing).contains("replanned")
+
+  var just_lit = State {}
+  just_lit.firings.insert("1", after_finishing(0))
+  expect broken("master", just_lit, state => state.firings.remove("1")).contains("deleted")
+}
+
+test "a firing is only added once the others are over" {
+  var before = midway()
+  next = Firing { plan: spring_plan() }
+  expect broken("master", before, state => state.firings.put("2", next)).contains("others are over")
+  before.firings.put("1", after_finishing(3))
+  expect broken("master", before, state => state.firings.put("2", next)) == ""
+}
+
+test "only a stoker writes in the log, and only in their own name" {
+  anns = entry(CheckIn { chamber: 1, bundles: 1 })
+  expect broken_by_logging("ann", "b", anns) == ""
+  expect broken_by_logging(each("bo", "master"), "b", anns).contains("own name")
+  newcomers = Entry { ..anns, author_id: "newcomer" }
+  expect broken_by_logging("newcomer", "b", newcomers).contains("only a stoker")
+}
+
+test "an entry is only ever struck out, by its author or a master" {
+  saved = midway().log_of("1").first() else panic("there's one")
+  by = each("ann", "master")
+  expect broken_by_logging(by, "a", Entry { ..saved, struck_by: by }) == ""
+  expect broken_by_logging("bo", "a", Entry { ..saved, struck_by: "bo" }).contains("struck out")
+  expect broken_by_logging(by, "a", entry(CheckIn { chamber: 0, bundles: 5 }))
+    .contains("struck out")
+  expect broken(by, midway(), state => state.log.remove(("1", "a"))).contains("struck out")
+}
+
+test "a check-in is for a chamber that the fire has reached" {
+  expect broken_by_logging("ann", "b", entry(CheckIn { chamber: each(0, 1) })) == ""
+  expect broken_by_logging("ann", "b", entry(CheckIn { chamber: each(2, 3) })).contains("reached")
 }

@@ -3,6 +3,7 @@ import editing { Draft }
 import icons { Icon }
 import router
 import widgets/dialog
+import ../../src/plan { Plan }
 import ../../src/planning { PlanSheet }
 import ./layout { Shell }
 import ./plan_fields { PlanFields }
@@ -19,7 +20,7 @@ view PlanScreen() at "/plan" in Shell {
 }
 
 view NewPlan(sheet: PlanSheet) {
-  var draft = Draft.of(sheet.plan)
+  var draft = Draft<Plan>.blank().preset((edit new) => new.set(sheet.plan))
 
   <h1>"Plan the next firing"</h1>
   <form

@@ -1,0 +1,55 @@
+// The master's word: lighting the kiln, finishing its chambers, and ending a firing early.
+import calls
+import server/backend { Tx }
+import ./access
+import ./firing { Finish, Firing }
+import ./kiln_log
+import ./kiln_log { Entry }
+import ./state { State }
+
+export mutation light(edit db: State, edit tx: Tx, firing_id: Text) {
+  saved = access.firing(db, tx.role, firing_id, :light)
+  if saved.stage() is not :planned { fail calls.invalid("The kiln has already been lit.") }
+  db.firings.put(firing_id, Firing { ..saved, lit_at: tx.now })
+}
+
+// This names the chamber, so that a second press, or a second master's, can't finish the next too.
+export mutation finish(edit db: State, edit tx: Tx, firing_id: Text, chamber: Int) {
+  saved = access.firing(db, tx.role, firing_id, :finish)
+  check_can_finish(saved, db.log_of(firing_id), chamber)
+  word = Finish { at: tx.now, master_id: tx.user_id }
+  db.firings.put(firing_id, Firing { ..saved, finishes: saved.finishes + [word] })
+}
+
+fn check_can_finish(saved: Firing, log: [Entry], chamber: Int) {
+  // The rules would all hold if this refused everything, so it claims exactly when it doesn't.
+  claim succeeds
+    == (saved.stage() is :burning
+      and chamber == saved.current()
+      and kiln_log.is_ready(log, chamber))
+
+  if 0 <= chamber < saved.current() {
+    fail calls.invalid("{saved.plan.chambers[chamber].name} has already been finished.")
+  }
+
+  check_is_burning(saved)
+  if chamber != saved.current() {
+    fail calls.invalid("Chambers finish in order, and the fire hasn't reached that one.")
+  }
+
+  if not kiln_log.is_ready(log, chamber) {
+    fail calls.invalid("The cones on both sides have to be reported bent first.")
+  }
+}
+
+// The chamber that the fire is in stays unfinished, and so do those above it.
+export mutation stop(edit db: State, edit tx: Tx, firing_id: Text) {
+  saved = access.firing(db, tx.role, firing_id, :stop)
+  check_is_burning(saved)
+  db.firings.put(firing_id, Firing { ..saved, stopped_at: tx.now })
+}
+
+fn check_is_burning(saved: Firing) {
+  if saved.stage() is :planned { fail calls.invalid("The kiln hasn't been lit yet.") }
+  if not saved.is_open() { fail calls.invalid("This firing is over.") }
+}

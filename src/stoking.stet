@@ -1,0 +1,26 @@
+// What the stokers write in the log.
+import calls
+import server/backend { Tx }
+import ./access
+import ./kiln_log { CheckIn, Entry }
+import ./state { State }
+
+// The report names its own chamber, which may have been finished since the screen showed it. The
+// wood was burned all the same, so that's accepted even once the whole firing is over.
+export mutation check_in(edit db: State, edit tx: Tx, firing_id: Text, report: CheckIn) {
+  firing = access.firing(db, tx.role, firing_id, :stoke)
+  if firing.stage() is :planned { fail calls.invalid("The kiln hasn't been lit yet.") }
+  if not firing.has_reached(report.chamber) {
+    fail calls.invalid("The fire hasn't reached that chamber.")
+  }
+
+  if report.bundles == 0
+      and report.left is none
+      and report.right is none
+      and report.note.is_blank() {
+    fail calls.invalid("Count some bundles, look at a cone or leave a note first.")
+  }
+
+  entry = Entry { author_id: tx.user_id, at: tx.now, event: :check_in(report) }
+  db.log.insert((firing_id, tx.new_id()), entry)
+}
