@@ -36,3 +36,6 @@ The forecast:
 - Each side's cone is as the latest check-in that looked at it says. So "standing" after "bent" takes that side's readiness back.
 - A person is in at most one crew, and a chamber has at most one. A crew that any firing's plan names can be renamed, but not removed.
 - A firing can't be planned for a day that has passed.
+- The forecast stretches the plan by the pace so far, which is what the finished chambers used over what was planned for them, for time and wood separately. The burning chamber counts too once it raises that. A pace is never under 50%, and that of time is never over 200%.
+- A burning chamber is given at least 15 more minutes, and wood for the time that it has left, until both its cones are bent. From then on the next crew is needed at any moment.
+- Wood that was burned is always accepted, even if it's more than was stacked. None is then taken to be left.

@@ -32,6 +32,24 @@ pub fn Firing.has_reached(self, chamber: Int) -> Bool {
   @lit_at is not none and 0 <= chamber <= @current() and chamber < @plan.chambers.size
 }
 
+pub fn Firing.reached_count(self) -> Size {
+  if @lit_at is none { 0 } else { min(@current() + 1, @plan.chambers.size) }
+}
+
+// A chamber starts as the one below it finishes.
+pub fn Firing.started_at(self, chamber: Size) -> Moment? {
+  if chamber == 0 { @lit_at } else { @finishes.get(chamber - 1)?.at }
+}
+
+pub fn Firing.ended_at(self, chamber: Size) -> Moment? {
+  if chamber == @current() { @stopped_at } else { @finishes.get(chamber)?.at }
+}
+
+pub fn Firing.time_in(self, chamber: Size, now: Moment) -> Duration {
+  start = @started_at(chamber) else return 0s
+  max((@ended_at(chamber) else now) - start, 0s)
+}
+
 // The log goes by position, so once there's a fire the chambers have to stay where they are.
 pub fn Firing.keeps_chambers(self, new_plan: Plan) -> Bool {
   @lit_at is none or new_plan.chambers.map(it => it.id) == @plan.chambers.map(it => it.id)

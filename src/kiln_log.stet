@@ -45,6 +45,20 @@ pub fn Entry.cone(self, chamber: Int, side: Side) -> Cone? {
 // Here and below, `log` has one firing's entries, oldest first.
 pub fn burned(log: [Entry], chamber: Int) -> Int { log.sum(entry => Int(entry.burned_in(chamber))) }
 
+pub fn all_burned(log: [Entry]) -> Int {
+  log.sum(entry => match entry.event {
+    :check_in(report) if entry.struck_by is none => Int(report.bundles)
+    else => 0
+  })
+}
+
+pub fn brought_in(log: [Entry]) -> Int {
+  log.sum(entry => match entry.event {
+    :delivery(bundles) if entry.struck_by is none => Int(bundles)
+    else => 0
+  })
+}
+
 // The latest check-in that looked at this cone.
 pub fn last_look(log: [Entry], chamber: Int, side: Side) -> Entry? {
   log.last_where(entry => entry.cone(chamber, side) is not none)

@@ -14,6 +14,7 @@ test "a chamber's wood is the sum of its own check-ins, without those that are s
   ]
 
   expect [burned(log, 0), burned(log, 1), burned(log, 2)] == [6, 20, 0]
+  expect (all_burned(log), brought_in(log)) == (26, 50)
 }
 
 test "a chamber is ready while the latest look at each side found it bent" {

@@ -1,0 +1,120 @@
+// Every answer here was worked out by hand from `spring_plan`: 10 hours and 100 bundles, then 6 and
+// 60, and then 4 and 40, from a stack of 220.
+import ./firing { Finish }
+import ./kiln_log { CheckIn, entry }
+import ./planning { spring_plan }
+import ./turns
+import ./woodpile
+import ./woodpile { Shortage, Woodpile }
+
+const start = spring_plan().start()
+
+// A firing that was lit on time, and whose chambers were finished this long after that.
+fn lit(finished_after: [Duration] = []) -> Firing {
+  finishes = finished_after.map(after => Finish { at: start + after, master_id: "master" })
+  Firing { plan: spring_plan("pine", "cedar"), lit_at: start, finishes }
+}
+
+fn wood(chamber: Size, bundles: kiln_log.Burned) -> Entry { entry(CheckIn { chamber, bundles }) }
+
+// When each chamber ends, counted from the planned start, and the bundles that it still needs.
+fn outlook(firing: Firing, log: [Entry], after: Duration) -> List<(Duration, Int)> {
+  of(firing, log, start + after).stints.map(it => (it.ends_at - start, it.bundles))
+}
+
+fn pile(firing: Firing, log: [Entry], after: Duration) -> Woodpile {
+  woodpile.of(firing, log, of(firing, log, start + after).stints, start + after)
+}
+
+test "until it's lit, the forecast is the plan, put back if the lighting is late" {
+  unlit = Firing { plan: spring_plan() }
+  expect outlook(unlit, [], -5h) == [(10h, 100), (16h, 60), (20h, 40)]
+  expect outlook(unlit, [], 3h) == [(13h, 100), (19h, 60), (23h, 40)]
+}
+
+test "a firing that's on plan is forecast to stay on it" {
+  expect outlook(lit(), [wood(0, 40)], 4h) == [(10h, 60), (16h, 60), (20h, 40)]
+  expect outlook(lit([10h]), [wood(0, 100), wood(1, 10)], 11h) == [(16h, 50), (20h, 40)]
+}
+
+test "finished chambers set the pace of the rest, for time and wood separately" {
+  expect outlook(lit([15h]), [wood(0, 80)], 15h) == [(24h, 48), (30h, 32)]
+  expect outlook(lit([8h]), [wood(0, 125)], 8h) == [(12h + 48m, 75), (16h, 50)]
+
+  // Together these took 12 of 16 hours, and 200 of 160 bundles.
+  expect outlook(lit([10h, 12h]), [wood(0, 100), wood(1, 100)], 12h) == [(15h, 50)]
+}
+
+test "a chamber that overruns slows the rest before it's finished, and still needs wood" {
+  expect outlook(lit(), [wood(0, 150)], 12h) == [(12h + 15m, 4), (19h + 27m, 90), (24h + 15m, 60)]
+}
+
+test "a chamber that has used its wood early needs more for the hours that it has left" {
+  expect outlook(lit(), [wood(0, 90)], 5h)[0] == (10h, 50)
+}
+
+test "the pace is never under half, and only time is capped at double" {
+  expect outlook(lit([1m]), [], 1m) == [(3h + 1m, 30), (5h + 1m, 20)]
+  expect outlook(lit([50h]), [wood(0, 500)], 50h) == [(62h, 300), (70h, 200)]
+}
+
+test "once both cones have bent, the next chamber could start at any moment" {
+  log = [entry(CheckIn { chamber: 0, bundles: 70, left: :bent, right: :bent })]
+  expect outlook(lit(), log, 7h) == [(7h, 0), (13h, 60), (17h, 40)]
+}
+
+test "nothing is forecast for a firing that's over" {
+  stopped = Firing { ..lit([10h]), stopped_at: start + 11h }
+  expect outlook(stopped, [], 30h).is_empty() and outlook(lit([10h, 16h, 20h]), [], 30h).is_empty()
+  expect of(stopped, [], start + 300h).time_pace == 100
+}
+
+test "a shortage says how much is missing, and where and when the wood runs out" {
+  // 90 are left. The middle chamber takes 78, and the other 12 last 12/52 of the top one's 4 hours.
+  short = pile(lit([10h]), [wood(0, 130)], 10h)
+  expect (short.left, short.needed) == (90, 130)
+  expect short.shortage is some(Shortage { bundles: 40, chamber: 2, at })
+    and (at - start) / 1m == 16 * 60 + 55
+}
+
+test "exactly enough wood isn't a shortage, and one bundle fewer is" {
+  var firing = lit()
+  firing.plan.stock = 200
+  expect pile(firing, [], 0s).shortage is none
+  firing.plan.stock = 199
+  expect pile(firing, [], 0s).shortage?.bundles == 1
+
+  delivery = Entry { author_id: "ann", at: start, event: :delivery(1) }
+  expect pile(firing, [delivery], 0s).shortage is none
+  expect pile(firing, [Entry { ..delivery, struck_by: "ann" }], 0s).shortage is not none
+}
+
+test "if more is logged than was stacked, the wood has run out now" {
+  empty = pile(lit(), [wood(0, 300)], 5h)
+  expect empty.left == 0 and empty.shortage?.at == start + 5h and empty.shortage?.chamber == 0
+}
+
+test "a crew's chambers in a row are one turn" {
+  var firing = lit()
+  spans =
+    turns.of(firing, of(firing, [], start).stints).map(it => (it.starts_at - start, it.has_begun))
+  expect spans == [(0s, true), (10h, false), (16h, false)]
+
+  firing.plan.chambers[2].crew_id = "cedar"
+  [_, cedar] = turns.of(firing, of(firing, [], start).stints) else panic("there are two turns")
+  expect (cedar.first_chamber, cedar.last_chamber) == (1, 2)
+  expect (cedar.starts_at, cedar.ends_at) == (start + 10h, start + 20h)
+}
+
+// The finishes needn't be in order of time, nor before now, since a server's clock can be put back.
+test "any firing has a forecast, in which no resting crew's start has passed" (
+  minutes: List<i16>,
+  reports: List<CheckIn>,
+  now_minutes: i32,
+) {
+  firing = lit(minutes[..min(minutes.size, 3)].map(it => 1m * Int(it)))
+  (log, now) = (reports.map(it => entry(it)), start + 1m * Int(now_minutes))
+  stints = of(firing, log, now).stints
+  expect turns.of(firing, stints).all(turn => turn.has_begun or turn.starts_at >= now)
+  expect woodpile.of(firing, log, stints, now).shortage is not some(short) or short.at >= now
+}
