@@ -24,3 +24,15 @@ fieldset[name=code] { display: contents }
   .plan-chambers fieldset { grid-template-columns: 1fr 1fr }
   .plan-chambers fieldset > :is(:first-child, :last-child) { grid-column: span 2 }
 }
+
+.headlines { display: grid; gap: 1rem; grid-template-columns: repeat(auto-fit, minmax(min(20rem, 100%), 1fr)) }
+.headline { --tone: var(--muted-foreground); display: flex; gap: 1rem; align-items: center; padding: 1rem 1.25rem; border: 1px solid color-mix(in oklab, var(--tone) 30%, transparent); border-radius: var(--radius); background: color-mix(in oklab, var(--tone) 8%, var(--background)) }
+.headline > svg { flex: none; width: 2rem; height: 2rem; color: var(--tone) }
+.headline h2 { margin: 0; font-size: 1.35rem }
+.headline p { margin: 0; color: var(--muted-foreground) }
+.tone-urgent { --tone: light-dark(#b45309, #fbbf24) }
+.tone-alarm { --tone: var(--destructive) }
+.tone-alarm h2 { color: var(--tone) }
+
+#turns .due { flex: none; text-align: end }
+#turns .mine { padding-inline-start: .75rem; box-shadow: inset 3px 0 var(--primary) }

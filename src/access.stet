@@ -3,6 +3,7 @@
 import calls
 import server/members { Member }
 import ./firing { Firing }
+import ./kiln_log { Entry }
 import ./roles { Role }
 import ./state { CrewName, State }
 
@@ -45,4 +46,10 @@ pub fn firing(db: State, rank: Int, id: Str, action: Action) -> Firing {
   permit(rank, action)
   db.firings.get(id)
     else fail calls.not_found("There's no such firing. It may have been discarded.")
+}
+
+// A firing's entries with their ids, oldest first.
+pub fn log(db: State, rank: Int, firing_id: Str) -> List<(Text, Entry)> {
+  permit(rank, :look)
+  db.log.all().under(firing_id).map(row => (row.key().1, row.value()))
 }

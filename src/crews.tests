@@ -11,7 +11,7 @@ fn names_in(tab: BrowserTab, crew: Str) -> List<Text> {
 test "the master adds, fills, renames and removes crews" with scenarios, test_tabs {
   play(() => {
     _ = (invited("bo"), invited("ann"), joined("newcomer"))
-    tab = signed_in("master").open_tab("/")
+    tab = signed_in("master").open_tab("/crews")
     for name in ["Pine", "Cedar"] {
       tab.type("New crew", name)
       tab.click("Add crew")
@@ -65,7 +65,7 @@ test "a stoker sees the crews, but can't arrange them" with scenarios, test_tabs
   play(() => {
     (ann, ann_id) = invited("ann")
     pine = signed_in("master").send(Server.crews.add("Pine"))
-    tab = ann.open_tab("/")
+    tab = ann.open_tab("/crews")
     expect tab.is_visible("Pine") and tab.count(css("main button")) == 0
     expect ann.send(Server.crews.assign(ann_id, pine)) fails e
       and e.message == "Only the kiln master can arrange the crews."

@@ -124,3 +124,5 @@ pub fn State.has_crews_for(self, plan: Plan) -> Bool {
 pub fn State.has_open_firing(self) -> Bool { @firings.all().values().any(it => it.is_open()) }
 
 pub fn State.log_of(self, firing_id: Str) -> List<Entry> { @log.all().under(firing_id).values() }
+
+pub fn State.crew_name(self, crew_id: Text?) -> Text? { Text(try @crews.get(try crew_id)) }

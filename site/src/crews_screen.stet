@@ -7,7 +7,7 @@ import widgets/menus
 import ../../src/crews { Crew, Roster, Stoker }
 import ./layout { Field, Shell }
 
-view CrewsScreen() at "/" in Shell {
+view CrewsScreen() at "/crews" in Shell {
   live roster = await Server.crews.roster()
 
   <title>"Crews"</title>

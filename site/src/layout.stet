@@ -33,7 +33,8 @@ pub view Shell(children: view()) in Layout {
       <a class="brand" href="/"><Icon name={icons.flame}/>"Fire Climbing the Hill"</a>
       <nav>
         if @me.role is not :newcomer {
-          <NavLink to="/" section="" icon={icons.users}>"Crews"</NavLink>
+          <NavLink to="/" section="" icon={icons.flame}>"Board"</NavLink>
+          <NavLink to="/crews" section="crews" icon={icons.users}>"Crews"</NavLink>
         }
         if @me.role is :master {
           <NavLink to="/plan" section="plan" icon={icons.pencil_ruler}>"Plan"</NavLink>

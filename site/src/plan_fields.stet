@@ -2,6 +2,7 @@
 import editing { Draft }
 import icons { Icon }
 import ../../share/kiln_time
+import ../../share/wording
 import ../../src/plan { Chamber, Plan }
 import ../../src/planning { CrewChoice, PlanSheet }
 import ./layout { Field }
@@ -83,6 +84,6 @@ view Totals(plan: Draft<Plan>) {
   live bundles = plan.chambers.sum(chamber => chamber.bundles.value() else 0)
 
   <output class="end">
-    "In all: {kiln_time.span(6m * @tenths_of_hours)} and {@bundles.with_noun("bundle", "bundles")}"
+    "In all: {kiln_time.span(6m * @tenths_of_hours)} and {wording.bundles(@bundles)}"
   </output>
 }

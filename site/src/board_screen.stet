@@ -1,0 +1,56 @@
+// The first screen, which follows the latest firing.
+import icons { Icon }
+import ../../share/kiln_time
+import ../../src/account
+import ../../src/board { Board }
+import ./headlines { CrewHeadline, WoodHeadline }
+import ./layout { Shell }
+import ./outlook { TurnList, WoodFigures }
+
+view BoardScreen() at "/" in Shell {
+  live latest = await Server.board.latest()
+  live me = await Server.account.me()
+
+  // The forecast moves with the clock, even while nobody checks in.
+  task keep_time {
+    loop {
+      await sleep(30s)
+      Server.refresh()
+    }
+  }
+
+  if @latest is some(board) {
+    <FiringBoard board={board} key={board.firing_id}/>
+  } else {
+    <div class="empty">
+      <Icon name={icons.flame}/>
+      <h1>"The kiln is cold"</h1>
+      <p>"Once the kiln master has planned a firing, it will be here."</p>
+      if @me.role is :master { <a class="button primary" href="/plan">"Plan a firing"</a> }
+    </div>
+  }
+}
+
+view FiringBoard(board: Board) {
+  <header>
+    <hgroup><h1>{board.name}</h1><p>{progress(board)}</p></hgroup>
+  </header>
+  if not board.turns.is_empty() {
+    <div class="headlines"><CrewHeadline board={board}/><WoodHeadline board={board}/></div>
+  }
+  <div class="columns">
+    if not board.turns.is_empty() { <TurnList board={board}/> }
+    <WoodFigures board={board}/>
+  </div>
+}
+
+fn progress(board: Board) -> Text {
+  start = kiln_time.date_and_clock(board.start)
+  count = "{board.chambers.count(it => it.heat is :finished)} of {board.chambers.size}"
+  match board.stage {
+    :planned => "To be lit {start}"
+    :burning => "Lit {start} · {count} chambers finished"
+    :finished => "Lit {start} · The fire has reached the top"
+    :stopped => "Lit {start} · Ended early, with {count} chambers finished"
+  }
+}

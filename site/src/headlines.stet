@@ -1,0 +1,83 @@
+// The two things that someone who is resting wants to know: when they're needed, and whether the
+// wood will last.
+import icons { Icon }
+import ../../share/wording
+import ../../src/board { Board }
+
+type Tone = calm | urgent | alarm
+
+view Headline(id: HtmlName, icon: icons.Drawing, tone: Tone, title: Str, detail: Str) {
+  <article id={id} class="headline tone-{tone.name}">
+    <Icon name={icon}/>
+    <div><h2>{title}</h2><p>{detail}</p></div>
+  </article>
+}
+
+pub view CrewHeadline(board: Board) {
+  live message = crew_message(board)
+  live icon = if @message.tone is :calm { icons.moon } else { icons.bell_ring }
+
+  <Headline
+    id="my-turn"
+    icon={@icon}
+    tone={@message.tone}
+    title={@message.title}
+    detail={@message.detail}
+  />
+}
+
+data Message { title: Text, detail: Text, tone: Tone = :calm }
+
+fn crew_message(board: Board) -> Message {
+  crew = board.my_crew else return Message {
+    title: "You aren't in a crew",
+    detail: "The kiln master can put you in one. You can check in either way.",
+  }
+
+  mine = board.turns.first_where(it => it.is_mine) else return Message {
+    title: "{crew} can rest",
+    detail: "Your crew has no more chambers in this firing.",
+  }
+
+  turn = mine.turn
+  if turn.has_begun {
+    detail = "Your turn should end {wording.when(turn.ends_at, board.now)}."
+    return Message { title: "{crew} is stoking now", detail, tone: :urgent }
+  }
+
+  chamber = board.chambers[turn.first_chamber].name
+  Message {
+    title: "{crew} is needed {wording.countdown(turn.starts_at, board.now)}",
+    detail: "{chamber} should start {wording.when(turn.starts_at, board.now)}.",
+    tone: if turn.starts_at - board.now <= 1h { :urgent } else { :calm },
+  }
+}
+
+pub view WoodHeadline(board: Board) {
+  wood = board.wood
+
+  if wood.shortage is some(short) {
+    chamber = board.chambers[short.chamber].name
+    <Headline
+      id="wood-outlook"
+      icon={icons.triangle_alert}
+      tone={:alarm}
+      title="{wording.bundles(short.bundles)} short"
+      detail={
+        if wood.left == 0 {
+          "By the log, there's no wood left."
+        } else {
+          "The wood should run out {wording.when(short.at, board.now)}, in {chamber}."
+        }
+      }
+    />
+  } else {
+    <Headline
+      id="wood-outlook"
+      icon={icons.circle_check}
+      tone={:calm}
+      title="The wood should last"
+      detail="At this pace there will be {wording.bundles(wood.left - wood.needed)} to spare."
+    />
+  }
+}

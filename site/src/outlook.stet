@@ -1,0 +1,71 @@
+// The figures behind the headlines: every crew's turn, and the sums for the wood.
+import ../../share/wording
+import ../../src/board { Board, CrewTurn }
+
+pub view TurnList(board: Board) {
+  live last_end = board.turns.last()?.turn.ends_at else board.now
+
+  <section id="turns">
+    <h2>"Who's on when"</h2>
+    <ol class="list">
+      for shown in board.turns key shown.turn.first_chamber {
+        <TurnRow shown={shown} board={board}/>
+      }
+    </ol>
+    <p class="muted">
+      "The firing should end {wording.when(@last_end, board.now)}. "
+      {pace_sentence(board.time_pace, "time")}
+    </p>
+  </section>
+}
+
+view TurnRow(shown: CrewTurn, board: Board) {
+  turn = shown.turn
+  chambers = board.chambers[turn.first_chamber..turn.last_chamber + 1].map(it => it.name)
+
+  <li class.mine={shown.is_mine}>
+    <div>
+      <strong>{shown.crew else "No crew yet"}</strong>
+      <small>{chambers.join(", ")}</small>
+    </div>
+    <div class="due">
+      if turn.has_begun {
+        <strong class="primary">"stoking now"</strong>
+        <small>"until {wording.when(turn.ends_at, board.now)}"</small>
+      } else {
+        <strong>{wording.countdown(turn.starts_at, board.now)}</strong>
+        <small>{wording.when(turn.starts_at, board.now)}</small>
+      }
+    </div>
+  </li>
+}
+
+pub view WoodFigures(board: Board) {
+  wood = board.wood
+
+  <section id="wood">
+    <h2>"The wood"</h2>
+    <dl class="stats">
+      <div><dt>"Burned"</dt><dd>{wood.burned.with_commas()}</dd></div>
+      <div><dt>"Left"</dt><dd>{wood.left.with_commas()}</dd></div>
+      <div><dt>"Still needed"</dt><dd>{wood.needed.with_commas()}</dd></div>
+    </dl>
+    <p class="muted">
+      "Started with {wording.bundles(wood.stacked)}"
+      if wood.brought_in > 0 { ", and {wood.brought_in.with_commas()} more came in" }
+      ". "
+      if board.stage is :burning { {pace_sentence(board.wood_pace, "wood")} }
+    </p>
+    if wood.burned > wood.stacked + wood.brought_in {
+      <p class="alert warning">
+        "More has been burned than was counted. Look for a mistake in the log, or for wood that came in and wasn't logged."
+      </p>
+    }
+  </section>
+}
+
+fn pace_sentence(percent: Int, what: Str) -> Text {
+  if percent == 100 { return "" }
+  direction = if percent > 100 { "more" } else { "less" }
+  "The forecast allows {(percent - 100).abs()}% {direction} {what} than planned."
+}

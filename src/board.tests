@@ -1,0 +1,106 @@
+// These read the board's figures back from the page. The answers were worked out by hand.
+import test_tabs { BrowserTab, css, open_blank_tab }
+import server/scenarios { wait }
+import ./account { signed_in }
+import ./kiln_log { CheckIn }
+import ./main { play }
+import ./people { invited }
+import ./village { burning, planned }
+
+pub fn headline(tab: BrowserTab, id: Str) -> List<Text> { tab.texts(css("#{id} h2, #{id} p")) }
+
+fn turn_rows(tab: BrowserTab) -> List<Text> {
+  tab.texts(css("#turns li strong, #turns li small")).chunks(4).map(row => row.join(" | "))
+}
+
+test "with no firing, only the master is offered to plan one" with scenarios, test_tabs {
+  play(() => {
+    tab = invited("ann").0.open_tab("/")
+    expect tab.is_visible("The kiln is cold") and not tab.is_visible("Plan a firing")
+    expect signed_in("master").open_tab("/").is_visible("Plan a firing")
+  })
+}
+
+test "before the lighting, each crew sees its planned start in the kiln's time"
+    with scenarios, test_tabs {
+  play(() => {
+    village = planned()
+    village.skip_to(-1h - 30s)
+    village.bo.open_tab("/", browser: "abroad").close()
+    tab = open_blank_tab("abroad")
+    tab.set_time_zone("America/Denver")
+    tab.visit("/")
+    expect tab.is_visible("To be lit Mon 1 Mar, 19:00")
+    expect headline(tab, "my-turn")
+      == ["Cedar is needed in 11 h", "Middle should start tomorrow at 05:00."]
+    expect turn_rows(tab) == [
+      "Pine | Firebox | in 1 h | today at 19:00",
+      "Cedar | Middle | in 11 h | tomorrow at 05:00",
+      "Pine | Top | in 17 h | tomorrow at 11:00",
+    ]
+    expect headline(tab, "wood-outlook")
+      == ["The wood should last", "At this pace there will be 20 bundles to spare."]
+  })
+}
+
+test "a slow and hungry firebox puts the crews back, and warns of a shortage"
+    with scenarios, test_tabs {
+  play(() => {
+    village = burning()
+    village.skip_to(12h + 10s)
+    village.fire_chamber(0, bundles: 130)
+    village.check_in(village.bo, CheckIn { chamber: 1, bundles: 10 })
+    village.skip_to(12h + 59m + 40s)
+
+    // The middle takes 7 h 12 min and 78 bundles, and the top 4 h 48 min and 52. Of the 80 that are
+    // left, the middle still needs 68, and the other 12 last 66 minutes in the top.
+    tab = village.ann.open_tab("/")
+    expect tab.is_visible("Lit Mon 1 Mar, 19:00 · 1 of 3 chambers finished")
+    expect headline(tab, "my-turn")
+      == ["Pine is needed in 6 h 12 min", "Top should start today at 14:12."]
+    expect turn_rows(tab) == [
+      "Cedar | Middle | stoking now | until today at 14:12",
+      "Pine | Top | in 6 h 12 min | today at 14:12",
+    ]
+    expect headline(tab, "wood-outlook")
+      == ["40 bundles short", "The wood should run out today at 15:18, in Top."]
+    expect tab.texts(css("#wood dd")) == ["140", "80", "120"]
+    expect tab.texts(css("#turns p, #wood p")) == [
+      "The firing should end today at 19:00. The forecast allows 20% more time than planned.",
+      "Started with 220 bundles. The forecast allows 30% more wood than planned.",
+    ]
+    expect headline(village.bo.open_tab("/"), "my-turn")
+      == ["Cedar is stoking now", "Your turn should end today at 14:12."]
+  })
+}
+
+test "a resting crew's board follows the clock and the cones" with scenarios, test_tabs {
+  play(() => {
+    village = burning()
+    village.skip_to(8h - 45s)
+    tab = village.bo.open_tab("/")
+    expect tab.is_visible("Cedar is needed in 2 h")
+    wait(2m + 10s)
+    expect tab.is_visible("Cedar is needed in 1 h 58 min")
+
+    village.check_in(village.ann, CheckIn { chamber: 0, left: :bent, right: :bent })
+    wait(3s)
+    expect tab.is_visible("Cedar is needed any moment now")
+
+    village.finish(0)
+    village.fire_chamber(1)
+    wait(3s)
+    expect tab.is_visible("Cedar can rest")
+    expect village.master.open_tab("/").is_visible("You aren't in a crew")
+  })
+}
+
+test "the board says so if more has been burned than was counted" with scenarios, test_tabs {
+  play(() => {
+    village = burning()
+    village.check_in(village.ann, CheckIn { chamber: 0, bundles: 221 })
+    tab = village.ann.open_tab("/")
+    expect headline(tab, "wood-outlook")[1] == "By the log, there's no wood left."
+    expect tab.has_text(css("#wood"), "More has been burned than was counted.")
+  })
+}

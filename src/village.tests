@@ -1,0 +1,56 @@
+// The people and the firing that most scenes begin with.
+import server/scenarios { TestClient, move_clock }
+import ./account { signed_in }
+import ./board { Board }
+import ./crews
+import ./kiln_log { Burned, CheckIn }
+import ./leading
+import ./people { invited }
+import ./planning { spring_plan }
+import ./stoking
+
+// Ann is in Pine, which has the firebox and the top chamber. Bo is in Cedar, which has the middle.
+pub data Village { master: TestClient, ann: TestClient, bo: TestClient, firing_id: Text }
+
+// It's 18:00 at the kiln, and `spring_plan` is on the board.
+pub fn planned() -> Village {
+  (master, (ann, ann_id), (bo, bo_id)) = (signed_in("master"), invited("ann"), invited("bo"))
+  (pine, cedar) = (master.send(Server.crews.add("Pine")), master.send(Server.crews.add("Cedar")))
+  master.send(Server.crews.assign(ann_id, pine))
+  master.send(Server.crews.assign(bo_id, cedar))
+  firing_id = master.send(Server.planning.create(spring_plan(pine, cedar)))
+  Village { master, ann, bo, firing_id }
+}
+
+// The kiln has been lit at 19:00, as planned.
+pub fn burning() -> Village {
+  village = planned()
+  village.skip_to(0s)
+  village.master.send(Server.leading.light(village.firing_id))
+  village
+}
+
+// Sets the clock to this long after 19:00. The scene's own steps add less than a second to that.
+pub fn Village.skip_to(self, after_start: Duration) {
+  move_clock(spring_plan().start() + after_start - @board().now)
+}
+
+pub fn Village.board(self) -> Board {
+  @master.send(Server.board.latest()) else panic("a firing has been planned")
+}
+
+pub fn Village.burned(self) -> List<Int> { @board().chambers.map(it => it.burned) }
+
+pub fn Village.check_in(self, stoker: TestClient, report: CheckIn) {
+  stoker.send(Server.stoking.check_in(@firing_id, report))
+}
+
+pub fn Village.finish(self, chamber: Int) {
+  @master.send(Server.leading.finish(@firing_id, chamber))
+}
+
+// Ann reports the chamber's wood and both its cones bent, and the master gives the word.
+pub fn Village.fire_chamber(self, chamber: Size, bundles: Burned = 0) {
+  @check_in(@ann, CheckIn { chamber, bundles, left: :bent, right: :bent })
+  @finish(chamber)
+}
