@@ -36,3 +36,24 @@ fieldset[name=code] { display: contents }
 
 #turns .due { flex: none; text-align: end }
 #turns .mine { padding-inline-start: .75rem; box-shadow: inset 3px 0 var(--primary) }
+
+.board { display: grid; gap: 2rem; align-items: start }
+@media (width >= 56rem) { .board { grid-template-columns: 1fr 1fr } }
+.outlook { --gap: 2rem }
+
+.cone { flex: none; width: 2rem; height: 2rem; fill: var(--muted-foreground) }
+.cone rect { fill: var(--muted-foreground); opacity: .45 }
+.cone-unseen path { fill: none; stroke: var(--muted-foreground); stroke-dasharray: 2 2 }
+.cone-leaning path { fill: #e09a1a }
+.cone-bent path { fill: #e4531b }
+
+/* These are pressed in the dark, with gloves on. */
+#check-in select { width: auto }
+#check-in > button { min-height: 3.25rem; width: 100%; font-size: 1.1rem }
+.counter { display: grid; grid-template-columns: 1fr 2fr 1fr; gap: .4rem .5rem }
+.counter > :is(label, .field-error) { grid-column: 1 / -1 }
+.counter > :is(button, input) { width: 100%; height: 3.5rem }
+.counter input { text-align: center; font-size: 1.6rem; font-weight: 600 }
+.cone-choice { display: grid; grid-template-columns: repeat(4, 1fr); gap: .5rem; min-width: 0; margin: 0; padding: 0; border: 0 }
+.cone-choice button { flex-direction: column; gap: .1rem; height: auto; padding: .45rem 0; font-size: .8rem }
+.cone-choice [aria-pressed=true] { border-color: var(--primary); box-shadow: inset 0 0 0 1px var(--primary); background: color-mix(in oklab, var(--primary) 10%, var(--card)) }

@@ -3,6 +3,7 @@ import icons { Icon }
 import ../../share/kiln_time
 import ../../src/account
 import ../../src/board { Board }
+import ./check_in_form { CheckInForm }
 import ./headlines { CrewHeadline, WoodHeadline }
 import ./layout { Shell }
 import ./outlook { TurnList, WoodFigures }
@@ -38,9 +39,14 @@ view FiringBoard(board: Board) {
   if not board.turns.is_empty() {
     <div class="headlines"><CrewHeadline board={board}/><WoodHeadline board={board}/></div>
   }
-  <div class="columns">
-    if not board.turns.is_empty() { <TurnList board={board}/> }
-    <WoodFigures board={board}/>
+  <div class="board">
+    <div class="card stack at-the-kiln">
+      if board.stage is not :planned { <CheckInForm board={board}/> }
+    </div>
+    <div class="stack outlook">
+      if not board.turns.is_empty() { <TurnList board={board}/> }
+      <WoodFigures board={board}/>
+    </div>
   </div>
 }
 

@@ -1,0 +1,152 @@
+import tasks
+import test_tabs { css }
+import server/scenarios { kill, start, wait }
+import ./main { play }
+import ./village { burning, planned }
+import ./leading
+
+test "a stoker checks in with wood, a cone and a note" with scenarios, test_tabs {
+  play(() => {
+    village = burning()
+    tab = village.ann.open_tab("/")
+    tab.click("Check in for Firebox")
+    expect tab.is_visible("Count some bundles, look at a cone or leave a note first.")
+
+    for button in ["One fewer", "One more", "One more", "One more", "One fewer", "Right: Leaning"] {
+      tab.click(button)
+    }
+
+    tab.click("Check in for Firebox")
+    expect tab.is_visible("Checked in for Firebox, with 2 bundles.")
+    expect village.burned() == [2, 0, 0]
+    expect village.board().fire is some(fire) and fire.left is none and fire.right?.cone == :leaning
+    expect tab.value(css("#bundles")) == "0"
+    expect tab.attribute("Right: Didn't look", "aria-pressed") == "true"
+  })
+}
+
+test "a count that can't be right isn't sent" with scenarios, test_tabs {
+  play(() => {
+    village = burning()
+    tab = village.ann.open_tab("/")
+    tab.click("Left: Bent")
+    tab.type(css("#bundles"), each("-3", "1000", "a few"))
+    tab.click("Check in for Firebox")
+    expect village.burned() == [0, 0, 0] and village.board().fire?.left is none
+  })
+}
+
+test "wood from a screen that's out of date stays with the chamber that it showed"
+    with scenarios, test_tabs {
+  play(() => {
+    village = burning()
+    tab = village.bo.open_tab("/")
+    tab.set_network(:offline)
+    village.fire_chamber(0, bundles: 90)
+    tab.type(css("#bundles"), "7")
+    tab.click("Check in for Firebox")
+    tab.set_network(:ok)
+    wait(20s)
+    expect village.burned() == [97, 0, 0] and tab.is_visible("Check in for Middle")
+  })
+}
+
+test "a check-in that's half made stays with its chamber when the board moves on"
+    with scenarios, test_tabs {
+  play(() => {
+    village = burning()
+    tab = village.bo.open_tab("/")
+    match each(0..3) {
+      0 => tab.type(css("#bundles"), "1")
+      1 => tab.click("One more")
+      else => tab.click("Left: Bent")
+    }
+
+    village.fire_chamber(0)
+    wait(3s)
+    expect tab.is_visible("Firebox is no longer burning. This check-in will still count for it.")
+    tab.type(css("#bundles"), "7")
+    tab.click("Left: Bent")
+    tab.click("Right: Bent")
+    tab.click("Check in for Firebox")
+    expect village.burned() == [7, 0, 0]
+    expect village.board().fire is some(fire) and fire.left is none and not fire.is_ready
+  })
+}
+
+test "moving a check-in to another chamber keeps its wood, and drops its cones"
+    with scenarios, test_tabs {
+  play(() => {
+    village = burning()
+    tab = village.bo.open_tab("/")
+    tab.type(css("#bundles"), "7")
+    tab.click("Left: Bent")
+    village.fire_chamber(0)
+    wait(3s)
+    tab.type("Chamber", "Middle")
+    tab.click("Check in for Middle")
+    expect village.burned() == [0, 7, 0] and village.board().fire?.left is none
+  })
+}
+
+test "wood still counts if it's logged after the firing is over" with scenarios {
+  play(() => {
+    village = burning()
+    for chamber in 0..3 { village.fire_chamber(chamber) }
+    village.check_in(village.bo, CheckIn { chamber: 2, bundles: 4 })
+    expect village.burned() == [0, 0, 4]
+    expect village.check_in(village.bo, CheckIn { chamber: 3, bundles: 4 }) fails e
+      and e.message == "The fire hasn't reached that chamber."
+  })
+}
+
+test "nobody checks in ahead of the fire" with scenarios {
+  play(() => {
+    village = planned()
+    expect village.check_in(village.ann, CheckIn { chamber: 0, bundles: 1 }) fails e
+      and e.message == "The kiln hasn't been lit yet."
+    village.master.send(Server.leading.light(village.firing_id))
+    expect village.check_in(village.ann, CheckIn { chamber: 1, left: :bent }) fails e
+      and e.message == "The fire hasn't reached that chamber."
+  })
+}
+
+test "stokers who check in at once all count, even as the chamber is finished" with scenarios {
+  simulate(only: [], () => play(() => {
+    village = burning()
+    village.check_in(village.ann, CheckIn { chamber: 0, left: :bent, right: :bent })
+    same = CheckIn { chamber: 0, bundles: 5 }
+    _ = tasks.map_index(5, i => match i {
+      0 => village.finish(0)
+      1 | 2 => village.check_in(village.ann, same)
+      else => village.check_in(village.bo, same)
+    })
+
+    expect village.burned() == [20, 0, 0] and village.board().fire?.chamber == 1
+  }))
+}
+
+test "a check-in whose reply is lost counts once" with scenarios, test_tabs {
+  play(() => {
+    village = burning()
+    tab = village.ann.open_tab("/")
+    tab.type(css("#bundles"), "6")
+    tab.set_network(:lost_reply(1), only: "/_calls/stoking/check_in")
+    tab.click("Check in for Firebox")
+    wait(40s)
+    expect village.burned() == [6, 0, 0] and tab.value(css("#bundles")) == "0"
+  })
+}
+
+test "a check-in outlasts a crash, and counts once if it's sent again" with scenarios {
+  play(() => {
+    village = burning()
+    same_call = village.ann.with_header("idempotency-key", "k1")
+    village.check_in(same_call, CheckIn { chamber: 0, bundles: 6 })
+    kill()
+    start([])
+    expect village.burned() == [6, 0, 0]
+    village.check_in(same_call, CheckIn { chamber: 0, bundles: 6 })
+    expect village.burned() == [6, 0, 0]
+  })
+}
