@@ -40,3 +40,4 @@ The forecast:
 - A burning chamber is given at least 15 more minutes, and wood for the time that it has left, until both its cones are bent. From then on the next crew is needed at any moment.
 - Wood that was burned is always accepted, even if it's more than was stacked. None is then taken to be left.
 - A check-in that has been begun keeps its chamber when the board moves on. The stoker can choose any chamber that the fire has reached, even after the firing is over.
+- The master can change the stack, and the hours, wood and crew of any unfinished chamber, until the firing is over.

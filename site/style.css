@@ -57,3 +57,15 @@ fieldset[name=code] { display: contents }
 .cone-choice { display: grid; grid-template-columns: repeat(4, 1fr); gap: .5rem; min-width: 0; margin: 0; padding: 0; border: 0 }
 .cone-choice button { flex-direction: column; gap: .1rem; height: auto; padding: .45rem 0; font-size: .8rem }
 .cone-choice [aria-pressed=true] { border-color: var(--primary); box-shadow: inset 0 0 0 1px var(--primary); background: color-mix(in oklab, var(--primary) 10%, var(--card)) }
+
+#fire { padding-bottom: 1.25rem; border-bottom: 1px solid var(--border) }
+#fire > button { min-height: 3rem; width: 100% }
+.pair { display: grid; grid-template-columns: 1fr 1fr; gap: 1rem }
+.gauge p { margin: 0 0 .3rem; color: var(--muted-foreground) }
+.gauge strong { color: var(--foreground) }
+.gauge div { height: .5rem; border-radius: .25rem; background: var(--border) }
+.gauge div div { background: var(--primary) }
+.gauge.over strong { color: var(--destructive) }
+.cone-state { display: flex; gap: .6rem; align-items: center }
+.cone-state .cone { width: 2.5rem; height: 2.5rem }
+.cone-state small { display: block; color: var(--muted-foreground) }

@@ -5,7 +5,9 @@ import ./account { signed_in }
 import ./main { play }
 import ./people { invited }
 import ./plan { Chamber }
+import ./village { burning }
 import ./crews
+import ./leading
 
 // Scenes begin at 18:00 on Monday 1 March at the kiln. This is to be lit an hour later, and takes
 // 20 hours and 200 bundles.
@@ -97,5 +99,45 @@ test "a plan only names crews that exist, and keeps them from being removed" wit
     pine = master.send(Server.crews.add("Pine"))
     _ = master.send(Server.planning.create(spring_plan(pine)))
     expect master.send(Server.crews.remove(pine)) fails e and e.message.contains("Spring firing")
+  })
+}
+
+test "once the kiln is lit, only what's ahead of the fire can be replanned" with scenarios {
+  play(() => {
+    village = burning()
+    village.fire_chamber(0)
+    (master, id) = (copy village.master, copy village.firing_id)
+    seen = saved_plan(master)
+    var (shorter, swapped, rewritten) = (copy seen, copy seen, copy seen)
+    shorter.chambers.truncate(2)
+    swapped.chambers.swap(1, 2)
+    rewritten.chambers[0].bundles = 1
+    for (changed, why) in [(shorter, "been lit"), (swapped, "been lit"), (rewritten, "finished")] {
+      expect master.send(Server.planning.update(id, Edit.of(seen, changed))) fails e
+        and e.message.contains(why)
+    }
+
+    expect master.send(Server.planning.discard(id)) fails e and e.message.contains("been lit")
+    master.send(Server.leading.stop(id))
+    expect master.send(Server.planning.update(id, Edit.of(seen, seen))) fails e
+      and e.message.contains("is over")
+    expect saved_plan(master).chambers == seen.chambers  // The next plan starts from this one.
+  })
+}
+
+test "the plan can be saved on a later day, though a chamber finished while it was being changed"
+    with scenarios, test_tabs {
+  play(() => {
+    village = burning()
+    village.skip_to(10h)
+    tab = village.master.open_tab("/plan")
+    tab.type("Bundles for chamber 1", "111")
+    tab.type("Bundles for chamber 2", "75")
+    village.fire_chamber(0, bundles: 100)
+    scenarios.wait(3s)
+    expect tab.is_disabled("Bundles for chamber 1") and not tab.is_visible("Add a chamber")
+    tab.click("Save the plan")
+    expect saved_plan(village.master).chambers.map(it => Int(it.bundles)) == [100, 75, 40]
+    expect tab.texts(css("#wood dd")) == ["100", "120", "115"]
   })
 }

@@ -4,6 +4,7 @@ import ../../share/kiln_time
 import ../../src/account
 import ../../src/board { Board }
 import ./check_in_form { CheckInForm }
+import ./fire_panel { BeforeLighting, FirePanel, MasterMenu }
 import ./headlines { CrewHeadline, WoodHeadline }
 import ./layout { Shell }
 import ./outlook { TurnList, WoodFigures }
@@ -33,18 +34,30 @@ view BoardScreen() at "/" in Shell {
 }
 
 view FiringBoard(board: Board) {
+  live is_open = board.stage is :planned | :burning
+
   <header>
     <hgroup><h1>{board.name}</h1><p>{progress(board)}</p></hgroup>
+    if board.may_lead and @is_open {
+      <MasterMenu board={board}/>
+    } else if board.may_lead {
+      <a class="button" href="/plan">"Plan the next firing"</a>
+    }
   </header>
-  if not board.turns.is_empty() {
+  if @is_open {
     <div class="headlines"><CrewHeadline board={board}/><WoodHeadline board={board}/></div>
   }
   <div class="board">
     <div class="card stack at-the-kiln">
-      if board.stage is not :planned { <CheckInForm board={board}/> }
+      if board.fire is some(fire) { <FirePanel board={board} fire={fire}/> }
+      if board.stage is :planned {
+        <BeforeLighting board={board}/>
+      } else {
+        <CheckInForm board={board}/>
+      }
     </div>
     <div class="stack outlook">
-      if not board.turns.is_empty() { <TurnList board={board}/> }
+      if @is_open { <TurnList board={board}/> }
       <WoodFigures board={board}/>
     </div>
   </div>

@@ -10,10 +10,32 @@ import ./layout { Field }
 pub view PlanFields(edit plan: Draft<Plan>, sheet: PlanSheet) {
   fn add_chamber() { @plan.chambers.add().id.set(Random.below(1 << 50)) }
 
+  // A chamber may be finished while its row is being changed. The row is then locked, so what was
+  // typed there has to go, or the plan could never be saved.
+  task restore_finished_chambers {
+    restart on sheet.finished_count
+
+    for i in 0..min(sheet.finished_count, @plan.chambers.size) {
+      @plan.chambers[i].set(sheet.plan.chambers[i])
+    }
+  }
+
   <div class="plan-basics">
     <Field label="Name" value={edit @plan.name} required/>
-    <Field label="Day to light" type="date" value={edit @plan.day} required/>
-    <Field label="Time, in Japan" type="time" value={edit @plan.time} required/>
+    <Field
+      label="Day to light"
+      type="date"
+      value={edit @plan.day}
+      required
+      disabled={sheet.is_lit}
+    />
+    <Field
+      label="Time, in Japan"
+      type="time"
+      value={edit @plan.time}
+      required
+      disabled={sheet.is_lit}
+    />
     <Field
       label="Bundles stacked at the start"
       inputmode="numeric"
@@ -26,21 +48,34 @@ pub view PlanFields(edit plan: Draft<Plan>, sheet: PlanSheet) {
     for i, chamber in @plan.chambers {
       <li>
         <span class="position">"{i + 1}"</span>
-        <ChamberFields chamber={edit @plan.chambers[i]} number={i + 1} crews={sheet.crews}/>
-        <button
-          type="button"
-          class="ghost icon"
-          aria-label="Remove chamber {i + 1}"
-          disabled={@plan.chambers.size == 1}
-          on.click={_ = @plan.chambers.remove(i)}
-        >
-          <Icon name={icons.x}/>
-        </button>
+        <ChamberFields
+          chamber={edit @plan.chambers[i]}
+          number={i + 1}
+          crews={sheet.crews}
+          is_finished={i < sheet.finished_count}
+        />
+        if not sheet.is_lit {
+          <button
+            type="button"
+            class="ghost icon"
+            aria-label="Remove chamber {i + 1}"
+            disabled={@plan.chambers.size == 1}
+            on.click={_ = @plan.chambers.remove(i)}
+          >
+            <Icon name={icons.x}/>
+          </button>
+        }
       </li>
     }
   </ol>
   <div class="row">
-    <button type="button" on.click={add_chamber()}><Icon name={icons.plus}/>"Add a chamber"</button>
+    if sheet.is_lit {
+      <p class="muted">"The kiln is lit, so only the chambers that aren't finished can change."</p>
+    } else {
+      <button type="button" on.click={add_chamber()}>
+        <Icon name={icons.plus}/>"Add a chamber"
+      </button>
+    }
     <Totals plan={@plan}/>
   </div>
   if sheet.crews.is_empty() {
@@ -50,8 +85,13 @@ pub view PlanFields(edit plan: Draft<Plan>, sheet: PlanSheet) {
   }
 }
 
-view ChamberFields(edit chamber: Draft<Chamber>, number: Int, crews: [CrewChoice]) {
-  <fieldset>
+view ChamberFields(
+  edit chamber: Draft<Chamber>,
+  number: Int,
+  crews: [CrewChoice],
+  is_finished: Bool,
+) {
+  <fieldset disabled={is_finished}>
     <Field label="Name" aria-label="Name of chamber {number}" value={edit @chamber.name} required/>
     <Field
       label="Hours"

@@ -41,9 +41,11 @@ view PlanEditor(id: Text, sheet: PlanSheet) {
 
   <header>
     <h1>"The plan"</h1>
-    <button class="ghost" on.click={await ask_to_discard(id)}>
-      <Icon name={icons.trash_2}/>"Discard the plan"
-    </button>
+    if not sheet.is_lit {
+      <button class="ghost" on.click={await ask_to_discard(id)}>
+        <Icon name={icons.trash_2}/>"Discard the plan"
+      </button>
+    }
   </header>
   <form
     edits={edit @draft}
