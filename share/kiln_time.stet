@@ -15,10 +15,15 @@ pub fn clock(at: Moment) -> Text {
   "{of_day.hour.zero_pad(2)}:{of_day.minute.zero_pad(2)}"
 }
 
+fn weekday(at: Moment) -> Str { weekdays[day(at).weekday() - 1] }
+
+// As in "Tue 03:40".
+pub fn weekday_and_clock(at: Moment) -> Text { "{weekday(at)} {clock(at)}" }
+
 // As in "Tue 2 Mar".
 pub fn date(at: Moment) -> Text {
   local = day(at)
-  "{weekdays[local.weekday() - 1]} {local.day} {time.month_names[local.month - 1].first_bytes(3)}"
+  "{weekday(at)} {local.day} {time.month_names[local.month - 1].first_bytes(3)}"
 }
 
 // As in "Tue 2 Mar, 03:40".

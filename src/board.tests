@@ -6,6 +6,7 @@ import ./kiln_log { CheckIn }
 import ./main { play }
 import ./people { invited }
 import ./village { burning, planned }
+import ./leading
 
 pub fn headline(tab: BrowserTab, id: Str) -> List<Text> { tab.texts(css("#{id} h2, #{id} p")) }
 
@@ -102,5 +103,26 @@ test "the board says so if more has been burned than was counted" with scenarios
     tab = village.ann.open_tab("/")
     expect headline(tab, "wood-outlook")[1] == "By the log, there's no wood left."
     expect tab.has_text(css("#wood"), "More has been burned than was counted.")
+  })
+}
+
+test "the picture shows where the fire is, and what each chamber has used"
+    with scenarios, test_tabs {
+  play(() => {
+    village = burning()
+    village.skip_to(12h + 10s)
+    village.fire_chamber(0, bundles: 130)
+    village.check_in(village.bo, CheckIn { chamber: 1, bundles: 1 })
+    village.skip_to(12h + 45m + 30s)
+    tab = village.ann.open_tab("/")
+    expect tab.texts(css(".heat-finished strong, .heat-finished .caption"))
+      == ["Firebox", "12 h · 130 bundles"]
+    expect tab.texts(css(".heat-burning strong, .heat-burning .caption"))
+      == ["Middle", "45 min · 1 bundle"]
+    expect tab.texts(css(".heat-cold strong, .heat-cold .caption")) == ["Top", "from Tue 14:12"]
+
+    village.master.send(Server.leading.stop(village.firing_id))
+    wait(3s)
+    expect tab.texts(css(".caption")) == ["12 h · 130 bundles", "not finished", "not fired"]
   })
 }

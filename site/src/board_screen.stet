@@ -6,6 +6,7 @@ import ../../src/board { Board }
 import ./check_in_form { CheckInForm }
 import ./fire_panel { BeforeLighting, FirePanel, MasterMenu }
 import ./headlines { CrewHeadline, WoodHeadline }
+import ./kiln_picture { KilnPicture }
 import ./layout { Shell }
 import ./outlook { TurnList, WoodFigures }
 
@@ -47,6 +48,7 @@ view FiringBoard(board: Board) {
   if @is_open {
     <div class="headlines"><CrewHeadline board={board}/><WoodHeadline board={board}/></div>
   }
+  <KilnPicture board={board}/>
   <div class="board">
     <div class="card stack at-the-kiln">
       if board.fire is some(fire) { <FirePanel board={board} fire={fire}/> }
