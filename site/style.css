@@ -3,6 +3,10 @@
 /* The build works out the page's colors from this one. `stet doc PAGE-PARTS.look` has the other settings, and the classes. */
 @palette { color: #b8431a; gray: warm }
 
+:root { --font-heading: "Hiragino Mincho ProN", "Yu Mincho", "Iowan Old Style", Georgia, "Liberation Serif", serif }
+h1 { font-size: 2.1rem }
+h2 { font-size: 1.3rem }
+
 .sign-in { width: 100%; max-width: 24rem; margin-inline: auto }
 .signed-out { visibility: hidden }
 .sign-in-again { width: 26rem; border: 0; background: none; box-shadow: none }
@@ -28,7 +32,7 @@ fieldset[name=code] { display: contents }
 .headlines { display: grid; gap: 1rem; grid-template-columns: repeat(auto-fit, minmax(min(20rem, 100%), 1fr)) }
 .headline { --tone: var(--muted-foreground); display: flex; gap: 1rem; align-items: center; padding: 1rem 1.25rem; border: 1px solid color-mix(in oklab, var(--tone) 30%, transparent); border-radius: var(--radius); background: color-mix(in oklab, var(--tone) 8%, var(--background)) }
 .headline > svg { flex: none; width: 2rem; height: 2rem; color: var(--tone) }
-.headline h2 { margin: 0; font-size: 1.35rem }
+.headline h2 { margin: 0; font-size: 1.45rem }
 .headline p { margin: 0; color: var(--muted-foreground) }
 .tone-urgent { --tone: light-dark(#b45309, #fbbf24) }
 .tone-alarm { --tone: var(--destructive) }
@@ -39,6 +43,7 @@ fieldset[name=code] { display: contents }
 
 .board { display: grid; gap: 2rem; align-items: start }
 @media (width >= 56rem) { .board { grid-template-columns: 1fr 1fr } }
+#wood .stats { grid-template-columns: repeat(3, 1fr) }
 .outlook { --gap: 2rem }
 
 .cone { flex: none; width: 2rem; height: 2rem; fill: var(--muted-foreground) }

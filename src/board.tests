@@ -70,6 +70,7 @@ test "a slow and hungry firebox puts the crews back, and warns of a shortage"
       "The firing should end today at 19:00. The forecast allows 20% more time than planned.",
       "Started with 220 bundles. The forecast allows 30% more wood than planned.",
     ]
+    expect headline(village.master.open_tab("/"), "my-turn") == headline(tab, "my-turn")
     expect headline(village.bo.open_tab("/"), "my-turn")
       == ["Cedar is stoking now", "Your turn should end today at 14:12."]
   })
@@ -92,7 +93,7 @@ test "a resting crew's board follows the clock and the cones" with scenarios, te
     village.fire_chamber(1)
     wait(3s)
     expect tab.is_visible("Cedar can rest")
-    expect village.master.open_tab("/").is_visible("You aren't in a crew")
+    expect village.master.open_tab("/").is_visible("The last turn has begun")
   })
 }
 

@@ -13,7 +13,7 @@ pub view FirePanel(board: Board, fire: Fire) {
   chamber = board.chambers[fire.chamber]
 
   <div id="fire" class="stack">
-    <h2>"The fire is in {chamber.name}"</h2>
+    <h2>"{chamber.name} is burning"</h2>
     <div class="pair">
       <Gauge
         used={kiln_time.span(chamber.time_taken)}

@@ -2,7 +2,7 @@
 // wood will last.
 import icons { Icon }
 import ../../share/wording
-import ../../src/board { Board }
+import ../../src/board { Board, CrewTurn }
 
 type Tone = calm | urgent | alarm
 
@@ -29,27 +29,39 @@ pub view CrewHeadline(board: Board) {
 data Message { title: Text, detail: Text, tone: Tone = :calm }
 
 fn crew_message(board: Board) -> Message {
-  crew = board.my_crew else return Message {
-    title: "You aren't in a crew",
-    detail: "The kiln master can put you in one. You can check in either way.",
-  }
-
+  crew = board.my_crew else return message_for_anyone(board)
   mine = board.turns.first_where(it => it.is_mine) else return Message {
     title: "{crew} can rest",
     detail: "Your crew has no more chambers in this firing.",
   }
 
-  turn = mine.turn
-  if turn.has_begun {
-    detail = "Your turn should end {wording.when(turn.ends_at, board.now)}."
+  if mine.turn.has_begun {
+    detail = "Your turn should end {wording.when(mine.turn.ends_at, board.now)}."
     return Message { title: "{crew} is stoking now", detail, tone: :urgent }
   }
 
-  chamber = board.chambers[turn.first_chamber].name
+  is_soon = mine.turn.starts_at - board.now <= 1h
+  Message { ..call_for(mine, board), tone: if is_soon { :urgent } else { :calm } }
+}
+
+// Someone who has no crew, as the master often hasn't, is told of the next change of crews.
+fn message_for_anyone(board: Board) -> Message {
+  if board.turns.first_where(it => not it.turn.has_begun) is some(next) {
+    return call_for(next, board)
+  }
+
+  end = board.turns.last()?.turn.ends_at else board.now
   Message {
-    title: "{crew} is needed {wording.countdown(turn.starts_at, board.now)}",
-    detail: "{chamber} should start {wording.when(turn.starts_at, board.now)}.",
-    tone: if turn.starts_at - board.now <= 1h { :urgent } else { :calm },
+    title: "The last turn has begun",
+    detail: "It should end {wording.when(end, board.now)}.",
+  }
+}
+
+fn call_for(next: CrewTurn, board: Board) -> Message {
+  (start, chamber) = (next.turn.starts_at, board.chambers[next.turn.first_chamber].name)
+  Message {
+    title: "{next.crew else "A crew"} is needed {wording.countdown(start, board.now)}",
+    detail: "{chamber} should start {wording.when(start, board.now)}.",
   }
 }
 

@@ -1,11 +1,12 @@
 /* It's always night here, whatever the page's colors, so that the fire shows. */
 .kiln {
   --climb: 4.5rem;
+  --footing: 3.75rem;
   --earth: #241a17;
   position: relative;
   display: flex;
-  height: 15.5rem;
-  margin: 0;
+  height: 16.5rem;
+  margin-inline: 0;
   overflow: hidden;
   border-radius: var(--radius);
   background: linear-gradient(#141a33, #34305a 60%, #6b4152);
@@ -24,13 +25,13 @@
 
 ol { position: relative; flex: 1; display: flex; min-width: 0; margin: 0; padding: 0; list-style: none }
 li, .flue { display: flex; flex-direction: column; justify-content: end }
-li { flex: 1; min-width: 0; margin: 0; container-type: inline-size }
+li { flex: 1; min-width: 0; margin: 0 }
 
 .ground {
   display: flex;
   flex-direction: column;
   justify-content: end;
-  height: calc(3.75rem + var(--climb) * var(--up) / 100);
+  height: calc(var(--footing) + var(--climb) * var(--up) / 100);
   margin-inline-end: -1px;
   padding: 0 .25rem .6rem;
   border-top: 3px solid #4a352c;
@@ -63,7 +64,6 @@ li { flex: 1; min-width: 0; margin: 0; container-type: inline-size }
   height: 2.6rem;
   border-radius: 1.3rem 1.3rem 0 0;
   background: #191312;
-  color: #c9b5a5;
 }
 .stoke-hole :global(svg) { width: 60%; height: 60% }
 
@@ -87,14 +87,16 @@ li { flex: 1; min-width: 0; margin: 0; container-type: inline-size }
 @media (prefers-reduced-motion: reduce) { .heat-burning .vault, .smoking i { animation: none } }
 
 @media (width < 40rem) {
-  .kiln { --climb: 3rem; height: 11rem }
+  .kiln { --climb: 3rem; height: 11.5rem }
   .vault, .chimney { height: 3.5rem }
   .stoke-hole { height: 1.8rem }
+  .crowded strong { display: none }
 }
 
-/* The lists below say all that a narrow chamber has no room for. */
-@container (width < 9.5rem) {
+/* The board's lists and the record say all that a narrow chamber has no room for. */
+.crowded { --footing: 4.75rem }
+.crowded .ground > * { white-space: normal; max-height: 2.6em; font-size: .72rem }
+@media (width < 56rem) {
   .caption { display: none }
   .ground strong { white-space: normal; max-height: 2.6em; font-size: .72rem; font-weight: 500 }
 }
-@container (width < 3.2rem) { .ground strong { display: none } }

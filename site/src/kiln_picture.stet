@@ -5,7 +5,12 @@ import ../../share/wording
 import ../../src/board { Board, ChamberRow }
 
 pub view KilnPicture(board: Board) {
-  <figure class="kiln" class.smoking={board.stage is :burning} aria-label="The kiln's chambers">
+  <figure
+    class="kiln"
+    class.crowded={board.chambers.size > 6}
+    class.smoking={board.stage is :burning}
+    aria-label="The kiln's chambers"
+  >
     <svg class="ridges" viewBox="0 0 100 30" preserveAspectRatio="none" aria-hidden="true">
       <path d="M0 15Q6 7 12 12T24 9T38 11T52 5T68 8T84 3T100 5V30H0Z"/>
       <path d="M0 22Q9 15 18 19T36 16T56 15T78 11T100 10V30H0Z"/>
@@ -32,7 +37,7 @@ view ChamberPicture(chamber: ChamberRow, percent_up: Int) {
         match chamber.heat {
           :burning => <Icon name={icons.flame}/>
           :finished => <Icon name={icons.check}/>
-          :cold | :unfinished => "{chamber.position + 1}"
+          :cold | :unfinished => {}
         }
       </div>
     </div>
