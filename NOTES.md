@@ -41,3 +41,5 @@ The forecast:
 - Wood that was burned is always accepted, even if it's more than was stacked. None is then taken to be left.
 - A check-in that has been begun keeps its chamber when the board moves on. The stoker can choose any chamber that the fire has reached, even after the firing is over.
 - The master can change the stack, and the hours, wood and crew of any unfinished chamber, until the firing is over.
+- Striking out a check-in takes back its wood and what it said of the cones, but never a chamber that has been finished.
+- Any stoker can log wood that's brought in while the kiln burns.

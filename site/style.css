@@ -74,3 +74,6 @@ fieldset[name=code] { display: contents }
 .cone-state { display: flex; gap: .6rem; align-items: center }
 .cone-state .cone { width: 2.5rem; height: 2.5rem }
 .cone-state small { display: block; color: var(--muted-foreground) }
+
+.report { margin: 0; overflow-wrap: anywhere }
+.report:has(del) { color: var(--muted-foreground) }

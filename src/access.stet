@@ -15,6 +15,7 @@ pub table Action | least: Role | refusal: Str {
   light          | :master     | "Only the kiln master can light the kiln."
   finish         | :master     | "Only the kiln master can finish a chamber."
   stop           | :master     | "Only the kiln master can end a firing."
+  strike_others  | :master     | "Only the kiln master can strike out someone else's entry."
 }
 
 pub fn may(rank: Int, action: Action) -> Bool { rank >= action.least.rank() }
@@ -52,4 +53,15 @@ pub fn firing(db: State, rank: Int, id: Str, action: Action) -> Firing {
 pub fn log(db: State, rank: Int, firing_id: Str) -> List<(Text, Entry)> {
   permit(rank, :look)
   db.log.all().under(firing_id).map(row => (row.key().1, row.value()))
+}
+
+pub fn may_strike(user_id: Str, rank: Int, entry: Entry) -> Bool {
+  may(rank, if entry.author_id == user_id { :stoke } else { :strike_others })
+}
+
+pub fn entry_to_strike(db: State, user_id: Str, rank: Int, key: (Text, Text)) -> Entry {
+  permit(rank, :stoke)
+  entry = db.log.get(key) else fail calls.not_found("There's no such entry in the log.")
+  if not may_strike(user_id, rank, entry) { fail calls.forbidden(Action.strike_others.refusal) }
+  entry
 }

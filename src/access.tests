@@ -9,6 +9,7 @@ import ./planning { spring_plan }
 import ./crews
 import ./leading
 import ./stoking
+import ./board
 
 // The village shares one board, so this tests the roles. It finds each export by itself, and fails
 // if a visitor, a newcomer, a stoker or someone who has left can use one that isn't listed for
@@ -73,6 +74,9 @@ fn fire_a_chamber(master: TestClient, stoker: TestClient) {
   _ = master.send(Server.planning.update(id, calls.Edit.of(spring_plan(), spring_plan())))
   master.send(Server.leading.light(id))
   stoker.send(Server.stoking.check_in(id, CheckIn { chamber: 0, left: :bent, right: :bent }))
+  stoker.send(Server.stoking.bring_wood(id, 20))
+  delivery = master.send(Server.board.latest())?.recent[0].id else panic("it's on the board")
+  stoker.send(Server.stoking.strike_out(id, delivery))
   master.send(Server.leading.finish(id, 0))
   master.send(Server.leading.stop(id))
 }

@@ -8,6 +8,8 @@ import ./forecast
 import ./forecast { Stint }
 import ./kiln_log
 import ./kiln_log { Cone, Entry, Side }
+import ./records
+import ./records { Line }
 import ./state { State }
 import ./turns
 import ./turns { Turn }
@@ -51,6 +53,7 @@ pub data Board {
   wood: Woodpile,
   time_pace: Int,
   wood_pace: Int,
+  recent: List<Line>,
   my_crew: Text?,
   may_lead: Bool,
 }
@@ -84,6 +87,7 @@ fn describe(db: State, user: User, firing_id: Str, saved: Firing, now: Moment) -
     wood: woodpile.of(saved, log, expected.stints, now),
     time_pace: expected.time_pace,
     wood_pace: expected.wood_pace,
+    recent: records.lines(db, user, firing_id, count: 5),
     my_crew: db.crew_name(my_crew_id),
     may_lead: access.may(user.role, :finish),
   }

@@ -3,6 +3,7 @@ import calls
 import server/backend { Tx }
 import ./access
 import ./kiln_log { CheckIn, Entry }
+import ./plan { Bundles }
 import ./state { State }
 
 // The report names its own chamber, which may have been finished since the screen showed it. The
@@ -23,4 +24,20 @@ export mutation check_in(edit db: State, edit tx: Tx, firing_id: Text, report: C
 
   entry = Entry { author_id: tx.user_id, at: tx.now, event: :check_in(report) }
   db.log.insert((firing_id, tx.new_id()), entry)
+}
+
+// Wood that's there before the lighting belongs in the plan's stack.
+export mutation bring_wood(edit db: State, edit tx: Tx, firing_id: Text, bundles: Bundles) {
+  if access.firing(db, tx.role, firing_id, :stoke).stage() is not :burning {
+    fail calls.invalid("Wood can only be brought in while the kiln is burning.")
+  }
+
+  entry = Entry { author_id: tx.user_id, at: tx.now, event: :delivery(bundles) }
+  db.log.insert((firing_id, tx.new_id()), entry)
+}
+
+export mutation strike_out(edit db: State, edit tx: Tx, firing_id: Text, entry_id: Text) {
+  key = (firing_id, entry_id)
+  entry = access.entry_to_strike(db, tx.user_id, tx.role, key)
+  if entry.struck_by is none { db.log.put(key, Entry { ..entry, struck_by: tx.user_id }) }
 }

@@ -150,3 +150,58 @@ test "a check-in outlasts a crash, and counts once if it's sent again" with scen
     expect village.burned() == [6, 0, 0]
   })
 }
+
+test "wood that's brought in ends a shortage" with scenarios, test_tabs {
+  play(() => {
+    village = burning()
+    village.fire_chamber(0, bundles: 130)
+    tab = village.bo.open_tab("/")
+    expect tab.is_visible("40 bundles short")
+    tab.type("Bundles brought in", "45")
+    tab.click("Add to the pile")
+    expect tab.is_visible("At this pace there will be 5 bundles to spare.")
+    expect tab.texts(css("#wood dd")) == ["130", "135", "130"]
+    expect tab.has_text(css("#wood"), "Started with 220 bundles, and 45 more came in.")
+
+    village.master.send(Server.leading.stop(village.firing_id))
+    expect village.bo.send(Server.stoking.bring_wood(village.firing_id, 5)) fails e
+      and e.message.contains("while the kiln is burning")
+  })
+}
+
+test "a mistake that's struck out stays in the log, and no longer counts"
+    with scenarios, test_tabs {
+  play(() => {
+    village = burning()
+    village.check_in(village.bo, CheckIn { chamber: 0, bundles: 4, right: :bent, note: "Windy" })
+    village.skip_to(1h + 10s)
+    village.check_in(village.ann, CheckIn { chamber: 0, bundles: 55, left: :bent })
+    tab = village.ann.open_tab("/")
+    expect tab.count(css("#recent button")) == 1 and village.board().fire?.is_ready == true
+    tab.click("Strike out ann's entry of Mon 20:00")
+    tab.click("Strike it out")
+    expect tab.texts(css("#recent .report, #recent small")) == [
+      "Burned 55 bundles. Left cone bent. Struck out by ann.",
+      "ann · Mon 20:00 · Firebox",
+      "Burned 4 bundles. Right cone bent. “Windy”",
+      "bo · Mon 19:00 · Firebox",
+    ]
+    expect village.burned() == [4, 0, 0] and tab.count(css("#recent button")) == 0
+    expect village.finish(0) fails e and e.message.contains("both sides")
+  })
+}
+
+test "only the master strikes out someone else's entry, and a finished chamber stays so"
+    with scenarios {
+  play(() => {
+    village = burning()
+    village.fire_chamber(0, bundles: 90)
+    striking = Server.stoking.strike_out(village.firing_id, village.board().recent[0].id)
+    expect village.bo.send(striking) fails e
+      and e.message == "Only the kiln master can strike out someone else's entry."
+    village.master.send(striking)
+    village.ann.send(striking)
+    expect village.board().recent[0].struck_by == "Kiln master"
+    expect village.burned() == [0, 0, 0] and village.board().fire?.chamber == 1
+  })
+}

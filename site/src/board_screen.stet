@@ -8,6 +8,7 @@ import ./fire_panel { BeforeLighting, FirePanel, MasterMenu }
 import ./headlines { CrewHeadline, WoodHeadline }
 import ./kiln_picture { KilnPicture }
 import ./layout { Shell }
+import ./log_lines { RecentEntries }
 import ./outlook { TurnList, WoodFigures }
 
 view BoardScreen() at "/" in Shell {
@@ -61,6 +62,7 @@ view FiringBoard(board: Board) {
     <div class="stack outlook">
       if @is_open { <TurnList board={board}/> }
       <WoodFigures board={board}/>
+      if board.stage is not :planned { <RecentEntries board={board}/> }
     </div>
   </div>
 }

@@ -1,6 +1,8 @@
 // The figures behind the headlines: every crew's turn, and the sums for the wood.
+import widgets/toasts
 import ../../share/wording
 import ../../src/board { Board, CrewTurn }
+import ../../src/stoking
 
 pub view TurnList(board: Board) {
   live last_end = board.turns.last()?.turn.ends_at else board.now
@@ -61,7 +63,30 @@ pub view WoodFigures(board: Board) {
         "More has been burned than was counted. Look for a mistake in the log, or for wood that came in and wasn't logged."
       </p>
     }
+    if board.stage is :burning { <DeliveryForm firing_id={board.firing_id}/> }
   </section>
+}
+
+view DeliveryForm(firing_id: Text) {
+  <form
+    class="row"
+    on.submit={
+      await Server.stoking.bring_wood(firing_id, form)
+      form.reset()
+      toasts.show("The wood has been added to the pile.", kind: :success)
+    }
+  >
+    <div>
+      <input
+        name="bundles"
+        inputmode="numeric"
+        aria-label="Bundles brought in"
+        placeholder="Bundles brought in"
+        required
+      />
+    </div>
+    <button>"Add to the pile"</button>
+  </form>
 }
 
 fn pace_sentence(percent: Int, what: Str) -> Text {
