@@ -37,6 +37,12 @@ pub fn crew(db: State, rank: Int, id: Str, action: Action) -> CrewName {
   db.crews.get(id) else fail calls.not_found("That crew has been removed.")
 }
 
+// Oldest first.
+pub fn firings(db: State, rank: Int) -> List<(Text, Firing)> {
+  permit(rank, :look)
+  db.firings.all().to_list()
+}
+
 // Only the latest firing can be open.
 pub fn latest_firing(db: State, rank: Int) -> (Text, Firing)? {
   permit(rank, :look)
@@ -49,8 +55,12 @@ pub fn firing(db: State, rank: Int, id: Str, action: Action) -> Firing {
     else fail calls.not_found("There's no such firing. It may have been discarded.")
 }
 
-// A firing's entries with their ids, oldest first.
-pub fn log(db: State, rank: Int, firing_id: Str) -> List<(Text, Entry)> {
+pub fn entries(db: State, rank: Int, firing_id: Str) -> List<Entry> {
+  permit(rank, :look)
+  db.log_of(firing_id)
+}
+
+pub fn entries_with_ids(db: State, rank: Int, firing_id: Str) -> List<(Text, Entry)> {
   permit(rank, :look)
   db.log.all().under(firing_id).map(row => (row.key().1, row.value()))
 }

@@ -41,7 +41,7 @@ const not_for_newcomers = """
 
 const not_for_stokers = """
   /_calls/* except /_calls/account/* /_calls/reset/* /_calls/session /_calls/sign_out
-  /_calls/board/* /_calls/crews/roster /_calls/stoking/*
+  /_calls/board/* /_calls/crews/roster /_calls/records/* /_calls/stoking/*
   """
 
 // This is called for each of two users, on one server. If the test can't make an export work, it

@@ -8,8 +8,8 @@ import ./forecast
 import ./forecast { Stint }
 import ./kiln_log
 import ./kiln_log { Cone, Entry, Side }
-import ./records
-import ./records { Line }
+import ./log_lines
+import ./log_lines { Line }
 import ./state { State }
 import ./turns
 import ./turns { Turn }
@@ -30,7 +30,7 @@ pub data ChamberRow {
   time_taken: time.Seconds,
   planned_bundles: Int,
   burned: Int,
-  bundles_to_go: Int,
+  finished_by: Text?,
 }
 
 pub data Look { cone: Cone, by: Text, at: Moment }
@@ -64,8 +64,8 @@ export query latest(user: User, db: State, now: Now) -> Board? {
   describe(db, user, id, saved, now)
 }
 
-fn describe(db: State, user: User, firing_id: Str, saved: Firing, now: Moment) -> Board {
-  log = access.log(db, user.role, firing_id).map(((_, entry)) => entry)
+pub fn describe(db: State, user: User, firing_id: Str, saved: Firing, now: Moment) -> Board {
+  log = access.entries(db, user.role, firing_id)
   expected = forecast.of(saved, log, now)
   my_crew_id = db.crew_of.get(user.id)
   Board {
@@ -87,7 +87,7 @@ fn describe(db: State, user: User, firing_id: Str, saved: Firing, now: Moment) -
     wood: woodpile.of(saved, log, expected.stints, now),
     time_pace: expected.time_pace,
     wood_pace: expected.wood_pace,
-    recent: records.lines(db, user, firing_id, count: 5),
+    recent: log_lines.newest(db, user, firing_id, count: 5),
     my_crew: db.crew_name(my_crew_id),
     may_lead: access.may(user.role, :finish),
   }
@@ -113,7 +113,7 @@ fn chamber_row(
     time_taken: saved.time_in(position, now),
     planned_bundles: planned.bundles,
     burned: kiln_log.burned(log, position),
-    bundles_to_go: stint?.bundles else 0,
+    finished_by: saved.finishes.get(position).map(word => account.name_of(db, word.master_id)),
   }
 }
 

@@ -50,6 +50,12 @@ pub fn Firing.time_in(self, chamber: Size, now: Moment) -> Duration {
   max((@ended_at(chamber) else now) - start, 0s)
 }
 
+pub fn Firing.time_in_all(self, now: Moment) -> Duration {
+  start = @lit_at else return 0s
+  end = if @stage() is :finished { @finishes.last()?.at } else { @stopped_at }
+  max((end else now) - start, 0s)
+}
+
 // The log goes by position, so once there's a fire the chambers have to stay where they are.
 pub fn Firing.keeps_chambers(self, new_plan: Plan) -> Bool {
   @lit_at is none or new_plan.chambers.map(it => it.id) == @plan.chambers.map(it => it.id)

@@ -1,52 +1,37 @@
-// Reading the log.
-import server/backend { User }
+// Every firing that has been lit, to look back on when planning the next.
+import server/backend { Now, User }
 import ./access
-import ./account
-import ./firing { Firing }
-import ./kiln_log { Cone, Entry }
+import ./board
+import ./board { Board }
+import ./firing { Stage }
+import ./kiln_log
+import ./log_lines
+import ./log_lines { Line }
 import ./state { State }
 
-// `chamber` is none for wood that was brought in.
-pub data Line {
+pub data Summary {
   key id: Text,
-  at: Moment,
-  author: Text,
-  chamber: Text? = none,
-  bundles: Int = 0,
-  left: Cone? = none,
-  right: Cone? = none,
-  note: Text = "",
-  struck_by: Text?,
-  may_strike: Bool,
+  name: Text,
+  lit_at: Moment,
+  stage: Stage,
+  minutes: Int,
+  burned: Int,
 }
 
-// Newest first.
-pub fn lines(db: State, user: User, firing_id: Str, count: Size = 1 << 50) -> List<Line> {
-  saved = access.firing(db, user.role, firing_id, :look)
-  newest_first = access.log(db, user.role, firing_id).reversed()
-  newest_first[..min(count, newest_first.size)].map(
-    ((id, entry)) => line(db, user, saved, id, entry)
-  )
-}
-
-fn line(db: State, user: User, saved: Firing, id: Str, entry: Entry) -> Line {
-  common = Line {
+export query list(user: User, db: State, now: Now) -> List<Summary> {
+  access.firings(db, user.role).filter_map(((id, saved)) => Summary {
     id,
-    at: entry.at,
-    author: account.name_of(db, entry.author_id),
-    struck_by: entry.struck_by.map(by => account.name_of(db, by)),
-    may_strike: entry.struck_by is none and access.may_strike(user.id, user.role, entry),
-  }
+    name: saved.plan.name,
+    lit_at: try saved.lit_at,
+    stage: saved.stage(),
+    minutes: saved.time_in_all(now) / 1m,
+    burned: kiln_log.all_burned(access.entries(db, user.role, id)),
+  })
+}
 
-  match entry.event {
-    :delivery(bundles) => Line { ..common, bundles }
-    :check_in(report) => Line {
-      ..common,
-      chamber: saved.plan.chambers[report.chamber].name,
-      bundles: report.bundles,
-      left: report.left,
-      right: report.right,
-      note: report.note,
-    }
-  }
+pub data Record { board: Board, log: List<Line> }
+
+export query one(user: User, db: State, now: Now, id: Text) -> Record {
+  saved = access.firing(db, user.role, id, :look)
+  Record { board: board.describe(db, user, id, saved, now), log: log_lines.newest(db, user, id) }
 }

@@ -8,6 +8,7 @@ import ./crews
 import ./leading
 import ./people
 import ./planning
+import ./records
 import ./reset
 import ./state { database }
 import ./stoking
@@ -27,6 +28,7 @@ pub fn add(edit router: backend.Router) {
   leading.add_routes(edit router)
   people.add_routes(edit router)
   planning.add_routes(edit router)
+  records.add_routes(edit router)
   reset.add_routes(edit router)
   stoking.add_routes(edit router)
   backend.add_sign_out(edit router, database)

@@ -8,6 +8,8 @@ import ./board_screen
 import ./crews_screen
 import ./people_screen
 import ./plan_screen
+import ./record_screen
+import ./records_screen
 import ./reset_screens
 import ./sign_in { SignInForm }
 

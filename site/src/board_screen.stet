@@ -8,7 +8,7 @@ import ./fire_panel { BeforeLighting, FirePanel, MasterMenu }
 import ./headlines { CrewHeadline, WoodHeadline }
 import ./kiln_picture { KilnPicture }
 import ./layout { Shell }
-import ./log_lines { RecentEntries }
+import ./log_entries { RecentEntries }
 import ./outlook { TurnList, WoodFigures }
 
 view BoardScreen() at "/" in Shell {
@@ -67,7 +67,7 @@ view FiringBoard(board: Board) {
   </div>
 }
 
-fn progress(board: Board) -> Text {
+pub fn progress(board: Board) -> Text {
   start = kiln_time.date_and_clock(board.start)
   count = "{board.chambers.count(it => it.heat is :finished)} of {board.chambers.size}"
   match board.stage {

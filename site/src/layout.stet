@@ -35,6 +35,7 @@ pub view Shell(children: view()) in Layout {
         if @me.role is not :newcomer {
           <NavLink to="/" section="" icon={icons.flame}>"Board"</NavLink>
           <NavLink to="/crews" section="crews" icon={icons.users}>"Crews"</NavLink>
+          <NavLink to="/records" section="records" icon={icons.scroll_text}>"Records"</NavLink>
         }
         if @me.role is :master {
           <NavLink to="/plan" section="plan" icon={icons.pencil_ruler}>"Plan"</NavLink>

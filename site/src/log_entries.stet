@@ -4,7 +4,7 @@ import widgets/dialog
 import ../../share/kiln_time
 import ../../share/wording
 import ../../src/board { Board }
-import ../../src/records { Line }
+import ../../src/log_lines { Line }
 import ../../src/stoking
 
 pub view RecentEntries(board: Board) {
@@ -25,6 +25,7 @@ pub view RecentEntries(board: Board) {
         </li>
       }
     </ul>
+    <a href="/records/{board.firing_id}">"Read the whole log"</a>
   </section>
 }
 

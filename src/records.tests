@@ -1,0 +1,69 @@
+import test_tabs { BrowserTab, css }
+import server/scenarios { kill, start }
+import ./kiln_log { CheckIn }
+import ./main { play }
+import ./planning { saved_plan }
+import ./village { burning, planned }
+import ./stoking
+import ./leading
+
+fn rows(tab: BrowserTab, within: Str, columns: Int) -> List<Text> {
+  tab.texts(css("{within} tbody td")).chunks(columns).map(cells => cells.join(" | "))
+}
+
+test "a firing isn't in the records until it's lit" with scenarios, test_tabs {
+  play(() => {
+    tab = planned().ann.open_tab("/records")
+    expect tab.is_visible("The kiln hasn't been lit yet.")
+    tab.visit("/records/no-such-firing")
+    expect tab.is_visible("There's no such firing. It may have been discarded.")
+  })
+}
+
+test "the record sets each chamber against its plan, and outlasts a restart"
+    with scenarios, test_tabs {
+  play(() => {
+    village = burning()
+    village.skip_to(11h + 30m + 10s)
+    village.fire_chamber(0, bundles: 90)
+    village.check_in(village.bo, CheckIn { chamber: 1, bundles: 12 })
+    village.check_in(village.bo, CheckIn { chamber: 0, bundles: 3, note: "Forgot these" })
+    village.bo.send(Server.stoking.bring_wood(village.firing_id, 30))
+    village.skip_to(13h + 20s)
+    village.master.send(Server.leading.stop(village.firing_id))
+    village.skip_to(100h)
+    kill()
+    start([])
+
+    tab = village.ann.open_tab("/records")
+    expect rows(tab, "main", 5) == ["Spring firing | Mon 1 Mar 2027 | Ended early | 13 h | 105"]
+    tab.click("Spring firing")
+    expect rows(tab, "#chambers", 5) == [
+      "Firebox | Pine | 11 h 30 min of 10 h | 93 of 100 | Tue 06:30, by Kiln master",
+      "Middle | Cedar | 1 h 30 min of 6 h | 12 of 60 | No",
+      "Top | Pine | 0 min of 4 h | 0 of 40 | No",
+    ]
+    expect rows(tab, "#log", 5) == [
+      "Tue 2 Mar, 06:30 | bo | Woodpile | Brought in 30 bundles. | ",
+      "Tue 2 Mar, 06:30 | bo | Firebox | Burned 3 bundles. “Forgot these” | ",
+      "Tue 2 Mar, 06:30 | bo | Middle | Burned 12 bundles. | ",
+      "Tue 2 Mar, 06:30 | ann | Firebox | Burned 90 bundles. Left cone bent. Right cone bent. | ",
+    ]
+  })
+}
+
+test "wood from the last firing's screen stays with that firing" with scenarios, test_tabs {
+  play(() => {
+    village = burning()
+    for chamber in 0..3 { village.fire_chamber(chamber, bundles: 10) }
+    next = village.master.send(Server.planning.create(saved_plan(village.master)))
+    village.master.send(Server.leading.light(next))
+    village.check_in(village.bo, CheckIn { chamber: 0, bundles: 4, left: :bent, right: :bent })
+
+    expect village.burned() == [0, 0, 0] and village.board().fire?.is_ready == false
+    expect rows(village.bo.open_tab("/records"), "main", 5) == [
+      "Next firing | Mon 1 Mar 2027 | Burning | 0 min | 0",
+      "Spring firing | Mon 1 Mar 2027 | Reached the top | 0 min | 34",
+    ]
+  })
+}
