@@ -43,10 +43,9 @@ pub fn firings(db: State, rank: Int) -> List<(Text, Firing)> {
   db.firings.all().to_list()
 }
 
-// Only the latest firing can be open.
 pub fn latest_firing(db: State, rank: Int) -> (Text, Firing)? {
   permit(rank, :look)
-  db.firings.all().reversed().limit(1).to_list().first()
+  db.latest_firing()
 }
 
 pub fn firing(db: State, rank: Int, id: Str, action: Action) -> Firing {

@@ -36,11 +36,11 @@ test "only a master can tell what a member's email address is" with scenarios {
 
 // What a role may use comes after `except`, so that a route that's added later is refused too.
 const not_for_newcomers = """
-  /_calls/* except /_calls/account/* /_calls/reset/* /_calls/session /_calls/sign_out
+  /_calls/* except /_calls/account/* /_calls/reset/* /_calls/session /_calls/sign_out /_calls/waking/*
   """
 
 const not_for_stokers = """
-  /_calls/* except /_calls/account/* /_calls/reset/* /_calls/session /_calls/sign_out
+  /_calls/* except /_calls/account/* /_calls/reset/* /_calls/session /_calls/sign_out /_calls/waking/*
   /_calls/board/* /_calls/crews/roster /_calls/records/* /_calls/stoking/*
   """
 

@@ -71,6 +71,7 @@ export mutation withdraw(staff: Staff, edit db: State, edit tx: Tx, id: Text) {
   members.withdraw_invitation(edit tx, id, members.as_staff(staff), database)
   db.names.remove(id)
   db.crew_of.remove(id)
+  db.wake_ups.remove(id)
 }
 
 // From a screen that's out of date, this mustn't demote someone who has since been made a master.

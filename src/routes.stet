@@ -12,6 +12,8 @@ import ./records
 import ./reset
 import ./state { database }
 import ./stoking
+import ./wake_up_mail
+import ./waking
 
 // To keep one user from filling the server, add `calls_per_tenant` (`stet doc OVERLOAD`).
 pub fn config() -> http.Config {
@@ -31,9 +33,11 @@ pub fn add(edit router: backend.Router) {
   records.add_routes(edit router)
   reset.add_routes(edit router)
   stoking.add_routes(edit router)
+  waking.add_routes(edit router)
   backend.add_sign_out(edit router, database)
   router.background(() => account_mail.send_codes(database))
   router.background(() => account_mail.send_links(database))
+  wake_up_mail.run_in_background(edit router)
 }
 
 // Says who sent each request.

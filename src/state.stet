@@ -9,6 +9,7 @@ import ./kiln_log { Entry }
 import ./plan { Plan }
 import ./roles { Role }
 import ./rules
+import ./wake_up { Notice, WakeUp }
 
 // A form shows the message that follows each `where`.
 pub type UserName = Text
@@ -32,6 +33,8 @@ pub type State {
   pub crew_of: store.Table<Text, Text, store.InMemory, CrewIndexes> = store.Table(),
   pub firings: store.Table<Text, Firing> = store.Table(),     // by id, so the oldest is first
   pub log: store.Table<(Text, Text), Entry> = store.Table(),  // by firing, oldest first
+  pub notices: store.Table<Text, Notice> = store.Table(),     // by user id
+  pub wake_ups: store.Table<Text, WakeUp> = store.Table(),    // by user id
 }
 
 pub State is store.Tables
@@ -57,12 +60,15 @@ pub State is saved_state.Stored {
   // nothing is saved. To add a rule, copy one of these, and test it in state.tests.
   fn rules(before: State, after: State, edit tx: saved_state.Tx) {
     // A new table won't compile until it's listed here. Give it a rule, or write `name: _`.
-    State { names, crews, crew_of, firings, log } = after
+    State { names, crews, crew_of, firings, log, notices, wake_ups: _ } = after
 
     is_master = tx.role >= Role.master.rank()
 
     only_own_name = names.all_changes(before.names, (member_id, _, _) => member_id == tx.user_id)
     tx.guard_rule("only a master can set someone else's name", only_own_name or is_master)
+
+    own_notice = notices.all_changes(before.notices, (user_id, _, _) => user_id == tx.user_id)
+    tx.guard_rule("only you choose how you're woken", own_notice)
 
     crews_unchanged = crews.all_changes(before.crews, (_, _, _) => false)
       and crew_of.all_changes(before.crew_of, (_, _, _) => false)
@@ -122,6 +128,13 @@ pub fn State.has_crews_for(self, plan: Plan) -> Bool {
 }
 
 pub fn State.has_open_firing(self) -> Bool { @firings.all().values().any(it => it.is_open()) }
+
+// Only this one can be open.
+pub fn State.latest_firing(self) -> (Text, Firing)? {
+  @firings.all().reversed().limit(1).to_list().first()
+}
+
+pub fn State.notice_for(self, user_id: Str) -> Notice { @notices.get(user_id) else :one_hour }
 
 pub fn State.log_of(self, firing_id: Str) -> List<Entry> { @log.all().under(firing_id).values() }
 

@@ -43,6 +43,12 @@ test "only a master can set someone else's name" {
   expect broken("bo", State {}, state => state.names.put("ann", "Ann")).contains("else's name")
 }
 
+test "only you choose how you're woken" {
+  expect broken("ann", State {}, state => state.notices.put("ann", :not_at_all)) == ""
+  by = each("bo", "master")
+  expect broken(by, State {}, state => state.notices.put("ann", :not_at_all)).contains("woken")
+}
+
 test "only a master arranges the crews" {
   expect broken("ann", midway(), state => state.crews.remove("pine")).contains("crews")
   expect broken("ann", midway(), state => state.crew_of.put("ann", "pine")).contains("crews")

@@ -2,17 +2,43 @@
 import editing { Draft }
 import widgets/toasts
 import ../../src/account
+import ../../src/wake_up { Notice }
+import ../../src/waking { Waking }
 import ./layout { Field, Shell }
 
 view AccountScreen() at "/account" in Shell {
   live me = await Server.account.me()
+  live my_waking = await Server.waking.mine()
 
   <title>"Your account"</title>
   <h1>"Your account"</h1>
   <div class="columns">
+    <section><h2>"Waking you"</h2><WakingForm saved={@my_waking}/></section>
     <section><h2>"Name"</h2><NameForm name={@me.name}/></section>
     <section><h2>"Password"</h2><PasswordForm/></section>
   </div>
+}
+
+view WakingForm(saved: Waking) {
+  var draft = Draft.of(saved)
+
+  <form
+    edits={edit @draft}
+    key={1}
+    on.submit={
+      await Server.waking.update(form)
+      toasts.show("That has been saved.", kind: :success)
+    }
+  >
+    <label>
+      "Email me"
+      <select aria-label="Email me" value={edit @draft.notice}>
+        for notice in Notice.all key notice { <option value={notice.name}>{notice.label}</option> }
+      </select>
+      <small>"We write when your crew's turn is near. Let your phone sound for that mail."</small>
+    </label>
+    <footer><button aria-label="Save how to wake me">"Save"</button></footer>
+  </form>
 }
 
 view NameForm(name: account.UserName) {

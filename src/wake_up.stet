@@ -1,0 +1,45 @@
+// When a resting stoker is called to the kiln.
+import ./turns { Turn }
+
+// How long before their turn someone wants to be called.
+pub table Notice | label: Str          | lead: Duration? {
+  half_hour      | "30 minutes before" | 30m
+  one_hour       | "1 hour before"     | 1h
+  two_hours      | "2 hours before"    | 2h
+  not_at_all     | "Don't email me"    | none
+}
+
+// The turn that someone was last called for.
+pub data WakeUp { firing_id: Text, first_chamber: Size, last_chamber: Size }
+
+pub type Step = call(WakeUp) | forget | leave
+
+// If a turn slips by more than this, they may go back to sleep, so they'll be called afresh.
+const slack = 1h
+
+// `turn` is their crew's current or next one.
+pub fn next_step(last: WakeUp?, firing_id: Str, turn: Turn?, notice: Notice, now: Moment) -> Step {
+  if turn is some(next) and is_near(next, notice, now, 0s) {
+    if last is some(called) and called.covers(firing_id, next) { return :leave }
+    return :call(WakeUp {
+      firing_id,
+      first_chamber: next.first_chamber,
+      last_chamber: next.last_chamber,
+    })
+  }
+
+  if last is none or is_still_wanted(turn, notice, now) { :leave } else { :forget }
+}
+
+pub fn is_still_wanted(turn: Turn?, notice: Notice, now: Moment) -> Bool {
+  turn is some(next) and is_near(next, notice, now, slack)
+}
+
+fn is_near(turn: Turn, notice: Notice, now: Moment, extra: Duration) -> Bool {
+  notice.lead is some(lead) and (turn.has_begun or turn.starts_at <= now + lead + extra)
+}
+
+// A turn's first chamber moves up as the crew finishes each, but it's still the same turn.
+fn WakeUp.covers(self, firing_id: Str, turn: Turn) -> Bool {
+  @firing_id == firing_id and @first_chamber <= turn.first_chamber <= @last_chamber
+}

@@ -1,0 +1,117 @@
+import calls { Edit }
+import test_tabs
+import server/scenarios { Checkpoint, checkpoint, kill, last_as_reply, set_peer, start, wait }
+import ./kiln_log { CheckIn }
+import ./main { play }
+import ./people { id_of }
+import ./planning { saved_plan }
+import ./village { Village, burning, planned }
+import ./plan
+import ./leading
+
+// The subjects of the mail that they've had, once the server has had time to send what's due.
+fn subjects(since: Checkpoint, name: Str) -> List<Text> {
+  wait(45s)
+  since.outgoing_calls("MAIL {name}@example.com").map(it => it.header("subject"))
+}
+
+fn give_firebox(village: Village, hours: plan.Hours) {
+  seen = saved_plan(village.master)
+  var changed = copy seen
+  changed.chambers[0].hours = hours
+  _ = village.master.send(Server.planning.update(village.firing_id, Edit.of(seen, changed)))
+}
+
+test "a resting stoker is called once, an hour before their turn" with scenarios {
+  play(() => {
+    (village, since) = (burning(), checkpoint())
+    village.check_in(village.ann, CheckIn { chamber: 0, bundles: 130 })
+    village.skip_to(8h + 55m)
+    expect subjects(since, "bo").is_empty()
+
+    village.skip_to(9h)
+    expect subjects(since, "bo") == ["Cedar is needed today at 05:00"]
+    expect last_as_reply(since.outgoing_calls("MAIL bo@")).body.lines()[..2]
+      == ["Middle should start today at 05:00.", "The wood is expected to be 53 bundles short."]
+
+    kill()
+    start([])
+    village.fire_chamber(0)
+    expect subjects(since, "bo").size == 1
+  })
+}
+
+test "a crew is called for each of its turns, and at once if it's taken by surprise"
+    with scenarios {
+  play(() => {
+    (village, since) = (planned(), checkpoint())
+    expect subjects(since, "ann") == ["Pine is needed today at 19:00"]
+    village.master.send(Server.leading.light(village.firing_id))
+    village.fire_chamber(0)
+    expect subjects(since, "bo") == ["Cedar is needed now"]
+    village.fire_chamber(1)
+    expect subjects(since, "ann") == ["Pine is needed today at 19:00", "Pine is needed now"]
+  })
+}
+
+test "a stoker is called again if their turn slips by more than an hour" with scenarios {
+  play(() => {
+    (village, since) = (burning(), checkpoint())
+    village.skip_to(9h + 30m)
+    expect subjects(since, "bo").size == 1
+
+    give_firebox(village, 11.0)
+    expect subjects(since, "bo").size == 1
+    village.skip_to(10h + 30m)
+    expect subjects(since, "bo").size == 1
+
+    give_firebox(village, 14.0)
+    expect subjects(since, "bo").size == 1
+    village.skip_to(13h)
+    expect subjects(since, "bo")[1..] == ["Cedar is needed today at 09:00"]
+  })
+}
+
+test "a stoker chooses how much notice they get" with scenarios, test_tabs {
+  play(() => {
+    (village, since) = (burning(), checkpoint())
+    tab = village.bo.open_tab("/account")
+    tab.type("Email me", "Don't email me")
+    tab.click("Save how to wake me")
+    village.skip_to(9h + 50m)
+    expect subjects(since, "bo").is_empty()
+
+    give_firebox(village, 11.5)
+    tab.type("Email me", "2 hours before")
+    tab.click("Save how to wake me")
+    expect subjects(since, "bo") == ["Cedar is needed today at 06:30"]
+  })
+}
+
+test "someone who has left or been shut out isn't told about the kiln" with scenarios {
+  play(() => {
+    (village, since) = (burning(), checkpoint())
+    id = id_of(village.master, "bo")
+    village.master.send(
+      each(Server.people.set_disabled(id, true), Server.people.set_role(id, :newcomer))
+    )
+    village.fire_chamber(0)
+    expect subjects(since, "bo").is_empty()
+  })
+}
+
+test "a call that's held up by the mail says how things stand when it's sent" with scenarios {
+  play(() => {
+    village = burning()
+    wait(45s)
+    set_peer("smtp", :down)
+    village.skip_to(9h + 30m)
+    wait(45s)
+    village.fire_chamber(0)
+    wait(45s)
+    since = checkpoint()
+    set_peer("smtp", :ok)
+    wait(3m)
+    expect subjects(since, "bo") == ["Cedar is needed now"]
+  })
+}
