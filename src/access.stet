@@ -1,11 +1,13 @@
 // Who may do what. Queries and mutations get their rows from these functions, and don't test the
 // user themselves. A query passes `user.role`. A mutation passes `tx.role`, which the rules see.
 import calls
+import server/backend { User }
 import server/members { Member }
+import server/private_rows { Private }
 import ./firing { Firing }
 import ./kiln_log { Entry }
 import ./roles { Role }
-import ./state { CrewName, State }
+import ./state { CrewName, Phone, State }
 
 pub table Action | least: Role | refusal: Str {
   look           | :stoker     | "Ask the kiln master to let you in."
@@ -16,6 +18,7 @@ pub table Action | least: Role | refusal: Str {
   finish         | :master     | "Only the kiln master can finish a chamber."
   stop           | :master     | "Only the kiln master can end a firing."
   strike_others  | :master     | "Only the kiln master can strike out someone else's entry."
+  see_phones     | :master     | "Only the kiln master can see phone numbers."
 }
 
 pub fn may(rank: Int, action: Action) -> Bool { rank >= action.least.rank() }
@@ -73,4 +76,16 @@ pub fn entry_to_strike(db: State, user_id: Str, rank: Int, key: (Text, Text)) ->
   entry = db.log.get(key) else fail calls.not_found("There's no such entry in the log.")
   if not may_strike(user_id, rank, entry) { fail calls.forbidden(Action.strike_others.refusal) }
   entry
+}
+
+// This is the only way to read a number. It's none for anyone but its owner and the masters.
+pub fn phone(user: User, stored: Private<Phone>) -> Phone? {
+  claim if result is not none { stored.owner == user.id or user.role >= Role.master.rank() }
+
+  if stored.owner != user.id and not may(user.role, :see_phones) { return none }
+  copy stored.read(private_rows.read_as(stored.owner))
+}
+
+pub fn phone_of(db: State, user: User, owner_id: Str) -> Phone? {
+  phone(user, try db.phones.get(owner_id))
 }

@@ -1,3 +1,4 @@
+import calls { Edit }
 import server/access_test { Customer }
 import server/scenarios { TestClient, anonymous }
 import server/two_worlds
@@ -6,6 +7,8 @@ import ./kiln_log { CheckIn }
 import ./main { play }
 import ./people { invited }
 import ./planning { spring_plan }
+import ./village { Village, burning }
+import ./waking { Waking }
 import ./crews
 import ./leading
 import ./stoking
@@ -19,19 +22,45 @@ test "each route keeps users apart" with scenarios {
   access_test.run(play, set_up_users, [:shared("/*")])
 }
 
-// The test above lets a `:shared` route send anything. This one plays a scene twice, changing only
-// a secret, and fails if any route then sends an outsider something different.
-test "only a master can tell what a member's email address is" with scenarios {
+// The test above lets a `:shared` route send anything. Each of these two plays a scene twice,
+// changing only a secret, and fails if any route then sends an outsider something different.
+test "only a master can tell what a stoker's email address is" with scenarios {
   set_time_limit(5m)
   two_worlds.run(play, worlds => {
-    (master, (bo, _)) = (signed_in("master"), invited("bo"))
+    village = burning()
+    (master, outsiders) = (copy village.master, [copy village.bo, anonymous()])
+    for outsider in outsiders { try_writes(village, outsider) }
     _ = worlds.secretly_either(
       owner: master,
-      outsiders: [bo, anonymous()],
-      () => master.post_call(Server.people.invite("Ann", "ann@example.com", :stoker)),
-      () => master.post_call(Server.people.invite("Ann", "amy@example.com", :stoker)),
+      outsiders: outsiders,
+      () => master.post_call(Server.people.invite("Cy", "cy@example.com", :stoker)),
+      () => master.post_call(Server.people.invite("Cy", "cz@example.com", :stoker)),
     )
   })
+}
+
+test "other stokers can't tell what a stoker's phone number is" with scenarios {
+  set_time_limit(5m)
+  two_worlds.run(play, worlds => {
+    village = burning()
+    (ann, outsiders) = (copy village.ann, [copy village.bo, anonymous()])
+    for outsider in outsiders { try_writes(village, outsider) }
+    blank = ann.send(Server.waking.mine())
+    _ = worlds.secretly_either(
+      owner: ann,
+      outsiders: outsiders,
+      () => ann.post_call(Server.waking.update(Edit.of(blank, Waking { ..blank, phone: "111" }))),
+      () => ann.post_call(Server.waking.update(Edit.of(blank, Waking { ..blank, phone: "222" }))),
+    )
+  })
+}
+
+// Sends the writes that two_worlds can't make up arguments for.
+fn try_writes(village: Village, outsider: TestClient) {
+  id = village.firing_id
+  _ = outsider.post_call(Server.planning.update(id, Edit.of(spring_plan(), spring_plan())))
+  _ = outsider.post_call(Server.stoking.check_in(id, CheckIn { chamber: 0, bundles: 1 }))
+  _ = outsider.post_call(Server.leading.finish(id, 0))
 }
 
 // What a role may use comes after `except`, so that a route that's added later is refused too.
@@ -71,7 +100,7 @@ fn set_up_users(name: Str) -> Customer {
 // Sends each call that only works at the right moment, and leaves the kiln free for the next user.
 fn fire_a_chamber(master: TestClient, stoker: TestClient) {
   id = master.send(Server.planning.create(spring_plan()))
-  _ = master.send(Server.planning.update(id, calls.Edit.of(spring_plan(), spring_plan())))
+  _ = master.send(Server.planning.update(id, Edit.of(spring_plan(), spring_plan())))
   master.send(Server.leading.light(id))
   stoker.send(Server.stoking.check_in(id, CheckIn { chamber: 0, left: :bent, right: :bent }))
   stoker.send(Server.stoking.bring_wood(id, 20))

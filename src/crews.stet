@@ -6,7 +6,7 @@ import ./access
 import ./account
 import ./state { CrewName, State, database }
 
-pub data Stoker { key id: Text, name: Text }
+pub data Stoker { key id: Text, name: Text, phone: Text? }
 pub data Crew { key id: Text, name: CrewName, stokers: List<Stoker> }
 pub data Roster { crews: List<Crew>, without_crew: List<Stoker>, may_arrange: Bool }
 
@@ -17,7 +17,11 @@ export query roster(user: User) -> Roster {
   stokers = database.members()
     .list().items
     .filter(member => access.can_stoke(member))
-    .map(member => Stoker { id: member.id, name: account.name_of(db, member.id) })
+    .map(member => Stoker {
+      id: member.id,
+      name: account.name_of(db, member.id),
+      phone: access.phone_of(db, user, member.id),
+    })
     .sorted_by(stoker => unicode.name_key(stoker.name))
 
   Roster {

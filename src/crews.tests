@@ -71,3 +71,22 @@ test "a stoker sees the crews, but can't arrange them" with scenarios, test_tabs
       and e.message == "Only the kiln master can arrange the crews."
   })
 }
+
+test "a stoker's phone number is shown to them and the master, until they take it away"
+    with scenarios, test_tabs {
+  play(() => {
+    ((ann, _), (bo, _), master) = (invited("ann"), invited("bo"), signed_in("master"))
+    own = ann.open_tab("/account")
+    own.type("Your phone", "ring the temple")
+    own.click("Save how to wake me")
+    expect own.is_visible("Enter a number such as 090-1234-5678.")
+    own.type("Your phone", "090-1111-2222")
+    own.click("Save how to wake me")
+
+    expect master.open_tab("/crews").attribute("090-1111-2222", "href") == "tel:090-1111-2222"
+    expect not bo.open_tab("/crews").received_text().contains("1111-2222")
+    own.type("Your phone", "")
+    own.click("Save how to wake me")
+    expect not master.open_tab("/crews").is_visible("090-1111-2222")
+  })
+}

@@ -1,6 +1,7 @@
 // What the server saves, and the rules that it follows. Rows are held in memory, and each change is
 // synced to a log on disk before the reply is sent.
 import server/members
+import server/private_rows { Private }
 import server/saved_state
 import server/store
 import ./firing { Firing }
@@ -18,6 +19,10 @@ pub type UserName = Text
 pub type CrewName = Text
   where not it.is_blank() and it.char_count() <= 30, "Enter a name of up to 30 characters."
 
+pub type Phone = Text
+  where 3 <= it.size <= 24 and it.bytes.all(c => c is '0'..='9' | '+' | '-' | ' ' | '(' | ')'),
+    "Enter a number such as 090-1234-5678."
+
 pub data CrewIndexes { crew: store.Index<Text> }
 
 pub CrewIndexes is store.Indexes<Text, Text> {
@@ -31,10 +36,11 @@ pub type State {
 
   // The id of each person's crew, by user id.
   pub crew_of: store.Table<Text, Text, store.InMemory, CrewIndexes> = store.Table(),
-  pub firings: store.Table<Text, Firing> = store.Table(),     // by id, so the oldest is first
-  pub log: store.Table<(Text, Text), Entry> = store.Table(),  // by firing, oldest first
-  pub notices: store.Table<Text, Notice> = store.Table(),     // by user id
-  pub wake_ups: store.Table<Text, WakeUp> = store.Table(),    // by user id
+  pub firings: store.Table<Text, Firing> = store.Table(),         // by id, so the oldest is first
+  pub log: store.Table<(Text, Text), Entry> = store.Table(),      // by firing, oldest first
+  pub notices: store.Table<Text, Notice> = store.Table(),         // by user id
+  pub phones: store.Table<Text, Private<Phone>> = store.Table(),  // by user id
+  pub wake_ups: store.Table<Text, WakeUp> = store.Table(),        // by user id
 }
 
 pub State is store.Tables
@@ -60,7 +66,7 @@ pub State is saved_state.Stored {
   // nothing is saved. To add a rule, copy one of these, and test it in state.tests.
   fn rules(before: State, after: State, edit tx: saved_state.Tx) {
     // A new table won't compile until it's listed here. Give it a rule, or write `name: _`.
-    State { names, crews, crew_of, firings, log, notices, wake_ups: _ } = after
+    State { names, crews, crew_of, firings, log, notices, phones, wake_ups: _ } = after
 
     is_master = tx.role >= Role.master.rank()
 
@@ -68,7 +74,11 @@ pub State is saved_state.Stored {
     tx.guard_rule("only a master can set someone else's name", only_own_name or is_master)
 
     own_notice = notices.all_changes(before.notices, (user_id, _, _) => user_id == tx.user_id)
-    tx.guard_rule("only you choose how you're woken", own_notice)
+    own_phone = phones.all_changes(before.phones, (user_id, _, phone) => {
+      user_id == tx.user_id and (phone is none or phone?.owner == user_id)
+    })
+
+    tx.guard_rule("only you choose how you're woken", own_notice and own_phone)
 
     crews_unchanged = crews.all_changes(before.crews, (_, _, _) => false)
       and crew_of.all_changes(before.crew_of, (_, _, _) => false)

@@ -47,6 +47,10 @@ test "only you choose how you're woken" {
   expect broken("ann", State {}, state => state.notices.put("ann", :not_at_all)) == ""
   by = each("bo", "master")
   expect broken(by, State {}, state => state.notices.put("ann", :not_at_all)).contains("woken")
+
+  anns = Private<Phone>("ann", "090-1111")
+  expect broken("ann", State {}, state => state.phones.put("ann", anns)) == ""
+  expect broken(by, State {}, state => state.phones.put(each("ann", "bo"), anns)).contains("woken")
 }
 
 test "only a master arranges the crews" {

@@ -37,6 +37,11 @@ view WakingForm(saved: Waking) {
       </select>
       <small>"We write when your crew's turn is near. Let your phone sound for that mail."</small>
     </label>
+    <label>
+      "Your phone"
+      <input aria-label="Your phone" type="tel" autocomplete="tel" value={edit @draft.phone}/>
+      <small>"Only the kiln masters see this, so that they can ring if you sleep on."</small>
+    </label>
     <footer><button aria-label="Save how to wake me">"Save"</button></footer>
   </form>
 }

@@ -97,7 +97,12 @@ view StokerList(stokers: [Stoker], crew_id: Text?, roster: Roster) {
     for stoker in stokers {
       <li>
         <Avatar name={stoker.name}/>
-        <div><span class="name">{stoker.name}</span></div>
+        <div>
+          <span class="name">{stoker.name}</span>
+          if stoker.phone is some(number) {
+            <small><a href="tel:{number.replace(" ", "")}">{number}</a></small>
+          }
+        </div>
         if roster.may_arrange and not roster.crews.is_empty() {
           <MoveMenu stoker={stoker} crew_id={crew_id} all_crews={roster.crews}/>
         }
