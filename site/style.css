@@ -5,8 +5,9 @@
 
 :root { --font-heading: "Hiragino Mincho ProN", "Yu Mincho", "Iowan Old Style", Georgia, "Liberation Serif", serif }
 h1 { font-size: 2.1rem }
-h2 { font-size: 1.3rem }
+h2 { font-family: var(--font-heading); font-size: 1.4rem; letter-spacing: 0 }
 
+.welcome hgroup { text-align: center }
 .sign-in { width: 100%; max-width: 24rem; margin-inline: auto }
 .signed-out { visibility: hidden }
 .sign-in-again { width: 26rem; border: 0; background: none; box-shadow: none }
@@ -17,6 +18,7 @@ fieldset[name=code] { display: contents }
 
 .crews { display: grid; gap: 1rem; grid-template-columns: repeat(auto-fill, minmax(min(18rem, 100%), 1fr)); align-items: start }
 
+form.plan { max-width: 58rem }
 .plan-basics { display: grid; gap: 1rem; grid-template-columns: repeat(auto-fit, minmax(min(12rem, 100%), 1fr)) }
 .plan-chambers { display: grid; gap: .75rem; margin: 0; padding: 0; list-style: none }
 .plan-chambers li { display: flex; gap: .75rem; align-items: start }
@@ -30,10 +32,11 @@ fieldset[name=code] { display: contents }
 }
 
 .headlines { display: grid; gap: 1rem; grid-template-columns: repeat(auto-fit, minmax(min(20rem, 100%), 1fr)) }
-.headline { --tone: var(--muted-foreground); display: flex; gap: 1rem; align-items: center; padding: 1rem 1.25rem; border: 1px solid color-mix(in oklab, var(--tone) 30%, transparent); border-radius: var(--radius); background: color-mix(in oklab, var(--tone) 8%, var(--background)) }
+.headline { --tone: light-dark(#3f4a8a, #a5b0f0); display: flex; gap: 1rem; align-items: center; padding: 1rem 1.25rem; border: 1px solid color-mix(in oklab, var(--tone) 30%, transparent); border-radius: var(--radius); background: color-mix(in oklab, var(--tone) 8%, var(--background)) }
 .headline > svg { flex: none; width: 2rem; height: 2rem; color: var(--tone) }
 .headline h2 { margin: 0; font-size: 1.45rem }
 .headline p { margin: 0; color: var(--muted-foreground) }
+.tone-good { --tone: light-dark(#3f7142, #8fca93) }
 .tone-urgent { --tone: light-dark(#b45309, #fbbf24) }
 .tone-alarm { --tone: var(--destructive) }
 .tone-alarm h2 { color: var(--tone) }
@@ -41,10 +44,10 @@ fieldset[name=code] { display: contents }
 #turns .due { flex: none; text-align: end }
 #turns .mine { padding-inline-start: .75rem; box-shadow: inset 3px 0 var(--primary) }
 
-.board { display: grid; gap: 2rem; align-items: start }
+.board { display: grid; gap: 2rem; margin-top: 1.75rem; align-items: start }
 @media (width >= 56rem) { .board { grid-template-columns: 1fr 1fr } }
 #wood .stats { grid-template-columns: repeat(3, 1fr) }
-.outlook { --gap: 2rem }
+.board > .stack:not(.card) { gap: 2rem }
 
 .cone { flex: none; width: 2rem; height: 2rem; fill: var(--muted-foreground) }
 .cone rect { fill: var(--muted-foreground); opacity: .45 }
@@ -53,6 +56,7 @@ fieldset[name=code] { display: contents }
 .cone-bent path { fill: #e4531b }
 
 /* These are pressed in the dark, with gloves on. */
+#check-in { scroll-margin-top: 4.5rem }
 #check-in select { width: auto }
 #check-in > button { min-height: 3.25rem; width: 100%; font-size: 1.1rem }
 .counter { display: grid; grid-template-columns: 1fr 2fr 1fr; gap: .4rem .5rem }
@@ -77,3 +81,4 @@ fieldset[name=code] { display: contents }
 
 .report { margin: 0; overflow-wrap: anywhere }
 .report:has(del) { color: var(--muted-foreground) }
+.report-cell { grid-column: 1 / -1; flex-basis: 100% }

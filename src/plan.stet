@@ -34,9 +34,9 @@ pub fn typical(day: time.Date) -> Plan {
     stock: 420,
     chambers: [
       Chamber { id: 1, name: "Firebox", hours: 16.0, bundles: 140 },
-      Chamber { id: 2, name: "First chamber", hours: 8.0, bundles: 70 },
-      Chamber { id: 3, name: "Second chamber", hours: 6.0, bundles: 60 },
-      Chamber { id: 4, name: "Third chamber", hours: 6.0, bundles: 55 },
+      Chamber { id: 2, name: "Second chamber", hours: 8.0, bundles: 70 },
+      Chamber { id: 3, name: "Third chamber", hours: 6.0, bundles: 60 },
+      Chamber { id: 4, name: "Fourth chamber", hours: 6.0, bundles: 55 },
       Chamber { id: 5, name: "Top chamber", hours: 5.0, bundles: 50 },
     ],
   }

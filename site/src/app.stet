@@ -2,6 +2,7 @@
 // import that file here.
 import calls { CallError }
 import site
+import ./kiln_picture { PlainKiln }
 import ./layout { Layout }
 import ./account_screen
 import ./board_screen
@@ -21,7 +22,14 @@ const config = site.Config {}
 view ErrorPage(error: CallError) at else in Layout {
   // If a session has just ended, the layout is already offering a sign-in.
   if error.kind is :signed_out and not Server.session_ended {
-    <main class="flow narrow"><SignInForm/></main>
+    <main class="flow narrow welcome">
+      <PlainKiln is_lit={true}/>
+      <hgroup>
+        <h1>"Fire Climbing the Hill"</h1>
+        <p>"Where the fire is, when your crew is needed, and whether the wood will last."</p>
+      </hgroup>
+      <SignInForm/>
+    </main>
   } else if error.kind is :forbidden {
     <NotAllowed message={error.message}/>
   } else {
@@ -42,6 +50,7 @@ view NotAllowed(message: Str) {
   }
 
   <main class="flow narrow">
+    <PlainKiln is_lit={false}/>
     <h1>{message}</h1>
     <div class="row">
       <a href="/">"Go to the board"</a>

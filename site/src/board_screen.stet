@@ -1,12 +1,11 @@
 // The first screen, which follows the latest firing.
-import icons { Icon }
 import ../../share/kiln_time
 import ../../src/account
 import ../../src/board { Board }
 import ./check_in_form { CheckInForm }
 import ./fire_panel { BeforeLighting, FirePanel, MasterMenu }
 import ./headlines { CrewHeadline, WoodHeadline }
-import ./kiln_picture { KilnPicture }
+import ./kiln_picture { KilnPicture, PlainKiln }
 import ./layout { Shell }
 import ./log_entries { RecentEntries }
 import ./outlook { TurnList, WoodFigures }
@@ -26,8 +25,8 @@ view BoardScreen() at "/" in Shell {
   if @latest is some(board) {
     <FiringBoard board={board} key={board.firing_id}/>
   } else {
+    <PlainKiln is_lit={false}/>
     <div class="empty">
-      <Icon name={icons.flame}/>
       <h1>"The kiln is cold"</h1>
       <p>"Once the kiln master has planned a firing, it will be here."</p>
       if @me.role is :master { <a class="button primary" href="/plan">"Plan a firing"</a> }
@@ -40,6 +39,9 @@ view FiringBoard(board: Board) {
 
   <header>
     <hgroup><h1>{board.name}</h1><p>{progress(board)}</p></hgroup>
+    if board.stage is :burning {
+      <a class="button narrow-only" href="#check-in">"Check in"</a>
+    }
     if board.may_lead and @is_open {
       <MasterMenu board={board}/>
     } else if board.may_lead {
@@ -51,19 +53,20 @@ view FiringBoard(board: Board) {
   }
   <KilnPicture board={board}/>
   <div class="board">
-    <div class="card stack at-the-kiln">
-      if board.fire is some(fire) { <FirePanel board={board} fire={fire}/> }
-      if board.stage is :planned {
-        <BeforeLighting board={board}/>
-      } else {
+    if board.stage is :planned {
+      <div class="stack"><BeforeLighting board={board}/><WoodFigures board={board}/></div>
+      <TurnList board={board}/>
+    } else {
+      <div class="card stack">
+        if board.fire is some(fire) { <FirePanel board={board} fire={fire}/> }
         <CheckInForm board={board}/>
-      }
-    </div>
-    <div class="stack outlook">
-      if @is_open { <TurnList board={board}/> }
-      <WoodFigures board={board}/>
-      if board.stage is not :planned { <RecentEntries board={board}/> }
-    </div>
+      </div>
+      <div class="stack">
+        if @is_open { <TurnList board={board}/> }
+        <WoodFigures board={board}/>
+        <RecentEntries board={board}/>
+      </div>
+    }
   </div>
 }
 

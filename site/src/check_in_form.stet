@@ -67,8 +67,10 @@ pub view CheckInForm(board: Board) {
         <Icon name={icons.plus}/>
       </button>
     </div>
-    <ConeChoice side={:left} chosen={edit @left} on.choose={hold()}/>
-    <ConeChoice side={:right} chosen={edit @right} on.choose={hold()}/>
+    if board.stage is :burning {
+      <ConeChoice side={:left} chosen={edit @left} on.choose={hold()}/>
+      <ConeChoice side={:right} chosen={edit @right} on.choose={hold()}/>
+    }
     <input
       aria-label="Note"
       placeholder="A note on the flame, the smoke or the wind"

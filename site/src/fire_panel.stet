@@ -76,19 +76,21 @@ fn ask_to_finish(take firing_id: Text, chamber: Int, take name: Text) {
 }
 
 pub view BeforeLighting(board: Board) {
-  <h2>"The kiln hasn't been lit"</h2>
-  <p class="muted">
-    if board.start < board.now {
-      "It was to be lit {wording.when(board.start, board.now)}. Until it is, the forecast starts from now."
-    } else {
-      "Stokers can check in once the kiln master has lit it."
+  <div class="card stack">
+    <h2>"The kiln hasn't been lit"</h2>
+    <p class="muted">
+      if board.start < board.now {
+        "It was to be lit {wording.when(board.start, board.now)}. Until it is, the forecast starts from now."
+      } else {
+        "Stokers can check in once the kiln master has lit it."
+      }
+    </p>
+    if board.may_lead {
+      <button class="primary" on.click={await ask_to_light(board.firing_id)}>
+        <Icon name={icons.flame}/>"Light the kiln"
+      </button>
     }
-  </p>
-  if board.may_lead {
-    <button class="primary" on.click={await ask_to_light(board.firing_id)}>
-      <Icon name={icons.flame}/>"Light the kiln"
-    </button>
-  }
+  </div>
 }
 
 fn ask_to_light(take firing_id: Text) {

@@ -4,7 +4,7 @@ import icons { Icon }
 import ../../share/wording
 import ../../src/board { Board, CrewTurn }
 
-type Tone = calm | urgent | alarm
+type Tone = calm | good | urgent | alarm
 
 view Headline(id: HtmlName, icon: icons.Drawing, tone: Tone, title: Str, detail: Str) {
   <article id={id} class="headline tone-{tone.name}">
@@ -87,7 +87,7 @@ pub view WoodHeadline(board: Board) {
     <Headline
       id="wood-outlook"
       icon={icons.circle_check}
-      tone={:calm}
+      tone={:good}
       title="The wood should last"
       detail="At this pace there will be {wording.bundles(wood.left - wood.needed)} to spare."
     />

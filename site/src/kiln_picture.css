@@ -56,6 +56,7 @@ li { flex: 1; min-width: 0; margin: 0 }
   background:
     repeating-linear-gradient(to top, #0000 0 .62rem, #00000024 .62rem .7rem),
     radial-gradient(ellipse at 50% 100%, var(--heat), var(--brick) 78%);
+  background-origin: border-box;
 }
 .stoke-hole {
   display: grid;

@@ -2,25 +2,42 @@
 import icons { Icon }
 import ../../share/kiln_time
 import ../../share/wording
-import ../../src/board { Board, ChamberRow }
+import ../../src/board { Board, ChamberRow, Heat }
+
+data Vault { heat: Heat, name: Text = "", caption: Text = "" }
 
 pub view KilnPicture(board: Board) {
+  <Hillside
+    vaults={board.chambers.map(it => Vault { heat: it.heat, name: it.name, caption: caption(it) })}
+    aria-label="The kiln's chambers"
+  />
+}
+
+// A kiln with no names on it, for a screen that has no firing to show.
+pub view PlainKiln(is_lit: Bool) {
+  live heats: List<Heat> = if is_lit {
+    [:finished, :finished, :burning, :cold, :cold]
+  } else {
+    List.filled(5, Heat.cold)
+  }
+
+  <Hillside vaults={@heats.map(heat => Vault { heat })} aria-hidden="true"/>
+}
+
+view Hillside(vaults: [Vault], ...figure) {
   <figure
     class="kiln"
-    class.crowded={board.chambers.size > 6}
-    class.smoking={board.stage is :burning}
-    aria-label="The kiln's chambers"
+    class.crowded={vaults.size > 6}
+    class.smoking={vaults.any(it => it.heat is :burning)}
+    ...
   >
     <svg class="ridges" viewBox="0 0 100 30" preserveAspectRatio="none" aria-hidden="true">
-      <path d="M0 15Q6 7 12 12T24 9T38 11T52 5T68 8T84 3T100 5V30H0Z"/>
-      <path d="M0 22Q9 15 18 19T36 16T56 15T78 11T100 10V30H0Z"/>
+      <path d="M0 16C6 8 10 9 16 13S28 5 36 8S48 13 56 6S70 7 78 4S92 0 100 4V30H0Z"/>
+      <path d="M0 23C8 16 14 17 22 19S38 12 48 15S66 9 76 11S92 7 100 9V30H0Z"/>
     </svg>
     <ol>
-      for chamber in board.chambers {
-        <ChamberPicture
-          chamber={chamber}
-          percent_up={chamber.position * 100 / board.chambers.size}
-        />
+      for i, vault in vaults key i {
+        <VaultPicture vault={vault} percent_up={i * 100 / vaults.size}/>
       }
     </ol>
     <div class="flue" aria-hidden="true">
@@ -30,11 +47,11 @@ pub view KilnPicture(board: Board) {
   </figure>
 }
 
-view ChamberPicture(chamber: ChamberRow, percent_up: Int) {
-  <li class="heat-{chamber.heat.name}" style.--up={percent_up}>
-    <div class="vault" role="img" aria-label={chamber.heat.name}>
+view VaultPicture(vault: Vault, percent_up: Int) {
+  <li class="heat-{vault.heat.name}" style.--up={percent_up}>
+    <div class="vault" role="img" aria-label={vault.heat.name}>
       <div class="stoke-hole">
-        match chamber.heat {
+        match vault.heat {
           :burning => <Icon name={icons.flame}/>
           :finished => <Icon name={icons.check}/>
           :cold | :unfinished => {}
@@ -42,8 +59,8 @@ view ChamberPicture(chamber: ChamberRow, percent_up: Int) {
       </div>
     </div>
     <div class="ground">
-      <strong>{chamber.name}</strong>
-      <span class="caption">{caption(chamber)}</span>
+      <strong>{vault.name}</strong>
+      <span class="caption">{vault.caption}</span>
     </div>
   </li>
 }

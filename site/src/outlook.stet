@@ -18,6 +18,7 @@ pub view TurnList(board: Board) {
       "The firing should end {wording.when(@last_end, board.now)}. "
       {pace_sentence(board.time_pace, "time")}
     </p>
+    if board.my_crew is not none { <a href="/account">"Choose how you're woken"</a> }
   </section>
 }
 
@@ -50,7 +51,9 @@ pub view WoodFigures(board: Board) {
     <dl class="stats">
       <div><dt>"Burned"</dt><dd>{wood.burned.with_commas()}</dd></div>
       <div><dt>"Left"</dt><dd>{wood.left.with_commas()}</dd></div>
-      <div><dt>"Still needed"</dt><dd>{wood.needed.with_commas()}</dd></div>
+      if not board.turns.is_empty() {
+        <div><dt>"Still needed"</dt><dd>{wood.needed.with_commas()}</dd></div>
+      }
     </dl>
     <p class="muted">
       "Started with {wording.bundles(wood.stacked)}"

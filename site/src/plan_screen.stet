@@ -24,6 +24,7 @@ view NewPlan(sheet: PlanSheet) {
 
   <h1>"Plan the next firing"</h1>
   <form
+    class="plan"
     edits={edit @draft}
     key={1}
     on.submit={
@@ -48,6 +49,7 @@ view PlanEditor(id: Text, sheet: PlanSheet) {
     }
   </header>
   <form
+    class="plan"
     edits={edit @draft}
     key={id}
     on.submit={

@@ -17,7 +17,7 @@ view RecordScreen(id: Text) at "/records/{id}" in Shell {
   <header><hgroup><h1>{@record.board.name}</h1><p>{progress(@record.board)}</p></hgroup></header>
   <KilnPicture board={@record.board}/>
   <section id="chambers">
-    <h2>"Chambers"</h2>
+    <h2>"Chambers, against their plan"</h2>
     <ChamberTable chambers={@record.board.chambers}/>
   </section>
   <section id="log">
@@ -48,8 +48,8 @@ view ChamberTable(chambers: [ChamberRow]) {
   live columns = [
     data_table.column("name", "Chamber", sortable: false),
     data_table.column("crew", "Crew", sortable: false),
-    data_table.column("time", "Time, of that planned", sortable: false),
-    data_table.column("wood", "Bundles, of those planned", sortable: false),
+    data_table.column("time", "Time", sortable: false),
+    data_table.column("wood", "Bundles", sortable: false),
     data_table.column("finished", "Finished", sortable: false),
   ]
   live table =
@@ -78,7 +78,7 @@ view LogTable(firing_id: Text, log: [Line]) {
     data_table.column("at", "When", searchable: false),
     data_table.column("author", "Stoker", filter: true),
     data_table.column("chamber", "Where", filter: true),
-    data_table.column("report", "Report", sortable: false),
+    data_table.column("report", "Report", sortable: false, cell_class: "report-cell"),
     data_table.actions_column("Strike out"),
   ]
   live table = data_table.table(log.map(log_cells), row => row.line.id, @columns)
