@@ -7,7 +7,8 @@
 h1 { font-size: 2.1rem }
 h2 { font-family: var(--font-heading); font-size: 1.4rem; letter-spacing: 0 }
 
-.welcome hgroup { text-align: center }
+.welcome hgroup > * { margin-inline: auto; text-align: center }
+.refusal { max-width: 52rem; margin-inline: auto; padding: 1rem }
 .sign-in { width: 100%; max-width: 24rem; margin-inline: auto }
 .signed-out { visibility: hidden }
 .sign-in-again { width: 26rem; border: 0; background: none; box-shadow: none }
@@ -41,11 +42,12 @@ form.plan { max-width: 58rem }
 .tone-alarm { --tone: var(--destructive) }
 .tone-alarm h2 { color: var(--tone) }
 
+#turns small { white-space: normal }
 #turns .due { flex: none; text-align: end }
 #turns .mine { padding-inline-start: .75rem; box-shadow: inset 3px 0 var(--primary) }
 
-.board { display: grid; gap: 2rem; margin-top: 1.75rem; align-items: start }
-@media (width >= 56rem) { .board { grid-template-columns: 1fr 1fr } }
+.board { display: grid; grid-template-columns: minmax(0, 1fr); gap: 2rem; margin-top: 1.75rem; align-items: start }
+@media (width >= 56rem) { .board { grid-template-columns: repeat(2, minmax(0, 1fr)) } }
 #wood .stats { grid-template-columns: repeat(3, 1fr) }
 .board > .stack:not(.card) { gap: 2rem }
 

@@ -30,32 +30,11 @@ view ErrorPage(error: CallError) at else in Layout {
       </hgroup>
       <SignInForm/>
     </main>
-  } else if error.kind is :forbidden {
-    <NotAllowed message={error.message}/>
   } else {
-    <main class="flow narrow">
+    <div class="stack refusal">
+      <PlainKiln is_lit={false}/>
       <h1>{error.message}</h1>
       <a href="/">"Go to the board"</a>
-    </main>
-  }
-}
-
-// A newcomer waits here, so this keeps asking, and gives way to the screen once they're let in.
-view NotAllowed(message: Str) {
-  task ask_again {
-    loop {
-      await sleep(3s)
-      Server.refresh()
-    }
-  }
-
-  <main class="flow narrow">
-    <PlainKiln is_lit={false}/>
-    <h1>{message}</h1>
-    <div class="row">
-      <a href="/">"Go to the board"</a>
-      <a href="/account">"Your account"</a>
-      <button class="ghost end" on.click={Server.sign_out("/")}>"Sign out"</button>
     </div>
-  </main>
+  }
 }

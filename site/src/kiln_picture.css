@@ -28,6 +28,7 @@ li, .flue { display: flex; flex-direction: column; justify-content: end }
 li { flex: 1; min-width: 0; margin: 0 }
 
 .ground {
+  position: relative;
   display: flex;
   flex-direction: column;
   justify-content: end;
