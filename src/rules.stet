@@ -1,37 +1,103 @@
-// The tests that `State.rules` makes of each firing and each entry that a change touches. A row is
-// none before it's added, and after it's removed.
+// The tests behind `State.rules`. Each compares the State before a change with the State after it,
+// in which a row is none before it's added and after it's removed.
+import server/saved_state { Tx }
 import ./firing { Firing }
+import ./kiln_log
 import ./kiln_log { Entry }
+import ./roles { Role }
+import ./state { State }
 
-pub fn finish_count(firing: Firing?) -> Int { firing?.finishes.size else 0 }
+fn is_master(tx: Tx) -> Bool { tx.role >= Role.master.rank() }
 
-// Every finish that was there stays as it was, and at most one is added.
-pub fn finishes_in_order(before: Firing?, after: Firing?) -> Bool {
-  earlier = before else return finish_count(after) == 0
-  later = after else return earlier.current() == 0
-  earlier.current() <= later.current() <= earlier.current() + 1
-    and later.finishes[..earlier.current()] == earlier.finishes[..]
+// ## People
+
+pub fn sets_own_name(before: State, after: State, tx: Tx) -> Bool {
+  is_master(tx) or after.names.all_changes(before.names, (user_id, _, _) => user_id == tx.user_id)
 }
 
-pub fn keeps_history(before: Firing?, after: Firing?) -> Bool {
-  earlier = before else return true
-  later = after else return earlier.lit_at is none
-  if not earlier.is_open() { return later == earlier }
-  (earlier.lit_at is none or later.lit_at == earlier.lit_at)
-    and earlier.keeps_chambers(later.plan)
-    and earlier.keeps_finished_plans(later.plan)
+pub fn sets_own_waking(before: State, after: State, tx: Tx) -> Bool {
+  after.notices.all_changes(before.notices, (user_id, _, _) => user_id == tx.user_id)
+    and after.phones.all_changes(before.phones, (user_id, _, phone) => {
+      user_id == tx.user_id and (phone is none or phone?.owner == user_id)
+    })
+}
+
+pub fn master_arranges_crews(before: State, after: State, tx: Tx) -> Bool {
+  after.crews.all_changes(before.crews, (_, _, _) => is_master(tx))
+    and after.crew_of.all_changes(before.crew_of, (_, _, _) => is_master(tx))
+}
+
+// ## Firings
+
+pub fn master_leads(before: State, after: State, tx: Tx) -> Bool {
+  after.firings.all_changes(before.firings, (_, _, _) => is_master(tx))
+}
+
+fn finish_count(firing: Firing?) -> Int { firing?.finishes.size else 0 }
+
+// Every finish that was there stays as it was, and at most one is added.
+pub fn finishes_in_order(before: State, after: State) -> Bool {
+  after.firings.all_changes(before.firings, (_, old_firing, new_firing) => {
+    earlier = old_firing else return finish_count(new_firing) == 0
+    later = new_firing else return earlier.current() == 0
+    earlier.current() <= later.current() <= earlier.current() + 1
+      and later.finishes[..earlier.current()] == earlier.finishes[..]
+  })
+}
+
+pub fn finishes_when_ready(before: State, after: State) -> Bool {
+  after.firings.all_changes(before.firings, (id, old_firing, new_firing) => {
+    chamber = finish_count(old_firing)
+    finish_count(new_firing) <= chamber or kiln_log.is_ready(before.log_of(id), chamber)
+  })
+}
+
+pub fn keeps_history(before: State, after: State) -> Bool {
+  after.firings.all_changes(before.firings, (_, old_firing, new_firing) => {
+    earlier = old_firing else return true
+    later = new_firing else return earlier.lit_at is none
+    if not earlier.is_open() { return later == earlier }
+    (earlier.lit_at is none or later.lit_at == earlier.lit_at)
+      and earlier.keeps_chambers(later.plan)
+      and earlier.keeps_finished_plans(later.plan)
+  })
+}
+
+pub fn one_firing_at_a_time(before: State, after: State) -> Bool {
+  after.firings.all_changes(before.firings, (id, _, _) => {
+    before.firings.has(id)
+      or (not before.has_open_firing() and after.firings.size() == before.firings.size() + 1)
+  })
+}
+
+// ## The log
+
+pub fn logs_in_own_name(before: State, after: State, tx: Tx) -> Bool {
+  is_stoker = tx.role >= Role.stoker.rank()
+  after.log.all_new_values(
+    before.log,
+    entry => entry.author_id,
+    id => is_stoker and id == tx.user_id,
+  )
 }
 
 // All that can happen to an entry is to be struck out, once.
-pub fn keeps_entry(before: Entry?, after: Entry?, user_id: Str, is_master: Bool) -> Bool {
-  earlier = before else return after?.struck_by is none
-  later = after else return false
-  later == earlier
-    or (earlier.struck_by is none
-      and later == Entry { ..earlier, struck_by: user_id }
-      and (is_master or earlier.author_id == user_id))
+pub fn keeps_entries(before: State, after: State, tx: Tx) -> Bool {
+  after.log.all_changes(before.log, (_, old_entry, new_entry) => {
+    earlier = old_entry else return new_entry?.struck_by is none
+    later = new_entry else return false
+    may_strike = earlier.struck_by is none and (is_master(tx) or earlier.author_id == tx.user_id)
+    later == earlier or (may_strike and later == Entry { ..earlier, struck_by: tx.user_id })
+  })
 }
 
-pub fn is_within_reach(entry: Entry, firing: Firing) -> Bool {
-  entry.event is not :check_in(report) or firing.has_reached(report.chamber)
+pub fn logs_behind_the_fire(before: State, after: State) -> Bool {
+  after.log.all_changes(before.log, (key, old_entry, new_entry) => {
+    (none, some(entry)) = (old_entry, new_entry) else return true
+    firing = after.firings.get(key.0) else return false
+    match entry.event {
+      :check_in(report) => firing.has_reached(report.chamber)
+      :delivery(_) => firing.lit_at is not none
+    }
+  })
 }

@@ -5,7 +5,6 @@ import server/private_rows { Private }
 import server/saved_state
 import server/store
 import ./firing { Firing }
-import ./kiln_log
 import ./kiln_log { Entry }
 import ./plan { Plan }
 import ./roles { Role }
@@ -62,74 +61,85 @@ pub State is saved_state.Stored {
   keeps_jobs = true
   staff_role = Role.master.rank()  // The lowest rank for an export that takes `Staff`.
 
-  // This runs after every change, whichever mutation, job or sign-up made it. If a rule is broken,
-  // nothing is saved. To add a rule, copy one of these, and test it in state.tests.
+  // This runs after every change, whichever mutation, job or sign-up made it, and if a rule is
+  // broken nothing is saved. Each `proved require` says that no change can break that rule.
   fn rules(before: State, after: State, edit tx: saved_state.Tx) {
-    // A new table won't compile until it's listed here. Give it a rule, or write `name: _`.
-    State { names, crews, crew_of, firings, log, notices, phones, wake_ups: _ } = after
+    // A new table won't compile until it's listed here. Give it a rule, and test that in
+    // state.tests. Only `wake_ups` has none, since it's just the mail's memory.
+    State {
+      names: _,
+      crews: _,
+      crew_of: _,
+      firings: _,
+      log: _,
+      notices: _,
+      phones: _,
+      wake_ups: _,
+    } = after
 
-    is_master = tx.role >= Role.master.rank()
-
-    only_own_name = names.all_changes(before.names, (member_id, _, _) => member_id == tx.user_id)
-    tx.guard_rule("only a master can set someone else's name", only_own_name or is_master)
-
-    own_notice = notices.all_changes(before.notices, (user_id, _, _) => user_id == tx.user_id)
-    own_phone = phones.all_changes(before.phones, (user_id, _, phone) => {
-      user_id == tx.user_id and (phone is none or phone?.owner == user_id)
-    })
-
-    tx.guard_rule("only you choose how you're woken", own_notice and own_phone)
-
-    crews_unchanged = crews.all_changes(before.crews, (_, _, _) => false)
-      and crew_of.all_changes(before.crew_of, (_, _, _) => false)
-    tx.guard_rule("only a master arranges the crews", crews_unchanged or is_master)
-
-    firings_unchanged = firings.all_changes(before.firings, (_, _, _) => false)
-    tx.guard_rule("only a master plans or changes a firing", firings_unchanged or is_master)
-
-    in_order = firings.all_changes(before.firings, (_, was, is_now) => {
-      rules.finishes_in_order(was, is_now)
-    })
-
-    tx.guard_rule("chambers finish one at a time, in order, and stay finished", in_order)
-
-    only_when_ready = firings.all_changes(before.firings, (id, was, is_now) => {
-      chamber = rules.finish_count(was)
-      rules.finish_count(is_now) <= chamber or kiln_log.is_ready(before.log_of(id), chamber)
-    })
-
-    tx.guard_rule("a chamber only finishes once both sides are reported bent", only_when_ready)
-
-    history_kept =
-      firings.all_changes(before.firings, (_, was, is_now) => { rules.keeps_history(was, is_now) })
-    tx.guard_rule("what has been fired isn't replanned or deleted", history_kept)
-
-    one_at_a_time = firings.all_changes(before.firings, (id, _, _) => {
-      before.firings.has(id) or not before.has_open_firing()
-    })
-
-    tx.guard_rule("a firing is only added once the others are over", one_at_a_time)
-
-    own_entries = log.all_new_values(
-      before.log,
-      entry => entry.author_id,
-      id => { id == tx.user_id and tx.role >= Role.stoker.rank() },
+    kept_names = tx.keeps_rule(
+      "only a master can set someone else's name",
+      rules.sets_own_name(before, after, tx),
     )
-    tx.guard_rule("only a stoker writes in the log, and only in their own name", own_entries)
+    proved require kept_names
 
-    entries_kept = log.all_changes(before.log, (_, was, is_now) => {
-      rules.keeps_entry(was, is_now, tx.user_id, is_master)
-    })
+    kept_waking =
+      tx.keeps_rule("only you choose how you're woken", rules.sets_own_waking(before, after, tx))
+    proved require kept_waking
 
-    tx.guard_rule("an entry is only ever struck out, by its author or a master", entries_kept)
+    kept_crews = tx.keeps_rule(
+      "only a master arranges the crews",
+      rules.master_arranges_crews(before, after, tx),
+    )
+    proved require kept_crews
 
-    within_reach = log.all_changes(before.log, (key, was, is_now) => {
-      entry = is_now else return true
-      was is not none
-        or (firings.get(key.0) is some(firing) and rules.is_within_reach(entry, firing))
-    })
+    kept_masters_word = tx.keeps_rule(
+      "only a master plans or changes a firing",
+      rules.master_leads(before, after, tx),
+    )
+    proved require kept_masters_word
 
-    tx.guard_rule("a check-in is for a chamber that the fire has reached", within_reach)
+    kept_order = tx.keeps_rule(
+      "chambers finish one at a time, in order, and stay finished",
+      rules.finishes_in_order(before, after),
+    )
+    proved require kept_order
+
+    kept_cones = tx.keeps_rule(
+      "a chamber only finishes once both sides are reported bent",
+      rules.finishes_when_ready(before, after),
+    )
+    proved require kept_cones
+
+    kept_history = tx.keeps_rule(
+      "what has been fired isn't replanned or deleted",
+      rules.keeps_history(before, after),
+    )
+    proved require kept_history
+
+    kept_one_firing = tx.keeps_rule(
+      "a firing is only added once the others are over",
+      rules.one_firing_at_a_time(before, after),
+    )
+    proved require kept_one_firing
+
+    kept_authors = tx.keeps_rule(
+      "only a stoker writes in the log, and only in their own name",
+      rules.logs_in_own_name(before, after, tx),
+    )
+    proved require kept_authors
+
+    kept_entries = tx.keeps_rule(
+      "an entry is only ever struck out, by its author or a master",
+      rules.keeps_entries(before, after, tx),
+    )
+    proved require kept_entries
+
+    kept_reach = tx.keeps_rule(
+      "a check-in is for a chamber that the fire has reached",
+      rules.logs_behind_the_fire(before, after),
+    )
+    proved require kept_reach
   }
 }
 

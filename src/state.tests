@@ -1,6 +1,7 @@
 // These tests break each rule in `State.rules` on purpose. The mutations never do, so nothing else
 // would notice if a rule were weakened or removed.
 import ./firing { Finish }
+import ./kiln_log
 import ./kiln_log { CheckIn, entry }
 import ./planning { spring_plan }
 
@@ -103,6 +104,11 @@ test "a firing is only added once the others are over" {
   expect broken("master", before, state => state.firings.put("2", next)).contains("others are over")
   before.firings.put("1", after_finishing(3))
   expect broken("master", before, state => state.firings.put("2", next)) == ""
+  both = broken("master", before, state => {
+    for id in ["2", "3"] { state.firings.put(id, next) }
+  })
+
+  expect both.contains("others are over")
 }
 
 test "only a stoker writes in the log, and only in their own name" {
