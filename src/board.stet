@@ -85,8 +85,8 @@ pub fn describe(db: State, user: User, firing_id: Str, saved: Firing, now: Momen
       is_mine: my_crew_id is not none and turn.crew_id == my_crew_id,
     }),
     wood: woodpile.of(saved, log, expected.stints, now),
-    time_pace: expected.time_pace,
-    wood_pace: expected.wood_pace,
+    time_pace: expected.paces.time,
+    wood_pace: expected.paces.wood,
     recent: log_lines.newest(db, user, firing_id, count: 5),
     my_crew: db.crew_name(my_crew_id),
     may_lead: access.may(user.role, :finish),

@@ -66,7 +66,7 @@ test "once both cones have bent, the next chamber could start at any moment" {
 test "nothing is forecast for a firing that's over" {
   stopped = Firing { ..lit([10h]), stopped_at: start + 11h }
   expect outlook(stopped, [], 30h).is_empty() and outlook(lit([10h, 16h, 20h]), [], 30h).is_empty()
-  expect of(stopped, [], start + 300h).time_pace == 100
+  expect of(stopped, [], start + 300h).paces.time == 100
 }
 
 test "a shortage says how much is missing, and where and when the wood runs out" {

@@ -65,9 +65,42 @@ pub fn last_look(log: [Entry], chamber: Int, side: Side) -> Entry? {
 }
 
 pub fn is_ready(log: [Entry], chamber: Int) -> Bool {
+  // The rules and the code both call this, so only this claim would notice a mistake in it.
+  claim result == (last_seen_bent(log, chamber, :left) and last_seen_bent(log, chamber, :right))
+
   is_bent(log, chamber, :left) and is_bent(log, chamber, :right)
 }
 
-pub fn is_bent(log: [Entry], chamber: Int, side: Side) -> Bool {
+fn is_bent(log: [Entry], chamber: Int, side: Side) -> Bool {
   last_look(log, chamber, side) is some(entry) and entry.cone(chamber, side) == :bent
+}
+
+// ## What's proved
+
+// Someone reported this cone bent, and nobody has reported on it since.
+spec fn last_seen_bent(log: [Entry], chamber: Int, side: Side) -> Bool {
+  any i in 0..log.size {
+    reported(log[i], chamber, side) == :bent
+      and every later in i + 1..log.size { reported(log[later], chamber, side) is none }
+  }
+}
+
+spec fn reported(entry: Entry, chamber: Int, side: Side) -> Cone? {
+  Entry { event: :check_in(report), struck_by: none, .. } = entry else return none
+  if report.chamber != chamber { return none }
+  match side {
+    :left => report.left
+    :right => report.right
+  }
+}
+
+// Whatever is in the log already, a check-in adds all its wood to its own chamber and to the total,
+// and none to any other chamber.
+pub proof fn each_check_in_counts(log: [Entry], report: CheckIn, chamber: Int) {
+  require log.last() is some(last) and last.event == :check_in(report) and last.struck_by is none
+
+  spec earlier = log[..log.size - 1]
+  claim burned(log, chamber)
+    == burned(earlier, chamber) + (if chamber == report.chamber { report.bundles } else { 0 })
+  claim all_burned(log) == all_burned(earlier) + report.bundles
 }

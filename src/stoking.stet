@@ -4,11 +4,29 @@ import server/backend { Tx }
 import ./access
 import ./kiln_log { CheckIn, Entry }
 import ./plan { Bundles }
+import ./roles { Role }
 import ./state { State }
 
 // The report names its own chamber, which may have been finished since the screen showed it. The
 // wood was burned all the same, so that's accepted even once the whole firing is over.
 export mutation check_in(edit db: State, edit tx: Tx, firing_id: Text, report: CheckIn) {
+  // It's saved just as it was sent, in an entry of its own.
+  claim if succeeds {
+    any id: Text {
+      (old db).log.row((firing_id, id)) is none
+        and db.log.row((firing_id, id))?.event == :check_in(report)
+    }
+  }
+
+  // A stoker's wood is never turned away for a chamber that's burning or finished.
+  claim if (old tx).role >= Role.stoker.rank()
+      and (old db).firings.row(firing_id) is some(saved)
+      and saved.lit_at is not none
+      and report.chamber <= min(saved.finishes.size, saved.plan.chambers.size - 1)
+      and report.bundles > 0 {
+    succeeds
+  }
+
   firing = access.firing(db, tx.role, firing_id, :stoke)
   if firing.stage() is :planned { fail calls.invalid("The kiln hasn't been lit yet.") }
   if not firing.has_reached(report.chamber) {

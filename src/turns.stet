@@ -14,6 +14,15 @@ pub data Turn {
 }
 
 pub fn of(firing: Firing, stints: [Stint]) -> List<Turn> {
+  // A turn starts when one of its crew's chambers is expected to.
+  claim every turn in result {
+    any stint in stints {
+      turn.starts_at == stint.starts_at
+        and turn.crew_id == firing.plan.chambers[stint.chamber].crew_id
+        and turn.has_begun == firing.has_reached(stint.chamber)
+    }
+  }
+
   var turns = List<Turn>()
   for stint in stints {
     crew_id = firing.plan.chambers[stint.chamber].crew_id

@@ -18,6 +18,11 @@ pub data Woodpile {
 
 // Stokers may log more than the master counted, and then there's taken to be none left.
 pub fn of(firing: Firing, log: [Entry], stints: [Stint], now: Moment) -> Woodpile {
+  proved require every stint in stints { stint.bundles >= 0 }
+  spec pile = max(firing.plan.stock + kiln_log.brought_in(log) - kiln_log.all_burned(log), 0)
+  spec missing = stints.sum(stint => stint.bundles) - pile
+  claim if missing > 0 { result.shortage?.bundles == missing } else { result.shortage is none }
+
   stacked = firing.plan.stock
   (brought_in, burned) = (kiln_log.brought_in(log), kiln_log.all_burned(log))
   left = max(stacked + brought_in - burned, 0)
