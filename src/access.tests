@@ -1,11 +1,12 @@
-import calls { Edit }
+import calls { Edit, Seen }
 import server/access_test { Customer }
+import server/request_search
 import server/scenarios { TestClient, anonymous }
 import server/two_worlds
 import ./account { joined, signed_in }
 import ./kiln_log { CheckIn }
 import ./main { play }
-import ./people { invited }
+import ./people { id_of, invited }
 import ./planning { spring_plan }
 import ./village { Village, burning }
 import ./waking { Waking }
@@ -22,7 +23,12 @@ test "each route keeps users apart" with scenarios {
   access_test.run(play, set_up_users, [:shared("/*")])
 }
 
-// The test above lets a `:shared` route send anything. Each of these two plays a scene twice,
+test "no request breaks a rule or gets a 500" (seed: request_search.Seed) with scenarios {
+  set_time_limit(10m)
+  request_search.run(play, seed, set_up_users)
+}
+
+// The first test lets a `:shared` route send anything. Each of these two plays a scene twice,
 // changing only a secret, and fails if any route then sends an outsider something different.
 test "only a master can tell what a stoker's email address is" with scenarios {
   set_time_limit(5m)
@@ -83,6 +89,8 @@ fn set_up_users(name: Str) -> Customer {
   expect signed_out.post("/_calls/sign_out", "").status() == 204
   (leaver, leaver_id) = invited("left-{name}", :master)
   master.send(Server.people.set_disabled(leaver_id, true))
+  master.send(Server.people.invite("Unsure", "unsure-{name}@example.com", :stoker))
+  master.send(Server.people.withdraw(id_of(master, "unsure-{name}")))
   fire_a_chamber(master, stoker)
   Customer {
     people: [copy stoker],
@@ -99,6 +107,8 @@ fn set_up_users(name: Str) -> Customer {
 
 // Sends each call that only works at the right moment, and leaves the kiln free for the next user.
 fn fire_a_chamber(master: TestClient, stoker: TestClient) {
+  discarded = master.send(Server.planning.create(spring_plan()))
+  master.send(Server.planning.discard(discarded, Seen.of(spring_plan())))
   id = master.send(Server.planning.create(spring_plan()))
   _ = master.send(Server.planning.update(id, Edit.of(spring_plan(), spring_plan())))
   master.send(Server.leading.light(id))

@@ -1,5 +1,5 @@
 // Planning a firing, and changing the plan.
-import calls { Edit }
+import calls { Edit, Seen }
 import server/backend { Now, Tx, User }
 import ../share/kiln_time
 import ./access
@@ -59,6 +59,28 @@ export mutation update(edit db: State, edit tx: Tx, id: Text, change: Edit<Plan>
   }
 
   new_plan = change.over(saved.plan)
+  if saved.stage() is :burning { check_is_ahead_of_the_fire(saved, new_plan) }
+  if new_plan.day != saved.plan.day { check_day(new_plan, tx.now) }
+  check_chambers(db, new_plan)
+  db.firings.put(id, Firing { ..saved, plan: new_plan })
+  new_plan
+}
+
+export mutation discard(edit db: State, edit tx: Tx, id: Text, seen: Seen<Plan>) {
+  saved = access.firing(db, tx.role, id, :plan)
+  if saved.stage() is not :planned {
+    fail calls.invalid("The kiln has been lit, so this firing stays in the records.")
+  }
+
+  seen.check_unchanged(saved.plan)
+  db.firings.remove(id)
+}
+
+fn check_is_ahead_of_the_fire(saved: Firing, new_plan: Plan) {
+  if new_plan.start() != saved.plan.start() {
+    fail calls.invalid("The kiln has been lit, so the time to light it can't change.")
+  }
+
   if not saved.keeps_chambers(new_plan) {
     fail calls.invalid("The kiln has been lit, so chambers can't be added, removed or moved.")
   }
@@ -66,19 +88,6 @@ export mutation update(edit db: State, edit tx: Tx, id: Text, change: Edit<Plan>
   if not saved.keeps_finished_plans(new_plan) {
     fail calls.invalid("The plan for a finished chamber can't change.")
   }
-
-  if new_plan.day != saved.plan.day { check_day(new_plan, tx.now) }
-  check_chambers(db, new_plan)
-  db.firings.put(id, Firing { ..saved, plan: new_plan })
-  new_plan
-}
-
-export mutation discard(edit db: State, edit tx: Tx, id: Text) {
-  if access.firing(db, tx.role, id, :plan).stage() is not :planned {
-    fail calls.invalid("The kiln has been lit, so this firing stays in the records.")
-  }
-
-  db.firings.remove(id)
 }
 
 fn check_day(new_plan: Plan, now: Moment) {

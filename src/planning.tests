@@ -5,7 +5,7 @@ import ./account { signed_in }
 import ./main { play }
 import ./people { invited }
 import ./plan { Chamber }
-import ./village { burning }
+import ./village { burning, planned }
 import ./crews
 import ./leading
 
@@ -86,6 +86,7 @@ test "an old copy of the plan can't undo another master's change" with scenarios
     _ = deputy.send(Server.planning.update(id, Edit.of(seen, Plan { ..seen, stock: 300 })))
     renaming = Edit.of(seen, Plan { ..seen, name: "Plum firing" })
     expect master.send(Server.planning.update(id, renaming)) fails _
+    expect master.send(Server.planning.discard(id, Seen.of(seen))) fails _
     expect saved_plan(master).stock == 300
   })
 }
@@ -117,7 +118,11 @@ test "once the kiln is lit, only what's ahead of the fire can be replanned" with
         and e.message.contains(why)
     }
 
-    expect master.send(Server.planning.discard(id)) fails e and e.message.contains("been lit")
+    later = Plan { ..seen, day: time.Date { year: 2027, month: 3, day: 9 } }
+    expect master.send(Server.planning.update(id, Edit.of(seen, later))) fails e
+      and e.message.contains("time to light it")
+    expect master.send(Server.planning.discard(id, Seen.of(seen))) fails e
+      and e.message.contains("been lit")
     master.send(Server.leading.stop(id))
     expect master.send(Server.planning.update(id, Edit.of(seen, seen))) fails e
       and e.message.contains("is over")
@@ -139,5 +144,29 @@ test "the plan can be saved on a later day, though a chamber finished while it w
     tab.click("Save the plan")
     expect saved_plan(village.master).chambers.map(it => Int(it.bundles)) == [100, 75, 40]
     expect tab.texts(css("#wood dd")) == ["100", "120", "115"]
+  })
+}
+
+test "the plan can be saved, though the kiln was lit while a chamber was being added"
+    with scenarios, test_tabs {
+  play(() => {
+    village = planned()
+    tab = village.master.open_tab("/plan")
+    tab.click("Add a chamber")
+    village.master.send(Server.leading.light(village.firing_id))
+    scenarios.wait(3s)
+    tab.type("Bundles stacked at the start", "250")
+    tab.click("Save the plan")
+    expect saved_plan(village.master).stock == 250 and village.board().chambers.size == 3
+  })
+}
+
+test "a plan for the last day that a calendar has doesn't break the board"
+    with scenarios, test_tabs {
+  play(() => {
+    master = signed_in("master")
+    distant = Plan { ..spring_plan(), day: time.Date { year: 9999, month: 12, day: 31 } }
+    _ = master.send(Server.planning.create(distant))
+    expect master.open_tab("/").is_visible("To be lit Fri 31 Dec, 19:00")
   })
 }

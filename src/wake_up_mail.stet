@@ -44,9 +44,7 @@ fn take_steps(edit db: State, edit tx: Tx) {
   for (user_id, step) in steps_due(db, tx.now) {
     if step is :call(turn) {
       db.wake_ups.put(user_id, turn)
-      if WakeUpMails {}.count_for(tx, user_id) == 0 {
-        WakeUpMails {}.add(edit tx, user_id, user_id)
-      }
+      WakeUpMails {}.add(edit tx, user_id, user_id)
     } else {
       db.wake_ups.remove(user_id)
     }

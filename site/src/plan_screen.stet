@@ -1,4 +1,5 @@
 // Where the master plans the next firing, or changes the plan of the one that's open.
+import calls
 import editing { Draft }
 import icons { Icon }
 import router
@@ -13,7 +14,7 @@ view PlanScreen() at "/plan" in Shell {
 
   <title>"The plan"</title>
   if @sheet.firing_id is some(id) {
-    <PlanEditor id={id} sheet={@sheet}/>
+    <PlanEditor key={id} id={id} sheet={@sheet}/>
   } else {
     <NewPlan sheet={@sheet}/>
   }
@@ -37,13 +38,23 @@ view NewPlan(sheet: PlanSheet) {
   </form>
 }
 
+// The form starts over if the kiln is lit meanwhile, since it may hold rows that can no longer be
+// added or removed.
 view PlanEditor(id: Text, sheet: PlanSheet) {
   var draft = Draft.of(sheet.plan)
+  live decision = calls.deciding_on(sheet.plan)
+
+  fn ask_to_discard() {
+    detail = "It comes off everyone's board."
+    if await dialog.confirm("Discard this plan?", detail, "Discard", is_destructive: true) {
+      await Server.planning.discard(id, @decision.seen)
+    }
+  }
 
   <header>
     <h1>"The plan"</h1>
     if not sheet.is_lit {
-      <button class="ghost" on.click={await ask_to_discard(id)}>
+      <button class="ghost" on.click={await ask_to_discard()}>
         <Icon name={icons.trash_2}/>"Discard the plan"
       </button>
     }
@@ -51,7 +62,7 @@ view PlanEditor(id: Text, sheet: PlanSheet) {
   <form
     class="plan"
     edits={edit @draft}
-    key={id}
+    key="{id} {sheet.is_lit}"
     on.submit={
       await Server.planning.update(id, form)
       router.push("/")
@@ -60,11 +71,4 @@ view PlanEditor(id: Text, sheet: PlanSheet) {
     <PlanFields plan={edit @draft} sheet={sheet}/>
     <footer><button class="primary">"Save the plan"</button></footer>
   </form>
-}
-
-fn ask_to_discard(take id: Text) {
-  detail = "It comes off everyone's board."
-  if await dialog.confirm("Discard this plan?", detail, "Discard", is_destructive: true) {
-    await Server.planning.discard(id)
-  }
 }
