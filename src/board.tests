@@ -1,10 +1,13 @@
 // These read the board's figures back from the page. The answers were worked out by hand.
+import calls { Edit }
 import test_tabs { BrowserTab, css, open_blank_tab }
 import server/scenarios { wait }
 import ./account { signed_in }
 import ./kiln_log { CheckIn }
 import ./main { play }
 import ./people { invited }
+import ./plan { Chamber }
+import ./planning { saved_plan }
 import ./village { burning, planned }
 import ./leading
 
@@ -83,11 +86,11 @@ test "a resting crew's board follows the clock and the cones" with scenarios, te
     tab = village.bo.open_tab("/")
     expect tab.is_visible("Cedar is needed in 2 h")
     wait(2m + 10s)
-    expect tab.is_visible("Cedar is needed in 1 h 58 min")
+    expect tab.is_visible("Cedar is needed in 1 h 58 min") and tab.count(css(".tone-urgent")) == 0
 
     village.check_in(village.ann, CheckIn { chamber: 0, left: :bent, right: :bent })
     wait(3s)
-    expect tab.is_visible("Cedar is needed any moment now")
+    expect tab.is_visible("Cedar is needed any moment now") and tab.count(css(".tone-urgent")) == 1
 
     village.finish(0)
     village.fire_chamber(1)
@@ -125,5 +128,36 @@ test "the picture shows where the fire is, and what each chamber has used"
     village.master.send(Server.leading.stop(village.firing_id))
     wait(3s)
     expect tab.texts(css(".caption")) == ["12 h · 130 bundles", "not finished", "not fired"]
+  })
+}
+
+test "a late, quick and thrifty firing, with a long turn and a chamber that has no crew"
+    with scenarios, test_tabs {
+  play(() => {
+    village = planned()
+    seen = saved_plan(village.master)
+    var changed = copy seen
+    changed.chambers[2].crew_id = seen.chambers[1].crew_id
+    changed.chambers.push(Chamber { id: 4, name: "Salt", hours: 5.0, bundles: 10 })
+    _ = village.master.send(Server.planning.update(village.firing_id, Edit.of(seen, changed)))
+    village.skip_to(2h + 10s)
+    village.master.send(Server.leading.light(village.firing_id))
+    village.skip_to(10h + 20s)
+    village.fire_chamber(0, bundles: 90)
+
+    // At 80% of the time, Cedar's 10 hours are 8, and the last chamber's 5 are 4.
+    tab = village.bo.open_tab("/")
+    expect tab.is_visible("Lit Mon 1 Mar, 21:00 · 1 of 4 chambers finished")
+    expect turn_rows(tab) == [
+      "Cedar | Middle, Top | stoking now | until today at 13:00",
+      "No crew yet | Salt | in 7 h 59 min | today at 13:00",
+    ]
+    expect tab.texts(css("#turns p, #wood p")) == [
+      "The firing should end today at 17:00. The forecast allows 20% less time than planned.",
+      "Started with 220 bundles. The forecast allows 10% less wood than planned.",
+    ]
+    expect tab.has_text(css(".mine"), "Cedar")
+    expect village.master.open_tab("/").count(css(".mine")) == 0
+    expect tab.attribute(css(".kiln li:nth-child(4)"), "style") is some(up) and up.contains("75")
   })
 }

@@ -43,8 +43,11 @@ test "the board shows the burning chamber's time, wood and cones" with scenarios
     village.skip_to(10h + 30m + 10s)
     tab = village.ann.open_tab("/")
     expect tab.texts(css(".gauge p")) == ["1 h 30 min of 6 h", "45 bundles of 60"]
-    expect tab.attribute(css(".gauge:first-child [style]"), "style") is some(style)
-      and style.contains("25%")
+    for (gauge, width) in [(1, "25%"), (2, "75%")] {
+      expect tab.attribute(css(".gauge:nth-child({gauge}) [style]"), "style") is some(style)
+        and style.contains(width)
+    }
+
     expect cones(tab) == ["Left: no report", "Right: leaning", "bo, 30 min ago"]
   })
 }

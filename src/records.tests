@@ -55,7 +55,9 @@ test "the record sets each chamber against its plan, and outlasts a restart"
 test "wood from the last firing's screen stays with that firing" with scenarios, test_tabs {
   play(() => {
     village = burning()
+    village.skip_to(2h + 10s)
     for chamber in 0..3 { village.fire_chamber(chamber, bundles: 10) }
+    village.skip_to(3h)
     next = village.master.send(Server.planning.create(saved_plan(village.master)))
     village.master.send(Server.leading.light(next))
     village.check_in(village.bo, CheckIn { chamber: 0, bundles: 4, left: :bent, right: :bent })
@@ -63,7 +65,7 @@ test "wood from the last firing's screen stays with that firing" with scenarios,
     expect village.burned() == [0, 0, 0] and village.board().fire?.is_ready == false
     expect rows(village.bo.open_tab("/records"), "main", 5) == [
       "Next firing | Mon 1 Mar 2027 | Burning | 0 min | 0",
-      "Spring firing | Mon 1 Mar 2027 | Reached the top | 0 min | 34",
+      "Spring firing | Mon 1 Mar 2027 | Reached the top | 2 h | 34",
     ]
   })
 }

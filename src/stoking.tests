@@ -16,7 +16,9 @@ test "a stoker checks in with wood, a cone and a note" with scenarios, test_tabs
       tab.click(button)
     }
 
+    tab.type("Note", "Black smoke")
     tab.click("Check in for Firebox")
+    expect tab.texts(css(".report")) == ["Burned 2 bundles. Right cone leaning. “Black smoke”"]
     expect tab.is_visible("Checked in for Firebox, with 2 bundles.")
     expect village.burned() == [2, 0, 0]
     expect village.board().fire is some(fire) and fire.left is none and fire.right?.cone == :leaning
@@ -56,9 +58,10 @@ test "a check-in that's half made stays with its chamber when the board moves on
   play(() => {
     village = burning()
     tab = village.bo.open_tab("/")
-    match each(0..3) {
+    match each(0..4) {
       0 => tab.type(css("#bundles"), "1")
       1 => tab.click("One more")
+      2 => tab.type("Note", "Nearly there")
       else => tab.click("Left: Bent")
     }
 
@@ -71,6 +74,20 @@ test "a check-in that's half made stays with its chamber when the board moves on
     tab.click("Check in for Firebox")
     expect village.burned() == [7, 0, 0]
     expect village.board().fire is some(fire) and fire.left is none and not fire.is_ready
+  })
+}
+
+test "a count from before a reload doesn't come back under another chamber"
+    with scenarios, test_tabs {
+  play(() => {
+    village = burning()
+    tab = village.bo.open_tab("/")
+    tab.type(css("#bundles"), "7")
+    wait(2s)
+    village.fire_chamber(0)
+    tab.reload()
+    wait(2s)
+    expect tab.is_visible("Check in for Middle") and tab.value(css("#bundles")) == "0"
   })
 }
 
