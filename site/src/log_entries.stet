@@ -58,7 +58,7 @@ pub view StrikeButton(firing_id: Text, line: Line) {
   if line.may_strike {
     <button
       class="ghost icon"
-      title="Strike out"
+      data-tip="Strike out"
       aria-label="Strike out {line.author}'s entry of {kiln_time.weekday_and_clock(line.at)}"
       on.click={await ask_to_strike(firing_id, line)}
     >
