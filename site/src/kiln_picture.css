@@ -71,7 +71,8 @@ li { flex: 1; min-width: 0; margin: 0 }
 
 .heat-finished .vault { --brick: #6a2f24; --heat: #a83a1c }
 .heat-finished .stoke-hole { background: #3d130c; color: #ffb48a }
-.heat-burning .vault { --brick: #d24d16; --heat: #ffd15c; animation: flicker 1.7s infinite alternate; box-shadow: 0 0 2.5rem .3rem #ff7a2a99 }
+.heat-burning .vault { --brick: #d24d16; --heat: #ffd15c; position: relative }
+.heat-burning .vault::before { content: ""; position: absolute; inset: -3px; border-radius: inherit; box-shadow: 0 0 3rem .6rem #ff7a2ab3; animation: flicker 1.7s infinite alternate }
 .heat-burning .stoke-hole { background: #fff6d6; color: #d9480f }
 .heat-burning strong { color: #ffc66b }
 
@@ -84,9 +85,9 @@ li { flex: 1; min-width: 0; margin: 0 }
 .smoking i:nth-child(2) { animation-delay: -1.5s }
 .smoking i:nth-child(3) { animation-delay: -3s }
 
-@keyframes flicker { to { box-shadow: 0 0 3.5rem .7rem #ff7a2ab3 } }
+@keyframes flicker { to { opacity: .6 } }
 @keyframes drift { to { translate: -3rem -1.5rem; scale: 2.2; opacity: 0 } }
-@media (prefers-reduced-motion: reduce) { .heat-burning .vault, .smoking i { animation: none } }
+@media (prefers-reduced-motion: reduce) { .heat-burning .vault::before, .smoking i { animation: none } }
 
 @media (width < 40rem) {
   .kiln { --climb: 3rem; height: 11.5rem }
