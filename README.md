@@ -25,6 +25,7 @@ For the functions that decide:
 
 ## What's only tested
 - The forecast's hours and bundles, the grouping of chambers into crews' turns, and when and where the wood runs out. They're compared with answers that were worked out by hand.
+- Fetching the right firing's entries, and the sums for wood that's brought in or struck out.
 - Everything on the page, including that a check-in is sent with the chamber that its screen showed.
 - That a lost reply, a restart or several people acting at once neither drops nor doubles an entry.
 - That visitors and newcomers see nothing of the kiln, and that stokers can't learn each other's email addresses.

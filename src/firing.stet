@@ -23,12 +23,19 @@ pub fn Firing.stage(self) -> Stage {
   if @stopped_at is none { :burning } else { :stopped }
 }
 
-pub fn Firing.is_open(self) -> Bool { @stage() is :planned | :burning }
+// The rules and the code share this and the tests below, so each has a claim of its own.
+pub fn Firing.is_open(self) -> Bool {
+  claim result == (@stopped_at is none and @finishes.size < @plan.chambers.size)
+
+  @stage() is :planned | :burning
+}
 
 // The lowest chamber that isn't finished, or one past the top if they all are.
 pub fn Firing.current(self) -> Size { @finishes.size }
 
 pub fn Firing.has_reached(self, chamber: Int) -> Bool {
+  claim if result { @lit_at is not none and chamber <= @finishes.size }
+
   @lit_at is not none and 0 <= chamber <= @current() and chamber < @plan.chambers.size
 }
 
@@ -58,10 +65,19 @@ pub fn Firing.time_in_all(self, now: Moment) -> Duration {
 
 // The log goes by position, so once there's a fire the chambers have to stay where they are.
 pub fn Firing.keeps_chambers(self, new_plan: Plan) -> Bool {
+  claim if result and @lit_at is not none {
+    new_plan.chambers.size == @plan.chambers.size
+      and every i, chamber in @plan.chambers { new_plan.chambers[i].id == chamber.id }
+  }
+
   @lit_at is none or new_plan.chambers.map(it => it.id) == @plan.chambers.map(it => it.id)
 }
 
 pub fn Firing.keeps_finished_plans(self, new_plan: Plan) -> Bool {
+  claim if result {
+    every i in 0..@finishes.size { new_plan.chambers[i] == @plan.chambers[i] }
+  }
+
   @current() <= new_plan.chambers.size
     and new_plan.chambers[..@current()] == @plan.chambers[..@current()]
 }
