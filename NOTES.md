@@ -23,6 +23,7 @@ Chambers:
 Wood and the log:
 - Wood stays with the chamber that the stoker's screen showed, even if the fire has moved on.
 - Every entry counts, and counts once. Nobody's entry replaces another's.
+- A check-in is saved as it was typed, or not at all. A count or a note that doesn't fit stops it, and stays in its field.
 - Nobody logs anything in someone else's name, or for a chamber that the fire hasn't reached.
 - An entry is never changed or erased. Its author or a master can strike it out, and it then stays in the log without counting.
 
@@ -32,7 +33,7 @@ The forecast:
 
 ## Other rules
 - All times are the kiln's, in Japan, wherever the reader is.
-- Any stoker may check in, whether or not their crew is on.
+- Any stoker may check in, whether or not their crew is on. A count that's left blank is 0.
 - Each side's cone is as the latest check-in that looked at it says. So "standing" after "bent" takes that side's readiness back.
 - A person is in at most one crew, and a chamber has at most one. A crew that any firing's plan names can be renamed, but not removed.
 - A firing can't be planned for a day that has passed.

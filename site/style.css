@@ -63,6 +63,7 @@ form.plan { max-width: 58rem }
 #check-in > button { min-height: 3.25rem; width: 100%; font-size: 1.1rem }
 .counter { display: grid; grid-template-columns: 1fr 2fr 1fr; gap: .4rem .5rem }
 .counter > :is(label, .field-error) { grid-column: 1 / -1 }
+.counter > .field-error { order: 1 }
 .counter > :is(button, input) { width: 100%; height: 3.5rem }
 .counter input { text-align: center; font-size: 1.6rem; font-weight: 600 }
 .cone-choice { display: grid; grid-template-columns: repeat(4, 1fr); gap: .5rem; min-width: 0; margin: 0; padding: 0; border: 0 }

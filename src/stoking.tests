@@ -30,11 +30,71 @@ test "a stoker checks in with wood, a cone and a note" with scenarios, test_tabs
 test "a count that can't be right isn't sent" with scenarios, test_tabs {
   play(() => {
     village = burning()
-    tab = village.ann.open_tab("/")
-    tab.click("Left: Bent")
-    tab.type(css("#bundles"), each("-3", "1000", "a few"))
+    (tab, count) = (village.ann.open_tab("/"), each("-3", "1000", "7.5", "a few"))
+    is_cone_first = each(true, false)
+    if is_cone_first { tab.click("Left: Bent") }
+    tab.type(css("#bundles"), count)
+    if not is_cone_first { tab.click("Left: Bent") }
     tab.click("Check in for Firebox")
     expect village.burned() == [0, 0, 0] and village.board().fire?.left is none
+    expect tab.value(css("#bundles")) == count and tab.count(css("#check-in .field-error")) == 1
+
+    tab.type(css("#bundles"), "7")
+    tab.click("Check in for Firebox")
+    expect tab.texts(css(".report")) == ["Burned 7 bundles. Left cone bent."]
+  })
+}
+
+test "a count that can't be right stays in its field, whatever happens around it"
+    with scenarios, test_tabs {
+  play(() => {
+    village = burning()
+    tab = village.bo.open_tab("/")
+    tab.type(css("#bundles"), "1000")
+    tab.type("Note", "Roaring")
+    for button in ["One more", "One fewer"] { tab.click(button) }
+    village.fire_chamber(0)
+    wait(40s)
+    tab.type("Chamber", "Middle")
+    tab.click("Check in for Middle")
+    expect tab.is_visible("Enter from 0 to 999 bundles.") and tab.value(css("#bundles")) == "1000"
+    expect village.board().recent.all(line => line.author == "ann")
+  })
+}
+
+test "a note that's too long is refused, and isn't dropped from the check-in"
+    with scenarios, test_tabs {
+  play(() => {
+    village = burning()
+    tab = village.ann.open_tab("/")
+    tab.type("Note", "炎".repeat(301))
+    tab.click("Left: Bent")
+    tab.click("Check in for Firebox")
+    expect tab.is_visible("Keep the note to 300 characters.") and village.board().recent.is_empty()
+
+    tab.type("Note", "炎".repeat(300))
+    tab.click("Check in for Firebox")
+    expect village.board().recent.map(line => line.note.char_count()) == [300]
+  })
+}
+
+test "a count may be blank, or in a Japanese keyboard's wide digits" with scenarios, test_tabs {
+  play(() => {
+    village = burning()
+    tab = village.ann.open_tab("/")
+    for count in ["", "７", "999"] {
+      tab.type(css("#bundles"), count)
+      tab.click("Left: Leaning")
+      tab.click("Check in for Firebox")
+    }
+
+    tab.type(css("#bundles"), "")
+    tab.click("One more")
+    tab.click("Check in for Firebox")
+    tab.type(css("#bundles"), "７")
+    tab.click("One more")
+    tab.click("Check in for Firebox")
+    expect village.board().recent.map(line => line.bundles) == [8, 1, 999, 7, 0]
   })
 }
 
