@@ -18,6 +18,10 @@ pub data Firing {
 pub type Stage = planned | burning | finished | stopped
 
 pub fn Firing.stage(self) -> Stage {
+  claim (result is :planned) == (@lit_at is none)
+  claim (result is :burning)
+    == (@lit_at is not none and @stopped_at is none and @finishes.size < @plan.chambers.size)
+
   if @lit_at is none { return :planned }
   if @finishes.size == @plan.chambers.size { return :finished }
   if @stopped_at is none { :burning } else { :stopped }
@@ -34,7 +38,8 @@ pub fn Firing.is_open(self) -> Bool {
 pub fn Firing.current(self) -> Size { @finishes.size }
 
 pub fn Firing.has_reached(self, chamber: Int) -> Bool {
-  claim if result { @lit_at is not none and chamber <= @finishes.size }
+  claim result
+    == (@lit_at is not none and 0 <= chamber <= min(@finishes.size, @plan.chambers.size - 1))
 
   @lit_at is not none and 0 <= chamber <= @current() and chamber < @plan.chambers.size
 }

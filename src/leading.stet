@@ -5,9 +5,17 @@ import ./access
 import ./firing { Finish, Firing }
 import ./kiln_log
 import ./kiln_log { Entry }
+import ./roles { Role }
+import ./state
 import ./state { State }
 
 export mutation light(edit db: State, edit tx: Tx, firing_id: Text) {
+  spec found = (old db).firings.row(firing_id)
+  claim succeeds == (is_master(old tx) and found is some(was) and was.lit_at is none)
+  claim if succeeds and found is some(was) {
+    state.saves_only(old db, db, firing_id, Firing { ..was, lit_at: (old tx).now })
+  }
+
   saved = access.firing(db, tx.role, firing_id, :light)
   if saved.stage() is not :planned { fail calls.invalid("The kiln has already been lit.") }
   db.firings.put(firing_id, Firing { ..saved, lit_at: tx.now })
@@ -15,6 +23,24 @@ export mutation light(edit db: State, edit tx: Tx, firing_id: Text) {
 
 // This names the chamber, so that a second press, or a second master's, can't finish the next too.
 export mutation finish(edit db: State, edit tx: Tx, firing_id: Text, chamber: Int) {
+  spec found = (old db).firings.row(firing_id)
+
+  // The rules would all hold if this refused everything, so it claims exactly when it doesn't.
+  claim succeeds
+    == (is_master(old tx)
+      and found is some(was)
+      and was.stage() is :burning
+      and chamber == was.finishes.size
+      and kiln_log.is_ready((old db).log_of(firing_id), chamber))
+
+  // The word is saved for that chamber, with its time and its master, and nothing else changes.
+  claim if succeeds and found is some(was) {
+    db.firings.row(firing_id) is some(now_saved)
+      and now_saved.finishes
+        == was.finishes + [Finish { at: (old tx).now, master_id: (old tx).user_id }]
+      and state.saves_only(old db, db, firing_id, Firing { ..was, finishes: now_saved.finishes })
+  }
+
   saved = access.firing(db, tx.role, firing_id, :finish)
   check_can_finish(saved, db.log_of(firing_id), chamber)
   word = Finish { at: tx.now, master_id: tx.user_id }
@@ -22,7 +48,6 @@ export mutation finish(edit db: State, edit tx: Tx, firing_id: Text, chamber: In
 }
 
 fn check_can_finish(saved: Firing, log: [Entry], chamber: Int) {
-  // The rules would all hold if this refused everything, so it claims exactly when it doesn't.
   claim succeeds
     == (saved.stage() is :burning
       and chamber == saved.current()
@@ -44,6 +69,12 @@ fn check_can_finish(saved: Firing, log: [Entry], chamber: Int) {
 
 // The chamber that the fire is in stays unfinished, and so do those above it.
 export mutation stop(edit db: State, edit tx: Tx, firing_id: Text) {
+  spec found = (old db).firings.row(firing_id)
+  claim succeeds == (is_master(old tx) and found is some(was) and was.stage() is :burning)
+  claim if succeeds and found is some(was) {
+    state.saves_only(old db, db, firing_id, Firing { ..was, stopped_at: (old tx).now })
+  }
+
   saved = access.firing(db, tx.role, firing_id, :stop)
   check_is_burning(saved)
   db.firings.put(firing_id, Firing { ..saved, stopped_at: tx.now })
@@ -53,3 +84,5 @@ fn check_is_burning(saved: Firing) {
   if saved.stage() is :planned { fail calls.invalid("The kiln hasn't been lit yet.") }
   if not saved.is_open() { fail calls.invalid("This firing is over.") }
 }
+
+spec fn is_master(tx: Tx) -> Bool { tx.role >= Role.master.rank() }

@@ -159,3 +159,10 @@ pub fn State.notice_for(self, user_id: Str) -> Notice { @notices.get(user_id) el
 pub fn State.log_of(self, firing_id: Str) -> List<Entry> { @log.all().under(firing_id).values() }
 
 pub fn State.crew_name(self, crew_id: Text?) -> Text? { Text(try @crews.get(try crew_id)) }
+
+// This firing is saved, and nothing else changes.
+pub spec fn saves_only(before: State, after: State, id: Text, firing: Firing) -> Bool {
+  after.firings.row(id) == firing
+    and after.firings.differs_only_at(before.firings, id)
+    and identical(after, State { ..before, firings: after.firings })
+}
