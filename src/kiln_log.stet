@@ -103,4 +103,31 @@ pub proof fn each_check_in_counts(log: [Entry], report: CheckIn, chamber: Int) {
   claim burned(log, chamber)
     == burned(earlier, chamber) + (if chamber == report.chamber { report.bundles } else { 0 })
   claim all_burned(log) == all_burned(earlier) + report.bundles
+  claim brought_in(log) == brought_in(earlier)
+}
+
+// A delivery adds all its wood to the pile, and burns none.
+pub proof fn each_delivery_counts(log: [Entry], bundles: Bundles, chamber: Int) {
+  require log.last() is some(last) and last.event == :delivery(bundles) and last.struck_by is none
+
+  spec earlier = log[..log.size - 1]
+  claim brought_in(log) == brought_in(earlier) + bundles
+  claim burned(log, chamber) == burned(earlier, chamber) and all_burned(log) == all_burned(earlier)
+}
+
+// Wherever an entry that's struck out stands, each sum is that of the entries around it.
+pub proof fn a_struck_entry_counts_for_nothing(log: [Entry], at: Size, chamber: Int) {
+  require at < log.size and log[at].struck_by is not none
+
+  spec below = log[..at]
+  spec above = log[at + 1..]
+  claim burned(log, chamber) == burned(below, chamber) + burned(above, chamber)
+  claim all_burned(log) == all_burned(below) + all_burned(above)
+  claim brought_in(log) == brought_in(below) + brought_in(above)
+}
+
+pub proof fn an_empty_log_has_no_wood(log: [Entry], chamber: Int) {
+  require log.is_empty()
+
+  claim burned(log, chamber) == 0 and all_burned(log) == 0 and brought_in(log) == 0
 }

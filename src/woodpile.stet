@@ -19,9 +19,7 @@ pub data Woodpile {
 // Stokers may log more than the master counted, and then there's taken to be none left.
 pub fn of(firing: Firing, log: [Entry], stints: [Stint], now: Moment) -> Woodpile {
   proved require every stint in stints { stint.bundles >= 0 }
-  spec pile = max(firing.plan.stock + kiln_log.brought_in(log) - kiln_log.all_burned(log), 0)
-  spec missing = stints.sum(stint => stint.bundles) - pile
-  claim if missing > 0 { result.shortage?.bundles == missing } else { result.shortage is none }
+  claim is_right(result, firing, log, stints, now)
 
   stacked = firing.plan.stock
   (brought_in, burned) = (kiln_log.brought_in(log), kiln_log.all_burned(log))
@@ -31,8 +29,17 @@ pub fn of(firing: Firing, log: [Entry], stints: [Stint], now: Moment) -> Woodpil
 }
 
 fn shortage(stints: [Stint], left: Int, now: Moment) -> Shortage? {
+  proved require left >= 0 and every stint in stints { stint.bundles >= 0 }
+  spec missing = stints.sum(stint => stint.bundles) - left
+  claim (result is none) == (missing <= 0)
+  claim if result is some(short) {
+    short.bundles == missing and runs_out(short, left, stints, now)
+  }
+
   var pile = left
-  for stint in stints {
+  for i, stint in stints {
+    invariant 0 <= pile and pile == left - stints[..i].sum(it => it.bundles)
+
     if stint.bundles > pile {
       from = max(stint.starts_at, now)
       return Shortage {
@@ -46,4 +53,40 @@ fn shortage(stints: [Stint], left: Int, now: Moment) -> Shortage? {
   }
 
   none
+}
+
+// ## What's proved
+
+// Every figure is the plan's, the log's or the forecast's. There's a shortage exactly when more is
+// needed than is left, and it's for the difference.
+pub spec fn is_right(
+  wood: Woodpile,
+  firing: Firing,
+  log: [Entry],
+  stints: [Stint],
+  now: Moment,
+) -> Bool {
+  wood.stacked == firing.plan.stock
+    and wood.brought_in == kiln_log.brought_in(log)
+    and wood.burned == kiln_log.all_burned(log)
+    and wood.left == max(wood.stacked + wood.brought_in - wood.burned, 0)
+    and wood.needed == stints.sum(stint => stint.bundles)
+    and match wood.shortage {
+      none => wood.needed <= wood.left
+      some(short) => short.bundles == wood.needed - wood.left
+        and short.bundles > 0
+        and runs_out(short, wood.left, stints, now)
+    }
+}
+
+// It's in the first chamber that can't be fed in full, and as far through that chamber's remaining
+// time as the last of the pile goes.
+spec fn runs_out(short: Shortage, left: Int, stints: [Stint], now: Moment) -> Bool {
+  any i, stint in stints {
+    last_bundles = left - stints[..i].sum(it => it.bundles)
+    from = max(stint.starts_at, now)
+    0 <= last_bundles < stint.bundles
+      and short.chamber == stint.chamber
+      and short.at == from + (stint.ends_at - from) * last_bundles / stint.bundles
+  }
 }
