@@ -20,6 +20,8 @@ pub fn of(firing: Firing, log: [Entry], now: Moment) -> Forecast {
   // Every unfinished chamber is counted, each one straight after the one below it.
   claim if firing.is_open() {
     firing.current() + result.stints.size == firing.plan.chambers.size
+  } else {
+    result.stints.is_empty()
   }
 
   claim climbs_from(firing.current(), result.stints)
@@ -44,7 +46,7 @@ pub fn of(firing: Firing, log: [Entry], now: Moment) -> Forecast {
   Forecast { paces, stints }
 }
 
-spec fn climbs_from(first_chamber: Int, stints: [Stint]) -> Bool {
+pub spec fn climbs_from(first_chamber: Int, stints: [Stint]) -> Bool {
   every i, stint in stints {
     stint.chamber == first_chamber + i and (i == 0 or stint.starts_at == stints[i - 1].ends_at)
   }
