@@ -45,6 +45,8 @@ pub fn Firing.has_reached(self, chamber: Int) -> Bool {
 }
 
 pub fn Firing.reached_count(self) -> Size {
+  claim every chamber: Size { (chamber < result) == @has_reached(chamber) }
+
   if @lit_at is none { 0 } else { min(@current() + 1, @plan.chambers.size) }
 }
 
@@ -58,6 +60,16 @@ pub fn Firing.ended_at(self, chamber: Size) -> Moment? {
 }
 
 pub fn Firing.time_in(self, chamber: Size, now: Moment) -> Duration {
+  // The pace and its claim both rest on this. A chamber's time runs from the word on the one below
+  // it, or the lighting, to the word on itself, the end of the firing or now.
+  claim if @lit_at is some(lit) and chamber <= @finishes.size {
+    from = if chamber == 0 { lit } else { @finishes[chamber - 1].at }
+    to = if chamber < @finishes.size { @finishes[chamber].at } else { @stopped_at else now }
+    result == max(to - from, 0s)
+  } else {
+    result == 0s
+  }
+
   start = @started_at(chamber) else return 0s
   max((@ended_at(chamber) else now) - start, 0s)
 }

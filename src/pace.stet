@@ -11,6 +11,7 @@ data Progress { planned: Int, used: Int }
 
 // This is capped, so that one stalled chamber doesn't send every crew to bed for too long.
 pub fn of_time(firing: Firing, now: Moment) -> Percent {
+  claim result == time_pace(firing, now)
   claim result <= 200
 
   progress = List.filled_by(firing.reached_count(), chamber => Progress {
@@ -18,15 +19,27 @@ pub fn of_time(firing: Firing, now: Moment) -> Percent {
     used: firing.time_in(chamber, now) / 1m,
   })
 
+  prove every count in 0..=progress.size {
+    percentage(progress[..count].sum(it => it.used), progress[..count].sum(it => it.planned))
+      == time_used(firing, now, count)
+  }
+
   min(percent(progress, firing.current()), 200)
 }
 
 // This isn't capped, since that would hide a shortage.
 pub fn of_wood(firing: Firing, log: [Entry]) -> Percent {
+  claim result == wood_pace(firing, log)
+
   progress = List.filled_by(firing.reached_count(), chamber => Progress {
     planned: firing.plan.chambers[chamber].bundles,
     used: kiln_log.burned(log, chamber),
   })
+
+  prove every count in 0..=progress.size {
+    percentage(progress[..count].sum(it => it.used), progress[..count].sum(it => it.planned))
+      == wood_used(firing, log, count)
+  }
 
   percent(progress, firing.current())
 }
@@ -44,3 +57,36 @@ fn ratio(chambers: [Progress]) -> Int {
 }
 
 pub fn applied(pace: Percent, planned: Int) -> Int { (planned * pace).ceil_div(100) }
+
+// ## What's proved
+// These say what NOTES.md does, and share nothing with the code above.
+
+pub spec fn time_pace(firing: Firing, now: Moment) -> Int {
+  finished = time_used(firing, now, firing.finishes.size)
+  min(max(max(finished, time_used(firing, now, firing.reached_count())), 50), 200)
+}
+
+pub spec fn wood_pace(firing: Firing, log: [Entry]) -> Int {
+  finished = wood_used(firing, log, firing.finishes.size)
+  max(max(finished, wood_used(firing, log, firing.reached_count())), 50)
+}
+
+// The whole minutes that the lowest `count` chambers have taken, as a percentage of their plan.
+spec fn time_used(firing: Firing, now: Moment, count: Size) -> Int {
+  require count <= firing.plan.chambers.size
+
+  minutes = range_list(0, count).sum(chamber => firing.time_in(chamber, now) / 1m)
+  percentage(minutes, firing.plan.chambers[..count].sum(it => it.minutes()))
+}
+
+spec fn wood_used(firing: Firing, log: [Entry], count: Size) -> Int {
+  require count <= firing.plan.chambers.size
+
+  bundles = range_list(0, count).sum(chamber => kiln_log.burned(log, chamber))
+  percentage(bundles, firing.plan.chambers[..count].sum(it => Int(it.bundles)))
+}
+
+// This is rounded up. With nothing to go by, the plan is taken to be right.
+spec fn percentage(used: Int, planned: Int) -> Int {
+  if planned > 0 { (100 * used).ceil_div(planned) } else { 100 }
+}

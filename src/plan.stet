@@ -19,7 +19,11 @@ pub data Plan { name: Name, day: time.Date, time: time.TimeOfDay, stock: Stock, 
 
 pub fn Plan.start(self) -> Moment { kiln_time.moment(@day, @time) }
 
-pub fn Chamber.minutes(self) -> Int { @hours.units * 6 }
+pub fn Chamber.minutes(self) -> Int {
+  claim result * 10 == @hours.units * 60  // A unit is a tenth of an hour.
+
+  @hours.units * 6
+}
 
 pub fn Plan.gives_work_to(self, crew_id: Str) -> Bool {
   @chambers.any(chamber => chamber.crew_id == crew_id)
