@@ -17,15 +17,11 @@ pub data Paces { time: Percent, wood: Percent }
 pub data Forecast { paces: Paces, stints: List<Stint> = [] }
 
 pub fn of(firing: Firing, log: [Entry], now: Moment) -> Forecast {
-  // Every unfinished chamber is counted, each one straight after the one below it.
-  claim if firing.is_open() {
-    firing.current() + result.stints.size == firing.plan.chambers.size
-  } else {
-    result.stints.is_empty()
-  }
+  claim is_right(result, firing, log, now)
 
-  claim climbs_from(firing.current(), result.stints)
+  // Whatever the sums above should be, these would do harm.
   claim every stint in result.stints { misleads_nobody(stint, firing, log, now) }
+  claim every stint in result.stints { is_not_skimped(stint, firing, log) }
 
   paces = Paces { time: pace.of_time(firing, now), wood: pace.of_wood(firing, log) }
   if not firing.is_open() { return Forecast { paces } }
@@ -39,24 +35,16 @@ pub fn of(firing: Firing, log: [Entry], now: Moment) -> Forecast {
   for chamber in firing.current() + 1..firing.plan.chambers.size {
     invariant firing.current() + stints.size == chamber and climbs_from(firing.current(), stints)
     invariant every stint in stints { misleads_nobody(stint, firing, log, now) }
+    invariant every stint in stints { follows_the_plan(stint, firing, log, now) }
 
     stints.push(whole_stint(firing, paces, chamber, stints[stints.size - 1].ends_at))
   }
 
-  Forecast { paces, stints }
-}
-
-pub spec fn climbs_from(first_chamber: Int, stints: [Stint]) -> Bool {
-  every i, stint in stints {
-    stint.chamber == first_chamber + i and (i == 0 or stint.starts_at == stints[i - 1].ends_at)
+  prove every stint in stints { is_not_skimped(stint, firing, log) } by {
+    is_never_skimped(stint, firing, log, now)
   }
-}
 
-// Nothing that's still to come is put in the past, and no chamber is expected to fire without wood.
-spec fn misleads_nobody(stint: Stint, firing: Firing, log: [Entry], now: Moment) -> Bool {
-  stint.ends_at >= now
-    and (stint.starts_at >= now or firing.has_reached(stint.chamber))
-    and stint.bundles >= (if kiln_log.is_ready(log, stint.chamber) { 0 } else { 1 })
+  Forecast { paces, stints }
 }
 
 fn whole_stint(firing: Firing, paces: Paces, chamber: Size, starts_at: Moment) -> Stint {
@@ -72,6 +60,8 @@ fn whole_stint(firing: Firing, paces: Paces, chamber: Size, starts_at: Moment) -
 // A chamber whose cones have bent only waits for the master's word. Any other needs the rest of
 // its wood, and at least enough to feed it for the time that it has left.
 fn what_is_left(whole: Stint, log: [Entry], now: Moment) -> Stint {
+  claim is_what_is_left(result, whole.ends_at, whole.bundles, log, now)
+
   if kiln_log.is_ready(log, whole.chamber) { return Stint { ..whole, ends_at: now, bundles: 0 } }
 
   ends_at = max(whole.ends_at, now + least_time_left)
@@ -80,4 +70,93 @@ fn what_is_left(whole: Stint, log: [Entry], now: Moment) -> Stint {
   to_keep_burning = (whole.bundles * minutes_left).ceil_div(minutes)
   unburned = whole.bundles - kiln_log.burned(log, whole.chamber)
   Stint { ..whole, ends_at, bundles: max(unburned, to_keep_burning) }
+}
+
+// ## What's proved
+
+// Every unfinished chamber is counted, each one straight after the one below it. The first starts
+// when it really did, or else at the planned lighting, or now if that's late.
+pub spec fn is_right(forecast: Forecast, firing: Firing, log: [Entry], now: Moment) -> Bool {
+  stints = forecast.stints
+  if forecast.paces.time != pace.time_pace(firing, now) { return false }
+  if forecast.paces.wood != pace.wood_pace(firing, log) { return false }
+  if not firing.is_open() { return stints.is_empty() }
+
+  first_start = firing.finishes.last()?.at else firing.lit_at else max(firing.plan.start(), now)
+  firing.current() + stints.size == firing.plan.chambers.size
+    and stints[0].starts_at == first_start
+    and climbs_from(firing.current(), stints)
+    and every stint in stints { follows_the_plan(stint, firing, log, now) }
+}
+
+// A chamber gets its planned minutes and bundles, stretched by the pace and rounded up. The one
+// that's burning gets what's left of those, unless it needs more to keep it going.
+spec fn follows_the_plan(stint: Stint, firing: Firing, log: [Entry], now: Moment) -> Bool {
+  planned = firing.plan.chambers.get(stint.chamber) else return false
+  minutes = (planned.minutes() * pace.time_pace(firing, now)).ceil_div(100)
+  bundles = (planned.bundles * pace.wood_pace(firing, log)).ceil_div(100)
+  due_at = stint.starts_at + 1m * minutes
+  if not firing.has_reached(stint.chamber) {
+    return stint.ends_at == due_at and stint.bundles == bundles
+  }
+
+  is_what_is_left(stint, due_at, bundles, log, now)
+}
+
+spec fn is_what_is_left(
+  stint: Stint,
+  due_at: Moment,
+  bundles: Int,
+  log: [Entry],
+  now: Moment,
+) -> Bool {
+  opaque
+
+  if kiln_log.is_ready(log, stint.chamber) { return stint.ends_at == now and stint.bundles == 0 }
+
+  minutes = max((due_at - stint.starts_at) / 1m, 1)
+  to_go = min(max((stint.ends_at - now) / 1m, 1), minutes)
+  stint.ends_at == max(due_at, now + 15m)
+    and stint.bundles
+      == max(bundles - kiln_log.burned(log, stint.chamber), (bundles * to_go).ceil_div(minutes))
+}
+
+pub spec fn climbs_from(first_chamber: Int, stints: [Stint]) -> Bool {
+  every i, stint in stints {
+    stint.chamber == first_chamber + i and (i == 0 or stint.starts_at == stints[i - 1].ends_at)
+  }
+}
+
+// Nothing that's still to come is put in the past, and no chamber is expected to fire without wood.
+spec fn misleads_nobody(stint: Stint, firing: Firing, log: [Entry], now: Moment) -> Bool {
+  stint.ends_at >= now
+    and (stint.starts_at >= now or firing.has_reached(stint.chamber))
+    and stint.bundles >= (if kiln_log.is_ready(log, stint.chamber) { 0 } else { 1 })
+}
+
+// However the firing has gone, a cold chamber is allowed half its planned wood. If the finished
+// ones ran over their plan, it's allowed to run over by at least as great a share.
+spec fn is_not_skimped(stint: Stint, firing: Firing, log: [Entry]) -> Bool {
+  planned = firing.plan.chambers.get(stint.chamber) else return false
+  burned_below = range_list(0, firing.finishes.size).sum(chamber => kiln_log.burned(log, chamber))
+  planned_below = firing.plan.chambers[..firing.finishes.size].sum(it => Int(it.bundles))
+  firing.has_reached(stint.chamber)
+    or (2 * stint.bundles >= planned.bundles
+      and stint.bundles * planned_below >= planned.bundles * burned_below)
+}
+
+proof fn is_never_skimped(stint: Stint, firing: Firing, log: [Entry], now: Moment) {
+  require follows_the_plan(stint, firing, log, now)
+
+  claim is_not_skimped(stint, firing, log)
+
+  burned_below = range_list(0, firing.finishes.size).sum(chamber => kiln_log.burned(log, chamber))
+  planned_below = firing.plan.chambers[..firing.finishes.size].sum(it => Int(it.bundles))
+  percent = pace.wood_pace(firing, log)
+  planned = firing.plan.chambers[stint.chamber].bundles
+  if firing.has_reached(stint.chamber) { return }
+  prove planned_below >= 0 and percent * planned_below >= 100 * burned_below
+  prove 100 * stint.bundles >= planned * percent
+  prove 100 * stint.bundles * planned_below >= planned * percent * planned_below
+  prove planned * (percent * planned_below) >= planned * (100 * burned_below)
 }

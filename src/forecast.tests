@@ -1,7 +1,9 @@
-// Every answer here was worked out by hand from `spring_plan`: 10 hours and 100 bundles, then 6 and
-// 60, and then 4 and 40, from a stack of 220.
+// Every answer here was worked out by hand, and most from `spring_plan`: 10 hours and 100 bundles,
+// then 6 and 60, and then 4 and 40, from a stack of 220.
 import ./firing { Finish }
 import ./kiln_log { CheckIn, entry }
+import ./plan
+import ./plan { Chambers, Plan, Stock }
 import ./planning { spring_plan }
 import ./turns
 import ./woodpile
@@ -43,6 +45,20 @@ test "finished chambers set the pace of the rest, for time and wood separately" 
 
   // Together these took 12 of 16 hours, and 200 of 160 bundles.
   expect outlook(lit([10h, 12h]), [wood(0, 100), wood(1, 100)], 12h) == [(15h, 50)]
+}
+
+// Its chambers have 16, 8, 6, 6 and 5 hours, and 140, 70, 60, 55 and 50 bundles from a stack
+// of 420.
+test "on a kiln of five chambers, the pace and each chamber's share are rounded up" {
+  firing = Firing { ..lit([20h, 27h]), plan: plan.typical(spring_plan().day) }
+  log = [wood(0, 150), wood(1, 90), wood(2, 5)]
+
+  // 27 of 24 hours is 113%, and 240 of 210 bundles is 115%.
+  expect outlook(firing, log, 28h) == [(33h + 47m, 64), (40h + 34m, 64), (46h + 13m, 58)]
+
+  // Of the 175 that are left, 47 reach the top, where they last 47/58 of its 339 minutes.
+  expect pile(firing, log, 28h).shortage is some(Shortage { bundles: 11, chamber: 4, at })
+    and (at - start) / 1m == 45 * 60 + 8
 }
 
 test "a chamber that overruns slows the rest before it's finished, and still needs wood" {
@@ -116,5 +132,27 @@ test "any firing has a forecast, in which no resting crew's start has passed" (
   (log, now) = (reports.map(it => entry(it)), start + 1m * Int(now_minutes))
   stints = of(firing, log, now).stints
   expect turns.of(firing, stints).all(turn => turn.has_begun or turn.starts_at >= now)
+  expect woodpile.of(firing, log, stints, now).shortage is not some(short) or short.at >= now
+}
+
+// The claims say nothing of a call that panics, which would leave everyone without a board.
+test "a kiln of any size has a forecast, lit or not" (
+  chambers: Chambers,
+  stock: Stock,
+  minutes: List<i16>,
+  log: List<Entry>,
+  now_minutes: i32,
+) {
+  finishes = minutes[..min(minutes.size, chambers.size)].map(it => Finish {
+    at: start + 1m * Int(it),
+    master_id: "master",
+  })
+
+  unlit = Firing { plan: Plan { ..spring_plan(), stock, chambers } }
+  firing = each(unlit, Firing { ..unlit, lit_at: start, finishes })
+  now = start + 1m * Int(now_minutes)
+  stints = of(firing, log, now).stints
+  spans = turns.of(firing, stints).map(turn => turn.last_chamber + 1 - turn.first_chamber)
+  expect spans.sum() == chambers.size - firing.finishes.size
   expect woodpile.of(firing, log, stints, now).shortage is not some(short) or short.at >= now
 }

@@ -62,11 +62,15 @@ pub fn applied(pace: Percent, planned: Int) -> Int { (planned * pace).ceil_div(1
 // These say what NOTES.md does, and share nothing with the code above.
 
 pub spec fn time_pace(firing: Firing, now: Moment) -> Int {
+  opaque
+
   finished = time_used(firing, now, firing.finishes.size)
   min(max(max(finished, time_used(firing, now, firing.reached_count())), 50), 200)
 }
 
 pub spec fn wood_pace(firing: Firing, log: [Entry]) -> Int {
+  opaque
+
   finished = wood_used(firing, log, firing.finishes.size)
   max(max(finished, wood_used(firing, log, firing.reached_count())), 50)
 }
