@@ -10,6 +10,7 @@ import ./kiln_log
 import ./kiln_log { Cone, Entry, Side }
 import ./log_lines
 import ./log_lines { Line }
+import ./roles { Role }
 import ./state { State }
 import ./turns
 import ./turns { Turn }
@@ -60,11 +61,29 @@ pub data Board {
 
 // This is none until the first firing is planned.
 export query latest(user: User, db: State, now: Now) -> Board? {
+  claim succeeds == (user.role >= Role.stoker.rank())
+  claim if succeeds {
+    match db.latest_firing() {
+      some((id, saved)) => result is some(board) and is_right(board, db, user, id, saved, now)
+      none => result is none
+    }
+  }
+
   (id, saved) = try access.latest_firing(db, user.role)
   describe(db, user, id, saved, now)
 }
 
 pub fn describe(db: State, user: User, firing_id: Str, saved: Firing, now: Moment) -> Board {
+  claim succeeds == (user.role >= Role.stoker.rank() and db.firings.row(firing_id) is not none)
+  claim if succeeds { is_right(result, db, user, firing_id, saved, now) }
+
+  // A resting crew is never given a start that has passed.
+  claim if succeeds {
+    every shown in result.turns {
+      shown.turn.starts_at >= now or saved.has_reached(shown.turn.first_chamber)
+    }
+  }
+
   log = access.entries(db, user.role, firing_id)
   expected = forecast.of(saved, log, now)
   my_crew_id = db.crew_of.get(user.id)
@@ -139,4 +158,57 @@ fn look(db: State, log: [Entry], chamber: Size, side: Side) -> Look? {
     by: account.name_of(db, entry.author_id),
     at: entry.at,
   }
+}
+
+// ## What's proved
+
+// The board has this firing's own log behind it, and the forecast, turns and woodpile for `now`.
+pub spec fn is_right(
+  board: Board,
+  db: State,
+  user: User,
+  firing_id: Str,
+  saved: Firing,
+  now: Moment,
+) -> Bool {
+  log = db.log_of(firing_id)
+  expected = forecast.of(saved, log, now)
+  board.firing_id == firing_id
+    and board.now == now
+    and board.stage == saved.stage()
+    and (board.time_pace, board.wood_pace) == (expected.paces.time, expected.paces.wood)
+    and woodpile.is_right(board.wood, saved, log, expected.stints, now)
+    and turns.are_right(board.turns.map(it => it.turn), saved, expected.stints)
+    and (every shown in board.turns { names_its_crew(shown, db, user) })
+    and board.chambers.size == saved.plan.chambers.size
+    and (every position, row in board.chambers {
+      row.position == position and shows_its_chamber(row, saved, log, expected.stints)
+    })
+    and match board.fire {
+      some(shown) => saved.stage() is :burning
+        and shown.chamber == saved.finishes.size
+        and shown.is_ready == kiln_log.is_ready(log, shown.chamber)
+      none => saved.stage() is not :burning
+    }
+}
+
+spec fn names_its_crew(shown: CrewTurn, db: State, user: User) -> Bool {
+  id = shown.turn.crew_id else return shown.crew is none and not shown.is_mine
+  shown.crew == db.crews.row(id) and shown.is_mine == (db.crew_of.row(user.id) == id)
+}
+
+// The check-in form goes by a row's heat and position, to choose the chamber that it sends.
+spec fn shows_its_chamber(row: ChamberRow, saved: Firing, log: [Entry], stints: [Stint]) -> Bool {
+  planned = saved.plan.chambers.get(row.position) else return false
+  row.name == planned.name
+    and row.burned == kiln_log.burned(log, row.position)
+    and (row.heat is :finished) == (row.position < saved.finishes.size)
+    and (row.heat is :burning)
+      == (row.position == saved.finishes.size and saved.stage() is :burning)
+    and (row.heat is :cold) == (not saved.has_reached(row.position))
+    and every stint in stints {
+      if stint.chamber == row.position {
+        row.starts_at == stint.starts_at and row.ends_at == stint.ends_at
+      }
+    }
 }

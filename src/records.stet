@@ -7,6 +7,7 @@ import ./firing { Stage }
 import ./kiln_log
 import ./log_lines
 import ./log_lines { Line }
+import ./roles { Role }
 import ./state { State }
 
 pub data Summary {
@@ -32,6 +33,12 @@ export query list(user: User, db: State, now: Now) -> List<Summary> {
 pub data Record { board: Board, log: List<Line> }
 
 export query one(user: User, db: State, now: Now, id: Text) -> Record {
+  claim if succeeds {
+    user.role >= Role.stoker.rank()
+      and db.firings.row(id) is some(saved)
+      and board.is_right(result.board, db, user, id, saved, now)
+  }
+
   saved = access.firing(db, user.role, id, :look)
   Record { board: board.describe(db, user, id, saved, now), log: log_lines.newest(db, user, id) }
 }

@@ -151,12 +151,41 @@ pub fn State.has_open_firing(self) -> Bool { @firings.all().values().any(it => i
 
 // Only this one can be open.
 pub fn State.latest_firing(self) -> (Text, Firing)? {
+  claim match result {
+    some((id, saved)) => @firings.row(id) == saved and @firings.entries().last()?.0 == id
+    none => @firings.entries().is_empty()
+  }
+
   @firings.all().reversed().limit(1).to_list().first()
 }
 
 pub fn State.notice_for(self, user_id: Str) -> Notice { @notices.get(user_id) else :one_hour }
 
-pub fn State.log_of(self, firing_id: Str) -> List<Entry> { @log.all().under(firing_id).values() }
+pub fn State.log_of(self, firing_id: Str) -> List<Entry> {
+  // It has all of this firing's entries and no other's, once each, in the order of their ids.
+  claim result == @log.entries().filter(row => row.0.0 == firing_id).map(row => row.1)
+
+  rows = @log.all().under(firing_id).to_list()
+  spec own = @log.entries().filter(row => row.0.0 == firing_id)
+  prove every i in 0..rows.size {
+    every j in 0..i { rows[j].0 < rows[i].0 }
+  }
+
+  prove every i in 0..own.size {
+    every j in 0..i { own[j].0 < own[i].0 }
+  }
+
+  prove every row in rows {
+    any other in own { identical(row, other) }
+  }
+
+  prove every row in own {
+    any other in rows { identical(row, other) }
+  }
+
+  proof same_members_sorted(rows, own, (a, b) => a.0 < b.0)
+  rows.map(row => row.1)
+}
 
 pub fn State.crew_name(self, crew_id: Text?) -> Text? { Text(try @crews.get(try crew_id)) }
 
