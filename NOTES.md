@@ -44,4 +44,4 @@ The forecast:
 - The master can change the stack, and the hours, wood and crew of any unfinished chamber, until the firing is over.
 - Striking out a check-in takes back its wood and what it said of the cones, but never a chamber that has been finished.
 - Any stoker can log wood that's brought in while the kiln burns.
-- Each person in a crew is emailed once before each of its turns, an hour ahead unless they choose otherwise, or at once if the turn comes sooner than that. If it then slips by over an hour more than their notice, they're emailed again when it's near.
+- Each person in a crew is emailed once before each of its turns, an hour ahead unless they choose otherwise, or at once if the turn comes sooner than that. If it then slips by over an hour more than their notice, they're emailed again when it's near. A turn that the master makes longer is still one turn, and one that's split is two.

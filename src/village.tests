@@ -1,4 +1,5 @@
 // The people and the firing that most scenes begin with.
+import calls { Edit }
 import server/scenarios { TestClient, move_clock }
 import ./account { signed_in }
 import ./board { Board }
@@ -6,7 +7,8 @@ import ./crews
 import ./kiln_log { Burned, CheckIn }
 import ./leading
 import ./people { invited }
-import ./planning { spring_plan }
+import ./plan { Plan }
+import ./planning { saved_plan, spring_plan }
 import ./stoking
 
 // Ann is in Pine, which has the firebox and the top chamber. Bo is in Cedar, which has the middle.
@@ -53,4 +55,11 @@ pub fn Village.finish(self, chamber: Int) {
 pub fn Village.fire_chamber(self, chamber: Size, bundles: Burned = 0) {
   @check_in(@ann, CheckIn { chamber, bundles, left: :bent, right: :bent })
   @finish(chamber)
+}
+
+pub fn Village.replan(self, change: fn(edit Plan)) {
+  seen = saved_plan(@master)
+  var changed = copy seen
+  change(edit changed)
+  _ = @master.send(Server.planning.update(@firing_id, Edit.of(seen, changed)))
 }

@@ -12,7 +12,8 @@ pub table Notice | label: Str          | lead: Duration? {
 // The turn that someone was last called for.
 pub data WakeUp { firing_id: Text, first_chamber: Size, last_chamber: Size }
 
-pub type Step = call(WakeUp) | forget | leave
+// `amend` notes that the master has made that turn longer or shorter, and sends no mail.
+pub type Step = call(WakeUp) | amend(WakeUp) | forget | leave
 
 // If a turn slips by more than this, they may go back to sleep, so they'll be called afresh.
 const slack = 1h
@@ -20,7 +21,11 @@ const slack = 1h
 // `turn` is their crew's current or next one.
 pub fn next_step(last: WakeUp?, firing_id: Str, turn: Turn?, notice: Notice, now: Moment) -> Step {
   if turn is some(next) and is_near(next, notice, now, 0s) {
-    if last is some(called) and called.covers(firing_id, next) { return :leave }
+    if last is some(called) and called.covers(firing_id, next) {
+      if called.last_chamber == next.last_chamber { return :leave }
+      return :amend(WakeUp { ..called, last_chamber: next.last_chamber })
+    }
+
     return :call(WakeUp {
       firing_id,
       first_chamber: next.first_chamber,

@@ -42,11 +42,14 @@ fn watch() {
 
 fn take_steps(edit db: State, edit tx: Tx) {
   for (user_id, step) in steps_due(db, tx.now) {
-    if step is :call(turn) {
-      db.wake_ups.put(user_id, turn)
-      WakeUpMails {}.add(edit tx, user_id, user_id)
-    } else {
-      db.wake_ups.remove(user_id)
+    match step {
+      :call(turn) => {
+        db.wake_ups.put(user_id, turn)
+        WakeUpMails {}.add(edit tx, user_id, user_id)
+      }
+      :amend(turn) => db.wake_ups.put(user_id, turn)
+      :forget => db.wake_ups.remove(user_id)
+      :leave => {}
     }
   }
 }

@@ -1,10 +1,8 @@
-import calls { Edit }
 import test_tabs
 import server/scenarios { Checkpoint, checkpoint, kill, last_as_reply, set_peer, start, wait }
 import ./kiln_log { CheckIn }
 import ./main { play }
 import ./people { id_of }
-import ./planning { saved_plan }
 import ./village { Village, burning, planned }
 import ./plan
 import ./leading
@@ -16,10 +14,7 @@ fn subjects(since: Checkpoint, name: Str) -> List<Text> {
 }
 
 fn give_firebox(village: Village, hours: plan.Hours) {
-  seen = saved_plan(village.master)
-  var changed = copy seen
-  changed.chambers[0].hours = hours
-  _ = village.master.send(Server.planning.update(village.firing_id, Edit.of(seen, changed)))
+  village.replan((edit changed) => changed.chambers[0].hours = hours)
 }
 
 test "a resting stoker is called once, an hour before their turn" with scenarios {
@@ -69,6 +64,42 @@ test "a stoker is called again if their turn slips by more than an hour" with sc
     expect subjects(since, "bo").size == 1
     village.skip_to(13h)
     expect subjects(since, "bo")[1..] == ["Cedar is needed today at 09:00"]
+  })
+}
+
+test "a turn that's split in two gets a second call, however short the rest between"
+    with scenarios {
+  play(() => {
+    village = planned()
+    cedar = village.board().turns[1].turn.crew_id
+    village.replan((edit changed) => changed.chambers[1].crew_id = changed.chambers[0].crew_id)
+    since = checkpoint()
+    village.skip_to(0s)
+    village.master.send(Server.leading.light(village.firing_id))
+    expect subjects(since, "ann").size == 1
+
+    village.replan((edit changed) => {
+      changed.chambers[1] = plan.Chamber { ..changed.chambers[1], hours: 1.5, crew_id: cedar }
+    })
+
+    village.skip_to(10h)
+    expect subjects(since, "ann").size == 1
+    village.fire_chamber(0)
+    expect subjects(since, "ann").size == 1
+    village.skip_to(10h + 40m)
+    expect subjects(since, "ann")[1..] == ["Pine is needed today at 06:30"]
+  })
+}
+
+test "a turn that's made longer is still one turn, with one call" with scenarios {
+  play(() => {
+    (village, since) = (burning(), checkpoint())
+    village.fire_chamber(0)
+    expect subjects(since, "bo").size == 1
+    village.replan((edit changed) => changed.chambers[2].crew_id = changed.chambers[1].crew_id)
+    expect subjects(since, "bo").size == 1
+    village.fire_chamber(1)
+    expect subjects(since, "bo").size == 1
   })
 }
 
