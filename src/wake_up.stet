@@ -20,6 +20,28 @@ const slack = 1h
 
 // `turn` is their crew's current or next one.
 pub fn next_step(last: WakeUp?, firing_id: Str, turn: Turn?, notice: Notice, now: Moment) -> Step {
+  spec is_due = is_within(turn, notice, now, 0s)
+  spec was_called = last is some(called)
+    and turn is some(next)
+    and called.firing_id == firing_id
+    and called.first_chamber <= next.first_chamber <= called.last_chamber
+
+  // They're called exactly when their turn is within their notice, and they haven't been yet.
+  claim (result is :call(_)) == (is_due and not was_called)
+
+  // From then on, what's remembered reaches to the end of that turn and no further.
+  claim if is_due and turn is some(next) {
+    remembered(last, result) is some(called)
+      and called.firing_id == firing_id
+      and called.first_chamber <= next.first_chamber
+      and called.last_chamber == next.last_chamber
+  }
+
+  // It's forgotten exactly when the turn is over, or over an hour further off than their notice.
+  claim if not is_due {
+    remembered(last, result) == if is_within(turn, notice, now, 1h) { last } else { none }
+  }
+
   if turn is some(next) and is_near(next, notice, now, 0s) {
     if last is some(called) and called.covers(firing_id, next) {
       if called.last_chamber == next.last_chamber { return :leave }
@@ -37,6 +59,8 @@ pub fn next_step(last: WakeUp?, firing_id: Str, turn: Turn?, notice: Notice, now
 }
 
 pub fn is_still_wanted(turn: Turn?, notice: Notice, now: Moment) -> Bool {
+  claim result == is_within(turn, notice, now, 1h)
+
   turn is some(next) and is_near(next, notice, now, slack)
 }
 
@@ -47,4 +71,26 @@ fn is_near(turn: Turn, notice: Notice, now: Moment, extra: Duration) -> Bool {
 // A turn's first chamber moves up as the crew finishes each, but it's still the same turn.
 fn WakeUp.covers(self, firing_id: Str, turn: Turn) -> Bool {
   @firing_id == firing_id and @first_chamber <= turn.first_chamber <= @last_chamber
+}
+
+// ## What's proved
+
+pub spec fn is_within(turn: Turn?, notice: Notice, now: Moment, extra: Duration) -> Bool {
+  next = turn else return false
+  lead = match notice {
+    :half_hour => 30m
+    :one_hour => 1h
+    :two_hours => 2h
+    :not_at_all => return false
+  }
+
+  next.has_begun or next.starts_at <= now + lead + extra
+}
+
+spec fn remembered(last: WakeUp?, step: Step) -> WakeUp? {
+  match step {
+    :call(turn) | :amend(turn) => turn
+    :forget => none
+    :leave => last
+  }
 }

@@ -12,6 +12,7 @@ import ../share/wording
 import ./access
 import ./firing { Firing }
 import ./forecast
+import ./kiln_log { Entry }
 import ./mail_settings
 import ./state { State, database }
 import ./turns
@@ -55,6 +56,14 @@ fn take_steps(edit db: State, edit tx: Tx) {
 }
 
 fn steps_due(db: State, now: Moment) -> List<(Text, Step)> {
+  // Nobody in a crew is passed over, and nobody else is called.
+  claim every user_id: Text {
+    step = step_for(db, user_id, now)
+    step is :leave or any due in result { due == (user_id, step) }
+  }
+
+  claim every due in result { due.1 == step_for(db, due.0, now) }
+
   outlook = outlook_at(db, now) else return []
   db.crew_of.all().to_list().filter_map(((user_id, crew_id)) => {
     (last, notice) = (db.wake_ups.get(user_id), db.notice_for(user_id))
@@ -66,6 +75,13 @@ fn steps_due(db: State, now: Moment) -> List<(Text, Step)> {
 data Outlook { firing_id: Text, firing: Firing, turns: List<Turn>, wood: Woodpile }
 
 fn outlook_at(db: State, now: Moment) -> Outlook? {
+  // The mail goes by the same forecast, turns and woodpile as the board.
+  claim match db.latest_firing() {
+    some((id, saved)) =>
+      result is some(outlook) and is_right(outlook, id, saved, db.log_of(id), now)
+    none => result is none
+  }
+
   (firing_id, firing) = try db.latest_firing()
   log = db.log_of(firing_id)
   stints = forecast.of(firing, log, now).stints
@@ -77,12 +93,32 @@ fn outlook_at(db: State, now: Moment) -> Outlook? {
   }
 }
 
-fn Outlook.turn_of(self, crew_id: Str) -> Turn? { @turns.first_where(it => it.crew_id == crew_id) }
+fn Outlook.turn_of(self, crew_id: Str) -> Turn? {
+  // It's the earliest that the crew has left.
+  claim (result is none) == every turn in @turns { turn.crew_id != crew_id }
+  claim if result is some(found) {
+    found.crew_id == crew_id and any i, turn in @turns {
+      turn == found and every j in 0..i { @turns[j].crew_id != crew_id }
+    }
+  }
+
+  @turns.first_where(it => it.crew_id == crew_id)
+}
 
 data Letter { subject: Text, text: Text }
 
 // This is none if they're no longer needed soon.
 fn letter_for(db: State, user_id: Str, now: Moment) -> Letter? {
+  claim if outlook_at(db, now) is some(outlook)
+      and db.crew_of.row(user_id) is some(crew_id)
+      and db.crews.row(crew_id) is some(crew)
+      and outlook.turn_of(crew_id) is some(turn)
+      and wake_up.is_within(turn, db.notice_for(user_id), now, 1h) {
+    result is some(letter) and says_so(letter, crew, turn, outlook.wood, now)
+  } else {
+    result is none
+  }
+
   (outlook, crew_id) = (try outlook_at(db, now), try db.crew_of.get(user_id))
   turn = try outlook.turn_of(crew_id)
   if not wake_up.is_still_wanted(turn, db.notice_for(user_id), now) { return none }
@@ -103,6 +139,15 @@ fn letter_for(db: State, user_id: Str, now: Moment) -> Letter? {
 }
 
 fn send(user_id: Str) {
+  // What's mailed is their letter, and it only goes to someone who may see the board.
+  claim before mail.try_send(_, message) {
+    last letter_for(_, user_id, _) returned some(letter)
+      and message.subject == letter.subject
+      and message.text.starts_with(letter.text)
+  }
+
+  claim before mail.try_send(_, _) { access.can_stoke returned true }
+
   member = database.members().get(user_id) else return
   if not access.can_stoke(member) { return }
   letter = letter_for(database.state(), user_id, Clock.now()) else return
@@ -117,4 +162,47 @@ fn send(user_id: Str) {
   }
 
   with mail.Transport = mailer.relay { jobs.require_sent(mail.try_send("", message)) }
+}
+
+// ## What's proved
+
+spec fn is_right(
+  outlook: Outlook,
+  firing_id: Str,
+  saved: Firing,
+  log: [Entry],
+  now: Moment,
+) -> Bool {
+  stints = forecast.of(saved, log, now).stints
+  outlook.firing_id == firing_id
+    and outlook.firing == saved
+    and turns.are_right(outlook.turns, saved, stints)
+    and woodpile.is_right(outlook.wood, saved, log, stints, now)
+}
+
+spec fn step_for(db: State, user_id: Text, now: Moment) -> Step {
+  outlook = outlook_at(db, now) else return :leave
+  crew_id = db.crew_of.row(user_id) else return :leave
+  wake_up.next_step(
+    db.wake_ups.row(user_id),
+    outlook.firing_id,
+    outlook.turn_of(crew_id),
+    db.notice_for(user_id),
+    now,
+  )
+}
+
+// The subject has the crew's start, and the last line says whether the wood will last.
+spec fn says_so(letter: Letter, crew: Str, turn: Turn, wood: Woodpile, now: Moment) -> Bool {
+  has_start = if turn.has_begun {
+    letter.subject == "{crew} is needed now"
+  } else {
+    letter.subject == "{crew} is needed {wording.when(turn.starts_at, now)}"
+  }
+
+  has_start and match wood.shortage {
+    some(short) =>
+      letter.text.ends_with("\nThe wood is expected to be {wording.bundles(short.bundles)} short.")
+    none => letter.text.ends_with("\nThe wood should last.")
+  }
 }
