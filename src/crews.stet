@@ -59,11 +59,8 @@ fn check_name_is_free(db: State, id: Str, name: Str) {
 // Its stokers are left without a crew.
 export mutation remove(edit db: State, edit tx: Tx, id: Text) {
   _ = access.crew(db, tx.role, id, :arrange_crews)
-  for row in db.firings.all() {
-    plan = row.value().plan
-    if plan.gives_work_to(id) {
-      fail calls.invalid("This crew has a chamber in “{plan.name}”, so it can't be removed.")
-    }
+  if db.firings.all().values().first_where(it => it.plan.gives_work_to(id)) is some(firing) {
+    fail calls.invalid("This crew has a chamber in “{firing.plan.name}”, so it can't be removed.")
   }
 
   for stoker_id in db.crew_of.all_with_key(it => it.crew, id).keys() {

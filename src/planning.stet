@@ -5,6 +5,7 @@ import ../share/kiln_time
 import ./access
 import ./firing { Firing }
 import ./plan { Plan }
+import ./state
 import ./state { State }
 
 pub data CrewChoice { key id: Text, name: Text }
@@ -38,6 +39,10 @@ export query sheet(user: User, db: State, now: Now) -> PlanSheet {
 }
 
 export mutation create(edit db: State, edit tx: Tx, new_plan: Plan) -> Text {
+  claim if succeeds {
+    state.saves_only(old db, db, result, Firing { plan: new_plan })
+  }
+
   access.permit(tx.role, :plan)
   if db.has_open_firing() {
     fail calls.invalid(
@@ -53,6 +58,11 @@ export mutation create(edit db: State, edit tx: Tx, new_plan: Plan) -> Text {
 }
 
 export mutation update(edit db: State, edit tx: Tx, id: Text, change: Edit<Plan>) -> Plan {
+  claim if succeeds {
+    (old db).firings.row(id) is some(was)
+      and state.saves_only(old db, db, id, Firing { ..was, plan: result })
+  }
+
   saved = access.firing(db, tx.role, id, :plan)
   if not saved.is_open() {
     fail calls.invalid("This firing is over, so its plan can't change.")

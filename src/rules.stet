@@ -27,6 +27,16 @@ pub fn master_arranges_crews(before: State, after: State, tx: Tx) -> Bool {
     and after.crew_of.all_changes(before.crew_of, (_, _, _) => is_master(tx))
 }
 
+pub fn keeps_named_crews(before: State, after: State) -> Bool {
+  after.firings.all_new_values(before.firings, it => it.plan, plan => after.has_crews_for(plan))
+    and after.crews.all_changes(before.crews, (id, _, crew) => {
+      crew is not none
+        or after.firings.all()
+          .values()
+          .all(firing => firing.plan.chambers.all(it => it.crew_id != id))
+    })
+}
+
 // ## Firings
 
 pub fn master_leads(before: State, after: State, tx: Tx) -> Bool {

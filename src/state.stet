@@ -93,6 +93,12 @@ pub State is saved_state.Stored {
     )
     proved require kept_crews
 
+    kept_named_crews = tx.keeps_rule(
+      "a crew that a plan names is there, and stays",
+      rules.keeps_named_crews(before, after),
+    )
+    proved require kept_named_crews
+
     kept_masters_word = tx.keeps_rule(
       "only a master plans or changes a firing",
       rules.master_leads(before, after, tx),
@@ -143,11 +149,20 @@ pub State is saved_state.Stored {
   }
 }
 
+// The rules and the code share this and the next, so each has a claim of its own.
 pub fn State.has_crews_for(self, plan: Plan) -> Bool {
+  claim result == every chamber in plan.chambers {
+    if chamber.crew_id is some(id) { @crews.row(id) is not none }
+  }
+
   plan.chambers.all(chamber => chamber.crew_id is not some(id) or @crews.has(id))
 }
 
-pub fn State.has_open_firing(self) -> Bool { @firings.all().values().any(it => it.is_open()) }
+pub fn State.has_open_firing(self) -> Bool {
+  claim result == any id: Text { @firings.row(id) is some(saved) and saved.is_open() }
+
+  @firings.all().values().any(it => it.is_open())
+}
 
 // Only this one can be open.
 pub fn State.latest_firing(self) -> (Text, Firing)? {

@@ -60,6 +60,18 @@ test "only a master arranges the crews" {
   expect broken("master", midway(), state => state.crews.remove("pine")) == ""
 }
 
+test "a crew that a plan names is there, and stays" {
+  var state = midway()
+  named = Firing { ..after_finishing(1), plan: spring_plan(cedar: "pine") }
+  expect broken_by_saving("master", state, named) == ""
+  unknown = Firing { ..named, plan: spring_plan(cedar: "gone") }
+  expect broken_by_saving("master", state, unknown).contains("a plan names")
+
+  state.firings.put("1", Firing { ..named, stopped_at: each(none, some(Moment.epoch())) })
+  expect broken("master", state, after => after.crews.remove("pine")).contains("a plan names")
+  expect broken("master", state, after => after.crews.put("pine", "Plum")) == ""
+}
+
 test "only a master plans a firing or finishes a chamber" {
   expect broken_by_saving("ann", State {}, Firing { plan: spring_plan() }).contains("only a master")
   expect broken_by_saving("ann", midway(), after_finishing(2)).contains("only a master")
@@ -98,6 +110,15 @@ test "what has been fired isn't replanned or deleted" {
   expect broken("master", just_lit, state => state.firings.remove("1")).contains("deleted")
 }
 
+test "a firing that's over isn't relit or replanned" {
+  var before = midway()
+  stopped = Firing { ..after_finishing(1), stopped_at: Moment.epoch() }
+  before.firings.put("1", stopped)
+  expect broken_by_saving("master", before, after_finishing(1)).contains("replanned")
+  restocked = Firing { ..stopped, plan: Plan { ..stopped.plan, stock: 1 } }
+  expect broken_by_saving("master", before, restocked).contains("replanned")
+}
+
 test "a firing is only added once the others are over" {
   var before = midway()
   next = Firing { plan: spring_plan() }
@@ -127,6 +148,27 @@ test "an entry is only ever struck out, by its author or a master" {
   expect broken_by_logging(by, "a", entry(CheckIn { chamber: 0, bundles: 5 }))
     .contains("struck out")
   expect broken(by, midway(), state => state.log.remove(("1", "a"))).contains("struck out")
+}
+
+test "an entry that's struck out stays so, and none begins that way" {
+  var before = midway()
+  saved = before.log_of("1").first() else panic("there's one")
+  struck = Entry { ..saved, struck_by: "ann" }
+  expect broken_by_logging("ann", "b", struck).contains("struck out")
+  expect broken_by_logging("master", "a", struck).contains("struck out")
+
+  before.log.put(("1", "a"), struck)
+  changed = each(saved, Entry { ..saved, struck_by: "master" })
+  expect broken("master", before, state => state.log.put(("1", "a"), changed))
+    .contains("struck out")
+}
+
+test "nothing is logged for a firing that isn't lit, or isn't there" {
+  var before = State {}
+  before.firings.insert("1", Firing { plan: spring_plan() })
+  check_in = entry(CheckIn { chamber: 0 })
+  (id, written) = (each("1", "2"), each(check_in, Entry { ..check_in, event: :delivery(5) }))
+  expect broken("ann", before, state => state.log.put((id, "a"), written)).contains("reached")
 }
 
 test "a check-in is for a chamber that the fire has reached" {
