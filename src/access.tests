@@ -28,7 +28,7 @@ test "no request breaks a rule or gets a 500" (seed: request_search.Seed) with s
   request_search.run(play, seed, set_up_users)
 }
 
-// The first test lets a `:shared` route send anything. Each of these two plays a scene twice,
+// The first test lets a `:shared` route send anything. Each of the next three plays a scene twice,
 // changing only a secret, and fails if any route then sends an outsider something different.
 test "only a master can tell what a stoker's email address is" with scenarios {
   set_time_limit(5m)
@@ -57,6 +57,21 @@ test "other stokers can't tell what a stoker's phone number is" with scenarios {
       outsiders: outsiders,
       () => ann.post_call(Server.waking.update(Edit.of(blank, Waking { ..blank, phone: "111" }))),
       () => ann.post_call(Server.waking.update(Edit.of(blank, Waking { ..blank, phone: "222" }))),
+    )
+  })
+}
+
+test "a newcomer or a visitor can't tell how the firing is going" with scenarios {
+  set_time_limit(5m)
+  two_worlds.run(play, worlds => {
+    village = burning()
+    (ann, outsiders) = (copy village.ann, [joined("cy"), anonymous()])
+    for outsider in outsiders { try_writes(village, outsider) }
+    report = CheckIn { chamber: 0, bundles: 300, left: :bent, right: :bent, note: "Roaring" }
+    _ = worlds.secretly(
+      owner: ann,
+      outsiders: outsiders,
+      () => ann.post_call(Server.stoking.check_in(village.firing_id, report)),
     )
   })
 }
