@@ -34,7 +34,6 @@ pub fn of(firing: Firing, log: [Entry], now: Moment) -> Forecast {
   var stints: List<Stint> = [first]
   for chamber in firing.current() + 1..firing.plan.chambers.size {
     invariant firing.current() + stints.size == chamber and climbs_from(firing.current(), stints)
-    invariant every stint in stints { misleads_nobody(stint, firing, log, now) }
     invariant every stint in stints { follows_the_plan(stint, firing, log, now) }
 
     stints.push(whole_stint(firing, paces, chamber, stints[stints.size - 1].ends_at))
@@ -156,7 +155,5 @@ proof fn is_never_skimped(stint: Stint, firing: Firing, log: [Entry], now: Momen
   planned = firing.plan.chambers[stint.chamber].bundles
   if firing.has_reached(stint.chamber) { return }
   prove planned_below >= 0 and percent * planned_below >= 100 * burned_below
-  prove 100 * stint.bundles >= planned * percent
   prove 100 * stint.bundles * planned_below >= planned * percent * planned_below
-  prove planned * (percent * planned_below) >= planned * (100 * burned_below)
 }

@@ -20,9 +20,10 @@ pub fn of_time(firing: Firing, now: Moment) -> Percent {
   })
 
   prove every count in 0..=progress.size {
-    percentage(progress[..count].sum(it => it.used), progress[..count].sum(it => it.planned))
-      == time_used(firing, now, count)
+    share_used(progress[..count]) == time_used(firing, now, count)
   }
+
+  prove share_used(progress) == time_used(firing, now, firing.reached_count())
 
   min(percent(progress, firing.current()), 200)
 }
@@ -37,9 +38,10 @@ pub fn of_wood(firing: Firing, log: [Entry]) -> Percent {
   })
 
   prove every count in 0..=progress.size {
-    percentage(progress[..count].sum(it => it.used), progress[..count].sum(it => it.planned))
-      == wood_used(firing, log, count)
+    share_used(progress[..count]) == wood_used(firing, log, count)
   }
+
+  prove share_used(progress) == wood_used(firing, log, firing.reached_count())
 
   percent(progress, firing.current())
 }
@@ -47,6 +49,9 @@ pub fn of_wood(firing: Firing, log: [Entry]) -> Percent {
 // The finished chambers set the pace. The one that's burning can only use more from here, so it
 // counts just if it raises that. No lucky chamber is trusted to more than halve the rest.
 fn percent(reached: [Progress], finished_count: Size) -> Percent {
+  proved require finished_count <= reached.size
+  claim result == max(max(share_used(reached[..finished_count]), share_used(reached)), 50)
+
   so_far = max(ratio(reached[..finished_count]), ratio(reached))
   max(so_far, 50)
 }
@@ -88,6 +93,10 @@ spec fn wood_used(firing: Firing, log: [Entry], count: Size) -> Int {
 
   bundles = range_list(0, count).sum(chamber => kiln_log.burned(log, chamber))
   percentage(bundles, firing.plan.chambers[..count].sum(it => Int(it.bundles)))
+}
+
+spec fn share_used(chambers: [Progress]) -> Int {
+  percentage(chambers.sum(it => it.used), chambers.sum(it => it.planned))
 }
 
 // This is rounded up. With nothing to go by, the plan is taken to be right.

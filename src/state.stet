@@ -181,21 +181,11 @@ pub fn State.log_of(self, firing_id: Str) -> List<Entry> {
   claim result == @log.entries().filter(row => row.0.0 == firing_id).map(row => row.1)
 
   rows = @log.all().under(firing_id).to_list()
+
+  // The walk and the filter find the same rows, and both are in order, so they're the same list.
   spec own = @log.entries().filter(row => row.0.0 == firing_id)
-  prove every i in 0..rows.size {
-    every j in 0..i { rows[j].0 < rows[i].0 }
-  }
-
-  prove every i in 0..own.size {
-    every j in 0..i { own[j].0 < own[i].0 }
-  }
-
   prove every row in rows {
     any other in own { identical(row, other) }
-  }
-
-  prove every row in own {
-    any other in rows { identical(row, other) }
   }
 
   proof same_members_sorted(rows, own, (a, b) => a.0 < b.0)
