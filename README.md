@@ -14,22 +14,44 @@ For every change that the server can make (`State.rules`, in src/state.stet):
 - A chamber finishes only if, for each side, the latest report that hasn't been struck out says that the cone is bent.
 - A lit firing is never deleted, keeps its chambers, and keeps the plans of those that are finished. A new one is added only when the others are over.
 - Only a stoker or a master writes in the log, in their own name, and for a chamber that the fire has reached. An entry is never changed or removed, except to be struck out by its author or a master.
-- Only a master arranges the crews, and only you change your phone number or your notice.
+- Only a master arranges the crews. A plan is only saved with crews that exist, and a crew that a plan names isn't removed.
+- Only you change your phone number or your notice.
 
-For the functions that decide:
-- The check before a finish passes exactly when the chamber is the burning one and both its sides are ready.
-- A stoker's check-in with wood is accepted for any chamber that the fire has reached, and is saved as it was sent. It adds all its bundles to that chamber's total, and none to another's.
-- The forecast has every unfinished chamber, one straight after another. It puts no start in the past for a chamber that the fire hasn't reached, and expects wood for each one whose cones haven't bent.
-- A shortage is reported exactly when that forecast needs more than the log says is left, and for the difference.
+For each call that writes:
+- A stoker's check-in is accepted exactly when it says something, and the fire has reached its chamber. Wood that they bring in is accepted exactly while the kiln burns. Either is saved once, as it was sent and in their name.
+- An entry's author or a master can always strike it out.
+- A master can finish a chamber exactly when it's the burning one and both its sides are ready. Their word is then saved, with their name and the time. They can light any planned firing and end any burning one, and that's saved too.
+- A new plan that's accepted is saved as it was sent, and a changed one as the reply gives it.
+- None of these changes any other row of the app's tables.
+
+For the figures:
+- Each check-in adds all its bundles to its own chamber and to the total, and none to another chamber. Each delivery adds all of its bundles to the pile. An entry that's struck out counts in no sum.
+- The paces, and each unfinished chamber's start, end and bundles, are exactly what NOTES.md describes, for a kiln of any size.
+- Whatever those sums are, no cold chamber's start is in the past. A cold chamber is allowed at least half its planned wood, and at least the share of its plan that the finished chambers used of theirs.
+- Every unfinished chamber of a planned or burning firing is in exactly one turn, which is its crew's. A turn starts with its first chamber, ends with its last, and runs on until the crew changes.
+- A shortage is reported exactly when the forecast needs more than the log says is left, and for the difference. It's placed in the first chamber that can't be fed in full, at the time that the pile would give out.
+
+For what people are sent:
+- A stoker's board is for the latest firing, and is worked out from all of that firing's entries and no others. Its wood, paces and turns are the figures above, and so are each chamber's bundles burned and expected times. It says rightly which chamber is burning, whether it's ready, and which turns are yours. A firing's record has the same figures for its own firing. A newcomer is refused both.
+- The mail goes by the same figures. Someone in a crew is due one exactly when their crew's current or next turn is within their notice, and the saved note of their last call doesn't cover it. Its subject has that turn's start, and its text says whether the wood will last, or how short it is.
 - One function reads phone numbers, and it gives one only to its owner or a master.
 
+## Where the proofs stop
+- They cover one call at a time, as far as the value that it returns. They say nothing of a call that panics, and they take Stet's store and sign-in on trust.
+- "Latest", of an entry or a firing, means last in the order of ids. That a new id sorts last is only tested, across restarts and a clock that's put back.
+- `State.rules` is about changes. It says nothing of rows that another release saved.
+- They show that the forecast follows its rules, and not that a real kiln will.
+
+Some things are checked at run time. The rules above run again before each change is saved, and a count, a note or a plan has to fit its type's limits when it arrives.
+
 ## What's only tested
-- The forecast's hours and bundles, the grouping of chambers into crews' turns, and when and where the wood runs out. They're compared with answers that were worked out by hand.
-- Fetching the right firing's entries, and the sums for wood that's brought in or struck out.
-- Everything on the page, including that a check-in is sent with the chamber that its screen showed.
-- That a lost reply, a restart or several people acting at once neither drops nor doubles an entry.
-- That visitors and newcomers see nothing of the kiln, and that stokers can't learn each other's email addresses.
-- Who is emailed, and when. Whether a mail wakes anyone is up to their phone.
+- Everything on the page. That includes its words and figures, that a check-in is sent with the chamber that its screen showed, and that a count or a note that doesn't fit stops it.
+- The rest of what the page is sent: each side's latest cone and who saw it, the log's lines, each chamber's plan, crew and time taken, a finished chamber's times, the list of records and the roster.
+- Turning a plan's day and time into a moment in Japan, and wording times and counts.
+- Which plans and changes to crews are accepted, and everything about accounts.
+- That a run of calls adds up as a plain list does (src/model.tests), and that a lost reply, a restart or several people acting at once neither drops nor doubles an entry.
+- That visitors and newcomers learn nothing of the kiln by any route, and that no reply or refusal tells a stoker another's email address or phone number.
+- That a mail that's due is noted, queued and sent, once, to the right address, and not to someone who has been shut out. Whether it wakes anyone is up to their phone.
 
 ## Finding your way
 - src/plan, firing and kiln_log.stet are what's saved. src/state and rules.stet say how it may change, and src/access.stet says who may do what.
