@@ -1,6 +1,6 @@
 import tasks
 import test_tabs { css }
-import server/scenarios { kill, start, wait }
+import server/scenarios { kill, move_clock, start, wait }
 import ./main { play }
 import ./village { burning, planned }
 import ./leading
@@ -148,6 +148,31 @@ test "a count from before a reload doesn't come back under another chamber"
     tab.reload()
     wait(2s)
     expect tab.is_visible("Check in for Middle") and tab.value(css("#bundles")) == "0"
+  })
+}
+
+test "a count that Back brings up again is still for its own chamber" with scenarios, test_tabs {
+  play(() => {
+    village = burning()
+    tab = village.bo.open_tab("/")
+    tab.type(css("#bundles"), "7")
+    tab.click("Crews")
+    village.fire_chamber(0)
+    move_clock(6m)
+    tab.back()
+    wait(2s)
+    tab.click(css("#check-in button.primary"))
+    expect village.burned() == [7, 0, 0]
+  })
+}
+
+test "a tally and a cone are still there after a look at another screen" with scenarios, test_tabs {
+  play(() => {
+    village = burning()
+    tab = village.bo.open_tab("/")
+    for button in ["One more", "One more", "Left: Bent", "Crews", "Board"] { tab.click(button) }
+    tab.click("Check in for Firebox")
+    expect tab.texts(css(".report")) == ["Burned 2 bundles. Left cone bent."]
   })
 }
 
