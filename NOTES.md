@@ -40,7 +40,8 @@ The forecast:
 - The forecast stretches the plan by the pace so far, which is what the finished chambers used over what was planned for them, for time and wood separately. The burning chamber counts too once it raises that. A pace is never under 50%, and that of time is never over 200%.
 - A burning chamber is given at least 15 more minutes, and wood for the time that it has left, until both its cones are bent. From then on the next crew is needed at any moment.
 - Wood that was burned is always accepted, even if it's more than was stacked. None is then taken to be left.
-- A check-in that has been begun keeps its chamber when the board moves on. The stoker can choose any chamber that the fire has reached, even after the firing is over.
+- A check-in that has been begun keeps its chamber when the board moves on. It stays on the stoker's device, with that chamber, until it's sent or cleared.
+- The stoker can choose any chamber that the fire has reached, even after the firing is over.
 - The master can change the stack, and the hours, wood and crew of any unfinished chamber, until the firing is over.
 - Striking out a check-in takes back its wood and what it said of the cones, but never a chamber that has been finished.
 - Any stoker can log wood that's brought in while the kiln burns.

@@ -10,7 +10,7 @@ type Entering = one_more | type_count | bent_cone | note
 type Absence = link | back | back_much_later | reload | new_tab
 
 // The master may finish the chamber while the stoker is away.
-type Step = enter(Entering) | wander(Absence, is_finished: Bool) | finish_chamber | send
+type Step = enter(Entering) | wander(Absence, is_finished: Bool) | finish_chamber | clear | send
 type Steps = List<Step> where it.size <= 6
 
 const names: [Str] = ["Firebox", "Middle", "Top"]
@@ -79,6 +79,7 @@ fn run(steps: [Step]) {
         finish_chamber(village, edit model)
       })
       :finish_chamber => finish_chamber(village, edit model)
+      :clear => if model.begun.take() is not none { tab.click("Clear this check-in") }
       :send => if model.begun.take() is some(begun) {
         tab.click(css("#check-in button.primary"))
         model.sent.push(begun)

@@ -147,6 +147,10 @@ test "a count from before a reload doesn't come back under another chamber"
     village.fire_chamber(0)
     tab.reload()
     wait(2s)
+    expect tab.is_visible("Check in for Firebox") and tab.value(css("#bundles")) == "7"
+
+    tab.click("Clear this check-in")
+    tab.reload()
     expect tab.is_visible("Check in for Middle") and tab.value(css("#bundles")) == "0"
   })
 }
@@ -237,6 +241,40 @@ test "a check-in whose reply is lost counts once" with scenarios, test_tabs {
     tab.click("Check in for Firebox")
     wait(40s)
     expect village.burned() == [6, 0, 0] and tab.value(css("#bundles")) == "0"
+  })
+}
+
+test "a check-in that may have been saved isn't put back in the form by a reload"
+    with scenarios, test_tabs {
+  play(() => {
+    village = burning()
+    tab = village.ann.open_tab("/")
+    tab.type(css("#bundles"), "6")
+    tab.set_network(:lost_reply(100), only: "/_calls/stoking/check_in")
+    tab.click("Check in for Firebox")
+    tab.reload()
+    tab.set_network(:ok)
+    wait(15s)
+    expect tab.value(css("#bundles")) == "0"
+    tab.click("It was saved")
+    expect village.burned() == [6, 0, 0] and tab.value(css("#bundles")) == "0"
+  })
+}
+
+test "a check-in that never arrived can be sent after a reload, for its own chamber"
+    with scenarios, test_tabs {
+  play(() => {
+    village = burning()
+    tab = village.ann.open_tab("/")
+    tab.type(css("#bundles"), "6")
+    tab.set_network(:lost_request(100), only: "/_calls/stoking/check_in")
+    tab.click("Check in for Firebox")
+    village.fire_chamber(0)
+    tab.reload()
+    tab.set_network(:ok)
+    wait(15s)
+    tab.click("Check in for Firebox")
+    expect village.burned() == [6, 0, 0]
   })
 }
 

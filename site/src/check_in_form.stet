@@ -1,4 +1,5 @@
 // A stoker's report of the wood that they've burned, and of the cones.
+import drafts
 import editing { Draft }
 import icons { Icon }
 import widgets/toasts
@@ -8,23 +9,25 @@ import ../../src/kiln_log { Burned, CheckIn, Cone, Note, Side }
 import ../../src/stoking
 import ./cones { ConePicture, cone_name, side_name }
 
-// What the stoker types. It's kept in a draft, where text that doesn't fit stays and stops the
-// form. A plain var would lose it at the next redraw, and the check-in would then go without it.
-data Typed { bundles: Burned? = 0, note: Note = "" }
+// A check-in that's being made. The board moves on by itself when a chamber is finished, so this
+// has the chamber that the form showed when the stoker began. It's all one draft, which is kept on
+// the device, so that wood and cones never come back without their chamber. Text that doesn't fit
+// stays in a draft too, and stops the form.
+data Begun {
+  chamber: Size? = none,
+  bundles: Burned? = 0,
+  left: Cone? = none,
+  right: Cone? = none,
+  note: Note = "",
+}
 
-// The board moves on by itself when a chamber is finished. So the form holds on to the chamber
-// that it showed when the stoker began, or their wood and cones would go to the wrong one. For the
-// same reason, the browser mustn't put back what was typed before a reload.
 pub view CheckInForm(board: Board) {
-  var held_chamber: Size? = none
-  var draft = Draft.of(Typed {})
-  var left: Cone? = none
-  var right: Cone? = none
+  var draft = Draft.of(Begun {})
   live reached = board.chambers.filter(it => it.heat is not :cold)
   live highest = @reached.last()?.position else 0
-  live chamber = board.chambers[@held_chamber else @highest]
+  live chamber = board.chambers[@draft.chamber.value() else @highest]
 
-  fn hold() { @held_chamber = @chamber.position }
+  fn hold() { @draft.chamber.set(@chamber.position) }
 
   fn count(change: Int) {
     hold()
@@ -33,26 +36,22 @@ pub view CheckInForm(board: Board) {
   }
 
   // What was seen of one chamber's cones says nothing about another's.
-  fn move_to(position: Size) { (@held_chamber, @left, @right) = (position, none, none) }
+  fn move_to(position: Size) {
+    @draft.chamber.set(position)
+    @draft.left.set(none)
+    @draft.right.set(none)
+  }
 
-  fn send(typed: Typed) {
+  fn send(begun: Begun) {
     name = copy @chamber.name
-    report = CheckIn {
-      chamber: @chamber.position,
-      bundles: typed.bundles else 0,
-      left: @left,
-      right: @right,
-      note: typed.note,
-    }
-
+    Begun { bundles, left, right, note, .. } = begun
+    report = CheckIn { chamber: @chamber.position, bundles: bundles else 0, left, right, note }
     await Server.stoking.check_in(board.firing_id, report)
-    (@held_chamber, @left, @right) = (none, none, none)
     toasts.show("Checked in for {name}, with {wording.bundles(report.bundles)}.", kind: :success)
   }
 
   <form
     id="check-in"
-    data-never-store=""
     edits={edit @draft}
     key={board.firing_id}
     on.submit={
@@ -82,8 +81,8 @@ pub view CheckInForm(board: Board) {
       </button>
     </div>
     if board.stage is :burning {
-      <ConeChoice side={:left} chosen={edit @left} on.choose={hold()}/>
-      <ConeChoice side={:right} chosen={edit @right} on.choose={hold()}/>
+      <ConeChoice side={:left} chosen={edit @draft.left} on.choose={hold()}/>
+      <ConeChoice side={:right} chosen={edit @draft.right} on.choose={hold()}/>
     }
     <input
       aria-label="Note"
@@ -91,11 +90,15 @@ pub view CheckInForm(board: Board) {
       value={edit @draft.note}
       on.input={hold()}
     />
+    <drafts.Autosave name="/check-in {board.firing_id}"/>
     <button class="primary">"Check in for {@chamber.name}"</button>
+    if @draft.chamber.value() is not none {
+      <button type="button" class="ghost" on.click={form.reset()}>"Clear this check-in"</button>
+    }
   </form>
 }
 
-view ConeChoice(side: Side, edit chosen: Cone?, on.choose) {
+view ConeChoice(side: Side, edit chosen: Draft<Cone?>, on.choose) {
   live choices: List<Cone?> = [none, :standing, :leaning, :bent]
 
   <fieldset class="cone-choice">
@@ -105,9 +108,9 @@ view ConeChoice(side: Side, edit chosen: Cone?, on.choose) {
       <button
         type="button"
         aria-label="{side_name(side)}: {name}"
-        aria-pressed={@chosen == cone}
+        aria-pressed={@chosen.value() == cone}
         on.click={
-          @chosen = cone
+          @chosen.set(cone)
           on.choose()
         }
       >
