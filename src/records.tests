@@ -1,5 +1,5 @@
 import test_tabs { BrowserTab, css }
-import server/scenarios { kill, start }
+import server/scenarios { kill, start, wait }
 import ./kiln_log { CheckIn }
 import ./main { play }
 import ./planning { saved_plan }
@@ -67,5 +67,22 @@ test "wood from the last firing's screen stays with that firing" with scenarios,
       "Next firing | Mon 1 Mar 2027 | Burning | 0 min | 0",
       "Spring firing | Mon 1 Mar 2027 | Reached the top | 2 h | 34",
     ]
+  })
+}
+
+test "a check-in that was begun can still be sent once the next firing is planned"
+    with scenarios, test_tabs {
+  play(() => {
+    village = burning()
+    for chamber in 0..2 { village.fire_chamber(chamber) }
+    tab = village.bo.open_tab("/")
+    tab.type(css("#bundles"), "7")
+    village.fire_chamber(2)
+    _ = village.master.send(Server.planning.create(saved_plan(village.master)))
+    wait(3s)
+    expect tab.is_visible("You typed this earlier, and it hasn't been saved.")
+
+    for target in ["Records", "Spring firing", "Check in for Top"] { tab.click(target) }
+    expect rows(tab, "#chambers", 5)[2].contains("7 of 40") and village.burned() == [0, 0, 0]
   })
 }
