@@ -1,5 +1,6 @@
 import test_tabs { BrowserTab, css }
 import server/scenarios { kill, start, wait }
+import ./firing { Stage }
 import ./kiln_log { CheckIn }
 import ./main { play }
 import ./planning { saved_plan }
@@ -84,5 +85,33 @@ test "a check-in that was begun can still be sent once the next firing is planne
 
     for target in ["Records", "Spring firing", "Check in for Top"] { tab.click(target) }
     expect rows(tab, "#chambers", 5)[2].contains("7 of 40") and village.burned() == [0, 0, 0]
+  })
+}
+
+test "the page has a check-in for every chamber that a past firing reached, whatever came next"
+    with scenarios, test_tabs {
+  set_time_limit(5m)
+  play(() => {
+    (village, finished_count) = (burning(), each(0, 2, 3))
+    for chamber in 0..finished_count { village.fire_chamber(chamber) }
+    if finished_count < 3 { village.master.send(Server.leading.stop(village.firing_id)) }
+    next = each(none, some(Stage.planned), some(Stage.burning))
+    if next is some(stage) {
+      id = village.master.send(Server.planning.create(saved_plan(village.master)))
+      if stage is :burning { village.master.send(Server.leading.light(id)) }
+    }
+
+    tab = village.bo.open_tab("/records/{village.firing_id}")
+    reached = ["Firebox", "Middle", "Top"][..min(finished_count + 1, 3)]
+    expect tab.count(css("#check-in option")) == reached.size
+    for name in reached {
+      tab.type("Chamber", name)
+      tab.click("One more")
+      tab.click("Check in for {name}")
+    }
+
+    chambers = village.bo.send(Server.records.one(village.firing_id)).board.chambers
+    expect chambers.all(it => it.burned == if it.position < reached.size { 1 } else { 0 })
+    expect next is none or village.burned() == [0, 0, 0]
   })
 }
