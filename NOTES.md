@@ -41,7 +41,7 @@ The forecast:
 - A burning chamber is given at least 15 more minutes, and wood for the time that it has left, until both its cones are bent. From then on the next crew is needed at any moment.
 - Wood that was burned is always accepted, even if it's more than was stacked. None is then taken to be left.
 - A check-in that has been begun keeps its chamber when the board moves on. It stays on the stoker's device, with that chamber, until it's sent or cleared.
-- The stoker can choose any chamber that the fire has reached, even after the firing is over.
+- The stoker can choose any chamber that the fire has reached, even after the firing is over. Once the next is planned, that's done in the old firing's record.
 - The master can change the stack, and the hours, wood and crew of any unfinished chamber, until the firing is over.
 - Striking out a check-in takes back its wood and what it said of the cones, but never a chamber that has been finished.
 - Any stoker can log wood that's brought in while the kiln burns.

@@ -83,6 +83,7 @@ form.plan { max-width: 58rem }
 .cone-state .cone { width: 2.5rem; height: 2.5rem }
 .cone-state small { display: block; color: var(--muted-foreground) }
 
+.late-check-in { max-width: 32rem; margin-top: 2rem }
 .report { margin: 0; overflow-wrap: anywhere }
 .report:has(del) { color: var(--muted-foreground) }
 .report-cell { grid-column: 1 / -1; flex-basis: 100% }

@@ -90,6 +90,8 @@ pub view CheckInForm(board: Board) {
       value={edit @draft.note}
       on.input={hold()}
     />
+
+    // The slash makes it the same draft on the board and in the firing's record.
     <drafts.Autosave name="/check-in {board.firing_id}"/>
     <button class="primary">"Check in for {@chamber.name}"</button>
     if @draft.chamber.value() is not none {

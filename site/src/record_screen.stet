@@ -6,6 +6,7 @@ import ../../src/board { ChamberRow }
 import ../../src/log_lines { Line }
 import ../../src/records
 import ./board_screen { progress }
+import ./check_in_form { CheckInForm }
 import ./kiln_picture { KilnPicture }
 import ./layout { Shell }
 import ./log_entries { Report, StrikeButton, summary }
@@ -24,6 +25,11 @@ view RecordScreen(id: Text) at "/records/{id}" in Shell {
     <h2>"The log"</h2>
     <LogTable firing_id={id} log={@record.log}/>
   </section>
+
+  // The board only has the latest firing, and wood may be logged late for any.
+  if @record.board.stage is :finished | :stopped {
+    <div class="card late-check-in"><CheckInForm board={@record.board}/></div>
+  }
 }
 
 data ChamberCells { id: Text, name: Text, crew: Text, time: Text, wood: Text, finished: Text }
