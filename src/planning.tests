@@ -170,3 +170,20 @@ test "a plan for the last day that a calendar has doesn't break the board"
     expect master.open_tab("/").is_visible("To be lit Fri 31 Dec, 19:00")
   })
 }
+
+test "a half-made plan is still there after the master goes to add a crew"
+    with scenarios, test_tabs {
+  play(() => {
+    master = signed_in("master")
+    tab = master.open_tab("/plan")
+    tab.type("Hours for chamber 1", "9")
+    tab.click("Remove chamber 5")
+    tab.click("added crews")
+    tab.type("New crew", "Pine")
+    tab.click("Add crew")
+    tab.click("Plan")
+    tab.type("Crew for chamber 1", "Pine")
+    tab.click("Put it on the board")
+    expect saved_plan(master).chambers.map(it => it.minutes()) == [540, 480, 360, 360]
+  })
+}
