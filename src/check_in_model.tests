@@ -1,13 +1,13 @@
 // Has a stoker make check-ins on the real page while they wander off and the fire moves on, and
 // compares the form and the log with a plain record after each step.
 import test_tabs { BrowserTab, css }
-import server/scenarios { move_clock, wait }
+import server/scenarios { wait }
 import ./main { play }
 import ./village { Village, burning }
+import ./wandering { Absence, wander }
 import ./records
 
 type Entering = one_more | type_count | bent_cone | note
-type Absence = link | back | back_much_later | reload | new_tab
 
 // The master may finish the chamber while the stoker is away.
 type Step = enter(Entering) | wander(Absence, is_finished: Bool) | finish_chamber | clear | send
@@ -48,23 +48,6 @@ fn finish_chamber(village: Village, edit model: Model) {
   model.finished += 1
 }
 
-fn wander(village: Village, edit tab: BrowserTab, absence: Absence, meanwhile: fn()) {
-  match absence {
-    :link | :back | :back_much_later => tab.click("Crews")
-    :reload => {}
-    :new_tab => tab.close()
-  }
-
-  meanwhile()
-  if absence is :back_much_later { move_clock(20m) }
-  match absence {
-    :link => tab.click("Board")
-    :back | :back_much_later => tab.back()
-    :reload => tab.reload()
-    :new_tab => tab = village.bo.open_tab("/")
-  }
-}
-
 fn run(steps: [Step]) {
   village = burning()
   var tab = village.bo.open_tab("/"), model = Model {}
@@ -75,9 +58,13 @@ fn run(steps: [Step]) {
         enter(tab, edit begun, entering)
         model.begun = begun
       }
-      :wander(absence, is_finished) => wander(village, edit tab, absence, () => if is_finished {
-        finish_chamber(village, edit model)
-      })
+      :wander(absence, is_finished) => wander(
+        village.bo,
+        edit tab,
+        "Board",
+        absence,
+        () => if is_finished { finish_chamber(village, edit model) },
+      )
       :finish_chamber => finish_chamber(village, edit model)
       :clear => if model.begun.take() is not none { tab.click("Clear this check-in") }
       :send => if model.begun.take() is some(begun) {

@@ -6,6 +6,7 @@ import ./main { play }
 import ./people { invited }
 import ./plan { Chamber }
 import ./village { burning, planned }
+import ./wandering { Absence, wander }
 import ./crews
 import ./leading
 
@@ -185,5 +186,34 @@ test "a half-made plan is still there after the master goes to add a crew"
     tab.type("Crew for chamber 1", "Pine")
     tab.click("Put it on the board")
     expect saved_plan(master).chambers.map(it => it.minutes()) == [540, 480, 360, 360]
+  })
+}
+
+test "every kind of change to a plan, new or saved, outlasts any way of leaving the screen"
+    with scenarios, test_tabs {
+  set_time_limit(5m)
+  play(() => {
+    (village, is_new) = (burning(), each(true, false))
+    village.master.send(Server.leading.stop(village.firing_id))
+    seen = saved_plan(village.master)
+    if not is_new { _ = village.master.send(Server.planning.create(seen)) }
+
+    var tab = village.master.open_tab("/plan")
+    tab.type("Day to light", "2027-03-09")
+    tab.type("Bundles stacked at the start", "150")
+    tab.click("Remove chamber 1")
+    tab.click("Add a chamber")
+    for (field, text) in [
+      ("Name of", "Salt"), ("Hours for", "2"), ("Bundles for", "9"), ("Crew for", "Cedar"),
+    ] {
+      tab.type("{field} chamber 3", text)
+    }
+
+    wander(village.master, edit tab, "Plan", each(Absence.all), () => {})
+    tab.click(if is_new { "Put it on the board" } else { "Save the plan" })
+    saved = saved_plan(village.master)
+    expect (saved.day.day, saved.stock) == (9, 150) and saved.chambers[..2] == seen.chambers[1..]
+    expect saved.chambers[2..].map(it => (it.name, it.minutes(), it.bundles, it.crew_id))
+      == [("Salt", 120, 9, seen.chambers[1].crew_id)]
   })
 }
