@@ -43,6 +43,7 @@ The forecast:
 - A check-in that has been begun keeps its chamber when the board moves on. It stays on the stoker's device, with that chamber, until it's sent or cleared.
 - The stoker can choose any chamber that the fire has reached, even after the firing is over. Once the next is planned, that's done in the old firing's record.
 - The master can change the stack, and the hours, wood and crew of any unfinished chamber, until the firing is over.
+- Changes to a plan stay on the master's device until they're saved or undone. If the kiln is lit while the form is open, they're listed, to be entered again.
 - Striking out a check-in takes back its wood and what it said of the cones, but never a chamber that has been finished.
 - Any stoker can log wood that's brought in while the kiln burns.
 - Each person in a crew is emailed once before each of its turns, an hour ahead unless they choose otherwise, or at once if the turn comes sooner than that. If it then slips by over an hour more than their notice, they're emailed again when it's near. A turn that the master makes longer is still one turn, and one that's split is two.

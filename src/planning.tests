@@ -217,3 +217,55 @@ test "every kind of change to a plan, new or saved, outlasts any way of leaving 
       == [("Salt", 120, 9, seen.chambers[1].crew_id)]
   })
 }
+
+test "changes that were left unsaved can be undone, even if the fire has overtaken them"
+    with scenarios, test_tabs {
+  play(() => {
+    village = planned()
+    tab = village.master.open_tab("/plan")
+    tab.type("Bundles for chamber 1", "111")
+    tab.click("Remove chamber 2")
+    tab.click("Crews")
+    village.master.send(Server.leading.light(village.firing_id))
+    if each(false, true) { village.fire_chamber(0) }
+    tab.click("Plan")
+    tab.type("Bundles stacked at the start", "1")
+    tab.click("Undo my changes")
+    tab.type("Bundles for chamber 3", "45")
+    tab.click("Save the plan")
+    saved = saved_plan(village.master)
+    expect saved.stock == 220 and saved.chambers.map(it => Int(it.bundles)) == [100, 60, 45]
+  })
+}
+
+test "a plan that was only looked at, or has been saved, leaves nothing unsaved behind"
+    with scenarios, test_tabs {
+  play(() => {
+    village = burning()
+    village.fire_chamber(0)
+    tab = village.master.open_tab("/plan")
+    if each(false, true) {
+      tab.type("Bundles for chamber 3", "45")
+      tab.click("Save the plan")
+    }
+
+    for link in ["Crews", "Plan"] { tab.click(link) }
+    expect not tab.screen().contains("hasn't been saved") and not tab.is_visible("Undo my changes")
+  })
+}
+
+test "a change that was left unsaved doesn't undo another master's" with scenarios, test_tabs {
+  play(() => {
+    village = burning()
+    tab = invited("deputy", :master).0.open_tab("/plan")
+    tab.type("Bundles for chamber 3", "45")
+    tab.click("Crews")
+    village.replan((edit changed) => changed.stock = 300)
+    tab.click("Plan")
+    tab.click("Save the plan")
+    scenarios.wait(1s)
+    if tab.is_visible("Save the plan") { tab.click("Save the plan") }
+    saved = saved_plan(village.master)
+    expect saved.stock == 300 and saved.chambers[2].bundles == 45
+  })
+}

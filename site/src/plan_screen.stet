@@ -1,6 +1,8 @@
 // Where the master plans the next firing, or changes the plan of the one that's open.
 import calls
+import drafts
 import editing { Draft }
+import form_state
 import icons { Icon }
 import router
 import widgets/dialog
@@ -25,6 +27,7 @@ view NewPlan(sheet: PlanSheet) {
 
   <h1>"Plan the next firing"</h1>
   <form
+    id="plan"
     class="plan"
     edits={edit @draft}
     key={1}
@@ -34,7 +37,11 @@ view NewPlan(sheet: PlanSheet) {
     }
   >
     <PlanFields plan={edit @draft} sheet={sheet}/>
-    <footer><button class="primary">"Put it on the board"</button></footer>
+    <drafts.Autosave name="new plan"/>
+    <footer>
+      <UndoButton on.click={form.reset()}/>
+      <button class="primary">"Put it on the board"</button>
+    </footer>
   </form>
 }
 
@@ -60,6 +67,7 @@ view PlanEditor(id: Text, sheet: PlanSheet) {
     }
   </header>
   <form
+    id="plan"
     class="plan"
     edits={edit @draft}
     key="{id} {sheet.is_lit}"
@@ -69,6 +77,15 @@ view PlanEditor(id: Text, sheet: PlanSheet) {
     }
   >
     <PlanFields plan={edit @draft} sheet={sheet}/>
-    <footer><button class="primary">"Save the plan"</button></footer>
+    <drafts.Autosave name="plan {id}"/>
+    <footer>
+      <UndoButton on.click={form.reset()}/>
+      <button class="primary">"Save the plan"</button>
+    </footer>
   </form>
+}
+
+// Changes stay on the device until they're saved, so there has to be a way to drop them.
+view UndoButton(...button) {
+  if form_state.is_dirty("plan") { <button type="button" ...>"Undo my changes"</button> }
 }
