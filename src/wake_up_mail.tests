@@ -91,6 +91,29 @@ test "a turn that's split in two gets a second call, however short the rest betw
   })
 }
 
+test "a crew that's relieved of the burning chamber is called again for the next" with scenarios {
+  play(() => {
+    village = planned()
+    cedar = village.board().turns[1].turn.crew_id
+    village.replan((edit changed) => {
+      changed.chambers[1].crew_id = changed.chambers[0].crew_id
+      changed.chambers[1].hours = 1.5
+    })
+
+    since = checkpoint()
+    village.skip_to(0s)
+    village.master.send(Server.leading.light(village.firing_id))
+    expect subjects(since, "ann").size == 1
+
+    village.skip_to(10h)
+    village.fire_chamber(0)
+    village.replan((edit changed) => changed.chambers[1].crew_id = cedar)
+    expect subjects(since, "ann").size == 1
+    village.skip_to(10h + 40m)
+    expect subjects(since, "ann")[1..] == ["Pine is needed today at 06:30"]
+  })
+}
+
 test "a turn that's made longer is still one turn, with one call" with scenarios {
   play(() => {
     (village, since) = (burning(), checkpoint())
