@@ -42,6 +42,12 @@ pub fn next_step(last: WakeUp?, firing_id: Str, turn: Turn?, notice: Notice, now
     remembered(last, result) == if is_within(turn, notice, now, 1h) { last } else { none }
   }
 
+  // Whatever the rules above should be, a crew that's resting never counts as called on the
+  // strength of a mail about some other chamber.
+  claim if turn is some(next) and not next.has_begun and remembered(last, result) is some(called) {
+    called.firing_id == firing_id and called.first_chamber == next.first_chamber
+  }
+
   if turn is some(next) and is_near(next, notice, now, 0s) {
     if last is some(called) and called.covers(firing_id, next) {
       if called.last_chamber == next.last_chamber { return :leave }
