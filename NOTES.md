@@ -46,4 +46,5 @@ The forecast:
 - Changes to a plan stay on the master's device until they're saved or undone. If the kiln is lit while the form is open, they're listed, to be entered again.
 - Striking out a check-in takes back its wood and what it said of the cones, but never a chamber that has been finished.
 - Any stoker can log wood that's brought in while the kiln burns.
-- Each person in a crew is emailed once before each of its turns, an hour ahead unless they choose otherwise, or at once if the turn comes sooner than that. If it then slips by over an hour more than their notice, they're emailed again when it's near. A turn that the master makes longer is still one turn, and one that's split is two.
+- Each person in a crew is emailed once before each of its turns, an hour ahead unless they choose otherwise, or at once if the turn comes sooner than that. If the turn is then ever over an hour further off than their notice, they're emailed again when it's near.
+- A turn that the master makes run on longer is still one turn, and one that's split is two. One that's made to start at another chamber is a new turn, with its own mail.

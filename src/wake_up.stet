@@ -24,7 +24,11 @@ pub fn next_step(last: WakeUp?, firing_id: Str, turn: Turn?, notice: Notice, now
   spec was_called = last is some(called)
     and turn is some(next)
     and called.firing_id == firing_id
-    and called.first_chamber <= next.first_chamber <= called.last_chamber
+    and if next.has_begun {
+      called.first_chamber <= next.first_chamber <= called.last_chamber
+    } else {
+      called.first_chamber == next.first_chamber
+    }
 
   // They're called exactly when their turn is within their notice, and they haven't been yet.
   claim (result is :call(_)) == (is_due and not was_called)
@@ -37,9 +41,10 @@ pub fn next_step(last: WakeUp?, firing_id: Str, turn: Turn?, notice: Notice, now
       and called.last_chamber == next.last_chamber
   }
 
-  // It's forgotten exactly when the turn is over, or over an hour further off than their notice.
+  // It's forgotten exactly when that turn is over, or over an hour further off than their notice.
   claim if not is_due {
-    remembered(last, result) == if is_within(turn, notice, now, 1h) { last } else { none }
+    remembered(last, result)
+      == if was_called and is_within(turn, notice, now, 1h) { last } else { none }
   }
 
   // Whatever the rules above should be, a crew that's resting never counts as called on the
@@ -48,20 +53,24 @@ pub fn next_step(last: WakeUp?, firing_id: Str, turn: Turn?, notice: Notice, now
     called.firing_id == firing_id and called.first_chamber == next.first_chamber
   }
 
-  if turn is some(next) and is_near(next, notice, now, 0s) {
+  if turn is some(next) {
+    is_time = is_near(next, notice, now, 0s)
     if last is some(called) and called.covers(firing_id, next) {
-      if called.last_chamber == next.last_chamber { return :leave }
-      return :amend(WakeUp { ..called, last_chamber: next.last_chamber })
-    }
+      if is_time and called.last_chamber != next.last_chamber {
+        return :amend(WakeUp { ..called, last_chamber: next.last_chamber })
+      }
 
-    return :call(WakeUp {
-      firing_id,
-      first_chamber: next.first_chamber,
-      last_chamber: next.last_chamber,
-    })
+      if is_still_wanted(turn, notice, now) { return :leave }
+    } else if is_time {
+      return :call(WakeUp {
+        firing_id,
+        first_chamber: next.first_chamber,
+        last_chamber: next.last_chamber,
+      })
+    }
   }
 
-  if last is none or is_still_wanted(turn, notice, now) { :leave } else { :forget }
+  if last is none { :leave } else { :forget }
 }
 
 pub fn is_still_wanted(turn: Turn?, notice: Notice, now: Moment) -> Bool {
@@ -74,9 +83,11 @@ fn is_near(turn: Turn, notice: Notice, now: Moment, extra: Duration) -> Bool {
   notice.lead is some(lead) and (turn.has_begun or turn.starts_at <= now + lead + extra)
 }
 
-// A turn's first chamber moves up as the crew finishes each, but it's still the same turn.
+// A turn's first chamber moves up as the crew finishes each, and while they stoke on it's still the
+// same turn. If they're resting, the master has given the chamber below to another crew.
 fn WakeUp.covers(self, firing_id: Str, turn: Turn) -> Bool {
-  @firing_id == firing_id and @first_chamber <= turn.first_chamber <= @last_chamber
+  highest = if turn.has_begun { @last_chamber } else { @first_chamber }
+  @firing_id == firing_id and @first_chamber <= turn.first_chamber <= highest
 }
 
 // ## What's proved
