@@ -154,6 +154,18 @@ test "someone who has left or been shut out isn't told about the kiln" with scen
   })
 }
 
+test "someone who was disabled by mistake is called once that's put right" with scenarios {
+  play(() => {
+    (village, since) = (burning(), checkpoint())
+    id = id_of(village.master, "bo")
+    village.master.send(Server.people.set_disabled(id, true))
+    village.skip_to(9h + 5m)
+    expect subjects(since, "bo").is_empty()
+    village.master.send(Server.people.set_disabled(id, false))
+    expect subjects(since, "bo") == ["Cedar is needed today at 05:00"]
+  })
+}
+
 test "a call that's held up by the mail says how things stand when it's sent" with scenarios {
   play(() => {
     village = burning()
