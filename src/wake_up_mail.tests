@@ -1,9 +1,12 @@
+import calls { Edit }
 import test_tabs
 import server/scenarios { Checkpoint, checkpoint, kill, last_as_reply, set_peer, start, wait }
 import ./kiln_log { CheckIn }
 import ./main { play }
 import ./people { id_of }
 import ./village { Village, burning, planned }
+import ./waking { Waking }
+import ./crews
 import ./plan
 import ./leading
 
@@ -164,6 +167,47 @@ test "someone who was disabled by mistake is called once that's put right" with 
     village.master.send(Server.people.set_disabled(id, false))
     expect subjects(since, "bo") == ["Cedar is needed today at 05:00"]
   })
+}
+
+type Break = disabled | made_newcomer | out_of_the_crew | asked_for_no_mail
+
+test "however someone stops being wanted, they get one mail when they're wanted again"
+    with scenarios {
+  play(() => {
+    village = burning()
+    (id, cedar) = (id_of(village.master, "bo"), village.board().turns[1].turn.crew_id)
+    (kind, was_queued) = (each(Break.all), each(false, true))
+    if was_queued {
+      set_peer("smtp", :down)
+      village.skip_to(9h + 5m)
+      wait(45s)
+    }
+
+    set_break(village, id, cedar, kind, is_on: true)
+    since = checkpoint()
+    set_peer("smtp", :ok)
+    village.skip_to(9h + 10m)
+    wait(3m)
+    expect subjects(since, "bo").is_empty()
+
+    set_break(village, id, cedar, kind, is_on: false)
+    expect subjects(since, "bo") == ["Cedar is needed today at 05:00"]
+  })
+}
+
+fn set_break(village: Village, id: Text, crew_id: Text?, kind: Break, is_on: Bool) {
+  match kind {
+    :disabled => village.master.send(Server.people.set_disabled(id, is_on))
+    :made_newcomer =>
+      village.master.send(Server.people.set_role(id, if is_on { :newcomer } else { :stoker }))
+    :out_of_the_crew =>
+      village.master.send(Server.crews.assign(id, if is_on { none } else { crew_id }))
+    :asked_for_no_mail => {
+      seen = village.bo.send(Server.waking.mine())
+      changed = Waking { ..seen, notice: if is_on { :not_at_all } else { :one_hour } }
+      _ = village.bo.send(Server.waking.update(Edit.of(seen, changed)))
+    }
+  }
 }
 
 test "a call that's held up by the mail says how things stand when it's sent" with scenarios {
