@@ -27,7 +27,12 @@ pub fn permit(rank: Int, action: Action) {
   if not may(rank, action) { fail calls.forbidden(action.refusal) }
 }
 
-pub fn can_stoke(member: Member) -> Bool { not member.disabled and may(member.role, :look) }
+pub fn can_stoke(member: Member) -> Bool {
+  // The mail and its claims both call this, so only this claim would notice a mistake in it.
+  claim result == (not member.disabled and member.role >= Role.stoker.rank())
+
+  not member.disabled and may(member.role, :look)
+}
 
 // In the order that they were added.
 pub fn crews(db: State, rank: Int) -> List<(Text, CrewName)> {

@@ -6,6 +6,7 @@ import tasks
 import server/backend
 import server/jobs
 import server/mail
+import server/members { Members }
 import server/rules
 import server/saved_state { Tx }
 import ../share/wording
@@ -35,14 +36,14 @@ pub fn run_in_background(edit router: backend.Router) {
 // It looks before it writes, so that a cold kiln saves nothing.
 fn watch() {
   while tasks.sleep(30s) is :woke {
-    if not steps_due(database.state(), Clock.now()).is_empty() {
+    if not steps_due(database.state(), database.members(), Clock.now()).is_empty() {
       database.change(rules.no_caller(), (db, tx) => take_steps(edit db, edit tx))
     }
   }
 }
 
 fn take_steps(edit db: State, edit tx: Tx) {
-  for (user_id, step) in steps_due(db, tx.now) {
+  for (user_id, step) in steps_due(db, tx.members, tx.now) {
     match step {
       :call(turn) => {
         db.wake_ups.put(user_id, turn)
@@ -55,21 +56,38 @@ fn take_steps(edit db: State, edit tx: Tx) {
   }
 }
 
-fn steps_due(db: State, now: Moment) -> List<(Text, Step)> {
-  // Nobody in a crew is passed over, and nobody else is called.
+fn steps_due(db: State, accounts: Members, now: Moment) -> List<(Text, Step)> {
+  // Nobody is passed over, and nobody else is called.
   claim every user_id: Text {
-    step = step_for(db, user_id, now)
+    step = step_for(db, accounts, user_id, now)
     step is :leave or any due in result { due == (user_id, step) }
   }
 
-  claim every due in result { due.1 == step_for(db, due.0, now) }
+  claim every due in result { due.1 == step_for(db, accounts, due.0, now) }
 
   outlook = outlook_at(db, now) else return []
-  db.crew_of.all().to_list().filter_map(((user_id, crew_id)) => {
+  people_to_watch(db).filter_map(user_id => {
     (last, notice) = (db.wake_ups.get(user_id), db.notice_for(user_id))
-    step = wake_up.next_step(last, outlook.firing_id, outlook.turn_of(crew_id), notice, now)
+    turn = outlook.turn_for(db, accounts, user_id)
+    step = wake_up.next_step(last, outlook.firing_id, turn, notice, now)
     if step is :leave { none } else { (user_id, step) }
   })
+}
+
+fn people_to_watch(db: State) -> List<Text> {
+  claim every user_id: Text {
+    if db.crew_of.row(user_id) is not none or db.wake_ups.row(user_id) is not none {
+      result.has(user_id)
+    }
+  }
+
+  db.crew_of.all().keys() + db.wake_ups.all().keys().filter(id => not db.crew_of.has(id))
+}
+
+// Someone who can't be mailed has no turn, so that they aren't remembered as called.
+fn Outlook.turn_for(self, db: State, accounts: Members, user_id: Str) -> Turn? {
+  if not access.can_stoke(try accounts.get(user_id)) { return none }
+  @turn_of(try db.crew_of.get(user_id))
 }
 
 data Outlook { firing_id: Text, firing: Firing, turns: List<Turn>, wood: Woodpile }
@@ -180,16 +198,15 @@ spec fn is_right(
     and woodpile.is_right(outlook.wood, saved, log, stints, now)
 }
 
-spec fn step_for(db: State, user_id: Text, now: Moment) -> Step {
+spec fn step_for(db: State, accounts: Members, user_id: Text, now: Moment) -> Step {
   outlook = outlook_at(db, now) else return :leave
-  crew_id = db.crew_of.row(user_id) else return :leave
-  wake_up.next_step(
-    db.wake_ups.row(user_id),
-    outlook.firing_id,
-    outlook.turn_of(crew_id),
-    db.notice_for(user_id),
-    now,
-  )
+  turn = match (accounts.get(user_id), db.crew_of.row(user_id)) {
+    (some(member), some(crew_id)) if access.can_stoke(member) => outlook.turn_of(crew_id)
+    else => none
+  }
+
+  last = db.wake_ups.row(user_id)
+  wake_up.next_step(last, outlook.firing_id, turn, db.notice_for(user_id), now)
 }
 
 // The subject has the crew's start, and the last line says whether the wood will last.
