@@ -225,3 +225,21 @@ test "a call that's held up by the mail says how things stand when it's sent" wi
     expect subjects(since, "bo") == ["Cedar is needed now"]
   })
 }
+
+test "a turn that slips and comes back while the mail is down still gets one mail" with scenarios {
+  play(() => {
+    village = burning()
+    wait(45s)
+    set_peer("smtp", :down)
+    village.skip_to(9h + 5m)
+    wait(25m)  // The mail is now only tried every few minutes.
+    give_firebox(village, 12.0)
+    wait(35s)
+    village.fire_chamber(0)
+    wait(35s)
+    since = checkpoint()
+    set_peer("smtp", :ok)
+    wait(15m)
+    expect subjects(since, "bo") == ["Cedar is needed now"]
+  })
+}
