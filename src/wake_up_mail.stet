@@ -44,6 +44,9 @@ fn watch() {
 
 fn take_steps(edit db: State, edit tx: Tx) {
   for (user_id, step) in steps_due(db, tx.members, tx.now) {
+    // A mail that's still waiting is for the call that this step replaces or drops.
+    if step is :call(_) | :forget { WakeUpMails {}.remove_for(edit tx, user_id) }
+
     match step {
       :call(turn) => {
         db.wake_ups.put(user_id, turn)
