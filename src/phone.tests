@@ -1,8 +1,13 @@
 // The screens at the width of a small phone, which is what a stoker has at the kiln.
+import calls { Edit }
 import test_tabs { css }
 import server/scenarios
+import ./kiln_log { CheckIn }
 import ./main { play }
+import ./people { id_of }
 import ./village { burning }
+import ./account
+import ./crews
 
 test "a chamber's long name stays inside its buttons" with scenarios, test_tabs {
   play(() => {
@@ -15,5 +20,42 @@ test "a chamber's long name stays inside its buttons" with scenarios, test_tabs 
     for button in ["#check-in button.primary", "#fire > button"] {
       expect not tab.overflows_horizontally(css(button))
     }
+  })
+}
+
+test "no screen scrolls sideways, though every name is as long as it can be"
+    with scenarios, test_tabs {
+  set_time_limit(5m)
+  play(() => {
+    (village, letter) = (burning(), each("m", "窯"))
+    (master, pine) =
+      (copy village.master, village.board().turns[0].turn.crew_id else panic("it has one"))
+    _ = master.send(Server.account.rename(Edit.of("Kiln master", letter.repeat(100))))
+    _ = master.send(Server.crews.rename(pine, Edit.of("Pine", letter.repeat(30))))
+    master.send(Server.crews.assign(id_of(master, "master"), pine))
+    village.replan((edit changed) => {
+      changed.name = letter.repeat(40)
+      for edit chamber in changed.chambers { chamber.name = letter.repeat(40) }
+    })
+
+    village.fire_chamber(0, bundles: 200)
+    village.check_in(master, CheckIn { chamber: 1, left: :bent, note: letter.repeat(300) })
+    tab = master.open_tab("/")
+    tab.resize(360, 800)
+    var too_wide = List<Text>()
+    for address in [
+      "/",
+      "/plan",
+      "/crews",
+      "/people",
+      "/account",
+      "/records",
+      "/records/{village.firing_id}",
+    ] {
+      tab.visit(address)
+      if tab.overflows_horizontally(css("html")) { too_wide.push(address) }
+    }
+
+    expect too_wide == []
   })
 }
