@@ -7,6 +7,10 @@
 h1 { font-size: 2.1rem }
 h2 { font-family: var(--font-heading); font-size: 1.4rem; letter-spacing: 0 }
 
+/* People choose the names of chambers, crews and themselves, and those can be long. */
+main :is(h1, h2, p, small, .name) { overflow-wrap: anywhere }
+:is(#check-in, #fire) > button { width: 100%; height: auto; padding-block: .5rem; white-space: normal; overflow-wrap: anywhere }
+
 .welcome hgroup > * { margin-inline: auto; text-align: center }
 .refusal { max-width: 52rem; margin-inline: auto; padding: 1rem }
 .sign-in { width: 100%; max-width: 24rem; margin-inline: auto }
@@ -59,8 +63,7 @@ form.plan { max-width: 58rem }
 
 /* These are pressed in the dark, with gloves on. */
 #check-in { scroll-margin-top: 4.5rem }
-#check-in select { width: auto }
-#check-in > button { width: 100% }
+#check-in select { width: auto; max-width: 100% }
 #check-in > button.primary { min-height: 3.25rem; font-size: 1.1rem }
 .counter { display: grid; grid-template-columns: 1fr 2fr 1fr; gap: .4rem .5rem }
 .counter > :is(label, .field-error) { grid-column: 1 / -1 }
@@ -72,7 +75,7 @@ form.plan { max-width: 58rem }
 .cone-choice [aria-pressed=true] { border-color: var(--primary); box-shadow: inset 0 0 0 1px var(--primary); background: color-mix(in oklab, var(--primary) 10%, var(--card)) }
 
 #fire { padding-bottom: 1.25rem; border-bottom: 1px solid var(--border) }
-#fire > button { min-height: 3rem; width: 100% }
+#fire > button { min-height: 3rem }
 .pair { display: grid; grid-template-columns: 1fr 1fr; gap: 1rem }
 .gauge p { margin: 0 0 .3rem; color: var(--muted-foreground) }
 .gauge strong { color: var(--foreground) }
@@ -84,6 +87,6 @@ form.plan { max-width: 58rem }
 .cone-state small { display: block; color: var(--muted-foreground) }
 
 .late-check-in { max-width: 32rem; margin-top: 2rem }
-.report { margin: 0; overflow-wrap: anywhere }
+.report { margin: 0 }
 .report:has(del) { color: var(--muted-foreground) }
 .report-cell { grid-column: 1 / -1; flex-basis: 100% }
