@@ -64,7 +64,7 @@ form.plan { max-width: 58rem }
 /* These are pressed in the dark, with gloves on. */
 #check-in { scroll-margin-top: 4.5rem }
 #check-in select { width: auto; max-width: 100% }
-#check-in > button.primary { min-height: 3.25rem; font-size: 1.1rem }
+#check-in > button { min-height: 3.25rem; font-size: 1.1rem }
 .counter { display: grid; grid-template-columns: 1fr 2fr 1fr; gap: .4rem .5rem }
 .counter > :is(label, .field-error) { grid-column: 1 / -1 }
 .counter > .field-error { order: 1 }

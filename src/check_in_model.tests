@@ -10,7 +10,7 @@ import ./records
 type Entering = one_more | type_count | bent_cone | note
 
 // The master may finish the chamber while the stoker is away.
-type Step = enter(Entering) | wander(Absence, is_finished: Bool) | finish_chamber | clear | send
+type Step = enter(Entering) | wander(Absence, is_finished: Bool) | finish_chamber | discard | send
 type Steps = List<Step> where it.size <= 6
 
 const names: [Str] = ["Firebox", "Middle", "Top"]
@@ -66,7 +66,10 @@ fn run(steps: [Step]) {
         () => if is_finished { finish_chamber(village, edit model) },
       )
       :finish_chamber => finish_chamber(village, edit model)
-      :clear => if model.begun.take() is not none { tab.click("Clear this check-in") }
+      :discard => if model.begun.take() is not none {
+        tab.reload()
+        tab.click("Discard")
+      }
       :send => if model.begun.take() is some(begun) {
         tab.click(css("#check-in button.primary"))
         model.sent.push(begun)

@@ -218,7 +218,7 @@ test "every kind of change to a plan, new or saved, outlasts any way of leaving 
   })
 }
 
-test "changes that were left unsaved can be undone, even if the fire has overtaken them"
+test "changes that were left unsaved can be discarded, even if the fire has overtaken them"
     with scenarios, test_tabs {
   play(() => {
     village = planned()
@@ -229,8 +229,7 @@ test "changes that were left unsaved can be undone, even if the fire has overtak
     village.master.send(Server.leading.light(village.firing_id))
     if each(false, true) { village.fire_chamber(0) }
     tab.click("Plan")
-    tab.type("Bundles stacked at the start", "1")
-    tab.click("Undo my changes")
+    tab.click("Discard")
     tab.type("Bundles for chamber 3", "45")
     tab.click("Save the plan")
     saved = saved_plan(village.master)
@@ -250,7 +249,7 @@ test "a plan that was only looked at, or has been saved, leaves nothing unsaved 
     }
 
     for link in ["Crews", "Plan"] { tab.click(link) }
-    expect not tab.screen().contains("hasn't been saved") and not tab.is_visible("Undo my changes")
+    expect not tab.screen().contains("hasn't been saved") and not tab.is_visible("Discard")
   })
 }
 

@@ -78,6 +78,7 @@ test "a check-in that was begun can still be sent once the next firing is planne
     for chamber in 0..2 { village.fire_chamber(chamber) }
     tab = village.bo.open_tab("/")
     tab.type(css("#bundles"), "7")
+    tab.click("Left: Bent")
     village.fire_chamber(2)
     _ = village.master.send(Server.planning.create(saved_plan(village.master)))
     wait(3s)

@@ -149,7 +149,7 @@ test "a count from before a reload doesn't come back under another chamber"
     wait(2s)
     expect tab.is_visible("Check in for Firebox") and tab.value(css("#bundles")) == "7"
 
-    tab.click("Clear this check-in")
+    tab.click("Discard")
     tab.reload()
     expect tab.is_visible("Check in for Middle") and tab.value(css("#bundles")) == "0"
   })

@@ -94,9 +94,6 @@ pub view CheckInForm(board: Board) {
     // The slash makes it the same draft on the board and in the firing's record.
     <drafts.Autosave name="/check-in {board.firing_id}"/>
     <button class="primary">"Check in for {@chamber.name}"</button>
-    if @draft.chamber.value() is not none {
-      <button type="button" class="ghost" on.click={form.reset()}>"Clear this check-in"</button>
-    }
   </form>
 }
 

@@ -2,7 +2,6 @@
 import calls
 import drafts
 import editing { Draft }
-import form_state
 import icons { Icon }
 import router
 import widgets/dialog
@@ -27,7 +26,6 @@ view NewPlan(sheet: PlanSheet) {
 
   <h1>"Plan the next firing"</h1>
   <form
-    id="plan"
     class="plan"
     edits={edit @draft}
     key={1}
@@ -38,10 +36,7 @@ view NewPlan(sheet: PlanSheet) {
   >
     <PlanFields plan={edit @draft} sheet={sheet}/>
     <drafts.Autosave name="new plan"/>
-    <footer>
-      <UndoButton on.click={form.reset()}/>
-      <button class="primary">"Put it on the board"</button>
-    </footer>
+    <footer><button class="primary">"Put it on the board"</button></footer>
   </form>
 }
 
@@ -67,7 +62,6 @@ view PlanEditor(id: Text, sheet: PlanSheet) {
     }
   </header>
   <form
-    id="plan"
     class="plan"
     edits={edit @draft}
     key="{id} {sheet.is_lit}"
@@ -78,14 +72,6 @@ view PlanEditor(id: Text, sheet: PlanSheet) {
   >
     <PlanFields plan={edit @draft} sheet={sheet}/>
     <drafts.Autosave name="plan {id}"/>
-    <footer>
-      <UndoButton on.click={form.reset()}/>
-      <button class="primary">"Save the plan"</button>
-    </footer>
+    <footer><button class="primary">"Save the plan"</button></footer>
   </form>
-}
-
-// Changes stay on the device until they're saved, so there has to be a way to drop them.
-view UndoButton(...button) {
-  if form_state.is_dirty("plan") { <button type="button" ...>"Undo my changes"</button> }
 }
