@@ -1,6 +1,10 @@
 # Notes
 
 ## Open questions
+- **What if wood is burned but not yet logged?** The board believes the log. With 150 bundles stacked for a plan of 200 it says "50 bundles short", but if the firebox is finished with none of its 100 logged, it says that 100 will be spare. It could instead take a finished chamber to have burned its plan until something is logged, or warn the master before they give the word.
+- **Should a crew be mailed again when its start moves?** There's one mail for each turn. If the cones bend early just after it, or the chamber below runs on for hours, no second one says when the turn really begins. Nor is a crew told that a turn has been taken away. A mail at every start would wake more people, some of them already at the kiln.
+- **Does a delivery first make up for wood that was burned but never counted?** It does now, since it may be that very wood, logged late. So with 260 burned from a stack of 220, a delivery of 30 still leaves none, until the master corrects the stack. It could count in full instead, at the risk of showing wood that isn't there.
+- **Should there be a limit on entries?** There's none, since only people whom a master has let in can write, and none of their wood is turned away. A script in a stoker's name could add tens of thousands, which would slow everyone's board and can't be erased.
 - **Can there be more than one kiln master?** A firing lasts for days, so we let a master make others masters too. Any of them can then give the word, and can demote or disable the rest.
 - **What if the cones never bend?** The chamber can't be finished, even by the master. They can end the firing early, which leaves it unfinished.
 - **Should the app be in Japanese?** The brief is in English, so the app is. Names and notes can be in any script.
@@ -48,4 +52,5 @@ The forecast:
 - Any stoker can log wood that's brought in while the kiln burns.
 - Each person in a crew is emailed once before each of its turns, an hour ahead unless they choose otherwise, or at once if the turn comes sooner than that. If the turn is then ever over an hour further off than their notice, they're emailed again when it's near.
 - A turn that the master makes run on longer is still one turn, and one that's split is two. One that's made to start at another chamber is a new turn, with its own mail.
+- Someone who has been invited can be put in a crew, and gets its mail, before they accept.
 - Someone who is shut out or taken out of their crew gets no mail. If that's undone while their turn is near, they get one then.

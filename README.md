@@ -25,7 +25,7 @@ For each call that writes:
 - None of these changes any other row of the app's tables.
 
 For the figures:
-- Each check-in adds all its bundles to its own chamber and to the total, and none to another chamber. Each delivery adds all of its bundles to the pile. An entry that's struck out counts in no sum.
+- Each check-in adds all its bundles to its own chamber and to the total, and none to another chamber. Each delivery adds all of its bundles to what was brought in. What's left is the stack and the deliveries less what was burned, or none if that's negative. An entry that's struck out counts in no sum.
 - The paces, and each unfinished chamber's start, end and bundles, are exactly what NOTES.md describes, for a kiln of any size.
 - Whatever those sums are, no cold chamber's start is in the past. A cold chamber is allowed at least half its planned wood, and at least the share of its plan that the finished chambers used of theirs.
 - Every unfinished chamber of a planned or burning firing is in exactly one turn, which is its crew's. A turn starts with its first chamber, ends with its last, and runs on until the crew changes.
@@ -33,25 +33,26 @@ For the figures:
 
 For what people are sent:
 - A stoker's board is for the latest firing, and is worked out from all of that firing's entries and no others. Its wood, paces and turns are the figures above, and so are each chamber's bundles burned and expected times. It says rightly which chamber is burning, whether it's ready, and which turns are yours. A firing's record has the same figures for its own firing. A newcomer is refused both.
-- The mail goes by the same figures. Someone in a crew is due one exactly when their crew's current or next turn is within their notice, and the saved note of their last call doesn't cover it. Its subject has that turn's start, and its text says whether the wood will last, or how short it is.
+- The mail goes by the same figures. Someone is due one exactly when they've been let in and aren't disabled, their crew's current or next turn is within their notice, and the saved note of their last call doesn't cover it. While a crew rests, a note only covers the turn that starts at the chamber that it was made for. A mail's subject has that turn's start, and its text says whether the wood will last, or how short it is.
 - One function reads phone numbers, and it gives one only to its owner or a master.
 
 ## Where the proofs stop
 - They cover one call at a time, as far as the value that it returns. They say nothing of a call that panics, and they take Stet's store and sign-in on trust.
 - "Latest", of an entry or a firing, means last in the order of ids. That a new id sorts last is only tested, across restarts and a clock that's put back.
 - `State.rules` is about changes. It says nothing of rows that another release saved.
-- They show that the forecast follows its rules, and not that a real kiln will.
+- They show that the forecast follows its rules, and not that a real kiln will. Wood that hasn't been logged counts as unburned.
 
 Some things are checked at run time. The rules above run again before each change is saved, and a count, a note or a plan has to fit its type's limits when it arrives.
 
 ## What's only tested
 - Everything on the page. That includes its words and figures, that a check-in is sent with the chamber that its screen showed, and that a count or a note that doesn't fit stops it.
+- That a half-made check-in or plan outlasts a link, Back, a reload or a closed tab, and that the check-in keeps its chamber (src/check_in_model.tests).
 - The rest of what the page is sent: each side's latest cone and who saw it, the log's lines, each chamber's plan, crew and time taken, a finished chamber's times, the list of records and the roster.
 - Turning a plan's day and time into a moment in Japan, and wording times and counts.
 - Which plans and changes to crews are accepted, and everything about accounts.
 - That a run of calls adds up as a plain list does (src/model.tests), and that a lost reply, a restart or several people acting at once neither drops nor doubles an entry.
 - That visitors and newcomers learn nothing of the kiln by any route, and that no reply or refusal tells a stoker another's email address or phone number.
-- That a mail that's due is noted, queued and sent, once, to the right address, and not to someone who has been shut out. Whether it wakes anyone is up to their phone.
+- That a mail that's due is noted, queued and sent, once, to the right address, even if the relay is down for a while. It can arrive twice if the server stops just as the relay takes it. Whether it wakes anyone is up to their phone.
 
 ## Finding your way
 - src/plan, firing and kiln_log.stet are what's saved. src/state and rules.stet say how it may change, and src/access.stet says who may do what.
@@ -59,7 +60,7 @@ Some things are checked at run time. The rules above run again before each chang
 - src/routes.stet lists the files whose queries and mutations the page calls. The page starts in site/src/app.stet.
 - Most scenes start from src/village.tests. After changing a saved type, run `stet accept`.
 
-The page uses Stet's look, data tables, dialogs, menus, toasts, tooltips and icons. It leaves out three parts that might have fitted:
+The page uses Stet's look, data tables, dialogs, menus, toasts, tooltips, icons and kept drafts. It leaves out three parts that might have fitted:
 - extra/sortable, since a kiln's chambers can't be reordered and a crew's stokers have no order.
 - widgets/relative_time, since it goes by the phone's clock and zone, and the board goes by the kiln's.
 - widgets/combobox, since a village has few enough crews for a plain select.
