@@ -1,7 +1,6 @@
 # Notes
 
 ## Open questions
-- **What if wood is burned but not yet logged?** The board believes the log. With 150 bundles stacked for a plan of 200 it says "50 bundles short", but if the firebox is finished with none of its 100 logged, it says that 100 will be spare. It could instead take a finished chamber to have burned its plan until something is logged, or warn the master before they give the word.
 - **Should a crew be mailed again when its start moves?** There's one mail for each turn. If the cones bend early just after it, or the chamber below runs on for hours, no second one says when the turn really begins. Nor is a crew told that a turn has been taken away. A mail at every start would wake more people, some of them already at the kiln.
 - **Does a delivery first make up for wood that was burned but never counted?** It does now, since it may be that very wood, logged late. So with 260 burned from a stack of 220, a delivery of 30 still leaves none, until the master corrects the stack. It could count in full instead, at the risk of showing wood that isn't there.
 - **Should there be a limit on entries?** There's none, since only people whom a master has let in can write, and none of their wood is turned away. A script in a stoker's name could add tens of thousands, which would slow everyone's board and can't be erased.
@@ -34,6 +33,8 @@ Wood and the log:
 The forecast:
 - A resting crew is never given a start that has already passed.
 - The board never says that the wood will last if the chambers are expected to need more than is left.
+- The board never says that the wood will last if it wouldn't with every uncounted chamber's share burned.
+- Wood that's taken as burned is never written in the log, and never counts twice when the real count comes in.
 
 ## Other rules
 - All times are the kiln's, in Japan, wherever the reader is.
@@ -43,6 +44,9 @@ The forecast:
 - A firing can't be planned for a day that has passed.
 - The forecast stretches the plan by the pace so far, which is what the finished chambers used over what was planned for them, for time and wood separately. The burning chamber counts too once it raises that. A pace is never under 50%, and that of time is never over 200%.
 - A burning chamber is given at least 15 more minutes, and wood for the time that it has left, until both its cones are bent. From then on the next crew is needed at any moment.
+- A chamber's **share** is its planned bundles, times the whole minutes that it has burned, over its planned minutes. It's rounded up, and is never more than its planned bundles.
+- A chamber is **uncounted** while it's finished or both its cones are bent, and less than half its share is logged. It's then taken to have burned its share, for the pace of wood, what's left and any shortage, on the board and in the mail. Late and struck-out check-ins change that at once.
+- The log, and every figure of bundles burned, show only what was logged. Once the firing is over, nothing is taken as burned.
 - Wood that was burned is always accepted, even if it's more than was stacked. None is then taken to be left.
 - A check-in that has been begun keeps its chamber when the board moves on. It stays on the stoker's device, with that chamber, until it's sent or discarded.
 - The stoker can choose any chamber that the fire has reached, even after the firing is over. Once the next is planned, that's done in the old firing's record.

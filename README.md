@@ -8,6 +8,11 @@ The firing board of a village's climbing kiln. Stokers check in with the wood th
 
 Open http://127.0.0.1:8081, and sign in as the kiln master. Invite people or let them in, put them in crews, and plan a firing. `stet run` prints the mail that it would send, and needs Node 22.15 or later. The server also starts with no settings, but then has no master. A master can demote or disable any other.
 
+## Wood that nobody logged
+The board can't know what was burned. If a chamber is finished, or both its cones are bent, and less than half its share of the plan is logged, the board takes it to have burned that share. NOTES.md has the exact rule.
+
+**That only catches a count that's far too low, so an all-clear can still be wrong.** With 50 bundles logged for a share of 100, the log is believed, even if all 100 were burned. A share is never more than the plan, even for a chamber that ran long or hungry. And until a chamber's cones are bent, its unlogged wood is still counted in the pile. When it's close, go and count the pile.
+
 ## What's proved
 For every change that the server can make (`State.rules`, in src/state.stet):
 - Chambers finish one at a time and in order, stay finished, and finish only by a master's change.
@@ -25,7 +30,8 @@ For each call that writes:
 - None of these changes any other row of the app's tables.
 
 For the figures:
-- Each check-in adds all its bundles to its own chamber and to the total, and none to another chamber. Each delivery adds all of its bundles to what was brought in. What's left is the stack and the deliveries less what was burned, or none if that's negative. An entry that's struck out counts in no sum.
+- Each check-in adds all its bundles to its own chamber and to the total, and none to another chamber. Each delivery adds all of its bundles to what was brought in. What's left is the stack and the deliveries, less what was logged and what's taken as burned, or none if that's negative. An entry that's struck out counts in no sum.
+- While the kiln burns, an uncounted chamber is taken to have burned exactly its share, including what's logged for it. Nothing is taken as burned for any other chamber, or once the firing is over. The figures of bundles burned have only what was logged.
 - The paces, and each unfinished chamber's start, end and bundles, are exactly what NOTES.md describes, for a kiln of any size.
 - Whatever those sums are, no cold chamber's start is in the past. A cold chamber is allowed at least half its planned wood, and at least the share of its plan that the finished chambers used of theirs.
 - Every unfinished chamber of a planned or burning firing is in exactly one turn, which is its crew's. A turn starts with its first chamber, ends with its last, and runs on until the crew changes.
@@ -40,7 +46,7 @@ For what people are sent:
 - They cover one call at a time, as far as the value that it returns. They say nothing of a call that panics, and they take Stet's store and sign-in on trust.
 - "Latest", of an entry or a firing, means last in the order of ids. That a new id sorts last is only tested, across restarts and a clock that's put back.
 - `State.rules` is about changes. It says nothing of rows that another release saved.
-- They show that the forecast follows its rules, and not that a real kiln will. Wood that hasn't been logged counts as unburned.
+- They show that the forecast follows its rules, and not that a real kiln will.
 
 Some things are checked at run time. The rules above run again before each change is saved, and a count, a note or a plan has to fit its type's limits when it arrives.
 
@@ -56,7 +62,7 @@ Some things are checked at run time. The rules above run again before each chang
 
 ## Finding your way
 - src/plan, firing and kiln_log.stet are what's saved. src/state and rules.stet say how it may change, and src/access.stet says who may do what.
-- src/pace, forecast, turns, woodpile and wake_up.stet work out what's ahead, as pure functions.
+- src/uncounted, pace, forecast, turns, woodpile and wake_up.stet work out what's ahead, as pure functions.
 - src/routes.stet lists the files whose queries and mutations the page calls. The page starts in site/src/app.stet.
 - Most scenes start from src/village.tests. After changing a saved type, run `stet accept`.
 

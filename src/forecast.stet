@@ -21,9 +21,9 @@ pub fn of(firing: Firing, log: [Entry], now: Moment) -> Forecast {
 
   // Whatever the sums above should be, these would do harm.
   claim every stint in result.stints { misleads_nobody(stint, firing, log, now) }
-  claim every stint in result.stints { is_not_skimped(stint, firing, log) }
+  claim every stint in result.stints { is_not_skimped(stint, firing, log, now) }
 
-  paces = Paces { time: pace.of_time(firing, now), wood: pace.of_wood(firing, log) }
+  paces = Paces { time: pace.of_time(firing, now), wood: pace.of_wood(firing, log, now) }
   if not firing.is_open() { return Forecast { paces } }
 
   first = match firing.started_at(firing.current()) {
@@ -39,7 +39,7 @@ pub fn of(firing: Firing, log: [Entry], now: Moment) -> Forecast {
     stints.push(whole_stint(firing, paces, chamber, stints[stints.size - 1].ends_at))
   }
 
-  prove every stint in stints { is_not_skimped(stint, firing, log) } by {
+  prove every stint in stints { is_not_skimped(stint, firing, log, now) } by {
     is_never_skimped(stint, firing, log, now)
   }
 
@@ -78,7 +78,7 @@ fn what_is_left(whole: Stint, log: [Entry], now: Moment) -> Stint {
 pub spec fn is_right(forecast: Forecast, firing: Firing, log: [Entry], now: Moment) -> Bool {
   stints = forecast.stints
   if forecast.paces.time != pace.time_pace(firing, now) { return false }
-  if forecast.paces.wood != pace.wood_pace(firing, log) { return false }
+  if forecast.paces.wood != pace.wood_pace(firing, log, now) { return false }
   if not firing.is_open() { return stints.is_empty() }
 
   first_start = firing.finishes.last()?.at else firing.lit_at else max(firing.plan.start(), now)
@@ -93,7 +93,7 @@ pub spec fn is_right(forecast: Forecast, firing: Firing, log: [Entry], now: Mome
 spec fn follows_the_plan(stint: Stint, firing: Firing, log: [Entry], now: Moment) -> Bool {
   planned = firing.plan.chambers.get(stint.chamber) else return false
   minutes = (planned.minutes() * pace.time_pace(firing, now)).ceil_div(100)
-  bundles = (planned.bundles * pace.wood_pace(firing, log)).ceil_div(100)
+  bundles = (planned.bundles * pace.wood_pace(firing, log, now)).ceil_div(100)
   due_at = stint.starts_at + 1m * minutes
   if not firing.has_reached(stint.chamber) {
     return stint.ends_at == due_at and stint.bundles == bundles
@@ -135,9 +135,9 @@ spec fn misleads_nobody(stint: Stint, firing: Firing, log: [Entry], now: Moment)
 
 // However the firing has gone, a cold chamber is allowed half its planned wood. If the finished
 // ones ran over their plan, it's allowed to run over by at least as great a share.
-spec fn is_not_skimped(stint: Stint, firing: Firing, log: [Entry]) -> Bool {
+spec fn is_not_skimped(stint: Stint, firing: Firing, log: [Entry], now: Moment) -> Bool {
   planned = firing.plan.chambers.get(stint.chamber) else return false
-  burned_below = range_list(0, firing.finishes.size).sum(chamber => kiln_log.burned(log, chamber))
+  burned_below = pace.bundles_used(firing, log, now, firing.finishes.size)
   planned_below = firing.plan.chambers[..firing.finishes.size].sum(it => Int(it.bundles))
   firing.has_reached(stint.chamber)
     or (2 * stint.bundles >= planned.bundles
@@ -147,11 +147,11 @@ spec fn is_not_skimped(stint: Stint, firing: Firing, log: [Entry]) -> Bool {
 proof fn is_never_skimped(stint: Stint, firing: Firing, log: [Entry], now: Moment) {
   require follows_the_plan(stint, firing, log, now)
 
-  claim is_not_skimped(stint, firing, log)
+  claim is_not_skimped(stint, firing, log, now)
 
-  burned_below = range_list(0, firing.finishes.size).sum(chamber => kiln_log.burned(log, chamber))
+  burned_below = pace.bundles_used(firing, log, now, firing.finishes.size)
   planned_below = firing.plan.chambers[..firing.finishes.size].sum(it => Int(it.bundles))
-  percent = pace.wood_pace(firing, log)
+  percent = pace.wood_pace(firing, log, now)
   planned = firing.plan.chambers[stint.chamber].bundles
   if firing.has_reached(stint.chamber) { return }
   prove planned_below >= 0 and percent * planned_below >= 100 * burned_below

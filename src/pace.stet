@@ -3,6 +3,7 @@
 import ./firing { Firing }
 import ./kiln_log
 import ./kiln_log { Entry }
+import ./uncounted
 
 pub type Percent = Int where 50 <= it
 
@@ -29,19 +30,19 @@ pub fn of_time(firing: Firing, now: Moment) -> Percent {
 }
 
 // This isn't capped, since that would hide a shortage.
-pub fn of_wood(firing: Firing, log: [Entry]) -> Percent {
-  claim result == wood_pace(firing, log)
+pub fn of_wood(firing: Firing, log: [Entry], now: Moment) -> Percent {
+  claim result == wood_pace(firing, log, now)
 
   progress = List.filled_by(firing.reached_count(), chamber => Progress {
     planned: firing.plan.chambers[chamber].bundles,
-    used: kiln_log.burned(log, chamber),
+    used: kiln_log.burned(log, chamber) + uncounted.taken_as_burned(firing, log, chamber, now),
   })
 
   prove every count in 0..=progress.size {
-    share_used(progress[..count]) == wood_used(firing, log, count)
+    share_used(progress[..count]) == wood_used(firing, log, now, count)
   }
 
-  prove share_used(progress) == wood_used(firing, log, firing.reached_count())
+  prove share_used(progress) == wood_used(firing, log, now, firing.reached_count())
 
   percent(progress, firing.current())
 }
@@ -73,11 +74,11 @@ pub spec fn time_pace(firing: Firing, now: Moment) -> Int {
   min(max(max(finished, time_used(firing, now, firing.reached_count())), 50), 200)
 }
 
-pub spec fn wood_pace(firing: Firing, log: [Entry]) -> Int {
+pub spec fn wood_pace(firing: Firing, log: [Entry], now: Moment) -> Int {
   opaque
 
-  finished = wood_used(firing, log, firing.finishes.size)
-  max(max(finished, wood_used(firing, log, firing.reached_count())), 50)
+  finished = wood_used(firing, log, now, firing.finishes.size)
+  max(max(finished, wood_used(firing, log, now, firing.reached_count())), 50)
 }
 
 // The whole minutes that the lowest `count` chambers have taken, as a percentage of their plan.
@@ -88,11 +89,20 @@ spec fn time_used(firing: Firing, now: Moment, count: Size) -> Int {
   percentage(minutes, firing.plan.chambers[..count].sum(it => it.minutes()))
 }
 
-spec fn wood_used(firing: Firing, log: [Entry], count: Size) -> Int {
+spec fn wood_used(firing: Firing, log: [Entry], now: Moment, count: Size) -> Int {
   require count <= firing.plan.chambers.size
 
-  bundles = range_list(0, count).sum(chamber => kiln_log.burned(log, chamber))
-  percentage(bundles, firing.plan.chambers[..count].sum(it => Int(it.bundles)))
+  planned = firing.plan.chambers[..count].sum(it => Int(it.bundles))
+  percentage(bundles_used(firing, log, now, count), planned)
+}
+
+// What's logged for the lowest `count` chambers, and what more they're taken to have burned.
+pub spec fn bundles_used(firing: Firing, log: [Entry], now: Moment, count: Size) -> Int {
+  require count <= firing.plan.chambers.size
+
+  range_list(0, count).sum(chamber => {
+    kiln_log.burned(log, chamber) + uncounted.taken_as_burned(firing, log, chamber, now)
+  })
 }
 
 spec fn share_used(chambers: [Progress]) -> Int {

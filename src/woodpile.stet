@@ -3,14 +3,17 @@ import ./firing { Firing }
 import ./forecast { Stint }
 import ./kiln_log
 import ./kiln_log { Entry }
+import ./uncounted
 
 // Where and when the last bundle is expected to go in.
 pub data Shortage { bundles: Int, chamber: Size, at: Moment }
 
+// `burned` is only what was logged.
 pub data Woodpile {
   stacked: Int,
   brought_in: Int,
   burned: Int,
+  taken_as_burned: Int,
   left: Int,
   needed: Int,
   shortage: Shortage?,
@@ -21,11 +24,31 @@ pub fn of(firing: Firing, log: [Entry], stints: [Stint], now: Moment) -> Woodpil
   proved require every stint in stints { stint.bundles >= 0 }
   claim is_right(result, firing, log, stints, now)
 
+  // Whatever the sums should be, a chamber that burned for all its hours with nothing logged never
+  // leaves its wood on the pile.
+  claim every chamber in 0..firing.finishes.size {
+    planned = firing.plan.chambers[chamber]
+    if firing.stage() is :burning
+        and firing.time_in(chamber, now) >= 1m * planned.minutes()
+        and kiln_log.burned(log, chamber) == 0 {
+      result.left <= max(result.stacked + result.brought_in - result.burned - planned.bundles, 0)
+    }
+  }
+
   stacked = firing.plan.stock
   (brought_in, burned) = (kiln_log.brought_in(log), kiln_log.all_burned(log))
-  left = max(stacked + brought_in - burned, 0)
+  taken_as_burned = uncounted.in_all(firing, log, now)
+  left = max(stacked + brought_in - burned - taken_as_burned, 0)
   needed = stints.sum(stint => stint.bundles)
-  Woodpile { stacked, brought_in, burned, left, needed, shortage: shortage(stints, left, now) }
+  Woodpile {
+    stacked,
+    brought_in,
+    burned,
+    taken_as_burned,
+    left,
+    needed,
+    shortage: shortage(stints, left, now),
+  }
 }
 
 fn shortage(stints: [Stint], left: Int, now: Moment) -> Shortage? {
@@ -69,7 +92,9 @@ pub spec fn is_right(
   wood.stacked == firing.plan.stock
     and wood.brought_in == kiln_log.brought_in(log)
     and wood.burned == kiln_log.all_burned(log)
-    and wood.left == max(wood.stacked + wood.brought_in - wood.burned, 0)
+    and wood.taken_as_burned == range_list(0, firing.plan.chambers.size)
+      .sum(chamber => { uncounted.taken_as_burned(firing, log, chamber, now) })
+    and wood.left == max(wood.stacked + wood.brought_in - wood.burned - wood.taken_as_burned, 0)
     and wood.needed == stints.sum(stint => stint.bundles)
     and match wood.shortage {
       none => wood.needed <= wood.left

@@ -1,6 +1,6 @@
 // Wood that nobody logged. The answers were worked out by hand, from a stack of 150.
-import test_tabs { css }
-import server/scenarios { wait }
+import test_tabs { BrowserTab, css }
+import server/scenarios { checkpoint, last_as_reply, wait }
 import ./board { headline }
 import ./firing { Finish }
 import ./forecast
@@ -9,6 +9,9 @@ import ./main { play }
 import ./plan { Hours, Plan }
 import ./planning { spring_plan }
 import ./village { Village, burning }
+import ./stoking
+import ./records
+import ./leading
 
 // The kiln was lit at 19:00 with 150 bundles, for a plan of 200.
 fn short_of_wood() -> Village {
@@ -29,6 +32,96 @@ test "a firebox whose wood nobody logged doesn't end the shortage" with scenario
       expect headline(tab, "wood-outlook")[0] == "50 bundles short"
       expect tab.texts(css("#wood dd")) == ["0", "50", "100"]
     }
+  })
+}
+
+// The bundles burned, left and still needed, and the headline.
+fn word_on_the_wood(tab: BrowserTab) -> Text {
+  wait(3s)
+  "{tab.texts(css("#wood dd")).join(" ")}: {headline(tab, "wood-outlook").join(". ")}"
+}
+
+test "late and struck-out check-ins change what's taken as burned at once"
+    with scenarios, test_tabs {
+  play(() => {
+    village = short_of_wood()
+    village.skip_to(10h + 10s)
+    village.fire_chamber(0)
+    tab = village.bo.open_tab("/")
+    village.check_in(village.ann, CheckIn { chamber: 0, bundles: 30 })
+    expect word_on_the_wood(tab).starts_with("30 50 100: 50 bundles short")
+    village.check_in(village.ann, CheckIn { chamber: 0, bundles: 60 })
+    expect word_on_the_wood(tab).starts_with("90 60 90: 30 bundles short")
+    village.ann.send(Server.stoking.strike_out(village.firing_id, village.board().recent[0].id))
+    expect word_on_the_wood(tab).starts_with("30 50 100: 50 bundles short")
+  })
+}
+
+test "a chamber's log is believed once it has half the share for the time that it burned"
+    with scenarios {
+  play(() => {
+    (after, logged, taken, left, needed) = each(
+      (10h, 49, 51, 50, 100),
+      (10h, 50, 0, 100, 50),
+      (5h, 20, 30, 100, 50),
+      (5h, 25, 0, 125, 50),
+      (15h, 0, 100, 50, 100),
+    )
+
+    village = short_of_wood()
+    village.skip_to(after + 10s)
+    village.fire_chamber(0, bundles: logged)
+    wood = village.board().wood
+    expect (wood.burned, wood.taken_as_burned, wood.left, wood.needed)
+      == (logged, taken, left, needed)
+    expect wood.shortage?.bundles == if needed > left { some(50) } else { none }
+  })
+}
+
+test "the log isn't blamed for a pile that only unlogged wood has emptied"
+    with scenarios, test_tabs {
+  play(() => {
+    village = short_of_wood()
+    village.skip_to(10h + 10s)
+    village.fire_chamber(0)
+    village.skip_to(16h + 20s)
+    village.fire_chamber(1, bundles: 1)
+    tab = village.bo.open_tab("/")
+    expect word_on_the_wood(tab)
+      == "1 0 40: 40 bundles short. With what's taken as burned, there's no wood left."
+    expect not tab.has_text(css("#wood"), "More has been burned than was counted.")
+  })
+}
+
+test "nothing is taken as burned in the log or the records, or once the firing is over"
+    with scenarios {
+  play(() => {
+    village = short_of_wood()
+    village.skip_to(10h + 10s)
+    village.fire_chamber(0, bundles: 30)
+    expect village.burned() == [30, 0, 0]
+    expect village.bo.send(Server.records.list()).map(it => it.burned) == [30]
+    expect village.bo.send(Server.records.one(village.firing_id)).log.map(it => it.bundles) == [30]
+
+    if each(false, true) {
+      village.master.send(Server.leading.stop(village.firing_id))
+    } else {
+      for chamber in [1, 2] { village.fire_chamber(chamber) }
+    }
+
+    wood = village.board().wood
+    expect (wood.burned, wood.taken_as_burned, wood.left) == (30, 0, 120)
+  })
+}
+
+test "the mail tells of a shortage that unlogged wood would hide" with scenarios {
+  play(() => {
+    (village, since) = (short_of_wood(), checkpoint())
+    village.skip_to(10h + 10s)
+    village.fire_chamber(0)
+    wait(45s)
+    expect last_as_reply(since.outgoing_calls("MAIL bo@")).body.lines()[1]
+      == "The wood is expected to be 50 bundles short."
   })
 }
 

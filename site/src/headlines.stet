@@ -76,7 +76,9 @@ pub view WoodHeadline(board: Board) {
       tone={:alarm}
       title="{wording.bundles(short.bundles)} short"
       detail={
-        if wood.left == 0 {
+        if wood.left == 0 and wood.burned < wood.stacked + wood.brought_in {
+          "With what's taken as burned, there's no wood left."
+        } else if wood.left == 0 {
           "By the log, there's no wood left."
         } else {
           "The wood should run out {wording.when(short.at, board.now)}, in {chamber}."
