@@ -1,18 +1,13 @@
 # Notes
 
 ## Open questions
-- **Should a crew be mailed again when its start moves?** There's one mail for each turn. If the cones bend early just after it, or the chamber below runs on for hours, no second one says when the turn really begins. Nor is a crew told that a turn has been taken away. A mail at every start would wake more people, some of them already at the kiln.
-- **Does a delivery first make up for wood that was burned but never counted?** It does now, since it may be that very wood, logged late. So with 260 burned from a stack of 220, a delivery of 30 still leaves none, until the master corrects the stack. It could count in full instead, at the risk of showing wood that isn't there.
-- **Should there be a limit on entries?** There's none, since only people whom a master has let in can write, and none of their wood is turned away. A script in a stoker's name could add tens of thousands, which would slow everyone's board and can't be erased.
-- **Can there be more than one kiln master?** A firing lasts for days, so we let a master make others masters too. Any of them can then give the word, and can demote or disable the rest.
-- **What if the cones never bend?** The chamber can't be finished, even by the master. They can end the firing early, which leaves it unfinished.
-- **Should the app be in Japanese?** The brief is in English, so the app is. Names and notes can be in any script.
+There are none.
 
 ## Rules that always hold
 Who may do what:
 - A **newcomer** has made an account, and sees nothing of the kiln until a master lets them in.
 - A **stoker** sees the board, the crews and every firing's record. They check in, log wood that's brought in, and strike out their own mistakes.
-- A **kiln master** does all that too. Only a master plans, lights or ends a firing, finishes a chamber, arranges the crews or lets people in.
+- A **kiln master** does all that too. Only a master plans, lights or ends a firing, finishes a chamber, declares its count right, arranges the crews or lets people in.
 - Only you and the masters see your email address and your phone number.
 
 Chambers:
@@ -36,8 +31,15 @@ The forecast:
 - The board never says that the wood will last if it wouldn't with every uncounted chamber's share burned.
 - Wood that's taken as burned is never written in the log, and never counts twice when the real count comes in.
 
+The mail:
+- A stoker whose turn begins well off the time that they were given, or whose call no longer stands, is told once, also across a restart.
+
 ## Other rules
 - All times are the kiln's, in Japan, wherever the reader is.
+- The app is in English. Names and notes can be in any script.
+- There may be several masters. Any of them can give the word, make others masters, and demote or disable the rest.
+- Nobody can finish a chamber whose cones haven't bent. A master can end the firing early, which leaves it unfinished.
+- Entries have no limit.
 - Any stoker may check in, whether or not their crew is on. A count that's left blank is 0.
 - Each side's cone is as the latest check-in that looked at it says. So "standing" after "bent" takes that side's readiness back.
 - A person is in at most one crew, and a chamber has at most one. A crew that any firing's plan names can be renamed, but not removed.
@@ -46,8 +48,11 @@ The forecast:
 - A burning chamber is given at least 15 more minutes, and wood for the time that it has left, until both its cones are bent. From then on the next crew is needed at any moment.
 - A chamber's **share** is its planned bundles, times the whole minutes that it has burned, over its planned minutes. It's rounded up, and is never more than its planned bundles.
 - A chamber is **uncounted** while it's finished or both its cones are bent, and less than half its share is logged. It's then taken to have burned its share, for the pace of wood, what's left and any shortage, on the board and in the mail. Late and struck-out check-ins change that at once.
+- The board names each uncounted chamber with the word on the wood, and says how many bundles are logged and how many more are taken as burned.
+- While the kiln burns, a master can declare a finished chamber's count right. From then on its log is believed, whatever is added or struck out.
+- The question before finishing a chamber gives its logged and planned bundles. A low count never stops the master's word.
 - The log, and every figure of bundles burned, show only what was logged. Once the firing is over, nothing is taken as burned.
-- Wood that was burned is always accepted, even if it's more than was stacked. None is then taken to be left.
+- Wood that was burned is always accepted, even if it's more than was stacked. None is then taken to be left, and a delivery first makes up the difference.
 - A check-in that has been begun keeps its chamber when the board moves on. It stays on the stoker's device, with that chamber, until it's sent or discarded.
 - The stoker can choose any chamber that the fire has reached, even after the firing is over. Once the next is planned, that's done in the old firing's record.
 - The master can change the stack, and the hours, wood and crew of any unfinished chamber, until the firing is over.
@@ -55,6 +60,9 @@ The forecast:
 - Striking out a check-in takes back its wood and what it said of the cones, but never a chamber that has been finished.
 - Any stoker can log wood that's brought in while the kiln burns.
 - Each person in a crew is emailed once before each of its turns, an hour ahead unless they choose otherwise, or at once if the turn comes sooner than that. If the turn is then ever over an hour further off than their notice, they're emailed again when it's near.
+- If a turn begins more than 30 minutes before or after the time that someone's last mail for it gave, they get one more, "Cedar is needed now". Someone who was already told "now" gets no second.
+- If they've been mailed for a turn that hasn't begun, and that call no longer stands, they get one mail, "Cedar can rest", with the crew's next start or word that it has none. A call no longer stands when its first chamber goes to another crew, the firing is ended or deleted, or the turn is over an hour further off than their notice. If a fresh call is due at that moment, they get that alone.
+- A turn that has begun ends without a mail.
 - A turn that the master makes run on longer is still one turn, and one that's split is two. One that's made to start at another chamber is a new turn, with its own mail.
 - Someone who has been invited can be put in a crew, and gets its mail, before they accept.
-- Someone who is shut out or taken out of their crew gets no mail. If that's undone while their turn is near, they get one then.
+- Someone who is shut out, is in no crew or has asked for no mail gets none of any kind. If that's undone while their turn is near, they get one then.
