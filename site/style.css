@@ -46,6 +46,10 @@ form.plan { max-width: 58rem }
 .tone-alarm { --tone: var(--destructive) }
 .tone-alarm h2 { color: var(--tone) }
 
+#uncounted { display: grid; gap: .5rem; margin: 1rem 0 0; padding: 0; list-style: none }
+#uncounted li { display: flex; flex-wrap: wrap; gap: .5rem 1rem; align-items: center; justify-content: space-between }
+#uncounted p { margin: 0 }
+
 #turns small { white-space: normal }
 #turns .due { flex: none; text-align: end }
 #turns .mine { padding-inline-start: .75rem; box-shadow: inset 3px 0 var(--primary) }

@@ -14,6 +14,7 @@ import ./roles { Role }
 import ./state { State }
 import ./turns
 import ./turns { Turn }
+import ./uncounted
 import ./woodpile
 import ./woodpile { Woodpile }
 
@@ -31,6 +32,7 @@ pub data ChamberRow {
   time_taken: time.Seconds,
   planned_bundles: Int,
   burned: Int,
+  taken_as_burned: Int,  // on top of `burned`, which is only what was logged
   finished_by: Text?,
 }
 
@@ -132,6 +134,7 @@ fn chamber_row(
     time_taken: saved.time_in(position, now),
     planned_bundles: planned.bundles,
     burned: kiln_log.burned(log, position),
+    taken_as_burned: uncounted.taken_as_burned(saved, log, position, now),
     finished_by: saved.finishes.get(position).map(word => account.name_of(db, word.master_id)),
   }
 }
@@ -182,7 +185,7 @@ pub spec fn is_right(
     and (every shown in board.turns { names_its_crew(shown, db, user) })
     and board.chambers.size == saved.plan.chambers.size
     and (every position, row in board.chambers {
-      row.position == position and shows_its_chamber(row, saved, log, expected.stints)
+      row.position == position and shows_its_chamber(row, saved, log, expected.stints, now)
     })
     and match board.fire {
       some(shown) => saved.stage() is :burning
@@ -198,10 +201,17 @@ spec fn names_its_crew(shown: CrewTurn, db: State, user: User) -> Bool {
 }
 
 // The check-in form goes by a row's heat and position, to choose the chamber that it sends.
-spec fn shows_its_chamber(row: ChamberRow, saved: Firing, log: [Entry], stints: [Stint]) -> Bool {
+spec fn shows_its_chamber(
+  row: ChamberRow,
+  saved: Firing,
+  log: [Entry],
+  stints: [Stint],
+  now: Moment,
+) -> Bool {
   planned = saved.plan.chambers.get(row.position) else return false
   row.name == planned.name
     and row.burned == kiln_log.burned(log, row.position)
+    and row.taken_as_burned == uncounted.taken_as_burned(saved, log, row.position, now)
     and (row.heat is :finished) == (row.position < saved.finishes.size)
     and (row.heat is :burning)
       == (row.position == saved.finishes.size and saved.stage() is :burning)

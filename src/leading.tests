@@ -52,6 +52,23 @@ test "the board shows the burning chamber's time, wood and cones" with scenarios
   })
 }
 
+test "the question before finishing gives the count, and a low one doesn't stop the word"
+    with scenarios, test_tabs {
+  play(() => {
+    village = burning()
+    village.skip_to(10h)
+    village.fire_chamber(0, bundles: 90)
+    village.skip_to(16h)
+    bundles = each(0, 75)
+    village.check_in(village.bo, CheckIn { chamber: 1, bundles, left: :bent, right: :bent })
+    tab = village.master.open_tab("/")
+    tab.click("Finish Middle")
+    expect tab.has_text(css("dialog"), "It has {bundles} bundles logged, of 60 planned.")
+    tab.click("It's finished")
+    expect heats(village) == ["finished", "finished", "burning"]
+  })
+}
+
 test "a stoker has none of the master's buttons, and can't call them" with scenarios, test_tabs {
   play(() => {
     village = planned()

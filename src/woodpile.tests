@@ -20,6 +20,8 @@ fn short_of_wood() -> Village {
   village
 }
 
+fn uncounted_lines(tab: BrowserTab) -> List<Text> { tab.texts(css("#uncounted p")) }
+
 test "a firebox whose wood nobody logged doesn't end the shortage" with scenarios, test_tabs {
   play(() => {
     village = short_of_wood()
@@ -31,6 +33,7 @@ test "a firebox whose wood nobody logged doesn't end the shortage" with scenario
       wait(3s)
       expect headline(tab, "wood-outlook")[0] == "50 bundles short"
       expect tab.texts(css("#wood dd")) == ["0", "50", "100"]
+      expect uncounted_lines(tab) == ["Firebox has 0 bundles logged, and 100 more taken as burned."]
     }
   })
 }
@@ -50,8 +53,10 @@ test "late and struck-out check-ins change what's taken as burned at once"
     tab = village.bo.open_tab("/")
     village.check_in(village.ann, CheckIn { chamber: 0, bundles: 30 })
     expect word_on_the_wood(tab).starts_with("30 50 100: 50 bundles short")
+    expect uncounted_lines(tab) == ["Firebox has 30 bundles logged, and 70 more taken as burned."]
     village.check_in(village.ann, CheckIn { chamber: 0, bundles: 60 })
     expect word_on_the_wood(tab).starts_with("90 60 90: 30 bundles short")
+    expect uncounted_lines(tab).is_empty()
     village.ann.send(Server.stoking.strike_out(village.firing_id, village.board().recent[0].id))
     expect word_on_the_wood(tab).starts_with("30 50 100: 50 bundles short")
   })
@@ -90,6 +95,10 @@ test "the log isn't blamed for a pile that only unlogged wood has emptied"
     expect word_on_the_wood(tab)
       == "1 0 40: 40 bundles short. With what's taken as burned, there's no wood left."
     expect not tab.has_text(css("#wood"), "More has been burned than was counted.")
+    expect uncounted_lines(tab) == [
+      "Firebox has 0 bundles logged, and 100 more taken as burned.",
+      "Middle has 1 bundle logged, and 59 more taken as burned.",
+    ]
   })
 }
 

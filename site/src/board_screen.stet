@@ -9,6 +9,7 @@ import ./kiln_picture { KilnPicture, PlainKiln }
 import ./layout { Shell }
 import ./log_entries { RecentEntries }
 import ./outlook { TurnList, WoodFigures }
+import ./uncounted_list { UncountedList }
 
 view BoardScreen() at "/" in Shell {
   live latest = await Server.board.latest()
@@ -50,6 +51,7 @@ view FiringBoard(board: Board) {
   </header>
   if @is_open {
     <div class="headlines"><CrewHeadline board={board}/><WoodHeadline board={board}/></div>
+    <UncountedList board={board}/>
   }
   <KilnPicture board={board}/>
   <div class="board">

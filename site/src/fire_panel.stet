@@ -4,7 +4,7 @@ import widgets/dialog
 import widgets/menus
 import ../../share/kiln_time
 import ../../share/wording
-import ../../src/board { Board, Fire, Look }
+import ../../src/board { Board, ChamberRow, Fire, Look }
 import ../../src/kiln_log { Side }
 import ../../src/leading
 import ./cones { ConePicture, cone_name, side_name }
@@ -32,7 +32,7 @@ pub view FirePanel(board: Board, fire: Fire) {
       <button
         class.primary={fire.is_ready}
         disabled={not fire.is_ready}
-        on.click={await ask_to_finish(board.firing_id, fire.chamber, chamber.name)}
+        on.click={await ask_to_finish(board.firing_id, chamber)}
       >
         <Icon name={icons.check}/>"Finish {chamber.name}"
       </button>
@@ -69,9 +69,11 @@ view ConeState(side: Side, look: Look?, now: Moment) {
 }
 
 // This takes its own copies, since the board may move on while the question is open.
-fn ask_to_finish(take firing_id: Text, chamber: Int, take name: Text) {
-  if await dialog.confirm("Is {name} finished?", "This can't be undone.", "It's finished") {
-    await Server.leading.finish(firing_id, chamber)
+fn ask_to_finish(take firing_id: Text, take chamber: ChamberRow) {
+  logged = wording.bundles(chamber.burned)
+  detail = "It has {logged} logged, of {chamber.planned_bundles.with_commas()} planned. This can't be undone."
+  if await dialog.confirm("Is {chamber.name} finished?", detail, "It's finished") {
+    await Server.leading.finish(firing_id, chamber.position)
   }
 }
 
