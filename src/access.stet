@@ -16,6 +16,7 @@ pub table Action | least: Role | refusal: Str {
   plan           | :master     | "Only the kiln master can plan a firing."
   light          | :master     | "Only the kiln master can light the kiln."
   finish         | :master     | "Only the kiln master can finish a chamber."
+  declare_count  | :master     | "Only the kiln master can declare a count right."
   stop           | :master     | "Only the kiln master can end a firing."
   strike_others  | :master     | "Only the kiln master can strike out someone else's entry."
   see_phones     | :master     | "Only the kiln master can see phone numbers."

@@ -11,7 +11,7 @@ import ./planning { spring_plan }
 import ./village { Village, burning }
 import ./waking { Waking }
 import ./crews
-import ./leading
+import ./leading { Count }
 import ./stoking
 import ./board
 
@@ -82,6 +82,7 @@ fn try_writes(village: Village, outsider: TestClient) {
   _ = outsider.post_call(Server.planning.update(id, Edit.of(spring_plan(), spring_plan())))
   _ = outsider.post_call(Server.stoking.check_in(id, CheckIn { chamber: 0, bundles: 1 }))
   _ = outsider.post_call(Server.leading.finish(id, 0))
+  _ = outsider.post_call(Server.leading.declare_count(id, Seen.of(Count { chamber: 0, logged: 0 })))
 }
 
 // What a role may use comes after `except`, so that a route that's added later is refused too.
@@ -132,5 +133,6 @@ fn fire_a_chamber(master: TestClient, stoker: TestClient) {
   delivery = master.send(Server.board.latest())?.recent[0].id else panic("it's on the board")
   stoker.send(Server.stoking.strike_out(id, delivery))
   master.send(Server.leading.finish(id, 0))
+  master.send(Server.leading.declare_count(id, Seen.of(Count { chamber: 0, logged: 0 })))
   master.send(Server.leading.stop(id))
 }

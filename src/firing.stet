@@ -10,7 +10,8 @@ pub data Firing {
   plan: Plan,
   lit_at: Moment? = none,
   finishes: List<Finish> = [],
-  stopped_at: Moment? = none,  // when the master ended it early
+  stopped_at: Moment? = none,       // when the master ended it early
+  declared_right: List<Size> = [],  // the chambers whose count a master has vouched for
 }
   where finishes.size <= plan.chambers.size
     and (lit_at is not none or (finishes.is_empty() and stopped_at is none))

@@ -1,5 +1,6 @@
-// The master's word: lighting the kiln, finishing its chambers, and ending a firing early.
-import calls
+// The master's word: lighting the kiln, finishing its chambers, declaring their counts right, and
+// ending a firing early.
+import calls { Seen }
 import server/backend { Tx }
 import ./access
 import ./firing { Finish, Firing }
@@ -65,6 +66,44 @@ fn check_can_finish(saved: Firing, log: [Entry], chamber: Int) {
   if not kiln_log.is_ready(log, chamber) {
     fail calls.invalid("The cones on both sides have to be reported bent first.")
   }
+}
+
+pub data Count { chamber: Size, logged: Int }
+
+// This takes the count that the master saw, so that they can't vouch for one that has since
+// changed.
+export mutation declare_count(edit db: State, edit tx: Tx, firing_id: Text, seen: Seen<Count>) {
+  spec found = (old db).firings.row(firing_id)
+  claim succeeds
+    == (is_master(old tx)
+      and found is some(was)
+      and was.stage() is :burning
+      and seen.value.chamber < was.finishes.size
+      and seen.value.logged == kiln_log.burned((old db).log_of(firing_id), seen.value.chamber))
+
+  // That chamber's count is declared right, and nothing else changes.
+  claim if succeeds and found is some(was) {
+    db.firings.row(firing_id) is some(now_saved)
+      and (every chamber: Size {
+        now_saved.declared_right.has(chamber)
+          == (chamber == seen.value.chamber or was.declared_right.has(chamber))
+      })
+      and state.saves_only(old db, db, firing_id, Firing {
+        ..was,
+        declared_right: now_saved.declared_right,
+      })
+  }
+
+  var saved = access.firing(db, tx.role, firing_id, :declare_count)
+  check_is_burning(saved)
+  chamber = seen.value.chamber
+  if chamber >= saved.current() {
+    fail calls.invalid("Only a finished chamber's count can be declared right.")
+  }
+
+  seen.check_unchanged(Count { chamber, logged: kiln_log.burned(db.log_of(firing_id), chamber) })
+  if not saved.declared_right.has(chamber) { saved.declared_right.push(chamber) }
+  db.firings.put(firing_id, saved)
 }
 
 // The chamber that the fire is in stays unfinished, and so do those above it.

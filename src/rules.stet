@@ -62,6 +62,17 @@ pub fn finishes_when_ready(before: State, after: State) -> Bool {
   })
 }
 
+pub fn declares_finished_counts(before: State, after: State) -> Bool {
+  after.firings.all_changes(before.firings, (_, old_firing, new_firing) => {
+    later = new_firing else return true
+    earlier = old_firing else return later.declared_right.is_empty()
+    earlier.declared_right.all(chamber => later.declared_right.has(chamber))
+      and later.declared_right.all(chamber => {
+        earlier.declared_right.has(chamber) or chamber < earlier.current()
+      })
+  })
+}
+
 pub fn keeps_history(before: State, after: State) -> Bool {
   after.firings.all_changes(before.firings, (_, old_firing, new_firing) => {
     earlier = old_firing else return true

@@ -117,6 +117,12 @@ pub State is saved_state.Stored {
     )
     proved require kept_cones
 
+    kept_counts = tx.keeps_rule(
+      "only a finished chamber's count is declared right, and it stays so",
+      rules.declares_finished_counts(before, after),
+    )
+    proved require kept_counts
+
     kept_history = tx.keeps_rule(
       "what has been fired isn't replanned or deleted",
       rules.keeps_history(before, after),

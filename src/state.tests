@@ -91,6 +91,25 @@ test "a chamber only finishes once both sides are reported bent" {
   expect broken_by_saving("master", before, after_finishing(2)).contains("both sides")
 }
 
+test "only a master declares a count right, for a finished chamber of a burning kiln, and it stays so" {
+  var before = midway()
+  declared = Firing { ..after_finishing(1), declared_right: [0] }
+  expect broken_by_saving("master", before, declared) == ""
+  expect broken_by_saving("ann", before, declared).contains("only a master")
+  early = Firing { ..declared, declared_right: [0, each(1, 2)] }
+  expect broken_by_saving("master", before, early).contains("declared right")
+  unlit = Firing { plan: spring_plan(), declared_right: [0] }
+  expect broken_by_saving("master", State {}, unlit).contains("declared right")
+
+  before.firings.put("1", declared)
+  expect broken_by_saving("master", before, after_finishing(1)).contains("stays so")
+
+  stopped = Firing { ..after_finishing(1), stopped_at: Moment.epoch() }
+  before.firings.put("1", stopped)
+  expect broken_by_saving("master", before, Firing { ..stopped, declared_right: [0] })
+    .contains("replanned")
+}
+
 test "what has been fired isn't replanned or deleted" {
   var firing = after_finishing(1)
   firing.plan.chambers[1].bundles = 70

@@ -20,6 +20,7 @@ pub fn taken_as_burned(firing: Firing, log: [Entry], chamber: Size, now: Moment)
     or result + kiln_log.burned(log, chamber) <= firing.plan.chambers[chamber].bundles
 
   if firing.stage() is not :burning or not firing.has_reached(chamber) { return 0 }
+  if firing.declared_right.has(chamber) { return 0 }
   if chamber == firing.current() and not kiln_log.is_ready(log, chamber) { return 0 }
   (logged, expected) = (kiln_log.burned(log, chamber), share(firing, chamber, now))
   if 2 * logged < expected { expected - logged } else { 0 }
@@ -50,5 +51,6 @@ spec fn is_uncounted(firing: Firing, log: [Entry], chamber: Size, now: Moment) -
 
   firing.stage() is :burning
     and (chamber < firing.finishes.size or kiln_log.is_ready(log, chamber))
+    and not firing.declared_right.has(chamber)
     and 2 * kiln_log.burned(log, chamber) < share(firing, chamber, now)
 }

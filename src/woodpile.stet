@@ -25,10 +25,11 @@ pub fn of(firing: Firing, log: [Entry], stints: [Stint], now: Moment) -> Woodpil
   claim is_right(result, firing, log, stints, now)
 
   // Whatever the sums should be, a chamber that burned for all its hours with nothing logged never
-  // leaves its wood on the pile.
+  // leaves its wood on the pile, except on a master's word.
   claim every chamber in 0..firing.finishes.size {
     planned = firing.plan.chambers[chamber]
     if firing.stage() is :burning
+        and not firing.declared_right.has(chamber)
         and firing.time_in(chamber, now) >= 1m * planned.minutes()
         and kiln_log.burned(log, chamber) == 0 {
       result.left <= max(result.stacked + result.brought_in - result.burned - planned.bundles, 0)

@@ -1,6 +1,7 @@
 // Wood that nobody logged. The answers were worked out by hand, from a stack of 150.
+import calls { Seen }
 import test_tabs { BrowserTab, css }
-import server/scenarios { checkpoint, last_as_reply, wait }
+import server/scenarios { TestClient, checkpoint, kill, last_as_reply, start, wait }
 import ./board { headline }
 import ./firing { Finish }
 import ./forecast
@@ -11,7 +12,7 @@ import ./planning { spring_plan }
 import ./village { Village, burning }
 import ./stoking
 import ./records
-import ./leading
+import ./leading { Count }
 
 // The kiln was lit at 19:00 with 150 bundles, for a plan of 200.
 fn short_of_wood() -> Village {
@@ -131,6 +132,79 @@ test "the mail tells of a shortage that unlogged wood would hide" with scenarios
     wait(45s)
     expect last_as_reply(since.outgoing_calls("MAIL bo@")).body.lines()[1]
       == "The wood is expected to be 50 bundles short."
+  })
+}
+
+// ## Declaring a count right
+
+const declare_firebox = "Declare the count right for Firebox"
+
+fn declare(village: Village, who: TestClient, chamber: Size, logged: Int) {
+  who.send(Server.leading.declare_count(village.firing_id, Seen.of(Count { chamber, logged })))
+}
+
+test "only a master declares a count right, and its log is believed from then on"
+    with scenarios, test_tabs {
+  play(() => {
+    village = short_of_wood()
+    village.skip_to(10h + 10s)
+    village.fire_chamber(0, bundles: 30)
+    anns = village.ann.open_tab("/")
+    expect uncounted_lines(anns).size == 1 and not anns.is_visible(declare_firebox)
+    expect declare(village, village.ann, 0, 30) fails e and e.kind is :forbidden
+    expect word_on_the_wood(anns).starts_with("30 50 100: 50 bundles short")
+
+    tab = village.master.open_tab("/")
+    tab.click(declare_firebox)
+    expect tab.has_text(css("dialog"), "It has 30 bundles logged.")
+    tab.click("It's right")
+    believed = "30 120 50: The wood should last. At this pace there will be 70 bundles to spare."
+    expect word_on_the_wood(anns) == believed and uncounted_lines(anns).is_empty()
+
+    kill()
+    start([])
+    expect word_on_the_wood(village.bo.open_tab("/")) == believed
+
+    village.ann.send(Server.stoking.strike_out(village.firing_id, village.board().recent[0].id))
+    expect village.board().wood.left == 150
+  })
+}
+
+test "a count can't be declared right until its chamber is finished, or once the firing is over"
+    with scenarios, test_tabs {
+  play(() => {
+    village = short_of_wood()
+    village.skip_to(10h + 10s)
+    village.check_in(village.ann, CheckIn { chamber: 0, left: :bent, right: :bent })
+    tab = village.master.open_tab("/")
+    expect uncounted_lines(tab).size == 1 and not tab.is_visible(declare_firebox)
+    for chamber in [0, 1, 3] {
+      expect declare(village, village.master, chamber, 0) fails e
+        and e.message == "Only a finished chamber's count can be declared right."
+    }
+
+    village.finish(0)
+    village.master.send(Server.leading.stop(village.firing_id))
+    expect declare(village, village.master, 0, 0) fails e and e.message == "This firing is over."
+  })
+}
+
+test "a count that changes while the master decides isn't declared right"
+    with scenarios, test_tabs {
+  play(() => {
+    village = short_of_wood()
+    village.skip_to(10h + 10s)
+    village.fire_chamber(0, bundles: 30)
+    tab = village.master.open_tab("/")
+    tab.click(declare_firebox)
+    village.ann.send(Server.stoking.strike_out(village.firing_id, village.board().recent[0].id))
+    if each(false, true) { wait(3s) }
+    tab.click("It's right")
+    expect word_on_the_wood(tab).starts_with("0 50 100: 50 bundles short")
+
+    tab.click(declare_firebox)
+    tab.click("It's right")
+    expect word_on_the_wood(tab).starts_with("0 150 50: The wood should last")
   })
 }
 
