@@ -1,13 +1,15 @@
 // Runs generated actions on the server and on a plain list, and compares them after each one. The
 // claims stop at a single call. This covers a run of them, and that an entry or a firing sorts
 // after the earlier ones, even across a restart or a clock that's put back.
+import calls { Seen }
 import server/scenarios { TestClient, kill, move_clock, start }
+import ../share/kiln_time
 import ./kiln_log { Burned, CheckIn, Cone }
 import ./main { play }
 import ./plan { Bundles, Plan }
 import ./planning { spring_plan }
 import ./village { Village, burning }
-import ./leading
+import ./leading { Count }
 import ./records
 import ./stoking
 import ./board
@@ -22,6 +24,8 @@ type Action =
   | strike_out(Person, u8)
   | finish(Person, Position)
   | finish_burning
+  | declare_count(Person, Position)
+  | burn_on(minutes: u8)
   | next_firing
   | restart
   | put_clock_back
@@ -38,7 +42,12 @@ data Written {
   is_struck: Bool = false,
 }
 
-data Model { finished: Size = 0, log: List<Written> = [] }
+data Model {
+  finished: Size = 0,
+  log: List<Written> = [],
+  minutes: List<Int> = [0, 0, 0, 0],  // that have passed with the fire in each chamber, or over
+  declared: List<Int> = [],
+}
 
 fn Model.counted(self) -> List<Written> { @log.filter(it => not it.is_struck) }
 
@@ -49,6 +58,14 @@ fn Model.wood(self, chamber: Int?) -> Int {
 fn Model.cones(self) -> (Cone?, Cone?) {
   here = @counted().filter(it => it.chamber == @finished)
   (here.filter_map(it => it.left).last(), here.filter_map(it => it.right).last())
+}
+
+// `spring_plan` has a bundle for every 6 minutes.
+fn Model.taken_as_burned(self, chamber: Int) -> Int {
+  share = min(max(@minutes[chamber], 0).ceil_div(6), [100, 60, 40][chamber])
+  is_done = chamber < @finished or (chamber == @finished and @cones() == (some(:bent), some(:bent)))
+  is_uncounted = is_done and 2 * @wood(chamber) < share and not @declared.has(chamber)
+  if is_uncounted and @finished < 3 { share - @wood(chamber) } else { 0 }
 }
 
 fn client(village: Village, person: Person) -> TestClient {
@@ -98,9 +115,18 @@ fn take_action(edit village: Village, edit model: Model, action: Action) {
     }
     :finish_burning =>
       take_action(edit village, edit model, :finish(:master, Position(model.finished)))
+    :declare_count(by, chamber) => {
+      is_allowed = by is :master and chamber < model.finished < 3
+      seen = Seen.of(Count { chamber, logged: model.wood(chamber) })
+      expect (client(village, by).send(Server.leading.declare_count(id, seen)) succeeds)
+        == is_allowed
+      if is_allowed { model.declared.push(chamber) }
+    }
+    :burn_on(minutes) => pass_time(edit model, 3 * Int(minutes))
     :next_firing => {
       if model.finished < 3 { village.master.send(Server.leading.stop(id)) }
-      village.firing_id = village.master.send(Server.planning.create(spring_plan()))
+      next = Plan { ..spring_plan(), day: kiln_time.day(village.board().now + 24h) }
+      village.firing_id = village.master.send(Server.planning.create(next))
       village.master.send(Server.leading.light(village.firing_id))
       model = Model {}
     }
@@ -108,8 +134,13 @@ fn take_action(edit village: Village, edit model: Model, action: Action) {
       kill()
       start([])
     }
-    :put_clock_back => move_clock(-10m)
+    :put_clock_back => pass_time(edit model, -10)
   }
+}
+
+fn pass_time(edit model: Model, minutes: Int) {
+  move_clock(1m * minutes)
+  model.minutes[model.finished] += minutes
 }
 
 fn run(actions: [Action]) {
@@ -119,7 +150,9 @@ fn run(actions: [Action]) {
     board = village.bo.send(Server.board.latest()) else panic("a firing has been planned")
     burned = [model.wood(0), model.wood(1), model.wood(2)]
     expect board.firing_id == village.firing_id and board.chambers.map(it => it.burned) == burned
-    expect board.wood.left == max(220 + model.wood(none) - burned.sum(), 0)
+    taken = List.filled_by(3, chamber => model.taken_as_burned(chamber))
+    expect board.chambers.map(it => it.taken_as_burned) == taken
+    expect board.wood.left == max(220 + model.wood(none) - burned.sum() - taken.sum(), 0)
     expect board.chambers.count(it => it.heat is :finished) == model.finished
     expect (board.fire?.left?.cone, board.fire?.right?.cone) == model.cones()
 
@@ -154,4 +187,17 @@ test "the server agrees with it to the top of the hill, and after" with scenario
   one_chamber: List<Action> = [:bring_wood(:bo, 9), :both_bent, :finish(:ann, 0), :finish_burning]
   late: List<Action> = [:check_in(:bo, 1, 4, none, none), :strike_out(:master, 0), :finish_burning]
   play(() => run(one_chamber + one_chamber + one_chamber + one_chamber + late))
+}
+
+test "the server agrees with it on wood that nobody logged" with scenarios {
+  one_chamber: List<Action> = [:burn_on(150), :both_bent, :put_clock_back, :finish_burning]
+  late: List<Action> = [
+    :strike_out(:ann, 1),
+    :check_in(:bo, 0, 4, none, none),
+    :declare_count(:ann, 0),
+    :declare_count(:master, 2),
+    :declare_count(:master, 0),
+    :restart,
+  ]
+  play(() => run(one_chamber + one_chamber + late + one_chamber + late))
 }
