@@ -9,68 +9,102 @@ pub table Notice | label: Str          | lead: Duration? {
   not_at_all     | "Don't email me"    | none
 }
 
-// The turn that someone was last called for.
-pub data WakeUp { firing_id: Text, first_chamber: Size, last_chamber: Size }
+// What someone's last mail leaves them waiting for. It's settled once the turn has begun.
+pub type Promise = start_at(Moment) | settled
 
-// `amend` notes that the master has made that turn longer or shorter, and sends no mail.
-pub type Step = call(WakeUp) | amend(WakeUp) | forget | leave
+// The turn that someone was last mailed for. This is saved once the mail has gone.
+pub data WakeUp { firing_id: Text, first_chamber: Size, last_chamber: Size, promise: Promise = :settled }
+
+// What has become of that turn's first chamber. It's gone if it's no longer their crew's, or will
+// never be fired.
+pub type Fate = ahead(Turn) | begun(at: Moment) | gone
+
+pub type Mail = needed
+
+// `note` is what to remember of their last mail. `mail` stays due until it has been sent.
+pub data Step { note: WakeUp? = none, mail: Mail? = none }
 
 // If a turn slips by more than this, they may go back to sleep, so they'll be called afresh.
 const slack = 1h
 
-// `turn` is their crew's current or next one.
-pub fn next_step(last: WakeUp?, firing_id: Str, turn: Turn?, notice: Notice, now: Moment) -> Step {
+// If a turn begins further than this from the time that they were given, they're told.
+const leeway_minutes = 30
+
+// `turn` is their crew's current or next one, in the firing that `firing_id` names.
+pub fn next_step(last: WakeUp?, fate: Fate, firing_id: Text?, turn: Turn?, notice: Notice, now: Moment) -> Step {
   spec is_due = is_within(turn, notice, now, 0s)
+  spec has_fallen = last is some(called) and no_longer_stands(called, fate, notice, now)
   spec was_called = last is some(called)
     and turn is some(next)
     and called.firing_id == firing_id
+    and not has_fallen
+    and not began_off_time(called, fate)
     and if next.has_begun {
       called.first_chamber <= next.first_chamber <= called.last_chamber
     } else {
       called.first_chamber == next.first_chamber
     }
 
-  // They're called exactly when their turn is within their notice, and they haven't been yet.
-  claim (result is :call(_)) == (is_due and not was_called)
+  // They're called exactly when their turn is within their notice, and no mail holds good for it.
+  claim (result.mail == :needed) == (is_due and not was_called)
 
   // From then on, what's remembered reaches to the end of that turn and no further.
-  claim if is_due and turn is some(next) {
-    remembered(last, result) is some(called)
+  claim if is_due and was_called and turn is some(next) {
+    result.note is some(called)
       and called.firing_id == firing_id
       and called.first_chamber <= next.first_chamber
       and called.last_chamber == next.last_chamber
   }
 
-  // It's forgotten exactly when that turn is over, or over an hour further off than their notice.
-  claim if not is_due {
-    remembered(last, result)
-      == if was_called and is_within(turn, notice, now, 1h) { last } else { none }
-  }
-
   // Whatever the rules above should be, a crew that's resting never counts as called on the
   // strength of a mail about some other chamber.
-  claim if turn is some(next) and not next.has_begun and remembered(last, result) is some(called) {
-    called.firing_id == firing_id and called.first_chamber == next.first_chamber
+  claim if is_due and turn is some(next) and not next.has_begun and result.mail != :needed {
+    last is some(called) and called.firing_id == firing_id and called.first_chamber == next.first_chamber
   }
 
-  if turn is some(next) {
-    is_time = is_near(next, notice, now, 0s)
-    if last is some(called) and called.covers(firing_id, next) {
-      if is_time and called.last_chamber != next.last_chamber {
-        return :amend(WakeUp { ..called, last_chamber: next.last_chamber })
-      }
-
-      if is_still_wanted(turn, notice, now) { return :leave }
-    } else if is_time {
-      return :call(WakeUp {
-        firing_id,
-        first_chamber: next.first_chamber,
-        last_chamber: next.last_chamber,
-      })
-    }
+  if notice is :not_at_all { return Step {} }
+  note = if last is some(called) { called.reviewed(fate, firing_id, turn, notice, now) } else { none }
+  if turn is some(next) and is_near(next, notice, now, 0s) {
+    is_called = note is some(called) and called.covers(firing_id, next)
+    return Step { note, mail: if is_called { none } else { :needed } }
   }
 
-  if last is none { :leave } else { :forget }
+  Step { note }
+}
+
+// This is none once there's nothing to remember.
+fn WakeUp.reviewed(self, fate: Fate, firing_id: Text?, turn: Turn?, notice: Notice, now: Moment) -> WakeUp? {
+  promise: Promise = match (@promise, fate) {
+    (_, :ahead(own)) if not is_still_wanted(own, notice, now) => return none
+    (:start_at(_), :gone) => return none
+    (:start_at(_), :ahead(_)) => @promise
+
+    // With that mail forgotten, they're called afresh for as long as the turn lasts.
+    (:start_at(told), :begun(at)) if (minute(at) - minute(told)).abs() > leeway_minutes => return none
+
+    // A note that an older release saved has no time, so the forecast stands in for it.
+    (:settled, :ahead(own)) => :start_at(own.starts_at)
+    else => :settled
+  }
+
+  if turn is some(next) and @covers(firing_id, next) {
+    return WakeUp { ..self, last_chamber: next.last_chamber, promise }
+  }
+
+  if promise is :settled { none } else { WakeUp { ..self, promise } }
+}
+
+// A mail gives no seconds, so they don't count.
+fn minute(at: Moment) -> Int { at.ms().floor_div(60_000) }
+
+// What's remembered of a mail that calls someone for this turn.
+pub fn note_for(firing_id: Str, turn: Turn) -> WakeUp {
+  WakeUp {
+    firing_id,
+    first_chamber: turn.first_chamber,
+    last_chamber: turn.last_chamber,
+    promise: if turn.has_begun { :settled } else { :start_at(turn.starts_at) },
+  }
 }
 
 pub fn is_still_wanted(turn: Turn?, notice: Notice, now: Moment) -> Bool {
@@ -85,7 +119,7 @@ fn is_near(turn: Turn, notice: Notice, now: Moment, extra: Duration) -> Bool {
 
 // A turn's first chamber moves up as the crew finishes each, and while they stoke on it's still the
 // same turn. If they're resting, the master has given the chamber below to another crew.
-fn WakeUp.covers(self, firing_id: Str, turn: Turn) -> Bool {
+fn WakeUp.covers(self, firing_id: Text?, turn: Turn) -> Bool {
   highest = if turn.has_begun { @last_chamber } else { @first_chamber }
   @firing_id == firing_id and @first_chamber <= turn.first_chamber <= highest
 }
@@ -104,10 +138,17 @@ pub spec fn is_within(turn: Turn?, notice: Notice, now: Moment, extra: Duration)
   next.has_begun or next.starts_at <= now + lead + extra
 }
 
-spec fn remembered(last: WakeUp?, step: Step) -> WakeUp? {
-  match step {
-    :call(turn) | :amend(turn) => turn
-    :forget => none
-    :leave => last
+spec fn no_longer_stands(called: WakeUp, fate: Fate, notice: Notice, now: Moment) -> Bool {
+  match fate {
+    :ahead(own) => not is_within(own, notice, now, 1h)
+    :gone => called.promise is :start_at(_)
+    :begun(_) => false
   }
+}
+
+// By the clock on the wall, it began more than 30 minutes from the time that the mail gave.
+spec fn began_off_time(called: WakeUp, fate: Fate) -> Bool {
+  (:start_at(told), :begun(at)) = (called.promise, fate) else return false
+  told_ms = told.ms() - told.ms().floor_mod(60_000)
+  at.ms() < told_ms - 30 * 60_000 or at.ms() >= told_ms + 31 * 60_000
 }

@@ -19,7 +19,7 @@ import ./state { State, database }
 import ./turns
 import ./turns { Turn }
 import ./wake_up
-import ./wake_up { Step }
+import ./wake_up { Fate, Step, WakeUp }
 import ./woodpile
 import ./woodpile { Woodpile }
 
@@ -30,7 +30,9 @@ WakeUpMails is jobs.Queue { name = "wake-ups" }
 
 pub fn run_in_background(edit router: backend.Router) {
   router.background(() => watch())
-  router.background(() => WakeUpMails {}.run_calls(database, :one_peer, job => send(job.value)))
+  router.background(
+    () => WakeUpMails {}.run(database, :one_peer, job => send(job.value), note_as_sent)
+  )
 }
 
 // It looks before it writes, so that a cold kiln saves nothing.
@@ -44,18 +46,20 @@ fn watch() {
 
 fn take_steps(edit db: State, edit tx: Tx) {
   for (user_id, step) in steps_due(db, tx.members, tx.now) {
-    // A mail that's still waiting is for the call that this step replaces or drops.
-    if step is :call(_) | :forget { WakeUpMails {}.remove_for(edit tx, user_id) }
+    save_note(edit db, user_id, step.note)
 
-    match step {
-      :call(turn) => {
-        db.wake_ups.put(user_id, turn)
-        WakeUpMails {}.add(edit tx, user_id, user_id)
-      }
-      :amend(turn) => db.wake_ups.put(user_id, turn)
-      :forget => db.wake_ups.remove(user_id)
-      :leave => {}
+    // A job that's waiting will say how things stand by then. It's never removed, since its mail
+    // may be on its way, and would then go unnoted.
+    if step.mail is not none and WakeUpMails {}.count_for(tx, user_id) == 0 {
+      WakeUpMails {}.add(edit tx, user_id, user_id)
     }
+  }
+}
+
+fn save_note(edit db: State, user_id: Text, note: WakeUp?) {
+  match note {
+    some(called) => db.wake_ups.put(user_id, called)
+    none => db.wake_ups.remove(user_id)
   }
 }
 
@@ -63,17 +67,29 @@ fn steps_due(db: State, accounts: Members, now: Moment) -> List<(Text, Step)> {
   // Nobody is passed over, and nobody else is called.
   claim every user_id: Text {
     step = step_for(db, accounts, user_id, now)
-    step is :leave or any due in result { due == (user_id, step) }
+    step == Step { note: db.wake_ups.row(user_id) } or any due in result { due == (user_id, step) }
   }
 
   claim every due in result { due.1 == step_for(db, accounts, due.0, now) }
 
-  outlook = outlook_at(db, now) else return []
+  outlook = outlook_at(db, now)
   people_to_watch(db).filter_map(user_id => {
-    (last, notice) = (db.wake_ups.get(user_id), db.notice_for(user_id))
-    turn = outlook.turn_for(db, accounts, user_id)
-    step = wake_up.next_step(last, outlook.firing_id, turn, notice, now)
-    if step is :leave { none } else { (user_id, step) }
+    last = db.wake_ups.get(user_id)
+    step = match crew_to_mail(db, accounts, user_id) {
+      some(crew_id) => wake_up.next_step(
+        last,
+        fate_of(last, db, outlook, crew_id),
+        outlook?.firing_id,
+        outlook?.turn_of(crew_id),
+        db.notice_for(user_id),
+        now,
+      )
+
+      // Someone who can't be mailed isn't remembered as called.
+      none => Step {}
+    }
+
+    if step == Step { note: last } { none } else { (user_id, step) }
   })
 }
 
@@ -87,10 +103,22 @@ fn people_to_watch(db: State) -> List<Text> {
   db.crew_of.all().keys() + db.wake_ups.all().keys().filter(id => not db.crew_of.has(id))
 }
 
-// Someone who can't be mailed has no turn, so that they aren't remembered as called.
-fn Outlook.turn_for(self, db: State, accounts: Members, user_id: Str) -> Turn? {
-  if not access.can_stoke(try accounts.get(user_id)) { return none }
-  @turn_of(try db.crew_of.get(user_id))
+fn crew_to_mail(db: State, accounts: Members, user_id: Str) -> Text? {
+  if access.can_stoke(try accounts.get(user_id)) { db.crew_of.get(user_id) } else { none }
+}
+
+// The mail may have been for a firing that's no longer the latest, or no longer there.
+fn fate_of(last: WakeUp?, db: State, latest: Outlook?, crew_id: Str) -> Fate {
+  called = last else return :gone
+  chamber = called.first_chamber
+  firing = db.firings.get(called.firing_id) else return :gone
+  if firing.plan.chambers.get(chamber)?.crew_id != crew_id { return :gone }
+  if firing.started_at(chamber) is some(at) { return :begun(at) }
+
+  outlook = latest else return :gone
+  if outlook.firing_id != called.firing_id { return :gone }
+  own = outlook.turns.first_where(it => it.first_chamber <= chamber <= it.last_chamber)
+  :ahead(own else return :gone)
 }
 
 data Outlook { firing_id: Text, firing: Firing, turns: List<Turn>, wood: Woodpile }
@@ -126,7 +154,8 @@ fn Outlook.turn_of(self, crew_id: Str) -> Turn? {
   @turns.first_where(it => it.crew_id == crew_id)
 }
 
-data Letter { subject: Text, text: Text }
+// `note` is what to remember once it has gone.
+data Letter { subject: Text, text: Text, note: WakeUp? }
 
 // This is none if they're no longer needed soon.
 fn letter_for(db: State, user_id: Str, now: Moment) -> Letter? {
@@ -135,7 +164,9 @@ fn letter_for(db: State, user_id: Str, now: Moment) -> Letter? {
       and db.crews.row(crew_id) is some(crew)
       and outlook.turn_of(crew_id) is some(turn)
       and wake_up.is_within(turn, db.notice_for(user_id), now, 1h) {
-    result is some(letter) and says_so(letter, crew, turn, outlook.wood, now)
+    result is some(letter)
+      and says_so(letter, crew, turn, outlook.wood, now)
+      and notes_the_turn(letter, outlook.firing_id, turn)
   } else {
     result is none
   }
@@ -152,14 +183,20 @@ fn letter_for(db: State, user_id: Str, now: Moment) -> Letter? {
     none => "The wood should last."
   }
 
+  note = wake_up.note_for(outlook.firing_id, turn)
   if turn.has_begun {
-    Letter { subject: "{crew} is needed now", text: "{chamber} started {start}.\n{wood}" }
+    Letter { subject: "{crew} is needed now", text: "{chamber} started {start}.\n{wood}", note }
   } else {
-    Letter { subject: "{crew} is needed {start}", text: "{chamber} should start {start}.\n{wood}" }
+    Letter {
+      subject: "{crew} is needed {start}",
+      text: "{chamber} should start {start}.\n{wood}",
+      note,
+    }
   }
 }
 
-fn send(user_id: Str) {
+// Returns the letter that was sent, if there was one to send.
+fn send(user_id: Str) -> Letter? {
   // What's mailed is their letter, and it only goes to someone who may see the board.
   claim before mail.try_send(_, message) {
     last letter_for(_, user_id, _) returned some(letter)
@@ -169,11 +206,11 @@ fn send(user_id: Str) {
 
   claim before mail.try_send(_, _) { access.can_stoke returned true }
 
-  member = database.members().get(user_id) else return
-  if not access.can_stoke(member) { return }
-  letter = letter_for(database.state(), user_id, Clock.now()) else return
+  member = try database.members().get(user_id)
+  if not access.can_stoke(member) { return none }
+  letter = try letter_for(database.state(), user_id, Clock.now())
   address = smtp.Address.parse_international(member.name)
-    else fail jobs.give_up(error.other("a member's address can't be mailed"))
+    else return undeliverable(letter, error.other("a member's address can't be mailed"))
   mailer = mail_settings.mailer()
   message = smtp.Mail {
     sender: smtp.Mailbox { name: "", address: mailer.sender },
@@ -182,7 +219,20 @@ fn send(user_id: Str) {
     text: "{letter.text}\n\nTimes may move. The board has the latest:\n{mail_settings.site_url()}\n",
   }
 
-  with mail.Transport = mailer.relay { jobs.require_sent(mail.try_send("", message)) }
+  verdict = with mail.Transport = mailer.relay { mail.try_send("", message) }
+  if verdict is :give_up(reason, _) { return undeliverable(letter, reason) }
+  jobs.require_sent(verdict)
+  letter
+}
+
+// This counts as sent, or else it would stay due, and be refused again every 30 seconds.
+fn undeliverable(take letter: Letter, reason: error.Error) -> Letter {
+  Log.line("gave up on a wake-up mail: {reason}")
+  letter
+}
+
+fn note_as_sent(edit db: State, edit _tx: Tx, user_id: Text, sent: Letter?) {
+  if sent is some(letter) { save_note(edit db, user_id, letter.note) }
 }
 
 // ## What's proved
@@ -202,14 +252,13 @@ spec fn is_right(
 }
 
 spec fn step_for(db: State, accounts: Members, user_id: Text, now: Moment) -> Step {
-  outlook = outlook_at(db, now) else return :leave
-  turn = match (accounts.get(user_id), db.crew_of.row(user_id)) {
-    (some(member), some(crew_id)) if access.can_stoke(member) => outlook.turn_of(crew_id)
-    else => none
-  }
+  (some(member), some(crew_id)) = (accounts.get(user_id), db.crew_of.row(user_id))
+    else return Step {}
+  if not access.can_stoke(member) { return Step {} }
 
-  last = db.wake_ups.row(user_id)
-  wake_up.next_step(last, outlook.firing_id, turn, db.notice_for(user_id), now)
+  (last, outlook) = (db.wake_ups.row(user_id), outlook_at(db, now))
+  (fate, turn) = (fate_of(last, db, outlook, crew_id), outlook?.turn_of(crew_id))
+  wake_up.next_step(last, fate, outlook?.firing_id, turn, db.notice_for(user_id), now)
 }
 
 // The subject has the crew's start, and the last line says whether the wood will last.
@@ -225,4 +274,16 @@ spec fn says_so(letter: Letter, crew: Str, turn: Turn, wood: Woodpile, now: Mome
       letter.text.ends_with("\nThe wood is expected to be {wording.bundles(short.bundles)} short.")
     none => letter.text.ends_with("\nThe wood should last.")
   }
+}
+
+// What's remembered is the turn that the letter is for, and the start that it gives.
+spec fn notes_the_turn(letter: Letter, firing_id: Str, turn: Turn) -> Bool {
+  letter.note is some(note)
+    and note.firing_id == firing_id
+    and (note.first_chamber, note.last_chamber) == (turn.first_chamber, turn.last_chamber)
+    and if turn.has_begun {
+      note.promise is :settled
+    } else {
+      note.promise == :start_at(turn.starts_at)
+    }
 }

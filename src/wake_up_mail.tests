@@ -34,6 +34,7 @@ test "a resting stoker is called once, an hour before their turn" with scenarios
 
     kill()
     start([])
+    village.skip_to(10h)
     village.fire_chamber(0)
     expect subjects(since, "bo").size == 1
   })
@@ -241,5 +242,106 @@ test "a turn that slips and comes back while the mail is down still gets one mai
     set_peer("smtp", :ok)
     wait(15m)
     expect subjects(since, "bo") == ["Cedar is needed now"]
+  })
+}
+
+// ## When a call changes
+
+// Bo has been mailed at 04:00 for 05:00. The checkpoint is from after that.
+fn called_for_five() -> (Village, Checkpoint) {
+  (village, since) = (burning(), checkpoint())
+  village.skip_to(9h)
+  expect subjects(since, "bo") == ["Cedar is needed today at 05:00"]
+  (village, checkpoint())
+}
+
+fn restart() {
+  kill()
+  start([])
+}
+
+test "a turn that begins over 30 minutes off its time gets one more mail" with scenarios {
+  set_time_limit(2m)
+  play(() => {
+    (village, since) = called_for_five()
+    (after, is_off) = each(
+      (9h + 5m, true),
+      (9h + 29m + 50s, true),
+      (9h + 30m, false),
+      (9h + 40m, false),
+      (10h + 20m, false),
+      (10h + 30m + 50s, false),
+      (10h + 31m, true),
+      (14h, true),
+    )
+
+    village.skip_to(after - 1m)
+    expect subjects(since, "bo").is_empty()
+    village.skip_to(after)
+    village.fire_chamber(0)
+    restart()
+    expected: List<Text> = if is_off { ["Cedar is needed now"] } else { [] }
+    expect subjects(since, "bo") == expected
+    restart()
+    expect subjects(since, "bo") == expected
+  })
+}
+
+test "a late lighting is told to the first crew" with scenarios {
+  play(() => {
+    (village, since) = (planned(), checkpoint())
+    expect subjects(since, "ann") == ["Pine is needed today at 19:00"]
+    village.skip_to(2h)
+    village.master.send(Server.leading.light(village.firing_id))
+    expect subjects(since, "ann")[1..] == ["Pine is needed now"]
+  })
+}
+
+test "a turn that began on time isn't late when it reaches its second chamber" with scenarios {
+  play(() => {
+    (village, since) = called_for_five()
+    village.replan((edit changed) => changed.chambers[2].crew_id = changed.chambers[1].crew_id)
+    expect subjects(since, "bo").is_empty()
+    village.skip_to(10h)
+    village.fire_chamber(0)
+    if each(false, true) { wait(45s) }
+    village.skip_to(16h)
+    village.fire_chamber(1)
+    expect subjects(since, "bo").is_empty()
+  })
+}
+
+test "a start is measured from the time that a delayed mail really gave" with scenarios {
+  play(() => {
+    (village, since) = (burning(), checkpoint())
+    set_peer("smtp", :down)
+    village.skip_to(9h + 30m)
+    wait(45s)
+    give_firebox(village, 11.0)
+    set_peer("smtp", :ok)
+    wait(3m)
+    expect subjects(since, "bo") == ["Cedar is needed today at 06:00"]
+
+    after = each(10h, 11h)
+    village.skip_to(after)
+    village.fire_chamber(0)
+    expect subjects(since, "bo").size == if after == 10h { 2 } else { 1 }
+  })
+}
+
+test "a mail that the relay refuses isn't tried again and again" with scenarios {
+  play(() => {
+    village = burning()
+    wait(45s)
+    set_peer("smtp", :status(550))
+    since = checkpoint()
+    village.skip_to(9h)
+    wait(5m)
+    expect since.log_lines().count(it => it.contains("gave up on a wake-up mail")) == 1
+
+    set_peer("smtp", :ok)
+    after_refusal = checkpoint()
+    village.fire_chamber(0)
+    expect subjects(after_refusal, "bo") == ["Cedar is needed now"]
   })
 }
