@@ -1,5 +1,5 @@
-// Watches the forecast, and emails each resting stoker when their turn is near. This acts for
-// nobody, so it reads the tables itself.
+// Watches the forecast, and emails each resting stoker when their turn is near, or their call has
+// changed. This acts for nobody, so it reads the tables itself.
 import error
 import smtp
 import tasks
@@ -109,6 +109,9 @@ fn crew_to_mail(db: State, accounts: Members, user_id: Str) -> Text? {
 
 // The mail may have been for a firing that's no longer the latest, or no longer there.
 fn fate_of(last: WakeUp?, db: State, latest: Outlook?, crew_id: Str) -> Fate {
+  // The mail and its claims both call this, so only this claim would notice a mistake in it.
+  claim if last is some(called) { is_its_fate(result, called, db, latest, crew_id) }
+
   called = last else return :gone
   chamber = called.first_chamber
   firing = db.firings.get(called.firing_id) else return :gone
@@ -157,8 +160,46 @@ fn Outlook.turn_of(self, crew_id: Str) -> Turn? {
 // `note` is what to remember once it has gone.
 data Letter { subject: Text, text: Text, note: WakeUp? }
 
-// This is none if they're no longer needed soon.
 fn letter_for(db: State, user_id: Str, now: Moment) -> Letter? {
+  // A call that has fallen is taken back, unless a fresh one is due.
+  claim if db.crew_of.row(user_id) is some(crew_id)
+      and db.crews.row(crew_id) is some(crew)
+      and db.notice_for(user_id) is not :not_at_all {
+    next = outlook_at(db, now)?.turn_of(crew_id)
+    if db.wake_ups.row(user_id)?.promise == :broken
+        and not wake_up.is_within(next, db.notice_for(user_id), now, 0s) {
+      result is some(letter) and says_to_rest(letter, crew, next, now)
+    } else {
+      result == call_letter(db, user_id, now)
+    }
+  } else {
+    result is none
+  }
+
+  (notice, crew_id) = (db.notice_for(user_id), try db.crew_of.get(user_id))
+  if notice is :not_at_all { return none }
+  if db.wake_ups.get(user_id)?.promise != :broken { return call_letter(db, user_id, now) }
+
+  turn = outlook_at(db, now)?.turn_of(crew_id)
+  if turn is some(next) and wake_up.is_near(next, notice, now) {
+    return call_letter(db, user_id, now)
+  }
+
+  crew = try db.crew_name(crew_id)
+  ahead = match turn {
+    some(next) => "{crew}'s next turn should start {wording.when(next.starts_at, now)}."
+    none => "{crew} has no more turns in this firing."
+  }
+
+  Letter {
+    subject: "{crew} can rest",
+    text: "{ahead}\nThe last call no longer stands.",
+    note: none,
+  }
+}
+
+// This is none if they're no longer needed soon.
+fn call_letter(db: State, user_id: Str, now: Moment) -> Letter? {
   claim if outlook_at(db, now) is some(outlook)
       and db.crew_of.row(user_id) is some(crew_id)
       and db.crews.row(crew_id) is some(crew)
@@ -259,6 +300,37 @@ spec fn step_for(db: State, accounts: Members, user_id: Text, now: Moment) -> St
   (last, outlook) = (db.wake_ups.row(user_id), outlook_at(db, now))
   (fate, turn) = (fate_of(last, db, outlook, crew_id), outlook?.turn_of(crew_id))
   wake_up.next_step(last, fate, outlook?.firing_id, turn, db.notice_for(user_id), now)
+}
+
+spec fn is_its_fate(fate: Fate, called: WakeUp, db: State, latest: Outlook?, crew_id: Str) -> Bool {
+  chamber = called.first_chamber
+  saved = db.firings.row(called.firing_id) else return fate is :gone
+  if chamber >= saved.plan.chambers.size or saved.plan.chambers[chamber].crew_id != crew_id {
+    return fate is :gone
+  }
+
+  if saved.has_reached(chamber) {
+    return fate is :begun(at)
+      and at == if chamber == 0 { saved.lit_at } else { saved.finishes[chamber - 1].at }
+  }
+
+  outlook = latest else return fate is :gone
+  if outlook.firing_id == called.firing_id
+      and any turn in outlook.turns { turn.includes(chamber) } {
+    fate is :ahead(own) and own.includes(chamber) and outlook.turns.has(own)
+  } else {
+    fate is :gone
+  }
+}
+
+// It begins with the crew's next start, or word that it has none. The call is then forgotten.
+spec fn says_to_rest(letter: Letter, crew: Str, next: Turn?, now: Moment) -> Bool {
+  letter.subject == "{crew} can rest" and letter.note is none and match next {
+    some(turn) => letter.text.starts_with(
+      "{crew}'s next turn should start {wording.when(turn.starts_at, now)}."
+    )
+    none => letter.text.starts_with("{crew} has no more turns in this firing.")
+  }
 }
 
 // The subject has the crew's start, and the last line says whether the wood will last.

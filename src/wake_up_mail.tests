@@ -1,4 +1,4 @@
-import calls { Edit }
+import calls { Edit, Seen }
 import test_tabs
 import server/scenarios { Checkpoint, checkpoint, kill, last_as_reply, set_peer, start, wait }
 import ./kiln_log { CheckIn }
@@ -8,6 +8,7 @@ import ./village { Village, burning, planned }
 import ./waking { Waking }
 import ./crews
 import ./plan
+import ./planning { saved_plan, spring_plan }
 import ./leading
 
 // The subjects of the mail that they've had, once the server has had time to send what's due.
@@ -65,9 +66,9 @@ test "a stoker is called again if their turn slips by more than an hour" with sc
     expect subjects(since, "bo").size == 1
 
     give_firebox(village, 14.0)
-    expect subjects(since, "bo").size == 1
+    expect subjects(since, "bo")[1..] == ["Cedar can rest"]
     village.skip_to(13h)
-    expect subjects(since, "bo")[1..] == ["Cedar is needed today at 09:00"]
+    expect subjects(since, "bo")[2..] == ["Cedar is needed today at 09:00"]
   })
 }
 
@@ -343,5 +344,204 @@ test "a mail that the relay refuses isn't tried again and again" with scenarios 
     after_refusal = checkpoint()
     village.fire_chamber(0)
     expect subjects(after_refusal, "bo") == ["Cedar is needed now"]
+  })
+}
+
+fn first_line(since: Checkpoint, name: Str) -> Text {
+  last_as_reply(since.outgoing_calls("MAIL {name}@")).body.lines()[0]
+}
+
+fn give_middle_to_pine(village: Village) {
+  village.replan((edit changed) => changed.chambers[1].crew_id = changed.chambers[0].crew_id)
+}
+
+fn stop(village: Village) { village.master.send(Server.leading.stop(village.firing_id)) }
+
+test "a crew whose turn is given away or ended is told once that it can rest" with scenarios {
+  play(() => {
+    (village, since) = called_for_five()
+    village.skip_to(9h + 10m)
+    if each(false, true) { stop(village) } else { give_middle_to_pine(village) }
+    if each(false, true) { restart() }
+    expect subjects(since, "bo") == ["Cedar can rest"]
+    expect first_line(since, "bo") == "Cedar has no more turns in this firing."
+
+    restart()
+    village.skip_to(10h)
+    expect subjects(since, "bo").size == 1
+  })
+}
+
+test "a crew whose turn is put well back can rest, and is called again" with scenarios {
+  play(() => {
+    (village, since) = called_for_five()
+    village.skip_to(9h + 10m)
+    give_firebox(village, 14.0)
+    expect subjects(since, "bo") == ["Cedar can rest"]
+    expect first_line(since, "bo") == "Cedar's next turn should start today at 09:00."
+
+    village.skip_to(12h + 58m)
+    expect subjects(since, "bo").size == 1
+    village.skip_to(13h)
+    expect subjects(since, "bo")[1..] == ["Cedar is needed today at 09:00"]
+    village.skip_to(14h)
+    village.fire_chamber(0)
+    expect subjects(since, "bo").size == 2
+  })
+}
+
+test "a crew that's moved to a later chamber can rest, or if that's near, just gets a fresh call"
+    with scenarios {
+  play(() => {
+    (village, since) = called_for_five()
+    village.skip_to(9h + 50m)
+    hours: plan.Hours = each(0.5, 6.0)
+    village.replan((edit changed) => {
+      changed.chambers[2].crew_id = changed.chambers[1].crew_id
+      changed.chambers[1].crew_id = none
+      changed.chambers[1].hours = hours
+    })
+
+    if hours == 0.5 {
+      expect subjects(since, "bo") == ["Cedar is needed today at 05:35"]
+    } else {
+      expect subjects(since, "bo") == ["Cedar can rest"]
+      expect first_line(since, "bo") == "Cedar's next turn should start today at 11:05."
+    }
+  })
+}
+
+test "the first crew can rest if the firing is deleted, whatever is on the board then"
+    with scenarios {
+  play(() => {
+    village = planned()
+    (master, draft) = (copy village.master, saved_plan(village.master))
+    (has_earlier, has_next) = (each(false, true), each(false, true))
+    var id = copy village.firing_id
+    if has_earlier {
+      master.send(Server.leading.light(id))
+      stop(village)
+      id = master.send(Server.planning.create(draft))
+    }
+
+    since = checkpoint()
+    expect subjects(since, "ann") == ["Pine is needed today at 19:00"]
+    master.send(Server.planning.discard(id, Seen.of(draft)))
+    if has_next {
+      tomorrow = draft.day.plus_days(1) else panic("there is one")
+      _ = master.send(Server.planning.create(plan.Plan { ..draft, day: tomorrow }))
+    }
+
+    expect subjects(since, "ann")[1..] == ["Pine can rest"] and subjects(since, "bo").is_empty()
+    expect first_line(since, "ann")
+      == if has_next {
+        "Pine's next turn should start tomorrow at 19:00."
+      } else {
+        "Pine has no more turns in this firing."
+      }
+  })
+}
+
+test "someone who is moved to a resting crew is told that it can rest" with scenarios {
+  play(() => {
+    (village, since) = called_for_five()
+    oak = village.master.send(Server.crews.add("Oak"))
+    village.master.send(Server.crews.assign(id_of(village.master, "bo"), oak))
+    expect subjects(since, "bo") == ["Oak can rest"]
+  })
+}
+
+test "a call still stands if its turn gains an earlier chamber that isn't yet near" with scenarios {
+  play(() => {
+    (village, since) = (burning(), checkpoint())
+    (pine, cedar) = (village.board().turns[0].turn.crew_id, village.board().turns[1].turn.crew_id)
+    village.replan((edit changed) => {
+      changed.chambers[1] = plan.Chamber { ..changed.chambers[1], hours: 0.5, crew_id: pine }
+      changed.chambers[2].crew_id = cedar
+    })
+
+    village.skip_to(9h + 30m)
+    expect subjects(since, "bo") == ["Cedar is needed today at 05:30"]
+    village.replan((edit changed) => {
+      changed.chambers[0].hours = 11.0
+      changed.chambers[1].crew_id = cedar
+    })
+
+    expect subjects(since, "bo").size == 1
+    stop(village)
+    expect subjects(since, "bo")[1..] == ["Cedar can rest"]
+  })
+}
+
+test "a turn that has begun ends without a mail" with scenarios {
+  play(() => {
+    (village, since) = called_for_five()
+    village.skip_to(10h)
+    village.fire_chamber(0)
+    (ending, is_at_once) = each((0, true), (0, false), (1, true), (1, false), (2, false))
+    if not is_at_once { wait(45s) }
+    match ending {
+      0 => village.fire_chamber(1)
+      1 => stop(village)
+      else => give_middle_to_pine(village)
+    }
+
+    expect subjects(since, "bo").is_empty()
+  })
+}
+
+test "whoever gets no mail isn't told that their call has changed" with scenarios {
+  set_time_limit(2m)
+  play(() => {
+    (village, since) = called_for_five()
+    (id, cedar) = (id_of(village.master, "bo"), village.board().turns[1].turn.crew_id)
+    set_break(village, id, cedar, each(Break.all), is_on: true)
+    if each(false, true) { stop(village) } else { village.fire_chamber(0) }
+    expect subjects(since, "bo").is_empty()
+  })
+}
+
+test "a call that never went out isn't taken back" with scenarios {
+  play(() => {
+    (village, since) = (burning(), checkpoint())
+    set_peer("smtp", :down)
+    village.skip_to(9h)
+    wait(45s)
+    give_middle_to_pine(village)
+    wait(45s)
+    set_peer("smtp", :ok)
+    wait(5m)
+    expect subjects(since, "bo").is_empty() and subjects(since, "ann").size == 1
+  })
+}
+
+test "a call that's on its way as the firing ends is taken back" with scenarios {
+  play(() => {
+    village = burning()
+    wait(45s)
+    since = checkpoint()
+    set_peer("smtp", :slow(45s))
+    village.skip_to(9h)
+    wait(20s)
+    stop(village)
+    wait(5m)
+    expect subjects(since, "bo") == ["Cedar is needed today at 05:00", "Cedar can rest"]
+  })
+}
+
+test "word of a changed call waits for the relay, and gives way to a fresh call" with scenarios {
+  play(() => {
+    (village, since) = called_for_five()
+    set_peer("smtp", :down)
+    give_firebox(village, 14.0)
+    wait(45s)
+    restart()
+    is_near_again = each(false, true)
+    if is_near_again { village.skip_to(13h) }
+    wait(45s)
+    set_peer("smtp", :ok)
+    wait(5m)
+    expect subjects(since, "bo")
+      == [if is_near_again { "Cedar is needed today at 09:00" } else { "Cedar can rest" }]
   })
 }
