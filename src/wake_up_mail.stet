@@ -74,23 +74,20 @@ fn steps_due(db: State, accounts: Members, now: Moment) -> List<(Text, Step)> {
 
   outlook = outlook_at(db, now)
   people_to_watch(db).filter_map(user_id => {
-    last = db.wake_ups.get(user_id)
-    step = match crew_to_mail(db, accounts, user_id) {
-      some(crew_id) => wake_up.next_step(
-        last,
-        fate_of(last, db, outlook, crew_id),
-        outlook?.firing_id,
-        outlook?.turn_of(crew_id),
-        db.notice_for(user_id),
-        now,
-      )
-
-      // Someone who can't be mailed isn't remembered as called.
-      none => Step {}
-    }
-
-    if step == Step { note: last } { none } else { (user_id, step) }
+    step = step_of(db, accounts, outlook, user_id, now)
+    if step == Step { note: db.wake_ups.get(user_id) } { none } else { (user_id, step) }
   })
+}
+
+// Someone who can't be mailed isn't remembered as called.
+fn step_of(db: State, accounts: Members, outlook: Outlook?, user_id: Text, now: Moment) -> Step {
+  member = accounts.get(user_id) else return Step {}
+  crew_id = db.crew_of.get(user_id) else return Step {}
+  if not access.can_stoke(member) { return Step {} }
+
+  last = db.wake_ups.get(user_id)
+  (fate, turn) = (fate_of(last, db, outlook, crew_id), outlook?.turn_of(crew_id))
+  wake_up.next_step(last, fate, outlook?.firing_id, turn, db.notice_for(user_id), now)
 }
 
 fn people_to_watch(db: State) -> List<Text> {
@@ -101,10 +98,6 @@ fn people_to_watch(db: State) -> List<Text> {
   }
 
   db.crew_of.all().keys() + db.wake_ups.all().keys().filter(id => not db.crew_of.has(id))
-}
-
-fn crew_to_mail(db: State, accounts: Members, user_id: Str) -> Text? {
-  if access.can_stoke(try accounts.get(user_id)) { db.crew_of.get(user_id) } else { none }
 }
 
 // The mail may have been for a firing that's no longer the latest, or no longer there.
