@@ -1,0 +1,115 @@
+// Runs generated firings, and checks after each action that Bo has had just the right mail. The
+// claims stop at one look at the forecast, and this covers a run of them, with restarts.
+import server/scenarios { checkpoint, kill, move_clock, start, wait }
+import ./kiln_log { CheckIn }
+import ./main { play }
+import ./plan { Hours }
+import ./turns { Turn }
+import ./village { Village, burning }
+import ../share/wording
+import ./leading
+
+type Position = Size where it <= 2
+type Length = Int where 1 <= it <= 8  // in half hours
+
+type Action =
+  | pass(minutes: u8)
+  | give(Position, is_to_cedar: Bool)
+  | set_length(Position, Length)
+  | cones(are_bent: Bool)
+  | finish
+  | stop
+  | restart
+
+type Actions = List<Action> where it.size <= 16
+
+// What Bo would make of his last mail.
+type Belief = resting | called(chamber: Size, at: Moment) | stoking
+
+fn take_action(village: Village, action: Action, pine: Text?, cedar: Text?) {
+  current = village.board().fire?.chamber else return
+  match action {
+    :pass(minutes) => move_clock(1m * Int(minutes))
+    :give(chamber, is_to_cedar) => village.replan((edit changed) => {
+      changed.chambers[max(chamber, current)].crew_id = if is_to_cedar { cedar } else { pine }
+    })
+    :set_length(chamber, length) => village.replan((edit changed) => {
+      changed.chambers[max(chamber, current)].hours = Hours.units(5 * length)
+    })
+    :cones(are_bent) => village.check_in(village.ann, CheckIn {
+      chamber: current,
+      left: :bent,
+      right: if are_bent { :bent } else { :leaning },
+    })
+    :finish => village.fire_chamber(current)
+    :stop => village.master.send(Server.leading.stop(village.firing_id))
+    :restart => {
+      kill()
+      start([])
+    }
+  }
+}
+
+fn run(actions: [Action]) {
+  village = burning()
+  (pine, cedar) = (village.board().turns[0].turn.crew_id, village.board().turns[1].turn.crew_id)
+  village.replan((edit changed) => {
+    for edit chamber in changed.chambers { chamber.hours = 1.0 }
+  })
+
+  var belief = Belief.resting
+  for action in [Action.pass(0)] + actions {
+    // Each action comes early in a minute, so that the server sees the same board as this does.
+    move_clock(70s - 1ms * (village.board().now.ms() % 60_000))
+    since = checkpoint()
+    take_action(village, action, pine, cedar)
+    wait(35s)
+    board = village.board()
+    subjects = since.outgoing_calls("MAIL bo@").map(it => it.header("subject"))
+    own = board.turns.map(it => it.turn).filter(it => it.crew_id == cedar)
+    expect subjects == expected_mail(edit belief, own, board.now)
+  }
+}
+
+// This is the ticket's rule, for an hour's notice. `own` has Cedar's turns that are left.
+fn expected_mail(edit belief: Belief, own: [Turn], now: Moment) -> List<Text> {
+  was = replace(edit belief, :resting)
+  if own.first() is some(next) and next.has_begun {
+    belief = :stoking
+    is_expected = match was {
+      :called(chamber, at) =>
+        chamber == next.first_chamber and (minute(next.starts_at) - minute(at)).abs() <= 30
+      :stoking => true
+      :resting => false
+    }
+
+    return if is_expected { [] } else { ["Cedar is needed now"] }
+  }
+
+  called_turn = match was {
+    :called(chamber, _) => own.first_where(it => it.first_chamber <= chamber <= it.last_chamber)
+    else => none
+  }
+
+  is_called_for_next = was is :called(chamber, _) and own.first()?.first_chamber == chamber
+  if own.first() is some(next) and next.starts_at <= now + 1h and not is_called_for_next {
+    belief = :called(next.first_chamber, next.starts_at)
+    return ["Cedar is needed {wording.when(next.starts_at, now)}"]
+  }
+
+  if was is not :called(_, _) { return [] }
+  if called_turn is some(turn) and turn.starts_at <= now + 2h {
+    belief = was
+    return []
+  }
+
+  ["Cedar can rest"]
+}
+
+fn minute(at: Moment) -> Int { at.ms() / 60_000 }
+
+test "a stoker gets just the mail that the rules give, however a firing goes" (actions: Actions)
+    with scenarios {
+  set_time_limit(5m)
+  play(() => run(actions))
+}
