@@ -46,7 +46,7 @@ form.plan { max-width: 58rem }
 .tone-alarm { --tone: var(--destructive) }
 .tone-alarm h2 { color: var(--tone) }
 
-#uncounted { display: grid; gap: .5rem; margin: 1rem 0 0; padding: 0; list-style: none }
+#uncounted { display: grid; gap: .5rem; margin: 1rem 0; padding: 0; list-style: none }
 #uncounted li { display: flex; flex-wrap: wrap; gap: .5rem 1rem; align-items: center; justify-content: space-between }
 #uncounted p { margin: 0 }
 

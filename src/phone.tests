@@ -38,8 +38,15 @@ test "no screen scrolls sideways, though every name is as long as it can be"
       for edit chamber in changed.chambers { chamber.name = letter.repeat(40) }
     })
 
-    village.fire_chamber(0, bundles: 200)
-    village.check_in(master, CheckIn { chamber: 1, left: :bent, note: letter.repeat(300) })
+    village.skip_to(10h)
+    village.fire_chamber(0)
+    village.check_in(master, CheckIn {
+      chamber: 1,
+      bundles: 100,
+      left: :bent,
+      note: letter.repeat(300),
+    })
+
     tab = master.open_tab("/")
     tab.resize(360, 800)
     var too_wide = List<Text>()

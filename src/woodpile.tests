@@ -1,5 +1,6 @@
 // Wood that nobody logged. The answers were worked out by hand, from a stack of 150.
 import calls { Seen }
+import tasks
 import test_tabs { BrowserTab, css }
 import server/scenarios { TestClient, checkpoint, kill, last_as_reply, start, wait }
 import ./board { headline }
@@ -206,6 +207,42 @@ test "a count that changes while the master decides isn't declared right"
     tab.click("It's right")
     expect word_on_the_wood(tab).starts_with("0 150 50: The wood should last")
   })
+}
+
+test "a question that's open as the real count comes in is withdrawn" with scenarios, test_tabs {
+  play(() => {
+    village = short_of_wood()
+    village.skip_to(10h + 10s)
+    village.fire_chamber(0, bundles: 30)
+    tab = village.master.open_tab("/")
+    tab.click(declare_firebox)
+    village.check_in(village.ann, CheckIn { chamber: 0, bundles: 60 })
+    wait(3s)
+    expect not tab.is_visible("It's right")
+    village.ann.send(Server.stoking.strike_out(village.firing_id, village.board().recent[0].id))
+    expect word_on_the_wood(tab).starts_with("30 50 100: 50 bundles short")
+  })
+}
+
+test "a declaration, a check-in and the next word all count, though they come at once"
+    with scenarios {
+  simulate(only: [], () => play(() => {
+    village = short_of_wood()
+    village.skip_to(10h + 10s)
+    village.fire_chamber(0, bundles: 30)
+    village.check_in(village.bo, CheckIn { chamber: 1, left: :bent, right: :bent })
+    were_refused = tasks.map_index(3, i => match i {
+      0 => declare(village, village.master, 0, 30) fails _
+      1 => village.check_in(village.ann, CheckIn { chamber: 0, bundles: 5 }) fails _
+      else => village.finish(1) fails _
+    })
+
+    // The declaration is only refused if the check-in came first.
+    board = village.board()
+    expect not were_refused[1] and not were_refused[2] and board.fire?.chamber == 2
+    expect board.chambers[0].burned == 35
+    expect board.chambers[0].taken_as_burned == if were_refused[0] { 65 } else { 0 }
+  }))
 }
 
 // ## Any firing
