@@ -1,7 +1,7 @@
 # Notes
 
 ## Open questions
-There are none.
+- **Should someone who is moved to another crew after their call be told?** They are, since the chamber that they were called for is no longer their crew's. They get "Oak can rest" for their new crew, or a fresh call if its turn is near. They could get nothing instead, and might then walk up for nothing.
 
 ## Rules that always hold
 Who may do what:
@@ -49,7 +49,7 @@ The mail:
 - A chamber's **share** is its planned bundles, times the whole minutes that it has burned, over its planned minutes. It's rounded up, and is never more than its planned bundles.
 - A chamber is **uncounted** while it's finished or both its cones are bent, and less than half its share is logged. It's then taken to have burned its share, for the pace of wood, what's left and any shortage, on the board and in the mail. Late and struck-out check-ins change that at once.
 - The board names each uncounted chamber with the word on the wood, and says how many bundles are logged and how many more are taken as burned.
-- While the kiln burns, a master can declare a finished chamber's count right. From then on its log is believed, whatever is added or struck out.
+- While the kiln burns, a master can declare a finished chamber's count right. From then on its log is believed, whatever is added or struck out. That's refused if the count has changed since their screen showed it, and can't be undone.
 - The question before finishing a chamber gives its logged and planned bundles. A low count never stops the master's word.
 - The log, and every figure of bundles burned, show only what was logged. Once the firing is over, nothing is taken as burned.
 - Wood that was burned is always accepted, even if it's more than was stacked. None is then taken to be left, and a delivery first makes up the difference.
@@ -60,9 +60,10 @@ The mail:
 - Striking out a check-in takes back its wood and what it said of the cones, but never a chamber that has been finished.
 - Any stoker can log wood that's brought in while the kiln burns.
 - Each person in a crew is emailed once before each of its turns, an hour ahead unless they choose otherwise, or at once if the turn comes sooner than that. If the turn is then ever over an hour further off than their notice, they're emailed again when it's near.
-- If a turn begins more than 30 minutes before or after the time that someone's last mail for it gave, they get one more, "Cedar is needed now". Someone who was already told "now" gets no second.
+- If a turn begins more than 30 minutes before or after the time that someone's last mail for it gave, they get one more, "Cedar is needed now". Someone who was already told "now" gets no second. The minutes are the clock's, so for 05:00, a start from 04:30:00 to 05:30:59 gets none.
 - If they've been mailed for a turn that hasn't begun, and that call no longer stands, they get one mail, "Cedar can rest", with the crew's next start or word that it has none. A call no longer stands when its first chamber goes to another crew, the firing is ended or deleted, or the turn is over an hour further off than their notice. If a fresh call is due at that moment, they get that alone.
-- A turn that has begun ends without a mail.
+- A turn that has begun ends without a mail. The server looks every 30 seconds, so one that's given away before it has been seen to begin gets "can rest".
+- Only someone's last mail is followed up, and only once it has gone. A mail that's held up says how things stand when it's sent, and a call that never went isn't taken back. One that the relay refuses for good is logged, and counts as sent.
 - A turn that the master makes run on longer is still one turn, and one that's split is two. One that's made to start at another chamber is a new turn, with its own mail.
 - Someone who has been invited can be put in a crew, and gets its mail, before they accept.
 - Someone who is shut out, is in no crew or has asked for no mail gets none of any kind. If that's undone while their turn is near, they get one then.

@@ -1,6 +1,6 @@
 # Fire Climbing the Hill
 
-The firing board of a village's climbing kiln. Stokers check in with the wood that they've burned and the state of the test cones, and the kiln master declares each chamber finished. From the master's plan and the pace so far, the board tells each crew when it's needed and whether the wood will last, and emails resting stokers before their turn. Every firing is kept as a record. NOTES.md has the rules.
+The firing board of a village's climbing kiln. Stokers check in with the wood that they've burned and the state of the test cones, and the kiln master declares each chamber finished. From the master's plan and the pace so far, the board tells each crew when it's needed and whether the wood will last, and emails resting stokers before their turn, and again if that call changes. Every firing is kept as a record. NOTES.md has the rules.
 
     ADMIN_EMAIL=you@example.com ADMIN_PASSWORD=choose-a-long-one stet run --watch
     stet test
@@ -9,7 +9,7 @@ The firing board of a village's climbing kiln. Stokers check in with the wood th
 Open http://127.0.0.1:8081, and sign in as the kiln master. Invite people or let them in, put them in crews, and plan a firing. `stet run` prints the mail that it would send, and needs Node 22.15 or later. The server also starts with no settings, but then has no master. A master can demote or disable any other.
 
 ## Wood that nobody logged
-The board can't know what was burned. If a chamber is finished, or both its cones are bent, and less than half its share of the plan is logged, the board takes it to have burned that share. NOTES.md has the exact rule.
+The board can't know what was burned. If a chamber is finished, or both its cones are bent, and less than half its share of the plan is logged, the board takes it to have burned that share. It says so beside the word on the wood, until the real count comes in or a master declares the count right. NOTES.md has the exact rule.
 
 **That only catches a count that's far too low, so an all-clear can still be wrong.** With 50 bundles logged for a share of 100, the log is believed, even if all 100 were burned. A share is never more than the plan, even for a chamber that ran long or hungry. And until a chamber's cones are bent, its unlogged wood is still counted in the pile. When it's close, go and count the pile.
 
@@ -17,6 +17,7 @@ The board can't know what was burned. If a chamber is finished, or both its cone
 For every change that the server can make (`State.rules`, in src/state.stet):
 - Chambers finish one at a time and in order, stay finished, and finish only by a master's change.
 - A chamber finishes only if, for each side, the latest report that hasn't been struck out says that the cone is bent.
+- Only a master declares a count right, and only a finished chamber's, before the firing is over. It then stays so.
 - A lit firing is never deleted, keeps its chambers, and keeps the plans of those that are finished. A new one is added only when the others are over.
 - Only a stoker or a master writes in the log, in their own name, and for a chamber that the fire has reached. An entry is never changed or removed, except to be struck out by its author or a master.
 - Only a master arranges the crews. A plan is only saved with crews that exist, and a crew that a plan names isn't removed.
@@ -26,6 +27,7 @@ For each call that writes:
 - A stoker's check-in is accepted exactly when it says something, and the fire has reached its chamber. Wood that they bring in is accepted exactly while the kiln burns. Either is saved once, as it was sent and in their name.
 - An entry's author or a master can always strike it out.
 - A master can finish a chamber exactly when it's the burning one and both its sides are ready. Their word is then saved, with their name and the time. They can light any planned firing and end any burning one, and that's saved too.
+- A master can declare a count right exactly when the kiln burns, the chamber is finished and the count is still the one that they sent. That's saved for that chamber alone.
 - A new plan that's accepted is saved as it was sent, and a changed one as the reply gives it.
 - None of these changes any other row of the app's tables.
 
@@ -38,8 +40,10 @@ For the figures:
 - A shortage is reported exactly when the forecast needs more than the log says is left, and for the difference. It's placed in the first chamber that can't be fed in full, at the time that the pile would give out.
 
 For what people are sent:
-- A stoker's board is for the latest firing, and is worked out from all of that firing's entries and no others. Its wood, paces and turns are the figures above, and so are each chamber's bundles burned and expected times. It says rightly which chamber is burning, whether it's ready, and which turns are yours. A firing's record has the same figures for its own firing. A newcomer is refused both.
-- The mail goes by the same figures. Someone is due one exactly when they've been let in and aren't disabled, their crew's current or next turn is within their notice, and the saved note of their last call doesn't cover it. While a crew rests, a note only covers the turn that starts at the chamber that it was made for. A mail's subject has that turn's start, and its text says whether the wood will last, or how short it is.
+- A stoker's board is for the latest firing, and is worked out from all of that firing's entries and no others. Its wood, paces and turns are the figures above, and so are each chamber's bundles burned, bundles taken as burned and expected times. It says rightly which chamber is burning, whether it's ready, and which turns are yours. A firing's record has the same figures for its own firing. A newcomer is refused both.
+- The mail goes by the same figures. Nobody is due any unless they've been let in, aren't disabled, are in a crew and want mail.
+- Someone is due a call exactly when their crew's current or next turn is within their notice, and the saved note of their last mail doesn't cover it. While a crew rests, a note only covers the turn that starts at the chamber that it was made for. It stops covering a turn that begins over 30 minutes off the time that it gave. A call's subject has the turn's start, and its text says whether the wood will last, or how short it is.
+- Someone is due "can rest" exactly when the call in that note no longer stands and no fresh one is due, so never while their crew is stoking. It gives the crew's next start, or says that it has none.
 - One function reads phone numbers, and it gives one only to its owner or a master.
 
 ## Where the proofs stop
@@ -58,7 +62,7 @@ Some things are checked at run time. The rules above run again before each chang
 - Which plans and changes to crews are accepted, and everything about accounts.
 - That a run of calls adds up as a plain list does (src/model.tests), and that a lost reply, a restart or several people acting at once neither drops nor doubles an entry.
 - That visitors and newcomers learn nothing of the kiln by any route, and that no reply or refusal tells a stoker another's email address or phone number.
-- That a mail that's due is noted, queued and sent, once, to the right address, even if the relay is down for a while. It can arrive twice if the server stops just as the relay takes it. Whether it wakes anyone is up to their phone.
+- That a mail that's due is queued, sent and then noted, once, to the right address, across restarts and even if the relay is down for a while. So "told once" is tested, against a plain model of a stoker's inbox (src/inbox.tests), and not proved. It can arrive twice if the server stops just as the relay takes it. Whether it wakes anyone is up to their phone.
 
 ## Finding your way
 - src/plan, firing and kiln_log.stet are what's saved. src/state and rules.stet say how it may change, and src/access.stet says who may do what.

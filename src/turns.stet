@@ -12,8 +12,7 @@ pub data Turn {
   starts_at: Moment,
   ends_at: Moment,
   has_begun: Bool,
-}
-  where first_chamber <= last_chamber
+} where first_chamber <= last_chamber
 
 pub fn of(firing: Firing, stints: [Stint]) -> List<Turn> {
   proved require forecast.climbs_from(firing.current(), stints)

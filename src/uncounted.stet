@@ -1,5 +1,5 @@
-// Wood that was surely burned, though nobody logged it. It's worked out afresh from the log and
-// never saved, so it gives way to the real count as that comes in.
+// Wood that's taken to have been burned, though nobody logged it. It's worked out afresh from
+// the log and never saved, so it gives way to the real count as that comes in.
 import ./firing { Firing }
 import ./kiln_log
 import ./kiln_log { Entry }

@@ -94,7 +94,7 @@ pub fn next_step(
       and called.first_chamber == next.first_chamber
   }
 
-  // Nor is anyone sent to bed while their crew is stoking, or told of a call that they never had.
+  // Nor is anyone sent to bed while their crew is stoking, or with no call to take back.
   claim if result.mail == :can_rest { last is not none and turn?.has_begun != true }
 
   if notice is :not_at_all { return Step {} }
