@@ -1,13 +1,15 @@
 # Notes
 
 ## Open questions
-- **Should someone who is moved to another crew after their call be told?** They are, since the chamber that they were called for is no longer their crew's. They get "Oak can rest" for their new crew, or a fresh call if its turn is near. They could get nothing instead, and might then walk up for nothing.
+- **Should an overdue relief still be expected once both cones are bent?** It is, since it was due before the chamber's end. So if Cedar is overdue in Firebox and is also in Middle's rota, the board has Cedar staying on and Oak a shift away. If the master finishes Firebox before Cedar presses, Oak is on at once, and its only warning is "Oak is needed now".
+- **Should a relief that a change of plan makes overdue be reported at once?** It is. If Pine has been on alone for six hours when the master adds Cedar to its rota, Cedar was due two hours ago, and "Cedar hasn't taken over" goes out with its call.
 
 ## Rules that always hold
 Who may do what:
 - A **newcomer** has made an account, and sees nothing of the kiln until a master lets them in.
 - A **stoker** sees the board, the crews and every firing's record. They check in, log wood that's brought in, and strike out their own mistakes.
 - A **kiln master** does all that too. Only a master plans, lights or ends a firing, finishes a chamber, declares its count right, arranges the crews or lets people in.
+- Only someone in the relief takes the fire over, and only a master hands it to another crew of the burning chamber's rota. A press counts only while the turn that its screen showed is under way.
 - Only you and the masters see your email address and your phone number.
 
 Chambers:
@@ -17,6 +19,12 @@ Chambers:
 - A finished chamber stays finished, and its plan can't be rewritten.
 - Once the kiln is lit, no chamber is added, removed or moved, and the firing can't be deleted.
 - There's only one firing planned or burning at a time.
+
+Turns:
+- From the lighting until the firing is over, the turns worked follow one another with no gap or overlap, counting any stretch with no crew. A turn that has ended is never rewritten.
+- The crew that's on is in the burning chamber's rota, and none is on only if that's empty. The clock alone never changes the crew.
+- A handover never finishes a chamber, or changes its cones, its expected times or the wood.
+- A crew that's in any firing's rota, or has worked a turn, can be renamed but not removed.
 
 Wood and the log:
 - Wood stays with the chamber that the stoker's screen showed, even if the fire has moved on.
@@ -33,6 +41,7 @@ The forecast:
 
 The mail:
 - A stoker whose turn begins well off the time that they were given, or whose call no longer stands, is told once, also across a restart.
+- Shifts change no expected time and no mail of a firing that has one crew to each chamber.
 
 ## Other rules
 - All times are the kiln's, in Japan, wherever the reader is.
@@ -42,7 +51,14 @@ The mail:
 - Entries have no limit.
 - Any stoker may check in, whether or not their crew is on. A count that's left blank is 0.
 - Each side's cone is as the latest check-in that looked at it says. So "standing" after "bent" takes that side's readiness back.
-- A person is in at most one crew, and a chamber has at most one. A crew that any firing's plan names can be renamed, but not removed.
+- A person is in at most one crew.
+- Each chamber has a **rota** of up to six different crews, in order. A plan has one **shift**, of 1 to 12 hours in tenths, suggested as 4. The next plan starts from the last one's. An older plan has rotas of one, and a shift of 4.
+- Whenever the crew that's on isn't in the burning chamber's rota, because a chamber has started or the plan has changed, the rota's first crew comes on at once. Otherwise it stays on, and its shift runs on.
+- With an empty rota, the board says that no crew is on, and never "The last turn has begun" or "stoking now".
+- The **relief** is the next crew in that rota, going round, and a rota of one has none. It's due one shift after the crew that's on came on, but not before the chamber starts. It can take over early or late, with one press. A master who hands the fire over is asked first.
+- A relief is expected if it's due before its chamber's expected end, by the clock's minutes, so one that's due at 07:00:10 isn't before 07:00:40. It starts when it's due, or now if that has passed, and later turns follow by the same rules. The pace stretches chambers, and never shifts.
+- "Who's on when" lists every expected turn. Over eight are folded to the first six and each crew's next.
+- A firing's record lists each turn that was worked or is under way, and each crew's total time, in the clock's minutes. An older firing's turns come from its chambers' crews.
 - A firing can't be planned for a day that has passed.
 - The forecast stretches the plan by the pace so far, which is what the finished chambers used over what was planned for them, for time and wood separately. The burning chamber counts too once it raises that. A pace is never under 50%, and that of time is never over 200%.
 - A burning chamber is given at least 15 more minutes, and wood for the time that it has left, until both its cones are bent. From then on the next crew is needed at any moment.
@@ -55,15 +71,18 @@ The mail:
 - Wood that was burned is always accepted, even if it's more than was stacked. None is then taken to be left, and a delivery first makes up the difference.
 - A check-in that has been begun keeps its chamber when the board moves on. It stays on the stoker's device, with that chamber, until it's sent or discarded.
 - The stoker can choose any chamber that the fire has reached, even after the firing is over. Once the next is planned, that's done in the old firing's record.
-- The master can change the stack, and the hours, wood and crew of any unfinished chamber, until the firing is over.
+- The master can change the stack, the shift, and the hours, wood and rota of any unfinished chamber, until the firing is over.
 - Changes to a plan stay on the master's device until they're saved or discarded. If the kiln is lit while the form is open, they're listed, to be entered again.
 - Striking out a check-in takes back its wood and what it said of the cones, but never a chamber that has been finished.
 - Any stoker can log wood that's brought in while the kiln burns.
-- Each person in a crew is emailed once before each of its turns, an hour ahead unless they choose otherwise, or at once if the turn comes sooner than that. If the turn is then ever over an hour further off than their notice, they're emailed again when it's near.
-- If a turn begins more than 30 minutes before or after the time that someone's last mail for it gave, they get one more, "Cedar is needed now". Someone who was already told "now" gets no second. The minutes are the clock's, so for 05:00, a start from 04:30:00 to 05:30:59 gets none.
-- If they've been mailed for a turn that hasn't begun, and that call no longer stands, they get one mail, "Cedar can rest", with the crew's next start or word that it has none. A call no longer stands when its first chamber goes to another crew, the firing is ended or deleted, or the turn is over an hour further off than their notice. If a fresh call is due at that moment, they get that alone.
-- A turn that has begun ends without a mail. The server looks every 30 seconds, so one that's given away before it has been seen to begin gets "can rest".
+- Each person in a crew is emailed once before each of its turns, an hour ahead unless they choose otherwise, or at once if the turn comes sooner than that. If the turn is then ever over an hour further off than their notice, they're emailed again when it's near. A relief's call says whom it relieves, and in which chamber. While a crew is on, it isn't called for its next turn.
+- If a turn begins more than 30 minutes before or after the time that someone's last mail for it gave, they get one more, "Cedar is needed now". Someone who was already told "now" gets no second, and whoever pressed for the handover gets none. The minutes are the clock's, so for 05:00, a start from 04:30:00 to 05:30:59 gets none.
+- If they've been mailed for a turn that hasn't begun, and that call no longer stands, they get one mail, "Cedar can rest", with the crew's next start or word that it has none. A call no longer stands when its turn is no longer expected, the firing is ended or deleted, or the turn is over an hour further off than their notice. If a fresh call is due at that moment, they get that alone.
+- Someone who is moved to another crew after their call gets "can rest" for their new crew, or a fresh call if its turn is near.
+- A turn that has begun ends without a mail.
 - Only someone's last mail is followed up, and only once it has gone. A mail that's held up says how things stand when it's sent, and a call that never went isn't taken back. One that the relay refuses for good is logged, and counts as sent.
 - A turn that the master makes run on longer is still one turn, and one that's split is two. One that's made to start at another chamber is a new turn, with its own mail.
+- A turn that drifts into another chamber is still the same turn, so long as no turn has come or gone before it and its crew is in the rota of each chamber on the way. A relief that the master skips, or moves down the rota, is no longer expected.
+- When a relief is 15 minutes overdue, its people and every master get one mail, "Cedar hasn't taken over". A master needs no crew for this. It isn't repeated if the relief drifts into the next chamber, but is if a longer shift puts the relief off and it's then overdue again. One that's held up until the relief has come isn't sent.
 - Someone who has been invited can be put in a crew, and gets its mail, before they accept.
-- Someone who is shut out, is in no crew or has asked for no mail gets none of any kind. If that's undone while their turn is near, they get one then.
+- Someone who is shut out or has asked for no mail gets none of any kind, and someone in no crew gets no call. If that's undone while their turn is near, they get one then.
