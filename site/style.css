@@ -24,17 +24,20 @@ fieldset[name=code] { display: contents }
 .crews { display: grid; gap: 1rem; grid-template-columns: repeat(auto-fill, minmax(min(18rem, 100%), 1fr)); align-items: start }
 
 form.plan { max-width: 58rem }
-.plan-basics { display: grid; gap: 1rem; grid-template-columns: repeat(auto-fit, minmax(min(12rem, 100%), 1fr)) }
+.plan-basics { display: grid; gap: 1rem; grid-template-columns: repeat(auto-fit, minmax(min(10.5rem, 100%), 1fr)) }
 .plan-chambers { display: grid; gap: .75rem; margin: 0; padding: 0; list-style: none }
-.plan-chambers li { display: flex; gap: .75rem; align-items: start }
-.plan-chambers li > :not(fieldset) { margin-top: 1.6rem }
-.plan-chambers fieldset { flex: 1; display: grid; gap: .75rem; grid-template-columns: 3fr 1fr 1fr 2fr; min-width: 0; margin: 0; padding: 0; border: 0 }
+.plan-chambers > li { display: flex; gap: .75rem; align-items: start; padding-bottom: .75rem; border-bottom: 1px solid var(--border) }
+.plan-chambers > li > :not(fieldset) { margin-top: 1.6rem }
+.plan-chambers fieldset { flex: 1; display: grid; gap: .75rem; grid-template-columns: 3fr 1fr 1fr; min-width: 0; margin: 0; padding: 0; border: 0 }
 .position { display: grid; place-items: center; flex: none; width: 2rem; height: 2rem; border-radius: 50%; background: var(--muted); font-weight: 600 }
 @media (width < 40rem) {
-  .plan-chambers li { padding-bottom: .75rem; border-bottom: 1px solid var(--border) }
   .plan-chambers fieldset { grid-template-columns: 1fr 1fr }
-  .plan-chambers fieldset > :is(:first-child, :last-child) { grid-column: span 2 }
+  .plan-chambers fieldset > :first-child { grid-column: span 2 }
 }
+.rota { grid-column: 1 / -1; display: flex; flex-wrap: wrap; gap: .5rem .75rem; align-items: center; min-width: 0 }
+.rota span { overflow-wrap: anywhere }
+.rota :is(ul, li) { min-width: 0; max-width: 100% }
+.rota > :first-child { font-weight: 500 }
 
 .headlines { display: grid; gap: 1rem; grid-template-columns: repeat(auto-fit, minmax(min(20rem, 100%), 1fr)) }
 .headline { --tone: light-dark(#3f4a8a, #a5b0f0); display: flex; gap: 1rem; align-items: center; padding: 1rem 1.25rem; border: 1px solid color-mix(in oklab, var(--tone) 30%, transparent); border-radius: var(--radius); background: color-mix(in oklab, var(--tone) 8%, var(--background)) }

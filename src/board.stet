@@ -24,7 +24,7 @@ pub type Heat = cold | burning | finished | unfinished
 pub data ChamberRow {
   key position: Size,
   name: Text,
-  crew: Text?,
+  rota: List<Text>,  // the crews' names
   heat: Heat,
   starts_at: Moment?,
   ends_at: Moment?,
@@ -126,7 +126,7 @@ fn chamber_row(
   ChamberRow {
     position,
     name: planned.name,
-    crew: db.crew_name(planned.crew_id),
+    rota: planned.rota.filter_map(id => db.crew_name(id)),
     heat: heat(saved, position),
     starts_at: if stint is some(ahead) { ahead.starts_at } else { saved.started_at(position) },
     ends_at: if stint is some(ahead) { ahead.ends_at } else { saved.ended_at(position) },

@@ -137,7 +137,7 @@ test "a late, quick and thrifty firing, with a long turn and a chamber that has 
     village = planned()
     seen = saved_plan(village.master)
     var changed = copy seen
-    changed.chambers[2].crew_id = seen.chambers[1].crew_id
+    changed.chambers[2].rota = seen.chambers[1].rota
     changed.chambers.push(Chamber { id: 4, name: "Salt", hours: 5.0, bundles: 10 })
     _ = village.master.send(Server.planning.update(village.firing_id, Edit.of(seen, changed)))
     village.skip_to(2h + 10s)

@@ -116,7 +116,7 @@ test "a crew's chambers in a row are one turn" {
     turns.of(firing, of(firing, [], start).stints).map(it => (it.starts_at - start, it.has_begun))
   expect spans == [(0s, true), (10h, false), (16h, false)]
 
-  firing.plan.chambers[2].crew_id = "cedar"
+  firing.plan.chambers[2].rota = ["cedar"]
   [_, cedar] = turns.of(firing, of(firing, [], start).stints) else panic("there are two turns")
   expect (cedar.first_chamber, cedar.last_chamber) == (1, 2)
   expect (cedar.starts_at, cedar.ends_at) == (start + 10h, start + 20h)

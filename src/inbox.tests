@@ -4,6 +4,7 @@ import server/scenarios { checkpoint, kill, move_clock, start, wait }
 import ./kiln_log { CheckIn }
 import ./main { play }
 import ./plan { Hours }
+import ./planning { alone }
 import ./turns { Turn }
 import ./village { Village, burning }
 import ../share/wording
@@ -31,7 +32,7 @@ fn take_action(village: Village, action: Action, pine: Text?, cedar: Text?) {
   match action {
     :pass(minutes) => move_clock(1m * Int(minutes))
     :give(chamber, is_to_cedar) => village.replan((edit changed) => {
-      changed.chambers[max(chamber, current)].crew_id = if is_to_cedar { cedar } else { pine }
+      changed.chambers[max(chamber, current)].rota = alone(if is_to_cedar { cedar } else { pine })
     })
     :set_length(chamber, length) => village.replan((edit changed) => {
       changed.chambers[max(chamber, current)].hours = Hours.units(5 * length)

@@ -1,5 +1,6 @@
 // The master's plan for a firing. A form shows the message that follows each `where`.
 import time
+import server/store
 import ../share/kiln_time
 
 pub type Name = Text
@@ -8,14 +9,41 @@ pub type Name = Text
 pub type Hours = Decimal(1) where 0.5 <= it <= 99.0, "Enter from 0.5 to 99 hours."
 pub type Bundles = Int where 1 <= it <= 9_999, "Enter from 1 to 9,999 bundles."
 pub type Stock = Int where 0 <= it <= 99_999, "Enter from 0 to 99,999 bundles."
+pub type Shift = Decimal(1) where 1.0 <= it <= 12.0, "Enter from 1 to 12 hours."
+
+// The ids of the crews that take turns at a chamber, in order.
+pub type Rota = List<Text>
+  where it.size <= 6 and it.all(id => it.count(other => other == id) == 1),
+    "A rota has up to six different crews."
 
 // `id` only tells the rows of the plan's form apart. Everything else goes by a chamber's position.
-pub data Chamber { key id: Int, name: Name, hours: Hours, bundles: Bundles, crew_id: Text? = none }
+pub data Chamber { key id: Int, name: Name, hours: Hours, bundles: Bundles, rota: Rota = [] }
+
+pub Chamber is store.Row {
+  version = 2
+
+  fn upgrade(take old: ChamberV1) -> Chamber {
+    rota: Rota = if old.crew_id is some(id) { [id] } else { [] }
+    Chamber { id: old.id, name: old.name, hours: old.hours, bundles: old.bundles, rota }
+  }
+}
+
+// This is how a chamber was saved while it had one crew.
+data ChamberV1 { key id: Int, name: Name, hours: Hours, bundles: Bundles, crew_id: Text? = none }
+
+pub ChamberV1 is store.Row
 
 // From the bottom of the hill to the top.
 pub type Chambers = List<Chamber> where 1 <= it.size <= 20, "A kiln has from 1 to 20 chambers."
 
-pub data Plan { name: Name, day: time.Date, time: time.TimeOfDay, stock: Stock, chambers: Chambers }
+pub data Plan {
+  name: Name,
+  day: time.Date,
+  time: time.TimeOfDay,
+  stock: Stock,
+  chambers: Chambers,
+  shift: Shift = 4.0,
+}
 
 pub fn Plan.start(self) -> Moment { kiln_time.moment(@day, @time) }
 
@@ -26,7 +54,7 @@ pub fn Chamber.minutes(self) -> Int {
 }
 
 pub fn Plan.gives_work_to(self, crew_id: Str) -> Bool {
-  @chambers.any(chamber => chamber.crew_id == crew_id)
+  @chambers.any(chamber => chamber.rota.has(crew_id))
 }
 
 // What the master starts from if the kiln has never been fired.

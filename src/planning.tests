@@ -1,14 +1,15 @@
-import test_tabs { css }
+import test_tabs { BrowserTab, css }
 import time
 import server/scenarios { TestClient }
 import ./account { signed_in }
 import ./main { play }
 import ./people { invited }
-import ./plan { Chamber }
-import ./village { burning, planned }
+import ./plan { Chamber, Rota }
+import ./village { Village, burning, planned }
 import ./wandering { Absence, wander }
 import ./crews
 import ./leading
+import ./board
 
 // Scenes begin at 18:00 on Monday 1 March at the kiln. This is to be lit an hour later, and takes
 // 20 hours and 200 bundles.
@@ -19,14 +20,23 @@ pub fn spring_plan(pine: Text? = none, cedar: Text? = none) -> Plan {
     time: time.TimeOfDay { hour: 19, minute: 0, second: 0, ms: 0 },
     stock: 220,
     chambers: [
-      Chamber { id: 1, name: "Firebox", hours: 10.0, bundles: 100, crew_id: pine },
-      Chamber { id: 2, name: "Middle", hours: 6.0, bundles: 60, crew_id: cedar },
-      Chamber { id: 3, name: "Top", hours: 4.0, bundles: 40, crew_id: pine },
+      Chamber { id: 1, name: "Firebox", hours: 10.0, bundles: 100, rota: alone(pine) },
+      Chamber { id: 2, name: "Middle", hours: 6.0, bundles: 60, rota: alone(cedar) },
+      Chamber { id: 3, name: "Top", hours: 4.0, bundles: 40, rota: alone(pine) },
     ],
   }
 }
 
+pub fn alone(crew_id: Text?) -> Rota {
+  if crew_id is some(id) { [id] } else { [] }
+}
+
 pub fn saved_plan(master: TestClient) -> Plan { master.send(Server.planning.sheet()).plan }
+
+fn add_crew(tab: BrowserTab, crew: Str, chamber: Int) {
+  tab.click("Add a crew to chamber {chamber}")
+  tab.click(css("[role=menuitem]", text: crew))
+}
 
 test "the master plans a firing, starting from a typical kiln" with scenarios, test_tabs {
   play(() => {
@@ -41,7 +51,7 @@ test "the master plans a firing, starting from a typical kiln" with scenarios, t
     tab.type("Name of chamber 5", "Salt chamber")
     tab.type("Hours for chamber 5", "0.2")
     tab.type("Bundles for chamber 5", "20")
-    tab.type("Crew for chamber 5", "Pine")
+    add_crew(tab, "Pine", 5)
     tab.click("Put it on the board")
     expect tab.is_visible("Enter from 0.5 to 99 hours.")
 
@@ -50,7 +60,7 @@ test "the master plans a firing, starting from a typical kiln" with scenarios, t
     tab.click("Put it on the board")
     chambers = saved_plan(master).chambers
     expect chambers.map(it => it.minutes()) == [960, 360, 360, 300, 150]
-    expect chambers[4].crew_id == pine and chambers[3].crew_id is none
+    expect chambers[4].rota == [pine] and chambers[3].rota.is_empty()
   })
 }
 
@@ -183,7 +193,7 @@ test "a half-made plan is still there after the master goes to add a crew"
     tab.type("New crew", "Pine")
     tab.click("Add crew")
     tab.click("Plan")
-    tab.type("Crew for chamber 1", "Pine")
+    add_crew(tab, "Pine", 1)
     tab.click("Put it on the board")
     expect saved_plan(master).chambers.map(it => it.minutes()) == [540, 480, 360, 360]
   })
@@ -203,18 +213,17 @@ test "every kind of change to a plan, new or saved, outlasts any way of leaving 
     tab.type("Bundles stacked at the start", "150")
     tab.click("Remove chamber 1")
     tab.click("Add a chamber")
-    for (field, text) in [
-      ("Name of", "Salt"), ("Hours for", "2"), ("Bundles for", "9"), ("Crew for", "Cedar"),
-    ] {
+    for (field, text) in [("Name of", "Salt"), ("Hours for", "2"), ("Bundles for", "9")] {
       tab.type("{field} chamber 3", text)
     }
 
+    add_crew(tab, "Cedar", 3)
     wander(village.master, edit tab, "Plan", each(Absence.all), () => {})
     tab.click(if is_new { "Put it on the board" } else { "Save the plan" })
     saved = saved_plan(village.master)
     expect (saved.day.day, saved.stock) == (9, 150) and saved.chambers[..2] == seen.chambers[1..]
-    expect saved.chambers[2..].map(it => (it.name, it.minutes(), it.bundles, it.crew_id))
-      == [("Salt", 120, 9, seen.chambers[1].crew_id)]
+    expect saved.chambers[2..].map(it => (it.name, it.minutes(), it.bundles, it.rota))
+      == [("Salt", 120, 9, seen.chambers[1].rota)]
   })
 }
 
@@ -266,5 +275,67 @@ test "a change that was left unsaved doesn't undo another master's" with scenari
     if tab.is_visible("Save the plan") { tab.click("Save the plan") }
     saved = saved_plan(village.master)
     expect saved.stock == 300 and saved.chambers[2].bundles == 45
+  })
+}
+
+// ## Rotas
+
+fn rota_names(village: Village) -> List<Text> {
+  village.board().chambers.map(it => it.rota.join(", "))
+}
+
+test "the master changes the shift and an unfinished chamber's rota, on a phone"
+    with scenarios, test_tabs {
+  play(() => {
+    village = burning()
+    _ = village.master.send(Server.crews.add("Oak"))
+    village.fire_chamber(0)
+    var tab = village.master.open_tab("/plan")
+    tab.resize(360, 800)
+    expect tab.value("Hours in a shift") == "4.0" and not tab.is_visible("Add a crew to chamber 1")
+    for crew in ["Oak", "Pine"] { add_crew(tab, crew, 2) }
+    expect not tab.is_visible("Add a crew to chamber 2")
+    tab.click("Take Pine out of chamber 3")
+    tab.click("Move Oak")
+    tab.press("arrowleft")
+    tab.press("enter")
+    if each(false, true) {
+      wander(village.master, edit tab, "Plan", :reload, () => {})
+    }
+
+    for hours in ["0.5", "12.5"] {
+      tab.type("Hours in a shift", hours)
+      tab.click("Save the plan")
+      expect tab.is_visible("Enter from 1 to 12 hours.")
+    }
+
+    tab.type("Hours in a shift", "2.5")
+    tab.click("Save the plan")
+    expect rota_names(village) == ["Pine", "Oak, Cedar, Pine", ""]
+    expect saved_plan(village.master).shift == 2.5
+  })
+}
+
+test "the server refuses a crew twice, seven crews, and a shift that's too short or long"
+    with scenarios {
+  play(() => {
+    master = signed_in("master")
+    ids = List.filled_by(7, i => master.send(Server.crews.add("Crew {i}")))
+    (rota, shift, is_allowed) = each(
+      (ids[..6].list(), "12.0", true),
+      (ids[..0].list(), "1.0", true),
+      (ids[..2] + ids[..1], "4.0", false),
+      (copy ids, "4.0", false),
+      (ids[..2].list(), "0.5", false),
+      (ids[..2].list(), "12.5", false),
+    )
+
+    // No Plan can hold these, so they're written into the request.
+    var call = master.new_call(Server.planning.create(spring_plan(cedar: "CREWS")))
+    call.body = call.body
+      .replace(`"CREWS"`, rota.map(id => "\"{id}\"").join(","))
+      .replace(`"shift":4.0`, "\"shift\":{shift}")
+    expect call.send().status() == if is_allowed { 200 } else { 400 }
+    expect (master.send(Server.board.latest()) is not none) == is_allowed
   })
 }

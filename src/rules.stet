@@ -33,7 +33,7 @@ pub fn keeps_named_crews(before: State, after: State) -> Bool {
       crew is not none
         or after.firings.all()
           .values()
-          .all(firing => firing.plan.chambers.all(it => it.crew_id != id))
+          .all(firing => firing.plan.chambers.all(it => not it.rota.has(id)))
     })
 }
 

@@ -158,10 +158,10 @@ pub State is saved_state.Stored {
 // The rules and the code share this and the next, so each has a claim of its own.
 pub fn State.has_crews_for(self, plan: Plan) -> Bool {
   claim result == every chamber in plan.chambers {
-    if chamber.crew_id is some(id) { @crews.row(id) is not none }
+    every id in chamber.rota { @crews.row(id) is not none }
   }
 
-  plan.chambers.all(chamber => chamber.crew_id is not some(id) or @crews.has(id))
+  plan.chambers.all(chamber => chamber.rota.all(id => @crews.has(id)))
 }
 
 pub fn State.has_open_firing(self) -> Bool {

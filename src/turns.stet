@@ -31,7 +31,7 @@ pub fn of(firing: Firing, stints: [Stint]) -> List<Turn> {
   for done, stint in stints {
     invariant are_right(turns, firing, stints[..done])
 
-    crew_id = firing.plan.chambers[stint.chamber].crew_id
+    crew_id = firing.plan.chambers[stint.chamber].rota.first()
     if not turns.is_empty() and turns[turns.size - 1].crew_id == crew_id {
       edit turn = turns[turns.size - 1]
       turn.last_chamber = stint.chamber
@@ -77,6 +77,6 @@ spec fn follows_its_chambers(turn: Turn, firing: Firing, stints: [Stint]) -> Boo
     and turn.ends_at == stints[last].ends_at
     and turn.has_begun == firing.has_reached(turn.first_chamber)
     and every chamber in turn.first_chamber..=turn.last_chamber {
-      firing.plan.chambers[chamber].crew_id == turn.crew_id
+      firing.plan.chambers[chamber].rota.first() == turn.crew_id
     }
 }

@@ -108,7 +108,7 @@ fn fate_of(last: WakeUp?, db: State, latest: Outlook?, crew_id: Str) -> Fate {
   called = last else return :gone
   chamber = called.first_chamber
   firing = db.firings.get(called.firing_id) else return :gone
-  if firing.plan.chambers.get(chamber)?.crew_id != crew_id { return :gone }
+  if firing.plan.chambers.get(chamber)?.rota.first() != crew_id { return :gone }
   if firing.started_at(chamber) is some(at) { return :begun(at) }
 
   outlook = latest else return :gone
@@ -298,7 +298,7 @@ spec fn step_for(db: State, accounts: Members, user_id: Text, now: Moment) -> St
 spec fn is_its_fate(fate: Fate, called: WakeUp, db: State, latest: Outlook?, crew_id: Str) -> Bool {
   chamber = called.first_chamber
   saved = db.firings.row(called.firing_id) else return fate is :gone
-  if chamber >= saved.plan.chambers.size or saved.plan.chambers[chamber].crew_id != crew_id {
+  if chamber >= saved.plan.chambers.size or saved.plan.chambers[chamber].rota.first() != crew_id {
     return fate is :gone
   }
 

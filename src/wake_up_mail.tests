@@ -8,7 +8,7 @@ import ./village { Village, burning, planned }
 import ./waking { Waking }
 import ./crews
 import ./plan
-import ./planning { saved_plan, spring_plan }
+import ./planning { alone, saved_plan, spring_plan }
 import ./leading
 
 // The subjects of the mail that they've had, once the server has had time to send what's due.
@@ -77,14 +77,14 @@ test "a turn that's split in two gets a second call, however short the rest betw
   play(() => {
     village = planned()
     cedar = village.board().turns[1].turn.crew_id
-    village.replan((edit changed) => changed.chambers[1].crew_id = changed.chambers[0].crew_id)
+    village.replan((edit changed) => changed.chambers[1].rota = changed.chambers[0].rota)
     since = checkpoint()
     village.skip_to(0s)
     village.master.send(Server.leading.light(village.firing_id))
     expect subjects(since, "ann").size == 1
 
     village.replan((edit changed) => {
-      changed.chambers[1] = plan.Chamber { ..changed.chambers[1], hours: 1.5, crew_id: cedar }
+      changed.chambers[1] = plan.Chamber { ..changed.chambers[1], hours: 1.5, rota: alone(cedar) }
     })
 
     village.skip_to(10h)
@@ -101,7 +101,7 @@ test "a crew that's relieved of the burning chamber is called again for the next
     village = planned()
     cedar = village.board().turns[1].turn.crew_id
     village.replan((edit changed) => {
-      changed.chambers[1].crew_id = changed.chambers[0].crew_id
+      changed.chambers[1].rota = changed.chambers[0].rota
       changed.chambers[1].hours = 1.5
     })
 
@@ -112,7 +112,7 @@ test "a crew that's relieved of the burning chamber is called again for the next
 
     village.skip_to(10h)
     village.fire_chamber(0)
-    village.replan((edit changed) => changed.chambers[1].crew_id = cedar)
+    village.replan((edit changed) => changed.chambers[1].rota = alone(cedar))
     expect subjects(since, "ann").size == 1
     village.skip_to(10h + 40m)
     expect subjects(since, "ann")[1..] == ["Pine is needed today at 06:30"]
@@ -124,7 +124,7 @@ test "a turn that's made longer is still one turn, with one call" with scenarios
     (village, since) = (burning(), checkpoint())
     village.fire_chamber(0)
     expect subjects(since, "bo").size == 1
-    village.replan((edit changed) => changed.chambers[2].crew_id = changed.chambers[1].crew_id)
+    village.replan((edit changed) => changed.chambers[2].rota = changed.chambers[1].rota)
     expect subjects(since, "bo").size == 1
     village.fire_chamber(1)
     expect subjects(since, "bo").size == 1
@@ -301,7 +301,7 @@ test "a late lighting is told to the first crew" with scenarios {
 test "a turn that began on time isn't late when it reaches its second chamber" with scenarios {
   play(() => {
     (village, since) = called_for_five()
-    village.replan((edit changed) => changed.chambers[2].crew_id = changed.chambers[1].crew_id)
+    village.replan((edit changed) => changed.chambers[2].rota = changed.chambers[1].rota)
     expect subjects(since, "bo").is_empty()
     village.skip_to(10h)
     village.fire_chamber(0)
@@ -352,7 +352,7 @@ fn first_line(since: Checkpoint, name: Str) -> Text {
 }
 
 fn give_middle_to_pine(village: Village) {
-  village.replan((edit changed) => changed.chambers[1].crew_id = changed.chambers[0].crew_id)
+  village.replan((edit changed) => changed.chambers[1].rota = changed.chambers[0].rota)
 }
 
 fn stop(village: Village) { village.master.send(Server.leading.stop(village.firing_id)) }
@@ -397,8 +397,8 @@ test "a crew that's moved to a later chamber can rest, or if that's near, just g
     village.skip_to(9h + 50m)
     hours: plan.Hours = each(0.5, 6.0)
     village.replan((edit changed) => {
-      changed.chambers[2].crew_id = changed.chambers[1].crew_id
-      changed.chambers[1].crew_id = none
+      changed.chambers[2].rota = changed.chambers[1].rota
+      changed.chambers[1].rota = []
       changed.chambers[1].hours = hours
     })
 
@@ -456,15 +456,15 @@ test "a call still stands if its turn gains an earlier chamber that isn't yet ne
     (village, since) = (burning(), checkpoint())
     (pine, cedar) = (village.board().turns[0].turn.crew_id, village.board().turns[1].turn.crew_id)
     village.replan((edit changed) => {
-      changed.chambers[1] = plan.Chamber { ..changed.chambers[1], hours: 0.5, crew_id: pine }
-      changed.chambers[2].crew_id = cedar
+      changed.chambers[1] = plan.Chamber { ..changed.chambers[1], hours: 0.5, rota: alone(pine) }
+      changed.chambers[2].rota = alone(cedar)
     })
 
     village.skip_to(9h + 30m)
     expect subjects(since, "bo") == ["Cedar is needed today at 05:30"]
     village.replan((edit changed) => {
       changed.chambers[0].hours = 11.0
-      changed.chambers[1].crew_id = cedar
+      changed.chambers[1].rota = alone(cedar)
     })
 
     expect subjects(since, "bo").size == 1

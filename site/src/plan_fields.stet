@@ -6,6 +6,7 @@ import ../../share/wording
 import ../../src/plan { Chamber, Plan }
 import ../../src/planning { CrewChoice, PlanSheet }
 import ./layout { Field }
+import ./rota_field { RotaField }
 
 pub view PlanFields(edit plan: Draft<Plan>, sheet: PlanSheet) {
   fn add_chamber() { @plan.chambers.add().id.set(Random.below(1 << 50)) }
@@ -42,6 +43,7 @@ pub view PlanFields(edit plan: Draft<Plan>, sheet: PlanSheet) {
       value={edit @plan.stock}
       required
     />
+    <Field label="Hours in a shift" inputmode="decimal" value={edit @plan.shift} required/>
   </div>
   <h2>"Chambers, from the bottom of the hill"</h2>
   <ol class="plan-chambers">
@@ -80,7 +82,7 @@ pub view PlanFields(edit plan: Draft<Plan>, sheet: PlanSheet) {
   </div>
   if sheet.crews.is_empty() {
     <p class="muted">
-      "Once you've " <a href="/crews">"added crews"</a> ", you can give each chamber to one."
+      "Once you've " <a href="/crews">"added crews"</a> ", you can put them in each chamber's rota."
     </p>
   }
 }
@@ -107,15 +109,7 @@ view ChamberFields(
       value={edit @chamber.bundles}
       required
     />
-    <div>
-      <label>
-        "Crew"
-        <select aria-label="Crew for chamber {number}" value={edit @chamber.crew_id}>
-          <option value="">"No crew yet"</option>
-          for crew in crews { <option value={crew.id}>{crew.name}</option> }
-        </select>
-      </label>
-    </div>
+    <RotaField rota={edit @chamber.rota} number={number} crews={crews} is_locked={is_finished}/>
   </fieldset>
 }
 

@@ -40,7 +40,7 @@ fn chamber_cells(chamber: ChamberRow) -> ChamberCells {
   ChamberCells {
     id: "{chamber.position}",
     name: chamber.name,
-    crew: chamber.crew else "No crew",
+    crew: if chamber.rota.is_empty() { "No crew" } else { chamber.rota.join(", ") },
     time: "{kiln_time.span(chamber.time_taken)} of {kiln_time.span(chamber.planned_time)}",
     wood: "{chamber.burned} of {chamber.planned_bundles}",
     finished: match (chamber.finished_by, chamber.ends_at) {
@@ -53,7 +53,7 @@ fn chamber_cells(chamber: ChamberRow) -> ChamberCells {
 view ChamberTable(chambers: [ChamberRow]) {
   live columns = [
     data_table.column("name", "Chamber", sortable: false),
-    data_table.column("crew", "Crew", sortable: false),
+    data_table.column("crew", "Rota", sortable: false),
     data_table.column("time", "Time", sortable: false),
     data_table.column("wood", "Bundles", sortable: false),
     data_table.column("finished", "Finished", sortable: false),
