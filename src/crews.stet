@@ -63,6 +63,10 @@ export mutation remove(edit db: State, edit tx: Tx, id: Text) {
     fail calls.invalid("This crew has a chamber in “{firing.plan.name}”, so it can't be removed.")
   }
 
+  if db.firings.all().values().first_where(it => it.was_worked_by(id)) is some(firing) {
+    fail calls.invalid("This crew worked a turn in “{firing.plan.name}”, so it can't be removed.")
+  }
+
   for stoker_id in db.crew_of.all_with_key(it => it.crew, id).keys() {
     db.crew_of.remove(stoker_id)
   }

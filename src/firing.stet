@@ -1,20 +1,100 @@
 // One firing of the kiln, as it's saved. A chamber goes by its position in the plan, from 0 at the
 // bottom of the hill.
+import server/store
 import ./plan { Plan }
 
 pub data Finish { at: Moment, master_id: Text }
 
+// A crew coming on, which ends the turn before. `crew_id` is none for a stretch with no crew.
+pub data TurnStart { crew_id: Text?, chamber: Size, at: Moment }
+
 // `finishes` has the master's word on each chamber so far, so there's no way to write down a
-// finished chamber above an unfinished one.
+// finished chamber above an unfinished one. In the same way, `starts` can't hold a gap.
 pub data Firing {
   plan: Plan,
   lit_at: Moment? = none,
   finishes: List<Finish> = [],
   stopped_at: Moment? = none,       // when the master ended it early
   declared_right: List<Size> = [],  // the chambers whose count a master has vouched for
+  starts: List<TurnStart> = [],
 }
   where finishes.size <= plan.chambers.size
     and (lit_at is not none or (finishes.is_empty() and stopped_at is none))
+    and starts.first()?.at == lit_at
+    and follows_the_rota(starts, plan, finishes.size)
+
+// The crew that's on came on at or below the fire, and is in the rota of the chamber that has it.
+fn follows_the_rota(starts: [TurnStart], plan: Plan, current: Size) -> Bool {
+  on = starts.last() else return true
+  on.chamber <= current and plan.chambers.get(current)?.keeps_on(on.crew_id) != false
+}
+
+pub Firing is store.Row {
+  version = 2
+
+  fn upgrade(take old: FiringV1) -> Firing { with_turns(old) }
+}
+
+// This is how a firing was saved before its turns were.
+data FiringV1 {
+  plan: Plan,
+  lit_at: Moment? = none,
+  finishes: List<Finish> = [],
+  stopped_at: Moment? = none,
+  declared_right: List<Size> = [],
+}
+  where finishes.size <= plan.chambers.size
+    and (lit_at is not none or (finishes.is_empty() and stopped_at is none))
+
+pub FiringV1 is store.Row
+
+// Its turns come from its chambers' crews.
+fn with_turns(take older: FiringV1) -> Firing {
+  FiringV1 { plan, lit_at, finishes, stopped_at, declared_right } = take older
+  lit = lit_at else return Firing { plan, declared_right }
+  var starts = with_crew_on([], plan, 0, lit)
+  for below, word in finishes {
+    invariant starts.first()?.at == lit and follows_the_rota(starts, plan, below)
+
+    starts = with_crew_on(starts, plan, below + 1, word.at)
+  }
+
+  Firing { plan, lit_at, finishes, stopped_at, declared_right, starts }
+}
+
+// If the crew that's on isn't in this chamber's rota, the first that is comes on at once.
+fn with_crew_on(
+  take starts: List<TurnStart>,
+  plan: Plan,
+  chamber: Size,
+  at: Moment,
+) -> List<TurnStart> {
+  burning = plan.chambers.get(chamber) else return starts
+  if starts.last() is some(on) and burning.keeps_on(on.crew_id) { return starts }
+  starts + [TurnStart { crew_id: burning.rota.first(), chamber, at }]
+}
+
+pub fn Firing.lit(self, at: Moment) -> Firing {
+  require @lit_at is none
+
+  Firing { ..self, lit_at: at, starts: with_crew_on([], @plan, 0, at) }
+}
+
+pub fn Firing.finished(self, word: Finish) -> Firing {
+  require @stage() is :burning
+
+  starts = with_crew_on(@starts, @plan, @current() + 1, word.at)
+  Firing { ..self, finishes: @finishes + [word], starts }
+}
+
+pub fn Firing.replanned(self, new_plan: Plan, at: Moment) -> Firing {
+  require @current() <= new_plan.chambers.size
+
+  if @lit_at is none { return Firing { ..self, plan: new_plan } }
+  Firing { ..self, plan: new_plan, starts: with_crew_on(@starts, new_plan, @current(), at) }
+}
+
+pub fn Firing.was_worked_by(self, crew_id: Str) -> Bool { @starts.any(it => it.crew_id == crew_id) }
 
 pub type Stage = planned | burning | finished | stopped
 

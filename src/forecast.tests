@@ -1,6 +1,6 @@
 // Every answer here was worked out by hand, and most from `spring_plan`: 10 hours and 100 bundles,
 // then 6 and 60, and then 4 and 40, from a stack of 220.
-import ./firing { Finish }
+import ./firing { fired }
 import ./kiln_log { CheckIn, entry }
 import ./plan
 import ./plan { Chambers, Plan, Stock }
@@ -13,8 +13,7 @@ const start = spring_plan().start()
 
 // A firing that was lit on time, and whose chambers were finished this long after that.
 fn lit(finished_after: [Duration] = []) -> Firing {
-  finishes = finished_after.map(after => Finish { at: start + after, master_id: "master" })
-  Firing { plan: spring_plan("pine", "cedar"), lit_at: start, finishes }
+  fired(spring_plan("pine", "cedar"), start, finished_after.map(after => start + after))
 }
 
 fn wood(chamber: Size, bundles: kiln_log.Burned) -> Entry { entry(CheckIn { chamber, bundles }) }
@@ -50,7 +49,7 @@ test "finished chambers set the pace of the rest, for time and wood separately" 
 // Its chambers have 16, 8, 6, 6 and 5 hours, and 140, 70, 60, 55 and 50 bundles from a stack
 // of 420.
 test "on a kiln of five chambers, the pace and each chamber's share are rounded up" {
-  firing = Firing { ..lit([20h, 27h]), plan: plan.typical(spring_plan().day) }
+  firing = fired(plan.typical(spring_plan().day), start, [start + 20h, start + 27h])
   log = [wood(0, 150), wood(1, 90), wood(2, 5)]
 
   // 27 of 24 hours is 113%, and 240 of 210 bundles is 115%.
@@ -143,13 +142,9 @@ test "a kiln of any size has a forecast, lit or not" (
   log: List<Entry>,
   now_minutes: i32,
 ) {
-  finishes = minutes[..min(minutes.size, chambers.size)].map(it => Finish {
-    at: start + 1m * Int(it),
-    master_id: "master",
-  })
-
+  finishes = minutes[..min(minutes.size, chambers.size)].map(it => start + 1m * Int(it))
   unlit = Firing { plan: Plan { ..spring_plan(), stock, chambers } }
-  firing = each(unlit, Firing { ..unlit, lit_at: start, finishes })
+  firing = each(unlit, fired(unlit.plan, start, finishes))
   now = start + 1m * Int(now_minutes)
   stints = of(firing, log, now).stints
   spans = turns.of(firing, stints).map(turn => turn.last_chamber + 1 - turn.first_chamber)

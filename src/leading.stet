@@ -14,12 +14,17 @@ export mutation light(edit db: State, edit tx: Tx, firing_id: Text) {
   spec found = (old db).firings.row(firing_id)
   claim succeeds == (is_master(old tx) and found is some(was) and was.lit_at is none)
   claim if succeeds and found is some(was) {
-    state.saves_only(old db, db, firing_id, Firing { ..was, lit_at: (old tx).now })
+    db.firings.row(firing_id) is some(now_saved)
+      and state.saves_only(old db, db, firing_id, Firing {
+        ..was,
+        lit_at: (old tx).now,
+        starts: now_saved.starts,
+      })
   }
 
   saved = access.firing(db, tx.role, firing_id, :light)
   if saved.stage() is not :planned { fail calls.invalid("The kiln has already been lit.") }
-  db.firings.put(firing_id, Firing { ..saved, lit_at: tx.now })
+  db.firings.put(firing_id, saved.lit(tx.now))
 }
 
 // This names the chamber, so that a second press, or a second master's, can't finish the next too.
@@ -34,18 +39,23 @@ export mutation finish(edit db: State, edit tx: Tx, firing_id: Text, chamber: In
       and chamber == was.finishes.size
       and kiln_log.is_ready((old db).log_of(firing_id), chamber))
 
-  // The word is saved for that chamber, with its time and its master, and nothing else changes.
+  // The word is saved for that chamber, with its time and its master, and nothing else changes but
+  // who is on, which `rules.changes_crews_by_the_rota` covers.
   claim if succeeds and found is some(was) {
     db.firings.row(firing_id) is some(now_saved)
       and now_saved.finishes
         == was.finishes + [Finish { at: (old tx).now, master_id: (old tx).user_id }]
-      and state.saves_only(old db, db, firing_id, Firing { ..was, finishes: now_saved.finishes })
+      and state.saves_only(old db, db, firing_id, Firing {
+        ..was,
+        finishes: now_saved.finishes,
+        starts: now_saved.starts,
+      })
   }
 
   saved = access.firing(db, tx.role, firing_id, :finish)
   check_can_finish(saved, db.log_of(firing_id), chamber)
   word = Finish { at: tx.now, master_id: tx.user_id }
-  db.firings.put(firing_id, Firing { ..saved, finishes: saved.finishes + [word] })
+  db.firings.put(firing_id, saved.finished(word))
 }
 
 fn check_can_finish(saved: Firing, log: [Entry], chamber: Int) {

@@ -53,6 +53,14 @@ pub fn Chamber.minutes(self) -> Int {
   @hours.units * 6
 }
 
+// Whether this crew stays on while this chamber burns. None does, if its rota is empty.
+pub fn Chamber.keeps_on(self, crew_id: Text?) -> Bool {
+  match crew_id {
+    some(id) => @rota.has(id)
+    none => @rota.is_empty()
+  }
+}
+
 pub fn Plan.gives_work_to(self, crew_id: Str) -> Bool {
   @chambers.any(chamber => chamber.rota.has(crew_id))
 }

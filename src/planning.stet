@@ -60,7 +60,8 @@ export mutation create(edit db: State, edit tx: Tx, new_plan: Plan) -> Text {
 export mutation update(edit db: State, edit tx: Tx, id: Text, change: Edit<Plan>) -> Plan {
   claim if succeeds {
     (old db).firings.row(id) is some(was)
-      and state.saves_only(old db, db, id, Firing { ..was, plan: result })
+      and db.firings.row(id) is some(now_saved)
+      and state.saves_only(old db, db, id, Firing { ..was, plan: result, starts: now_saved.starts })
   }
 
   saved = access.firing(db, tx.role, id, :plan)
@@ -72,7 +73,7 @@ export mutation update(edit db: State, edit tx: Tx, id: Text, change: Edit<Plan>
   if saved.stage() is :burning { check_is_ahead_of_the_fire(saved, new_plan) }
   if new_plan.day != saved.plan.day { check_day(new_plan, tx.now) }
   check_chambers(db, new_plan)
-  db.firings.put(id, Firing { ..saved, plan: new_plan })
+  db.firings.put(id, saved.replanned(new_plan, tx.now))
   new_plan
 }
 

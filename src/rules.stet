@@ -37,6 +37,13 @@ pub fn keeps_named_crews(before: State, after: State) -> Bool {
     })
 }
 
+pub fn keeps_crews_that_worked(before: State, after: State) -> Bool {
+  after.crews.all_changes(before.crews, (id, _, crew) => {
+    crew is not none
+      or after.firings.all().values().all(firing => firing.starts.all(it => it.crew_id != id))
+  })
+}
+
 // ## Firings
 
 pub fn master_leads(before: State, after: State, tx: Tx) -> Bool {
@@ -81,6 +88,29 @@ pub fn keeps_history(before: State, after: State) -> Bool {
     (earlier.lit_at is none or later.lit_at == earlier.lit_at)
       and earlier.keeps_chambers(later.plan)
       and earlier.keeps_finished_plans(later.plan)
+  })
+}
+
+// Every turn's start stays as it was, and at most one is added, for here and now.
+pub fn keeps_turns(before: State, after: State, tx: Tx) -> Bool {
+  after.firings.all_changes(before.firings, (_, old_firing, new_firing) => {
+    later = new_firing else return true
+    earlier = old_firing else return later.starts.is_empty()
+    count = earlier.starts.size
+    count <= later.starts.size <= count + 1
+      and later.starts[..count] == earlier.starts[..]
+      and later.starts[count..].all(it => it.at == tx.now and it.chamber == later.current())
+  })
+}
+
+// That the crew that's on is in the rota is part of a Firing's type. This says when it may change.
+pub fn changes_crews_by_the_rota(before: State, after: State) -> Bool {
+  after.firings.all_changes(before.firings, (_, old_firing, new_firing) => {
+    (some(earlier), some(later)) = (old_firing, new_firing) else return true
+    start = later.starts.get(earlier.starts.size) else return true
+    burning = later.plan.chambers.get(later.current()) else return false
+    must_go = earlier.starts.last() is not some(on) or not burning.keeps_on(on.crew_id)
+    must_go and start.crew_id == burning.rota.first()
   })
 }
 

@@ -99,6 +99,12 @@ pub State is saved_state.Stored {
     )
     proved require kept_named_crews
 
+    kept_working_crews = tx.keeps_rule(
+      "a crew that has worked a turn stays",
+      rules.keeps_crews_that_worked(before, after),
+    )
+    proved require kept_working_crews
+
     kept_masters_word = tx.keeps_rule(
       "only a master plans or changes a firing",
       rules.master_leads(before, after, tx),
@@ -128,6 +134,18 @@ pub State is saved_state.Stored {
       rules.keeps_history(before, after),
     )
     proved require kept_history
+
+    kept_turns = tx.keeps_rule(
+      "a turn begins as the last one ends, and is never rewritten",
+      rules.keeps_turns(before, after, tx),
+    )
+    proved require kept_turns
+
+    kept_rota = tx.keeps_rule(
+      "the crew only changes as the rota says",
+      rules.changes_crews_by_the_rota(before, after),
+    )
+    proved require kept_rota
 
     kept_one_firing = tx.keeps_rule(
       "a firing is only added once the others are over",

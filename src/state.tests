@@ -1,15 +1,16 @@
 // These tests break each rule in `State.rules` on purpose. The mutations never do, so nothing else
 // would notice if a rule were weakened or removed.
-import ./firing { Finish }
+import ./firing { Finish, TurnStart, fired }
 import ./kiln_log
 import ./kiln_log { CheckIn, entry }
+import ./plan
 import ./planning { spring_plan }
 
 const word = Finish { at: Moment.epoch(), master_id: "master" }
 
 // A firing whose first `count` chambers are finished.
 fn after_finishing(count: Size) -> Firing {
-  Firing { plan: spring_plan(), lit_at: Moment.epoch(), finishes: List.filled(count, word) }
+  fired(spring_plan(), Moment.epoch(), List.filled(count, word.at))
 }
 
 // The firebox is finished, and Ann has reported the middle chamber's left side bent.
@@ -62,9 +63,9 @@ test "only a master arranges the crews" {
 
 test "a crew that a plan names is there, and stays" {
   var state = midway()
-  named = Firing { ..after_finishing(1), plan: spring_plan(cedar: "pine") }
+  named = after_finishing(1).replanned(spring_plan(cedar: "pine"), word.at)
   expect broken_by_saving("master", state, named) == ""
-  unknown = Firing { ..named, plan: spring_plan(cedar: "gone") }
+  unknown = after_finishing(1).replanned(spring_plan(cedar: "gone"), word.at)
   expect broken_by_saving("master", state, unknown).contains("a plan names")
 
   state.firings.put("1", Firing { ..named, stopped_at: each(none, some(Moment.epoch())) })
@@ -119,7 +120,7 @@ test "what has been fired isn't replanned or deleted" {
     0 => firing.plan.chambers[0].bundles = 70
     1 => firing.plan.chambers.swap(1, 2)
     2 => firing.plan.chambers.truncate(2)
-    else => firing.lit_at = Moment.epoch() + 1h
+    else => firing = fired(spring_plan(), Moment.epoch() + 1h, [word.at])
   }
 
   expect broken_by_saving("master", midway(), firing).contains("replanned")
@@ -136,6 +137,54 @@ test "a firing that's over isn't relit or replanned" {
   expect broken_by_saving("master", before, after_finishing(1)).contains("replanned")
   restocked = Firing { ..stopped, plan: Plan { ..stopped.plan, stock: 1 } }
   expect broken_by_saving("master", before, restocked).contains("replanned")
+}
+
+// Pine had the firebox, and has stayed on in the middle chamber, which has this rota.
+fn with_rota(rota: plan.Rota) -> (State, Firing) {
+  var state = midway(), planned = spring_plan("pine")
+  for id in ["cedar", "oak"] { state.crews.insert(id, "Crew {id}") }
+  planned.chambers[1].rota = rota
+  firing = fired(planned, word.at, [word.at])
+  state.firings.put("1", firing)
+  (state, firing)
+}
+
+fn coming_on(crew_id: Text) -> TurnStart { TurnStart { crew_id, chamber: 1, at: word.at } }
+
+test "a crew that has worked a turn stays" {
+  var (before, firing) = with_rota(["cedar"])
+  before.firings.put("1", firing.replanned(spring_plan("pine"), word.at))
+  expect broken("master", before, state => state.crews.remove("cedar")).contains("worked a turn")
+  expect broken("master", before, state => state.crews.remove("oak")) == ""
+}
+
+test "a turn begins here and now, one at a time, and is never rewritten" {
+  (before, firing) = with_rota(["cedar"])
+  changed = firing.replanned(spring_plan("pine", "oak"), word.at)
+  expect broken_by_saving("master", before, changed) == ""
+
+  var starts = copy changed.starts
+  match each(0..6) {
+    0 => starts[1].at += 1s
+    1 => starts[1].crew_id = "pine"
+    2 => starts[2].at += 1s
+    3 => starts[2].chamber = 0
+    4 => _ = starts.remove(1)
+    else => starts.push(coming_on("oak"))
+  }
+
+  expect broken_by_saving("master", before, Firing { ..changed, starts }).contains("rewritten")
+}
+
+test "a crew only goes if it isn't in the rota, and then the first comes on" {
+  (before, firing) = with_rota(["cedar", "pine"])
+  starts = firing.starts + [coming_on("cedar")]
+  expect broken_by_saving("master", before, Firing { ..firing, starts }).contains("rota says")
+
+  var changed = copy firing.plan
+  changed.chambers[1].rota = ["oak", "cedar"]
+  expect broken_by_saving("master", before, Firing { ..firing, plan: changed, starts })
+    .contains("rota says")
 }
 
 test "a firing is only added once the others are over" {

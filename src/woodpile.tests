@@ -272,7 +272,7 @@ test "the word on the wood is what it would be if each uncounted chamber's share
   stock: Burned,
   is_bent: Bool,
 ) {
-  var firing = Firing { plan: Plan { ..spring_plan(), stock }, lit_at: Moment.epoch() }
+  var firing = Firing { plan: Plan { ..spring_plan(), stock } }.lit(Moment.epoch())
   firing.plan.chambers = List.filled_by(5, id => spring_plan().chambers[id % 3])
   var log = List<Entry>(), missing = List<Entry>(), now = Moment.epoch()
   for chamber, story in stories {
