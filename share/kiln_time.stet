@@ -15,6 +15,9 @@ pub fn clock(at: Moment) -> Text {
   "{of_day.hour.zero_pad(2)}:{of_day.minute.zero_pad(2)}"
 }
 
+// The minutes since the epoch. No screen or mail gives seconds, so they often mustn't count.
+pub fn minute(at: Moment) -> Int { at.ms().floor_div(60_000) }
+
 fn weekday(at: Moment) -> Str { weekdays[day(at).weekday() - 1] }
 
 // As in "Tue 03:40".

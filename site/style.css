@@ -8,7 +8,7 @@ h1 { font-size: 2.1rem }
 h2 { font-family: var(--font-heading); font-size: 1.4rem; letter-spacing: 0 }
 
 /* People choose the names of chambers, crews and themselves, and those can be long. */
-main :is(h1, h2, p, small, .name) { overflow-wrap: anywhere }
+main :is(h1, h2, p, small, dt, .name) { overflow-wrap: anywhere }
 :is(#check-in, #fire) > button { width: 100%; height: auto; padding-block: .5rem; white-space: normal; overflow-wrap: anywhere }
 
 .welcome hgroup > * { margin-inline: auto; text-align: center }

@@ -157,8 +157,11 @@ pub fn Firing.time_in(self, chamber: Size, now: Moment) -> Duration {
 
 pub fn Firing.time_in_all(self, now: Moment) -> Duration {
   start = @lit_at else return 0s
-  end = if @stage() is :finished { @finishes.last()?.at } else { @stopped_at }
-  max((end else now) - start, 0s)
+  max((@over_at() else now) - start, 0s)
+}
+
+pub fn Firing.over_at(self) -> Moment? {
+  if @stage() is :finished { @finishes.last()?.at } else { @stopped_at }
 }
 
 // The log goes by position, so once there's a fire the chambers have to stay where they are.

@@ -1,5 +1,6 @@
 // Every firing that has been lit, to look back on when planning the next.
 import server/backend { Now, User }
+import ../share/kiln_time { minute }
 import ./access
 import ./board
 import ./board { Board }
@@ -8,7 +9,9 @@ import ./kiln_log
 import ./log_lines
 import ./log_lines { Line }
 import ./roles { Role }
-import ./state { State }
+import ./state { CrewName, State }
+import ./turns
+import ./turns { Turn }
 
 pub data Summary {
   key id: Text,
@@ -30,7 +33,10 @@ export query list(user: User, db: State, now: Now) -> List<Summary> {
   })
 }
 
-pub data Record { board: Board, log: List<Line> }
+// The last turn of a firing that's burning has no end yet.
+pub data WorkedTurn { key number: Size, crew: Text?, starts_at: Moment, ends_at: Moment? }
+pub data CrewTotal { key id: Text, name: Text, minutes: Int }
+pub data Record { board: Board, turns: List<WorkedTurn>, totals: List<CrewTotal>, log: List<Line> }
 
 export query one(user: User, db: State, now: Now, id: Text) -> Record {
   claim if succeeds {
@@ -40,5 +46,33 @@ export query one(user: User, db: State, now: Now, id: Text) -> Record {
   }
 
   saved = access.firing(db, user.role, id, :look)
-  Record { board: board.describe(db, user, id, saved, now), log: log_lines.newest(db, user, id) }
+  worked = turns.worked(saved, now)
+  Record {
+    board: board.describe(db, user, id, saved, now),
+    turns: List.filled_by(worked.size, number => WorkedTurn {
+      number,
+      crew: db.crew_name(worked[number].crew_id),
+      starts_at: worked[number].starts_at,
+      ends_at: if saved.is_open() and number + 1 == worked.size {
+        none
+      } else {
+        worked[number].ends_at
+      },
+    }),
+    totals: totals(access.crews(db, user.role), worked),
+    log: log_lines.newest(db, user, id),
+  }
+}
+
+// These are in the clock's minutes, so that they agree with the starts and ends that are shown.
+fn totals(crews: [(Text, CrewName)], worked: [Turn]) -> List<CrewTotal> {
+  crews.filter(((id, _)) => worked.any(it => it.crew_id == id)).map(((id, name)) => CrewTotal {
+    id,
+    name,
+    minutes: worked.sum(it => if it.crew_id == id {
+      minute(it.ends_at) - minute(it.starts_at)
+    } else {
+      0
+    }),
+  })
 }

@@ -4,7 +4,8 @@ import ./firing { Stage }
 import ./kiln_log { CheckIn }
 import ./main { play }
 import ./planning { saved_plan }
-import ./village { burning, planned }
+import ./village { Shifts, Village, burning, burning_in_shifts, planned }
+import ./crews
 import ./stoking
 import ./leading
 
@@ -49,6 +50,41 @@ test "the record sets each chamber against its plan, and outlasts a restart"
       "Tue 2 Mar, 06:30 | bo | Firebox | Burned 3 bundles. “Forgot these” | ",
       "Tue 2 Mar, 06:30 | bo | Middle | Burned 12 bundles. | ",
       "Tue 2 Mar, 06:30 | ann | Firebox | Burned 90 bundles. Left cone bent. Right cone bent. | ",
+    ]
+  })
+}
+
+// Each turn, and then each crew's total.
+pub fn turns_worked(village: Village) -> List<Text> {
+  tab = village.ann.open_tab("/records/{village.firing_id}")
+  rows(tab, "#worked", 3)
+    + tab.texts(css("#worked dt, #worked dd")).chunks(2).map(it => it.join(": "))
+}
+
+test "a crew that's taken out of the rota keeps its turn in the record, and can't be removed"
+    with scenarios, test_tabs {
+  play(() => {
+    Shifts { village, pine, cedar, .. } = burning_in_shifts()
+    village.skip_to(2h)
+    village.replan((edit changed) => {
+      changed.chambers[0].rota = [cedar]
+      changed.chambers[2].rota = []
+    })
+
+    expect village.master.send(Server.crews.remove(pine)) fails e
+      and e.message == "This crew worked a turn in “Spring firing”, so it can't be removed."
+    village.skip_to(3h + 50s)
+    village.replan((edit changed) => changed.chambers[0].rota = [])
+    village.skip_to(3h + 20m + 50s)
+    village.replan((edit changed) => changed.chambers[0].rota = [pine])
+    village.skip_to(4h + 10s)
+    expect turns_worked(village) == [
+      "Pine | Mon 1 Mar, 19:00 | Mon 1 Mar, 21:00",
+      "Cedar | Mon 1 Mar, 21:00 | Mon 1 Mar, 22:00",
+      "No crew | Mon 1 Mar, 22:00 | Mon 1 Mar, 22:20",
+      "Pine | Mon 1 Mar, 22:20 | Under way",
+      "Pine: 2 h 40 min",
+      "Cedar: 1 h",
     ]
   })
 }

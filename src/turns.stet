@@ -14,6 +14,26 @@ pub data Turn {
   has_begun: Bool,
 } where first_chamber <= last_chamber
 
+// The turns that have begun. One that's under way has been worked until now. If the clock was put
+// back during a turn, it ends as it starts, so that no two overlap.
+pub fn worked(firing: Firing, now: Moment) -> List<Turn> {
+  var turns = List<Turn>()
+  for number, start in firing.starts {
+    starts_at = turns.last()?.ends_at else start.at
+    next = firing.starts.get(number + 1)
+    turns.push(Turn {
+      crew_id: start.crew_id,
+      first_chamber: start.chamber,
+      last_chamber: max(next?.chamber else firing.current(), start.chamber),
+      starts_at,
+      ends_at: max(next?.at else firing.over_at() else now, starts_at),
+      has_begun: true,
+    })
+  }
+
+  turns
+}
+
 pub fn of(firing: Firing, stints: [Stint]) -> List<Turn> {
   proved require forecast.climbs_from(firing.current(), stints)
   proved require stints.is_empty() or firing.current() + stints.size <= firing.plan.chambers.size

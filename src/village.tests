@@ -24,6 +24,26 @@ pub fn planned() -> Village {
   Village { master, ann, bo, firing_id }
 }
 
+// The same, with Di in Cedar and Cy in Oak. The firebox has Pine and Cedar, the middle chamber has
+// Oak and Cedar, and the top has Pine, in shifts of 4 hours.
+pub data Shifts { village: Village, cy: TestClient, di: TestClient, pine: Text, cedar: Text, oak: Text }
+
+pub fn burning_in_shifts() -> Shifts {
+  (village, (cy, cy_id), (di, di_id)) = (planned(), invited("cy"), invited("di"))
+  [pine, cedar, _] = saved_plan(village.master).chambers.flat_map(it => it.rota) else panic("it has three")
+  oak = village.master.send(Server.crews.add("Oak"))
+  village.master.send(Server.crews.assign(cy_id, oak))
+  village.master.send(Server.crews.assign(di_id, cedar))
+  village.replan((edit changed) => {
+    changed.chambers[0].rota = [pine, cedar]
+    changed.chambers[1].rota = [oak, cedar]
+  })
+
+  village.skip_to(0s)
+  village.master.send(Server.leading.light(village.firing_id))
+  Shifts { village, cy, di, pine, cedar, oak }
+}
+
 // The kiln has been lit at 19:00, as planned.
 pub fn burning() -> Village {
   village = planned()

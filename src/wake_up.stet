@@ -1,4 +1,5 @@
 // When a resting stoker is called to the kiln, and when they're told that the call has changed.
+import ../share/kiln_time { minute }
 import ./turns { Turn }
 
 // How long before their turn someone wants to be called.
@@ -141,9 +142,6 @@ fn WakeUp.reviewed(
 
   if promise is :settled { none } else { WakeUp { ..self, promise } }
 }
-
-// A mail gives no seconds, so they don't count.
-fn minute(at: Moment) -> Int { at.ms().floor_div(60_000) }
 
 // What's remembered of a mail that calls someone for this turn.
 pub fn note_for(firing_id: Str, turn: Turn) -> WakeUp {

@@ -1,10 +1,10 @@
-// One firing's chambers against their plan, and its whole log.
+// One firing's chambers against their plan, the turns that were worked, and its whole log.
 import fields
 import extra/data_table { DataTable }
 import ../../share/kiln_time
 import ../../src/board { ChamberRow }
 import ../../src/log_lines { Line }
-import ../../src/records
+import ../../src/records { WorkedTurn }
 import ./board_screen { progress }
 import ./check_in_form { CheckInForm }
 import ./kiln_picture { KilnPicture }
@@ -20,6 +20,15 @@ view RecordScreen(id: Text) at "/records/{id}" in Shell {
   <section id="chambers">
     <h2>"Chambers, against their plan"</h2>
     <ChamberTable chambers={@record.board.chambers}/>
+  </section>
+  <section id="worked">
+    <h2>"Turns worked"</h2>
+    <dl class="stats" aria-label="Each crew's time in all">
+      for total in @record.totals {
+        <div><dt>{total.name}</dt><dd>{kiln_time.span(1m * total.minutes)}</dd></div>
+      }
+    </dl>
+    <TurnTable turns={@record.turns}/>
   </section>
   <section id="log">
     <h2>"The log"</h2>
@@ -62,6 +71,30 @@ view ChamberTable(chambers: [ChamberRow]) {
     data_table.table(chambers.map(chamber_cells), row => row.id, @columns, is_paged: false)
 
   <data_table.Table table={@table} label="Chambers"/>
+}
+
+data TurnCells { id: Text, crew: Text, start: Text, end: Text }
+
+TurnCells is fields.Fields
+
+fn turn_cells(turn: WorkedTurn) -> TurnCells {
+  TurnCells {
+    id: "{turn.number}",
+    crew: turn.crew else "No crew",
+    start: kiln_time.date_and_clock(turn.starts_at),
+    end: turn.ends_at.map(at => kiln_time.date_and_clock(at)) else "Under way",
+  }
+}
+
+view TurnTable(turns: [WorkedTurn]) {
+  live columns = [
+    data_table.column("crew", "Crew", sortable: false),
+    data_table.column("start", "From", sortable: false),
+    data_table.column("end", "To", sortable: false),
+  ]
+  live table = data_table.table(turns.map(turn_cells), row => row.id, @columns, is_paged: false)
+
+  <data_table.Table table={@table} label="Turns"/>
 }
 
 // `report` is what a search looks through.
