@@ -41,7 +41,7 @@ pub data Look { cone: Cone, by: Text, at: Moment }
 // The chamber that's being stoked, with the latest look at each of its cones.
 pub data Fire { chamber: Size, left: Look?, right: Look?, is_ready: Bool }
 
-pub data CrewTurn { turn: Turn, crew: Text?, is_mine: Bool }
+pub data CrewTurn { turn: Turn, crew: Text?, relieves: Text?, is_mine: Bool }
 
 // `now` is the server's, so that a phone whose clock is wrong still counts down correctly.
 pub data Board {
@@ -81,9 +81,7 @@ pub fn describe(db: State, user: User, firing_id: Str, saved: Firing, now: Momen
 
   // A resting crew is never given a start that has passed.
   claim if succeeds {
-    every shown in result.turns {
-      shown.turn.starts_at >= now or saved.has_reached(shown.turn.first_chamber)
-    }
+    every shown in result.turns { shown.turn.starts_at >= now or shown.turn.has_begun }
   }
 
   log = access.entries(db, user.role, firing_id)
@@ -100,9 +98,10 @@ pub fn describe(db: State, user: User, firing_id: Str, saved: Firing, now: Momen
       chamber_row(db, saved, log, position, stint, now)
     }),
     fire: if saved.stage() is :burning { fire(db, log, saved.current()) } else { none },
-    turns: turns.of(saved, expected.stints).map(turn => CrewTurn {
+    turns: turns.of(saved, expected.stints, now).map(turn => CrewTurn {
       turn,
       crew: db.crew_name(turn.crew_id),
+      relieves: db.crew_name(turn.relieves),
       is_mine: my_crew_id is not none and turn.crew_id == my_crew_id,
     }),
     wood: woodpile.of(saved, log, expected.stints, now),
@@ -181,7 +180,7 @@ pub spec fn is_right(
     and board.stage == saved.stage()
     and (board.time_pace, board.wood_pace) == (expected.paces.time, expected.paces.wood)
     and woodpile.is_right(board.wood, saved, log, expected.stints, now)
-    and turns.are_right(board.turns.map(it => it.turn), saved, expected.stints)
+    and turns.are_right(board.turns.map(it => it.turn), saved, expected.stints, now)
     and (every shown in board.turns { names_its_crew(shown, db, user) })
     and board.chambers.size == saved.plan.chambers.size
     and (every position, row in board.chambers {

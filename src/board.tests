@@ -8,12 +8,12 @@ import ./main { play }
 import ./people { invited }
 import ./plan { Chamber }
 import ./planning { saved_plan }
-import ./village { burning, planned }
+import ./village { Shifts, burning, burning_in_shifts, planned }
 import ./leading
 
 pub fn headline(tab: BrowserTab, id: Str) -> List<Text> { tab.texts(css("#{id} h2, #{id} p")) }
 
-fn turn_rows(tab: BrowserTab) -> List<Text> {
+pub fn turn_rows(tab: BrowserTab) -> List<Text> {
   tab.texts(css("#turns li strong, #turns li small")).chunks(4).map(row => row.join(" | "))
 }
 
@@ -159,5 +159,69 @@ test "a late, quick and thrifty firing, with a long turn and a chamber that has 
     expect tab.has_text(css(".mine"), "Cedar")
     expect village.master.open_tab("/").count(css(".mine")) == 0
     expect tab.attribute(css(".kiln li:nth-child(4)"), "style") is some(up) and up.contains("75")
+  })
+}
+
+// ## Shifts
+
+test "the board lists every turn that's expected, with whom each relieves"
+    with scenarios, test_tabs {
+  play(() => {
+    Shifts { village, pine, oak, .. } = burning_in_shifts()
+    village.skip_to(10s)
+    tab = village.bo.open_tab("/")
+    expect headline(tab, "my-turn")
+      == ["Cedar is needed in 3 h 59 min", "It should relieve Pine in Firebox today at 23:00."]
+    expect turn_rows(tab) == [
+      "Pine | Firebox | stoking now | until today at 23:00",
+      "Cedar | Firebox · relieves Pine | in 3 h 59 min | today at 23:00",
+      "Pine | Firebox · relieves Cedar | in 7 h 59 min | tomorrow at 03:00",
+      "Oak | Middle | in 9 h 59 min | tomorrow at 05:00",
+      "Cedar | Middle · relieves Oak | in 13 h 59 min | tomorrow at 09:00",
+      "Pine | Top | in 15 h 59 min | tomorrow at 11:00",
+    ]
+    expect tab.has_text(css("#turns"), "The firing should end tomorrow at 15:00.")
+
+    village.replan((edit changed) => changed.chambers[1].rota = [oak, pine])
+    wait(3s)
+    expect turn_rows(tab)[2..] == [
+      "Pine | Firebox, Middle · relieves Cedar | in 7 h 59 min | tomorrow at 03:00",
+      "Oak | Middle · relieves Pine | in 11 h 59 min | tomorrow at 07:00",
+      "Pine | Top | in 15 h 59 min | tomorrow at 11:00",
+    ]
+  })
+}
+
+test "a relief isn't due before its chamber starts" with scenarios, test_tabs {
+  play(() => {
+    Shifts { village, pine, oak, .. } = burning_in_shifts()
+    village.skip_to(10s)
+    village.replan((edit changed) => {
+      changed.chambers[0].rota = [pine]
+      changed.chambers[1].rota = [pine, oak]
+    })
+
+    expect turn_rows(village.ann.open_tab("/")) == [
+      "Pine | Firebox | stoking now | until tomorrow at 05:00",
+      "Oak | Middle · relieves Pine | in 9 h 59 min | tomorrow at 05:00",
+      "Pine | Middle, Top · relieves Oak | in 13 h 59 min | tomorrow at 09:00",
+    ]
+  })
+}
+
+test "with an empty rota, the board says that no crew is on" with scenarios, test_tabs {
+  play(() => {
+    (village, is_last) = (burning(), each(false, true))
+    village.replan((edit changed) => {
+      for chamber in 0..if is_last { 3 } else { 1 } { changed.chambers[chamber].rota = [] }
+    })
+
+    for tab in [village.master.open_tab("/"), village.ann.open_tab("/")] {
+      screen = tab.screen()
+      expect tab.is_visible("no crew is on")
+      expect not screen.contains("stoking now") and not screen.contains("The last turn has begun")
+    }
+
+    expect (headline(village.master.open_tab("/"), "my-turn")[0] == "No crew is on") == is_last
   })
 }

@@ -111,12 +111,13 @@ test "if more is logged than was stacked, the wood has run out now" {
 
 test "a crew's chambers in a row are one turn" {
   var firing = lit()
-  spans =
-    turns.of(firing, of(firing, [], start).stints).map(it => (it.starts_at - start, it.has_begun))
+  spans = turns.of(firing, of(firing, [], start).stints, start)
+    .map(it => (it.starts_at - start, it.has_begun))
   expect spans == [(0s, true), (10h, false), (16h, false)]
 
   firing.plan.chambers[2].rota = ["cedar"]
-  [_, cedar] = turns.of(firing, of(firing, [], start).stints) else panic("there are two turns")
+  [_, cedar] =
+    turns.of(firing, of(firing, [], start).stints, start) else panic("there are two turns")
   expect (cedar.first_chamber, cedar.last_chamber) == (1, 2)
   expect (cedar.starts_at, cedar.ends_at) == (start + 10h, start + 20h)
 }
@@ -130,7 +131,7 @@ test "any firing has a forecast, in which no resting crew's start has passed" (
   firing = lit(minutes[..min(minutes.size, 3)].map(it => 1m * Int(it)))
   (log, now) = (reports.map(it => entry(it)), start + 1m * Int(now_minutes))
   stints = of(firing, log, now).stints
-  expect turns.of(firing, stints).all(turn => turn.has_begun or turn.starts_at >= now)
+  expect turns.of(firing, stints, now).all(turn => turn.has_begun or turn.starts_at >= now)
   expect woodpile.of(firing, log, stints, now).shortage is not some(short) or short.at >= now
 }
 
@@ -147,7 +148,13 @@ test "a kiln of any size has a forecast, lit or not" (
   firing = each(unlit, fired(unlit.plan, start, finishes))
   now = start + 1m * Int(now_minutes)
   stints = of(firing, log, now).stints
-  spans = turns.of(firing, stints).map(turn => turn.last_chamber + 1 - turn.first_chamber)
+
+  // A relief shares its first chamber with the turn before it.
+  spans = turns.of(firing, stints, now).map(turn => {
+    first = if turn.has_begun { firing.current() } else { turn.first_chamber }
+    turn.last_chamber - first + (if turn.has_begun or turn.relieves is none { 1 } else { 0 })
+  })
+
   expect spans.sum() == chambers.size - firing.finishes.size
   expect woodpile.of(firing, log, stints, now).shortage is not some(short) or short.at >= now
 }

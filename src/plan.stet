@@ -61,6 +61,15 @@ pub fn Chamber.keeps_on(self, crew_id: Text?) -> Bool {
   }
 }
 
+// The next crew in the rota, going round.
+pub fn Chamber.relief_for(self, crew_id: Text?) -> Text? {
+  if @rota.size < 2 { return none }
+  at = try @rota.find(try crew_id)
+  @rota[(at + 1) % @rota.size]
+}
+
+pub fn Plan.shift_length(self) -> Duration { 6m * @shift.units }
+
 pub fn Plan.gives_work_to(self, crew_id: Str) -> Bool {
   @chambers.any(chamber => chamber.rota.has(crew_id))
 }

@@ -1,18 +1,32 @@
 // When each crew is needed.
+import ../share/kiln_time { minute }
 import ./firing { Firing }
 import ./forecast
 import ./forecast { Stint }
+import ./plan { Plan }
 
-// A crew's time at the kiln, which runs on if it has several chambers in a row. `crew_id` is none
-// for chambers that the master hasn't given to anyone.
+// A crew's time at the kiln, from when it comes on until the next does. `crew_id` is none for a
+// stretch of chambers whose rotas are empty.
 pub data Turn {
+  number: Size,  // among the firing's turns, from 0
   crew_id: Text?,
+  relieves: Text? = none,  // the crew that hands over to it, unless the rota alone brings it on
   first_chamber: Size,
   last_chamber: Size,
   starts_at: Moment,
   ends_at: Moment,
   has_begun: Bool,
 } where first_chamber <= last_chamber
+
+pub data Relief { crew_id: Text, due_at: Moment }
+
+// Who is to relieve this turn in this chamber, which starts at `chamber_start`.
+fn relief_in(plan: Plan, chamber: Size, chamber_start: Moment, on: Turn) -> Relief? {
+  Relief {
+    crew_id: try plan.chambers[chamber].relief_for(on.crew_id),
+    due_at: max(on.starts_at + plan.shift_length(), chamber_start),
+  }
+}
 
 // The turns that have begun. One that's under way has been worked until now. If the clock was put
 // back during a turn, it ends as it starts, so that no two overlap.
@@ -22,6 +36,7 @@ pub fn worked(firing: Firing, now: Moment) -> List<Turn> {
     starts_at = turns.last()?.ends_at else start.at
     next = firing.starts.get(number + 1)
     turns.push(Turn {
+      number,
       crew_id: start.crew_id,
       first_chamber: start.chamber,
       last_chamber: max(next?.chamber else firing.current(), start.chamber),
@@ -34,69 +49,132 @@ pub fn worked(firing: Firing, now: Moment) -> List<Turn> {
   turns
 }
 
-pub fn of(firing: Firing, stints: [Stint]) -> List<Turn> {
+// The turn that's under way, if the kiln is burning, and then those that are expected.
+pub fn of(firing: Firing, stints: [Stint], now: Moment) -> List<Turn> {
   proved require forecast.climbs_from(firing.current(), stints)
   proved require stints.is_empty() or firing.current() + stints.size <= firing.plan.chambers.size
-  claim are_right(result, firing, stints)
 
-  // No chamber is left without a turn, or given two.
-  claim every stint in stints {
-    any i, turn in result {
-      turn.includes(stint.chamber)
-        and every j, other in result { j == i or not other.includes(stint.chamber) }
-    }
-  }
-
+  first = stints.first() else return []
   var turns = List<Turn>()
-  for done, stint in stints {
-    invariant are_right(turns, firing, stints[..done])
-
-    crew_id = firing.plan.chambers[stint.chamber].rota.first()
-    if not turns.is_empty() and turns[turns.size - 1].crew_id == crew_id {
-      edit turn = turns[turns.size - 1]
-      turn.last_chamber = stint.chamber
-      turn.ends_at = stint.ends_at
+  var on = worked(firing, now).last() else opening(0, firing.plan, first)
+  for stint in stints {
+    if firing.plan.chambers[stint.chamber].keeps_on(on.crew_id) {
+      on = Turn { ..on, last_chamber: stint.chamber, ends_at: stint.ends_at }
     } else {
-      turns.push(Turn {
-        crew_id,
+      turns.push(on)
+      on = opening(on.number + 1, firing.plan, stint)
+    }
+
+    while relief_in(firing.plan, stint.chamber, stint.starts_at, on) is some(relief)
+        and minute(relief.due_at) < minute(stint.ends_at) {
+      starts_at = max(relief.due_at, now)
+      turns.push(Turn { ..on, ends_at: starts_at })
+      on = Turn {
+        number: on.number + 1,
+        crew_id: relief.crew_id,
+        relieves: on.crew_id,
         first_chamber: stint.chamber,
         last_chamber: stint.chamber,
-        starts_at: stint.starts_at,
+        starts_at,
         ends_at: stint.ends_at,
-        has_begun: firing.has_reached(stint.chamber),
-      })
+        has_begun: false,
+      }
     }
   }
 
-  turns
+  turns + [on]
+}
+
+// The turn of a rota's first crew, if it comes on as its chamber starts.
+fn opening(number: Size, plan: Plan, stint: Stint) -> Turn {
+  Turn {
+    number,
+    crew_id: plan.chambers[stint.chamber].rota.first(),
+    first_chamber: stint.chamber,
+    last_chamber: stint.chamber,
+    starts_at: stint.starts_at,
+    ends_at: stint.ends_at,
+    has_begun: false,
+  }
 }
 
 // ## What's proved
 
 pub spec fn Turn.includes(self, chamber: Int) -> Bool { @first_chamber <= chamber <= @last_chamber }
 
-// The turns take the forecast's chambers in order, from the first to the last, and a new turn
-// begins just where the crew changes.
-pub spec fn are_right(turns: [Turn], firing: Firing, stints: [Stint]) -> Bool {
-  if turns.is_empty() { return stints.is_empty() }
-  turns[0].first_chamber == firing.current()
-    and turns[turns.size - 1].last_chamber == firing.current() + stints.size - 1
-    and (every i in 1..turns.size {
-      turns[i].first_chamber == turns[i - 1].last_chamber + 1
-        and turns[i].crew_id != turns[i - 1].crew_id
-    })
-    and every turn in turns { follows_its_chambers(turn, firing, stints) }
+pub spec fn are_right(turns: [Turn], firing: Firing, stints: [Stint], now: Moment) -> Bool {
+  if stints.is_empty() { return turns.is_empty() }
+  not turns.is_empty()
+    and is_first(turns[0], firing, stints[0], now)
+    and (every turn in turns { is_on_by_the_rota(turn, firing, stints) })
+    and (every i in 1..turns.size { follows(turns[i], turns[i - 1], firing, stints, now) })
+    and turns[turns.size - 1].last_chamber == stints[stints.size - 1].chamber
+    and runs_to_the_end(turns[turns.size - 1], firing, stints)
 }
 
-// A turn starts with its first chamber and ends with its last, and they're all its crew's.
-spec fn follows_its_chambers(turn: Turn, firing: Firing, stints: [Stint]) -> Bool {
-  (first, last) = (turn.first_chamber - firing.current(), turn.last_chamber - firing.current())
-  0 <= first <= last < stints.size
-    and turn.last_chamber < firing.plan.chambers.size
-    and turn.starts_at == stints[first].starts_at
-    and turn.ends_at == stints[last].ends_at
-    and turn.has_begun == firing.has_reached(turn.first_chamber)
-    and every chamber in turn.first_chamber..=turn.last_chamber {
-      firing.plan.chambers[chamber].rota.first() == turn.crew_id
+// It's the turn that's under way. Until the lighting, it's that of the first rota's first crew.
+spec fn is_first(turn: Turn, firing: Firing, stint: Stint, now: Moment) -> Bool {
+  match worked(firing, now).last() {
+    some(on) => turn.first_chamber == on.first_chamber
+      and on == Turn { ..turn, last_chamber: on.last_chamber, ends_at: on.ends_at }
+    none => turn.number == 0 and opens(turn, firing, stint)
+  }
+}
+
+spec fn opens(turn: Turn, firing: Firing, stint: Stint) -> Bool {
+  turn.crew_id == firing.plan.chambers[stint.chamber].rota.first()
+    and turn.relieves is none
+    and turn.first_chamber == stint.chamber
+    and turn.starts_at == stint.starts_at
+    and not turn.has_begun
+}
+
+// The crew is in the rota of each chamber that's left of its turn, and no relief is expected before
+// the last of them.
+spec fn is_on_by_the_rota(turn: Turn, firing: Firing, stints: [Stint]) -> Bool {
+  firing.current() <= turn.last_chamber < firing.current() + stints.size and every stint in stints {
+    if turn.includes(stint.chamber) {
+      firing.plan.chambers[stint.chamber].keeps_on(turn.crew_id)
+        and (stint.chamber == turn.last_chamber or not is_relieved(turn, firing, stint))
     }
+  }
+}
+
+// A turn starts as the one before it ends. It's that one's relief, if that's expected, or else the
+// first crew of a rota which that one isn't in.
+spec fn follows(turn: Turn, before: Turn, firing: Firing, stints: [Stint], now: Moment) -> Bool {
+  stint = stints.get(turn.first_chamber - firing.current()) else return false
+  chamber = firing.plan.chambers[stint.chamber]
+  turn.number == before.number + 1
+    and turn.starts_at == before.ends_at
+    and not turn.has_begun
+    and if turn.relieves is none {
+      turn.first_chamber == before.last_chamber + 1
+        and runs_to_the_end(before, firing, stints)
+        and not chamber.keeps_on(before.crew_id)
+        and opens(turn, firing, stint)
+    } else {
+      turn.first_chamber == before.last_chamber
+        and is_relieved(before, firing, stint)
+        and turn.relieves == before.crew_id
+        and turn.crew_id == chamber.relief_for(before.crew_id)
+        and turn.starts_at == max(relief_due(before, firing, stint.starts_at), now)
+    }
+}
+
+spec fn runs_to_the_end(turn: Turn, firing: Firing, stints: [Stint]) -> Bool {
+  stint = stints.get(turn.last_chamber - firing.current()) else return false
+  turn.ends_at == stint.ends_at and not is_relieved(turn, firing, stint)
+}
+
+// By the clock on the wall, a relief is due before the chamber's expected end.
+spec fn is_relieved(turn: Turn, firing: Firing, stint: Stint) -> Bool {
+  end_ms = stint.ends_at.ms() - stint.ends_at.ms().floor_mod(60_000)
+  firing.plan.chambers[stint.chamber].rota.size > 1
+    and relief_due(turn, firing, stint.starts_at).ms() < end_ms
+}
+
+// The shift is in tenths of an hour, and no pace stretches it.
+spec fn relief_due(turn: Turn, firing: Firing, chamber_start: Moment) -> Moment {
+  max(turn.starts_at + 360s * firing.plan.shift.units, chamber_start)
 }

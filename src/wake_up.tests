@@ -1,6 +1,7 @@
 test "a call that an older release noted isn't made again, and is given the forecast's time" {
   now = Moment.epoch()
   turn = Turn {
+    number: 1,
     crew_id: "cedar",
     first_chamber: 1,
     last_chamber: 1,

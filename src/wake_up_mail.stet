@@ -133,7 +133,7 @@ fn outlook_at(db: State, now: Moment) -> Outlook? {
   Outlook {
     firing_id,
     firing,
-    turns: turns.of(firing, stints),
+    turns: turns.of(firing, stints, now),
     wood: woodpile.of(firing, log, stints, now),
   }
 }
@@ -210,23 +210,27 @@ fn call_letter(db: State, user_id: Str, now: Moment) -> Letter? {
   if not wake_up.is_still_wanted(turn, db.notice_for(user_id), now) { return none }
 
   crew = try db.crew_name(crew_id)
-  chamber = outlook.firing.plan.chambers[turn.first_chamber].name
-  start = wording.when(turn.starts_at, now)
   wood = match outlook.wood.shortage {
     some(short) => "The wood is expected to be {wording.bundles(short.bundles)} short."
     none => "The wood should last."
   }
 
-  note = wake_up.note_for(outlook.firing_id, turn)
-  if turn.has_begun {
-    Letter { subject: "{crew} is needed now", text: "{chamber} started {start}.\n{wood}", note }
-  } else {
-    Letter {
-      subject: "{crew} is needed {start}",
-      text: "{chamber} should start {start}.\n{wood}",
-      note,
-    }
+  start = if turn.has_begun { "now" } else { wording.when(turn.starts_at, now) }
+  Letter {
+    subject: "{crew} is needed {start}",
+    text: "{reason(outlook.firing, turn, now)}\n{wood}",
+    note: wake_up.note_for(outlook.firing_id, turn),
   }
+}
+
+// Why the crew is needed.
+fn reason(firing: Firing, turn: Turn, now: Moment) -> Text {
+  if turn.has_begun and firing.started_at(firing.current()) is some(at) {
+    return "{firing.plan.chambers[firing.current()].name} started {wording.when(at, now)}."
+  }
+
+  chamber = firing.plan.chambers[turn.first_chamber].name
+  "{chamber} should start {wording.when(turn.starts_at, now)}."
 }
 
 // Returns the letter that was sent, if there was one to send.
@@ -281,7 +285,7 @@ spec fn is_right(
   stints = forecast.of(saved, log, now).stints
   outlook.firing_id == firing_id
     and outlook.firing == saved
-    and turns.are_right(outlook.turns, saved, stints)
+    and turns.are_right(outlook.turns, saved, stints, now)
     and woodpile.is_right(outlook.wood, saved, log, stints, now)
 }
 

@@ -32,7 +32,7 @@ fn crew_message(board: Board) -> Message {
   crew = board.my_crew else return message_for_anyone(board)
   mine = board.turns.first_where(it => it.is_mine) else return Message {
     title: "{crew} can rest",
-    detail: "Your crew has no more chambers in this firing.",
+    detail: "Your crew has no more turns in this firing.",
   }
 
   if mine.turn.has_begun {
@@ -51,6 +51,10 @@ fn message_for_anyone(board: Board) -> Message {
   }
 
   end = board.turns.last()?.turn.ends_at else board.now
+  if board.turns.first()?.crew is none {
+    return Message { title: "No crew is on", detail: "The firing should end {wording.when(end, board.now)}.", tone: :urgent }
+  }
+
   Message {
     title: "The last turn has begun",
     detail: "It should end {wording.when(end, board.now)}.",
@@ -61,7 +65,10 @@ fn call_for(next: CrewTurn, board: Board) -> Message {
   (start, chamber) = (next.turn.starts_at, board.chambers[next.turn.first_chamber].name)
   Message {
     title: "{next.crew else "A crew"} is needed {wording.countdown(start, board.now)}",
-    detail: "{chamber} should start {wording.when(start, board.now)}.",
+    detail: match next.relieves {
+      some(crew) => "It should relieve {crew} in {chamber} {wording.when(start, board.now)}."
+      none => "{chamber} should start {wording.when(start, board.now)}."
+    },
   }
 }
 

@@ -3,6 +3,7 @@ import widgets/toasts
 import ../../share/wording
 import ../../src/board { Board, CrewTurn }
 import ../../src/stoking
+import ../../src/turns { Turn }
 
 pub view TurnList(board: Board) {
   live last_end = board.turns.last()?.turn.ends_at else board.now
@@ -10,7 +11,7 @@ pub view TurnList(board: Board) {
   <section id="turns">
     <h2>"Who's on when"</h2>
     <ol class="list">
-      for shown in board.turns key shown.turn.first_chamber {
+      for shown in board.turns key shown.turn.number {
         <TurnRow shown={shown} board={board}/>
       }
     </ol>
@@ -24,16 +25,16 @@ pub view TurnList(board: Board) {
 
 view TurnRow(shown: CrewTurn, board: Board) {
   turn = shown.turn
-  chambers = board.chambers[turn.first_chamber..turn.last_chamber + 1].map(it => it.name)
+  chambers = chambers_left(turn, board).join(", ")
 
   <li class.mine={shown.is_mine}>
     <div>
       <strong>{shown.crew else "No crew yet"}</strong>
-      <small>{chambers.join(", ")}</small>
+      <small>{chambers} if shown.relieves is some(crew) and not turn.has_begun { " · relieves {crew}" }</small>
     </div>
     <div class="due">
       if turn.has_begun {
-        <strong class="primary">"stoking now"</strong>
+        <strong class="primary">{if shown.crew is none { "no crew is on" } else { "stoking now" }}</strong>
         <small>"until {wording.when(turn.ends_at, board.now)}"</small>
       } else {
         <strong>{wording.countdown(turn.starts_at, board.now)}</strong>
@@ -41,6 +42,13 @@ view TurnRow(shown: CrewTurn, board: Board) {
       }
     </div>
   </li>
+}
+
+// This leaves out a chamber in which the crew is to be relieved as soon as it starts.
+fn chambers_left(turn: Turn, board: Board) -> List<Text> {
+  board.chambers[turn.first_chamber..turn.last_chamber + 1]
+    .filter(it => it.heat is :burning or (it.heat is :cold and it.starts_at != turn.ends_at))
+    .map(it => it.name)
 }
 
 pub view WoodFigures(board: Board) {
