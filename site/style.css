@@ -53,6 +53,7 @@ form.plan { max-width: 58rem }
 #uncounted li { display: flex; flex-wrap: wrap; gap: .5rem 1rem; align-items: center; justify-content: space-between }
 #uncounted p { margin: 0 }
 
+#turns > button { margin-block: .5rem }
 #turns small { white-space: normal }
 #turns .due { flex: none; text-align: end }
 #turns .mine { padding-inline-start: .75rem; box-shadow: inset 3px 0 var(--primary) }

@@ -225,3 +225,34 @@ test "with an empty rota, the board says that no crew is on" with scenarios, tes
     expect (headline(village.master.open_tab("/"), "my-turn")[0] == "No crew is on") == is_last
   })
 }
+
+test "a long list is folded, but each crew's next turn shows" with scenarios, test_tabs {
+  play(() => {
+    Shifts { village, pine, cedar, .. } = burning_in_shifts()
+    village.skip_to(10s)
+    village.replan((edit changed) => {
+      changed.shift = 1.0
+      changed.chambers[0].rota = [pine]
+    })
+
+    // Pine is on, and its next turn is the eighth of these, which is too few to fold.
+    tab = village.ann.open_tab("/")
+    expect turn_rows(tab).size == 8 and tab.count(css("#turns button")) == 0
+
+    village.replan((edit changed) => changed.chambers[1].hours = 9.0)
+    wait(3s)
+    expect turn_rows(tab)[5..] == [
+      "Oak | Middle · relieves Cedar | in 13 h 59 min | tomorrow at 09:00",
+      "Pine | Top | in 18 h 59 min | tomorrow at 14:00",
+    ]
+
+    village.replan((edit changed) => changed.chambers[0].rota = [pine, cedar])
+    wait(3s)
+    expect turn_rows(tab)[6..]
+      == ["Oak | Middle · relieves Cedar | in 9 h 59 min | tomorrow at 05:00"]
+    tab.click("Show all 20 turns")
+    expect turn_rows(tab).size == 20
+    tab.click("Show fewer turns")
+    expect turn_rows(tab).size == 7
+  })
+}

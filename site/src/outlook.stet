@@ -6,21 +6,40 @@ import ../../src/stoking
 import ../../src/turns { Turn }
 
 pub view TurnList(board: Board) {
+  var is_unfolded = false
+  live few = folded(board.turns)
   live last_end = board.turns.last()?.turn.ends_at else board.now
 
   <section id="turns">
     <h2>"Who's on when"</h2>
     <ol class="list">
-      for shown in board.turns key shown.turn.number {
+      for shown in if @is_unfolded { board.turns } else { @few } key shown.turn.number {
         <TurnRow shown={shown} board={board}/>
       }
     </ol>
+    if @few.size < board.turns.size {
+      <button class="small" aria-expanded={@is_unfolded} on.click={@is_unfolded = not @is_unfolded}>
+        if @is_unfolded { "Show fewer turns" } else { "Show all {board.turns.size.with_commas()} turns" }
+      </button>
+    }
     <p class="muted">
       "The firing should end {wording.when(@last_end, board.now)}. "
       {pace_sentence(board.time_pace, "time")}
     </p>
     if board.my_crew is not none { <a href="/account">"Choose how you're woken"</a> }
   </section>
+}
+
+// Of a long list, this keeps the first few turns and each crew's next.
+fn folded(all: [CrewTurn]) -> List<CrewTurn> {
+  if all.size <= 8 { return all }
+  var kept = List<CrewTurn>(), listed = Set<Text?>()
+  for i, shown in all {
+    if i < 6 or not listed.has(shown.turn.crew_id) { kept.push(shown) }
+    if not shown.turn.has_begun { listed.add(shown.turn.crew_id) }
+  }
+
+  kept
 }
 
 view TurnRow(shown: CrewTurn, board: Board) {
