@@ -53,6 +53,11 @@ form.plan { max-width: 58rem }
 #uncounted li { display: flex; flex-wrap: wrap; gap: .5rem 1rem; align-items: center; justify-content: space-between }
 #uncounted p { margin: 0 }
 
+#handover { display: flex; flex-wrap: wrap; gap: .5rem 1rem; align-items: center; margin: 1rem 0 }
+#handover p { flex: 1 1 16rem; margin: 0 }
+#handover button { height: auto; min-height: 3rem; white-space: normal; overflow-wrap: anywhere }
+@media (width < 40rem) { #handover button { width: 100% } }
+
 #turns > button { margin-block: .5rem }
 #turns small { white-space: normal }
 #turns .due { flex: none; text-align: end }

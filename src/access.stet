@@ -17,6 +17,7 @@ pub table Action | least: Role | refusal: Str {
   light          | :master     | "Only the kiln master can light the kiln."
   finish         | :master     | "Only the kiln master can finish a chamber."
   declare_count  | :master     | "Only the kiln master can declare a count right."
+  hand_over      | :master     | "Only the relief or the kiln master can hand the fire over."
   stop           | :master     | "Only the kiln master can end a firing."
   strike_others  | :master     | "Only the kiln master can strike out someone else's entry."
   see_phones     | :master     | "Only the kiln master can see phone numbers."
@@ -82,6 +83,12 @@ pub fn entry_to_strike(db: State, user_id: Str, rank: Int, key: (Text, Text)) ->
   entry = db.log.get(key) else fail calls.not_found("There's no such entry in the log.")
   if not may_strike(user_id, rank, entry) { fail calls.forbidden(Action.strike_others.refusal) }
   entry
+}
+
+// Anyone in the relief may take the fire over, and a master may hand it to whichever crew.
+pub fn may_hand_to(db: State, user_id: Str, rank: Int, firing: Firing, crew_id: Str) -> Bool {
+  is_in_relief = firing.relief_id() == crew_id and db.crew_of.get(user_id) == crew_id
+  may(rank, if is_in_relief { :stoke } else { :hand_over })
 }
 
 // This is the only way to read a number. It's none for anyone but its owner and the masters.

@@ -12,6 +12,7 @@ import ./village { Village, burning }
 import ./waking { Waking }
 import ./crews
 import ./leading { Count }
+import ./relieving
 import ./stoking
 import ./board
 
@@ -82,6 +83,7 @@ fn try_writes(village: Village, outsider: TestClient) {
   _ = outsider.post_call(Server.planning.update(id, Edit.of(spring_plan(), spring_plan())))
   _ = outsider.post_call(Server.stoking.check_in(id, CheckIn { chamber: 0, bundles: 1 }))
   _ = outsider.post_call(Server.leading.finish(id, 0))
+  _ = outsider.post_call(Server.relieving.hand_over(id, 0, "crew"))
   _ = outsider.post_call(Server.leading.declare_count(id, Seen.of(Count { chamber: 0, logged: 0 })))
 }
 
@@ -92,7 +94,7 @@ const not_for_newcomers = """
 
 const not_for_stokers = """
   /_calls/* except /_calls/account/* /_calls/reset/* /_calls/session /_calls/sign_out /_calls/waking/*
-  /_calls/board/* /_calls/crews/roster /_calls/records/* /_calls/stoking/*
+  /_calls/board/* /_calls/crews/roster /_calls/records/* /_calls/relieving/* /_calls/stoking/*
   """
 
 // This is called for each of two users, on one server. If the test can't make an export work, it
@@ -100,14 +102,15 @@ const not_for_stokers = """
 fn set_up_users(name: Str) -> Customer {
   (master, newcomer) = (signed_in("master"), joined("new-{name}"))
   (stoker, stoker_id) = invited(name)
-  master.send(Server.crews.assign(stoker_id, master.send(Server.crews.add("Crew {name}"))))
+  rota = ["First {name}", "Crew {name}"].map(crew => master.send(Server.crews.add(crew)))
+  master.send(Server.crews.assign(stoker_id, rota[1]))
   (signed_out, _) = invited("old-{name}")
   expect signed_out.post("/_calls/sign_out", "").status() == 204
   (leaver, leaver_id) = invited("left-{name}", :master)
   master.send(Server.people.set_disabled(leaver_id, true))
   master.send(Server.people.invite("Unsure", "unsure-{name}@example.com", :stoker))
   master.send(Server.people.withdraw(id_of(master, "unsure-{name}")))
-  fire_a_chamber(master, stoker)
+  fire_a_chamber(master, stoker, rota)
   Customer {
     people: [copy stoker],
     staff: [master],
@@ -122,12 +125,15 @@ fn set_up_users(name: Str) -> Customer {
 }
 
 // Sends each call that only works at the right moment, and leaves the kiln free for the next user.
-fn fire_a_chamber(master: TestClient, stoker: TestClient) {
+fn fire_a_chamber(master: TestClient, stoker: TestClient, rota: [Text]) {
   discarded = master.send(Server.planning.create(spring_plan()))
   master.send(Server.planning.discard(discarded, Seen.of(spring_plan())))
   id = master.send(Server.planning.create(spring_plan()))
-  _ = master.send(Server.planning.update(id, Edit.of(spring_plan(), spring_plan())))
+  var with_crews = spring_plan()
+  with_crews.chambers[0].rota = rota
+  _ = master.send(Server.planning.update(id, Edit.of(spring_plan(), with_crews)))
   master.send(Server.leading.light(id))
+  stoker.send(Server.relieving.hand_over(id, 0, rota[1]))
   stoker.send(Server.stoking.check_in(id, CheckIn { chamber: 0, left: :bent, right: :bent }))
   stoker.send(Server.stoking.bring_wood(id, 20))
   delivery = master.send(Server.board.latest())?.recent[0].id else panic("it's on the board")

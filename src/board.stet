@@ -43,6 +43,12 @@ pub data Fire { chamber: Size, left: Look?, right: Look?, is_ready: Bool }
 
 pub data CrewTurn { turn: Turn, crew: Text?, relieves: Text?, is_mine: Bool }
 
+// A crew that the reader may hand the fire to.
+pub data Taker { key id: Text, name: Text, is_my_relief: Bool }
+
+// Who is to relieve the turn with this number, which is under way.
+pub data Handover { turn: Size, relief: Text, due_at: Moment, takers: List<Taker> }
+
 // `now` is the server's, so that a phone whose clock is wrong still counts down correctly.
 pub data Board {
   firing_id: Text,
@@ -53,6 +59,7 @@ pub data Board {
   chambers: List<ChamberRow>,
   fire: Fire?,
   turns: List<CrewTurn>,
+  handover: Handover?,
   wood: Woodpile,
   time_pace: Int,
   wood_pace: Int,
@@ -104,12 +111,29 @@ pub fn describe(db: State, user: User, firing_id: Str, saved: Firing, now: Momen
       relieves: db.crew_name(turn.relieves),
       is_mine: my_crew_id is not none and turn.crew_id == my_crew_id,
     }),
+    handover: handover(db, user, saved, now),
     wood: woodpile.of(saved, log, expected.stints, now),
     time_pace: expected.paces.time,
     wood_pace: expected.paces.wood,
     recent: log_lines.newest(db, user, firing_id, count: 5),
     my_crew: db.crew_name(my_crew_id),
     may_lead: access.may(user.role, :finish),
+  }
+}
+
+fn handover(db: State, user: User, saved: Firing, now: Moment) -> Handover? {
+  (relief, burning) = (try turns.relief(saved, now), try saved.burning_chamber())
+  Handover {
+    turn: saved.starts.size - 1,
+    relief: try db.crew_name(relief.crew_id),
+    due_at: relief.due_at,
+    takers: burning.rota
+      .filter(id => saved.can_hand_to(id) and access.may_hand_to(db, user.id, user.role, saved, id))
+      .filter_map(id => Taker {
+        id,
+        name: try db.crew_name(id),
+        is_my_relief: id == relief.crew_id and db.crew_of.get(user.id) == id,
+      }),
   }
 }
 

@@ -1,12 +1,13 @@
 // One firing of the kiln, as it's saved. A chamber goes by its position in the plan, from 0 at the
 // bottom of the hill.
 import server/store
-import ./plan { Plan }
+import ./plan { Chamber, Plan }
 
 pub data Finish { at: Moment, master_id: Text }
 
-// A crew coming on, which ends the turn before. `crew_id` is none for a stretch with no crew.
-pub data TurnStart { crew_id: Text?, chamber: Size, at: Moment }
+// A crew coming on, which ends the turn before. `crew_id` is none for a stretch with no crew. `by`
+// is whoever pressed for a handover, and is none if the rota alone brought the crew on.
+pub data TurnStart { crew_id: Text?, chamber: Size, at: Moment, by: Text? = none }
 
 // `finishes` has the master's word on each chamber so far, so there's no way to write down a
 // finished chamber above an unfinished one. In the same way, `starts` can't hold a gap.
@@ -92,6 +93,36 @@ pub fn Firing.replanned(self, new_plan: Plan, at: Moment) -> Firing {
 
   if @lit_at is none { return Firing { ..self, plan: new_plan } }
   Firing { ..self, plan: new_plan, starts: with_crew_on(@starts, new_plan, @current(), at) }
+}
+
+pub fn Firing.handed_over(self, crew_id: Text, by: Text, at: Moment) -> Firing {
+  require @can_hand_to(crew_id)
+
+  Firing { ..self, starts: @starts + [TurnStart { crew_id, chamber: @current(), at, by }] }
+}
+
+pub fn Firing.burning_chamber(self) -> read Chamber? {
+  if @stage() is :burning { @plan.chambers.get(@current()) } else { none }
+}
+
+// The rules and the code share this and the next, so each has a claim of its own.
+pub fn Firing.can_hand_to(self, crew_id: Str) -> Bool {
+  claim result
+    == (@stage() is :burning
+      and @plan.chambers[@finishes.size].rota.has(crew_id)
+      and @starts[@starts.size - 1].crew_id != crew_id)
+
+  @burning_chamber()?.rota.has(crew_id) == true and @starts.last()?.crew_id != crew_id
+}
+
+pub fn Firing.relief_id(self) -> Text? {
+  claim result == if @stage() is :burning {
+    @plan.chambers[@finishes.size].relief_for(@starts[@starts.size - 1].crew_id)
+  } else {
+    none
+  }
+
+  @burning_chamber()?.relief_for(@starts.last()?.crew_id)
 }
 
 pub fn Firing.was_worked_by(self, crew_id: Str) -> Bool { @starts.any(it => it.crew_id == crew_id) }

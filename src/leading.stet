@@ -129,7 +129,7 @@ export mutation stop(edit db: State, edit tx: Tx, firing_id: Text) {
   db.firings.put(firing_id, Firing { ..saved, stopped_at: tx.now })
 }
 
-fn check_is_burning(saved: Firing) {
+pub fn check_is_burning(saved: Firing) {
   if saved.stage() is :planned { fail calls.invalid("The kiln hasn't been lit yet.") }
   if not saved.is_open() { fail calls.invalid("This firing is over.") }
 }

@@ -9,6 +9,7 @@ import ./leading
 import ./people
 import ./planning
 import ./records
+import ./relieving
 import ./reset
 import ./state { database }
 import ./stoking
@@ -31,6 +32,7 @@ pub fn add(edit router: backend.Router) {
   people.add_routes(edit router)
   planning.add_routes(edit router)
   records.add_routes(edit router)
+  relieving.add_routes(edit router)
   reset.add_routes(edit router)
   stoking.add_routes(edit router)
   waking.add_routes(edit router)

@@ -47,7 +47,19 @@ pub fn keeps_crews_that_worked(before: State, after: State) -> Bool {
 // ## Firings
 
 pub fn master_leads(before: State, after: State, tx: Tx) -> Bool {
-  after.firings.all_changes(before.firings, (_, _, _) => is_master(tx))
+  after.firings.all_changes(before.firings, (_, old_firing, new_firing) => {
+    (some(earlier), some(later)) = (old_firing, new_firing) else return is_master(tx)
+    is_master(tx) or (tx.role >= Role.stoker.rank()
+      and is_handover(earlier, later, tx)
+      and later.starts.last()?.crew_id == earlier.relief_id()
+      and before.crew_of.get(tx.user_id) == earlier.relief_id())
+  })
+}
+
+// Another crew of the rota has come on in the caller's name, and that's all.
+fn is_handover(earlier: Firing, later: Firing, tx: Tx) -> Bool {
+  crew_id = later.starts.last()?.crew_id else return false
+  earlier.can_hand_to(crew_id) and later == earlier.handed_over(crew_id, tx.user_id, tx.now)
 }
 
 fn finish_count(firing: Firing?) -> Int { firing?.finishes.size else 0 }
@@ -104,10 +116,11 @@ pub fn keeps_turns(before: State, after: State, tx: Tx) -> Bool {
 }
 
 // That the crew that's on is in the rota is part of a Firing's type. This says when it may change.
-pub fn changes_crews_by_the_rota(before: State, after: State) -> Bool {
+pub fn changes_crews_by_the_rota(before: State, after: State, tx: Tx) -> Bool {
   after.firings.all_changes(before.firings, (_, old_firing, new_firing) => {
     (some(earlier), some(later)) = (old_firing, new_firing) else return true
     start = later.starts.get(earlier.starts.size) else return true
+    if start.by is not none { return is_handover(earlier, later, tx) }
     burning = later.plan.chambers.get(later.current()) else return false
     must_go = earlier.starts.last() is not some(on) or not burning.keeps_on(on.crew_id)
     must_go and start.crew_id == burning.rota.first()

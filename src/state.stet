@@ -106,7 +106,7 @@ pub State is saved_state.Stored {
     proved require kept_working_crews
 
     kept_masters_word = tx.keeps_rule(
-      "only a master plans or changes a firing",
+      "only a master plans or changes a firing, except that its relief can take over",
       rules.master_leads(before, after, tx),
     )
     proved require kept_masters_word
@@ -142,8 +142,8 @@ pub State is saved_state.Stored {
     proved require kept_turns
 
     kept_rota = tx.keeps_rule(
-      "the crew only changes as the rota says",
-      rules.changes_crews_by_the_rota(before, after),
+      "the crew only changes as the rota says, or by a handover",
+      rules.changes_crews_by_the_rota(before, after, tx),
     )
     proved require kept_rota
 

@@ -187,6 +187,36 @@ test "a crew only goes if it isn't in the rota, and then the first comes on" {
     .contains("rota says")
 }
 
+test "a stoker only changes a firing by taking over as its relief" {
+  var (before, firing) = with_rota(["pine", "cedar", "oak"])
+  for (user_id, crew_id) in [("bo", "cedar"), ("newcomer", "cedar"), ("cy", "oak")] {
+    before.crew_of.put(user_id, crew_id)
+  }
+
+  (by, to) = (each("master", "bo", "cy", "ann", "newcomer"), each("cedar", "oak"))
+  rule = broken_by_saving(by, before, firing.handed_over(to, by, word.at))
+  expect if by == "master" or (by, to) == ("bo", "cedar") {
+    rule == ""
+  } else {
+    rule.contains("only a master")
+  }
+}
+
+test "a handover is in the presser's name, to another crew, and changes nothing else" {
+  var (before, firing) = with_rota(["pine", "cedar"])
+  before.crew_of.put("bo", "cedar")
+  by = each("master", "bo")
+  var changed = firing.handed_over("cedar", by, word.at)
+  match each(0..3) {
+    0 => changed.starts[1].by = "di"
+    1 => changed.starts[1].crew_id = "pine"
+    else => changed.plan.stock = 1
+  }
+
+  expect broken_by_saving(by, before, changed)
+    .contains(if by == "bo" { "only a master" } else { "by a handover" })
+}
+
 test "a firing is only added once the others are over" {
   var before = midway()
   next = Firing { plan: spring_plan() }

@@ -20,6 +20,13 @@ pub data Turn {
 
 pub data Relief { crew_id: Text, due_at: Moment }
 
+// Who is to relieve the crew that's on, whether or not that's expected before the chamber ends.
+pub fn relief(firing: Firing, now: Moment) -> Relief? {
+  if firing.stage() is not :burning { return none }
+  chamber_start = try firing.started_at(firing.current())
+  relief_in(firing.plan, firing.current(), chamber_start, try worked(firing, now).last())
+}
+
 // Who is to relieve this turn in this chamber, which starts at `chamber_start`.
 fn relief_in(plan: Plan, chamber: Size, chamber_start: Moment, on: Turn) -> Relief? {
   Relief {
@@ -38,6 +45,7 @@ pub fn worked(firing: Firing, now: Moment) -> List<Turn> {
     turns.push(Turn {
       number,
       crew_id: start.crew_id,
+      relieves: if start.by is none { none } else { turns.last()?.crew_id },
       first_chamber: start.chamber,
       last_chamber: max(next?.chamber else firing.current(), start.chamber),
       starts_at,
@@ -65,13 +73,13 @@ pub fn of(firing: Firing, stints: [Stint], now: Moment) -> List<Turn> {
       on = opening(on.number + 1, firing.plan, stint)
     }
 
-    while relief_in(firing.plan, stint.chamber, stint.starts_at, on) is some(relief)
-        and minute(relief.due_at) < minute(stint.ends_at) {
-      starts_at = max(relief.due_at, now)
+    while relief_in(firing.plan, stint.chamber, stint.starts_at, on) is some(next)
+        and minute(next.due_at) < minute(stint.ends_at) {
+      starts_at = max(next.due_at, now)
       turns.push(Turn { ..on, ends_at: starts_at })
       on = Turn {
         number: on.number + 1,
-        crew_id: relief.crew_id,
+        crew_id: next.crew_id,
         relieves: on.crew_id,
         first_chamber: stint.chamber,
         last_chamber: stint.chamber,

@@ -1,6 +1,7 @@
 // The people and the firing that most scenes begin with.
 import calls { Edit }
 import server/scenarios { TestClient, move_clock }
+import ../share/kiln_time
 import ./account { signed_in }
 import ./board { Board }
 import ./crews
@@ -9,6 +10,7 @@ import ./leading
 import ./people { invited }
 import ./plan { Plan }
 import ./planning { saved_plan, spring_plan }
+import ./relieving
 import ./stoking
 
 // Ann is in Pine, which has the firebox and the top chamber. Bo is in Cedar, which has the middle.
@@ -75,6 +77,16 @@ pub fn Village.finish(self, chamber: Int) {
 pub fn Village.fire_chamber(self, chamber: Size, bundles: Burned = 0) {
   @check_in(@ann, CheckIn { chamber, bundles, left: :bent, right: :bent })
   @finish(chamber)
+}
+
+// This is a press from a screen that's up to date.
+pub fn Village.hand_over(self, by: TestClient, crew_id: Text) {
+  by.send(Server.relieving.hand_over(@firing_id, @board().turns[0].turn.number, crew_id))
+}
+
+// Each turn that's left, as in "Pine until 23:00".
+pub fn Village.turn_ends(self) -> List<Text> {
+  @board().turns.map(it => "{it.crew else "Nobody"} until {kiln_time.clock(it.turn.ends_at)}")
 }
 
 pub fn Village.replan(self, change: fn(edit Plan)) {

@@ -4,6 +4,7 @@ import ../../src/account
 import ../../src/board { Board }
 import ./check_in_form { CheckInForm }
 import ./fire_panel { BeforeLighting, FirePanel, MasterMenu }
+import ./handover_panel { HandoverPanel }
 import ./headlines { CrewHeadline, WoodHeadline }
 import ./kiln_picture { KilnPicture, PlainKiln }
 import ./layout { Shell }
@@ -52,6 +53,7 @@ view FiringBoard(board: Board) {
   if @is_open {
     <div class="headlines"><CrewHeadline board={board}/><WoodHeadline board={board}/></div>
     <UncountedList board={board}/>
+    <HandoverPanel board={board}/>
   }
   <KilnPicture board={board}/>
   <div class="board">
