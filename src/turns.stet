@@ -9,6 +9,7 @@ import ./plan { Plan }
 // stretch of chambers whose rotas are empty.
 pub data Turn {
   number: Size,  // among the firing's turns, from 0
+  place: Size = 0,  // among those that start in its first chamber
   crew_id: Text?,
   relieves: Text? = none,  // the crew that hands over to it, unless the rota alone brings it on
   first_chamber: Size,
@@ -17,6 +18,8 @@ pub data Turn {
   ends_at: Moment,
   has_begun: Bool,
 } where first_chamber <= last_chamber
+
+pub fn Turn.includes(self, chamber: Int) -> Bool { @first_chamber <= chamber <= @last_chamber }
 
 pub data Relief { crew_id: Text, due_at: Moment }
 
@@ -44,6 +47,7 @@ pub fn worked(firing: Firing, now: Moment) -> List<Turn> {
     next = firing.starts.get(number + 1)
     turns.push(Turn {
       number,
+      place: if turns.last() is some(before) and before.first_chamber == start.chamber { before.place + 1 } else { 0 },
       crew_id: start.crew_id,
       relieves: if start.by is none { none } else { turns.last()?.crew_id },
       first_chamber: start.chamber,
@@ -79,6 +83,7 @@ pub fn of(firing: Firing, stints: [Stint], now: Moment) -> List<Turn> {
       turns.push(Turn { ..on, ends_at: starts_at })
       on = Turn {
         number: on.number + 1,
+        place: if on.first_chamber == stint.chamber { on.place + 1 } else { 0 },
         crew_id: next.crew_id,
         relieves: on.crew_id,
         first_chamber: stint.chamber,
@@ -107,8 +112,6 @@ fn opening(number: Size, plan: Plan, stint: Stint) -> Turn {
 }
 
 // ## What's proved
-
-pub spec fn Turn.includes(self, chamber: Int) -> Bool { @first_chamber <= chamber <= @last_chamber }
 
 pub spec fn are_right(turns: [Turn], firing: Firing, stints: [Stint], now: Moment) -> Bool {
   if stints.is_empty() { return turns.is_empty() }
@@ -154,6 +157,7 @@ spec fn follows(turn: Turn, before: Turn, firing: Firing, stints: [Stint], now: 
   stint = stints.get(turn.first_chamber - firing.current()) else return false
   chamber = firing.plan.chambers[stint.chamber]
   turn.number == before.number + 1
+    and turn.place == (if turn.first_chamber == before.first_chamber { before.place + 1 } else { 0 })
     and turn.starts_at == before.ends_at
     and not turn.has_begun
     and if turn.relieves is none {

@@ -1,5 +1,7 @@
 // When a resting stoker is called to the kiln, and when they're told that the call has changed.
+import server/store
 import ../share/kiln_time { minute }
+import ./firing { Firing }
 import ./turns { Turn }
 
 // How long before their turn someone wants to be called.
@@ -14,17 +16,21 @@ pub table Notice | label: Str          | lead: Duration? {
 // broken from when the call no longer stands until they've been told.
 pub type Promise = start_at(Moment) | settled | broken
 
-// The turn that someone was last mailed for. This is saved once the mail has gone.
+// The turn that someone was last mailed for, as it was last seen. This is saved once the mail has
+// gone. A note that an older release saved has no number.
 pub data WakeUp {
   firing_id: Text,
   first_chamber: Size,
-  last_chamber: Size,
   promise: Promise = :settled,
+  number: Size? = none,
+  place: Size = 0,
 }
 
-// What has become of that turn's first chamber. It's gone if it's no longer their crew's, or will
-// never be fired.
-pub type Fate = ahead(Turn) | begun(at: Moment) | gone
+pub WakeUp is store.Row { removed = ["last_chamber"] }
+
+// What has become of that turn. It may have been joined to one that starts in a lower chamber,
+// which needs a call of its own.
+pub type Fate = same(Turn) | joined_to(Turn) | gone
 
 pub type Mail = needed | can_rest
 
@@ -50,14 +56,11 @@ pub fn next_step(
   spec has_fallen = last is some(called) and no_longer_stands(called, fate, notice, now)
   spec was_called = last is some(called)
     and turn is some(next)
+    and fate is :same(own)
     and called.firing_id == firing_id
+    and own.number == next.number
     and not has_fallen
     and not began_off_time(called, fate)
-    and if next.has_begun {
-      called.first_chamber <= next.first_chamber <= called.last_chamber
-    } else {
-      called.first_chamber == next.first_chamber
-    }
 
   // They're called exactly when their turn is within their notice, and no mail holds good for it.
   claim (result.mail == :needed) == (is_due and not was_called)
@@ -69,78 +72,64 @@ pub fn next_step(
   claim if notice is not :not_at_all and last is some(called) {
     if has_fallen {
       result.note?.promise == :broken
-    } else if called.promise is :start_at(_) and fate is :ahead(_) {
+    } else if called.promise is :start_at(_) and is_ahead(fate) {
       result.note?.promise == called.promise
     }
   }
 
   // Once it has begun, it's forgotten exactly when it's over, or they have to be told afresh.
-  claim if notice is not :not_at_all and not has_fallen and fate is not :ahead(_) {
+  claim if notice is not :not_at_all and not has_fallen and not is_ahead(fate) {
     result.note?.promise == if was_called { some(Promise.settled) } else { none }
   }
 
-  // What's remembered reaches to the end of their turn and no further.
-  claim if is_due and was_called and turn is some(next) {
-    result.note is some(called)
-      and called.firing_id == firing_id
-      and called.first_chamber <= next.first_chamber
-      and called.last_chamber == next.last_chamber
+  // A call that stands is remembered for its turn as that now is, wherever it has drifted.
+  claim if not has_fallen and result.note is some(note) and fate is :same(own) {
+    note.firing_id == last?.firing_id
+      and (note.first_chamber, note.place) == (own.first_chamber, own.place)
+      and note.number == own.number
   }
 
-  // Whatever the rules above should be, a crew that's resting never counts as called on the
-  // strength of a mail about some other chamber.
-  claim if is_due and turn is some(next) and not next.has_begun and result.mail != :needed {
-    last is some(called)
-      and called.firing_id == firing_id
-      and called.first_chamber == next.first_chamber
+  // Whatever the rules above should be, a crew that's needed never counts as called on the strength
+  // of a mail about some other turn.
+  claim if is_due and turn is some(next) and result.mail != :needed {
+    last?.firing_id == firing_id and fate is :same(own) and own.number == next.number
   }
 
   // Nor is anyone sent to bed while their crew is stoking, or with no call to take back.
   claim if result.mail == :can_rest { last is not none and turn?.has_begun != true }
 
   if notice is :not_at_all { return Step {} }
-  note = if last is some(called) {
-    called.reviewed(fate, firing_id, turn, notice, now)
-  } else {
-    none
-  }
-
+  is_for_turn = fate is :same(own) and turn?.number == own.number and last?.firing_id == firing_id
+  note = last?.reviewed(fate, is_for_turn, notice, now)
+  is_broken = note?.promise == :broken
   if turn is some(next) and is_near(next, notice, now) {
-    is_called = note is some(called) and called.covers(firing_id, next)
+    is_called = is_for_turn and note is not none and not is_broken
     return Step { note, mail: if is_called { none } else { :needed } }
   }
 
-  Step { note, mail: if note?.promise == :broken { :can_rest } else { none } }
+  Step { note, mail: if is_broken { :can_rest } else { none } }
 }
 
-// This is none once there's nothing to remember.
-fn WakeUp.reviewed(
-  self,
-  fate: Fate,
-  firing_id: Text?,
-  turn: Turn?,
-  notice: Notice,
-  now: Moment,
-) -> WakeUp? {
-  promise: Promise = match (@promise, fate) {
-    (_, :ahead(own)) if not is_still_wanted(own, notice, now) => :broken
-    (:start_at(_), :gone) | (:broken, _) => :broken
-    (:start_at(_), :ahead(_)) => @promise
+// This is none once there's nothing to remember. `is_current` says that it's for the crew's current
+// or next turn.
+fn WakeUp.reviewed(self, fate: Fate, is_current: Bool, notice: Notice, now: Moment) -> WakeUp? {
+  broken = WakeUp { ..self, promise: :broken }
+  match (@promise, fate) {
+    (:start_at(_), :gone) | (:broken, _) => broken
+    (:settled, :gone) => none
 
     // With that mail forgotten, they're called afresh for as long as the turn lasts.
-    (:start_at(told), :begun(at)) if (minute(at) - minute(told)).abs() > leeway_minutes =>
-      return none
+    (:start_at(told), :same(own))
+      if own.has_begun and (minute(own.starts_at) - minute(told)).abs() > leeway_minutes => none
+    (_, :same(own)) if own.has_begun => if is_current { note_for(@firing_id, own) } else { none }
+    (_, :same(own) | :joined_to(own)) if not is_still_wanted(own, notice, now) => broken
+    (:start_at(_), :same(own)) => WakeUp { ..note_for(@firing_id, own), promise: @promise }
+    (:start_at(_), :joined_to(_)) => self
 
-    // A note that an older release saved has no time, so the forecast stands in for it.
-    (:settled, :ahead(own)) => :start_at(own.starts_at)
-    else => :settled
+    // A note that an older release saved may have no time, so the forecast stands in for it.
+    (:settled, :same(own)) => note_for(@firing_id, own)
+    (:settled, :joined_to(own)) => WakeUp { ..self, promise: :start_at(own.starts_at) }
   }
-
-  if turn is some(next) and @covers(firing_id, next) {
-    return WakeUp { ..self, last_chamber: next.last_chamber, promise }
-  }
-
-  if promise is :settled { none } else { WakeUp { ..self, promise } }
 }
 
 // What's remembered of a mail that calls someone for this turn.
@@ -148,9 +137,36 @@ pub fn note_for(firing_id: Str, turn: Turn) -> WakeUp {
   WakeUp {
     firing_id,
     first_chamber: turn.first_chamber,
-    last_chamber: turn.last_chamber,
     promise: if turn.has_begun { :settled } else { :start_at(turn.starts_at) },
+    number: turn.number,
+    place: turn.place,
   }
+}
+
+// `all` has the firing's turns, worked and expected, and `crew_id` is the person's crew.
+pub fn WakeUp.fate(self, firing: Firing, all: [Turn], crew_id: Str) -> Fate {
+  if all.first_where(it => it.crew_id == crew_id and @is_for(it, firing)) is some(turn) {
+    return :same(turn)
+  }
+
+  // A chamber that has just their crew is still theirs, wherever its turn now starts.
+  chamber = firing.plan.chambers.get(@first_chamber) else return :gone
+  if chamber.rota.size != 1 or not chamber.rota.has(crew_id) { return :gone }
+  turn =
+    all.last_where(it => it.crew_id == crew_id and it.includes(@first_chamber)) else return :gone
+  is_same = turn.first_chamber == @first_chamber or firing.has_reached(@first_chamber)
+  if is_same { :same(turn) } else { :joined_to(turn) }
+}
+
+// A turn keeps its place in its chamber while the turns below come and go. If it drifts into
+// another chamber, it keeps its number. Only a relief can drift, and only through its own crew's
+// rotas.
+fn WakeUp.is_for(self, turn: Turn, firing: Firing) -> Bool {
+  if turn.first_chamber == @first_chamber and turn.place == @place { return true }
+  (low, high) = (min(turn.first_chamber, @first_chamber), max(turn.first_chamber, @first_chamber))
+  if @number != turn.number or high >= firing.plan.chambers.size { return false }
+  on_the_way = firing.plan.chambers[low..high + 1]
+  on_the_way.all(it => it.keeps_on(turn.crew_id)) and on_the_way.any(it => it.rota.size > 1)
 }
 
 pub fn is_still_wanted(turn: Turn?, notice: Notice, now: Moment) -> Bool {
@@ -161,15 +177,6 @@ pub fn is_still_wanted(turn: Turn?, notice: Notice, now: Moment) -> Bool {
 
 pub fn is_near(turn: Turn, notice: Notice, now: Moment, extra: Duration = 0s) -> Bool {
   notice.lead is some(lead) and (turn.has_begun or turn.starts_at <= now + lead + extra)
-}
-
-// A turn's first chamber moves up as the crew finishes each, and while they stoke on it's still the
-// same turn. If they're resting, the master has given the chamber below to another crew.
-fn WakeUp.covers(self, firing_id: Text?, turn: Turn) -> Bool {
-  highest = if turn.has_begun { @last_chamber } else { @first_chamber }
-  @promise is not :broken
-    and @firing_id == firing_id
-    and @first_chamber <= turn.first_chamber <= highest
 }
 
 // ## What's proved
@@ -186,17 +193,24 @@ pub spec fn is_within(turn: Turn?, notice: Notice, now: Moment, extra: Duration)
   next.has_begun or next.starts_at <= now + lead + extra
 }
 
+spec fn is_ahead(fate: Fate) -> Bool {
+  match fate {
+    :same(own) => not own.has_begun
+    :joined_to(_) => true
+    :gone => false
+  }
+}
+
 spec fn no_longer_stands(called: WakeUp, fate: Fate, notice: Notice, now: Moment) -> Bool {
   called.promise is :broken or match fate {
-    :ahead(own) => not is_within(own, notice, now, 1h)
+    :same(own) | :joined_to(own) => not is_within(own, notice, now, 1h)
     :gone => called.promise is :start_at(_)
-    :begun(_) => false
   }
 }
 
 // By the clock on the wall, it began more than 30 minutes from the time that the mail gave.
 spec fn began_off_time(called: WakeUp, fate: Fate) -> Bool {
-  (:start_at(told), :begun(at)) = (called.promise, fate) else return false
-  told_ms = told.ms() - told.ms().floor_mod(60_000)
-  at.ms() < told_ms - 30 * 60_000 or at.ms() >= told_ms + 31 * 60_000
+  (:start_at(told), :same(own)) = (called.promise, fate) else return false
+  (at_ms, told_ms) = (own.starts_at.ms(), told.ms() - told.ms().floor_mod(60_000))
+  own.has_begun and (at_ms < told_ms - 30 * 60_000 or at_ms >= told_ms + 31 * 60_000)
 }

@@ -10,10 +10,11 @@ test "a call that an older release noted isn't made again, and is given the fore
     has_begun: false,
   }
 
-  older = WakeUp { firing_id: "1", first_chamber: 1, last_chamber: 1 }
-  expect next_step(older, :ahead(turn), "1", turn, :one_hour, now)
-    == Step { note: WakeUp { ..older, promise: :start_at(now + 50m) } }
+  older = WakeUp { firing_id: "1", first_chamber: 1 }
+  expect next_step(older, :same(turn), "1", turn, :one_hour, now)
+    == Step { note: WakeUp { ..older, promise: :start_at(now + 50m), number: 1 } }
 
   begun = Turn { ..turn, starts_at: now, has_begun: true }
-  expect next_step(older, :begun(now), "1", begun, :one_hour, now) == Step { note: older }
+  expect next_step(older, :same(begun), "1", begun, :one_hour, now)
+    == Step { note: WakeUp { ..older, number: 1 } }
 }

@@ -79,14 +79,17 @@ fn steps_due(db: State, accounts: Members, now: Moment) -> List<(Text, Step)> {
   })
 }
 
-// Someone who can't be mailed isn't remembered as called.
+// Someone who can't be mailed isn't remembered as called, and nor is whoever pressed for the turn
+// that's under way.
 fn step_of(db: State, accounts: Members, outlook: Outlook?, user_id: Text, now: Moment) -> Step {
   member = accounts.get(user_id) else return Step {}
   crew_id = db.crew_of.get(user_id) else return Step {}
-  if not access.can_stoke(member) { return Step {} }
+  if not access.can_stoke(member) or outlook?.was_pressed_by(user_id, crew_id) == true {
+    return Step {}
+  }
 
   last = db.wake_ups.get(user_id)
-  (fate, turn) = (fate_of(last, db, outlook, crew_id), outlook?.turn_of(crew_id))
+  (fate, turn) = (fate_of(last, db, outlook, crew_id, now), outlook?.turn_of(crew_id))
   wake_up.next_step(last, fate, outlook?.firing_id, turn, db.notice_for(user_id), now)
 }
 
@@ -101,23 +104,24 @@ fn people_to_watch(db: State) -> List<Text> {
 }
 
 // The mail may have been for a firing that's no longer the latest, or no longer there.
-fn fate_of(last: WakeUp?, db: State, latest: Outlook?, crew_id: Str) -> Fate {
-  // The mail and its claims both call this, so only this claim would notice a mistake in it.
-  claim if last is some(called) { is_its_fate(result, called, db, latest, crew_id) }
-
+fn fate_of(last: WakeUp?, db: State, latest: Outlook?, crew_id: Str, now: Moment) -> Fate {
   called = last else return :gone
-  chamber = called.first_chamber
-  firing = db.firings.get(called.firing_id) else return :gone
-  if firing.plan.chambers.get(chamber)?.rota.first() != crew_id { return :gone }
-  if firing.started_at(chamber) is some(at) { return :begun(at) }
+  if latest is some(outlook) and outlook.firing_id == called.firing_id {
+    return called.fate(outlook.firing, outlook.all_turns, crew_id)
+  }
 
-  outlook = latest else return :gone
-  if outlook.firing_id != called.firing_id { return :gone }
-  own = outlook.turns.first_where(it => it.first_chamber <= chamber <= it.last_chamber)
-  :ahead(own else return :gone)
+  firing = db.firings.get(called.firing_id) else return :gone
+  called.fate(firing, turns.worked(firing, now), crew_id)
 }
 
-data Outlook { firing_id: Text, firing: Firing, turns: List<Turn>, wood: Woodpile }
+// `turns` has those that are left, and `all_turns` has the ones that have ended before them.
+data Outlook {
+  firing_id: Text,
+  firing: Firing,
+  turns: List<Turn>,
+  all_turns: List<Turn>,
+  wood: Woodpile,
+}
 
 fn outlook_at(db: State, now: Moment) -> Outlook? {
   // The mail goes by the same forecast, turns and woodpile as the board.
@@ -130,12 +134,22 @@ fn outlook_at(db: State, now: Moment) -> Outlook? {
   (firing_id, firing) = try db.latest_firing()
   log = db.log_of(firing_id)
   stints = forecast.of(firing, log, now).stints
+  left = turns.of(firing, stints, now)
   Outlook {
     firing_id,
     firing,
-    turns: turns.of(firing, stints, now),
+    turns: left,
+    all_turns: turns.worked(firing, now).filter(it => it.number != left.first()?.number) + left,
     wood: woodpile.of(firing, log, stints, now),
   }
+}
+
+// They pressed for the handover that brought this crew on, so they know that it's needed.
+fn Outlook.was_pressed_by(self, user_id: Str, crew_id: Str) -> Bool {
+  @firing.stage() is :burning
+    and @firing.starts.last() is some(on)
+    and on.by == user_id
+    and on.crew_id == crew_id
 }
 
 fn Outlook.turn_of(self, crew_id: Str) -> Turn? {
@@ -191,13 +205,14 @@ fn letter_for(db: State, user_id: Str, now: Moment) -> Letter? {
   }
 }
 
-// This is none if they're no longer needed soon.
+// This is none if they're no longer needed soon, or have taken over themselves.
 fn call_letter(db: State, user_id: Str, now: Moment) -> Letter? {
   claim if outlook_at(db, now) is some(outlook)
       and db.crew_of.row(user_id) is some(crew_id)
       and db.crews.row(crew_id) is some(crew)
       and outlook.turn_of(crew_id) is some(turn)
-      and wake_up.is_within(turn, db.notice_for(user_id), now, 1h) {
+      and wake_up.is_within(turn, db.notice_for(user_id), now, 1h)
+      and not has_taken_over(db, user_id, crew_id) {
     result is some(letter)
       and says_so(letter, crew, turn, outlook.wood, now)
       and notes_the_turn(letter, outlook.firing_id, turn)
@@ -208,6 +223,7 @@ fn call_letter(db: State, user_id: Str, now: Moment) -> Letter? {
   (outlook, crew_id) = (try outlook_at(db, now), try db.crew_of.get(user_id))
   turn = try outlook.turn_of(crew_id)
   if not wake_up.is_still_wanted(turn, db.notice_for(user_id), now) { return none }
+  if outlook.was_pressed_by(user_id, crew_id) { return none }
 
   crew = try db.crew_name(crew_id)
   wood = match outlook.wood.shortage {
@@ -218,19 +234,25 @@ fn call_letter(db: State, user_id: Str, now: Moment) -> Letter? {
   start = if turn.has_begun { "now" } else { wording.when(turn.starts_at, now) }
   Letter {
     subject: "{crew} is needed {start}",
-    text: "{reason(outlook.firing, turn, now)}\n{wood}",
+    text: "{reason(db, outlook.firing, turn, now)}\n{wood}",
     note: wake_up.note_for(outlook.firing_id, turn),
   }
 }
 
 // Why the crew is needed.
-fn reason(firing: Firing, turn: Turn, now: Moment) -> Text {
+fn reason(db: State, firing: Firing, turn: Turn, now: Moment) -> Text {
+  (chamber, start) =
+    (firing.plan.chambers[turn.first_chamber].name, wording.when(turn.starts_at, now))
+  if db.crew_name(turn.relieves) is some(relieved) {
+    verb = if turn.has_begun { "relieved" } else { "should relieve" }
+    return "Your crew {verb} {relieved} in {chamber} {start}."
+  }
+
   if turn.has_begun and firing.started_at(firing.current()) is some(at) {
     return "{firing.plan.chambers[firing.current()].name} started {wording.when(at, now)}."
   }
 
-  chamber = firing.plan.chambers[turn.first_chamber].name
-  "{chamber} should start {wording.when(turn.starts_at, now)}."
+  "{chamber} should start {start}."
 }
 
 // Returns the letter that was sent, if there was one to send.
@@ -292,32 +314,17 @@ spec fn is_right(
 spec fn step_for(db: State, accounts: Members, user_id: Text, now: Moment) -> Step {
   (some(member), some(crew_id)) = (accounts.get(user_id), db.crew_of.row(user_id))
     else return Step {}
-  if not access.can_stoke(member) { return Step {} }
+  if not access.can_stoke(member) or has_taken_over(db, user_id, crew_id) { return Step {} }
 
   (last, outlook) = (db.wake_ups.row(user_id), outlook_at(db, now))
-  (fate, turn) = (fate_of(last, db, outlook, crew_id), outlook?.turn_of(crew_id))
+  (fate, turn) = (fate_of(last, db, outlook, crew_id, now), outlook?.turn_of(crew_id))
   wake_up.next_step(last, fate, outlook?.firing_id, turn, db.notice_for(user_id), now)
 }
 
-spec fn is_its_fate(fate: Fate, called: WakeUp, db: State, latest: Outlook?, crew_id: Str) -> Bool {
-  chamber = called.first_chamber
-  saved = db.firings.row(called.firing_id) else return fate is :gone
-  if chamber >= saved.plan.chambers.size or saved.plan.chambers[chamber].rota.first() != crew_id {
-    return fate is :gone
-  }
-
-  if saved.has_reached(chamber) {
-    return fate is :begun(at)
-      and at == if chamber == 0 { saved.lit_at } else { saved.finishes[chamber - 1].at }
-  }
-
-  outlook = latest else return fate is :gone
-  if outlook.firing_id == called.firing_id
-      and any turn in outlook.turns { turn.includes(chamber) } {
-    fate is :ahead(own) and own.includes(chamber) and outlook.turns.has(own)
-  } else {
-    fate is :gone
-  }
+spec fn has_taken_over(db: State, user_id: Str, crew_id: Str) -> Bool {
+  (_, saved) = db.latest_firing() else return false
+  start = saved.starts.last() else return false
+  saved.is_open() and start.by == user_id and start.crew_id == crew_id
 }
 
 // It begins with the crew's next start, or word that it has none. The call is then forgotten.
@@ -349,7 +356,8 @@ spec fn says_so(letter: Letter, crew: Str, turn: Turn, wood: Woodpile, now: Mome
 spec fn notes_the_turn(letter: Letter, firing_id: Str, turn: Turn) -> Bool {
   letter.note is some(note)
     and note.firing_id == firing_id
-    and (note.first_chamber, note.last_chamber) == (turn.first_chamber, turn.last_chamber)
+    and (note.first_chamber, note.place) == (turn.first_chamber, turn.place)
+    and note.number == turn.number
     and if turn.has_begun {
       note.promise is :settled
     } else {
