@@ -6,6 +6,7 @@ import ./account_mail
 import ./board
 import ./crews
 import ./leading
+import ./overdue_mail
 import ./people
 import ./planning
 import ./records
@@ -40,6 +41,7 @@ pub fn add(edit router: backend.Router) {
   router.background(() => account_mail.send_codes(database))
   router.background(() => account_mail.send_links(database))
   wake_up_mail.run_in_background(edit router)
+  overdue_mail.run_in_background(edit router)
 }
 
 // Says who sent each request.

@@ -6,6 +6,7 @@ import server/saved_state
 import server/store
 import ./firing { Firing }
 import ./kiln_log { Entry }
+import ./overdue { Awaited }
 import ./plan { Plan }
 import ./roles { Role }
 import ./rules
@@ -40,6 +41,7 @@ pub type State {
   pub notices: store.Table<Text, Notice> = store.Table(),         // by user id
   pub phones: store.Table<Text, Private<Phone>> = store.Table(),  // by user id
   pub wake_ups: store.Table<Text, WakeUp> = store.Table(),        // by user id
+  pub told_overdue: store.Table<Text, Awaited> = store.Table(),  // by user id
 }
 
 pub State is store.Tables
@@ -65,7 +67,7 @@ pub State is saved_state.Stored {
   // broken nothing is saved. Each `proved require` says that no change can break that rule.
   fn rules(before: State, after: State, edit tx: saved_state.Tx) {
     // A new table won't compile until it's listed here. Give it a rule, and test that in
-    // state.tests. Only `wake_ups` has none, since it's just the mail's memory.
+    // state.tests. Only the last two have none, since they're just the mail's memory.
     State {
       names: _,
       crews: _,
@@ -75,6 +77,7 @@ pub State is saved_state.Stored {
       notices: _,
       phones: _,
       wake_ups: _,
+      told_overdue: _,
     } = after
 
     kept_names = tx.keeps_rule(

@@ -6,7 +6,7 @@ import tasks
 import server/backend
 import server/jobs
 import server/mail
-import server/members { Members }
+import server/members { Member, Members }
 import server/rules
 import server/saved_state { Tx }
 import ../share/wording
@@ -234,13 +234,12 @@ fn call_letter(db: State, user_id: Str, now: Moment) -> Letter? {
   start = if turn.has_begun { "now" } else { wording.when(turn.starts_at, now) }
   Letter {
     subject: "{crew} is needed {start}",
-    text: "{reason(db, outlook.firing, turn, now)}\n{wood}",
+    text: "{why_needed(db, outlook.firing, turn, now)}\n{wood}",
     note: wake_up.note_for(outlook.firing_id, turn),
   }
 }
 
-// Why the crew is needed.
-fn reason(db: State, firing: Firing, turn: Turn, now: Moment) -> Text {
+fn why_needed(db: State, firing: Firing, turn: Turn, now: Moment) -> Text {
   (chamber, start) =
     (firing.plan.chambers[turn.first_chamber].name, wording.when(turn.starts_at, now))
   if db.crew_name(turn.relieves) is some(relieved) {
@@ -269,27 +268,29 @@ fn send(user_id: Str) -> Letter? {
   member = try database.members().get(user_id)
   if not access.can_stoke(member) { return none }
   letter = try letter_for(database.state(), user_id, Clock.now())
+  deliver(member, letter.subject, letter.text)
+  letter
+}
+
+// This fails if the mail should be tried again.
+pub fn deliver(member: Member, subject: Str, text: Str) {
   address = smtp.Address.parse_international(member.name)
-    else return undeliverable(letter, error.other("a member's address can't be mailed"))
+    else return undeliverable(error.other("a member's address can't be mailed"))
   mailer = mail_settings.mailer()
   message = smtp.Mail {
     sender: smtp.Mailbox { name: "", address: mailer.sender },
     to: [smtp.Mailbox { name: "", address }],
-    subject: letter.subject,
-    text: "{letter.text}\n\nTimes may move. The board has the latest:\n{mail_settings.site_url()}\n",
+    subject,
+    text: "{text}\n\nTimes may move. The board has the latest:\n{mail_settings.site_url()}\n",
   }
 
   verdict = with mail.Transport = mailer.relay { mail.try_send("", message) }
-  if verdict is :give_up(reason, _) { return undeliverable(letter, reason) }
+  if verdict is :give_up(reason, _) { return undeliverable(reason) }
   jobs.require_sent(verdict)
-  letter
 }
 
 // This counts as sent, or else it would stay due, and be refused again every 30 seconds.
-fn undeliverable(take letter: Letter, reason: error.Error) -> Letter {
-  Log.line("gave up on a wake-up mail: {reason}")
-  letter
-}
+fn undeliverable(reason: error.Error) { Log.line("gave up on a wake-up mail: {reason}") }
 
 fn note_as_sent(edit db: State, edit _tx: Tx, user_id: Text, sent: Letter?) {
   if sent is some(letter) { save_note(edit db, user_id, letter.note) }

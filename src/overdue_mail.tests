@@ -1,0 +1,116 @@
+import calls { Edit }
+import server/scenarios { Checkpoint, checkpoint, set_peer, wait }
+import ./main { play }
+import ./people { id_of, invited }
+import ./village { Shifts, burning, burning_in_shifts }
+import ./wake_up_mail { Break, first_line, restart, set_break }
+import ./waking { Waking }
+import ./crews
+import ./leading
+import ./people
+
+// Whoever has been told this of Cedar, once for each mail.
+fn told(since: Checkpoint, crew: Str = "Cedar") -> List<Text> {
+  wait(45s)
+  ["ann", "bo", "cy", "deputy", "di", "master"].flat_map(name => {
+    since.outgoing_calls("MAIL {name}@")
+      .filter(it => it.header("subject") == "{crew} hasn't taken over")
+      .map(_ => Text(name))
+  })
+}
+
+test "a relief that's 15 minutes overdue is reported once, to its people and the masters"
+    with scenarios {
+  play(() => {
+    (Shifts { village, cedar, .. }, (_, deputy_id)) =
+      (burning_in_shifts(), invited("deputy", :master))
+    village.master.send(Server.crews.assign(deputy_id, cedar))
+    since = checkpoint()
+    village.skip_to(4h + 14m)
+    expect told(since).is_empty()
+    village.skip_to(4h + 15m)
+    if each(false, true) { restart() }
+    expect told(since) == ["bo", "deputy", "di", "master"]
+    expect first_line(since, "master") == "Cedar was due to relieve Pine in Firebox today at 23:00."
+
+    restart()
+    village.skip_to(4h + 39m)
+    expect told(since).size == 4 and since.outgoing_calls("MAIL master@").size == 1
+
+    // The crew's next relief is reported afresh.
+    village.hand_over(village.bo, cedar)
+    village.skip_to(8h + 56m)
+    expect told(since, "Pine") == ["ann", "deputy", "master"]
+  })
+}
+
+test "whoever is shut out, or wants no mail, isn't told of an overdue relief" with scenarios {
+  play(() => {
+    Shifts { village, cedar, .. } = burning_in_shifts()
+    (master, (_, deputy_id)) = (copy village.master, invited("deputy", :master))
+    master.send(Server.people.set_disabled(deputy_id, true))
+    seen = master.send(Server.waking.mine())
+    _ = master.send(Server.waking.update(Edit.of(seen, Waking { ..seen, notice: :not_at_all })))
+    set_break(village, id_of(master, "bo"), cedar, each(Break.all), is_on: true)
+    since = checkpoint()
+    village.skip_to(4h + 15m)
+    expect told(since) == ["di"]
+  })
+}
+
+test "an overdue mail waits for the relay, and isn't sent once it's no longer so" with scenarios {
+  play(() => {
+    (Shifts { village, cedar, .. }, since) = (burning_in_shifts(), checkpoint())
+    set_peer("smtp", :down)
+    village.skip_to(4h + 15m)
+    wait(45s)
+    meanwhile = each(0..4)
+    match meanwhile {
+      0 => restart()
+      1 => village.hand_over(village.bo, cedar)
+      2 => village.fire_chamber(0)
+      else => village.master.send(Server.leading.stop(village.firing_id))
+    }
+
+    set_peer("smtp", :ok)
+    wait(5m)
+    expect told(since).size == if meanwhile == 0 { 3 } else { 0 }
+  })
+}
+
+test "an overdue relief is the same one in the next chamber, but not once it has been put off"
+    with scenarios {
+  play(() => {
+    (Shifts { village, pine, cedar, .. }, since) = (burning_in_shifts(), checkpoint())
+    village.replan((edit changed) => changed.chambers[1].rota = [pine, cedar])
+    village.skip_to(4h + 15m)
+    expect told(since).size == 3
+    village.fire_chamber(0)
+    wait(45s)
+    village.skip_to(5h)
+    expect told(since).size == 3
+
+    village.replan((edit changed) => changed.shift = 6.0)
+    wait(45s)
+    village.skip_to(6h + 15m)
+    expect told(since).size == 6
+  })
+}
+
+test "a rota of one has no relief, and one that's due as a chamber starts is late from then"
+    with scenarios {
+  play(() => {
+    (village, since) = (burning(), checkpoint())
+    village.replan((edit changed) => {
+      changed.chambers[1].rota = changed.chambers[0].rota + changed.chambers[1].rota
+    })
+
+    village.skip_to(10h)
+    expect told(since).is_empty()
+    village.fire_chamber(0)
+    village.skip_to(10h + 14m)
+    expect told(since).is_empty()
+    village.skip_to(10h + 16m)
+    expect told(since) == ["bo", "master"]
+  })
+}
