@@ -1,0 +1,227 @@
+// Runs generated firings with rotas, on the server and on a plain model of the ticket's words,
+// which steps through the firing a minute at a time. The mail is checked for what would do harm.
+import server/scenarios { TestClient, checkpoint, move_clock, wait }
+import ../share/kiln_time { minute }
+import ../share/wording
+import ./board { Board }
+import ./kiln_log { CheckIn }
+import ./main { play }
+import ./plan { Hours, Shift }
+import ./village { Shifts, burning_in_shifts }
+import ./wake_up_mail { restart }
+import ./records
+import ./relieving
+
+type Crew = pine | cedar | oak
+type Position = Size where it <= 2
+type Halves = Int where 2 <= it <= 8  // of an hour
+
+type Action =
+  | pass(minutes: u8)
+  | pass_a_little(Halves)
+  | set_rota(Position, Crew?, Crew?, Crew?)
+  | set_shift(Halves)
+  | set_length(Position, Halves)
+  | cones(are_bent: Bool)
+  | finish
+  | press(by: Crew?, to: Crew, is_stale: Bool)  // Someone with no crew is the master.
+  | relief_presses
+  | restart
+
+type Actions = List<Action> where it.size <= 20
+
+// A crew, and the minute at which it comes on.
+type Start = (Crew?, Int)
+
+data Model {
+  rotas: List<List<Crew>> = [[:pine, :cedar], [:oak, :cedar], [:pine]],
+  shift: Int = 60,
+  burning: Size = 0,
+  worked: List<Start>,
+  bo_pressed_for: Int? = none,  // a position in `worked`
+}
+
+fn relief(rota: [Crew], on: Crew?) -> Crew? {
+  twice_round = rota + rota
+  twice_round[(try rota.find(try on)) + 1..].first_where(it => it != on)
+}
+
+fn bring_on(edit starts: List<Start>, rota: [Crew], at: Int) {
+  is_in = rota.any(it => it == starts.last()?.0) or (rota.is_empty() and starts.last()?.0 is none)
+  if not is_in { starts.push((rota.first(), at)) }
+}
+
+fn Model.on(self) -> Start { @worked[@worked.size - 1] }
+
+// The chambers' times are the board's, since shifts don't change those.
+fn Model.expected(self, board: Board) -> List<Start> {
+  var starts: List<Start> = [@on()]
+  for row in board.chambers[@burning..] {
+    (some(from), some(to)) = (row.starts_at, row.ends_at) else panic("it's forecast")
+    bring_on(edit starts, @rotas[row.position], minute(from))
+    for at in minute(from)..minute(to) {
+      (on, since) = starts[starts.size - 1]
+      if at >= since + @shift and relief(@rotas[row.position], on) is some(next) {
+        starts.push((next, max(at, minute(board.now))))
+      }
+    }
+  }
+
+  starts
+}
+
+fn id_of(shifts: Shifts, crew: Crew) -> Text { [shifts.pine, shifts.cedar, shifts.oak][Int(crew)] }
+
+fn member_of(shifts: Shifts, crew: Crew?) -> TestClient {
+  [shifts.village.ann, shifts.village.bo, shifts.cy][Int(crew else return shifts.village.master)]
+}
+
+fn take_action(shifts: Shifts, edit model: Model, action: Action) {
+  (village, now) = (copy shifts.village, minute(shifts.village.board().now))
+  match action {
+    :pass(minutes) => move_clock(1m * Int(minutes))
+    :pass_a_little(minutes) => move_clock(5m * minutes)
+    :set_rota(position, first, second, third) => {
+      var rota = List<Crew>()
+      for crew in [first, second, third].filter_map(it => it) {
+        if not rota.has(crew) { rota.push(crew) }
+      }
+
+      chamber = max(position, model.burning)
+      village.replan((edit plan) => plan.chambers[chamber].rota = rota.map(it => id_of(shifts, it)))
+      model.rotas[chamber] = rota
+    }
+    :set_shift(halves) => {
+      village.replan((edit plan) => plan.shift = Shift.units(5 * halves))
+      model.shift = 30 * halves
+    }
+    :set_length(position, halves) => village.replan((edit plan) => {
+      plan.chambers[max(position, model.burning)].hours = Hours.units(5 * halves)
+    })
+    :cones(are_bent) => village.check_in(village.ann, CheckIn {
+      chamber: model.burning,
+      left: :bent,
+      right: if are_bent { :bent } else { :leaning },
+    })
+    :finish => {
+      village.fire_chamber(model.burning)
+      model.burning += 1
+    }
+    :press(by, to, is_stale) => {
+      (rota, on) = (copy model.rotas[model.burning], model.on().0)
+      may = if by is none { rota.has(to) and to != on } else { by == to and relief(rota, on) == to }
+      turn = model.worked.size - (if is_stale { 2 } else { 1 })
+      press = Server.relieving.hand_over(village.firing_id, turn, id_of(shifts, to))
+      expect (member_of(shifts, by).send(press) succeeds) == (may and not is_stale)
+      if may and not is_stale {
+        if by == :cedar { model.bo_pressed_for = model.worked.size }
+        model.worked.push((to, now))
+      }
+    }
+    :relief_presses => if relief(model.rotas[model.burning], model.on().0) is some(next) {
+      take_action(shifts, edit model, :press(next, next, false))
+    }
+    :restart => restart()
+  }
+
+  if model.burning < 3 { bring_on(edit model.worked, model.rotas[model.burning], now) }
+}
+
+// What Bo, who is in Cedar, would make of his last mail.
+type Belief = resting | called(at: Int) | needed_now
+
+fn check_calls(edit belief: Belief, subjects: [Text], was: Model, model: Model, board: Board) {
+  (now, own) = (minute(board.now), board.turns.first_where(it => it.crew == "Cedar")?.turn)
+  has_come_on = model.worked.size > was.worked.size and model.on().0 == :cedar
+  if has_come_on {
+    is_expected = belief is :called(at) and (at - now).abs() <= 30
+    if model.bo_pressed_for == model.worked.size - 1 {
+      expect subjects.is_empty()
+    } else if not (is_expected and subjects.is_empty()) {
+      expect subjects == ["Cedar is needed now"]
+    }
+
+    belief = :needed_now
+  } else if own?.has_begun == true {
+    expect subjects.is_empty()
+  } else if subjects == ["Cedar can rest"] {
+    expect belief is :called(_)
+    belief = :resting
+  } else if own is some(next) and not subjects.is_empty() {
+    expect subjects == ["Cedar is needed {wording.when(next.starts_at, board.now)}"]
+    expect minute(next.starts_at) <= now + 60
+    belief = :called(minute(next.starts_at))
+  } else {
+    expect subjects.is_empty()
+    if belief is :needed_now { belief = :resting }
+  }
+
+  // He doesn't sleep through a turn that's near, or stay up for one that isn't.
+  wait_for = own.map(it => minute(it.starts_at) - now) else 999
+  expect if belief is :resting { wait_for >= 60 } else { wait_for <= 120 }
+}
+
+fn run(actions: [Action]) {
+  shifts = burning_in_shifts()
+  village = shifts.village
+  village.replan((edit plan) => {
+    plan.shift = 1.0
+    for edit chamber in plan.chambers { chamber.hours = 2.5 }
+  })
+
+  var model = Model { worked: [(:pine, minute(village.board().now))] }
+  var belief = Belief.resting, reported: (Int, Crew?)? = none
+  for action in [Action.pass(0)] + actions {
+    // Each action comes early in a minute, so that the server sees the same board as this does.
+    (was, since) = (copy model, checkpoint())
+    move_clock(62s - 1ms * (village.board().now.ms() % 60_000))
+    take_action(shifts, edit model, action)
+    wait(35s)
+
+    record = village.master.send(Server.records.one(village.firing_id))
+    (board, now) = (copy record.board, minute(record.board.now))
+    expect record.turns.map(it => (crew_named(it.crew), minute(it.starts_at))) == model.worked
+    expect board.turns.map(it => (crew_named(it.crew), minute(it.turn.starts_at)))
+      == if model.burning < 3 { model.expected(board) } else { [] }
+
+    to_bo = since.outgoing_calls("MAIL bo@").map(it => it.header("subject"))
+    check_calls(edit belief, to_bo.filter(it => not it.contains("taken over")), was, model, board)
+    if model.burning == 3 { return }
+
+    (next, shift_end) =
+      (relief(model.rotas[model.burning], model.on().0), model.on().1 + model.shift)
+    chamber_start = board.chambers[model.burning].starts_at else panic("it's burning")
+    if reported != (model.worked.size, next) or now < shift_end { reported = none }
+    is_news =
+      next is not none and reported is none and now >= max(shift_end, minute(chamber_start)) + 15
+    expect since.outgoing_calls("MAIL master@").size == if is_news { 1 } else { 0 }
+    expect to_bo.has("Cedar hasn't taken over") == (is_news and next == :cedar)
+    if is_news { reported = (model.worked.size, next) }
+  }
+}
+
+fn crew_named(name: Text?) -> Crew? { Crew.from_name((try name).lower_ascii()) }
+
+test "the turns, the record and the mail follow the rotas, however a firing goes" (actions: Actions)
+    with scenarios {
+  set_time_limit(5m)
+  play(() => run(actions))
+}
+
+test "they do so through late reliefs, changed rotas and every chamber" with scenarios {
+  one_chamber: List<Action> = [
+    :pass(80),
+    :restart,
+    :relief_presses,
+    :press(none, :oak, false),
+    :pass(50),
+    :set_rota(0, :oak, :cedar, :pine),
+    :cones(true),
+    :press(:cedar, :cedar, true),
+    :pass(40),
+    :set_rota(0, none, none, none),
+    :set_rota(0, :pine, :cedar, none),
+    :finish,
+  ]
+  play(() => run(one_chamber + one_chamber + one_chamber))
+}
