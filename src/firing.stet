@@ -116,11 +116,12 @@ pub fn Firing.can_hand_to(self, crew_id: Str) -> Bool {
 }
 
 pub fn Firing.relief_id(self) -> Text? {
-  claim result == if @stage() is :burning {
-    @plan.chambers[@finishes.size].relief_for(@starts[@starts.size - 1].crew_id)
-  } else {
-    none
-  }
+  claim result
+    == if @stage() is :burning {
+      @plan.chambers[@finishes.size].relief_for(@starts[@starts.size - 1].crew_id)
+    } else {
+      none
+    }
 
   @burning_chamber()?.relief_for(@starts.last()?.crew_id)
 }

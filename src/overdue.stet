@@ -4,8 +4,9 @@ import ./turns
 
 const grace = 15m
 
-// This crew is to relieve the turn with this number. It stays the same as the fire moves up, so long
-// as the same crews are on and next. One is saved for each person whose mail about it has gone.
+// This crew is to relieve the turn with this number. It stays the same as the fire moves up, so
+// long as the same crews are on and next. One is saved for each person whose mail about it has
+// gone.
 pub data Awaited { firing_id: Text, turn: Size, crew_id: Text }
 
 // This is none until the crew that's on has worked its shift.

@@ -49,10 +49,11 @@ pub fn keeps_crews_that_worked(before: State, after: State) -> Bool {
 pub fn master_leads(before: State, after: State, tx: Tx) -> Bool {
   after.firings.all_changes(before.firings, (_, old_firing, new_firing) => {
     (some(earlier), some(later)) = (old_firing, new_firing) else return is_master(tx)
-    is_master(tx) or (tx.role >= Role.stoker.rank()
-      and is_handover(earlier, later, tx)
-      and later.starts.last()?.crew_id == earlier.relief_id()
-      and before.crew_of.get(tx.user_id) == earlier.relief_id())
+    is_master(tx)
+      or (tx.role >= Role.stoker.rank()
+        and is_handover(earlier, later, tx)
+        and later.starts.last()?.crew_id == earlier.relief_id()
+        and before.crew_of.get(tx.user_id) == earlier.relief_id())
   })
 }
 

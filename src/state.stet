@@ -41,7 +41,7 @@ pub type State {
   pub notices: store.Table<Text, Notice> = store.Table(),         // by user id
   pub phones: store.Table<Text, Private<Phone>> = store.Table(),  // by user id
   pub wake_ups: store.Table<Text, WakeUp> = store.Table(),        // by user id
-  pub told_overdue: store.Table<Text, Awaited> = store.Table(),  // by user id
+  pub told_overdue: store.Table<Text, Awaited> = store.Table(),   // by user id
 }
 
 pub State is store.Tables

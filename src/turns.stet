@@ -8,7 +8,7 @@ import ./plan { Plan }
 // A crew's time at the kiln, from when it comes on until the next does. `crew_id` is none for a
 // stretch of chambers whose rotas are empty.
 pub data Turn {
-  number: Size,  // among the firing's turns, from 0
+  number: Size,     // among the firing's turns, from 0
   place: Size = 0,  // among those that start in its first chamber
   crew_id: Text?,
   relieves: Text? = none,  // the crew that hands over to it, unless the rota alone brings it on
@@ -47,7 +47,11 @@ pub fn worked(firing: Firing, now: Moment) -> List<Turn> {
     next = firing.starts.get(number + 1)
     turns.push(Turn {
       number,
-      place: if turns.last() is some(before) and before.first_chamber == start.chamber { before.place + 1 } else { 0 },
+      place: if turns.last() is some(before) and before.first_chamber == start.chamber {
+        before.place + 1
+      } else {
+        0
+      },
       crew_id: start.crew_id,
       relieves: if start.by is none { none } else { turns.last()?.crew_id },
       first_chamber: start.chamber,
@@ -157,7 +161,8 @@ spec fn follows(turn: Turn, before: Turn, firing: Firing, stints: [Stint], now: 
   stint = stints.get(turn.first_chamber - firing.current()) else return false
   chamber = firing.plan.chambers[stint.chamber]
   turn.number == before.number + 1
-    and turn.place == (if turn.first_chamber == before.first_chamber { before.place + 1 } else { 0 })
+    and turn.place
+      == (if turn.first_chamber == before.first_chamber { before.place + 1 } else { 0 })
     and turn.starts_at == before.ends_at
     and not turn.has_begun
     and if turn.relieves is none {

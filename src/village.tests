@@ -28,11 +28,19 @@ pub fn planned() -> Village {
 
 // The same, with Di in Cedar and Cy in Oak. The firebox has Pine and Cedar, the middle chamber has
 // Oak and Cedar, and the top has Pine, in shifts of 4 hours.
-pub data Shifts { village: Village, cy: TestClient, di: TestClient, pine: Text, cedar: Text, oak: Text }
+pub data Shifts {
+  village: Village,
+  cy: TestClient,
+  di: TestClient,
+  pine: Text,
+  cedar: Text,
+  oak: Text,
+}
 
 pub fn burning_in_shifts() -> Shifts {
   (village, (cy, cy_id), (di, di_id)) = (planned(), invited("cy"), invited("di"))
-  [pine, cedar, _] = saved_plan(village.master).chambers.flat_map(it => it.rota) else panic("it has three")
+  [pine, cedar, _] =
+    saved_plan(village.master).chambers.flat_map(it => it.rota) else panic("it has three")
   oak = village.master.send(Server.crews.add("Oak"))
   village.master.send(Server.crews.assign(cy_id, oak))
   village.master.send(Server.crews.assign(di_id, cedar))

@@ -35,7 +35,9 @@ view WakingForm(saved: Waking) {
       <select aria-label="Email me" value={edit @draft.notice}>
         for notice in Notice.all key notice { <option value={notice.name}>{notice.label}</option> }
       </select>
-      <small>"We write when your crew's turn is near, or a relief is overdue. Let your phone sound for that mail."</small>
+      <small>
+        "We write when your crew's turn is near, or a relief is overdue. Let your phone sound for that mail."
+      </small>
     </label>
     <label>
       "Your phone"

@@ -52,7 +52,11 @@ fn message_for_anyone(board: Board) -> Message {
 
   end = board.turns.last()?.turn.ends_at else board.now
   if board.turns.first()?.crew is none {
-    return Message { title: "No crew is on", detail: "The firing should end {wording.when(end, board.now)}.", tone: :urgent }
+    return Message {
+      title: "No crew is on",
+      detail: "The firing should end {wording.when(end, board.now)}.",
+      tone: :urgent,
+    }
   }
 
   Message {

@@ -19,7 +19,11 @@ pub view TurnList(board: Board) {
     </ol>
     if @few.size < board.turns.size {
       <button class="small" aria-expanded={@is_unfolded} on.click={@is_unfolded = not @is_unfolded}>
-        if @is_unfolded { "Show fewer turns" } else { "Show all {board.turns.size.with_commas()} turns" }
+        if @is_unfolded {
+          "Show fewer turns"
+        } else {
+          "Show all {board.turns.size.with_commas()} turns"
+        }
       </button>
     }
     <p class="muted">
@@ -49,11 +53,15 @@ view TurnRow(shown: CrewTurn, board: Board) {
   <li class.mine={shown.is_mine}>
     <div>
       <strong>{shown.crew else "No crew yet"}</strong>
-      <small>{chambers} if shown.relieves is some(crew) and not turn.has_begun { " · relieves {crew}" }</small>
+      <small>
+        {chambers} if shown.relieves is some(crew) and not turn.has_begun { " · relieves {crew}" }
+      </small>
     </div>
     <div class="due">
       if turn.has_begun {
-        <strong class="primary">{if shown.crew is none { "no crew is on" } else { "stoking now" }}</strong>
+        <strong class="primary">
+          {if shown.crew is none { "no crew is on" } else { "stoking now" }}
+        </strong>
         <small>"until {wording.when(turn.ends_at, board.now)}"</small>
       } else {
         <strong>{wording.countdown(turn.starts_at, board.now)}</strong>
