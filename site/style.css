@@ -24,7 +24,7 @@ fieldset[name=code] { display: contents }
 .crews { display: grid; gap: 1rem; grid-template-columns: repeat(auto-fill, minmax(min(18rem, 100%), 1fr)); align-items: start }
 
 form.plan { max-width: 58rem }
-.plan-basics { display: grid; gap: 1rem; grid-template-columns: repeat(auto-fit, minmax(min(10.5rem, 100%), 1fr)) }
+.plan-basics { display: grid; gap: 1rem; grid-template-columns: repeat(auto-fit, minmax(min(12rem, 100%), 1fr)) }
 .plan-chambers { display: grid; gap: .75rem; margin: 0; padding: 0; list-style: none }
 .plan-chambers > li { display: flex; gap: .75rem; align-items: start; padding-bottom: .75rem; border-bottom: 1px solid var(--border) }
 .plan-chambers > li > :not(fieldset) { margin-top: 1.6rem }
@@ -34,7 +34,8 @@ form.plan { max-width: 58rem }
   .plan-chambers fieldset { grid-template-columns: 1fr 1fr }
   .plan-chambers fieldset > :first-child { grid-column: span 2 }
 }
-.rota { grid-column: 1 / -1; display: flex; flex-wrap: wrap; gap: .5rem .75rem; align-items: center; min-width: 0 }
+.plan-chambers fieldset > :last-child { grid-column: 1 / -1; min-width: 0 }
+.rota { display: flex; flex-wrap: wrap; gap: .5rem .75rem; align-items: center }
 .rota span { overflow-wrap: anywhere }
 .rota :is(ul, li) { min-width: 0; max-width: 100% }
 .rota > :first-child { font-weight: 500 }
@@ -54,7 +55,8 @@ form.plan { max-width: 58rem }
 #uncounted p { margin: 0 }
 
 #handover { display: flex; flex-wrap: wrap; gap: .5rem 1rem; align-items: center; margin: 1rem 0 }
-#handover p { flex: 1 1 16rem; margin: 0 }
+#handover.card { padding: .75rem 1.25rem }
+#handover p { flex: 1 1 16rem; max-width: none; margin: 0 }
 #handover button { height: auto; min-height: 3rem; white-space: normal; overflow-wrap: anywhere }
 @media (width < 40rem) { #handover button { width: 100% } }
 

@@ -33,13 +33,16 @@ test "no screen scrolls sideways, though every name is as long as it can be"
     _ = master.send(Server.account.rename(Edit.of("Kiln master", letter.repeat(100))))
     _ = master.send(Server.crews.rename(pine, Edit.of("Pine", letter.repeat(30))))
     master.send(Server.crews.assign(id_of(master, "master"), pine))
+    others = List.filled_by(4, i => master.send(Server.crews.add("{letter.repeat(29)}{i}")))
     village.replan((edit changed) => {
       changed.name = letter.repeat(40)
       for edit chamber in changed.chambers { chamber.name = letter.repeat(40) }
+      changed.chambers[1].rota = changed.chambers[1].rota + others + [pine]
     })
 
     village.skip_to(10h)
     village.fire_chamber(0)
+    village.hand_over(master, others[3])
     village.check_in(master, CheckIn {
       chamber: 1,
       bundles: 100,

@@ -316,6 +316,19 @@ test "the master changes the shift and an unfinished chamber's rota, on a phone"
   })
 }
 
+test "a rota that was left unsaved doesn't quietly undo another master's"
+    with scenarios, test_tabs {
+  play(() => {
+    village = burning()
+    tab = invited("deputy", :master).0.open_tab("/plan")
+    add_crew(tab, "Cedar", 3)
+    village.replan((edit changed) => changed.chambers[2].rota = [])
+    scenarios.wait(3s)
+    tab.click("Save the plan")
+    expect rota_names(village)[2] == "" and tab.address() == "/plan"
+  })
+}
+
 test "the server refuses a crew twice, seven crews, and a shift that's too short or long"
     with scenarios {
   play(() => {

@@ -11,7 +11,7 @@ pub view HandoverPanel(board: Board) {
   if board.turns.first()?.crew is not some(crew) {
     <p id="handover" class="alert warning">"No crew is on. The rota for {chamber} is empty."</p>
   } else if board.handover is some(next) {
-    <div id="handover" class="alert">
+    <div id="handover" class="card">
       <p><strong>"{crew} is on. "</strong>{relief_sentence(next, board, fire.chamber)}</p>
       for taker in next.takers {
         if taker.is_my_relief {

@@ -4,12 +4,18 @@ import icons { Icon }
 import ../../share/kiln_time
 import ../../share/wording
 import ../../src/plan { Chamber, Plan }
-import ../../src/planning { CrewChoice, PlanSheet }
+import ../../src/planning { PlanSheet }
 import ./layout { Field }
 import ./rota_field { RotaField }
 
 pub view PlanFields(edit plan: Draft<Plan>, sheet: PlanSheet) {
   fn add_chamber() { @plan.chambers.add().id.set(Random.below(1 << 50)) }
+
+  // This goes by the chamber's id, since its row may have moved during a drag.
+  fn set_rota(id: Int?, take crew_ids: List<Text>) {
+    at = @plan.chambers.find_where(it => it.id.value() == id) else return
+    @plan.chambers[at].rota.set(crew_ids)
+  }
 
   // A chamber may be finished while its row is being changed. The row is then locked, so what was
   // typed there has to go, or the plan could never be saved.
@@ -53,9 +59,19 @@ pub view PlanFields(edit plan: Draft<Plan>, sheet: PlanSheet) {
         <ChamberFields
           chamber={edit @plan.chambers[i]}
           number={i + 1}
-          crews={sheet.crews}
           is_finished={i < sheet.finished_count}
-        />
+        >
+          <div form-part={edit @plan.chambers[i].rota}>
+            // allow(old-index): it only words the labels and locks the row, and a change goes by id
+            <RotaField
+              ids={chamber.rota.map(id => Text(id.text()))}
+              number={i + 1}
+              crews={sheet.crews}
+              is_locked={i < sheet.finished_count}
+              on.change={set_rota(chamber.id.value(), value)}
+            />
+          </div>
+        </ChamberFields>
         if not sheet.is_lit {
           <button
             type="button"
@@ -87,12 +103,7 @@ pub view PlanFields(edit plan: Draft<Plan>, sheet: PlanSheet) {
   }
 }
 
-view ChamberFields(
-  edit chamber: Draft<Chamber>,
-  number: Int,
-  crews: [CrewChoice],
-  is_finished: Bool,
-) {
+view ChamberFields(edit chamber: Draft<Chamber>, number: Int, is_finished: Bool, children: view()) {
   <fieldset disabled={is_finished}>
     <Field label="Name" aria-label="Name of chamber {number}" value={edit @chamber.name} required/>
     <Field
@@ -109,7 +120,7 @@ view ChamberFields(
       value={edit @chamber.bundles}
       required
     />
-    <RotaField rota={edit @chamber.rota} number={number} crews={crews} is_locked={is_finished}/>
+    children()
   </fieldset>
 }
 

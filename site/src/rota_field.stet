@@ -1,34 +1,37 @@
 // A chamber's crews, in the order in which they relieve each other.
-import editing { Draft }
 import icons { Icon }
 import extra/sortable { Sortable }
 import widgets/menus
-import ../../src/plan { Rota }
 import ../../src/planning { CrewChoice }
 
-pub view RotaField(edit rota: Draft<Rota>, number: Int, crews: [CrewChoice], is_locked: Bool) {
-  live ids = @rota.map(id => Text(id.text()))
-  live others = crews.filter(crew => not @ids.has(crew.id))
+pub view RotaField(
+  ids: [Text],
+  number: Int,
+  crews: [CrewChoice],
+  is_locked: Bool,
+  on.change: List<Text>,
+) {
+  live others = crews.filter(crew => not ids.has(crew.id))
 
   fn name_of(id: Str) -> Text {
     crews.first_where(it => it.id == id)?.name else "A removed crew"
   }
 
   fn reorder(move: sortable.Move<Text>) {
-    var moved = copy @ids
+    var moved = ids.list()
     move.apply(edit moved, id => id)
-    @rota.set(moved)
+    on.change(moved)
   }
 
-  <div class="rota" role="group" aria-label="Rota for chamber {number}" form-part={edit @rota}>
+  <div class="rota" role="group" aria-label="Rota for chamber {number}">
     <span>"Rota"</span>
-    if @ids.is_empty() {
+    if ids.is_empty() {
       <span class="muted">"No crew yet"</span>
     } else if is_locked {
-      <span class="muted">{@ids.map(id => name_of(id)).join(", ")}</span>
+      <span class="muted">{ids.map(id => name_of(id)).join(", ")}</span>
     } else {
       <Sortable
-        items={@ids}
+        items={ids}
         id={id => id}
         name={id => name_of(id)}
         label="Crews of chamber {number}"
@@ -41,18 +44,18 @@ pub view RotaField(edit rota: Draft<Rota>, number: Int, crews: [CrewChoice], is_
             type="button"
             class="ghost icon small"
             aria-label="Take {name_of(id)} out of chamber {number}"
-            on.click={@rota.retain(other => other.text() != id)}
+            on.click={on.change(ids.filter(other => other != id))}
           >
             <Icon name={icons.x}/>
           </button>
         }
       </Sortable>
     }
-    if not is_locked and not @others.is_empty() and @ids.size < 6 {
+    if not is_locked and not @others.is_empty() and ids.size < 6 {
       <menus.Menu class="small" aria-label="Add a crew to chamber {number}">
         view label() { <Icon name={icons.plus}/>"Add a crew" }
         for crew in @others {
-          <menus.MenuItem on.click={@rota.push(Draft.of(crew.id))}>{crew.name}</menus.MenuItem>
+          <menus.MenuItem on.click={on.change(ids + [crew.id])}>{crew.name}</menus.MenuItem>
         }
       </menus.Menu>
     }
