@@ -93,6 +93,8 @@ pub fn describe(db: State, user: User, firing_id: Str, saved: Firing, now: Momen
 
   log = access.entries(db, user.role, firing_id)
   expected = forecast.of(saved, log, now)
+  ahead = turns.of(saved, expected.stints, now)
+  proof turns.mislead_nobody(ahead, saved, expected.stints, now)
   my_crew_id = db.crew_of.get(user.id)
   Board {
     firing_id,
@@ -105,7 +107,7 @@ pub fn describe(db: State, user: User, firing_id: Str, saved: Firing, now: Momen
       chamber_row(db, saved, log, position, stint, now)
     }),
     fire: if saved.stage() is :burning { fire(db, log, saved.current()) } else { none },
-    turns: turns.of(saved, expected.stints, now).map(turn => CrewTurn {
+    turns: ahead.map(turn => CrewTurn {
       turn,
       crew: db.crew_name(turn.crew_id),
       relieves: db.crew_name(turn.relieves),

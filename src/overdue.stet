@@ -11,6 +11,12 @@ pub data Awaited { firing_id: Text, turn: Size, crew_id: Text }
 
 // This is none until the crew that's on has worked its shift.
 pub fn awaited(firing_id: Str, firing: Firing, now: Moment) -> Awaited? {
+  claim if result is some(it) {
+    it.firing_id == firing_id
+      and it.turn == firing.starts.size - 1
+      and it.crew_id == firing.relief_id()
+  }
+
   on = try turns.worked(firing, now).last()
   if now < on.starts_at + firing.plan.shift_length() { return none }
   Awaited { firing_id, turn: on.number, crew_id: try firing.relief_id() }
@@ -18,6 +24,16 @@ pub fn awaited(firing_id: Str, firing: Firing, now: Moment) -> Awaited? {
 
 // When the relief was due, if that's 15 minutes ago or more.
 pub fn since(firing: Firing, now: Moment) -> Moment? {
+  claim result == match turns.relief(firing, now) {
+    some(relief) if now - relief.due_at >= 15m => some(relief.due_at)
+    else => none
+  }
+
+  // A relief that's overdue is always one that's awaited, so its mail can be noted.
+  claim if result is not none {
+    every id: Text { awaited(id, firing, now) is not none }
+  }
+
   due_at = try turns.relief(firing, now)?.due_at
-  if due_at + grace <= now { due_at } else { none }
+  if now - due_at >= grace { due_at } else { none }
 }

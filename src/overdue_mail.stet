@@ -10,6 +10,7 @@ import ../share/wording
 import ./access
 import ./overdue
 import ./overdue { Awaited }
+import ./roles { Role }
 import ./state { State, database }
 import ./wake_up_mail
 
@@ -51,11 +52,21 @@ fn stale_notes(db: State, now: Moment) -> List<Text> {
 }
 
 fn to_tell(db: State, accounts: Members, now: Moment) -> List<Text> {
+  // Nobody is passed over, and nobody else is told.
+  claim every user_id: Text {
+    result.has(user_id)
+      == (alarm_at(db, now) is some(alarm) and any member in accounts.list().items {
+        member.id == user_id and should_hear(db, member, alarm.about)
+      })
+  }
+
   alarm = alarm_at(db, now) else return []
   accounts.list().items.filter(member => is_to_be_told(db, member, alarm.about)).map(it => it.id)
 }
 
 fn is_to_be_told(db: State, member: Member, about: Awaited) -> Bool {
+  claim result == should_hear(db, member, about)
+
   is_concerned = access.may(member.role, :hand_over) or db.crew_of.get(member.id) == about.crew_id
   is_concerned
     and access.can_stoke(member)
@@ -66,6 +77,18 @@ fn is_to_be_told(db: State, member: Member, about: Awaited) -> Bool {
 data Alarm { about: Awaited, subject: Text, text: Text }
 
 fn alarm_at(db: State, now: Moment) -> Alarm? {
+  // It's raised exactly while the latest firing's relief is overdue, and names that crew.
+  claim if db.latest_firing() is some((id, saved))
+      and overdue.since(saved, now) is not none
+      and db.crew_name(saved.relief_id()) is some(crew)
+      and db.crew_name(saved.starts.last()?.crew_id) is not none {
+    result is some(alarm)
+      and alarm.about == overdue.awaited(id, saved, now)
+      and alarm.subject == "{crew} hasn't taken over"
+  } else {
+    result is none
+  }
+
   (id, firing) = try db.latest_firing()
   (about, due_at) = (try overdue.awaited(id, firing, now), try overdue.since(firing, now))
   (crew, on) = (try db.crew_name(about.crew_id), try db.crew_name(firing.starts.last()?.crew_id))
@@ -79,6 +102,12 @@ fn alarm_at(db: State, now: Moment) -> Alarm? {
 
 // Returns what the mail was about, if there was one to send.
 fn send(user_id: Str) -> Awaited? {
+  claim before wake_up_mail.deliver(to, subject, _) {
+    last alarm_at(_, _) returned some(alarm)
+      and subject == alarm.subject
+      and last is_to_be_told(_, to, alarm.about) returned true
+  }
+
   (member, db) = (try database.members().get(user_id), database.state())
   alarm = try alarm_at(db, Clock.now())
   if not is_to_be_told(db, member, alarm.about) { return none }
@@ -88,4 +117,14 @@ fn send(user_id: Str) -> Awaited? {
 
 fn note_as_sent(edit db: State, edit _tx: Tx, user_id: Text, sent: Awaited?) {
   if sent is some(about) { db.told_overdue.put(user_id, about) }
+}
+
+// ## What's proved
+
+spec fn should_hear(db: State, member: Member, about: Awaited) -> Bool {
+  not member.disabled
+    and (member.role >= Role.master.rank()
+      or (member.role >= Role.stoker.rank() and db.crew_of.row(member.id) == about.crew_id))
+    and db.notices.row(member.id) != :not_at_all
+    and db.told_overdue.row(member.id) != about
 }

@@ -55,6 +55,9 @@ pub fn Chamber.minutes(self) -> Int {
 
 // Whether this crew stays on while this chamber burns. None does, if its rota is empty.
 pub fn Chamber.keeps_on(self, crew_id: Text?) -> Bool {
+  // The claims and the code share this and the next, so each has a claim of its own.
+  claim result == ((any id in @rota { id == crew_id }) or (crew_id is none and @rota.size == 0))
+
   match crew_id {
     some(id) => @rota.has(id)
     none => @rota.is_empty()
@@ -63,6 +66,13 @@ pub fn Chamber.keeps_on(self, crew_id: Text?) -> Bool {
 
 // The next crew in the rota, going round.
 pub fn Chamber.relief_for(self, crew_id: Text?) -> Text? {
+  claim (result is none) == (@rota.size < 2 or not @keeps_on(crew_id))
+  claim if result is not none {
+    any i, id in @rota {
+      id == crew_id and result == @rota[if i + 1 < @rota.size { i + 1 } else { 0 }]
+    }
+  }
+
   if @rota.size < 2 { return none }
   at = try @rota.find(try crew_id)
   @rota[(at + 1) % @rota.size]

@@ -4,7 +4,7 @@ import ../share/kiln_time { minute }
 import ./access
 import ./board
 import ./board { Board }
-import ./firing { Stage }
+import ./firing { Firing, Stage }
 import ./kiln_log
 import ./log_lines
 import ./log_lines { Line }
@@ -43,6 +43,7 @@ export query one(user: User, db: State, now: Now, id: Text) -> Record {
     user.role >= Role.stoker.rank()
       and db.firings.row(id) is some(saved)
       and board.is_right(result.board, db, user, id, saved, now)
+      and lists(result.turns, turns.worked(saved, now), db, saved)
   }
 
   saved = access.firing(db, user.role, id, :look)
@@ -75,4 +76,15 @@ fn totals(crews: [(Text, CrewName)], worked: [Turn]) -> List<CrewTotal> {
       0
     }),
   })
+}
+
+// ## What's proved
+
+spec fn lists(shown: [WorkedTurn], worked: [Turn], db: State, saved: Firing) -> Bool {
+  shown.size == worked.size and every i, turn in worked {
+    is_under_way = i == worked.size - 1 and saved.stage() is :burning
+    shown[i].crew == (if turn.crew_id is some(id) { db.crews.row(id) } else { none })
+      and shown[i].starts_at == turn.starts_at
+      and shown[i].ends_at == if is_under_way { none } else { some(turn.ends_at) }
+  }
 }

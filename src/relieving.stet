@@ -4,10 +4,15 @@ import server/backend { Tx }
 import ./access
 import ./access { Action }
 import ./firing { Firing, TurnStart }
+import ./forecast
+import ./kiln_log { Entry }
 import ./leading
+import ./pace
 import ./roles { Role }
 import ./state
 import ./state { State }
+import ./uncounted
+import ./woodpile
 
 // `turn` is the number of the one that the screen showed, so that a second press, or one from an
 // old screen, can't end another.
@@ -47,4 +52,39 @@ export mutation hand_over(edit db: State, edit tx: Tx, firing_id: Text, turn: In
   }
 
   db.firings.put(firing_id, saved.handed_over(crew_id, tx.user_id, tx.now))
+}
+
+// ## What's proved
+
+// The forecast and the woodpile that are right for a firing are right whoever is on.
+pub proof fn moves_no_time_or_wood(before: Firing, after: Firing, log: [Entry], now: Moment) {
+  require after.plan == before.plan and after.finishes == before.finishes
+  require (after.lit_at, after.stopped_at) == (before.lit_at, before.stopped_at)
+  require after.declared_right == before.declared_right
+
+  spec expected = forecast.of(before, log, now)
+  claim forecast.is_right(expected, after, log, now)
+  claim woodpile.is_right(
+    woodpile.of(before, log, expected.stints, now),
+    after,
+    log,
+    expected.stints,
+    now,
+  )
+
+  prove every chamber in 0..before.plan.chambers.size {
+    after.time_in(chamber, now) == before.time_in(chamber, now)
+      and uncounted.taken_as_burned(after, log, chamber, now)
+        == uncounted.taken_as_burned(before, log, chamber, now)
+  }
+
+  prove pace.time_pace(after, now) == pace.time_pace(before, now) by {
+    unfold pace.time_pace(after, now)
+    unfold pace.time_pace(before, now)
+  }
+
+  prove pace.wood_pace(after, log, now) == pace.wood_pace(before, log, now) by {
+    unfold pace.wood_pace(after, log, now)
+    unfold pace.wood_pace(before, log, now)
+  }
 }

@@ -25,6 +25,13 @@ pub data Relief { crew_id: Text, due_at: Moment }
 
 // Who is to relieve the crew that's on, whether or not that's expected before the chamber ends.
 pub fn relief(firing: Firing, now: Moment) -> Relief? {
+  claim result?.crew_id == firing.relief_id()
+  claim if result is some(next) {
+    worked(firing, now).last() is some(on)
+      and firing.started_at(firing.finishes.size) is some(chamber_start)
+      and next.due_at == relief_due(on, firing, chamber_start)
+  }
+
   if firing.stage() is not :burning { return none }
   chamber_start = try firing.started_at(firing.current())
   relief_in(firing.plan, firing.current(), chamber_start, try worked(firing, now).last())
@@ -41,8 +48,19 @@ fn relief_in(plan: Plan, chamber: Size, chamber_start: Moment, on: Turn) -> Reli
 // The turns that have begun. One that's under way has been worked until now. If the clock was put
 // back during a turn, it ends as it starts, so that no two overlap.
 pub fn worked(firing: Firing, now: Moment) -> List<Turn> {
+  claim result.size == firing.starts.size
+  claim every number in 0..result.size { is_as_saved(result, number, firing, now) }
+
+  // Whatever was saved, they run from the lighting with no gap or overlap.
+  claim result.first()?.starts_at == firing.lit_at
+  claim every i, turn in result {
+    turn.starts_at <= turn.ends_at and (i == 0 or turn.starts_at == result[i - 1].ends_at)
+  }
+
   var turns = List<Turn>()
   for number, start in firing.starts {
+    invariant turns.size == number and every i in 0..number { is_as_saved(turns, i, firing, now) }
+
     starts_at = turns.last()?.ends_at else start.at
     next = firing.starts.get(number + 1)
     turns.push(Turn {
@@ -69,11 +87,23 @@ pub fn worked(firing: Firing, now: Moment) -> List<Turn> {
 pub fn of(firing: Firing, stints: [Stint], now: Moment) -> List<Turn> {
   proved require forecast.climbs_from(firing.current(), stints)
   proved require stints.is_empty() or firing.current() + stints.size <= firing.plan.chambers.size
+  claim are_right(result, firing, stints, now)
 
   first = stints.first() else return []
   var turns = List<Turn>()
   var on = worked(firing, now).last() else opening(0, firing.plan, first)
-  for stint in stints {
+  for done, stint in stints {
+    invariant lead_up_to(turns, on, firing, stints, now)
+    invariant if done == 0 {
+      turns.is_empty()
+        and on.first_chamber <= first.chamber
+        and firing.plan.chambers[first.chamber].keeps_on(on.crew_id)
+    } else {
+      on.last_chamber == stints[done - 1].chamber
+        and is_on_by_the_rota(on, firing, stints)
+        and runs_to_the_end(on, firing, stints)
+    }
+
     if firing.plan.chambers[stint.chamber].keeps_on(on.crew_id) {
       on = Turn { ..on, last_chamber: stint.chamber, ends_at: stint.ends_at }
     } else {
@@ -83,6 +113,9 @@ pub fn of(firing: Firing, stints: [Stint], now: Moment) -> List<Turn> {
 
     while relief_in(firing.plan, stint.chamber, stint.starts_at, on) is some(next)
         and minute(next.due_at) < minute(stint.ends_at) {
+      invariant lead_up_to(turns, on, firing, stints, now) and is_on_by_the_rota(on, firing, stints)
+      invariant on.last_chamber == stint.chamber and on.ends_at == stint.ends_at
+
       starts_at = max(next.due_at, now)
       turns.push(Turn { ..on, ends_at: starts_at })
       on = Turn {
@@ -117,14 +150,94 @@ fn opening(number: Size, plan: Plan, stint: Stint) -> Turn {
 
 // ## What's proved
 
+// Whatever those rules should be, no chamber is left out, and nobody is expected in a chamber whose
+// rota they aren't in, or at a time that has passed.
+pub proof fn mislead_nobody(turns: [Turn], firing: Firing, stints: [Stint], now: Moment) {
+  require are_right(turns, firing, stints, now) and forecast.climbs_from(firing.current(), stints)
+  require every stint in stints { stint.starts_at >= now or firing.has_reached(stint.chamber) }
+
+  claim every turn in turns { turn.has_begun or turn.starts_at >= now }
+  claim every stint in stints {
+    (any turn in turns { turn.includes(stint.chamber) }) and every turn in turns {
+      if turn.includes(stint.chamber) { firing.plan.chambers[stint.chamber].keeps_on(turn.crew_id) }
+    }
+  }
+
+  prove every stint in stints {
+    any turn in turns { turn.includes(stint.chamber) }
+  } by {
+    reach(turns, firing, stints, now, turns.size - 1, stint.chamber)
+  }
+}
+
+proof fn reach(turns: [Turn], firing: Firing, stints: [Stint], now: Moment, i: Size, chamber: Int) {
+  require are_right(turns, firing, stints, now) and forecast.climbs_from(firing.current(), stints)
+  require i < turns.size and firing.current() <= chamber <= turns[i].last_chamber
+
+  claim any turn in turns { turn.includes(chamber) }
+
+  if i > 0 and chamber < turns[i].first_chamber {
+    reach(turns, firing, stints, now, i - 1, chamber)
+  }
+}
+
+// With one crew to each chamber there are no reliefs, whatever the shift. A turn starts with its
+// first chamber, ends with its last, and runs on until the crew changes.
+pub proof fn go_by_chambers_alone(turns: [Turn], firing: Firing, stints: [Stint], now: Moment) {
+  require are_right(turns, firing, stints, now) and forecast.climbs_from(firing.current(), stints)
+  require every chamber in firing.plan.chambers { chamber.rota.size <= 1 }
+
+  claim every turn in turns {
+    turn.ends_at == stints[turn.last_chamber - firing.current()].ends_at
+      and (turn.has_begun
+        or turn.starts_at == stints[turn.first_chamber - firing.current()].starts_at)
+  }
+
+  claim every i in 1..turns.size {
+    turns[i].first_chamber == turns[i - 1].last_chamber + 1
+      and turns[i].crew_id != turns[i - 1].crew_id
+  }
+}
+
+// A turn has its saved start's crew, and lasts until the next start, the end of the firing or now.
+pub spec fn is_as_saved(turns: [Turn], number: Size, firing: Firing, now: Moment) -> Bool {
+  (some(turn), some(start)) = (turns.get(number), firing.starts.get(number)) else return false
+  end = if number + 1 < firing.starts.size {
+    firing.starts[number + 1].at
+  } else if firing.finishes.size == firing.plan.chambers.size {
+    firing.finishes[firing.finishes.size - 1].at
+  } else {
+    firing.stopped_at else now
+  }
+
+  (turn.number, turn.crew_id, turn.first_chamber) == (number, start.crew_id, start.chamber)
+    and turn.has_begun
+    and turn.starts_at == (if number == 0 { start.at } else { turns[number - 1].ends_at })
+    and turn.ends_at == max(end, turn.starts_at)
+}
+
+// The turns run from the one that's under way to the end of the forecast, each by the rota.
 pub spec fn are_right(turns: [Turn], firing: Firing, stints: [Stint], now: Moment) -> Bool {
-  if stints.is_empty() { return turns.is_empty() }
-  not turns.is_empty()
-    and is_first(turns[0], firing, stints[0], now)
+  last = turns.last() else return stints.is_empty()
+  if firing.current() + stints.size > firing.plan.chambers.size { return false }
+  lead_up_to(turns[..turns.size - 1], last, firing, stints, now)
+    and last.last_chamber == firing.current() + stints.size - 1
+    and is_on_by_the_rota(last, firing, stints)
+    and runs_to_the_end(last, firing, stints)
+}
+
+spec fn lead_up_to(
+  turns: [Turn],
+  last: Turn,
+  firing: Firing,
+  stints: [Stint],
+  now: Moment,
+) -> Bool {
+  stint = stints.first() else return false
+  is_first(turns.first() else last, firing, stint, now)
     and (every turn in turns { is_on_by_the_rota(turn, firing, stints) })
     and (every i in 1..turns.size { follows(turns[i], turns[i - 1], firing, stints, now) })
-    and turns[turns.size - 1].last_chamber == stints[stints.size - 1].chamber
-    and runs_to_the_end(turns[turns.size - 1], firing, stints)
+    and (turns.last() is not some(before) or follows(last, before, firing, stints, now))
 }
 
 // It's the turn that's under way. Until the lighting, it's that of the first rota's first crew.
@@ -137,7 +250,7 @@ spec fn is_first(turn: Turn, firing: Firing, stint: Stint, now: Moment) -> Bool 
 }
 
 spec fn opens(turn: Turn, firing: Firing, stint: Stint) -> Bool {
-  turn.crew_id == firing.plan.chambers[stint.chamber].rota.first()
+  turn.crew_id == firing.plan.chambers.get(stint.chamber)?.rota.first()
     and turn.relieves is none
     and turn.first_chamber == stint.chamber
     and turn.starts_at == stint.starts_at

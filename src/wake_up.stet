@@ -145,6 +145,29 @@ pub fn note_for(firing_id: Str, turn: Turn) -> WakeUp {
 
 // `all` has the firing's turns, worked and expected, and `crew_id` is the person's crew.
 pub fn WakeUp.fate(self, firing: Firing, all: [Turn], crew_id: Str) -> Fate {
+  // The mail and its claims both call this, so only these claims would notice a mistake in it.
+  spec is_theirs = firing.plan.chambers.get(@first_chamber) is some(planned)
+    and planned.rota.size == 1
+    and planned.rota[0] == crew_id
+
+  claim if any turn in all { turn.crew_id == crew_id and is_the_turn(self, turn, firing) } {
+    result is :same(own) and is_the_turn(self, own, firing)
+  } else if is_theirs
+      and any turn in all { turn.crew_id == crew_id and turn.includes(@first_chamber) } {
+    match result {
+      :same(own) => own.includes(@first_chamber)
+        and (own.first_chamber == @first_chamber or firing.has_reached(@first_chamber))
+      :joined_to(own) => own.first_chamber < @first_chamber <= own.last_chamber
+        and not firing.has_reached(@first_chamber)
+      :gone => false
+    }
+  } else {
+    result is :gone
+  }
+
+  // Whatever those rules should be, a call never stands on the strength of another crew's turn.
+  claim if result is :same(own) | :joined_to(own) { own.crew_id == crew_id and all.has(own) }
+
   if all.first_where(it => it.crew_id == crew_id and @is_for(it, firing)) is some(turn) {
     return :same(turn)
   }
@@ -162,6 +185,8 @@ pub fn WakeUp.fate(self, firing: Firing, all: [Turn], crew_id: Str) -> Fate {
 // another chamber, it keeps its number. Only a relief can drift, and only through its own crew's
 // rotas.
 fn WakeUp.is_for(self, turn: Turn, firing: Firing) -> Bool {
+  claim result == is_the_turn(self, turn, firing)
+
   if turn.first_chamber == @first_chamber and turn.place == @place { return true }
   (low, high) = (min(turn.first_chamber, @first_chamber), max(turn.first_chamber, @first_chamber))
   if @number != turn.number or high >= firing.plan.chambers.size { return false }
@@ -191,6 +216,15 @@ pub spec fn is_within(turn: Turn?, notice: Notice, now: Moment, extra: Duration)
   }
 
   next.has_begun or next.starts_at <= now + lead + extra
+}
+
+spec fn is_the_turn(called: WakeUp, turn: Turn, firing: Firing) -> Bool {
+  (from, to, chambers) = (called.first_chamber, turn.first_chamber, firing.plan.chambers)
+  (from == to and called.place == turn.place)
+    or (called.number == turn.number
+      and max(from, to) < chambers.size
+      and (every i in min(from, to)..=max(from, to) { chambers[i].keeps_on(turn.crew_id) })
+      and any i in min(from, to)..=max(from, to) { chambers[i].rota.size >= 2 })
 }
 
 spec fn is_ahead(fate: Fate) -> Bool {

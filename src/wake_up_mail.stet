@@ -105,6 +105,17 @@ fn people_to_watch(db: State) -> List<Text> {
 
 // The mail may have been for a firing that's no longer the latest, or no longer there.
 fn fate_of(last: WakeUp?, db: State, latest: Outlook?, crew_id: Str, now: Moment) -> Fate {
+  // It's looked for among the turns of its own firing.
+  claim if last is some(called) {
+    if latest is some(outlook) and outlook.firing_id == called.firing_id {
+      result == called.fate(outlook.firing, outlook.all_turns, crew_id)
+    } else if db.firings.row(called.firing_id) is some(saved) {
+      result == called.fate(saved, turns.worked(saved, now), crew_id)
+    } else {
+      result is :gone
+    }
+  }
+
   called = last else return :gone
   if latest is some(outlook) and outlook.firing_id == called.firing_id {
     return called.fate(outlook.firing, outlook.all_turns, crew_id)
@@ -135,11 +146,13 @@ fn outlook_at(db: State, now: Moment) -> Outlook? {
   log = db.log_of(firing_id)
   stints = forecast.of(firing, log, now).stints
   left = turns.of(firing, stints, now)
+  var ended = turns.worked(firing, now)
+  if firing.stage() is :burning { _ = ended.pop() }
   Outlook {
     firing_id,
     firing,
     turns: left,
-    all_turns: turns.worked(firing, now).filter(it => it.number != left.first()?.number) + left,
+    all_turns: ended + left,
     wood: woodpile.of(firing, log, stints, now),
   }
 }
@@ -309,6 +322,10 @@ spec fn is_right(
   outlook.firing_id == firing_id
     and outlook.firing == saved
     and turns.are_right(outlook.turns, saved, stints, now)
+    and outlook.all_turns
+      == turns.worked(saved, now)[
+        ..saved.starts.size - if saved.stage() is :burning { 1 } else { 0 }
+      ] + outlook.turns
     and woodpile.is_right(outlook.wood, saved, log, stints, now)
 }
 
