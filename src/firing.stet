@@ -55,6 +55,7 @@ fn with_turns(take older: FiringV1) -> Firing {
   lit = lit_at else return Firing { plan, declared_right }
   var starts = with_crew_on([], plan, 0, lit)
   for below, word in finishes {
+    // An upgrade mustn't panic, so this shows that the result fits its type.
     invariant starts.first()?.at == lit and follows_the_rota(starts, plan, below)
 
     starts = with_crew_on(starts, plan, below + 1, word.at)

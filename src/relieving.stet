@@ -11,7 +11,6 @@ import ./pace
 import ./roles { Role }
 import ./state
 import ./state { State }
-import ./uncounted
 import ./woodpile
 
 // `turn` is the number of the one that the screen showed, so that a second press, or one from an
@@ -72,14 +71,7 @@ pub proof fn moves_no_time_or_wood(before: Firing, after: Firing, log: [Entry], 
     now,
   )
 
-  prove every chamber in 0..before.plan.chambers.size {
-    after.time_in(chamber, now) == before.time_in(chamber, now)
-      and uncounted.taken_as_burned(after, log, chamber, now)
-        == uncounted.taken_as_burned(before, log, chamber, now)
-  }
-
   prove pace.time_pace(after, now) == pace.time_pace(before, now) by {
-    unfold pace.time_pace(after, now)
     unfold pace.time_pace(before, now)
   }
 

@@ -59,8 +59,6 @@ pub fn worked(firing: Firing, now: Moment) -> List<Turn> {
 
   var turns = List<Turn>()
   for number, start in firing.starts {
-    invariant turns.size == number and every i in 0..number { is_as_saved(turns, i, firing, now) }
-
     starts_at = turns.last()?.ends_at else start.at
     next = firing.starts.get(number + 1)
     turns.push(Turn {

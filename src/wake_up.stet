@@ -168,6 +168,13 @@ pub fn WakeUp.fate(self, firing: Firing, all: [Turn], crew_id: Str) -> Fate {
   // Whatever those rules should be, a call never stands on the strength of another crew's turn.
   claim if result is :same(own) | :joined_to(own) { own.crew_id == crew_id and all.has(own) }
 
+  // Nor, with one crew to each chamber, on the strength of a turn at some other chamber.
+  claim if result is :same(own)
+      and every planned in firing.plan.chambers { planned.rota.size <= 1 } {
+    own.first_chamber == @first_chamber
+      or (own.includes(@first_chamber) and firing.has_reached(@first_chamber))
+  }
+
   if all.first_where(it => it.crew_id == crew_id and @is_for(it, firing)) is some(turn) {
     return :same(turn)
   }
