@@ -1,4 +1,8 @@
+import ./forecast
 import ./planning { spring_plan }
+import ./turns
+import ./wake_up
+import ./wake_up { WakeUp }
 
 // A firing that was lit at this time, and whose chambers were finished at those.
 pub fn fired(plan: Plan, lit_at: Moment, finished_at: [Moment] = []) -> Firing {
@@ -44,4 +48,25 @@ test "an older firing's turns come from its chambers' crews" {
   ]
   expect starts_of(with_turns(older)) == all[..if cedar == "pine" { 1 } else { min(count + 1, 3) }]
   expect with_turns(FiringV1 { plan: older.plan }) == Firing { plan: older.plan }
+}
+
+test "an older firing that's burning has the same crew on and starts ahead, and calls nobody again" {
+  var plan = spring_plan("pine", "pine")
+  plan.chambers[2].rota = ["cedar"]
+  finishes = [Finish { at: start + 10h, master_id: "master" }]
+  (firing, now) = (with_turns(FiringV1 { plan, lit_at: start, finishes }), start + 15h + 30m)
+  left = turns.of(firing, forecast.of(firing, [], now).stints, now)
+  [pine, cedar] = left else panic("there are two turns")
+  expect pine.crew_id == "pine" and pine.has_begun and pine.ends_at == start + 16h
+  expect cedar.crew_id == "cedar" and not cedar.has_begun and cedar.starts_at == start + 16h
+
+  // Pine's people were last mailed in either of its chambers.
+  (crew_id, turn, note) = each(
+    ("pine", pine, WakeUp { firing_id: "1", first_chamber: 0 }),
+    ("pine", pine, WakeUp { firing_id: "1", first_chamber: 1 }),
+    ("cedar", cedar, WakeUp { firing_id: "1", first_chamber: 2, promise: :start_at(start + 16h) }),
+  )
+
+  step = wake_up.next_step(note, note.fate(firing, left, crew_id), "1", turn, :one_hour, now)
+  expect step == wake_up.Step { note: wake_up.note_for("1", turn) }
 }
