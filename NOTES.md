@@ -82,7 +82,7 @@ The mail:
 - A turn that has begun ends without a mail.
 - Only someone's last mail is followed up, and only once it has gone. A mail that's held up says how things stand when it's sent, and a call that never went isn't taken back. One that the relay refuses for good is logged, and counts as sent.
 - A turn that the master makes run on longer is still one turn, and one that's split is two. One that's made to start at another chamber is a new turn, with its own mail.
-- A turn that drifts into another chamber is still the same turn, so long as no turn has come or gone before it and its crew is in the rota of each chamber on the way. A relief that the master skips, or moves down the rota, is no longer expected.
+- A turn that drifts into another chamber is still the same turn, so long as it keeps its place in the order of turns and its crew is in the rota of each chamber on the way. A relief that the master skips, or moves down the rota, is no longer expected.
 - When a relief is 15 minutes overdue, its people and every master get one mail, "Cedar hasn't taken over". A master needs no crew for this. It isn't repeated if the relief drifts into the next chamber, but is if a longer shift puts the relief off and it's then overdue again. One that's held up until the relief has come isn't sent.
 - Someone who has been invited can be put in a crew, and gets its mail, before they accept.
 - Someone who is shut out or has asked for no mail gets none of any kind, and someone in no crew gets no call. If that's undone while their turn is near, they get one then.
