@@ -6,7 +6,7 @@ cd "$(dirname "$0")/.." || exit
 # support/chromium says why the browser is started through it.
 for browser in "$CHROME" chromium chromium-browser google-chrome "$CHROME_PATH"; do
   if REAL_CHROME=$(command -v "$browser"); then
-    export REAL_CHROME CHROME="$PWD/test/support/chromium"
+    export REAL_CHROME CHROME="$PWD/support/chromium"
     break
   fi
 done
