@@ -1,8 +1,8 @@
 # Notes
 
 ## Open questions
-- **Should an overdue relief still be expected once both cones are bent?** It is, since it was due before the chamber's end. So if Cedar is overdue in Firebox and is also in Middle's rota, the board has Cedar staying on and Oak a shift away. If the master finishes Firebox before Cedar presses, Oak is on at once, and its only warning is "Oak is needed now".
-- **Should a relief that a change of plan makes overdue be reported at once?** It is. If Pine has been on alone for six hours when the master adds Cedar to its rota, Cedar was due two hours ago, and "Cedar hasn't taken over" goes out with its call.
+- **May a finish be given a time before both cones were reported bent?** It may not, since a chamber only finishes while they are. So if the master gives the word at 05:00 and the stoker only checks in at 05:20, the earliest time is 05:20.
+- **What should a finish do to a handover that came after its time?** It's refused if the crew that took over would have to go off, since a turn that has ended is never rewritten. It's accepted if that crew stays on in the next chamber. The record then has the crew before it working that chamber's first minutes, even if it isn't in that rota.
 
 ## Rules that always hold
 Who may do what:
@@ -15,7 +15,9 @@ Who may do what:
 Chambers:
 - Chambers finish one at a time, from the bottom of the hill to the top.
 - A chamber finishes only on a master's word.
-- A chamber finishes only while the cones on both its sides are reported bent.
+- A chamber finishes only while the cones on both its sides are reported bent. If a time is given, that goes both for that time and for when it's entered.
+- The time that the record shows for a finish is the one that the forecast uses, also after a restart.
+- A finish with no time given is at the moment of the press, and is never refused for its time.
 - A finished chamber stays finished, and its plan can't be rewritten.
 - Once the kiln is lit, no chamber is added, removed or moved, and the firing can't be deleted.
 - There's only one firing planned or burning at a time.
@@ -48,6 +50,8 @@ The mail:
 - The app is in English. Names and notes can be in any script.
 - There may be several masters. Any of them can give the word, make others masters, and demote or disable the rest.
 - Nobody can finish a chamber whose cones haven't bent. A master can end the firing early, which leaves it unfinished.
+- The question before finishing has an optional **Finished at**, on the kiln's clock. It means the latest such time that isn't in the future, and can be up to 3 hours ago. The chamber ends then, and the next starts or the firing ends. A crew that this brings on is on from then, and so is its shift, so its relief can be overdue at once. The record also says when it was entered, if that's a later minute.
+- A time is refused if it's over 3 hours ago, if it's before the chamber started, if both cones weren't reported bent then, or if it would end the turn that's under way before that began. The reason is given, nothing is saved, and the time stays in its field. All of this goes by the clock's minutes, and a check-in that has been struck out doesn't count.
 - Entries have no limit.
 - Any stoker may check in, whether or not their crew is on. A count that's left blank is 0.
 - Each side's cone is as the latest check-in that looked at it says. So "standing" after "bent" takes that side's readiness back.
@@ -57,6 +61,8 @@ The mail:
 - With an empty rota, the board says that no crew is on, and never "The last turn has begun" or "stoking now".
 - The **relief** is the next crew in that rota, going round, and a rota of one has none. It's due one shift after the crew that's on came on, but not before the chamber starts. It can take over early or late, with one press. A master who hands the fire over is asked first.
 - A relief is expected if it's due before its chamber's expected end, by the clock's minutes, so one that's due at 07:00:10 isn't before 07:00:40. It starts when it's due, or now if that has passed, and later turns follow by the same rules. The pace stretches chambers, and never shifts.
+- While both its cones are bent, no relief is expected in the burning chamber, even an overdue one. It can still take over.
+- Someone with no crew, as a master often is, has the bell on their headline while an expected relief is past its time.
 - "Who's on when" lists every expected turn. Over eight are folded to the first six and each crew's next.
 - A firing's record lists each turn that was worked or is under way, and each crew's total time, in the clock's minutes. An older firing's turns come from its chambers' crews.
 - A firing can't be planned for a day that has passed.
@@ -83,6 +89,6 @@ The mail:
 - Only someone's last mail is followed up, and only once it has gone. A mail that's held up says how things stand when it's sent, and a call that never went isn't taken back. One that the relay refuses for good is logged, and counts as sent.
 - A turn that the master makes run on longer is still one turn, and one that's split is two. One that's made to start at another chamber is a new turn, with its own mail.
 - A turn that drifts into another chamber is still the same turn, so long as it keeps its place in the order of turns and its crew is in the rota of each chamber on the way. A relief that the master skips, or moves down the rota, is no longer expected.
-- When a relief is 15 minutes overdue, its people and every master get one mail, "Cedar hasn't taken over". A master needs no crew for this. It isn't repeated if the relief drifts into the next chamber, but is if a longer shift puts the relief off and it's then overdue again. One that's held up until the relief has come isn't sent.
+- When a relief is 15 minutes overdue, its people and every master get one mail, "Cedar hasn't taken over". A master needs no crew for this. It goes at once if a change of plan makes the relief that late, and never while both cones are bent. It isn't repeated if a cone is then taken back, or if the relief drifts into the next chamber, but is if a longer shift puts the relief off and it's then overdue again. One that's held up until the relief has come isn't sent.
 - Someone who has been invited can be put in a crew, and gets its mail, before they accept.
 - Someone who is shut out or has asked for no mail gets none of any kind, and someone in no crew gets no call. If that's undone while their turn is near, they get one then.
