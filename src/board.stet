@@ -46,8 +46,15 @@ pub data CrewTurn { turn: Turn, crew: Text?, relieves: Text?, is_mine: Bool }
 // A crew that the reader may hand the fire to.
 pub data Taker { key id: Text, name: Text, is_my_relief: Bool }
 
-// Who is to relieve the turn with this number, which is under way.
-pub data Handover { turn: Size, relief: Text, due_at: Moment, takers: List<Taker> }
+// Who is to relieve the turn with this number, which is under way. It's only overdue while it's
+// still expected.
+pub data Handover {
+  turn: Size,
+  relief: Text,
+  due_at: Moment,
+  is_overdue: Bool,
+  takers: List<Taker>,
+}
 
 // `now` is the server's, so that a phone whose clock is wrong still counts down correctly.
 pub data Board {
@@ -113,7 +120,7 @@ pub fn describe(db: State, user: User, firing_id: Str, saved: Firing, now: Momen
       relieves: db.crew_name(turn.relieves),
       is_mine: my_crew_id is not none and turn.crew_id == my_crew_id,
     }),
-    handover: handover(db, user, saved, now),
+    handover: handover(db, user, saved, log, now),
     wood: woodpile.of(saved, log, expected.stints, now),
     time_pace: expected.paces.time,
     wood_pace: expected.paces.wood,
@@ -123,12 +130,13 @@ pub fn describe(db: State, user: User, firing_id: Str, saved: Firing, now: Momen
   }
 }
 
-fn handover(db: State, user: User, saved: Firing, now: Moment) -> Handover? {
+fn handover(db: State, user: User, saved: Firing, log: [Entry], now: Moment) -> Handover? {
   (relief, burning) = (try turns.relief(saved, now), try saved.burning_chamber())
   Handover {
     turn: saved.starts.size - 1,
     relief: try db.crew_name(relief.crew_id),
     due_at: relief.due_at,
+    is_overdue: relief.due_at < now and not kiln_log.is_ready(log, saved.current()),
     takers: burning.rota
       .filter(id => saved.can_hand_to(id) and access.may_hand_to(db, user.id, user.role, saved, id))
       .filter_map(id => Taker {

@@ -8,8 +8,14 @@ import ./pace { Percent }
 // However late a chamber is, it's given this much longer until its cones have bent.
 const least_time_left = 15m
 
-// One chamber's share of what's left. `bundles` are those that it has yet to burn.
-pub data Stint { chamber: Size, starts_at: Moment, ends_at: Moment, bundles: Int }
+// One chamber's share of what's left.
+pub data Stint {
+  chamber: Size,
+  starts_at: Moment,
+  ends_at: Moment,
+  bundles: Int,            // that it has yet to burn
+  is_ready: Bool = false,  // It's burning, and both its cones are bent.
+}
 
 pub data Paces { time: Percent, wood: Percent }
 
@@ -59,9 +65,12 @@ fn whole_stint(firing: Firing, paces: Paces, chamber: Size, starts_at: Moment) -
 // A chamber whose cones have bent only waits for the master's word. Any other needs the rest of
 // its wood, and at least enough to feed it for the time that it has left.
 fn what_is_left(whole: Stint, log: [Entry], now: Moment) -> Stint {
+  proved require not whole.is_ready
   claim is_what_is_left(result, whole.ends_at, whole.bundles, log, now)
 
-  if kiln_log.is_ready(log, whole.chamber) { return Stint { ..whole, ends_at: now, bundles: 0 } }
+  if kiln_log.is_ready(log, whole.chamber) {
+    return Stint { ..whole, ends_at: now, bundles: 0, is_ready: true }
+  }
 
   ends_at = max(whole.ends_at, now + least_time_left)
   minutes = max((whole.ends_at - whole.starts_at) / 1m, 1)
@@ -96,7 +105,7 @@ spec fn follows_the_plan(stint: Stint, firing: Firing, log: [Entry], now: Moment
   bundles = (planned.bundles * pace.wood_pace(firing, log, now)).ceil_div(100)
   due_at = stint.starts_at + 1m * minutes
   if not firing.has_reached(stint.chamber) {
-    return stint.ends_at == due_at and stint.bundles == bundles
+    return stint.ends_at == due_at and stint.bundles == bundles and not stint.is_ready
   }
 
   is_what_is_left(stint, due_at, bundles, log, now)
@@ -111,7 +120,8 @@ spec fn is_what_is_left(
 ) -> Bool {
   opaque
 
-  if kiln_log.is_ready(log, stint.chamber) { return stint.ends_at == now and stint.bundles == 0 }
+  if stint.is_ready != kiln_log.is_ready(log, stint.chamber) { return false }
+  if stint.is_ready { return stint.ends_at == now and stint.bundles == 0 }
 
   minutes = max((due_at - stint.starts_at) / 1m, 1)
   to_go = min(max((stint.ends_at - now) / 1m, 1), minutes)

@@ -1,5 +1,7 @@
 // When a relief is late enough to tell its people and the masters.
 import ./firing { Firing }
+import ./kiln_log
+import ./kiln_log { Entry }
 import ./turns
 
 const grace = 15m
@@ -22,10 +24,11 @@ pub fn awaited(firing_id: Str, firing: Firing, now: Moment) -> Awaited? {
   Awaited { firing_id, turn: on.number, crew_id: try firing.relief_id() }
 }
 
-// When the relief was due, if that's 15 minutes ago or more.
-pub fn since(firing: Firing, now: Moment) -> Moment? {
+// When the relief was due, if that's 15 minutes ago or more and it's still expected.
+pub fn since(firing: Firing, log: [Entry], now: Moment) -> Moment? {
+  spec are_bent = kiln_log.is_ready(log, firing.finishes.size)
   claim result == match turns.relief(firing, now) {
-    some(relief) if now - relief.due_at >= 15m => some(relief.due_at)
+    some(relief) if now - relief.due_at >= 15m and not are_bent => some(relief.due_at)
     else => none
   }
 
@@ -35,5 +38,5 @@ pub fn since(firing: Firing, now: Moment) -> Moment? {
   }
 
   due_at = try turns.relief(firing, now)?.due_at
-  if now - due_at >= grace { due_at } else { none }
+  if now - due_at >= grace and not kiln_log.is_ready(log, firing.current()) { due_at } else { none }
 }

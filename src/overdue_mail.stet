@@ -79,7 +79,7 @@ data Alarm { about: Awaited, subject: Text, text: Text }
 fn alarm_at(db: State, now: Moment) -> Alarm? {
   // It's raised exactly while the latest firing's relief is overdue, and names that crew.
   claim if db.latest_firing() is some((id, saved))
-      and overdue.since(saved, now) is not none
+      and overdue.since(saved, db.log_of(id), now) is not none
       and db.crew_name(saved.relief_id()) is some(crew)
       and db.crew_name(saved.starts.last()?.crew_id) is not none {
     result is some(alarm)
@@ -90,7 +90,8 @@ fn alarm_at(db: State, now: Moment) -> Alarm? {
   }
 
   (id, firing) = try db.latest_firing()
-  (about, due_at) = (try overdue.awaited(id, firing, now), try overdue.since(firing, now))
+  about = try overdue.awaited(id, firing, now)
+  due_at = try overdue.since(firing, db.log_of(id), now)
   (crew, on) = (try db.crew_name(about.crew_id), try db.crew_name(firing.starts.last()?.crew_id))
   chamber = try firing.burning_chamber()
   Alarm {

@@ -1,5 +1,6 @@
 import calls { Edit }
 import server/scenarios { Checkpoint, checkpoint, set_peer, wait }
+import ./kiln_log { CheckIn }
 import ./main { play }
 import ./people { id_of, invited }
 import ./village { Shifts, burning, burning_in_shifts }
@@ -64,11 +65,12 @@ test "an overdue mail waits for the relay, and isn't sent once it's no longer so
     set_peer("smtp", :down)
     village.skip_to(4h + 15m)
     wait(45s)
-    meanwhile = each(0..4)
+    meanwhile = each(0..5)
     match meanwhile {
       0 => restart()
       1 => village.hand_over(village.bo, cedar)
       2 => village.fire_chamber(0)
+      3 => village.report_ready(0)
       else => village.master.send(Server.leading.stop(village.firing_id))
     }
 
@@ -112,5 +114,31 @@ test "a rota of one has no relief, and one that's due as a chamber starts is lat
     expect told(since).is_empty()
     village.skip_to(10h + 16m)
     expect told(since) == ["bo", "master"]
+  })
+}
+
+test "nobody is told while both cones are bent, and then only once if one is taken back"
+    with scenarios {
+  play(() => {
+    (Shifts { village, .. }, since) = (burning_in_shifts(), checkpoint())
+    village.skip_to(4h + 10m)
+    for mail_count in [0, 3] {
+      village.report_ready(0)
+      wait(10m)
+      expect told(since).size == mail_count
+      village.check_in(village.ann, CheckIn { chamber: 0, left: :leaning })
+      expect told(since) == ["bo", "di", "master"]
+    }
+  })
+}
+
+test "a relief that a change of plan makes overdue is reported at once" with scenarios {
+  play(() => {
+    (Shifts { village, pine, cedar, .. }, since) = (burning_in_shifts(), checkpoint())
+    village.replan((edit changed) => changed.chambers[0].rota = [pine])
+    village.skip_to(6h)
+    expect told(since).is_empty()
+    village.replan((edit changed) => changed.chambers[0].rota = [pine, cedar])
+    expect told(since) == ["bo", "di", "master"]
   })
 }

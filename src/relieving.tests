@@ -1,12 +1,13 @@
 import tasks
 import test_tabs { css }
-import server/scenarios { kill, start, wait }
+import server/scenarios { checkpoint, kill, start, wait }
 import ./board { headline, turn_rows }
 import ./kiln_log { CheckIn }
 import ./main { play }
 import ./people { id_of }
 import ./records { turns_worked }
 import ./village { Shifts, burning_in_shifts }
+import ./wake_up_mail { subjects }
 import ./people
 
 test "the clock alone changes no crew, and the record has each turn from its press"
@@ -139,5 +140,34 @@ test "a handover leaves the chambers, cones and wood alone, and the pace stretch
     village.fire_chamber(0)
     expect village.turn_ends() == ["Oak until 10:00", "Cedar until 12:36", "Pine until 17:00"]
     expect village.board().turns[0].turn.has_begun
+  })
+}
+
+test "no relief is expected while both cones are bent, though it can still take over"
+    with scenarios, test_tabs {
+  play(() => {
+    (Shifts { village, cy, .. }, since) = (burning_in_shifts(), checkpoint())
+    village.skip_to(3h + 1s)
+    expect subjects(since, "bo") == ["Cedar is needed today at 23:00"]
+    village.skip_to(3h + 50m)
+    village.report_ready(0)
+    expect subjects(since, "cy") == ["Oak is needed today at 22:50"]
+    for name in ["bo", "di"] {
+      expect subjects(since, name) == ["Cedar is needed today at 23:00", "Cedar can rest"]
+    }
+
+    later = checkpoint()
+    village.skip_to(4h + 20m)
+    expect headline(cy.open_tab("/"), "my-turn")
+      == ["Oak is needed any moment now", "Middle should start today at 23:20."]
+    expect village.turn_ends()
+      == ["Pine until 23:20", "Oak until 03:20", "Cedar until 05:20", "Pine until 09:20"]
+    expect ["ann", "bo", "cy", "di", "master"].all(name => subjects(later, name).is_empty())
+
+    tab = village.bo.open_tab("/")
+    expect tab.texts(css("#handover p"))
+      == ["Pine is on. Cedar is next, but isn't expected before Firebox is finished."]
+    tab.click("Cedar takes over")
+    expect headline(tab, "my-turn")[0] == "Cedar is stoking now"
   })
 }

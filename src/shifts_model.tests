@@ -37,6 +37,7 @@ data Model {
   rotas: List<List<Crew>> = [[:pine, :cedar], [:oak, :cedar], [:pine]],
   shift: Int = 60,
   burning: Size = 0,
+  are_bent: Bool = false,
   worked: List<Start>,
   bo_pressed_for: Int? = none,  // a position in `worked`
 }
@@ -59,6 +60,7 @@ fn Model.expected(self, board: Board) -> List<Start> {
   for row in board.chambers[@burning..] {
     (some(from), some(to)) = (row.starts_at, row.ends_at) else panic("it's forecast")
     bring_on(edit starts, @rotas[row.position], minute(from))
+    if row.position == @burning and @are_bent { continue }
     for at in minute(from)..minute(to) {
       (on, since) = starts[starts.size - 1]
       if at >= since + @shift and relief(@rotas[row.position], on) is some(next) {
@@ -98,14 +100,19 @@ fn take_action(shifts: Shifts, edit model: Model, action: Action) {
     :set_length(position, halves) => village.replan((edit plan) => {
       plan.chambers[max(position, model.burning)].hours = Hours.units(5 * halves)
     })
-    :cones(are_bent) => village.check_in(village.ann, CheckIn {
-      chamber: model.burning,
-      left: :bent,
-      right: if are_bent { :bent } else { :leaning },
-    })
+    :cones(are_bent) => {
+      village.check_in(village.ann, CheckIn {
+        chamber: model.burning,
+        left: :bent,
+        right: if are_bent { :bent } else { :leaning },
+      })
+
+      model.are_bent = are_bent
+    }
     :finish => {
       village.fire_chamber(model.burning)
       model.burning += 1
+      model.are_bent = false
     }
     :press(by, to, is_stale) => {
       (rota, on) = (copy model.rotas[model.burning], model.on().0)
@@ -192,8 +199,8 @@ fn run(actions: [Action]) {
       (relief(model.rotas[model.burning], model.on().0), model.on().1 + model.shift)
     chamber_start = board.chambers[model.burning].starts_at else panic("it's burning")
     if reported != (model.worked.size, next) or now < shift_end { reported = none }
-    is_news =
-      next is not none and reported is none and now >= max(shift_end, minute(chamber_start)) + 15
+    is_late = now >= max(shift_end, minute(chamber_start)) + 15 and not model.are_bent
+    is_news = next is not none and reported is none and is_late
     expect since.outgoing_calls("MAIL master@").size == if is_news { 1 } else { 0 }
     expect to_bo.has("Cedar hasn't taken over") == (is_news and next == :cedar)
     if is_news { reported = (model.worked.size, next) }
@@ -224,4 +231,19 @@ test "they do so through late reliefs, changed rotas and every chamber" with sce
     :finish,
   ]
   play(() => run(one_chamber + one_chamber + one_chamber))
+}
+
+test "they do so while the cones bend and are taken back" with scenarios {
+  play(() => run([
+    :pass(50),
+    :cones(true),
+    :pass(40),
+    :cones(false),
+    :cones(true),
+    :cones(false),
+    :cones(true),
+    :relief_presses,
+    :pass(90),
+    :finish,
+  ]))
 }

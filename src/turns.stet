@@ -109,7 +109,8 @@ pub fn of(firing: Firing, stints: [Stint], now: Moment) -> List<Turn> {
       on = opening(on.number + 1, firing.plan, stint)
     }
 
-    while relief_in(firing.plan, stint.chamber, stint.starts_at, on) is some(next)
+    while not stint.is_ready
+        and relief_in(firing.plan, stint.chamber, stint.starts_at, on) is some(next)
         and minute(next.due_at) < minute(stint.ends_at) {
       invariant lead_up_to(turns, on, firing, stints, now) and is_on_by_the_rota(on, firing, stints)
       invariant on.last_chamber == stint.chamber and on.ends_at == stint.ends_at
@@ -295,10 +296,12 @@ spec fn runs_to_the_end(turn: Turn, firing: Firing, stints: [Stint]) -> Bool {
   turn.ends_at == stint.ends_at and not is_relieved(turn, firing, stint)
 }
 
-// By the clock on the wall, a relief is due before the chamber's expected end.
+// By the clock on the wall, a relief is due before the chamber's expected end, and the chamber isn't
+// just waiting for the master's word.
 spec fn is_relieved(turn: Turn, firing: Firing, stint: Stint) -> Bool {
   end_ms = stint.ends_at.ms() - stint.ends_at.ms().floor_mod(60_000)
   firing.plan.chambers[stint.chamber].rota.size > 1
+    and not stint.is_ready
     and relief_due(turn, firing, stint.starts_at).ms() < end_ms
 }
 

@@ -81,9 +81,13 @@ pub fn Village.finish(self, chamber: Int) {
   @master.send(Server.leading.finish(@firing_id, chamber))
 }
 
-// Ann reports the chamber's wood and both its cones bent, and the master gives the word.
-pub fn Village.fire_chamber(self, chamber: Size, bundles: Burned = 0) {
+// Ann reports the chamber's wood, and both its cones bent.
+pub fn Village.report_ready(self, chamber: Size, bundles: Burned = 0) {
   @check_in(@ann, CheckIn { chamber, bundles, left: :bent, right: :bent })
+}
+
+pub fn Village.fire_chamber(self, chamber: Size, bundles: Burned = 0) {
+  @report_ready(chamber, bundles: bundles)
   @finish(chamber)
 }
 

@@ -33,7 +33,7 @@ pub view HandoverPanel(board: Board) {
 
 fn relief_sentence(next: Handover, board: Board, chamber: Size) -> Text {
   due = wording.when(next.due_at, board.now)
-  if next.due_at < board.now { return "{next.relief} was due {due}." }
+  if next.is_overdue { return "{next.relief} was due {due}." }
   if board.turns.get(1)?.turn.first_chamber == chamber { return "{next.relief} is due {due}." }
   "{next.relief} is next, but isn't expected before {board.chambers[chamber].name} is finished."
 }
