@@ -192,6 +192,33 @@ test "the board lists every turn that's expected, with whom each relieves"
   })
 }
 
+// The tone that colors their headline, and the lines that draw its icon.
+fn look_of_headline(tab: BrowserTab) -> (Text?, Text?) {
+  (tab.attribute(css("#my-turn"), "class"), tab.attribute(css("#my-turn path:first-child"), "d"))
+}
+
+test "a master with no crew has the relief's bell, just while it's overdue"
+    with scenarios, test_tabs {
+  play(() => {
+    Shifts { village, .. } = burning_in_shifts()
+    village.skip_to(3h + 58m)
+    (masters, bos) = (village.master.open_tab("/"), village.bo.open_tab("/"))
+    (moon, bell) = (look_of_headline(masters), look_of_headline(bos))
+    expect moon.0 == "headline tone-calm" and bell.0 == "headline tone-urgent" and moon.1 != bell.1
+
+    for after in [4h + 1m, 4h + 20m] {
+      village.skip_to(after)
+      wait(35s)
+      expect headline(masters, "my-turn")[0] == "Cedar is needed any moment now"
+      expect look_of_headline(masters) == bell and look_of_headline(bos) == bell
+    }
+
+    if each(false, true) { village.report_ready(0) } else { bos.click("Cedar takes over") }
+    wait(3s)
+    expect look_of_headline(masters) == moon
+  })
+}
+
 test "a relief isn't due before its chamber starts" with scenarios, test_tabs {
   play(() => {
     Shifts { village, pine, oak, .. } = burning_in_shifts()

@@ -47,7 +47,8 @@ fn crew_message(board: Board) -> Message {
 // Someone who has no crew, as the master often hasn't, is told of the next change of crews.
 fn message_for_anyone(board: Board) -> Message {
   if board.turns.first_where(it => not it.turn.has_begun) is some(next) {
-    return call_for(next, board)
+    is_overdue = board.handover?.is_overdue == true
+    return Message { ..call_for(next, board), tone: if is_overdue { :urgent } else { :calm } }
   }
 
   end = board.turns.last()?.turn.ends_at else board.now
