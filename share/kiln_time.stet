@@ -18,6 +18,12 @@ pub fn clock(at: Moment) -> Text {
 // The minutes since the epoch. No screen or mail gives seconds, so they often mustn't count.
 pub fn minute(at: Moment) -> Int { at.ms().floor_div(60_000) }
 
+// The start of the latest minute in which the clock showed this time. That may be yesterday's.
+pub fn latest(of_day: time.TimeOfDay, now: Moment) -> Moment {
+  minutes_ago = (minute(now + ahead_of_utc) - 60 * of_day.hour - of_day.minute).floor_mod(24 * 60)
+  now.round_down(1m) - 1m * minutes_ago
+}
+
 fn weekday(at: Moment) -> Str { weekdays[day(at).weekday() - 1] }
 
 // As in "Tue 03:40".

@@ -3,7 +3,8 @@
 import server/store
 import ./plan { Chamber, Plan }
 
-pub data Finish { at: Moment, master_id: Text }
+// Everything goes by `at`. If the master gave that time, `entered_at` is when they did so.
+pub data Finish { at: Moment, master_id: Text, entered_at: Moment? = none }
 
 // A crew coming on, which ends the turn before. `crew_id` is none for a stretch with no crew. `by`
 // is whoever pressed for a handover, and is none if the rota alone brought the crew on.

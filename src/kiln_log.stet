@@ -1,5 +1,6 @@
 // What the stokers report during a firing. Every total and every cone's state is read from these
 // entries, so there's no running total that one stoker could overwrite for another.
+import ../share/kiln_time { minute }
 import ./plan { Bundles }
 
 pub type Side = left | right
@@ -69,6 +70,11 @@ pub fn is_ready(log: [Entry], chamber: Int) -> Bool {
   claim result == (last_seen_bent(log, chamber, :left) and last_seen_bent(log, chamber, :right))
 
   is_bent(log, chamber, :left) and is_bent(log, chamber, :right)
+}
+
+// This goes by the reports that had come in by the end of that minute.
+pub fn was_ready_at(log: [Entry], chamber: Int, at: Moment) -> Bool {
+  is_ready(log.filter(entry => minute(entry.at) <= minute(at)), chamber)
 }
 
 fn is_bent(log: [Entry], chamber: Int, side: Side) -> Bool {

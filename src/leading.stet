@@ -1,8 +1,10 @@
 // The master's word: lighting the kiln, finishing its chambers, declaring their counts right, and
 // ending a firing early.
 import calls { Seen }
+import time
 import server/backend { Tx }
 import ./access
+import ./finish_time
 import ./firing { Finish, Firing }
 import ./kiln_log
 import ./kiln_log { Entry }
@@ -28,7 +30,14 @@ export mutation light(edit db: State, edit tx: Tx, firing_id: Text) {
 }
 
 // This names the chamber, so that a second press, or a second master's, can't finish the next too.
-export mutation finish(edit db: State, edit tx: Tx, firing_id: Text, chamber: Int) {
+// With no `finished_at`, it finishes now.
+export mutation finish(
+  edit db: State,
+  edit tx: Tx,
+  firing_id: Text,
+  chamber: Int,
+  finished_at: time.TimeOfDay? = none,
+) {
   spec found = (old db).firings.row(firing_id)
 
   // The rules would all hold if this refused everything, so it claims exactly when it doesn't.
@@ -53,8 +62,17 @@ export mutation finish(edit db: State, edit tx: Tx, firing_id: Text, chamber: In
   }
 
   saved = access.firing(db, tx.role, firing_id, :finish)
-  check_can_finish(saved, db.log_of(firing_id), chamber)
-  word = Finish { at: tx.now, master_id: tx.user_id }
+  log = db.log_of(firing_id)
+  check_can_finish(saved, log, chamber)
+  word = match finished_at {
+    some(given) => Finish {
+      at: finish_time.of(saved, log, given, tx.now),
+      master_id: tx.user_id,
+      entered_at: tx.now,
+    }
+    none => Finish { at: tx.now, master_id: tx.user_id }
+  }
+
   db.firings.put(firing_id, saved.finished(word))
 }
 

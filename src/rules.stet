@@ -1,6 +1,7 @@
 // The tests behind `State.rules`. Each compares the State before a change with the State after it,
 // in which a row is none before it's added and after it's removed.
 import server/saved_state { Tx }
+import ../share/kiln_time { minute }
 import ./firing { Firing }
 import ./kiln_log
 import ./kiln_log { Entry }
@@ -82,6 +83,23 @@ pub fn finishes_when_ready(before: State, after: State) -> Bool {
   })
 }
 
+// A finish is now, unless it says that it was entered now. Then it's up to 3 hours ago, while the
+// chamber burned with both cones bent, and not before the start of a turn that it ends.
+pub fn finishes_at_a_possible_time(before: State, after: State, tx: Tx) -> Bool {
+  after.firings.all_changes(before.firings, (id, old_firing, new_firing) => {
+    (some(earlier), some(later)) = (old_firing, new_firing) else return true
+    word = later.finishes.get(earlier.current()) else return true
+    if word.entered_at is none { return word.at == tx.now }
+    turn_goes_on = later.is_open() and later.starts.size == earlier.starts.size
+    word.entered_at == tx.now
+      and 0 <= minute(tx.now) - minute(word.at) <= 180
+      and earlier.started_at(earlier.current()) is some(start)
+      and start <= word.at
+      and kiln_log.was_ready_at(before.log_of(id), earlier.current(), word.at)
+      and (turn_goes_on or (earlier.starts.last() is some(on) and on.at <= word.at))
+  })
+}
+
 pub fn declares_finished_counts(before: State, after: State) -> Bool {
   after.firings.all_changes(before.firings, (_, old_firing, new_firing) => {
     later = new_firing else return true
@@ -104,15 +122,17 @@ pub fn keeps_history(before: State, after: State) -> Bool {
   })
 }
 
-// Every turn's start stays as it was, and at most one is added, for here and now.
+// Every turn's start stays as it was, and at most one is added. That's for here and now, or for
+// the time of the finish that brings it.
 pub fn keeps_turns(before: State, after: State, tx: Tx) -> Bool {
   after.firings.all_changes(before.firings, (_, old_firing, new_firing) => {
     later = new_firing else return true
     earlier = old_firing else return later.starts.is_empty()
     count = earlier.starts.size
+    at = later.finishes.get(earlier.current())?.at else tx.now
     count <= later.starts.size <= count + 1
       and later.starts[..count] == earlier.starts[..]
-      and later.starts[count..].all(it => it.at == tx.now and it.chamber == later.current())
+      and later.starts[count..].all(it => it.at == at and it.chamber == later.current())
   })
 }
 

@@ -126,6 +126,12 @@ pub State is saved_state.Stored {
     )
     proved require kept_cones
 
+    kept_finish_times = tx.keeps_rule(
+      "a finish is now, or at a time in the last 3 hours when it was possible",
+      rules.finishes_at_a_possible_time(before, after, tx),
+    )
+    proved require kept_finish_times
+
     kept_counts = tx.keeps_rule(
       "only a finished chamber's count is declared right, and it stays so",
       rules.declares_finished_counts(before, after),

@@ -92,6 +92,46 @@ test "a chamber only finishes once both sides are reported bent" {
   expect broken_by_saving("master", before, after_finishing(2)).contains("both sides")
 }
 
+// Oak has been on in the middle chamber since 4 hours before the epoch, and the cones have been
+// bent as long. Cedar took over this long before it. The top chamber has Pine.
+fn after_a_handover(ago: Duration) -> (State, Firing) {
+  var (state, firing) = with_rota(["oak", "cedar"])
+  firing.plan.chambers[2].rota = ["pine"]
+  firing =
+    fired(firing.plan, word.at - 9h, [word.at - 4h]).handed_over("cedar", "bo", word.at - ago)
+  state.firings.put("1", firing)
+  _ = state.log.update(("1", "a"), report => { report.at = word.at - 4h })
+  (state, firing)
+}
+
+fn given(ago: Duration) -> Finish { Finish { ..word, at: word.at - ago, entered_at: word.at } }
+
+test "a finish is now, or at a time in the last 3 hours when it was possible" {
+  var (before, firing) = after_a_handover(3h + 30m)
+  expect broken_by_saving("master", before, firing.finished(given(each(0s, 3h)))) == ""
+
+  var wrong = given(1h)
+  match each(0..7) {
+    0 => wrong = given(3h + 1s)
+    1 => wrong = given(-1m)
+    2 => wrong.entered_at = none
+    3 => wrong.entered_at = wrong.at
+    4 => _ = before.log.update(("1", "a"), report => { report.at = word.at - 59m })
+    5 => firing.finishes[0].at = word.at - 59m
+    else => firing = after_a_handover(59m).1
+  }
+
+  before.firings.put("1", firing)
+  expect broken_by_saving("master", before, firing.finished(wrong)).contains("was possible")
+}
+
+test "a crew that a finish brings on is on from the time of that finish" {
+  (before, firing) = after_a_handover(2h)
+  var changed = firing.finished(given(1h))
+  changed.starts[3].at = word.at
+  expect broken_by_saving("master", before, changed).contains("as the last one ends")
+}
+
 test "only a master declares a count right, for a finished chamber of a burning kiln, and it stays so" {
   var before = midway()
   declared = Firing { ..after_finishing(1), declared_right: [0] }

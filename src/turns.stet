@@ -296,8 +296,8 @@ spec fn runs_to_the_end(turn: Turn, firing: Firing, stints: [Stint]) -> Bool {
   turn.ends_at == stint.ends_at and not is_relieved(turn, firing, stint)
 }
 
-// By the clock on the wall, a relief is due before the chamber's expected end, and the chamber isn't
-// just waiting for the master's word.
+// By the clock on the wall, a relief is due before the chamber's expected end, and the chamber
+// isn't just waiting for the master's word.
 spec fn is_relieved(turn: Turn, firing: Firing, stint: Stint) -> Bool {
   end_ms = stint.ends_at.ms() - stint.ends_at.ms().floor_mod(60_000)
   firing.plan.chambers[stint.chamber].rota.size > 1

@@ -1,5 +1,6 @@
 // The people and the firing that most scenes begin with.
 import calls { Edit }
+import time
 import server/scenarios { TestClient, move_clock }
 import ../share/kiln_time
 import ./account { signed_in }
@@ -79,6 +80,15 @@ pub fn Village.check_in(self, stoker: TestClient, report: CheckIn) {
 
 pub fn Village.finish(self, chamber: Int) {
   @master.send(Server.leading.finish(@firing_id, chamber))
+}
+
+// `given` is on the kiln's clock, as in "05:00".
+pub fn Village.finish_at(self, chamber: Int, given: Str) {
+  @master.send(Server.leading.finish(@firing_id, chamber, time_of(given)))
+}
+
+pub fn time_of(clock: Str) -> time.TimeOfDay {
+  time.TimeOfDay.parse(clock) else panic("it's a time")
 }
 
 // Ann reports the chamber's wood, and both its cones bent.
