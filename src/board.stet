@@ -34,6 +34,7 @@ pub data ChamberRow {
   burned: Int,
   taken_as_burned: Int,  // on top of `burned`, which is only what was logged
   finished_by: Text?,
+  entered_at: Moment?,  // when its finish was entered, if that was in a later minute
 }
 
 pub data Look { cone: Cone, by: Text, at: Moment }
@@ -169,6 +170,7 @@ fn chamber_row(
     burned: kiln_log.burned(log, position),
     taken_as_burned: uncounted.taken_as_burned(saved, log, position, now),
     finished_by: saved.finishes.get(position).map(word => account.name_of(db, word.master_id)),
+    entered_at: saved.finishes.get(position)?.entered_late(),
   }
 }
 

@@ -6,14 +6,14 @@ import ../share/kiln_time
 import ../share/kiln_time { clock, minute }
 import ./firing { Firing }
 import ./kiln_log
-import ./kiln_log { Entry }
+import ./kiln_log { Entry, Side }
 import ./turns
 
 const most_minutes_ago = 180
 
 // This fails with the reason if the burning chamber can't have finished at that time.
 pub fn of(firing: Firing, log: [Entry], given: time.TimeOfDay, now: Moment) -> Moment {
-  require firing.stage() is :burning
+  require firing.stage() is :burning and kiln_log.is_ready(log, firing.current())
 
   said = kiln_time.latest(given, now)
   if minute(now) - minute(said) > most_minutes_ago {
@@ -27,7 +27,11 @@ pub fn of(firing: Firing, log: [Entry], given: time.TimeOfDay, now: Moment) -> M
   }
 
   if not kiln_log.was_ready_at(log, chamber, said) {
-    fail refusal("The cones on both sides weren't reported bent at {clock(said)}.")
+    last = Side.all.filter_map(side => kiln_log.last_look(log, chamber, side)?.at).max()
+      else panic("they've been reported since")
+    fail refusal(
+      "The cones weren't both reported bent at {clock(said)}. Their last report was at {clock(last)}."
+    )
   }
 
   // Within its minute, it comes after the start of whatever it ends.

@@ -1,6 +1,8 @@
+import test_tabs { BrowserTab, css, open_blank_tab }
 import server/scenarios { checkpoint, wait }
 import ./kiln_log { CheckIn }
 import ./main { play }
+import ./records { finishes, turns_worked }
 import ./village { Shifts, Village, burning_in_shifts, time_of }
 import ./wake_up_mail { first_line, restart, subjects }
 import ./leading
@@ -117,6 +119,19 @@ test "a crew that's brought on well off its time is told, and its shift runs fro
   })
 }
 
+test "the time up to a given finish, and since it, is in the clock's minutes" with scenarios {
+  play(() => {
+    village = burning_in_shifts().village
+    village.skip_to(40s)
+    village.fire_chamber(0)
+    village.report_ready(1)
+    village.skip_to(1h + each(10s, 50s))
+    village.finish_at(1, "19:30")
+    expect village.board().chambers.map(it => kiln_time.span(it.time_taken))
+      == ["0 min", "30 min", "30 min"]
+  })
+}
+
 test "a chamber can't finish before it started, but can in the same minute" with scenarios {
   play(() => {
     village = burning_in_shifts().village
@@ -147,7 +162,8 @@ test "a chamber can't finish at a time when its cones weren't both reported bent
 
     village.ann.send(Server.stoking.strike_out(village.firing_id, village.board().recent[2].id))
     for given in ["19:49", "19:59", "20:10", "20:29"] {
-      expect why_not(village, given) == "The cones on both sides weren't reported bent at {given}."
+      expect why_not(village, given)
+        == "The cones weren't both reported bent at {given}. Their last report was at 20:40."
     }
 
     given = each("20:00", "20:09", "20:30")
@@ -206,5 +222,105 @@ test "a finish can come before a handover, if that crew stays on" with scenarios
     village.finish_at(0, "22:50")
     expect village.board().chambers[1].starts_at.map(it => clock(it)) == "22:50"
     expect turn_starts(village) == ["Pine from 19:00", "Cedar from 23:00"]
+  })
+}
+
+// ## On the page
+
+// The master answers the question before finishing, with this in its field.
+fn answer(tab: BrowserTab, chamber: Str, given: Str) {
+  tab.click("Finish {chamber}")
+  expect tab.value("Finished at") == ""
+  tab.type("Finished at", given)
+  tab.click("It's finished")
+  expect tab.count(css("dialog")) == 0
+}
+
+test "the record has each finish at its time, and says when a late one was entered"
+    with scenarios, test_tabs {
+  set_time_limit(2m)
+  play(() => {
+    Shifts { village, cedar, .. } = firebox_ready()
+    village.skip_to(10h + 40m)
+    village.master.open_tab("/", browser: "abroad").close()
+    tab = open_blank_tab("abroad")
+    tab.set_time_zone("America/Denver")
+    tab.visit("/")
+    answer(tab, "Firebox", "05:00")
+    village.skip_to(14h)
+    village.hand_over(village.bo, cedar)
+    village.skip_to(16h + 30s)
+    village.report_ready(1)
+    wait(3s)
+    answer(tab, "Middle", each("", "11:00"))
+    village.skip_to(19h + 50m)
+    village.report_ready(2)
+    village.skip_to(20h + 30m)
+    wait(3s)
+    answer(tab, "Top", "15:00")
+
+    restart()
+    expect finishes(village) == [
+      "Tue 05:00, by Kiln master (entered Tue 05:40)",
+      "Tue 11:00, by Kiln master",
+      "Tue 15:00, by Kiln master (entered Tue 15:30)",
+    ]
+    expect turns_worked(village)[2..] == [
+      "Pine | Tue 2 Mar, 03:00 | Tue 2 Mar, 05:00",
+      "Oak | Tue 2 Mar, 05:00 | Tue 2 Mar, 09:00",
+      "Cedar | Tue 2 Mar, 09:00 | Tue 2 Mar, 11:00",
+      "Pine | Tue 2 Mar, 11:00 | Tue 2 Mar, 15:00",
+      "Pine: 10 h",
+      "Cedar: 6 h",
+      "Oak: 4 h",
+    ]
+    expect village.ann.send(Server.records.list())[0].minutes == 20 * 60
+  })
+}
+
+test "a time that's refused stays in its field with the reason, until the question is closed"
+    with scenarios, test_tabs {
+  play(() => {
+    village = firebox_ready().village
+    village.skip_to(13h + 10m)
+    tab = village.master.open_tab("/")
+    tab.click("Finish Firebox")
+    for given in ["08:11", "05:09"] {
+      tab.type("Finished at", given)
+      tab.click("It's finished")
+      expect tab.texts(css("dialog .field-error"))
+        == ["{given} isn't in the last 3 hours. It's 08:10 at the kiln."]
+      expect tab.value("Finished at") == given and tab.is_visible("Firebox is burning")
+    }
+
+    if each(false, true) { tab.click("Cancel") } else { tab.reload() }
+    answer(tab, "Firebox", "05:10")
+    expect village.turn_ends()[0] == "Oak until 09:10"
+  })
+}
+
+test "a time that's half typed isn't taken for a blank" with scenarios, test_tabs {
+  play(() => {
+    tab = firebox_ready().village.master.open_tab("/")
+    tab.click("Finish Firebox")
+    tab.press_in("Finished at", "4")
+    tab.click("It's finished")
+    expect tab.is_visible("Enter a time.") and tab.is_visible("Firebox is burning")
+  })
+}
+
+test "the time outlasts the board's own changes, and a lost reply" with scenarios, test_tabs {
+  play(() => {
+    village = firebox_ready().village
+    village.skip_to(10h + 40m)
+    tab = village.master.open_tab("/")
+    tab.click("Finish Firebox")
+    tab.type("Finished at", "05:00")
+    village.check_in(village.bo, CheckIn { chamber: 0, bundles: 2 })
+    wait(35s)
+    tab.set_network(:lost_reply(1))
+    tab.click("It's finished")
+    wait(30s)
+    expect tab.count(css("dialog")) == 0 and village.turn_ends()[0] == "Oak until 09:00"
   })
 }

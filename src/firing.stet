@@ -1,10 +1,23 @@
 // One firing of the kiln, as it's saved. A chamber goes by its position in the plan, from 0 at the
 // bottom of the hill.
 import server/store
+import ../share/kiln_time { minute }
 import ./plan { Chamber, Plan }
 
 // Everything goes by `at`. If the master gave that time, `entered_at` is when they did so.
 pub data Finish { at: Moment, master_id: Text, entered_at: Moment? = none }
+
+// When it was entered, if the clock showed a later minute by then.
+pub fn Finish.entered_late(self) -> Moment? {
+  entered = try @entered_at
+  if minute(entered) > minute(@at) { entered } else { none }
+}
+
+// A time that was given has no seconds, so the start's are dropped too. Otherwise 19:00 to 05:00
+// would always come to 9 h 59 min.
+fn Finish.time_since(self, start: Moment) -> Duration {
+  max(@at - (if @entered_at is none { start } else { start.round_down(1m) }), 0s)
+}
 
 // A crew coming on, which ends the turn before. `crew_id` is none for a stretch with no crew. `by`
 // is whoever pressed for a handover, and is none if the rota alone brought the crew on.
@@ -176,21 +189,25 @@ pub fn Firing.ended_at(self, chamber: Size) -> Moment? {
 
 pub fn Firing.time_in(self, chamber: Size, now: Moment) -> Duration {
   // The pace and its claim both rest on this. A chamber's time runs from the word on the one below
-  // it, or the lighting, to the word on itself, the end of the firing or now.
+  // it, or the lighting, to the word on itself, the end of the firing or now. Up to a time that
+  // the master gave, it's counted from the start of its first minute.
   claim if @lit_at is some(lit) and chamber <= @finishes.size {
     from = if chamber == 0 { lit } else { @finishes[chamber - 1].at }
     to = if chamber < @finishes.size { @finishes[chamber].at } else { @stopped_at else now }
-    result == max(to - from, 0s)
+    is_given = chamber < @finishes.size and @finishes[chamber].entered_at is not none
+    result == max(to - (if is_given { from.round_down(1m) } else { from }), 0s)
   } else {
     result == 0s
   }
 
   start = @started_at(chamber) else return 0s
+  if @finishes.get(chamber) is some(word) { return word.time_since(start) }
   max((@ended_at(chamber) else now) - start, 0s)
 }
 
 pub fn Firing.time_in_all(self, now: Moment) -> Duration {
   start = @lit_at else return 0s
+  if @stage() is :finished and @finishes.last() is some(word) { return word.time_since(start) }
   max((@over_at() else now) - start, 0s)
 }
 

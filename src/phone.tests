@@ -23,6 +23,22 @@ test "a chamber's long name stays inside its buttons" with scenarios, test_tabs 
   })
 }
 
+test "the question before finishing fits, with a long name and a refusal"
+    with scenarios, test_tabs {
+  play(() => {
+    (village, name) = (burning(), "m".repeat(40))
+    village.replan((edit changed) => changed.chambers[0].name = name)
+    village.report_ready(0)
+    tab = village.master.open_tab("/")
+    tab.resize(360, 800)
+    tab.click("Finish {name}")
+    tab.type("Finished at", "18:59")
+    tab.click("It's finished")
+    expect tab.is_visible("{name} only started at 19:00.")
+    expect not tab.overflows_horizontally(css("dialog"))
+  })
+}
+
 test "no screen scrolls sideways, though every name is as long as it can be"
     with scenarios, test_tabs {
   set_time_limit(5m)

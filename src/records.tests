@@ -54,6 +54,11 @@ test "the record sets each chamber against its plan, and outlasts a restart"
   })
 }
 
+// What the record says of each chamber's finish.
+pub fn finishes(village: Village) -> List<Text> {
+  village.ann.open_tab("/records/{village.firing_id}").texts(css("#chambers tbody td:last-child"))
+}
+
 // Each turn, and then each crew's total.
 pub fn turns_worked(village: Village) -> List<Text> {
   tab = village.ann.open_tab("/records/{village.firing_id}")

@@ -8,8 +8,11 @@ import ../../src/board { Board, ChamberRow, Fire, Look }
 import ../../src/kiln_log { Side }
 import ../../src/leading
 import ./cones { ConePicture, cone_name, side_name }
+import ./layout { Field }
 
 pub view FirePanel(board: Board, fire: Fire) {
+  // The question keeps its chamber, since the board may move on while it's open.
+  var asked_about: Size? = none
   chamber = board.chambers[fire.chamber]
 
   <div id="fire" class="stack">
@@ -32,7 +35,7 @@ pub view FirePanel(board: Board, fire: Fire) {
       <button
         class.primary={fire.is_ready}
         disabled={not fire.is_ready}
-        on.click={await ask_to_finish(board.firing_id, chamber)}
+        on.click={@asked_about = fire.chamber}
       >
         <Icon name={icons.check}/>"Finish {chamber.name}"
       </button>
@@ -45,6 +48,9 @@ pub view FirePanel(board: Board, fire: Fire) {
       }
     </p>
   </div>
+  if @asked_about is some(position) {
+    <FinishDialog firing_id={board.firing_id} chamber={board.chambers[position]} on.close={@asked_about = none}/>
+  }
 }
 
 view Gauge(used: Str, planned: Str, percent: Int) {
@@ -68,13 +74,30 @@ view ConeState(side: Side, look: Look?, now: Moment) {
   </div>
 }
 
-// This takes its own copies, since the board may move on while the question is open.
-fn ask_to_finish(take firing_id: Text, take chamber: ChamberRow) {
+// The time isn't kept on the device, where it could come back for another chamber or another day.
+view FinishDialog(firing_id: Text, chamber: ChamberRow, on.close) {
   logged = wording.bundles(chamber.burned)
-  detail = "It has {logged} logged, of {chamber.planned_bundles.with_commas()} planned. This can't be undone."
-  if await dialog.confirm("Is {chamber.name} finished?", detail, "It's finished") {
-    await Server.leading.finish(firing_id, chamber.position)
-  }
+
+  <dialog.AlertDialog aria-label="Is {chamber.name} finished?" on.close={on.close()}>
+    <form
+      data-never-store=""
+      on.submit={
+        await Server.leading.finish(firing_id, chamber.position, form)
+        on.close()
+      }
+    >
+      <h2>"Is {chamber.name} finished?"</h2>
+      <p class="muted">
+        "It has {logged} logged, of {chamber.planned_bundles.with_commas()} planned. This can't be undone."
+      </p>
+      <Field label="Finished at" name="finished_at" type="time" aria-describedby="finished-at-hint"/>
+      <small id="finished-at-hint" class="muted">"By the kiln's clock, up to 3 hours ago. Left blank, it means now."</small>
+      <footer>
+        <button type="button" on.click={on.close()} autofocus>"Cancel"</button>
+        <button class="primary">"It's finished"</button>
+      </footer>
+    </form>
+  </dialog.AlertDialog>
 }
 
 pub view BeforeLighting(board: Board) {

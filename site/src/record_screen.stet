@@ -52,11 +52,15 @@ fn chamber_cells(chamber: ChamberRow) -> ChamberCells {
     crew: if chamber.rota.is_empty() { "No crew" } else { chamber.rota.join(", ") },
     time: "{kiln_time.span(chamber.time_taken)} of {kiln_time.span(chamber.planned_time)}",
     wood: "{chamber.burned} of {chamber.planned_bundles}",
-    finished: match (chamber.finished_by, chamber.ends_at) {
-      (some(master), some(at)) => "{kiln_time.weekday_and_clock(at)}, by {master}"
-      else => "No"
-    },
+    finished: finish_text(chamber),
   }
+}
+
+fn finish_text(chamber: ChamberRow) -> Text {
+  (some(master), some(at)) = (chamber.finished_by, chamber.ends_at) else return "No"
+  word = "{kiln_time.weekday_and_clock(at)}, by {master}"
+  entered_at = chamber.entered_at else return word
+  "{word} (entered {kiln_time.weekday_and_clock(entered_at)})"
 }
 
 view ChamberTable(chambers: [ChamberRow]) {
