@@ -1,7 +1,7 @@
 // Runs generated firings with rotas, on the server and on a plain model of the ticket's words,
 // which steps through the firing a minute at a time. The mail is checked for what would do harm.
 import server/scenarios { TestClient, checkpoint, move_clock, wait }
-import ../share/kiln_time { minute }
+import ../share/kiln_time { clock, minute }
 import ../share/wording
 import ./board { Board }
 import ./kiln_log { CheckIn }
@@ -24,6 +24,7 @@ type Action =
   | set_length(Position, Halves)
   | cones(are_bent: Bool)
   | finish
+  | finish_late(minutes_ago: u8)
   | press(by: Crew?, to: Crew, is_stale: Bool)  // Someone with no crew is the master.
   | relief_presses
   | restart
@@ -37,7 +38,8 @@ data Model {
   rotas: List<List<Crew>> = [[:pine, :cedar], [:oak, :cedar], [:pine]],
   shift: Int = 60,
   burning: Size = 0,
-  are_bent: Bool = false,
+  started: Int,                   // the minute in which that chamber did
+  cones: List<(Int, Bool)> = [],  // the minute of each report on it, and whether both were bent
   worked: List<Start>,
   bo_pressed_for: Int? = none,  // a position in `worked`
 }
@@ -54,13 +56,34 @@ fn bring_on(edit starts: List<Start>, rota: [Crew], at: Int) {
 
 fn Model.on(self) -> Start { @worked[@worked.size - 1] }
 
+fn Model.were_bent(self, at: Int) -> Bool { @cones.last_where(it => it.0 <= at)?.1 == true }
+
+fn Model.may_finish(self, at: Int, now: Int) -> Bool {
+  var starts = copy @worked
+  if @burning < 2 {
+    bring_on(edit starts, @rotas[@burning + 1], at)
+  } else {
+    starts.push((none, at))
+  }
+
+  is_in_order = starts.map(it => it.1) == starts.map(it => it.1).sorted()
+  now - at <= 180 and at >= @started and @were_bent(at) and @were_bent(now) and is_in_order
+}
+
+fn Model.finish(edit self, at: Int) {
+  @burning += 1
+  @started = at
+  @cones = []
+  if @burning < 3 { bring_on(edit @worked, @rotas[@burning], at) }
+}
+
 // The chambers' times are the board's, since shifts don't change those.
 fn Model.expected(self, board: Board) -> List<Start> {
   var starts: List<Start> = [@on()]
   for row in board.chambers[@burning..] {
     (some(from), some(to)) = (row.starts_at, row.ends_at) else panic("it's forecast")
     bring_on(edit starts, @rotas[row.position], minute(from))
-    if row.position == @burning and @are_bent { continue }
+    if row.position == @burning and @were_bent(minute(board.now)) { continue }
     for at in minute(from)..minute(to) {
       (on, since) = starts[starts.size - 1]
       if at >= since + @shift and relief(@rotas[row.position], on) is some(next) {
@@ -107,12 +130,17 @@ fn take_action(shifts: Shifts, edit model: Model, action: Action) {
         right: if are_bent { :bent } else { :leaning },
       })
 
-      model.are_bent = are_bent
+      model.cones.push((now, are_bent))
     }
     :finish => {
       village.fire_chamber(model.burning)
-      model.burning += 1
-      model.are_bent = false
+      model.finish(now)
+    }
+    :finish_late(minutes_ago) => {
+      at = now - minutes_ago
+      may = model.may_finish(at, now)
+      expect (village.finish_at(model.burning, clock(Moment.from_seconds(60 * at))) succeeds) == may
+      if may { model.finish(at) }
     }
     :press(by, to, is_stale) => {
       (rota, on) = (copy model.rotas[model.burning], model.on().0)
@@ -141,7 +169,7 @@ fn check_calls(edit belief: Belief, subjects: [Text], was: Model, model: Model, 
   (now, own) = (minute(board.now), board.turns.first_where(it => it.crew == "Cedar")?.turn)
   has_come_on = model.worked.size > was.worked.size and model.on().0 == :cedar
   if has_come_on {
-    is_expected = belief is :called(at) and (at - now).abs() <= 30
+    is_expected = belief is :called(at) and (at - model.on().1).abs() <= 30
     if model.bo_pressed_for == model.worked.size - 1 {
       expect subjects.is_empty()
     } else if not (is_expected and subjects.is_empty()) {
@@ -176,7 +204,8 @@ fn run(actions: [Action]) {
     for edit chamber in plan.chambers { chamber.hours = 2.5 }
   })
 
-  var model = Model { worked: [(:pine, minute(village.board().now))] }
+  lit = minute(village.board().now)
+  var model = Model { started: lit, worked: [(:pine, lit)] }
   var belief = Belief.resting, reported: (Int, Crew?)? = none
   for action in [Action.pass(0)] + actions {
     // Each action comes early in a minute, so that the server sees the same board as this does.
@@ -193,13 +222,17 @@ fn run(actions: [Action]) {
 
     to_bo = since.outgoing_calls("MAIL bo@").map(it => it.header("subject"))
     check_calls(edit belief, to_bo.filter(it => not it.contains("taken over")), was, model, board)
+    if model.burning > 0 {
+      expect board.chambers[model.burning - 1].ends_at.map(it => minute(it)) == model.started
+    }
+
     if model.burning == 3 { return }
 
     (next, shift_end) =
       (relief(model.rotas[model.burning], model.on().0), model.on().1 + model.shift)
-    chamber_start = board.chambers[model.burning].starts_at else panic("it's burning")
+    expect board.chambers[model.burning].starts_at.map(it => minute(it)) == model.started
     if reported != (model.worked.size, next) or now < shift_end { reported = none }
-    is_late = now >= max(shift_end, minute(chamber_start)) + 15 and not model.are_bent
+    is_late = now >= max(shift_end, model.started) + 15 and not model.were_bent(now)
     is_news = next is not none and reported is none and is_late
     expect since.outgoing_calls("MAIL master@").size == if is_news { 1 } else { 0 }
     expect to_bo.has("Cedar hasn't taken over") == (is_news and next == :cedar)
@@ -246,4 +279,23 @@ test "they do so while the cones bend and are taken back" with scenarios {
     :pass(90),
     :finish,
   ]))
+}
+
+test "they do so when the master gives each chamber's time" (minutes_ago: [u8; 3]) with scenarios {
+  set_time_limit(5m)
+  actions = minutes_ago.flat_map(ago => {
+    one_chamber: List<Action> = [
+      :pass(20),
+      :cones(true),
+      :pass(20),
+      :relief_presses,
+      :pass(100),
+      :finish_late(ago),
+      :finish_late(110),
+      :finish_late(90),
+    ]
+    one_chamber
+  })
+
+  play(() => run(actions))
 }
