@@ -20,7 +20,16 @@ pub fn minute(at: Moment) -> Int { at.ms().floor_div(60_000) }
 
 // The start of the latest minute in which the clock showed this time. That may be yesterday's.
 pub fn latest(of_day: time.TimeOfDay, now: Moment) -> Moment {
-  minutes_ago = (minute(now + ahead_of_utc) - 60 * of_day.hour - of_day.minute).floor_mod(24 * 60)
+  // The code and the claims on a finish share this, so only this claim would notice a mistake in
+  // it. Sums on a Moment stop at the ends of its range, so this leaves out times before 1970.
+  claim if now >= Moment.epoch() {
+    now - 24h < result <= now
+      and (result.micros() + 9 * 3_600_000_000).floor_mod(24 * 3_600_000_000)
+        == (60 * of_day.hour + of_day.minute) * 60_000_000
+  }
+
+  minutes_ago =
+    (minute(now) + ahead_of_utc / 1m - 60 * of_day.hour - of_day.minute).floor_mod(24 * 60)
   now.round_down(1m) - 1m * minutes_ago
 }
 

@@ -1,9 +1,10 @@
 // What the board shows of a firing: the chambers, the crews' turns and the wood.
 import time
 import server/backend { Now, User }
+import ../share/kiln_time { minute }
 import ./access
 import ./account
-import ./firing { Firing, Stage }
+import ./firing { Finish, Firing, Stage }
 import ./forecast
 import ./forecast { Stint }
 import ./kiln_log
@@ -251,9 +252,19 @@ spec fn shows_its_chamber(
     and (row.heat is :burning)
       == (row.position == saved.finishes.size and saved.stage() is :burning)
     and (row.heat is :cold) == (not saved.has_reached(row.position))
+    and (saved.finishes.get(row.position) is not some(word) or shows_its_finish(row, word))
     and every stint in stints {
       if stint.chamber == row.position {
         row.starts_at == stint.starts_at and row.ends_at == stint.ends_at
       }
+    }
+}
+
+// It's the saved time, which the pace and the next chamber's start go by too.
+spec fn shows_its_finish(row: ChamberRow, word: Finish) -> Bool {
+  row.ends_at == word.at
+    and row.entered_at == match word.entered_at {
+      some(entered) if minute(entered) > minute(word.at) => some(entered)
+      else => none
     }
 }

@@ -14,6 +14,16 @@ const most_minutes_ago = 180
 // This fails with the reason if the burning chamber can't have finished at that time.
 pub fn of(firing: Firing, log: [Entry], given: time.TimeOfDay, now: Moment) -> Moment {
   require firing.stage() is :burning and kiln_log.is_ready(log, firing.current())
+  claim succeeds == is_possible(firing, log, kiln_time.latest(given, now), now)
+  claim if succeeds { minute(result) == minute(kiln_time.latest(given, now)) }
+
+  // Whatever those rules should be, no chamber or turn ends before it has begun.
+  claim if succeeds {
+    firing.started_at(firing.finishes.size) is some(began)
+      and began <= result
+      and turns.worked(firing, now).last() is some(last_turn)
+      and (last_turn.starts_at <= result or goes_on(firing))
+  }
 
   said = kiln_time.latest(given, now)
   if minute(now) - minute(said) > most_minutes_ago {
@@ -46,3 +56,23 @@ pub fn of(firing: Firing, log: [Entry], given: time.TimeOfDay, now: Moment) -> M
 }
 
 fn refusal(reason: Str) -> calls.CallError { calls.invalid(reason, field: "finished_at") }
+
+// ## What's proved
+
+pub spec fn is_possible(firing: Firing, log: [Entry], at: Moment, now: Moment) -> Bool {
+  opaque
+
+  chamber_start = firing.started_at(firing.finishes.size) else return false
+  on = turns.worked(firing, now).last() else return false
+  minute(now) - minute(at) <= 3 * 60
+    and minute(chamber_start) <= minute(at)
+    and kiln_log.was_ready_at(log, firing.finishes.size, at)
+    and (minute(on.starts_at) <= minute(at) or goes_on(firing))
+}
+
+// The turn that's under way goes on into the next chamber.
+spec fn goes_on(firing: Firing) -> Bool {
+  firing.plan.chambers.get(firing.finishes.size + 1) is some(next)
+    and firing.starts.last() is some(on)
+    and next.keeps_on(on.crew_id)
+}

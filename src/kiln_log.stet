@@ -74,6 +74,9 @@ pub fn is_ready(log: [Entry], chamber: Int) -> Bool {
 
 // This goes by the reports that had come in by the end of that minute.
 pub fn was_ready_at(log: [Entry], chamber: Int, at: Moment) -> Bool {
+  // The rules and the code share this too.
+  claim result == (seen_bent_by(log, chamber, :left, at) and seen_bent_by(log, chamber, :right, at))
+
   is_ready(log.filter(entry => minute(entry.at) <= minute(at)), chamber)
 }
 
@@ -89,6 +92,15 @@ spec fn last_seen_bent(log: [Entry], chamber: Int, side: Side) -> Bool {
     reported(log[i], chamber, side) == :bent
       and every later in i + 1..log.size { reported(log[later], chamber, side) is none }
   }
+}
+
+// The same, of the entries from that minute or before.
+spec fn seen_bent_by(log: [Entry], chamber: Int, side: Side, at: Moment) -> Bool {
+  last_seen_bent(
+    log.filter(it => it.at.ms().floor_div(60_000) <= at.ms().floor_div(60_000)),
+    chamber,
+    side,
+  )
 }
 
 spec fn reported(entry: Entry, chamber: Int, side: Side) -> Cone? {

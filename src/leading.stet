@@ -3,6 +3,8 @@
 import calls { Seen }
 import time
 import server/backend { Tx }
+import ../share/kiln_time
+import ../share/kiln_time { minute }
 import ./access
 import ./finish_time
 import ./firing { Finish, Firing }
@@ -46,14 +48,22 @@ export mutation finish(
       and found is some(was)
       and was.stage() is :burning
       and chamber == was.finishes.size
-      and kiln_log.is_ready((old db).log_of(firing_id), chamber))
+      and kiln_log.is_ready((old db).log_of(firing_id), chamber)
+      and (finished_at is not some(given)
+        or finish_time.is_possible(
+          was,
+          (old db).log_of(firing_id),
+          kiln_time.latest(given, (old tx).now),
+          (old tx).now,
+        )))
 
   // The word is saved for that chamber, with its time and its master, and nothing else changes but
   // who is on, which `rules.changes_crews_by_the_rota` covers.
   claim if succeeds and found is some(was) {
     db.firings.row(firing_id) is some(now_saved)
-      and now_saved.finishes
-        == was.finishes + [Finish { at: (old tx).now, master_id: (old tx).user_id }]
+      and now_saved.finishes.last() is some(added)
+      and now_saved.finishes == was.finishes + [added]
+      and is_their_word(added, finished_at, old tx)
       and state.saves_only(old db, db, firing_id, Firing {
         ..was,
         finishes: now_saved.finishes,
@@ -153,3 +163,10 @@ pub fn check_is_burning(saved: Firing) {
 }
 
 spec fn is_master(tx: Tx) -> Bool { tx.role >= Role.master.rank() }
+
+spec fn is_their_word(word: Finish, finished_at: time.TimeOfDay?, tx: Tx) -> Bool {
+  given = finished_at else return word == Finish { at: tx.now, master_id: tx.user_id }
+  minute(word.at) == minute(kiln_time.latest(given, tx.now))
+    and word.master_id == tx.user_id
+    and word.entered_at == tx.now
+}

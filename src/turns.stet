@@ -156,6 +156,16 @@ pub proof fn mislead_nobody(turns: [Turn], firing: Firing, stints: [Stint], now:
   require every stint in stints { stint.starts_at >= now or firing.has_reached(stint.chamber) }
 
   claim every turn in turns { turn.has_begun or turn.starts_at >= now }
+
+  // Nor is a relief expected in a chamber that only waits for the master's word.
+  claim every stint in stints {
+    if stint.is_ready {
+      every turn in turns {
+        turn.has_begun or turn.relieves is none or turn.first_chamber != stint.chamber
+      }
+    }
+  }
+
   claim every stint in stints {
     (any turn in turns { turn.includes(stint.chamber) }) and every turn in turns {
       if turn.includes(stint.chamber) { firing.plan.chambers[stint.chamber].keeps_on(turn.crew_id) }

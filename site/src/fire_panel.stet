@@ -49,7 +49,11 @@ pub view FirePanel(board: Board, fire: Fire) {
     </p>
   </div>
   if @asked_about is some(position) {
-    <FinishDialog firing_id={board.firing_id} chamber={board.chambers[position]} on.close={@asked_about = none}/>
+    <FinishDialog
+      firing_id={board.firing_id}
+      chamber={board.chambers[position]}
+      on.close={@asked_about = none}
+    />
   }
 }
 
@@ -90,8 +94,15 @@ view FinishDialog(firing_id: Text, chamber: ChamberRow, on.close) {
       <p class="muted">
         "It has {logged} logged, of {chamber.planned_bundles.with_commas()} planned. This can't be undone."
       </p>
-      <Field label="Finished at" name="finished_at" type="time" aria-describedby="finished-at-hint"/>
-      <small id="finished-at-hint" class="muted">"By the kiln's clock, up to 3 hours ago. Left blank, it means now."</small>
+      <Field
+        label="Finished at"
+        name="finished_at"
+        type="time"
+        aria-describedby="finished-at-hint"
+      />
+      <small id="finished-at-hint" class="muted">
+        "By the kiln's clock, up to 3 hours ago. Left blank, it means now."
+      </small>
       <footer>
         <button type="button" on.click={on.close()} autofocus>"Cancel"</button>
         <button class="primary">"It's finished"</button>
