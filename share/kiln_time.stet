@@ -16,7 +16,11 @@ pub fn clock(at: Moment) -> Text {
 }
 
 // The minutes since the epoch. No screen or mail gives seconds, so they often mustn't count.
-pub fn minute(at: Moment) -> Int { at.ms().floor_div(60_000) }
+pub fn minute(at: Moment) -> Int {
+  claim 60_000 * result <= at.ms() < 60_000 * (result + 1)  // The code and its claims share this.
+
+  at.ms().floor_div(60_000)
+}
 
 // The start of the latest minute in which the clock showed this time. That may be yesterday's.
 pub fn latest(of_day: time.TimeOfDay, now: Moment) -> Moment {

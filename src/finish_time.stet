@@ -60,13 +60,15 @@ fn refusal(reason: Str) -> calls.CallError { calls.invalid(reason, field: "finis
 // ## What's proved
 
 pub spec fn is_possible(firing: Firing, log: [Entry], at: Moment, now: Moment) -> Bool {
-  opaque
+  is_in_time(firing, at, now) and kiln_log.was_ready_at(log, firing.finishes.size, at)
+}
 
+// It's at most 3 hours ago, and not before the start of the chamber or of a turn that it ends.
+spec fn is_in_time(firing: Firing, at: Moment, now: Moment) -> Bool {
   chamber_start = firing.started_at(firing.finishes.size) else return false
   on = turns.worked(firing, now).last() else return false
   minute(now) - minute(at) <= 3 * 60
     and minute(chamber_start) <= minute(at)
-    and kiln_log.was_ready_at(log, firing.finishes.size, at)
     and (minute(on.starts_at) <= minute(at) or goes_on(firing))
 }
 

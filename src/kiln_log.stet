@@ -77,7 +77,12 @@ pub fn was_ready_at(log: [Entry], chamber: Int, at: Moment) -> Bool {
   // The rules and the code share this too.
   claim result == (seen_bent_by(log, chamber, :left, at) and seen_bent_by(log, chamber, :right, at))
 
-  is_ready(log.filter(entry => minute(entry.at) <= minute(at)), chamber)
+  was_bent_at(log, chamber, :left, at) and was_bent_at(log, chamber, :right, at)
+}
+
+fn was_bent_at(log: [Entry], chamber: Int, side: Side, at: Moment) -> Bool {
+  look = log.last_where(it => minute(it.at) <= minute(at) and it.cone(chamber, side) is not none)
+  look?.cone(chamber, side) == :bent
 }
 
 fn is_bent(log: [Entry], chamber: Int, side: Side) -> Bool {
@@ -96,11 +101,13 @@ spec fn last_seen_bent(log: [Entry], chamber: Int, side: Side) -> Bool {
 
 // The same, of the entries from that minute or before.
 spec fn seen_bent_by(log: [Entry], chamber: Int, side: Side, at: Moment) -> Bool {
-  last_seen_bent(
-    log.filter(it => it.at.ms().floor_div(60_000) <= at.ms().floor_div(60_000)),
-    chamber,
-    side,
-  )
+  any i in 0..log.size {
+    minute(log[i].at) <= minute(at)
+      and reported(log[i], chamber, side) == :bent
+      and every later in i + 1..log.size {
+        minute(log[later].at) > minute(at) or reported(log[later], chamber, side) is none
+      }
+  }
 }
 
 spec fn reported(entry: Entry, chamber: Int, side: Side) -> Cone? {
