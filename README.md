@@ -14,46 +14,58 @@ The board can't know what was burned. If a chamber is finished, or both its cone
 **That only catches a count that's far too low, so an all-clear can still be wrong.** With 50 bundles logged for a share of 100, the log is believed, even if all 100 were burned. A share is never more than the plan, even for a chamber that ran long or hungry. And until a chamber's cones are bent, its unlogged wood is still counted in the pile. When it's close, go and count the pile.
 
 ## What's proved
-For every change that the server can make (`State.rules`, in src/state.stet):
-- Chambers finish one at a time and in order, stay finished, and finish only by a master's change.
-- A chamber finishes only if, for each side, the latest report that hasn't been struck out says that the cone is bent.
-- A finish is saved for the moment of its change, unless it says when it was entered. It's then at most 3 hours earlier, and in a minute by which both cones had been reported bent. It isn't before its chamber started, or before the start of a turn that it ends.
-- Only a master declares a count right, and only a finished chamber's, before the firing is over. It then stays so.
+All of this is about the server. The page is only tested.
+
+Whatever the server changes (`State.rules`, in src/state.stet):
+- Only a master finishes a chamber. Chambers finish one at a time, in order, and stay finished.
+- A chamber finishes only if each side's latest report says that its cone is bent. Reports that are struck out don't count.
+- A finish is for now, or for a given time up to 3 hours ago, when both cones stood reported as bent. A given time is never before the start of the chamber, or of a turn that it ends.
+- Only a master declares a count right, for a finished chamber and before the firing is over. That can't be undone.
 - A lit firing is never deleted, keeps its chambers, and keeps the plans of those that are finished. A new one is added only when the others are over.
 - Only a stoker or a master writes in the log, in their own name, and for a chamber that the fire has reached. An entry is never changed or removed, except to be struck out by its author or a master.
-- Only a master arranges the crews. A plan is only saved with crews that exist, and a crew that a plan names, or that has worked a turn, isn't removed.
-- A turn's start is saved with the time and the chamber of the change that brings it, and is never changed or removed. If that's a finish, it's the finish's own time.
-- The crew only changes by a handover, or because it isn't in the burning chamber's rota, and then the rota's first comes on.
-- A handover is to another crew of that rota, is in the presser's name, and changes nothing else in the firing. The only change that someone who isn't a master can make to a firing is to hand it to their own crew, when that's the relief.
-- Only you change your phone number or your notice.
+- Only a master arranges the crews. A plan only names crews that exist, and a crew that's in a plan or has worked a turn can't be removed.
+- A turn starts at the time of the lighting, finish, handover or change of plan that brings it. That start is never changed or removed.
+- The crew changes only by a handover, or when it isn't in the burning chamber's rota. In that case the rota's first crew comes on.
+- A handover goes to another crew of that rota, records who pressed, and changes nothing else. A stoker can't change a firing, except to take over as its relief.
+- Only you change your phone number, or how long before a turn you're emailed.
 
-For each call that writes:
-- A stoker's check-in is accepted exactly when it says something, and the fire has reached its chamber. Wood that they bring in is accepted exactly while the kiln burns. Either is saved once, as it was sent and in their name.
+What's accepted and saved. None of these calls changes anything else in the app's tables:
+- A stoker's check-in is accepted exactly when it isn't empty and the fire has reached its chamber. A delivery is accepted exactly while the kiln burns. Each is saved once, as it was sent.
 - An entry's author or a master can always strike it out.
-- A master can finish a chamber exactly when it's the burning one, both its sides are ready, and any time that they give is one that NOTES.md allows. Their word is then saved with their name, for now if they gave no time. Otherwise it's for the latest such minute on the kiln's clock, with when it was entered. They can light any planned firing and end any burning one, and that's saved too.
-- A master can declare a count right exactly when the kiln burns, the chamber is finished and the count is still the one that they sent. That's saved for that chamber alone.
-- A handover is accepted exactly when the kiln burns, the turn that it names is under way, the crew is another in the burning chamber's rota, and it comes from a master or someone in that crew as the relief. It's then saved.
-- A new plan that's accepted is saved as it was sent, and a changed one as the reply gives it.
-- None of these changes any other row of the app's tables.
+- A master can light any planned firing, and end any burning one.
+- A master can finish a chamber exactly when it's burning, both its cones are bent, and any time that they give is one that NOTES.md allows. It's saved with their name and that time, or now if they gave none. A given time is saved with when it was entered.
+- A master can declare a finished chamber's count right exactly when the kiln burns and the count is still the one that they saw.
+- A handover to another crew of the rota is accepted exactly when it comes from a master or the relief, and the turn that they saw is still under way.
+- A new plan that's accepted is saved as it was sent. A changed plan is saved as the server's reply shows it, but that this has the master's changes is only tested.
 
-For the figures:
-- Each check-in adds all its bundles to its own chamber and to the total, and none to another chamber. Each delivery adds all of its bundles to what was brought in. What's left is the stack and the deliveries, less what was logged and what's taken as burned, or none if that's negative. An entry that's struck out counts in no sum.
-- While the kiln burns, an uncounted chamber is taken to have burned exactly its share, including what's logged for it. Nothing is taken as burned for any other chamber, or once the firing is over. The figures of bundles burned have only what was logged.
-- The paces, and each unfinished chamber's start, end and bundles, are exactly what NOTES.md describes, for a kiln of any size.
-- Whatever those sums are, no cold chamber's start is in the past. A cold chamber is allowed at least half its planned wood, and at least the share of its plan that the finished chambers used of theirs.
-- The expected turns are exactly what NOTES.md describes, from the one that's under way to the end of the firing. Whatever those rules are, every unfinished chamber is in a turn, each of its turns is for a crew in its rota (or for none, if that's empty), no resting crew's start is in the past, and no relief is expected in the burning chamber while both its cones are bent.
-- With one crew to each chamber, a turn starts with its first chamber, ends with its last, and runs on until the crew changes, whatever the shift.
-- The turns worked are those that were saved. They run from the lighting to the end of the firing, or now, with no gap or overlap, even if the clock was put back.
+The wood:
+- A check-in adds all its bundles to its own chamber and to the total, and none to another chamber. A delivery adds all its bundles to the pile. An entry that's struck out counts for nothing.
+- While the kiln burns, an uncounted chamber is taken to have burned its share in all, including what's logged for it. Nothing else is taken as burned, and the figures of bundles burned have only what was logged.
+- What's left is the stack and the deliveries, less what was logged and what's taken as burned. It's never below zero.
+- A shortage is reported exactly when the forecast needs more than is left. It says by how much, and in which chamber and when the pile would run out.
+- A chamber that the fire hasn't reached is expected to need at least half its planned wood. If the finished chambers used 20% more than planned, it's allowed at least 20% more too, and so on.
+
+The times:
+- The paces, each unfinished chamber's start, end and bundles, and the expected turns are exactly what NOTES.md describes.
+- No chamber that the fire hasn't reached, and no resting crew, is given a start in the past.
+- Every unfinished chamber is covered by turns, and only by crews in its rota, or by no crew if that's empty. No relief is expected in the burning chamber while both its cones are bent.
+- With one crew to each chamber, the shift makes no difference. A turn starts with its first chamber and ends with its last.
+- The turns worked run from the lighting to the end of the firing, or to now, with no gap or overlap, even if the clock was put back.
 - Who is on makes no difference to the paces, the chambers' times or the wood.
-- A shortage is reported exactly when the forecast needs more than the log says is left, and for the difference. It's placed in the first chamber that can't be fed in full, at the time that the pile would give out.
 
-For what people are sent:
-- A stoker's board is for the latest firing, and is worked out from all of that firing's entries and no others. Its wood, paces and turns are the figures above, and so are each chamber's bundles burned, bundles taken as burned and expected times. It says rightly which chamber is burning, whether it's ready, and which turns are yours. A firing's record has the same figures for its own firing, and each turn worked, with its crew, start and end. In both, a finished chamber ends at its saved time, which is the one that the pace and the next chamber's start go by, and has when it was entered just if that's a later minute. A newcomer is refused both.
-- The mail goes by the same figures. Nobody is due any unless they've been let in, aren't disabled and want mail, and nobody is due a call unless they're in a crew.
-- Someone is due a call exactly when their crew's current or next turn is within their notice, they didn't press for it themselves, and the saved note of their last mail doesn't cover it. A note covers one turn of their own crew's. That's the one with its place in its chamber, or with its number if it has drifted, or the one that has its chamber if no other crew does. It stops covering a turn that begins over 30 minutes off the time that it gave. A call's subject has the turn's start, and its text says whether the wood will last, or how short it is.
-- Someone is due "can rest" exactly when the call in that note no longer stands and no fresh one is due, so never while their crew is stoking. It gives the crew's next start, or says that it has none.
-- Someone is due "hasn't taken over" exactly when the relief is 15 minutes overdue, the cones aren't both bent, they're in it or are a master, they can be mailed, and no saved note says that they've been told. That's tested again as it's sent.
-- One function reads phone numbers, and it gives one only to its owner or a master.
+What the server sends to the page:
+- The board is for the latest firing, and has the figures above, from all of that firing's entries and no others. It says rightly which chamber is burning, whether it's ready, and which turns are yours.
+- A firing's record has the same figures for its own firing, and each turn worked, with its crew, start and end.
+- In both, a finished chamber ends at the time that the forecast uses. They also say when that was entered, if it was in a later minute.
+- A newcomer is refused both.
+- Only one function can read a phone number, and it gives it only to its owner or a master.
+
+Which mail is due. The server remembers each person's last mail, and these rules go by that memory. Keeping it right from one mail to the next, and sending the mail, are only tested:
+- Nobody is due mail unless they've been let in, aren't disabled and want it. Only someone in a crew is due a call or "can rest".
+- A call is due exactly when their crew's turn is under way or within the notice that they chose, they didn't press for it themselves, and their last call doesn't cover it. A call covers one turn of their own crew's, and stops covering it if it begins over 30 minutes off the time given. The call has the board's start for that turn, and its word on the wood.
+- "Can rest" is due exactly when their last call no longer stands and no fresh one is due, so never while their crew is stoking. It gives the crew's next start, or says that it has none.
+- "Hasn't taken over" is due, to the relief and the masters who haven't had it, exactly when the relief is 15 minutes overdue and the cones aren't both bent.
+- **It isn't proved that everyone hears of a changed call.** A turn that begins and ends before its mail goes brings none, so their last mail can be left with a wrong time (REVIEWS.md, bug 2).
 
 ## Where the proofs stop
 - They cover one call at a time, as far as the value that it returns. They say nothing of a call that panics, and they take Stet's store and sign-in on trust.
@@ -65,7 +77,7 @@ Some things are checked at run time. The rules above run again before each chang
 
 ## What's only tested
 - Everything on the page. That includes its words and figures, that a check-in is sent with the chamber that its screen showed, that a count or a note that doesn't fit stops it, and that a refused time stays in its field, with the reason.
-- That a half-made check-in or plan outlasts a link, Back, a reload or a closed tab, and that the check-in keeps its chamber (src/check_in_model.tests).
+- That a half-made check-in or plan outlasts a link, Back, a reload or a closed tab, and that the check-in keeps its chamber (src/check_in_model.tests). What's tapped in while an earlier check-in is still waiting for its reply can be lost (REVIEWS.md, bug 1).
 - The rest of what the page is sent: each side's latest cone and who saw it, the log's lines, each chamber's plan, rota and time taken, a finished chamber's start, the handover's buttons, whether a relief is shown as overdue, each crew's total time, the list of records and the roster.
 - That a call says whom it relieves, and that a turn's number and place really follow it as the fire runs early or late (src/wake_up_mail.tests). Whole firings in shifts are checked against a plain model (src/shifts_model.tests).
 - That a finish keeps its time across a restart (src/finish_time.tests).
