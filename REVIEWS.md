@@ -36,3 +36,32 @@ Each of these follows NOTES.md, and could hurt someone.
 - **The page, in scenes:** slow, lost and repeated presses, a board that's offline for hours, and odd numbers in the plan and in a delivery. Also a plan or a question that's left open while another master changes or finishes its chamber, a check-in that's begun as the firing ends, and random presses.
 
 Data from older releases wasn't tried.
+
+## 2027-01-09, of 2353520
+One more bug, which is milder than the two above. No code has changed since that review, so they still stand. The plan and the names are the same.
+
+### 3. The plan can't be saved once a chamber is finished with an unsaved change to its rota
+**Input.** While Firebox burns, the master opens Plan, adds Oak to Firebox's rota, and changes Top's bundles to 45. Without saving, they go to the board and finish Firebox. Later they open Plan, give Middle 8 hours, and press "Save the plan".
+
+**Right answer.** Firebox shows the rota that it was fired with, and the changes to Middle and Top can be saved. NOTES.md says that the master can change any unfinished chamber until the firing is over. The plan does save if the form is open as Firebox finishes. It also saves if the change that was left was to Firebox's hours, and the old changes are then listed.
+
+**What it did.** Firebox's row is locked, and shows "Pine, Cedar, Oak", which was never its rota. Every save is refused with "The plan for a finished chamber can't change", and there's no way to take Oak out. It's the same after a reload or in a new tab. The only way on is "Discard", which throws away the changes to Middle and Top too. Taking a crew out of the rota, or reordering it, does the same. Seen in scenes, and in Chromium against the built server.
+
+### For the owner to decide
+Each of these was seen, and could hurt someone.
+- **Should a hungry chamber count before it passes its plan?** Stack 280, and log 80 of Firebox's 100 in the first 2 of its 10 hours. The board says "The wood should last. At this pace there will be 20 bundles to spare." At that pace the pile is gone by 02:00, in Firebox.
+- **Can the next crew still be told to rest minutes before it's needed?** It can if the chamber is late and its cones haven't bent. Pine is on from 03:00, and Cy has been called for Oak. At 06:46 he gets "Oak can rest", until 11:00, as Cedar's relief at 07:00 is now expected. The cones bend at 06:50, and he's called for 06:50.
+- **Should a relief hear that it's wanted sooner?** Bo has 2 hours' notice, and is mailed at 21:00 for 23:00. The master then cuts the shift to 2.5 hours, so he's due at 21:30. His next mail is "Cedar hasn't taken over", at 21:45.
+- **Should anyone be warned of a crew with nobody in it?** Cy, who is all of Oak, is disabled. Firebox is finished at 05:00, and the board says "Oak is on". Nobody is called for Middle, and by 06:00 the master has had no mail.
+- **Should a disabled master's invitations still work?** A deputy invites a second address as a master, and is then disabled. The link still works, and that account disabled the first master. The invitation is listed under People until then.
+- **May two people have one name?** Bo renames himself "ann", and reports both cones bent. The board and the log give Ann's name, with nothing to tell them apart.
+- **Should the page say when it isn't ready?** With an empty cache, at 100 kbit/s, the check-in form shows some seconds before it works. "One more", the cones and "Check in" then do nothing, and there's no notice. A typed count stays in its field, unsent.
+
+### What else was tried, with nothing found
+- **Older releases:** data from the builds of 4ac2d25, c485c08 and cff7b75, each with a finished, an ended and a burning firing. The figures and turns were right, nobody was called twice, and the old calls were taken back when the firing was ended. A check-in that was half made across a deploy counted once.
+- **The mail:** 600 random firings of three crews, with short shifts, each length of notice, given finishes, changed rotas and people moved between crews. With changes over a minute apart, no call was missed or left standing. Also a relay that's down for up to 4 hours, a full or failing disk, and a power cut.
+- **Check-ins:** two tabs, on plain http too, two people on one device, a Japanese keyboard's composing, and the same count again after a lost reply or a reload.
+- **Accounts:** inviting twice, withdrawing, joining while invited, odd addresses, being shut out with the board open, and a restart after the first master is demoted.
+- **The other screens:** two masters changing one rota, adding and removing chambers, a phone in another zone or language, 20 chambers on a phone, and searching, sorting and striking out in a record's log.
+
+Backups, and any browser but Chromium, weren't tried.
