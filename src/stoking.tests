@@ -1,8 +1,8 @@
 import tasks
-import test_tabs { css }
+import test_tabs { BrowserTab, css }
 import server/scenarios { kill, move_clock, start, wait }
 import ./main { play }
-import ./village { burning, planned }
+import ./village { Village, burning, planned }
 import ./leading
 
 test "a stoker checks in with wood, a cone and a note" with scenarios, test_tabs {
@@ -275,6 +275,108 @@ test "a check-in that never arrived can be sent after a reload, for its own cham
     wait(15s)
     tab.click("Check in for Firebox")
     expect village.burned() == [6, 0, 0]
+  })
+}
+
+// The server has saved Bo's 5 bundles, and he has had no signal for the minute since.
+fn cut_off_after_five(village: Village) -> BrowserTab {
+  tab = village.bo.open_tab("/")
+  tab.type(css("#bundles"), "5")
+  tab.set_network(:lost_reply(1))
+  tab.click("Check in for Firebox")
+  tab.set_network(:offline)
+  wait(1m)
+  tab
+}
+
+const more_wood_and_cones: [Str] = [
+  "One more", "One more", "One more", "One more", "Left: Bent", "Right: Bent",
+]
+
+test "wood and cones are refused while a check-in waits for its reply, and taken after"
+    with scenarios, test_tabs {
+  play(() => {
+    village = burning()
+    tab = cut_off_after_five(village)
+    expect more_wood_and_cones.all(it => tab.is_disabled(it)) and tab.is_disabled(css("#bundles"))
+    expect tab.has_text(css("#check-in"), "can't take anything more")
+    match each(0..3) {
+      0 => {}
+      1 => tab.click("Check in for Firebox")
+      else => tab.reload()
+    }
+
+    tab.set_network(:ok)
+    wait(1m)
+    expect village.burned() == [5, 0, 0] and tab.value(css("#bundles")) == "0"
+    for button in more_wood_and_cones { tab.click(button) }
+    tab.click("Check in for Firebox")
+    expect village.burned() == [9, 0, 0] and village.board().fire?.is_ready == true
+  })
+}
+
+test "a note from an outage doesn't come back under the next chamber" with scenarios, test_tabs {
+  play(() => {
+    village = burning()
+    tab = cut_off_after_five(village)
+    expect tab.is_disabled("Note") and tab.is_disabled("Chamber")
+    village.fire_chamber(0)
+    tab.set_network(:ok)
+    wait(1m)
+    expect village.burned() == [5, 0, 0]
+    expect tab.is_visible("Check in for Middle") and tab.value("Note") == ""
+  })
+}
+
+test "a check-in that may have been saved can't be added to, and so sent twice"
+    with scenarios, test_tabs {
+  play(() => {
+    village = burning()
+    tab = village.bo.open_tab("/")
+    tab.type(css("#bundles"), "5")
+    tab.set_network(each(:lost_reply(100), :lost_request(100)), only: "/_calls/stoking/check_in")
+    tab.click("Check in for Firebox")
+    wait(1m)
+    expect tab.is_disabled("One more") and tab.has_text(css("#check-in"), "Press the button again")
+
+    tab.set_network(:ok)
+    tab.click("Check in for Firebox")
+    wait(3s)
+    expect village.burned() == [5, 0, 0]
+    expect tab.value(css("#bundles")) == "0" and tab.is_enabled("One more")
+  })
+}
+
+test "a check-in that never left the phone can be added to" with scenarios, test_tabs {
+  play(() => {
+    village = burning()
+    tab = village.bo.open_tab("/")
+    tab.type(css("#bundles"), "5")
+    tab.set_network(:offline)
+    tab.click("Check in for Firebox")
+    wait(1m)
+    for button in more_wood_and_cones { tab.click(button) }
+    tab.set_network(:ok)
+    wait(1m)
+    tab.click("Check in for Firebox")
+    expect village.burned() == [9, 0, 0] and village.board().fire?.is_ready == true
+  })
+}
+
+test "a delivery that's typed while another waits for its reply is kept" with scenarios, test_tabs {
+  play(() => {
+    village = burning()
+    tab = village.bo.open_tab("/")
+    tab.type("Bundles brought in", "20")
+    tab.set_network(:lost_reply(1))
+    tab.click("Add to the pile")
+    tab.set_network(:offline)
+    wait(1m)
+    tab.type("Bundles brought in", "30")
+    tab.set_network(:ok)
+    wait(1m)
+    tab.click("Add to the pile")
+    expect village.board().wood.brought_in == 50
   })
 }
 
