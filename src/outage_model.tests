@@ -1,0 +1,132 @@
+// Has a stoker go on using the real page while their check-ins meet a bad network. Whatever the
+// form took has to end up in the log once, under its chamber, and whatever it didn't, it has to
+// refuse.
+import test_tabs { BrowserTab, css }
+import server/scenarios { wait }
+import ./main { play }
+import ./village { Village, burning }
+import ./wandering { Absence, wander }
+import ./records
+
+type Entering = one_more | bent_cone | note
+type Fault = cut_off_after_saving | offline | replies_lost | requests_lost
+
+type Step = enter(Entering) | send(Fault?) | reconnect | wander(Absence) | finish_chamber
+
+const names: [Str] = ["Firebox", "Middle", "Top"]
+
+// What was taken for one chamber. Each note is one more letter, so that they can be added up.
+data Taken { bundles: Int = 0, cones: Int = 0, notes: Int = 0 }
+
+fn form_in(tab: BrowserTab) -> Taken {
+  Taken {
+    bundles: tab.value(css("#bundles")).to_int() else panic("the count is a number"),
+    cones: if tab.attribute("Left: Bent", "aria-pressed") == "true" { 1 } else { 0 },
+    notes: tab.value("Note").size,
+  }
+}
+
+fn logged(village: Village) -> List<Taken> {
+  lines = village.bo.send(Server.records.one(village.firing_id)).log.filter(it => it.author == "bo")
+  names.map(name => {
+    here = lines.filter(it => it.chamber == name)
+    Taken {
+      bundles: here.sum(it => it.bundles),
+      cones: here.count(it => it.left == :bent),
+      notes: here.sum(it => it.note.size),
+    }
+  })
+}
+
+fn enter(tab: BrowserTab, edit taken: List<Taken>, entering: Entering) {
+  control = ["One more", "Left: Bent", "Note"][Int(entering)]
+  if tab.is_disabled(control) {
+    expect tab.has_text(css("#check-in"), "can't take anything more")
+    return
+  }
+
+  chamber = names.find_where(name => tab.is_visible("Check in for {name}")) else panic("no form")
+  match entering {
+    :one_more => taken[chamber].bundles += 1
+    :bent_cone => taken[chamber].cones += 1 - form_in(tab).cones
+    :note => taken[chamber].notes += 1
+  }
+
+  if entering is :note { tab.type(control, tab.value(control) + "x") } else { tab.click(control) }
+}
+
+fn send(tab: BrowserTab, fault: Fault?) {
+  path = "/_calls/stoking/check_in"
+  match fault {
+    none => {}
+    some(:cut_off_after_saving) => tab.set_network(:lost_reply(1), optional: true)
+    some(:offline) => tab.set_network(:offline)
+    some(:replies_lost) => tab.set_network(:lost_reply(1000), only: path, optional: true)
+    some(:requests_lost) => tab.set_network(:lost_request(1000), only: path, optional: true)
+  }
+
+  tab.click(css("#check-in button.primary"))
+  if fault == :cut_off_after_saving { tab.set_network(:offline) }
+  wait(1m)
+}
+
+// A page that was left with a check-in on its way may ask what became of it. `earlier` is the log
+// from before that was sent.
+fn say_if_saved(tab: BrowserTab, village: Village, earlier: [Taken]) {
+  wait(15s)
+  if tab.is_visible("It was saved") {
+    tab.click(if logged(village) == earlier { "It wasn't saved" } else { "It was saved" })
+  }
+}
+
+fn run(steps: [Step]) {
+  village = burning()
+  var tab = village.bo.open_tab("/"), taken = List.filled(3, Taken {}), earlier = logged(village)
+  var finished: Size = 0, is_offline = false
+  for step in steps {
+    match step {
+      :enter(entering) => enter(tab, edit taken, entering)
+      :send(fault) => {
+        say_if_saved(tab, village, earlier)
+        if tab.is_enabled("One more") { earlier = logged(village) }
+        send(tab, fault)
+        if fault is some(kind) { is_offline = kind is :cut_off_after_saving | :offline }
+      }
+      :reconnect => {
+        tab.set_network(:ok)
+        is_offline = false
+        wait(15s)
+      }
+      :wander(absence) => {
+        // No other screen loads without a signal.
+        if replace(edit is_offline, false) { tab.set_network(:ok) }
+        wander(village.bo, edit tab, "Board", absence, () => {})
+      }
+      :finish_chamber => if finished < 2 {
+        village.fire_chamber(finished)
+        finished += 1
+        wait(3s)
+      }
+    }
+  }
+
+  tab.set_network(:ok)
+  say_if_saved(tab, village, earlier)
+
+  // The form may have set one draft aside for another.
+  for _ in 0..2 {
+    if form_in(tab) != Taken {} { send(tab, none) }
+    if tab.count("Continue here") > 0 { tab.click(css("#check-in button", text: "Continue here")) }
+  }
+
+  expect logged(village) == taken
+}
+
+test "whatever the form takes in an outage is logged once, for its chamber" (
+  fault: Fault,
+  step: Step,
+) with scenarios, test_tabs {
+  set_time_limit(10m)
+  entering = Entering.all.map(it => Step.enter(it))
+  play(() => run([Step.enter(:one_more), :send(fault)] + entering + [step] + entering))
+}
