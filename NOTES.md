@@ -1,8 +1,7 @@
 # Notes
 
 ## Open questions
-- **May a finish be given a time before both cones were reported bent?** It may not, since a chamber only finishes while they are. So if the master gives the word at 05:00 and the stoker only checks in at 05:20, the earliest time is 05:20.
-- **What should a finish do to a handover that came after its time?** It's refused if the crew that took over would have to go off, since a turn that has ended is never rewritten. It's accepted if that crew stays on in the next chamber. The record then has the crew before it working that chamber's first minutes, even if it isn't in that rota.
+There are none.
 
 ## Rules that always hold
 Who may do what:
@@ -52,6 +51,7 @@ The mail:
 - Nobody can finish a chamber whose cones haven't bent. A master can end the firing early, which leaves it unfinished.
 - The question before finishing has an optional **Finished at**, on the kiln's clock. It means the latest such time that isn't in the future, and can be up to 3 hours ago. The chamber ends then, and the next starts or the firing ends. A crew that this brings on is on from then, and so is its shift, so its relief can be overdue at once. Its hours are counted in the clock's minutes, so 19:00:40 to a given 05:00 is 10 hours. The record also says when it was entered, if that's a later minute.
 - A time is refused if it's over 3 hours ago, if it's before the chamber started, if both cones weren't reported bent then, or if it would end the turn that's under way before that began. The reason is given, nothing is saved, and the time stays in its field. All of this goes by the clock's minutes, and a check-in that has been struck out doesn't count.
+- A time before a handover is accepted if the crew that took over stays on in the next chamber. The record then has the crew before it working that chamber's first minutes, even if it isn't in that rota.
 - Entries have no limit.
 - Any stoker may check in, whether or not their crew is on. A count that's left blank is 0.
 - Each side's cone is as the latest check-in that looked at it says. So "standing" after "bent" takes that side's readiness back.
