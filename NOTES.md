@@ -30,6 +30,7 @@ Turns:
 Wood and the log:
 - Wood stays with the chamber that the stoker's screen showed, even if the fire has moved on.
 - Every entry counts, and counts once. Nobody's entry replaces another's.
+- Nothing that a stoker enters is lost without their being told, or counted twice.
 - A check-in is saved as it was typed, or not at all. A count or a note that doesn't fit stops it, and stays in its field.
 - Nobody logs anything in someone else's name, or for a chamber that the fire hasn't reached.
 - An entry is never changed or erased. Its author or a master can strike it out, and it then stays in the log without counting.
@@ -76,6 +77,7 @@ The mail:
 - The log, and every figure of bundles burned, show only what was logged. Once the firing is over, nothing is taken as burned.
 - Wood that was burned is always accepted, even if it's more than was stacked. None is then taken to be left, and a delivery first makes up the difference.
 - A check-in that has been begun keeps its chamber when the board moves on. It stays on the stoker's device, with that chamber, until it's sent or discarded.
+- From the press until it's known whether a check-in was saved, its form takes nothing more, and says so. If the page gives up finding out, another press settles it.
 - The stoker can choose any chamber that the fire has reached, even after the firing is over. Once the next is planned, that's done in the old firing's record.
 - The master can change the stack, the shift, and the hours, wood and rota of any unfinished chamber, until the firing is over.
 - Changes to a plan stay on the master's device until they're saved or discarded. If the kiln is lit while the form is open, they're listed, to be entered again.

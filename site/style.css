@@ -78,6 +78,7 @@ form.plan { max-width: 58rem }
 
 /* These are pressed in the dark, with gloves on. */
 #check-in { scroll-margin-top: 4.5rem }
+#check-in > fieldset { display: grid; gap: inherit; min-width: 0; margin: 0; padding: 0; border: 0 }
 #check-in select { width: auto; max-width: 100% }
 #check-in > button { min-height: 3.25rem; font-size: 1.1rem }
 .counter { display: grid; grid-template-columns: 1fr 2fr 1fr; gap: .4rem .5rem }

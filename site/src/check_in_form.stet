@@ -21,8 +21,12 @@ data Begun {
   note: Note = "",
 }
 
+// Whether the server has what's in the form. It's `unknown` if the page has given up finding out.
+type Progress = unsent | sending | unknown
+
 pub view CheckInForm(board: Board) {
   var draft = Draft.of(Begun {})
+  var progress = Progress.unsent
   live reached = board.chambers.filter(it => it.heat is not :cold)
   live highest = @reached.last()?.position else 0
   live chamber = board.chambers[@draft.chamber.value() else @highest]
@@ -46,7 +50,13 @@ pub view CheckInForm(board: Board) {
     name = copy @chamber.name
     Begun { bundles, left, right, note, .. } = begun
     report = CheckIn { chamber: @chamber.position, bundles: bundles else 0, left, right, note }
-    await Server.stoking.check_in(board.firing_id, report)
+    @progress = :sending
+    await Server.stoking.check_in(board.firing_id, report) catch e {
+      @progress = if e.kind is :uncertain { :unknown } else { :unsent }
+      fail e
+    }
+
+    @progress = :unsent
     toasts.show("Checked in for {name}, with {wording.bundles(report.bundles)}.", kind: :success)
   }
 
@@ -59,41 +69,56 @@ pub view CheckInForm(board: Board) {
       form.reset()
     }
   >
-    <div class="row">
-      <h2>"Check in"</h2>
-      <select class="end" aria-label="Chamber" value={@chamber.position} on.change={move_to(value)}>
-        for choice in @reached { <option value="{choice.position}">{choice.name}</option> }
-      </select>
-    </div>
-    if @chamber.heat is not :burning {
-      <p class="alert warning" role="status">
-        "{@chamber.name} is no longer burning. This check-in will still count for it."
-      </p>
-    }
-    <div class="counter">
-      <label for="bundles">"Bundles since your last check-in"</label>
-      <button type="button" aria-label="One fewer" on.click={count(-1)}>
-        <Icon name={icons.minus}/>
-      </button>
-      <input id="bundles" inputmode="numeric" value={edit @draft.bundles} on.input={hold()}/>
-      <button type="button" aria-label="One more" on.click={count(1)}>
-        <Icon name={icons.plus}/>
-      </button>
-    </div>
-    if board.stage is :burning {
-      <ConeChoice side={:left} chosen={edit @draft.left} on.choose={hold()}/>
-      <ConeChoice side={:right} chosen={edit @draft.right} on.choose={hold()}/>
-    }
-    <input
-      aria-label="Note"
-      placeholder="A note on the flame, the smoke or the wind"
-      value={edit @draft.note}
-      on.input={hold()}
-    />
+    // Anything that was added to a check-in that may be saved would be cleared with it, or else
+    // would have it sent a second time.
+    <fieldset disabled={@progress is not :unsent}>
+      <div class="row">
+        <h2>"Check in"</h2>
+        <select
+          class="end"
+          aria-label="Chamber"
+          value={@chamber.position}
+          on.change={move_to(value)}
+        >
+          for choice in @reached { <option value="{choice.position}">{choice.name}</option> }
+        </select>
+      </div>
+      if @chamber.heat is not :burning {
+        <p class="alert warning" role="status">
+          "{@chamber.name} is no longer burning. This check-in will still count for it."
+        </p>
+      }
+      <div class="counter">
+        <label for="bundles">"Bundles since your last check-in"</label>
+        <button type="button" aria-label="One fewer" on.click={count(-1)}>
+          <Icon name={icons.minus}/>
+        </button>
+        <input id="bundles" inputmode="numeric" value={edit @draft.bundles} on.input={hold()}/>
+        <button type="button" aria-label="One more" on.click={count(1)}>
+          <Icon name={icons.plus}/>
+        </button>
+      </div>
+      if board.stage is :burning {
+        <ConeChoice side={:left} chosen={edit @draft.left} on.choose={hold()}/>
+        <ConeChoice side={:right} chosen={edit @draft.right} on.choose={hold()}/>
+      }
+      <input
+        aria-label="Note"
+        placeholder="A note on the flame, the smoke or the wind"
+        value={edit @draft.note}
+        on.input={hold()}
+      />
+    </fieldset>
 
     // The slash makes it the same draft on the board and in the firing's record.
     <drafts.Autosave name="/check-in {board.firing_id}"/>
     <button class="primary">"Check in for {@chamber.name}"</button>
+    if @progress is not :unsent {
+      <p class="alert" role="status">
+        "The form can't take anything more until this check-in is confirmed."
+        if @progress is :unknown { " Press the button again to confirm it." }
+      </p>
+    }
   </form>
 }
 
