@@ -68,6 +68,28 @@ test "a chamber that has used its wood early needs more for the hours that it ha
   expect outlook(lit(), [wood(0, 90)], 5h)[0] == (10h, 50)
 }
 
+test "after its first hour, a chamber needs wood at the rate that its log shows" {
+  var firing = lit()
+  firing.plan.stock = 280
+  hungry = [wood(0, 80)]
+  expect outlook(firing, hungry, 2h) == [(10h, 320), (16h, 60), (20h, 40)]
+  expect pile(firing, hungry, 2h).shortage == Shortage { bundles: 220, chamber: 0, at: start + 7h }
+  expect of(firing, hungry, start + 2h).paces == Paces { time: 100, wood: 100 }
+
+  expect [30m, 1h - 1s, 1h].map(after => pile(firing, [wood(0, 20)], after).needed)
+    == [195, 190, 280]
+  expect pile(firing, [wood(0, 20)], 1h).shortage is some(Shortage { bundles: 20, chamber: 2, .. })
+}
+
+test "that rate goes by a chamber's own log and whole minutes, and never lowers its need" {
+  // 31 bundles in 61 whole minutes, with 298 to go, come to 151.4.
+  expect outlook(lit([10h]), [wood(0, 100), wood(1, 31)], 11h + 90s)[0] == (16h, 152)
+  expect outlook(lit([10h]), [wood(0, 100), wood(1, 31)], 10h + 59m)[0] == (16h, 51)
+  expect outlook(lit(), [wood(0, 50)], 5h)[0] == (10h, 50)
+  expect outlook(lit(), [wood(0, 10)], 5h)[0] == (10h, 90)
+  expect outlook(lit(), [Entry { ..wood(0, 80), struck_by: "ann" }], 2h)[0] == (10h, 100)
+}
+
 test "the pace is never under half, and only time is capped at double" {
   expect outlook(lit([1m]), [], 1m) == [(3h + 1m, 30), (5h + 1m, 20)]
   expect outlook(lit([50h]), [wood(0, 500)], 50h) == [(62h, 300), (70h, 200)]

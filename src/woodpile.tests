@@ -10,7 +10,7 @@ import ./kiln_log { Burned, CheckIn, entry }
 import ./main { play }
 import ./plan { Hours, Plan }
 import ./planning { spring_plan }
-import ./village { Village, burning }
+import ./village { Village, burning, burning_in_shifts }
 import ./stoking
 import ./records
 import ./leading { Count }
@@ -133,6 +133,31 @@ test "the mail tells of a shortage that unlogged wood would hide" with scenarios
     wait(45s)
     expect last_as_reply(since.outgoing_calls("MAIL bo@")).body.lines()[1]
       == "The wood is expected to be 50 bundles short."
+  })
+}
+
+// ## A hungry chamber
+
+test "a hungry chamber gets no all-clear, on the board or in the mail, until its cones are bent"
+    with scenarios, test_tabs {
+  play(() => {
+    (village, since) = (burning_in_shifts().village, checkpoint())
+    village.replan((edit changed) => changed.stock = 280)
+    village.skip_to(2h + 10s)
+    village.check_in(village.ann, CheckIn { chamber: 0, bundles: 80 })
+    tab = village.bo.open_tab("/")
+    expect word_on_the_wood(tab)
+      == "80 200 420: 220 bundles short. The wood should run out tomorrow at 02:00, in Firebox."
+    expect (village.board().time_pace, village.board().wood_pace) == (100, 100)
+
+    village.replan((edit changed) => changed.shift = 3.0)
+    wait(35s)
+    expect last_as_reply(since.outgoing_calls("MAIL bo@")).body.lines()[1]
+      == "The wood is expected to be 220 bundles short."
+
+    village.report_ready(0)
+    expect word_on_the_wood(tab)
+      == "80 200 100: The wood should last. At this pace there will be 100 bundles to spare."
   })
 }
 
