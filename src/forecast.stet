@@ -28,6 +28,7 @@ pub fn of(firing: Firing, log: [Entry], now: Moment) -> Forecast {
   // Whatever the sums above should be, these would do harm.
   claim every stint in result.stints { misleads_nobody(stint, firing, log, now) }
   claim every stint in result.stints { is_not_skimped(stint, firing, log, now) }
+  claim every stint in result.stints { keeps_up_with_its_log(stint, firing, log, now) }
 
   paces = Paces { time: pace.of_time(firing, now), wood: pace.of_wood(firing, log, now) }
   if not firing.is_open() { return Forecast { paces } }
@@ -141,6 +142,15 @@ spec fn misleads_nobody(stint: Stint, firing: Firing, log: [Entry], now: Moment)
   stint.ends_at >= now
     and (stint.starts_at >= now or firing.has_reached(stint.chamber))
     and stint.bundles >= (if kiln_log.is_ready(log, stint.chamber) { 0 } else { 1 })
+}
+
+// After its first hour, a chamber that's still being stoked is expected to burn at least as many
+// bundles a minute as it has so far.
+spec fn keeps_up_with_its_log(stint: Stint, firing: Firing, log: [Entry], now: Moment) -> Bool {
+  (so_far, to_go) = (firing.time_in(stint.chamber, now) / 1m, (stint.ends_at - now) / 1m)
+  so_far < 60
+    or kiln_log.is_ready(log, stint.chamber)
+    or stint.bundles * so_far >= kiln_log.burned(log, stint.chamber) * to_go
 }
 
 // However the firing has gone, a cold chamber is allowed half its planned wood. If the finished
