@@ -39,6 +39,7 @@ The forecast:
 - A resting crew is never given a start that has already passed.
 - The board never says that the wood will last if the chambers are expected to need more than is left.
 - The board never says that the wood will last if it wouldn't with every uncounted chamber's share burned.
+- After its first hour, a chamber that's still being stoked is never expected to burn wood more slowly than its log shows.
 - Wood that's taken as burned is never written in the log, and never counts twice when the real count comes in.
 
 The mail:
@@ -69,6 +70,7 @@ The mail:
 - A firing can't be planned for a day that has passed.
 - The forecast stretches the plan by the pace so far, which is what the finished chambers used over what was planned for them, for time and wood separately. The burning chamber counts too once it raises that. A pace is never under 50%, and that of time is never over 200%.
 - A burning chamber is given at least 15 more minutes, and wood for the time that it has left, until both its cones are bent. From then on the next crew is needed at any moment.
+- Once it has burned for 60 whole minutes, and until both its cones are bent, it needs at least its logged bundles, times the whole minutes that it has left, over the whole minutes that it has burned, rounded up. The board and the mail both go by that. It changes no pace, no time and no other chamber's wood.
 - A chamber's **share** is its planned bundles, times the whole minutes that it has burned, over its planned minutes. It's rounded up, and is never more than its planned bundles.
 - A chamber is **uncounted** while it's finished or both its cones are bent, and less than half its share is logged. It's then taken to have burned its share, for the pace of wood, what's left and any shortage, on the board and in the mail. Late and struck-out check-ins change that at once.
 - The board names each uncounted chamber with the word on the wood, and says how many bundles are logged and how many more are taken as burned.

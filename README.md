@@ -43,6 +43,7 @@ The wood:
 - While the kiln burns, an uncounted chamber is taken to have burned its share in all, including what's logged for it. Nothing else is taken as burned, and the figures of bundles burned have only what was logged.
 - What's left is the stack and the deliveries, less what was logged and what's taken as burned. It's never below zero.
 - A shortage is reported exactly when the forecast needs more than is left. It says by how much, and in which chamber and when the pile would run out.
+- After its first hour, and until both its cones are bent, the burning chamber is expected to burn at least as many bundles a minute as its log shows so far.
 - A chamber that the fire hasn't reached is expected to need at least half its planned wood. If the finished chambers used 20% more than planned, it's allowed at least 20% more too, and so on.
 
 The times:

@@ -8,6 +8,9 @@ import ./pace { Percent }
 // However late a chamber is, it's given this much longer until its cones have bent.
 const least_time_left = 15m
 
+// Until a chamber has burned for this long, its log says too little about its rate.
+const minutes_to_judge_by = 60
+
 // One chamber's share of what's left.
 pub data Stint {
   chamber: Size,
@@ -64,9 +67,10 @@ fn whole_stint(firing: Firing, paces: Paces, chamber: Size, starts_at: Moment) -
 }
 
 // A chamber whose cones have bent only waits for the master's word. Any other needs the rest of
-// its wood, and at least enough to feed it for the time that it has left.
+// its wood, and at least enough to feed it for the time that it has left, both at the rate that was
+// expected and at its own.
 fn what_is_left(whole: Stint, log: [Entry], now: Moment) -> Stint {
-  proved require not whole.is_ready
+  proved require not whole.is_ready and whole.bundles >= 0
   claim is_what_is_left(result, whole.ends_at, whole.bundles, log, now)
 
   if kiln_log.is_ready(log, whole.chamber) {
@@ -77,8 +81,18 @@ fn what_is_left(whole: Stint, log: [Entry], now: Moment) -> Stint {
   minutes = max((whole.ends_at - whole.starts_at) / 1m, 1)
   minutes_left = ((ends_at - now) / 1m).clamp(1, minutes)
   to_keep_burning = (whole.bundles * minutes_left).ceil_div(minutes)
-  unburned = whole.bundles - kiln_log.burned(log, whole.chamber)
-  Stint { ..whole, ends_at, bundles: max(unburned, to_keep_burning) }
+  logged = kiln_log.burned(log, whole.chamber)
+  at_own_rate = at_the_rate_of(logged, now - whole.starts_at, ends_at - now)
+  Stint {
+    ..whole,
+    ends_at,
+    bundles: max(max(whole.bundles - logged, to_keep_burning), at_own_rate),
+  }
+}
+
+fn at_the_rate_of(logged: Int, time_burned: Duration, time_left: Duration) -> Int {
+  minutes = time_burned / 1m
+  if minutes < minutes_to_judge_by { 0 } else { (logged * (time_left / 1m)).ceil_div(minutes) }
 }
 
 // ## What's proved
@@ -126,9 +140,15 @@ spec fn is_what_is_left(
 
   minutes = max((due_at - stint.starts_at) / 1m, 1)
   to_go = min(max((stint.ends_at - now) / 1m, 1), minutes)
+  (logged, so_far) = (kiln_log.burned(log, stint.chamber), (now - stint.starts_at) / 1m)
+  by_the_plan = max(bundles - logged, (bundles * to_go).ceil_div(minutes))
   stint.ends_at == max(due_at, now + 15m)
     and stint.bundles
-      == max(bundles - kiln_log.burned(log, stint.chamber), (bundles * to_go).ceil_div(minutes))
+      == if so_far >= 60 {
+        max(by_the_plan, (logged * ((stint.ends_at - now) / 1m)).ceil_div(so_far))
+      } else {
+        by_the_plan
+      }
 }
 
 pub spec fn climbs_from(first_chamber: Int, stints: [Stint]) -> Bool {

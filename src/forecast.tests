@@ -65,7 +65,8 @@ test "a chamber that overruns slows the rest before it's finished, and still nee
 }
 
 test "a chamber that has used its wood early needs more for the hours that it has left" {
-  expect outlook(lit(), [wood(0, 90)], 5h)[0] == (10h, 50)
+  expect outlook(lit(), [wood(0, 90)], 5h)[0] == (10h, 90)
+  expect outlook(lit(), [wood(0, 90)], 30m)[0] == (10h, 95)
 }
 
 test "after its first hour, a chamber needs wood at the rate that its log shows" {

@@ -31,7 +31,7 @@ test "a resting stoker is called once, an hour before their turn" with scenarios
     village.skip_to(9h)
     expect subjects(since, "bo") == ["Cedar is needed today at 05:00"]
     expect last_as_reply(since.outgoing_calls("MAIL bo@")).body.lines()[..2]
-      == ["Middle should start today at 05:00.", "The wood is expected to be 53 bundles short."]
+      == ["Middle should start today at 05:00.", "The wood is expected to be 55 bundles short."]
 
     kill()
     start([])
