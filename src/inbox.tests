@@ -1,12 +1,13 @@
 // Runs generated firings, and checks after each action that Bo has had just the right mail. The
 // claims stop at one look at the forecast, and this covers a run of them, with restarts.
-import server/scenarios { checkpoint, kill, move_clock, start, wait }
+import server/scenarios { checkpoint, kill, move_clock, set_peer, start, wait }
 import ./kiln_log { CheckIn }
 import ./main { play }
 import ./plan { Hours }
 import ./planning { alone }
 import ./turns { Turn }
-import ./village { Village, burning }
+import ./village { Shifts, Village, burning }
+import ./wake_up_mail { called_for_eleven }
 import ../share/wording
 import ./leading
 
@@ -24,8 +25,8 @@ type Action =
 
 type Actions = List<Action> where it.size <= 16
 
-// What Bo would make of his last mail.
-type Belief = resting | called(chamber: Size, at: Moment) | stoking
+// What Bo would make of his last mail. While he's stoking, `told` is the time that it gave.
+type Belief = resting | called(chamber: Size, at: Moment) | stoking(since: Moment, told: Moment)
 
 fn take_action(village: Village, action: Action, pine: Text?, cedar: Text?) {
   current = village.board().fire?.chamber else return
@@ -76,15 +77,15 @@ fn run(actions: [Action]) {
 fn expected_mail(edit belief: Belief, own: [Turn], now: Moment) -> List<Text> {
   was = replace(edit belief, :resting)
   if own.first() is some(next) and next.has_begun {
-    belief = :stoking
-    is_expected = match was {
-      :called(chamber, at) =>
-        chamber == next.first_chamber and (minute(next.starts_at) - minute(at)).abs() <= 30
-      :stoking => true
-      :resting => false
+    expected_at: Moment? = match was {
+      :called(chamber, at)
+        if chamber == next.first_chamber and (minute(next.starts_at) - minute(at)).abs() <= 30 => at
+      :stoking(_, told) => told
+      else => none
     }
 
-    return if is_expected { [] } else { ["Cedar is needed now"] }
+    belief = :stoking(next.starts_at, expected_at else now)
+    return if expected_at is none { ["Cedar is needed now"] } else { [] }
   }
 
   called_turn = match was {
@@ -96,6 +97,11 @@ fn expected_mail(edit belief: Belief, own: [Turn], now: Moment) -> List<Text> {
   if own.first() is some(next) and next.starts_at <= now + 1h and not is_called_for_next {
     belief = :called(next.first_chamber, next.starts_at)
     return ["Cedar is needed {wording.when(next.starts_at, now)}"]
+  }
+
+  if was is :stoking(since, told)
+      and (minute(now) - minute(since) <= 15 or minute(now) < minute(told)) {
+    return ["Cedar can rest"]
   }
 
   if was is not :called(_, _) { return [] }
@@ -113,4 +119,40 @@ test "a stoker gets just the mail that the rules give, however a firing goes" (a
     with scenarios {
   set_time_limit(5m)
   play(() => run(actions))
+}
+
+type Minutes = Int where 0 <= it <= 100
+type Ending = handed_back | taken_off_the_rota | firing_ended
+
+// Bo has been mailed for 23:00, and `delay` counts from 22:10.
+test "whenever a turn begins and however it ends, he's told to rest just if it was cut short" (
+  delay: Minutes,
+  length: Minutes,
+  ending: Ending,
+  is_relay_down: Bool,
+  did_bo_press: Bool,
+) with scenarios {
+  set_time_limit(5m)
+  play(() => {
+    (Shifts { village, pine, cedar, .. }, since) = called_for_eleven()
+    if is_relay_down { set_peer("smtp", :down, optional: true) }
+    village.skip_to(3h + 10m + 1m * delay + 1s)
+    village.hand_over(if did_bo_press { village.bo } else { village.master }, cedar)
+    if length > 0 { wait(45s) }
+    village.skip_to(3h + 10m + 1m * (delay + length) + 2s)
+    match ending {
+      :handed_back => village.hand_over(village.master, pine)
+      :taken_off_the_rota => village.replan((edit changed) => changed.chambers[0].rota = [pine])
+      :firing_ended => village.master.send(Server.leading.stop(village.firing_id))
+    }
+
+    set_peer("smtp", :ok)
+    wait(5m)
+    is_on_time = (delay - 50).abs() <= 30
+    is_cut_short = length <= 15 or if is_on_time { delay + length < 50 } else { is_relay_down }
+    subjects = since.outgoing_calls("MAIL bo@").map(it => it.header("subject"))
+    is_told = is_cut_short and not did_bo_press
+    expect subjects.count(it => it == "Cedar can rest") == if is_told { 1 } else { 0 }
+    expect not is_told or subjects.last() == "Cedar can rest"
+  })
 }

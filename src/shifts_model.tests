@@ -162,8 +162,16 @@ fn take_action(shifts: Shifts, edit model: Model, action: Action) {
   if model.burning < 3 { bring_on(edit model.worked, model.rotas[model.burning], now) }
 }
 
-// What Bo, who is in Cedar, would make of his last mail.
-type Belief = resting | called(at: Int) | needed_now
+// What Bo, who is in Cedar, would make of his last mail. While he's stoking, `told` is the minute
+// that it gave, or none if he pressed for the turn.
+type Belief = resting | called(at: Int) | stoking(told: Int?)
+
+// Whether the turn that was under way in `was` has ended so soon that he has to be told.
+fn is_cut_short(belief: Belief, was: Model, model: Model) -> Bool {
+  :stoking(some(told)) = belief else return false
+  end = model.worked.get(was.worked.size)?.1 else model.started
+  end - was.on().1 <= 15 or end < told
+}
 
 fn check_calls(edit belief: Belief, subjects: [Text], was: Model, model: Model, board: Board) {
   (now, own) = (minute(board.now), board.turns.first_where(it => it.crew == "Cedar")?.turn)
@@ -172,23 +180,25 @@ fn check_calls(edit belief: Belief, subjects: [Text], was: Model, model: Model, 
     is_expected = belief is :called(at) and (at - model.on().1).abs() <= 30
     if model.bo_pressed_for == model.worked.size - 1 {
       expect subjects.is_empty()
-    } else if not (is_expected and subjects.is_empty()) {
+      belief = :stoking(none)
+    } else if is_expected and subjects.is_empty() and belief is :called(at) {
+      belief = :stoking(at)
+    } else {
       expect subjects == ["Cedar is needed now"]
+      belief = :stoking(now)
     }
-
-    belief = :needed_now
   } else if own?.has_begun == true {
     expect subjects.is_empty()
   } else if subjects == ["Cedar can rest"] {
-    expect belief is :called(_)
+    expect belief is :called(_) or is_cut_short(belief, was, model)
     belief = :resting
   } else if own is some(next) and not subjects.is_empty() {
     expect subjects == ["Cedar is needed {wording.when(next.starts_at, board.now)}"]
     expect minute(next.starts_at) <= now + 60
     belief = :called(minute(next.starts_at))
   } else {
-    expect subjects.is_empty()
-    if belief is :needed_now { belief = :resting }
+    expect subjects.is_empty() and not is_cut_short(belief, was, model)
+    if belief is :stoking(_) { belief = :resting }
   }
 
   // He doesn't sleep through a turn that's near, or stay up for one that isn't.

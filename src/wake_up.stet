@@ -95,6 +95,16 @@ pub fn next_step(
     last?.firing_id == firing_id and fate is :same(own) and own.number == next.number
   }
 
+  // Nor is anyone left waiting for a time whose turn has ended. Unless they're due another mail,
+  // that time isn't forgotten before it comes.
+  claim if time_given(last) is some(told) and notice is not :not_at_all and result.mail is none {
+    if ended_turn(last, fate, firing_id, turn) is some(own) {
+      minute(own.ends_at) >= minute(told)
+    } else {
+      minute(now) >= minute(told) or time_given(result.note).map(it => minute(it)) == minute(told)
+    }
+  }
+
   // Nor is anyone sent to bed while their crew is stoking, or with no call to take back.
   claim if result.mail == :can_rest { last is not none and turn?.has_begun != true }
 
@@ -232,6 +242,20 @@ spec fn is_the_turn(called: WakeUp, turn: Turn, firing: Firing) -> Bool {
       and max(from, to) < chambers.size
       and (every i in min(from, to)..=max(from, to) { chambers[i].keeps_on(turn.crew_id) })
       and any i in min(from, to)..=max(from, to) { chambers[i].rota.size >= 2 })
+}
+
+spec fn time_given(note: WakeUp?) -> Moment? {
+  match note?.promise {
+    some(:start_at(at)) => at
+    else => none
+  }
+}
+
+// The turn that they were mailed for, if it has begun and isn't the one that the crew is on.
+spec fn ended_turn(last: WakeUp?, fate: Fate, firing_id: Text?, turn: Turn?) -> Turn? {
+  :same(own) = fate else return none
+  is_current = last?.firing_id == firing_id and turn?.number == own.number
+  if own.has_begun and not is_current { own } else { none }
 }
 
 spec fn is_ahead(fate: Fate) -> Bool {
