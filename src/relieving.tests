@@ -127,7 +127,7 @@ test "a handover leaves the chambers, cones and wood alone, and the pace stretch
     Shifts { village, pine, cedar, .. } = burning_in_shifts()
     village.check_in(village.ann, CheckIn { chamber: 0, bundles: 40, left: :bent })
     for (after, by, crew_id) in [(4h, copy village.bo, cedar), (8h, copy village.ann, pine)] {
-      village.skip_to(after)
+      village.skip_to(after + 5s)  // so that both looks at the board are in one minute
       before = village.board()
       village.hand_over(by, crew_id)
       now = village.board()
