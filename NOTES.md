@@ -44,6 +44,7 @@ The forecast:
 
 The mail:
 - A stoker whose turn begins well off the time that they were given, or whose call no longer stands, is told once, also across a restart.
+- No stoker is left waiting for a time whose turn has already ended.
 - Shifts change no expected time and no mail of a firing that has one crew to each chamber.
 
 ## Other rules
@@ -88,8 +89,8 @@ The mail:
 - Each person in a crew is emailed once before each of its turns, an hour ahead unless they choose otherwise, or at once if the turn comes sooner than that. If the turn is then ever over an hour further off than their notice, they're emailed again when it's near. A relief's call says whom it relieves, and in which chamber. While a crew is on, it isn't called for its next turn.
 - If a turn begins more than 30 minutes before or after the time that someone's last mail for it gave, they get one more, "Cedar is needed now". Someone who was already told "now" gets no second, and whoever pressed for the handover gets none. The minutes are the clock's, so for 05:00, a start from 04:30:00 to 05:30:59 gets none.
 - If they've been mailed for a turn that hasn't begun, and that call no longer stands, they get one mail, "Cedar can rest", with the crew's next start or word that it has none. A call no longer stands when its turn is no longer expected, the firing is ended or deleted, or the turn is over an hour further off than their notice. If a fresh call is due at that moment, they get that alone.
-- Someone who is moved to another crew after their call gets "can rest" for their new crew, or a fresh call if its turn is near.
-- A turn that has begun ends without a mail.
+- Someone who is moved to another crew after their call gets "can rest" for their new crew, or a fresh call if its turn is near. Once their old turn has begun, that's only so while the time that they were given is still to come, or their "needed now" hasn't gone.
+- Someone who was mailed for a turn gets one "can rest", or a fresh call alone if one is due, if the turn is **cut short**: it ends within 15 minutes of its start, before the time that their last mail gave, or before their "needed now" has gone. The minutes are the clock's, so a turn from 22:10:00 to 22:25:59 is cut short. Whoever pressed for the handover that began it gets none. Any other turn ends without a mail.
 - Only someone's last mail is followed up, and only once it has gone. A mail that's held up says how things stand when it's sent, and a call that never went isn't taken back. One that the relay refuses for good is logged, and counts as sent.
 - A turn that the master makes run on longer is still one turn, and one that's split is two. One that's made to start at another chamber is a new turn, with its own mail.
 - A turn that drifts into another chamber is still the same turn, so long as it keeps its place in the order of turns and its crew is in the rota of each chamber on the way. A relief that the master skips, or moves down the rota, is no longer expected.

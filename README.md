@@ -64,9 +64,9 @@ What the server sends to the page:
 Which mail is due. The server remembers each person's last mail, and these rules go by that memory. Keeping it right from one mail to the next, and sending the mail, are only tested:
 - Nobody is due mail unless they've been let in, aren't disabled and want it. Only someone in a crew is due a call or "can rest".
 - A call is due exactly when their crew's turn is under way or within the notice that they chose, they didn't press for it themselves, and their last call doesn't cover it. A call covers one turn of their own crew's, and stops covering it if it begins over 30 minutes off the time given. The call has the board's start for that turn, and its word on the wood.
-- "Can rest" is due exactly when their last call no longer stands and no fresh one is due, so never while their crew is stoking. It gives the crew's next start, or says that it has none.
+- "Can rest" is due exactly when their last call no longer stands and no fresh one is due, so never while their crew is stoking. That includes a turn that was cut short, as NOTES.md describes, unless they pressed for it. It gives the crew's next start, or says that it has none.
 - "Hasn't taken over" is due, to the relief and the masters who haven't had it, exactly when the relief is 15 minutes overdue and the cones aren't both bent.
-- **It isn't proved that everyone hears of a changed call.** A turn that begins and ends before its mail goes brings none, so their last mail can be left with a wrong time (REVIEWS.md, bug 2).
+- If a turn ends before the time that someone's last mail gave for it, they're due another, and that time isn't forgotten before it comes. This leaves out whoever pressed for the turn, and anyone who is no longer in a crew.
 
 ## Where the proofs stop
 - They cover one call at a time, as far as the value that it returns. They say nothing of a call that panics, and they take Stet's store and sign-in on trust.

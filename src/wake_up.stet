@@ -12,9 +12,11 @@ pub table Notice | label: Str          | lead: Duration? {
   not_at_all     | "Don't email me"    | none
 }
 
-// What someone's last mail leaves them waiting for. It's settled once the turn has begun, and
-// broken from when the call no longer stands until they've been told.
-pub type Promise = start_at(Moment) | settled | broken
+// What someone's last mail leaves them waiting for. `begun` is for a turn whose start needs no more
+// mail, and has the minute that the last one gave, or the moment that it went if it said "now".
+// It's broken from when the call no longer stands until they've been told. Only an older release
+// saved `settled`, which has no time.
+pub type Promise = start_at(Moment) | begun(come_at: Moment) | settled | broken
 
 // The turn that someone was last mailed for, as it was last seen. This is saved once the mail has
 // gone. A note that an older release saved has no number.
@@ -43,6 +45,9 @@ const slack = 1h
 // If a turn begins further than this from the time that they were given, they're told.
 const leeway_minutes = 30
 
+// If a turn is over within this time, they may not have reached the kiln yet.
+const brief_minutes = 15
+
 // `turn` is their crew's current or next one, in the firing that `firing_id` names.
 pub fn next_step(
   last: WakeUp?,
@@ -53,7 +58,10 @@ pub fn next_step(
   now: Moment,
 ) -> Step {
   spec is_due = is_within(turn, notice, now, 0s)
-  spec has_fallen = last is some(called) and no_longer_stands(called, fate, notice, now)
+  spec ended = ended_turn(last, fate, firing_id, turn)
+  spec has_fallen = last is some(called)
+    and (no_longer_stands(called, fate, notice, now)
+      or (ended is some(own) and was_cut_short(called, own)))
   spec was_called = last is some(called)
     and turn is some(next)
     and fate is :same(own)
@@ -77,9 +85,16 @@ pub fn next_step(
     }
   }
 
-  // Once it has begun, it's forgotten exactly when it's over, or they have to be told afresh.
+  // Once it has begun, it's forgotten exactly when it's over. Until then, it stays as it was if
+  // they have yet to be told that it began off its time.
   claim if notice is not :not_at_all and not has_fallen and not is_ahead(fate) {
-    result.note?.promise == if was_called { some(Promise.settled) } else { none }
+    if was_called {
+      result.note?.promise is some(:begun(_))
+    } else if fate is :same(_) and ended is none {
+      result.note?.promise == last?.promise
+    } else {
+      result.note is none
+    }
   }
 
   // A call that stands is remembered for its turn as that now is, wherever it has drifted.
@@ -98,7 +113,7 @@ pub fn next_step(
   // Nor is anyone left waiting for a time whose turn has ended. Unless they're due another mail,
   // that time isn't forgotten before it comes.
   claim if time_given(last) is some(told) and notice is not :not_at_all and result.mail is none {
-    if ended_turn(last, fate, firing_id, turn) is some(own) {
+    if ended is some(own) {
       minute(own.ends_at) >= minute(told)
     } else {
       minute(now) >= minute(told) or time_given(result.note).map(it => minute(it)) == minute(told)
@@ -113,7 +128,8 @@ pub fn next_step(
   note = last?.reviewed(fate, is_for_turn, notice, now)
   is_broken = note?.promise == :broken
   if turn is some(next) and is_near(next, notice, now) {
-    is_called = is_for_turn and note is not none and not is_broken
+    is_off_time = fate is :same(own) and note?.promise.is_missed_by(own) == true
+    is_called = is_for_turn and note is not none and not is_broken and not is_off_time
     return Step { note, mail: if is_called { none } else { :needed } }
   }
 
@@ -126,19 +142,41 @@ fn WakeUp.reviewed(self, fate: Fate, is_current: Bool, notice: Notice, now: Mome
   broken = WakeUp { ..self, promise: :broken }
   match (@promise, fate) {
     (:start_at(_), :gone) | (:broken, _) => broken
-    (:settled, :gone) => none
-
-    // With that mail forgotten, they're called afresh for as long as the turn lasts.
-    (:start_at(told), :same(own))
-      if own.has_begun and (minute(own.starts_at) - minute(told)).abs() > leeway_minutes => none
-    (_, :same(own)) if own.has_begun => if is_current { note_for(@firing_id, own) } else { none }
+    (:begun(come_at), :gone) if now < come_at => broken
+    (_, :gone) => none
+    (_, :same(own)) if own.has_begun and not is_current => {
+      if @promise.is_cut_short(own) { broken } else { none }
+    }
+    (:start_at(told), :same(own)) if own.has_begun and not @promise.is_missed_by(own) => {
+      @following(own, :begun(told.round_down(1m)))
+    }
     (_, :same(own) | :joined_to(own)) if not is_still_wanted(own, notice, now) => broken
-    (:start_at(_), :same(own)) => WakeUp { ..note_for(@firing_id, own), promise: @promise }
-    (:start_at(_), :joined_to(_)) => self
 
     // A note that an older release saved may have no time, so the forecast stands in for it.
     (:settled, :same(own)) => note_for(@firing_id, own)
     (:settled, :joined_to(own)) => WakeUp { ..self, promise: :start_at(own.starts_at) }
+    (_, :same(own)) => @following(own, @promise)
+    (_, :joined_to(_)) => self
+  }
+}
+
+fn WakeUp.following(self, turn: Turn, promise: Promise) -> WakeUp {
+  WakeUp { ..note_for(@firing_id, turn), promise }
+}
+
+// The turn began well off the time that they were given, so they're owed a "needed now".
+fn Promise.is_missed_by(self, turn: Turn) -> Bool {
+  :start_at(told) = self else return false
+  turn.has_begun and (minute(turn.starts_at) - minute(told)).abs() > leeway_minutes
+}
+
+// Whether they may still be coming for this turn, which has ended.
+fn Promise.is_cut_short(self, turn: Turn) -> Bool {
+  if minute(turn.ends_at) - minute(turn.starts_at) <= brief_minutes { return true }
+  match self {
+    :start_at(told) => minute(turn.ends_at) < minute(told) or @is_missed_by(turn)
+    :begun(come_at) => turn.ends_at < come_at
+    :settled | :broken => false
   }
 }
 
@@ -147,10 +185,15 @@ pub fn note_for(firing_id: Str, turn: Turn) -> WakeUp {
   WakeUp {
     firing_id,
     first_chamber: turn.first_chamber,
-    promise: if turn.has_begun { :settled } else { :start_at(turn.starts_at) },
+    promise: if turn.has_begun { :begun(turn.starts_at) } else { :start_at(turn.starts_at) },
     number: turn.number,
     place: turn.place,
   }
+}
+
+// A "needed now" may have been held up on its way, so it counts from when it has gone.
+pub fn WakeUp.sent_at(self, at: Moment) -> WakeUp {
+  if @promise is :begun(_) { WakeUp { ..self, promise: :begun(at) } } else { self }
 }
 
 // `all` has the firing's turns, worked and expected, and `crew_id` is the person's crew.
@@ -246,7 +289,7 @@ spec fn is_the_turn(called: WakeUp, turn: Turn, firing: Firing) -> Bool {
 
 spec fn time_given(note: WakeUp?) -> Moment? {
   match note?.promise {
-    some(:start_at(at)) => at
+    some(:start_at(at) | :begun(at)) => at
     else => none
   }
 }
@@ -269,8 +312,17 @@ spec fn is_ahead(fate: Fate) -> Bool {
 spec fn no_longer_stands(called: WakeUp, fate: Fate, notice: Notice, now: Moment) -> Bool {
   called.promise is :broken or match fate {
     :same(own) | :joined_to(own) => not is_within(own, notice, now, 1h)
-    :gone => called.promise is :start_at(_)
+    :gone => called.promise is :start_at(_) or (called.promise is :begun(at) and now < at)
   }
+}
+
+// By the clock on the wall, it ended within 15 minutes, or before the time that their last mail
+// gave, or before their "needed now" had gone.
+spec fn was_cut_short(called: WakeUp, own: Turn) -> Bool {
+  minute(own.ends_at) <= minute(own.starts_at) + 15
+    or (called.promise is :start_at(told) and minute(own.ends_at) < minute(told))
+    or (called.promise is :begun(at) and own.ends_at < at)
+    or began_off_time(called, :same(own))
 }
 
 // By the clock on the wall, it began more than 30 minutes from the time that the mail gave.

@@ -79,18 +79,27 @@ fn steps_due(db: State, accounts: Members, now: Moment) -> List<(Text, Step)> {
   })
 }
 
-// Someone who can't be mailed isn't remembered as called, and nor is whoever pressed for the turn
-// that's under way.
+// Someone who can't be mailed isn't remembered as called.
 fn step_of(db: State, accounts: Members, outlook: Outlook?, user_id: Text, now: Moment) -> Step {
   member = accounts.get(user_id) else return Step {}
-  crew_id = db.crew_of.get(user_id) else return Step {}
-  if not access.can_stoke(member) or outlook?.was_pressed_by(user_id, crew_id) == true {
-    return Step {}
-  }
+  if access.can_stoke(member) { stokers_step(db, outlook, user_id, now) } else { Step {} }
+}
 
-  last = db.wake_ups.get(user_id)
+// Nor is whoever pressed for a turn, whether that's under way or already over.
+fn stokers_step(db: State, outlook: Outlook?, user_id: Str, now: Moment) -> Step {
+  crew_id = db.crew_of.get(user_id) else return Step {}
+  if outlook?.was_pressed_by(user_id, crew_id) == true { return Step {} }
+
+  var last = db.wake_ups.get(user_id)
   (fate, turn) = (fate_of(last, db, outlook, crew_id, now), outlook?.turn_of(crew_id))
+  if who_pressed(db, last, fate) == user_id { last = none }
   wake_up.next_step(last, fate, outlook?.firing_id, turn, db.notice_for(user_id), now)
+}
+
+// Who pressed for the handover that began the turn of this mail, if one did.
+fn who_pressed(db: State, last: WakeUp?, fate: Fate) -> Text? {
+  (some(called), :same(own)) = (last, fate) else return none
+  db.firings.get(called.firing_id)?.starts.get(own.number)?.by
 }
 
 fn people_to_watch(db: State) -> List<Text> {
@@ -186,8 +195,7 @@ fn letter_for(db: State, user_id: Str, now: Moment) -> Letter? {
       and db.crews.row(crew_id) is some(crew)
       and db.notice_for(user_id) is not :not_at_all {
     next = outlook_at(db, now)?.turn_of(crew_id)
-    if db.wake_ups.row(user_id)?.promise == :broken
-        and not wake_up.is_within(next, db.notice_for(user_id), now, 0s) {
+    if step_in_crew(db, user_id, crew_id, now).mail == :can_rest {
       result is some(letter) and says_to_rest(letter, crew, next, now)
     } else {
       result == call_letter(db, user_id, now)
@@ -196,17 +204,14 @@ fn letter_for(db: State, user_id: Str, now: Moment) -> Letter? {
     result is none
   }
 
-  (notice, crew_id) = (db.notice_for(user_id), try db.crew_of.get(user_id))
-  if notice is :not_at_all { return none }
-  if db.wake_ups.get(user_id)?.promise != :broken { return call_letter(db, user_id, now) }
-
-  turn = outlook_at(db, now)?.turn_of(crew_id)
-  if turn is some(next) and wake_up.is_near(next, notice, now) {
+  // The call may have fallen since the watch last looked.
+  (outlook, crew_id) = (outlook_at(db, now), try db.crew_of.get(user_id))
+  if stokers_step(db, outlook, user_id, now).mail != :can_rest {
     return call_letter(db, user_id, now)
   }
 
   crew = try db.crew_name(crew_id)
-  ahead = match turn {
+  ahead = match outlook?.turn_of(crew_id) {
     some(next) => "{crew}'s next turn should start {wording.when(next.starts_at, now)}."
     none => "{crew} has no more turns in this firing."
   }
@@ -305,8 +310,8 @@ pub fn deliver(member: Member, subject: Str, text: Str) {
 // This counts as sent, or else it would stay due, and be refused again every 30 seconds.
 fn undeliverable(reason: error.Error) { Log.line("gave up on a wake-up mail: {reason}") }
 
-fn note_as_sent(edit db: State, edit _tx: Tx, user_id: Text, sent: Letter?) {
-  if sent is some(letter) { save_note(edit db, user_id, letter.note) }
+fn note_as_sent(edit db: State, edit tx: Tx, user_id: Text, sent: Letter?) {
+  if sent is some(letter) { save_note(edit db, user_id, letter.note?.sent_at(tx.now)) }
 }
 
 // ## What's proved
@@ -332,10 +337,21 @@ spec fn is_right(
 spec fn step_for(db: State, accounts: Members, user_id: Text, now: Moment) -> Step {
   (some(member), some(crew_id)) = (accounts.get(user_id), db.crew_of.row(user_id))
     else return Step {}
-  if not access.can_stoke(member) or has_taken_over(db, user_id, crew_id) { return Step {} }
+  if access.can_stoke(member) { step_in_crew(db, user_id, crew_id, now) } else { Step {} }
+}
 
-  (last, outlook) = (db.wake_ups.row(user_id), outlook_at(db, now))
-  (fate, turn) = (fate_of(last, db, outlook, crew_id, now), outlook?.turn_of(crew_id))
+spec fn step_in_crew(db: State, user_id: Str, crew_id: Str, now: Moment) -> Step {
+  if has_taken_over(db, user_id, crew_id) { return Step {} }
+
+  (noted, outlook) = (db.wake_ups.row(user_id), outlook_at(db, now))
+  (fate, turn) = (fate_of(noted, db, outlook, crew_id, now), outlook?.turn_of(crew_id))
+  began_it = noted is some(called)
+    and fate is :same(own)
+    and db.firings.row(called.firing_id) is some(saved)
+    and own.number < saved.starts.size
+    and saved.starts[own.number].by == user_id
+
+  last = if began_it { none } else { noted }
   wake_up.next_step(last, fate, outlook?.firing_id, turn, db.notice_for(user_id), now)
 }
 
@@ -377,7 +393,7 @@ spec fn notes_the_turn(letter: Letter, firing_id: Str, turn: Turn) -> Bool {
     and (note.first_chamber, note.place) == (turn.first_chamber, turn.place)
     and note.number == turn.number
     and if turn.has_begun {
-      note.promise is :settled
+      note.promise == :begun(turn.starts_at)
     } else {
       note.promise == :start_at(turn.starts_at)
     }

@@ -50,7 +50,7 @@ test "a crew is called for each of its turns, and at once if it's taken by surpr
     village.fire_chamber(0)
     expect subjects(since, "bo") == ["Cedar is needed now"]
     village.fire_chamber(1)
-    expect subjects(since, "ann") == ["Pine is needed today at 19:00", "Pine is needed now"]
+    expect subjects(since, "ann")[1..] == ["Pine can rest", "Pine is needed now"]
   })
 }
 
@@ -473,13 +473,14 @@ test "a call still stands if its turn gains an earlier chamber that isn't yet ne
   })
 }
 
-test "a turn that has begun ends without a mail" with scenarios {
+test "a turn that began on time, and lasts over 15 minutes, ends without a mail" with scenarios {
   play(() => {
     (village, since) = called_for_five()
     village.skip_to(10h)
     village.fire_chamber(0)
     (ending, is_at_once) = each((0, true), (0, false), (1, true), (1, false), (2, false))
     if not is_at_once { wait(45s) }
+    village.skip_to(10h + 16m)
     match ending {
       0 => village.fire_chamber(1)
       1 => stop(village)
