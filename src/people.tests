@@ -1,10 +1,15 @@
+import tasks
 import test_tabs { becomes_true, open_tab }
-import server/scenarios { TestClient, anonymous, checkpoint }
+import server/scenarios { TestClient, anonymous, checkpoint, wait }
 import ./account { joined, mailed_code, signed_in }
 import ./main { play }
 import ./people
 import ./reset
 import ./roles { Role }
+import ./village { Shifts, burning_in_shifts }
+import ./crews
+import ./board
+import ./leading
 
 // Returns someone whom the master has invited, and their account's id.
 pub fn invited(name: Str, role: Role = :stoker) -> (TestClient, Text) {
@@ -81,4 +86,64 @@ test "a master can disable another, even the first, but not themselves" with sce
     expect first.send(Server.people.list()) fails e and e.kind is :signed_out
     expect ann.send(Server.people.set_disabled(ann_id, true)) fails e and e.kind is :forbidden
   })
+}
+
+// ## Invitations as a master
+
+test "an invitation as a master becomes one as a stoker when a master is disabled or demoted"
+    with scenarios, test_tabs {
+  play(() => {
+    Shifts { village, oak, .. } = burning_in_shifts()
+    ((deputy, _), since) = (invited("deputy", :master), checkpoint())
+    deputy.send(Server.people.invite("Eve", "eve@example.com", :master))
+    village.master.send(Server.crews.assign(id_of(deputy, "eve"), oak))
+    code = mailed_code("eve", since)
+
+    office = village.master.open_tab("/people")
+    office.click("Change deputy@example.com")
+    office.click(each("Disable", "Make stoker"))
+    anonymous().send(Server.reset.set_password(code, "a-password"))
+    (eve, first_id) = (signed_in("eve"), id_of(village.master, "master"))
+    expect eve.send(Server.account.me()).role is :stoker
+    expect eve.send(Server.board.latest())?.my_crew == "Oak"
+    wait(1m)
+    expect office.is_visible("Eve's invitation (eve@example.com) is now as a stoker.")
+
+    village.report_ready(0)
+    expect eve.send(Server.leading.finish(village.firing_id, 0)) fails e and e.kind is :forbidden
+    expect eve.send(Server.people.set_disabled(first_id, true)) fails e and e.kind is :forbidden
+    office.click("Change eve@example.com")
+    office.click("Make kiln master")
+    expect eve.send(Server.account.me()).role is :master
+  })
+}
+
+test "disabling a stoker leaves an invitation as a master as it was" with scenarios, test_tabs {
+  play(() => {
+    ((deputy, _), _) = (invited("deputy", :master), invited("bo"))
+    deputy.send(Server.people.invite("Eve", "eve@example.com", :master))
+    office = signed_in("master").open_tab("/people")
+    office.click("Change bo@example.com")
+    office.click("Disable")
+    expect office.is_visible("Kiln master · eve@example.com · invited")
+    expect not office.screen().contains("is now as a stoker")
+  })
+}
+
+test "a master who invites another while being removed leaves no invitation as a master"
+    with scenarios {
+  simulate(only: [], () => play(() => {
+    ((deputy, deputy_id), first) = (invited("deputy", :master), signed_in("master"))
+    is_demoted = each(false, true)
+    were_refused = tasks.map_index(2, i => match i {
+      0 => deputy.send(Server.people.invite("Eve", "eve@example.com", :master)) fails _
+      1 if is_demoted => first.send(Server.people.set_role(deputy_id, :stoker)) fails _
+      else => first.send(Server.people.set_disabled(deputy_id, true)) fails _
+    })
+
+    expected: List<Role> = if were_refused[0] { [] } else { [:stoker] }
+    expect not were_refused[1]
+    expect first.send(Server.people.list()).filter(it => it.is_invited).map(it => it.role)
+      == expected
+  }))
 }
