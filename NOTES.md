@@ -51,6 +51,7 @@ The mail:
 - All times are the kiln's, in Japan, wherever the reader is.
 - The app is in English. Names and notes can be in any script.
 - There may be several masters. Any of them can give the word, make others masters, and demote or disable the rest.
+- When someone who has joined as a master is disabled or demoted, every open invitation as a master becomes one as a stoker, whoever sent it, and the page says which. Their links, crews and calls stay, and a remaining master can make them masters again.
 - Nobody can finish a chamber whose cones haven't bent. A master can end the firing early, which leaves it unfinished.
 - The question before finishing has an optional **Finished at**, on the kiln's clock. It means the latest such time that isn't in the future, and can be up to 3 hours ago. The chamber ends then, and the next starts or the firing ends. A crew that this brings on is on from then, and so is its shift, so its relief can be overdue at once. Its hours are counted in the clock's minutes, so 19:00:40 to a given 05:00 is 10 hours. The record also says when it was entered, if that's a later minute.
 - A time is refused if it's over 3 hours ago, if it's before the chamber started, if both cones weren't reported bent then, or if it would end the turn that's under way before that began. The reason is given, nothing is saved, and the time stays in its field. All of this goes by the clock's minutes, and a check-in that has been struck out doesn't count.

@@ -6,7 +6,7 @@ The firing board of a village's climbing kiln. Stokers check in with the wood th
     stet test
     stet prove
 
-Open http://127.0.0.1:8081, and sign in as the kiln master. Invite people or let them in, put them in crews, and plan a firing. `stet run` prints the mail that it would send, and needs Node 22.15 or later. The server also starts with no settings, but then has no master. A master can demote or disable any other.
+Open http://127.0.0.1:8081, and sign in as the kiln master. Invite people or let them in, put them in crews, and plan a firing. `stet run` prints the mail that it would send, and needs Node 22.15 or later. The server also starts with no settings, but then has no master. A master can demote or disable any other. Every open invitation as a master then becomes one as a stoker. **Accounts that have already joined aren't touched,** so look through People for any master that they brought in.
 
 ## Wood that nobody logged
 The board can't know what was burned. If a chamber is finished, or both its cones are bent, and less than half its share of the plan is logged, the board takes it to have burned that share. It says so beside the word on the wood, until the real count comes in or a master declares the count right. NOTES.md has the exact rule.
@@ -85,7 +85,7 @@ Some things are checked at run time. The rules above run again before each chang
 - That a finish keeps its time across a restart (src/finish_time.tests).
 - That an older plan's crews become rotas, and an older firing's chambers become turns.
 - Turning a plan's day and time into a moment in Japan, and wording times and counts.
-- Which plans and changes to crews are accepted, and everything about accounts.
+- Which plans and changes to crews are accepted, and everything about accounts, including what becomes of invitations when a master is removed (src/people_model.tests).
 - That a run of calls adds up as a plain list does (src/model.tests), and that a lost reply, a restart or several people acting at once neither drops nor doubles an entry.
 - That visitors and newcomers learn nothing of the kiln by any route, and that no reply or refusal tells a stoker another's email address or phone number.
 - That a mail that's due is queued, sent and then noted, once, to the right address, across restarts and even if the relay is down for a while. So "told once" is tested, against a plain model of a stoker's inbox (src/inbox.tests), and not proved. The same goes for the mail about an overdue relief. It can arrive twice if the server stops just as the relay takes it. Whether it wakes anyone is up to their phone.

@@ -107,7 +107,7 @@ fn set_up_users(name: Str) -> Customer {
   (signed_out, _) = invited("old-{name}")
   expect signed_out.post("/_calls/sign_out", "").status() == 204
   (leaver, leaver_id) = invited("left-{name}", :master)
-  master.send(Server.people.set_disabled(leaver_id, true))
+  _ = master.send(Server.people.set_disabled(leaver_id, true))
   master.send(Server.people.invite("Unsure", "unsure-{name}@example.com", :stoker))
   master.send(Server.people.withdraw(id_of(master, "unsure-{name}")))
   fire_a_chamber(master, stoker, rota)

@@ -56,7 +56,7 @@ test "a crew only has people who have been let in and haven't left" with scenari
       and e.message == "Only someone who has been let in can join a crew."
 
     master.send(Server.crews.assign(ann_id, pine))
-    master.send(Server.people.set_disabled(ann_id, true))
+    _ = master.send(Server.people.set_disabled(ann_id, true))
     expect master.send(Server.crews.roster()).crews[0].stokers.is_empty()
   })
 }

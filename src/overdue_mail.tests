@@ -49,7 +49,7 @@ test "whoever is shut out, or wants no mail, isn't told of an overdue relief" wi
   play(() => {
     Shifts { village, cedar, .. } = burning_in_shifts()
     (master, (_, deputy_id)) = (copy village.master, invited("deputy", :master))
-    master.send(Server.people.set_disabled(deputy_id, true))
+    _ = master.send(Server.people.set_disabled(deputy_id, true))
     seen = master.send(Server.waking.mine())
     _ = master.send(Server.waking.update(Edit.of(seen, Waking { ..seen, notice: :not_at_all })))
     set_break(village, id_of(master, "bo"), cedar, each(Break.all), is_on: true)

@@ -6,6 +6,7 @@
 import calls
 import server/backend { After, Staff, Tx }
 import server/members
+import server/members { Member }
 import server/password_reset
 import ./account
 import ./account { UserName }
@@ -81,21 +82,50 @@ export mutation let_in(staff: Staff, edit _db: State, edit tx: Tx, id: Text) {
   members.set_role(edit tx, id, Role.stoker.rank(), members.as_staff(staff), database)
 }
 
-export mutation set_role(staff: Staff, edit _db: State, edit tx: Tx, id: Text, role: Role) {
+// Someone whose invitation was as a master, and is now as a stoker.
+pub data Invitee { name: Text, email: Text }
+
+export mutation set_role(
+  staff: Staff,
+  edit db: State,
+  edit tx: Tx,
+  id: Text,
+  role: Role,
+) -> List<Invitee> {
+  is_ousted = role is not :master and is_joined_master(tx.members.get(id))
   members.set_role(edit tx, id, role.rank(), members.as_staff(staff), database)
+  if is_ousted { demote_invited_masters(staff, db, edit tx) } else { [] }
 }
 
 // For someone who has left. They're signed out and can't sign in, and their rows stay.
 export mutation set_disabled(
   staff: Staff,
-  edit _db: State,
+  edit db: State,
   edit tx: Tx,
   id: Text,
   is_disabled: Bool,
-) {
-  if is_disabled {
-    members.disable(edit tx, id, members.as_staff(staff), database)
-  } else {
+) -> List<Invitee> {
+  if not is_disabled {
     members.enable(edit tx, id, members.as_staff(staff), database)
+    return []
   }
+
+  was = tx.members.get(id)
+  members.disable(edit tx, id, members.as_staff(staff), database)
+  is_ousted = is_joined_master(was) and was?.disabled == false
+  if is_ousted { demote_invited_masters(staff, db, edit tx) } else { [] }
+}
+
+fn is_joined_master(found: Member?) -> Bool {
+  found is some(member) and not member.invited and roles.with_rank(member.role) is :master
+}
+
+// A master who is removed may hold the link to any of these, and could come back by it.
+fn demote_invited_masters(staff: Staff, db: State, edit tx: Tx) -> List<Invitee> {
+  invited = tx.members.list().items.filter(it => it.invited and roles.with_rank(it.role) is :master)
+  for member in invited {
+    members.set_role(edit tx, member.id, Role.stoker.rank(), members.as_staff(staff), database)
+  }
+
+  invited.map(member => Invitee { name: account.name_of(db, member.id), email: member.name })
 }

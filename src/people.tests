@@ -51,9 +51,11 @@ test "a stoker can't invite anyone, give a role or disable anyone" with scenario
     for call in [
       Server.people.invite("cy", "cy@example.com", :stoker),
       Server.people.let_in(bo_id),
-      Server.people.set_role(bo_id, :master),
-      Server.people.set_disabled(bo_id, true),
     ] {
+      expect ann.send(call) fails e and e.kind is :forbidden
+    }
+
+    for call in [Server.people.set_role(bo_id, :master), Server.people.set_disabled(bo_id, true)] {
       expect ann.send(call) fails e and e.kind is :forbidden
     }
   })
@@ -82,7 +84,7 @@ test "letting in someone who has become a master doesn't demote them" with scena
 test "a master can disable another, even the first, but not themselves" with scenarios {
   play(() => {
     ((ann, ann_id), first) = (invited("ann", :master), signed_in("master"))
-    ann.send(Server.people.set_disabled(id_of(ann, "master"), true))
+    _ = ann.send(Server.people.set_disabled(id_of(ann, "master"), true))
     expect first.send(Server.people.list()) fails e and e.kind is :signed_out
     expect ann.send(Server.people.set_disabled(ann_id, true)) fails e and e.kind is :forbidden
   })

@@ -3,7 +3,7 @@
 import server/scenarios { anonymous, checkpoint }
 import ./account { mailed_code, signed_in }
 import ./main { play }
-import ./people { id_of }
+import ./people { Invitee, id_of }
 import ./roles { Role }
 import ./reset
 
@@ -31,17 +31,18 @@ fn run(changes: [(Who, Change)]) {
   for (who, change) in [(Who.ann, Change.accept)] + changes {
     (at, id) = (Int(who), id_of(master, who.name))
     was = copy accounts[at]
+    var named = List<Invitee>()
     match change {
       :accept => if codes[at].take() is some(code) {
         anonymous().send(Server.reset.set_password(code, "a-password"))
         accounts[at].is_invited = false
       }
       :set_role(role) => {
-        master.send(Server.people.set_role(id, role))
+        named = master.send(Server.people.set_role(id, role))
         accounts[at].role = role
       }
       :set_disabled(is_disabled) => {
-        master.send(Server.people.set_disabled(id, is_disabled))
+        named = master.send(Server.people.set_disabled(id, is_disabled))
         accounts[at].is_disabled = is_disabled
         if is_disabled { codes[at] = none }
       }
@@ -53,12 +54,13 @@ fn run(changes: [(Who, Change)]) {
       }
     }
 
-    if accounts[at].has_lost_power(was) {
-      for edit account in accounts {
-        if account.is_invited and account.role is :master { account.role = :stoker }
-      }
-    }
+    demoted = Who.all.filter(other => {
+      account = accounts[Int(other)]
+      accounts[at].has_lost_power(was) and account.is_invited and account.role is :master
+    })
 
+    for other in demoted { accounts[Int(other)].role = :stoker }
+    expect named.map(it => it.name).sorted() == demoted.map(it => Text(it.name))
     listed = master.send(Server.people.list()).filter(it => it.may_change).sorted_by(it => it.name)
     expect listed.map(it => Account {
       role: it.role,

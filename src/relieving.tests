@@ -74,7 +74,7 @@ test "only the relief takes over, and a master only hands the fire to another cr
         and e.message.contains("another crew")
     }
 
-    village.master.send(Server.people.set_role(id_of(village.master, "di"), :newcomer))
+    _ = village.master.send(Server.people.set_role(id_of(village.master, "di"), :newcomer))
     expect village.hand_over(di, cedar) fails e and e.kind is :forbidden
 
     village.replan((edit changed) => changed.chambers[0].rota = [pine, cedar, oak])

@@ -151,7 +151,7 @@ test "someone who has left or been shut out isn't told about the kiln" with scen
   play(() => {
     (village, since) = (burning(), checkpoint())
     id = id_of(village.master, "bo")
-    village.master.send(
+    _ = village.master.send(
       each(Server.people.set_disabled(id, true), Server.people.set_role(id, :newcomer))
     )
     village.fire_chamber(0)
@@ -163,10 +163,10 @@ test "someone who was disabled by mistake is called once that's put right" with 
   play(() => {
     (village, since) = (burning(), checkpoint())
     id = id_of(village.master, "bo")
-    village.master.send(Server.people.set_disabled(id, true))
+    _ = village.master.send(Server.people.set_disabled(id, true))
     village.skip_to(9h + 5m)
     expect subjects(since, "bo").is_empty()
-    village.master.send(Server.people.set_disabled(id, false))
+    _ = village.master.send(Server.people.set_disabled(id, false))
     expect subjects(since, "bo") == ["Cedar is needed today at 05:00"]
   })
 }
@@ -199,9 +199,9 @@ test "however someone stops being wanted, they get one mail when they're wanted 
 
 pub fn set_break(village: Village, id: Text, crew_id: Text?, kind: Break, is_on: Bool) {
   match kind {
-    :disabled => village.master.send(Server.people.set_disabled(id, is_on))
+    :disabled => _ = village.master.send(Server.people.set_disabled(id, is_on))
     :made_newcomer =>
-      village.master.send(Server.people.set_role(id, if is_on { :newcomer } else { :stoker }))
+      _ = village.master.send(Server.people.set_role(id, if is_on { :newcomer } else { :stoker }))
     :out_of_the_crew =>
       village.master.send(Server.crews.assign(id, if is_on { none } else { crew_id }))
     :asked_for_no_mail => {

@@ -2,7 +2,8 @@
 import avatar { Avatar }
 import icons { Icon }
 import widgets/menus
-import ../../src/people { Person }
+import widgets/toasts
+import ../../src/people { Invitee, Person }
 import ../../src/roles { Role }
 import ./layout { Field, Shell }
 
@@ -79,15 +80,28 @@ view PersonRow(person: Person) {
   </li>
 }
 
+// This stays until it's dismissed, since the master may want to undo it.
+fn tell_of(demoted: [Invitee]) {
+  if demoted.is_empty() { return }
+  sentences = demoted.map(it => "{it.name}'s invitation ({it.email}) is now as a stoker.")
+  toasts.show(sentences.join(" "), kind: :warning, duration: 0s)
+}
+
 view PersonMenu(person: Person) {
+  fn set_role(role: Role) { tell_of(await Server.people.set_role(person.id, role)) }
+
+  fn set_disabled(is_disabled: Bool) {
+    tell_of(await Server.people.set_disabled(person.id, is_disabled))
+  }
+
   <menus.Menu class="ghost icon" aria-label="Change {person.email}">
     view label() { <Icon name={icons.ellipsis}/> }
     for role in Role.all.filter(it => it != person.role) key role {
-      <menus.MenuItem on.click={await Server.people.set_role(person.id, role)}>
+      <menus.MenuItem on.click={await set_role(role)}>
         "Make {role_title(role).lower_ascii()}"
       </menus.MenuItem>
     }
-    <menus.MenuItem on.click={await Server.people.set_disabled(person.id, not person.is_disabled)}>
+    <menus.MenuItem on.click={await set_disabled(not person.is_disabled)}>
       if person.is_disabled { "Enable" } else { "Disable" }
     </menus.MenuItem>
     if person.is_invited {
