@@ -5,7 +5,7 @@ import ./account { signed_in }
 import ./main { play }
 import ./people { invited }
 import ./plan { Chamber, Rota }
-import ./village { Village, burning, planned }
+import ./village { Village, burning, burning_in_shifts, planned }
 import ./wandering { Absence, wander }
 import ./crews
 import ./leading
@@ -350,5 +350,45 @@ test "the server refuses a crew twice, seven crews, and a shift that's too short
       .replace(`"shift":4.0`, "\"shift\":{shift}")
     expect call.send().status() == if is_allowed { 200 } else { 400 }
     expect (master.send(Server.board.latest()) is not none) == is_allowed
+  })
+}
+
+// ## A chamber that's finished with changes unsaved
+
+type RowChange = add_oak | drop_cedar | reorder | hours | bundles | blank_name
+
+fn change_row(tab: BrowserTab, chamber: Int, change: RowChange) {
+  match change {
+    :add_oak => add_crew(tab, "Oak", chamber)
+    :drop_cedar => tab.click("Take Cedar out of chamber {chamber}")
+    :reorder => {
+      tab.click(css("[aria-label='Rota for chamber {chamber}'] [aria-label='Move Cedar']"))
+      for key in ["arrowleft", "enter"] { tab.press(key) }
+    }
+    :hours => tab.type("Hours for chamber {chamber}", "11")
+    :bundles => tab.type("Bundles for chamber {chamber}", "111")
+    :blank_name => tab.type("Name of chamber {chamber}", "")
+  }
+}
+
+test "the plan can be saved, though a chamber finished with a change to its rota unsaved"
+    with scenarios, test_tabs {
+  set_time_limit(2m)
+  play(() => {
+    village = burning_in_shifts().village
+    tab = village.master.open_tab("/plan")
+    change_row(tab, 1, each(:add_oak, :drop_cedar, :reorder))
+    tab.type("Bundles for chamber 3", "45")
+    tab.click("Board")
+    village.fire_chamber(0)
+    tab.click("Plan")
+    if each(false, true) { tab.reload() }
+    expect tab.texts(css("[aria-label='Rota for chamber 1'] .muted")) == ["Pine, Cedar"]
+
+    tab.type("Hours for chamber 2", "8")
+    tab.click("Save the plan")
+    expect saved_plan(village.master).chambers.map(it => (it.minutes(), Int(it.bundles)))
+      == [(600, 100), (480, 60), (240, 45)]
+    expect rota_names(village)[0] == "Pine, Cedar"
   })
 }
