@@ -5,7 +5,7 @@ import ./account { signed_in }
 import ./main { play }
 import ./people { invited }
 import ./plan { Chamber, Rota }
-import ./village { Village, burning, burning_in_shifts, planned }
+import ./village { Shifts, Village, burning, burning_in_shifts, planned }
 import ./wandering { Absence, wander }
 import ./crews
 import ./leading
@@ -390,5 +390,66 @@ test "the plan can be saved, though a chamber finished with a change to its rota
     expect saved_plan(village.master).chambers.map(it => (it.minutes(), Int(it.bundles)))
       == [(600, 100), (480, 60), (240, 45)]
     expect rota_names(village)[0] == "Pine, Cedar"
+  })
+}
+
+// With no absence, the form is open as the chamber finishes.
+test "whatever was unsaved, a finished chamber shows its plan, and no other change is lost" (
+  change: RowChange,
+  absence: Absence?,
+) with scenarios, test_tabs {
+  set_time_limit(10m)
+  play(() => {
+    Shifts { village, pine, cedar, oak, .. } = burning_in_shifts()
+    var tab = village.master.open_tab("/plan"), expected = saved_plan(village.master)
+    for (chamber, made) in [(1, change), (2, :reorder), (3, :add_oak), (3, :bundles)] {
+      change_row(tab, chamber, made)
+    }
+
+    match absence {
+      some(way) => wander(village.master, edit tab, "Plan", way, () => village.fire_chamber(0))
+      none => village.fire_chamber(0)
+    }
+
+    scenarios.wait(3s)
+    expect first_row(tab) == ["Firebox", "10.0", "100", "Pine, Cedar"]
+    expect tab.texts(css("output")) == ["In all: 20 h and 271 bundles"]
+    tab.click("Save the plan")
+    expected.chambers[1].rota = [cedar, oak]
+    expected.chambers[2] = Chamber { ..expected.chambers[2], bundles: 111, rota: [pine, oak] }
+    expect saved_plan(village.master) == expected
+  })
+}
+
+fn first_row(tab: BrowserTab) -> List<Text> {
+  ["Name of", "Hours for", "Bundles for"].map(field => tab.value("{field} chamber 1"))
+    + tab.texts(css("[aria-label='Rota for chamber 1'] .muted"))
+}
+
+test "that's so even if another master changed the chamber before finishing it" (
+  change: RowChange,
+  is_away: Bool,
+) with scenarios, test_tabs {
+  set_time_limit(5m)
+  play(() => {
+    Shifts { village, pine, oak, .. } = burning_in_shifts()
+    tab = invited("deputy", :master).0.open_tab("/plan")
+    change_row(tab, 1, change)
+    tab.type("Bundles for chamber 3", "45")
+    if is_away { tab.click("Crews") }
+    village.replan((edit changed) => {
+      changed.chambers[0] = Chamber { ..changed.chambers[0], hours: 9.0, rota: [oak, pine] }
+    })
+
+    village.fire_chamber(0)
+    if is_away { tab.click("Plan") }
+    scenarios.wait(3s)
+    expect first_row(tab) == ["Firebox", "9.0", "100", "Oak, Pine"]
+
+    // The first press may be stopped, to point out the other master's change.
+    tab.click("Save the plan")
+    scenarios.wait(1s)
+    if tab.is_visible("Save the plan") { tab.click("Save the plan") }
+    expect saved_plan(village.master).chambers.map(it => Int(it.bundles)) == [100, 60, 45]
   })
 }
