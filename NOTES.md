@@ -85,6 +85,7 @@ The mail:
 - The stoker can choose any chamber that the fire has reached, even after the firing is over. Once the next is planned, that's done in the old firing's record.
 - The master can change the stack, the shift, and the hours, wood and rota of any unfinished chamber, until the firing is over.
 - Changes to a plan stay on the master's device until they're saved or discarded. If the kiln is lit while the form is open, they're listed, to be entered again.
+- A finished chamber shows the plan that it was fired with. Unsaved changes to it are dropped, and those to other chambers stay in the form. If another master had changed that chamber too, they may be listed instead.
 - Striking out a check-in takes back its wood and what it said of the cones, but never a chamber that has been finished.
 - Any stoker can log wood that's brought in while the kiln burns.
 - Each person in a crew is emailed once before each of its turns, an hour ahead unless they choose otherwise, or at once if the turn comes sooner than that. If the turn is then ever over an hour further off than their notice, they're emailed again when it's near. A relief's call says whom it relieves, and in which chamber. While a crew is on, it isn't called for its next turn.

@@ -79,6 +79,7 @@ Some things are checked at run time. The rules above run again before each chang
 ## What's only tested
 - Everything on the page. That includes its words and figures, that a check-in is sent with the chamber that its screen showed, that a count or a note that doesn't fit stops it, and that a refused time stays in its field, with the reason.
 - That a half-made check-in or plan outlasts a link, Back, a reload or a closed tab, and that the check-in keeps its chamber (src/check_in_model.tests).
+- That a finished chamber shows the plan that it was fired with, and that unsaved changes to the others outlast its finish (src/planning.tests).
 - That whatever the check-in form takes during an outage is logged once, and that it refuses the rest (src/outage_model.tests).
 - The rest of what the page is sent: each side's latest cone and who saw it, the log's lines, each chamber's plan, rota and time taken, a finished chamber's start, the handover's buttons, whether a relief is shown as overdue, each crew's total time, the list of records and the roster.
 - That a call says whom it relieves, and that a turn's number and place really follow it as the fire runs early or late (src/wake_up_mail.tests). Whole firings in shifts are checked against a plain model (src/shifts_model.tests).

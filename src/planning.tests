@@ -446,10 +446,18 @@ test "that's so even if another master changed the chamber before finishing it" 
     scenarios.wait(3s)
     expect first_row(tab) == ["Firebox", "9.0", "100", "Oak, Pine"]
 
+    // A kept draft that clashes with the other master's change may only be listed.
+    is_listed = tab.value("Bundles for chamber 3") == "40"
+    if is_listed {
+      expect is_away and tab.texts(css("form.plan"))[0].contains("Bundles for chamber 3 45")
+    }
+
     // The first press may be stopped, to point out the other master's change.
     tab.click("Save the plan")
     scenarios.wait(1s)
     if tab.is_visible("Save the plan") { tab.click("Save the plan") }
-    expect saved_plan(village.master).chambers.map(it => Int(it.bundles)) == [100, 60, 45]
+    expect tab.address() == "/"
+    expect saved_plan(village.master).chambers.map(it => Int(it.bundles))
+      == [100, 60, if is_listed { 40 } else { 45 }]
   })
 }

@@ -4,11 +4,15 @@ import icons { Icon }
 import ../../share/kiln_time
 import ../../share/wording
 import ../../src/plan { Chamber, Plan }
-import ../../src/planning { PlanSheet }
+import ../../src/planning { CrewChoice, PlanSheet }
 import ./layout { Field }
 import ./rota_field { RotaField }
 
 pub view PlanFields(edit plan: Draft<Plan>, sheet: PlanSheet) {
+  live finished = sheet.plan.chambers[..sheet.finished_count].list()
+  live overtaken = List.filled_by(min(@finished.size, @plan.chambers.size), i => i)
+    .filter(i => @plan.chambers[i].value() != @finished[i])
+
   fn add_chamber() { @plan.chambers.add().id.set(Random.below(1 << 50)) }
 
   // This goes by the chamber's id, since its row may have moved during a drag.
@@ -17,14 +21,12 @@ pub view PlanFields(edit plan: Draft<Plan>, sheet: PlanSheet) {
     @plan.chambers[at].rota.set(crew_ids)
   }
 
-  // A chamber may be finished while its row is being changed. The row is then locked, so what was
-  // typed there has to go, or the plan could never be saved.
+  // A chamber may be finished with a change to it unsaved. That has to go, or the plan could never
+  // be saved. This watches the draft, since a kept one is only put back after the form has appeared.
   task restore_finished_chambers {
-    restart on sheet.finished_count
+    restart on @overtaken
 
-    for i in 0..min(sheet.finished_count, @plan.chambers.size) {
-      @plan.chambers[i].set(sheet.plan.chambers[i])
-    }
+    for i in copy @overtaken { @plan.chambers[i].set(@finished[i]) }
   }
 
   <div class="plan-basics">
@@ -56,22 +58,21 @@ pub view PlanFields(edit plan: Draft<Plan>, sheet: PlanSheet) {
     for i, chamber in @plan.chambers {
       <li>
         <span class="position">"{i + 1}"</span>
-        <ChamberFields
-          chamber={edit @plan.chambers[i]}
-          number={i + 1}
-          is_finished={i < sheet.finished_count}
-        >
-          <div form-part={edit @plan.chambers[i].rota}>
-            // allow(old-index): it only words the labels and locks the row, and a change goes by id
-            <RotaField
-              ids={chamber.rota.map(id => Text(id.text()))}
-              number={i + 1}
-              crews={sheet.crews}
-              is_locked={i < sheet.finished_count}
-              on.change={set_rota(chamber.id.value(), value)}
-            />
-          </div>
-        </ChamberFields>
+        if @finished.get(i) is some(fired) {
+          <FinishedChamber chamber={fired} number={i + 1} crews={sheet.crews}/>
+        } else {
+          <ChamberFields chamber={edit @plan.chambers[i]} number={i + 1}>
+            <div form-part={edit @plan.chambers[i].rota}>
+              // allow(old-index): it only words the labels, and a change goes by id
+              <RotaField
+                ids={chamber.rota.map(id => Text(id.text()))}
+                number={i + 1}
+                crews={sheet.crews}
+                on.change={set_rota(chamber.id.value(), value)}
+              />
+            </div>
+          </ChamberFields>
+        }
         if not sheet.is_lit {
           <button
             type="button"
@@ -103,8 +104,8 @@ pub view PlanFields(edit plan: Draft<Plan>, sheet: PlanSheet) {
   }
 }
 
-view ChamberFields(edit chamber: Draft<Chamber>, number: Int, is_finished: Bool, children: view()) {
-  <fieldset disabled={is_finished}>
+view ChamberFields(edit chamber: Draft<Chamber>, number: Int, children: view()) {
+  <fieldset>
     <Field label="Name" aria-label="Name of chamber {number}" value={edit @chamber.name} required/>
     <Field
       label="Hours"
@@ -121,6 +122,17 @@ view ChamberFields(edit chamber: Draft<Chamber>, number: Int, is_finished: Bool,
       required
     />
     children()
+  </fieldset>
+}
+
+// This is drawn from the saved plan. If its locked fields were tied to the draft, one change to them
+// would stop a kept draft from being put back at all.
+view FinishedChamber(chamber: Chamber, number: Int, crews: [CrewChoice]) {
+  <fieldset disabled>
+    <Field label="Name" aria-label="Name of chamber {number}" value={chamber.name}/>
+    <Field label="Hours" aria-label="Hours for chamber {number}" value="{chamber.hours}"/>
+    <Field label="Bundles" aria-label="Bundles for chamber {number}" value="{chamber.bundles}"/>
+    <RotaField ids={chamber.rota} number={number} crews={crews} is_locked/>
   </fieldset>
 }
 

@@ -8,7 +8,7 @@ pub view RotaField(
   ids: [Text],
   number: Int,
   crews: [CrewChoice],
-  is_locked: Bool,
+  is_locked: Bool = false,
   on.change: List<Text>,
 ) {
   live others = crews.filter(crew => not ids.has(crew.id))
