@@ -89,7 +89,7 @@ Some things are checked at run time. The rules above run again before each chang
 - Which plans and changes to crews are accepted, and everything about accounts, including what becomes of invitations when a master is removed (src/people_model.tests).
 - That a run of calls adds up as a plain list does (src/model.tests), and that a lost reply, a restart or several people acting at once neither drops nor doubles an entry.
 - That visitors and newcomers learn nothing of the kiln by any route, and that no reply or refusal tells a stoker another's email address or phone number.
-- That a mail that's due is queued, sent and then noted, once, to the right address, across restarts and even if the relay is down for a while. So "told once" is tested, against a plain model of a stoker's inbox (src/inbox.tests), and not proved. The same goes for the mail about an overdue relief. It can arrive twice if the server stops just as the relay takes it. Whether it wakes anyone is up to their phone.
+- That a mail that's due is queued, sent and then noted, once, to the right address, across restarts and even if the relay is down for a while. So "told once" is tested, against a plain model of a stoker's inbox (src/inbox.tests), and not proved. So is noting when a "needed now" went. The same goes for the mail about an overdue relief. It can arrive twice if the server stops just as the relay takes it. Whether it wakes anyone is up to their phone.
 
 ## Finding your way
 - src/plan, firing and kiln_log.stet are what's saved. src/state and rules.stet say how it may change, and src/access.stet says who may do what.

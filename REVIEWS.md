@@ -1,4 +1,5 @@
 # Reviews
+Bugs 1 to 3 have since been fixed, and the owner has answered the questions. NOTES.md has today's rules.
 
 ## 2027-01-09, of 4f4e489
 Two bugs. The examples use the plan in TICKET.md's cases, lit at 19:00, and the names in src/village.tests.
