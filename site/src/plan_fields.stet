@@ -10,7 +10,8 @@ import ./rota_field { RotaField }
 
 pub view PlanFields(edit plan: Draft<Plan>, sheet: PlanSheet) {
   live finished = sheet.plan.chambers[..sheet.finished_count].list()
-  live overtaken = List.filled_by(min(@finished.size, @plan.chambers.size), i => i)
+  live overtaken = List
+    .filled_by(min(@finished.size, @plan.chambers.size), i => i)
     .filter(i => @plan.chambers[i].value() != @finished[i])
 
   fn add_chamber() { @plan.chambers.add().id.set(Random.below(1 << 50)) }
@@ -22,7 +23,8 @@ pub view PlanFields(edit plan: Draft<Plan>, sheet: PlanSheet) {
   }
 
   // A chamber may be finished with a change to it unsaved. That has to go, or the plan could never
-  // be saved. This watches the draft, since a kept one is only put back after the form has appeared.
+  // be saved. This watches the draft, since a kept one is only put back after the form has
+  // appeared.
   task restore_finished_chambers {
     restart on @overtaken
 
@@ -59,6 +61,7 @@ pub view PlanFields(edit plan: Draft<Plan>, sheet: PlanSheet) {
       <li>
         <span class="position">"{i + 1}"</span>
         if @finished.get(i) is some(fired) {
+          // allow(old-index): it only words the labels
           <FinishedChamber chamber={fired} number={i + 1} crews={sheet.crews}/>
         } else {
           <ChamberFields chamber={edit @plan.chambers[i]} number={i + 1}>
@@ -125,8 +128,8 @@ view ChamberFields(edit chamber: Draft<Chamber>, number: Int, children: view()) 
   </fieldset>
 }
 
-// This is drawn from the saved plan. If its locked fields were tied to the draft, one change to them
-// would stop a kept draft from being put back at all.
+// This is drawn from the saved plan. If its locked fields were tied to the draft, one change to
+// them would stop a kept draft from being put back at all.
 view FinishedChamber(chamber: Chamber, number: Int, crews: [CrewChoice]) {
   <fieldset disabled>
     <Field label="Name" aria-label="Name of chamber {number}" value={chamber.name}/>
