@@ -95,7 +95,7 @@ Some things are checked at run time. The rules above run again before each chang
 - src/plan, firing and kiln_log.stet are what's saved. src/state and rules.stet say how it may change, and src/access.stet says who may do what.
 - src/uncounted, pace, forecast, turns, woodpile, wake_up and overdue.stet work out what's ahead, as pure functions. src/finish_time.stet decides on a time that's given for a finish.
 - src/routes.stet lists the files whose queries and mutations the page calls. The page starts in site/src/app.stet.
-- Most scenes start from src/village.tests. After changing a saved type, run `stet accept`.
+- Most scenes start from src/test_helpers/village.tests. After changing a saved type, run `stet accept`.
 
 The page uses Stet's look, data tables, dialogs, menus, toasts, tooltips, icons and kept drafts, and extra/sortable for a rota. It leaves out two parts that might have fitted:
 - widgets/relative_time, since it goes by the phone's clock and zone, and the board goes by the kiln's.

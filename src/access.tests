@@ -4,17 +4,18 @@ import server/request_search
 import server/scenarios { TestClient, anonymous }
 import server/two_worlds
 import ./account { joined, signed_in }
+import ./board
+import ./crews
 import ./kiln_log { CheckIn }
+import ./leading { Count }
 import ./main { play }
 import ./people { id_of, invited }
-import ./planning { spring_plan }
-import ./village { Village, burning }
-import ./waking { Waking }
-import ./crews
-import ./leading { Count }
+import ./planning
 import ./relieving
 import ./stoking
-import ./board
+import ./waking { Waking }
+import ./test_helpers/samples { spring_plan }
+import ./test_helpers/village { Village, burning }
 
 // The village shares one board, so this tests the roles. It finds each export by itself, and fails
 // if a visitor, a newcomer, a stoker or someone who has left can use one that isn't listed for

@@ -4,18 +4,13 @@ import test_tabs { BrowserTab, css, open_blank_tab }
 import server/scenarios { wait }
 import ./account { signed_in }
 import ./kiln_log { CheckIn }
+import ./leading
 import ./main { play }
 import ./people { invited }
 import ./plan { Chamber }
-import ./planning { saved_plan }
-import ./village { Shifts, burning, burning_in_shifts, planned }
-import ./leading
-
-pub fn headline(tab: BrowserTab, id: Str) -> List<Text> { tab.texts(css("#{id} h2, #{id} p")) }
-
-pub fn turn_rows(tab: BrowserTab) -> List<Text> {
-  tab.texts(css("#turns li strong, #turns li small")).chunks(4).map(row => row.join(" | "))
-}
+import ./planning
+import ./test_helpers/screens { headline, turn_rows }
+import ./test_helpers/village { Shifts, burning, burning_in_shifts, planned, saved_plan }
 
 test "with no firing, only the master is offered to plan one" with scenarios, test_tabs {
   play(() => {

@@ -1,13 +1,13 @@
 import test_tabs { BrowserTab, css, open_blank_tab }
 import server/scenarios { checkpoint, wait }
 import ./kiln_log { CheckIn }
-import ./main { play }
-import ./records { finishes, turns_worked }
-import ./village { Shifts, Village, burning_in_shifts, time_of }
-import ./wake_up_mail { first_line, restart, subjects }
 import ./leading
+import ./main { play, restart }
 import ./records
 import ./stoking
+import ./test_helpers/mailbox { first_line, subjects }
+import ./test_helpers/screens { finishes, turns_worked }
+import ./test_helpers/village { Shifts, Village, burning_in_shifts, time_of }
 
 // The handovers were at 23:00 and 03:00, and Cy was mailed at 04:00. It's 04:50, and Ann has just
 // reported 100 bundles and both cones bent.

@@ -1,15 +1,8 @@
 import ./forecast
-import ./planning { spring_plan }
 import ./turns
 import ./wake_up
 import ./wake_up { WakeUp }
-
-// A firing that was lit at this time, and whose chambers were finished at those.
-pub fn fired(plan: Plan, lit_at: Moment, finished_at: [Moment] = []) -> Firing {
-  var firing = Firing { plan }.lit(lit_at)
-  for at in finished_at { firing = firing.finished(Finish { at, master_id: "master" }) }
-  firing
-}
+import ./test_helpers/samples { fired, spring_plan }
 
 const start = Moment.epoch()
 

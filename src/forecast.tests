@@ -1,13 +1,12 @@
 // Every answer here was worked out by hand, and most from `spring_plan`: 10 hours and 100 bundles,
 // then 6 and 60, and then 4 and 40, from a stack of 220.
-import ./firing { fired }
-import ./kiln_log { CheckIn, entry }
+import ./kiln_log { CheckIn }
 import ./plan
 import ./plan { Chambers, Plan, Stock }
-import ./planning { spring_plan }
 import ./turns
 import ./woodpile
 import ./woodpile { Shortage, Woodpile }
+import ./test_helpers/samples { entry, fired, spring_plan }
 
 const start = spring_plan().start()
 

@@ -1,15 +1,15 @@
 // Runs generated firings, and checks after each action that Bo has had just the right mail. The
 // claims stop at one look at the forecast, and this covers a run of them, with restarts.
-import server/scenarios { checkpoint, kill, move_clock, set_peer, start, wait }
-import ./kiln_log { CheckIn }
-import ./main { play }
-import ./plan { Hours }
-import ./planning { alone }
-import ./turns { Turn }
-import ./village { Shifts, Village, burning }
-import ./wake_up_mail { called_for_eleven }
+import server/scenarios { checkpoint, move_clock, set_peer, wait }
 import ../share/wording
+import ./kiln_log { CheckIn }
 import ./leading
+import ./main { play, restart }
+import ./plan { Hours }
+import ./turns { Turn }
+import ./test_helpers/mailbox { called_for_eleven }
+import ./test_helpers/samples { alone }
+import ./test_helpers/village { Shifts, Village, burning }
 
 type Position = Size where it <= 2
 type Length = Int where 1 <= it <= 8  // in half hours
@@ -45,10 +45,7 @@ fn take_action(village: Village, action: Action, pine: Text?, cedar: Text?) {
     })
     :finish => village.fire_chamber(current)
     :stop => village.master.send(Server.leading.stop(village.firing_id))
-    :restart => {
-      kill()
-      start([])
-    }
+    :restart => restart()
   }
 }
 

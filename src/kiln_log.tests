@@ -1,6 +1,4 @@
-pub fn entry(report: CheckIn) -> Entry {
-  Entry { author_id: "ann", at: Moment.epoch(), event: :check_in(report) }
-}
+import ./test_helpers/samples { entry }
 
 fn struck(report: CheckIn) -> Entry { Entry { ..entry(report), struck_by: "ann" } }
 

@@ -4,7 +4,7 @@ import server/scenarios { wait }
 import ./kiln_log { CheckIn }
 import ./main { play }
 import ./people { invited }
-import ./village { Village, burning, planned }
+import ./test_helpers/village { Village, burning, planned }
 
 fn heats(village: Village) -> List<Text> { village.board().chambers.map(it => Text(it.heat.name)) }
 

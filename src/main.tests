@@ -1,5 +1,6 @@
 // Scenes run the real main on a simulated network, disk and clock.
 import server/scenarios
+import server/scenarios { kill, start }
 import ./account { joined }  // so that stet eval has it
 
 // Starts the server and runs a scene. Put any settings that the server needs here, as in "LIMIT=5".
@@ -13,4 +14,10 @@ pub fn play(scene: fn()) {
   ]
 
   scenarios.run(main, settings: settings, scene)
+}
+
+// Kills the server, as a crash would, and starts it again on the same data.
+pub fn restart() {
+  kill()
+  start([])
 }

@@ -2,17 +2,18 @@
 // claims stop at a single call. This covers a run of them, and that an entry or a firing sorts
 // after the earlier ones, even across a restart or a clock that's put back.
 import calls { Seen }
-import server/scenarios { TestClient, kill, move_clock, start }
+import server/scenarios { TestClient, move_clock }
 import ../share/kiln_time
+import ./board
 import ./kiln_log { Burned, CheckIn, Cone }
-import ./main { play }
-import ./plan { Bundles, Plan }
-import ./planning { spring_plan }
-import ./village { Village, burning }
 import ./leading { Count }
+import ./main { play, restart }
+import ./plan { Bundles, Plan }
+import ./planning
 import ./records
 import ./stoking
-import ./board
+import ./test_helpers/samples { spring_plan }
+import ./test_helpers/village { Village, burning }
 
 type Person = master | ann | bo
 type Position = Size where it <= 3  // The kiln's top chamber is 2.
@@ -130,10 +131,7 @@ fn take_action(edit village: Village, edit model: Model, action: Action) {
       village.master.send(Server.leading.light(village.firing_id))
       model = Model {}
     }
-    :restart => {
-      kill()
-      start([])
-    }
+    :restart => restart()
     :put_clock_back => pass_time(edit model, -10)
   }
 }

@@ -4,9 +4,9 @@
 import test_tabs { BrowserTab, css }
 import server/scenarios { wait }
 import ./main { play }
-import ./village { Village, burning }
-import ./wandering { Absence, wander }
 import ./records
+import ./test_helpers/village { Village, burning }
+import ./test_helpers/wandering { Absence, wander }
 
 type Entering = one_more | bent_cone | note
 type Fault = cut_off_after_saving | offline | replies_lost | requests_lost

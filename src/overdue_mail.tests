@@ -1,14 +1,14 @@
 import calls { Edit }
 import server/scenarios { Checkpoint, checkpoint, set_peer, wait }
-import ./kiln_log { CheckIn }
-import ./main { play }
-import ./people { id_of, invited }
-import ./village { Shifts, burning, burning_in_shifts }
-import ./wake_up_mail { Break, first_line, restart, set_break }
-import ./waking { Waking }
 import ./crews
+import ./kiln_log { CheckIn }
 import ./leading
+import ./main { play, restart }
 import ./people
+import ./people { id_of, invited }
+import ./waking { Waking }
+import ./test_helpers/mailbox { first_line }
+import ./test_helpers/village { Break, Shifts, burning, burning_in_shifts, set_break }
 
 // Whoever has been told this of Cedar, once for each mail.
 fn told(since: Checkpoint, crew: Str = "Cedar") -> List<Text> {

@@ -2,14 +2,14 @@ import tasks
 import test_tabs { becomes_true, open_tab }
 import server/scenarios { TestClient, anonymous, checkpoint, wait }
 import ./account { joined, mailed_code, signed_in }
+import ./board
+import ./crews
+import ./leading
 import ./main { play }
 import ./people
 import ./reset
 import ./roles { Role }
-import ./village { Shifts, burning_in_shifts }
-import ./crews
-import ./board
-import ./leading
+import ./test_helpers/village { Shifts, burning_in_shifts }
 
 // Returns someone whom the master has invited, and their account's id.
 pub fn invited(name: Str, role: Role = :stoker) -> (TestClient, Text) {

@@ -2,12 +2,12 @@
 import calls { Edit }
 import test_tabs { css }
 import server/scenarios
+import ./account
+import ./crews
 import ./kiln_log { CheckIn }
 import ./main { play }
 import ./people { id_of }
-import ./village { burning }
-import ./account
-import ./crews
+import ./test_helpers/village { burning }
 
 test "a chamber's long name stays inside its buttons" with scenarios, test_tabs {
   play(() => {

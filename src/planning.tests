@@ -2,36 +2,15 @@ import test_tabs { BrowserTab, css }
 import time
 import server/scenarios { TestClient }
 import ./account { signed_in }
+import ./board
+import ./crews
+import ./leading
 import ./main { play }
 import ./people { invited }
 import ./plan { Chamber, Rota }
-import ./village { Shifts, Village, burning, burning_in_shifts, planned }
-import ./wandering { Absence, wander }
-import ./crews
-import ./leading
-import ./board
-
-// Scenes begin at 18:00 on Monday 1 March at the kiln. This is to be lit an hour later, and takes
-// 20 hours and 200 bundles.
-pub fn spring_plan(pine: Text? = none, cedar: Text? = none) -> Plan {
-  Plan {
-    name: "Spring firing",
-    day: time.Date { year: 2027, month: 3, day: 1 },
-    time: time.TimeOfDay { hour: 19, minute: 0, second: 0, ms: 0 },
-    stock: 220,
-    chambers: [
-      Chamber { id: 1, name: "Firebox", hours: 10.0, bundles: 100, rota: alone(pine) },
-      Chamber { id: 2, name: "Middle", hours: 6.0, bundles: 60, rota: alone(cedar) },
-      Chamber { id: 3, name: "Top", hours: 4.0, bundles: 40, rota: alone(pine) },
-    ],
-  }
-}
-
-pub fn alone(crew_id: Text?) -> Rota {
-  if crew_id is some(id) { [id] } else { [] }
-}
-
-pub fn saved_plan(master: TestClient) -> Plan { master.send(Server.planning.sheet()).plan }
+import ./test_helpers/samples { spring_plan }
+import ./test_helpers/village { Shifts, Village, burning, burning_in_shifts, planned, saved_plan }
+import ./test_helpers/wandering { Absence, wander }
 
 fn add_crew(tab: BrowserTab, crew: Str, chamber: Int) {
   tab.click("Add a crew to chamber {chamber}")

@@ -1,17 +1,14 @@
 import test_tabs { BrowserTab, css }
-import server/scenarios { kill, start, wait }
+import server/scenarios { wait }
+import ./crews
 import ./firing { Stage }
 import ./kiln_log { CheckIn }
-import ./main { play }
-import ./planning { saved_plan }
-import ./village { Shifts, Village, burning, burning_in_shifts, planned }
-import ./crews
-import ./stoking
 import ./leading
-
-fn rows(tab: BrowserTab, within: Str, columns: Int) -> List<Text> {
-  tab.texts(css("{within} tbody td")).chunks(columns).map(cells => cells.join(" | "))
-}
+import ./main { play, restart }
+import ./planning
+import ./stoking
+import ./test_helpers/screens { rows, turns_worked }
+import ./test_helpers/village { Shifts, Village, burning, burning_in_shifts, planned, saved_plan }
 
 test "a firing isn't in the records until it's lit" with scenarios, test_tabs {
   play(() => {
@@ -34,8 +31,7 @@ test "the record sets each chamber against its plan, and outlasts a restart"
     village.skip_to(13h + 20s)
     village.master.send(Server.leading.stop(village.firing_id))
     village.skip_to(100h)
-    kill()
-    start([])
+    restart()
 
     tab = village.ann.open_tab("/records")
     expect rows(tab, "main", 5) == ["Spring firing | Mon 1 Mar 2027 | Ended early | 13 h | 105"]
@@ -52,18 +48,6 @@ test "the record sets each chamber against its plan, and outlasts a restart"
       "Tue 2 Mar, 06:30 | ann | Firebox | Burned 90 bundles. Left cone bent. Right cone bent. | ",
     ]
   })
-}
-
-// What the record says of each chamber's finish.
-pub fn finishes(village: Village) -> List<Text> {
-  village.ann.open_tab("/records/{village.firing_id}").texts(css("#chambers tbody td:last-child"))
-}
-
-// Each turn, and then each crew's total.
-pub fn turns_worked(village: Village) -> List<Text> {
-  tab = village.ann.open_tab("/records/{village.firing_id}")
-  rows(tab, "#worked", 3)
-    + tab.texts(css("#worked dt, #worked dd")).chunks(2).map(it => it.join(": "))
 }
 
 test "a crew that's taken out of the rota keeps its turn in the record, and can't be removed"

@@ -1,14 +1,13 @@
 import tasks
 import test_tabs { css }
-import server/scenarios { checkpoint, kill, start, wait }
-import ./board { headline, turn_rows }
+import server/scenarios { checkpoint, wait }
 import ./kiln_log { CheckIn }
-import ./main { play }
-import ./people { id_of }
-import ./records { turns_worked }
-import ./village { Shifts, burning_in_shifts }
-import ./wake_up_mail { subjects }
+import ./main { play, restart }
 import ./people
+import ./people { id_of }
+import ./test_helpers/mailbox { subjects }
+import ./test_helpers/screens { headline, turn_rows, turns_worked }
+import ./test_helpers/village { Shifts, burning_in_shifts }
 
 test "the clock alone changes no crew, and the record has each turn from its press"
     with scenarios, test_tabs {
@@ -45,8 +44,7 @@ test "the clock alone changes no crew, and the record has each turn from its pre
     expect village.bo.send(Server.relieving.hand_over(village.firing_id, 3, pine)) fails e
       and e.message == "This firing is over."
     village.skip_to(20h)
-    kill()
-    start([])
+    restart()
     expect turns_worked(village) == [
       "Pine | Mon 1 Mar, 19:00 | Mon 1 Mar, 23:40",
       "Cedar | Mon 1 Mar, 23:40 | Tue 2 Mar, 03:40",

@@ -5,12 +5,11 @@ import ../share/kiln_time { clock, minute }
 import ../share/wording
 import ./board { Board }
 import ./kiln_log { CheckIn }
-import ./main { play }
+import ./main { play, restart }
 import ./plan { Hours, Shift }
-import ./village { Shifts, burning_in_shifts }
-import ./wake_up_mail { restart }
 import ./records
 import ./relieving
+import ./test_helpers/village { Shifts, burning_in_shifts }
 
 type Crew = pine | cedar | oak
 type Position = Size where it <= 2

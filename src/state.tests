@@ -1,10 +1,10 @@
 // These tests break each rule in `State.rules` on purpose. The mutations never do, so nothing else
 // would notice if a rule were weakened or removed.
-import ./firing { Finish, TurnStart, fired }
+import ./firing { Finish, TurnStart }
 import ./kiln_log
-import ./kiln_log { CheckIn, entry }
+import ./kiln_log { CheckIn }
 import ./plan
-import ./planning { spring_plan }
+import ./test_helpers/samples { entry, fired, spring_plan }
 
 const word = Finish { at: Moment.epoch(), master_id: "master" }
 

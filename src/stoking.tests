@@ -1,9 +1,9 @@
 import tasks
 import test_tabs { BrowserTab, css }
-import server/scenarios { kill, move_clock, start, wait }
-import ./main { play }
-import ./village { Village, burning, planned }
+import server/scenarios { move_clock, wait }
 import ./leading
+import ./main { play, restart }
+import ./test_helpers/village { Village, burning, planned }
 
 test "a stoker checks in with wood, a cone and a note" with scenarios, test_tabs {
   play(() => {
@@ -385,8 +385,7 @@ test "a check-in outlasts a crash, and counts once if it's sent again" with scen
     village = burning()
     same_call = village.ann.with_header("idempotency-key", "k1")
     village.check_in(same_call, CheckIn { chamber: 0, bundles: 6 })
-    kill()
-    start([])
+    restart()
     expect village.burned() == [6, 0, 0]
     village.check_in(same_call, CheckIn { chamber: 0, bundles: 6 })
     expect village.burned() == [6, 0, 0]

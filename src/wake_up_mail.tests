@@ -1,21 +1,18 @@
 import calls { Edit, Seen }
 import test_tabs
-import server/scenarios { Checkpoint, checkpoint, kill, last_as_reply, set_peer, start, wait }
-import ./kiln_log { CheckIn }
-import ./main { play }
-import ./people { id_of }
-import ./village { Shifts, Village, burning, burning_in_shifts, planned }
-import ./waking { Waking }
+import server/scenarios { Checkpoint, checkpoint, last_as_reply, set_peer, wait }
 import ./crews
-import ./plan
-import ./planning { alone, saved_plan, spring_plan }
+import ./kiln_log { CheckIn }
 import ./leading
-
-// The subjects of the mail that they've had, once the server has had time to send what's due.
-pub fn subjects(since: Checkpoint, name: Str) -> List<Text> {
-  wait(45s)
-  since.outgoing_calls("MAIL {name}@example.com").map(it => it.header("subject"))
+import ./main { play, restart }
+import ./people { id_of }
+import ./plan
+import ./test_helpers/mailbox { called_for_eleven, called_for_five, first_line, subjects }
+import ./test_helpers/samples { alone, spring_plan }
+import ./test_helpers/village {
+  Break, Shifts, Village, burning, burning_in_shifts, planned, saved_plan, set_break,
 }
+import ./planning
 
 fn give_firebox(village: Village, hours: plan.Hours) {
   village.replan((edit changed) => changed.chambers[0].hours = hours)
@@ -33,8 +30,7 @@ test "a resting stoker is called once, an hour before their turn" with scenarios
     expect last_as_reply(since.outgoing_calls("MAIL bo@")).body.lines()[..2]
       == ["Middle should start today at 05:00.", "The wood is expected to be 55 bundles short."]
 
-    kill()
-    start([])
+    restart()
     village.skip_to(10h)
     village.fire_chamber(0)
     expect subjects(since, "bo").size == 1
@@ -171,8 +167,6 @@ test "someone who was disabled by mistake is called once that's put right" with 
   })
 }
 
-pub type Break = disabled | made_newcomer | out_of_the_crew | asked_for_no_mail
-
 test "however someone stops being wanted, they get one mail when they're wanted again"
     with scenarios {
   play(() => {
@@ -195,21 +189,6 @@ test "however someone stops being wanted, they get one mail when they're wanted 
     set_break(village, id, cedar, kind, is_on: false)
     expect subjects(since, "bo") == ["Cedar is needed today at 05:00"]
   })
-}
-
-pub fn set_break(village: Village, id: Text, crew_id: Text?, kind: Break, is_on: Bool) {
-  match kind {
-    :disabled => _ = village.master.send(Server.people.set_disabled(id, is_on))
-    :made_newcomer =>
-      _ = village.master.send(Server.people.set_role(id, if is_on { :newcomer } else { :stoker }))
-    :out_of_the_crew =>
-      village.master.send(Server.crews.assign(id, if is_on { none } else { crew_id }))
-    :asked_for_no_mail => {
-      seen = village.bo.send(Server.waking.mine())
-      changed = Waking { ..seen, notice: if is_on { :not_at_all } else { :one_hour } }
-      _ = village.bo.send(Server.waking.update(Edit.of(seen, changed)))
-    }
-  }
 }
 
 test "a call that's held up by the mail says how things stand when it's sent" with scenarios {
@@ -247,19 +226,6 @@ test "a turn that slips and comes back while the mail is down still gets one mai
 }
 
 // ## When a call changes
-
-// Bo has been mailed at 04:00 for 05:00. The checkpoint is from after that.
-fn called_for_five() -> (Village, Checkpoint) {
-  (village, since) = (burning(), checkpoint())
-  village.skip_to(9h)
-  expect subjects(since, "bo") == ["Cedar is needed today at 05:00"]
-  (village, checkpoint())
-}
-
-pub fn restart() {
-  kill()
-  start([])
-}
 
 test "a turn that begins over 30 minutes off its time gets one more mail" with scenarios {
   set_time_limit(2m)
@@ -345,10 +311,6 @@ test "a mail that the relay refuses isn't tried again and again" with scenarios 
     village.fire_chamber(0)
     expect subjects(after_refusal, "bo") == ["Cedar is needed now"]
   })
-}
-
-pub fn first_line(since: Checkpoint, name: Str) -> Text {
-  last_as_reply(since.outgoing_calls("MAIL {name}@")).body.lines()[0]
 }
 
 fn give_middle_to_pine(village: Village) {
@@ -731,15 +693,6 @@ test "a crew that a change of rota brings on is needed now" with scenarios {
 }
 
 // ## A turn that's cut short
-
-// Bo and Di have been mailed at 22:00 for 23:00, and it's now 22:10. The checkpoint is from then.
-pub fn called_for_eleven() -> (Shifts, Checkpoint) {
-  (shifts, since) = (burning_in_shifts(), checkpoint())
-  shifts.village.skip_to(3h)
-  expect subjects(since, "bo") == ["Cedar is needed today at 23:00"]
-  shifts.village.skip_to(3h + 10m)
-  (shifts, checkpoint())
-}
 
 test "a crew can rest if a handover to it is taken back within 15 minutes" with scenarios {
   set_time_limit(2m)

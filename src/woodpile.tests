@@ -2,18 +2,18 @@
 import calls { Seen }
 import tasks
 import test_tabs { BrowserTab, css }
-import server/scenarios { TestClient, checkpoint, kill, last_as_reply, start, wait }
-import ./board { headline }
+import server/scenarios { TestClient, checkpoint, last_as_reply, wait }
 import ./firing { Finish }
 import ./forecast
-import ./kiln_log { Burned, CheckIn, entry }
-import ./main { play }
-import ./plan { Hours, Plan }
-import ./planning { spring_plan }
-import ./village { Village, burning, burning_in_shifts }
-import ./stoking
-import ./records
+import ./kiln_log { Burned, CheckIn }
 import ./leading { Count }
+import ./main { play, restart }
+import ./plan { Hours, Plan }
+import ./records
+import ./stoking
+import ./test_helpers/samples { entry, spring_plan }
+import ./test_helpers/screens { headline }
+import ./test_helpers/village { Village, burning, burning_in_shifts }
 
 // The kiln was lit at 19:00 with 150 bundles, for a plan of 200.
 fn short_of_wood() -> Village {
@@ -187,8 +187,7 @@ test "only a master declares a count right, and its log is believed from then on
     believed = "30 120 50: The wood should last. At this pace there will be 70 bundles to spare."
     expect word_on_the_wood(anns) == believed and uncounted_lines(anns).is_empty()
 
-    kill()
-    start([])
+    restart()
     expect word_on_the_wood(village.bo.open_tab("/")) == believed
 
     village.ann.send(Server.stoking.strike_out(village.firing_id, village.board().recent[0].id))

@@ -2,17 +2,19 @@
 import calls { Edit }
 import time
 import server/scenarios { TestClient, move_clock }
-import ../share/kiln_time
-import ./account { signed_in }
-import ./board { Board }
-import ./crews
-import ./kiln_log { Burned, CheckIn }
-import ./leading
-import ./people { invited }
-import ./plan { Plan }
-import ./planning { saved_plan, spring_plan }
-import ./relieving
-import ./stoking
+import ../../share/kiln_time
+import ../account { signed_in }
+import ../board { Board }
+import ../crews
+import ../kiln_log { Burned, CheckIn }
+import ../leading
+import ../people { invited }
+import ../plan { Plan }
+import ../planning
+import ../relieving
+import ../stoking
+import ../waking { Waking }
+import ./samples { spring_plan }
 
 // Ann is in Pine, which has the firebox and the top chamber. Bo is in Cedar, which has the middle.
 pub data Village { master: TestClient, ann: TestClient, bo: TestClient, firing_id: Text }
@@ -111,9 +113,29 @@ pub fn Village.turn_ends(self) -> List<Text> {
   @board().turns.map(it => "{it.crew else "Nobody"} until {kiln_time.clock(it.turn.ends_at)}")
 }
 
+pub fn saved_plan(master: TestClient) -> Plan { master.send(Server.planning.sheet()).plan }
+
 pub fn Village.replan(self, change: fn(edit Plan)) {
   seen = saved_plan(@master)
   var changed = copy seen
   change(edit changed)
   _ = @master.send(Server.planning.update(@firing_id, Edit.of(seen, changed)))
+}
+
+// The ways in which Bo can stop being someone who is called.
+pub type Break = disabled | made_newcomer | out_of_the_crew | asked_for_no_mail
+
+pub fn set_break(village: Village, id: Text, crew_id: Text?, kind: Break, is_on: Bool) {
+  match kind {
+    :disabled => _ = village.master.send(Server.people.set_disabled(id, is_on))
+    :made_newcomer =>
+      _ = village.master.send(Server.people.set_role(id, if is_on { :newcomer } else { :stoker }))
+    :out_of_the_crew =>
+      village.master.send(Server.crews.assign(id, if is_on { none } else { crew_id }))
+    :asked_for_no_mail => {
+      seen = village.bo.send(Server.waking.mine())
+      changed = Waking { ..seen, notice: if is_on { :not_at_all } else { :one_hour } }
+      _ = village.bo.send(Server.waking.update(Edit.of(seen, changed)))
+    }
+  }
 }

@@ -1,0 +1,31 @@
+// Reads the mail that a scene's people get.
+import server/scenarios { Checkpoint, checkpoint, last_as_reply, wait }
+import ./village { Shifts, Village, burning, burning_in_shifts }
+
+// The subjects of the mail that they've had, once the server has had time to send what's due.
+pub fn subjects(since: Checkpoint, name: Str) -> List<Text> {
+  wait(45s)
+  since.outgoing_calls("MAIL {name}@example.com").map(it => it.header("subject"))
+}
+
+// Of their latest mail.
+pub fn first_line(since: Checkpoint, name: Str) -> Text {
+  last_as_reply(since.outgoing_calls("MAIL {name}@")).body.lines()[0]
+}
+
+// Bo has been mailed at 04:00 for 05:00. The checkpoint is from after that.
+pub fn called_for_five() -> (Village, Checkpoint) {
+  (village, since) = (burning(), checkpoint())
+  village.skip_to(9h)
+  expect subjects(since, "bo") == ["Cedar is needed today at 05:00"]
+  (village, checkpoint())
+}
+
+// Bo and Di have been mailed at 22:00 for 23:00, and it's now 22:10. The checkpoint is from then.
+pub fn called_for_eleven() -> (Shifts, Checkpoint) {
+  (shifts, since) = (burning_in_shifts(), checkpoint())
+  shifts.village.skip_to(3h)
+  expect subjects(since, "bo") == ["Cedar is needed today at 23:00"]
+  shifts.village.skip_to(3h + 10m)
+  (shifts, checkpoint())
+}
