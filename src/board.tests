@@ -4,7 +4,6 @@ import test_tabs { BrowserTab, css, open_blank_tab }
 import server/scenarios { wait }
 import ./account { signed_in }
 import ./kiln_log { CheckIn }
-import ./leading
 import ./main { play }
 import ./people { invited }
 import ./plan { Chamber }
@@ -83,7 +82,7 @@ test "a resting crew's board follows the clock and the cones" with scenarios, te
     wait(2m + 10s)
     expect tab.is_visible("Cedar is needed in 1 h 58 min") and tab.count(css(".tone-urgent")) == 0
 
-    village.check_in(village.ann, CheckIn { chamber: 0, left: :bent, right: :bent })
+    village.report_ready(0)
     wait(3s)
     expect tab.is_visible("Cedar is needed any moment now") and tab.count(css(".tone-urgent")) == 1
 
@@ -120,7 +119,7 @@ test "the picture shows where the fire is, and what each chamber has used"
       == ["Middle", "45 min · 1 bundle"]
     expect tab.texts(css(".heat-cold strong, .heat-cold .caption")) == ["Top", "from Tue 14:12"]
 
-    village.master.send(Server.leading.stop(village.firing_id))
+    village.stop()
     wait(3s)
     expect tab.texts(css(".caption")) == ["12 h · 130 bundles", "not finished", "not fired"]
   })
@@ -136,7 +135,7 @@ test "a late, quick and thrifty firing, with a long turn and a chamber that has 
     changed.chambers.push(Chamber { id: 4, name: "Salt", hours: 5.0, bundles: 10 })
     _ = village.master.send(Server.planning.update(village.firing_id, Edit.of(seen, changed)))
     village.skip_to(2h + 10s)
-    village.master.send(Server.leading.light(village.firing_id))
+    village.light()
     village.skip_to(10h + 20s)
     village.fire_chamber(0, bundles: 90)
 

@@ -3,7 +3,6 @@
 import server/scenarios { checkpoint, move_clock, set_peer, wait }
 import ../share/wording
 import ./kiln_log { CheckIn }
-import ./leading
 import ./main { play, restart }
 import ./plan { Hours }
 import ./turns { Turn }
@@ -44,7 +43,7 @@ fn take_action(village: Village, action: Action, pine: Text?, cedar: Text?) {
       right: if are_bent { :bent } else { :leaning },
     })
     :finish => village.fire_chamber(current)
-    :stop => village.master.send(Server.leading.stop(village.firing_id))
+    :stop => village.stop()
     :restart => restart()
   }
 }
@@ -140,7 +139,7 @@ test "whenever a turn begins and however it ends, he's told to rest just if it w
     match ending {
       :handed_back => village.hand_over(village.master, pine)
       :taken_off_the_rota => village.replan((edit changed) => changed.chambers[0].rota = [pine])
-      :firing_ended => village.master.send(Server.leading.stop(village.firing_id))
+      :firing_ended => village.stop()
     }
 
     set_peer("smtp", :ok)

@@ -60,7 +60,7 @@ test "the question before finishing gives the count, and a low one doesn't stop 
     village.fire_chamber(0, bundles: 90)
     village.skip_to(16h)
     bundles = each(0, 75)
-    village.check_in(village.bo, CheckIn { chamber: 1, bundles, left: :bent, right: :bent })
+    village.report_ready(1, bundles: bundles, by: village.bo)
     tab = village.master.open_tab("/")
     tab.click("Finish Middle")
     expect tab.has_text(css("dialog"), "It has {bundles} bundles logged, of 60 planned.")
@@ -76,8 +76,8 @@ test "a stoker has none of the master's buttons, and can't call them" with scena
     expect not tab.is_visible("Light the kiln") and not tab.is_visible("More for the master")
     expect ann.send(Server.leading.light(id)) fails e and e.kind is :forbidden
 
-    village.master.send(Server.leading.light(id))
-    village.check_in(ann, CheckIn { chamber: 0, left: :bent, right: :bent })
+    village.light()
+    village.report_ready(0)
     wait(3s)
     expect tab.has_text(css("#fire"), "Both sides are ready")
       and tab.count(css("#fire button")) == 0
@@ -91,9 +91,8 @@ test "the master is told why a chamber can't be finished" with scenarios {
   play(() => {
     village = planned()
     expect village.finish(0) fails e and e.message == "The kiln hasn't been lit yet."
-    village.master.send(Server.leading.light(village.firing_id))
-    expect village.master.send(Server.leading.light(village.firing_id)) fails e
-      and e.message == "The kiln has already been lit."
+    village.light()
+    expect village.light() fails e and e.message == "The kiln has already been lit."
 
     village.check_in(village.ann, CheckIn { chamber: 0, left: :bent, right: :leaning })
     expect village.finish(0) fails e and e.message.contains("both sides")
@@ -111,7 +110,7 @@ test "the master is told why a chamber can't be finished" with scenarios {
 test "a cone that's taken back while the master decides stops the word" with scenarios, test_tabs {
   play(() => {
     village = burning()
-    village.check_in(village.ann, CheckIn { chamber: 0, left: :bent, right: :bent })
+    village.report_ready(0)
     tab = village.master.open_tab("/")
     tab.click("Finish Firebox")
     village.check_in(village.bo, CheckIn { chamber: 0, left: :leaning })
@@ -124,11 +123,11 @@ test "a cone that's taken back while the master decides stops the word" with sce
 test "a question that was left open can't finish the next chamber" with scenarios, test_tabs {
   play(() => {
     village = burning()
-    village.check_in(village.ann, CheckIn { chamber: 0, left: :bent, right: :bent })
+    village.report_ready(0)
     tab = invited("deputy", :master).0.open_tab("/")
     tab.click("Finish Firebox")
     village.finish(0)
-    village.check_in(village.bo, CheckIn { chamber: 1, left: :bent, right: :bent })
+    village.report_ready(1, by: village.bo)
     wait(3s)
     tab.click("It's finished")
     expect tab.screen().contains("Firebox has already been finished.")
@@ -140,7 +139,7 @@ test "two masters who give the word at once finish one chamber" with scenarios {
   simulate(only: [], () => play(() => {
     village = burning()
     masters = [copy village.master, invited("deputy", :master).0]
-    village.check_in(village.ann, CheckIn { chamber: 0, left: :bent, right: :bent })
+    village.report_ready(0)
     word = Server.leading.finish(village.firing_id, 0)
     were_refused = tasks.map_index(2, i => masters[i].send(word) fails _)
     expect were_refused.count(it => it) == 1 and heats(village) == ["finished", "burning", "cold"]
@@ -151,7 +150,7 @@ test "a firing that's ended early keeps its unfinished chambers" with scenarios,
   play(() => {
     village = burning()
     village.fire_chamber(0)
-    village.check_in(village.ann, CheckIn { chamber: 1, left: :bent, right: :bent })
+    village.report_ready(1)
     tab = village.master.open_tab("/")
     tab.click("More for the master")
     tab.click("End the firing early")

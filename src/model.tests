@@ -125,10 +125,10 @@ fn take_action(edit village: Village, edit model: Model, action: Action) {
     }
     :burn_on(minutes) => pass_time(edit model, 3 * Int(minutes))
     :next_firing => {
-      if model.finished < 3 { village.master.send(Server.leading.stop(id)) }
+      if model.finished < 3 { village.stop() }
       next = Plan { ..spring_plan(), day: kiln_time.day(village.board().now + 24h) }
       village.firing_id = village.master.send(Server.planning.create(next))
-      village.master.send(Server.leading.light(village.firing_id))
+      village.light()
       model = Model {}
     }
     :restart => restart()

@@ -2,7 +2,6 @@ import calls { Edit }
 import server/scenarios { Checkpoint, checkpoint, set_peer, wait }
 import ./crews
 import ./kiln_log { CheckIn }
-import ./leading
 import ./main { play, restart }
 import ./people
 import ./people { id_of, invited }
@@ -71,7 +70,7 @@ test "an overdue mail waits for the relay, and isn't sent once it's no longer so
       1 => village.hand_over(village.bo, cedar)
       2 => village.fire_chamber(0)
       3 => village.report_ready(0)
-      else => village.master.send(Server.leading.stop(village.firing_id))
+      else => village.stop()
     }
 
     set_peer("smtp", :ok)

@@ -4,7 +4,6 @@ import server/scenarios { TestClient }
 import ./account { signed_in }
 import ./board
 import ./crews
-import ./leading
 import ./main { play }
 import ./people { invited }
 import ./plan { Chamber, Rota }
@@ -113,7 +112,7 @@ test "once the kiln is lit, only what's ahead of the fire can be replanned" with
       and e.message.contains("time to light it")
     expect master.send(Server.planning.discard(id, Seen.of(seen))) fails e
       and e.message.contains("been lit")
-    master.send(Server.leading.stop(id))
+    village.stop()
     expect master.send(Server.planning.update(id, Edit.of(seen, seen))) fails e
       and e.message.contains("is over")
     expect saved_plan(master).chambers == seen.chambers  // The next plan starts from this one.
@@ -143,7 +142,7 @@ test "the plan can be saved, though the kiln was lit while a chamber was being a
     village = planned()
     tab = village.master.open_tab("/plan")
     tab.click("Add a chamber")
-    village.master.send(Server.leading.light(village.firing_id))
+    village.light()
     scenarios.wait(3s)
     tab.type("Bundles stacked at the start", "250")
     tab.click("Save the plan")
@@ -183,7 +182,7 @@ test "every kind of change to a plan, new or saved, outlasts any way of leaving 
   set_time_limit(5m)
   play(() => {
     (village, is_new) = (burning(), each(true, false))
-    village.master.send(Server.leading.stop(village.firing_id))
+    village.stop()
     seen = saved_plan(village.master)
     if not is_new { _ = village.master.send(Server.planning.create(seen)) }
 
@@ -214,7 +213,7 @@ test "changes that were left unsaved can be discarded, even if the fire has over
     tab.type("Bundles for chamber 1", "111")
     tab.click("Remove chamber 2")
     tab.click("Crews")
-    village.master.send(Server.leading.light(village.firing_id))
+    village.light()
     if each(false, true) { village.fire_chamber(0) }
     tab.click("Plan")
     tab.click("Discard")

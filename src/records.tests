@@ -29,7 +29,7 @@ test "the record sets each chamber against its plan, and outlasts a restart"
     village.check_in(village.bo, CheckIn { chamber: 0, bundles: 3, note: "Forgot these" })
     village.bo.send(Server.stoking.bring_wood(village.firing_id, 30))
     village.skip_to(13h + 20s)
-    village.master.send(Server.leading.stop(village.firing_id))
+    village.stop()
     village.skip_to(100h)
     restart()
 
@@ -86,7 +86,7 @@ test "wood from the last firing's screen stays with that firing" with scenarios,
     village.skip_to(3h)
     next = village.master.send(Server.planning.create(saved_plan(village.master)))
     village.master.send(Server.leading.light(next))
-    village.check_in(village.bo, CheckIn { chamber: 0, bundles: 4, left: :bent, right: :bent })
+    village.report_ready(0, bundles: 4, by: village.bo)
 
     expect village.burned() == [0, 0, 0] and village.board().fire?.is_ready == false
     expect rows(village.bo.open_tab("/records"), "main", 5) == [
@@ -120,7 +120,7 @@ test "the page has a check-in for every chamber that a past firing reached, what
   play(() => {
     (village, finished_count) = (burning(), each(0, 2, 3))
     for chamber in 0..finished_count { village.fire_chamber(chamber) }
-    if finished_count < 3 { village.master.send(Server.leading.stop(village.firing_id)) }
+    if finished_count < 3 { village.stop() }
     next = each(none, some(Stage.planned), some(Stage.burning))
     if next is some(stage) {
       id = village.master.send(Server.planning.create(saved_plan(village.master)))

@@ -40,7 +40,7 @@ test "the clock alone changes no crew, and the record has each turn from its pre
     village.skip_to(10h)
     village.fire_chamber(0)
     village.skip_to(11h)
-    village.master.send(Server.leading.stop(village.firing_id))
+    village.stop()
     expect village.bo.send(Server.relieving.hand_over(village.firing_id, 3, pine)) fails e
       and e.message == "This firing is over."
     village.skip_to(20h)

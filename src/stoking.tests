@@ -1,7 +1,6 @@
 import tasks
 import test_tabs { BrowserTab, css }
 import server/scenarios { move_clock, wait }
-import ./leading
 import ./main { play, restart }
 import ./test_helpers/village { Village, burning, planned }
 
@@ -211,7 +210,7 @@ test "nobody checks in ahead of the fire" with scenarios {
     village = planned()
     expect village.check_in(village.ann, CheckIn { chamber: 0, bundles: 1 }) fails e
       and e.message == "The kiln hasn't been lit yet."
-    village.master.send(Server.leading.light(village.firing_id))
+    village.light()
     expect village.check_in(village.ann, CheckIn { chamber: 1, left: :bent }) fails e
       and e.message == "The fire hasn't reached that chamber."
   })
@@ -220,7 +219,7 @@ test "nobody checks in ahead of the fire" with scenarios {
 test "stokers who check in at once all count, even as the chamber is finished" with scenarios {
   simulate(only: [], () => play(() => {
     village = burning()
-    village.check_in(village.ann, CheckIn { chamber: 0, left: :bent, right: :bent })
+    village.report_ready(0)
     same = CheckIn { chamber: 0, bundles: 5 }
     _ = tasks.map_index(5, i => match i {
       0 => village.finish(0)
@@ -404,7 +403,7 @@ test "wood that's brought in ends a shortage" with scenarios, test_tabs {
     expect tab.texts(css("#wood dd")) == ["130", "135", "130"]
     expect tab.has_text(css("#wood"), "Started with 220 bundles, and 45 more came in.")
 
-    village.master.send(Server.leading.stop(village.firing_id))
+    village.stop()
     expect village.bo.send(Server.stoking.bring_wood(village.firing_id, 5)) fails e
       and e.message.contains("while the kiln is burning")
   })

@@ -3,7 +3,6 @@ import test_tabs
 import server/scenarios { Checkpoint, checkpoint, last_as_reply, set_peer, wait }
 import ./crews
 import ./kiln_log { CheckIn }
-import ./leading
 import ./main { play, restart }
 import ./people { id_of }
 import ./plan
@@ -42,7 +41,7 @@ test "a crew is called for each of its turns, and at once if it's taken by surpr
   play(() => {
     (village, since) = (planned(), checkpoint())
     expect subjects(since, "ann") == ["Pine is needed today at 19:00"]
-    village.master.send(Server.leading.light(village.firing_id))
+    village.light()
     village.fire_chamber(0)
     expect subjects(since, "bo") == ["Cedar is needed now"]
     village.fire_chamber(1)
@@ -76,7 +75,7 @@ test "a turn that's split in two gets a second call, however short the rest betw
     village.replan((edit changed) => changed.chambers[1].rota = changed.chambers[0].rota)
     since = checkpoint()
     village.skip_to(0s)
-    village.master.send(Server.leading.light(village.firing_id))
+    village.light()
     expect subjects(since, "ann").size == 1
 
     village.replan((edit changed) => {
@@ -103,7 +102,7 @@ test "a crew that's relieved of the burning chamber is called again for the next
 
     since = checkpoint()
     village.skip_to(0s)
-    village.master.send(Server.leading.light(village.firing_id))
+    village.light()
     expect subjects(since, "ann").size == 1
 
     village.skip_to(10h)
@@ -259,7 +258,7 @@ test "a late lighting is told to the first crew" with scenarios {
     (village, since) = (planned(), checkpoint())
     expect subjects(since, "ann") == ["Pine is needed today at 19:00"]
     village.skip_to(2h)
-    village.master.send(Server.leading.light(village.firing_id))
+    village.light()
     expect subjects(since, "ann")[1..] == ["Pine is needed now"]
   })
 }
@@ -317,13 +316,11 @@ fn give_middle_to_pine(village: Village) {
   village.replan((edit changed) => changed.chambers[1].rota = changed.chambers[0].rota)
 }
 
-fn stop(village: Village) { village.master.send(Server.leading.stop(village.firing_id)) }
-
 test "a crew whose turn is given away or ended is told once that it can rest" with scenarios {
   play(() => {
     (village, since) = called_for_five()
     village.skip_to(9h + 10m)
-    if each(false, true) { stop(village) } else { give_middle_to_pine(village) }
+    if each(false, true) { village.stop() } else { give_middle_to_pine(village) }
     if each(false, true) { restart() }
     expect subjects(since, "bo") == ["Cedar can rest"]
     expect first_line(since, "bo") == "Cedar has no more turns in this firing."
@@ -381,8 +378,8 @@ test "the first crew can rest if the firing is deleted, whatever is on the board
     (has_earlier, has_next) = (each(false, true), each(false, true))
     var id = copy village.firing_id
     if has_earlier {
-      master.send(Server.leading.light(id))
-      stop(village)
+      village.light()
+      village.stop()
       id = master.send(Server.planning.create(draft))
     }
 
@@ -430,7 +427,7 @@ test "a call still stands if its turn gains an earlier chamber that isn't yet ne
     })
 
     expect subjects(since, "bo").size == 1
-    stop(village)
+    village.stop()
     expect subjects(since, "bo")[1..] == ["Cedar can rest"]
   })
 }
@@ -445,7 +442,7 @@ test "a turn that began on time, and lasts over 15 minutes, ends without a mail"
     village.skip_to(10h + 16m)
     match ending {
       0 => village.fire_chamber(1)
-      1 => stop(village)
+      1 => village.stop()
       else => give_middle_to_pine(village)
     }
 
@@ -459,7 +456,7 @@ test "whoever gets no mail isn't told that their call has changed" with scenario
     (village, since) = called_for_five()
     (id, cedar) = (id_of(village.master, "bo"), village.board().turns[1].turn.crew_id)
     set_break(village, id, cedar, each(Break.all), is_on: true)
-    if each(false, true) { stop(village) } else { village.fire_chamber(0) }
+    if each(false, true) { village.stop() } else { village.fire_chamber(0) }
     expect subjects(since, "bo").is_empty()
   })
 }
@@ -486,7 +483,7 @@ test "a call that's on its way as the firing ends is taken back" with scenarios 
     set_peer("smtp", :slow(45s))
     village.skip_to(9h)
     wait(20s)
-    stop(village)
+    village.stop()
     wait(5m)
     expect subjects(since, "bo") == ["Cedar is needed today at 05:00", "Cedar can rest"]
   })
@@ -738,7 +735,7 @@ test "a crew can rest if its turn came and went while the relay was down" with s
     village.fire_chamber(0)
     wait(45s)
     village.skip_to(end)
-    stop(village)
+    village.stop()
     if each(false, true) { restart() }
     wait(1m)
     set_peer("smtp", :ok)
@@ -757,7 +754,7 @@ test "a crew can rest if its turn is over before the time that it was given" wit
     restart()
     end = each(9h + 55m, 9h + 59m + 50s, 10h)
     village.skip_to(end)
-    stop(village)
+    village.stop()
     expected: List<Text> = if end < 10h { ["Cedar can rest"] } else { [] }
     expect subjects(since, "bo") == expected
   })
@@ -771,7 +768,7 @@ test "a crew can rest if its turn ends while 'needed now' is on its way" with sc
     set_peer("smtp", :slow(45s))
     village.finish_at(0, "04:01")
     wait(30s)
-    stop(village)
+    village.stop()
     wait(5m)
     expect subjects(since, "bo") == ["Cedar is needed now", "Cedar can rest"]
   })

@@ -28,7 +28,7 @@ test "a firebox whose wood nobody logged doesn't end the shortage" with scenario
   play(() => {
     village = short_of_wood()
     village.skip_to(10h + 10s)
-    village.check_in(village.ann, CheckIn { chamber: 0, left: :bent, right: :bent })
+    village.report_ready(0)
     tab = village.bo.open_tab("/")
     for is_finished in [false, true] {
       if is_finished { village.finish(0) }
@@ -115,7 +115,7 @@ test "nothing is taken as burned in the log or the records, or once the firing i
     expect village.bo.send(Server.records.one(village.firing_id)).log.map(it => it.bundles) == [30]
 
     if each(false, true) {
-      village.master.send(Server.leading.stop(village.firing_id))
+      village.stop()
     } else {
       for chamber in [1, 2] { village.fire_chamber(chamber) }
     }
@@ -200,7 +200,7 @@ test "a count can't be declared right until its chamber is finished, or once the
   play(() => {
     village = short_of_wood()
     village.skip_to(10h + 10s)
-    village.check_in(village.ann, CheckIn { chamber: 0, left: :bent, right: :bent })
+    village.report_ready(0)
     tab = village.master.open_tab("/")
     expect uncounted_lines(tab).size == 1 and not tab.is_visible(declare_firebox)
     for chamber in [0, 1, 3] {
@@ -209,7 +209,7 @@ test "a count can't be declared right until its chamber is finished, or once the
     }
 
     village.finish(0)
-    village.master.send(Server.leading.stop(village.firing_id))
+    village.stop()
     expect declare(village, village.master, 0, 0) fails e and e.message == "This firing is over."
   })
 }
@@ -254,7 +254,7 @@ test "a declaration, a check-in and the next word all count, though they come at
     village = short_of_wood()
     village.skip_to(10h + 10s)
     village.fire_chamber(0, bundles: 30)
-    village.check_in(village.bo, CheckIn { chamber: 1, left: :bent, right: :bent })
+    village.report_ready(1, by: village.bo)
     were_refused = tasks.map_index(3, i => match i {
       0 => declare(village, village.master, 0, 30) fails _
       1 => village.check_in(village.ann, CheckIn { chamber: 0, bundles: 5 }) fails _

@@ -53,7 +53,7 @@ pub fn burning_in_shifts() -> Shifts {
   })
 
   village.skip_to(0s)
-  village.master.send(Server.leading.light(village.firing_id))
+  village.light()
   Shifts { village, cy, di, pine, cedar, oak }
 }
 
@@ -61,7 +61,7 @@ pub fn burning_in_shifts() -> Shifts {
 pub fn burning() -> Village {
   village = planned()
   village.skip_to(0s)
-  village.master.send(Server.leading.light(village.firing_id))
+  village.light()
   village
 }
 
@@ -80,6 +80,11 @@ pub fn Village.check_in(self, stoker: TestClient, report: CheckIn) {
   stoker.send(Server.stoking.check_in(@firing_id, report))
 }
 
+pub fn Village.light(self) { @master.send(Server.leading.light(@firing_id)) }
+
+// Ends the firing early.
+pub fn Village.stop(self) { @master.send(Server.leading.stop(@firing_id)) }
+
 pub fn Village.finish(self, chamber: Int) {
   @master.send(Server.leading.finish(@firing_id, chamber))
 }
@@ -93,9 +98,9 @@ pub fn time_of(clock: Str) -> time.TimeOfDay {
   time.TimeOfDay.parse(clock) else panic("it's a time")
 }
 
-// Ann reports the chamber's wood, and both its cones bent.
-pub fn Village.report_ready(self, chamber: Size, bundles: Burned = 0) {
-  @check_in(@ann, CheckIn { chamber, bundles, left: :bent, right: :bent })
+// Reports the chamber's wood, and both its cones bent. That's Ann's job, unless `by` is given.
+pub fn Village.report_ready(self, chamber: Size, bundles: Burned = 0, by: TestClient? = none) {
+  @check_in(by else @ann, CheckIn { chamber, bundles, left: :bent, right: :bent })
 }
 
 pub fn Village.fire_chamber(self, chamber: Size, bundles: Burned = 0) {
