@@ -161,7 +161,7 @@ test "a late, quick and thrifty firing, with a long turn and a chamber that has 
 test "the board lists every turn that's expected, with whom each relieves"
     with scenarios, test_tabs {
   play(() => {
-    Shifts { village, pine, oak, .. } = burning_in_shifts()
+    Shifts { village, oak, .. } = burning_in_shifts()
     village.skip_to(10s)
     tab = village.bo.open_tab("/")
     expect headline(tab, "my-turn")
@@ -176,7 +176,7 @@ test "the board lists every turn that's expected, with whom each relieves"
     ]
     expect tab.has_text(css("#turns"), "The firing should end tomorrow at 15:00.")
 
-    village.replan((edit changed) => changed.chambers[1].rota = [oak, pine])
+    village.replan((edit changed) => changed.chambers[1].rota = [oak, village.pine])
     wait(3s)
     expect turn_rows(tab)[2..] == [
       "Pine | Firebox, Middle · relieves Cedar | in 7 h 59 min | tomorrow at 03:00",
@@ -194,7 +194,7 @@ fn look_of_headline(tab: BrowserTab) -> (Text?, Text?) {
 test "a master with no crew has the relief's bell, just while it's overdue"
     with scenarios, test_tabs {
   play(() => {
-    Shifts { village, .. } = burning_in_shifts()
+    village = burning_in_shifts().village
     village.skip_to(3h + 58m)
     (masters, bos) = (village.master.open_tab("/"), village.bo.open_tab("/"))
     (moon, bell) = (look_of_headline(masters), look_of_headline(bos))
@@ -215,11 +215,11 @@ test "a master with no crew has the relief's bell, just while it's overdue"
 
 test "a relief isn't due before its chamber starts" with scenarios, test_tabs {
   play(() => {
-    Shifts { village, pine, oak, .. } = burning_in_shifts()
+    Shifts { village, oak, .. } = burning_in_shifts()
     village.skip_to(10s)
     village.replan((edit changed) => {
-      changed.chambers[0].rota = [pine]
-      changed.chambers[1].rota = [pine, oak]
+      changed.chambers[0].rota = [village.pine]
+      changed.chambers[1].rota = [village.pine, oak]
     })
 
     expect turn_rows(village.ann.open_tab("/")) == [
@@ -249,11 +249,11 @@ test "with an empty rota, the board says that no crew is on" with scenarios, tes
 
 test "a long list is folded, but each crew's next turn shows" with scenarios, test_tabs {
   play(() => {
-    Shifts { village, pine, cedar, .. } = burning_in_shifts()
+    village = burning_in_shifts().village
     village.skip_to(10s)
     village.replan((edit changed) => {
       changed.shift = 1.0
-      changed.chambers[0].rota = [pine]
+      changed.chambers[0].rota = [village.pine]
     })
 
     // Pine is on, and its next turn is the eighth of these, which is too few to fold.
@@ -267,7 +267,7 @@ test "a long list is folded, but each crew's next turn shows" with scenarios, te
       "Pine | Top | in 18 h 59 min | tomorrow at 14:00",
     ]
 
-    village.replan((edit changed) => changed.chambers[0].rota = [pine, cedar])
+    village.replan((edit changed) => changed.chambers[0].rota = [village.pine, village.cedar])
     wait(3s)
     expect turn_rows(tab)[6..]
       == ["Oak | Middle · relieves Cedar | in 9 h 59 min | tomorrow at 05:00"]

@@ -15,9 +15,9 @@ fn firebox_ready() -> Shifts {
   (shifts, since) = (burning_in_shifts(), checkpoint())
   village = shifts.village
   village.skip_to(4h)
-  village.hand_over(village.bo, shifts.cedar)
+  village.hand_over(village.bo, village.cedar)
   village.skip_to(8h)
-  village.hand_over(village.ann, shifts.pine)
+  village.hand_over(village.ann, village.pine)
   village.skip_to(9h + 1s)
   expect subjects(since, "cy") == ["Oak is needed today at 05:00"]
   village.skip_to(9h + 50m)
@@ -88,9 +88,9 @@ test "the time can be up to 3 hours ago by the clock's minutes, and only a maste
 test "a time from before midnight is yesterday's, and a crew that stays on keeps its turn"
     with scenarios {
   play(() => {
-    Shifts { village, cedar, .. } = burning_in_shifts()
+    village = burning_in_shifts().village
     village.skip_to(4h)
-    village.hand_over(village.bo, cedar)
+    village.hand_over(village.bo, village.cedar)
     village.skip_to(4h + 40m)
     village.report_ready(0)
     village.skip_to(5h + 20m)
@@ -184,19 +184,19 @@ test "cones that were bent at that time have to be bent still" with scenarios {
 test "a finish can't end a turn before it began, so no turn that has ended is rewritten"
     with scenarios {
   play(() => {
-    (Shifts { village, pine, cedar, oak, .. }, chamber) = (burning_in_shifts(), each(0, 2))
+    (Shifts { village, oak, .. }, chamber) = (burning_in_shifts(), each(0, 2))
     for below in 0..chamber { village.fire_chamber(below) }
     village.replan((edit changed) => {
-      changed.chambers[chamber].rota = [pine, cedar]
+      changed.chambers[chamber].rota = [village.pine, village.cedar]
       if chamber == 0 { changed.chambers[1].rota = [oak] }
     })
 
     village.report_ready(chamber)
     village.skip_to(1h + 30s)
     if each(false, true) {
-      village.hand_over(village.bo, cedar)
+      village.hand_over(village.bo, village.cedar)
     } else {
-      village.replan((edit changed) => changed.chambers[chamber].rota = [cedar])
+      village.replan((edit changed) => changed.chambers[chamber].rota = [village.cedar])
     }
 
     wait(10m)
@@ -213,11 +213,11 @@ test "a finish can't end a turn before it began, so no turn that has ended is re
 
 test "a finish can come before a handover, if that crew stays on" with scenarios {
   play(() => {
-    Shifts { village, cedar, .. } = burning_in_shifts()
+    village = burning_in_shifts().village
     village.skip_to(3h + 40m)
     village.report_ready(0)
     village.skip_to(4h)
-    village.hand_over(village.bo, cedar)
+    village.hand_over(village.bo, village.cedar)
     village.skip_to(4h + 20m)
     village.finish_at(0, "22:50")
     expect village.board().chambers[1].starts_at.map(it => clock(it)) == "22:50"
@@ -240,7 +240,7 @@ test "the record has each finish at its time, and says when a late one was enter
     with scenarios, test_tabs {
   set_time_limit(2m)
   play(() => {
-    Shifts { village, cedar, .. } = firebox_ready()
+    village = firebox_ready().village
     village.skip_to(10h + 40m)
     village.master.open_tab("/", browser: "abroad").close()
     tab = open_blank_tab("abroad")
@@ -248,7 +248,7 @@ test "the record has each finish at its time, and says when a late one was enter
     tab.visit("/")
     answer(tab, "Firebox", "05:00")
     village.skip_to(14h)
-    village.hand_over(village.bo, cedar)
+    village.hand_over(village.bo, village.cedar)
     village.skip_to(16h + 30s)
     village.report_ready(1)
     wait(3s)

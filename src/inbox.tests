@@ -7,7 +7,6 @@ import ./main { play, restart }
 import ./plan { Hours }
 import ./turns { Turn }
 import ./test_helpers/mailbox { called_for_eleven }
-import ./test_helpers/samples { alone }
 import ./test_helpers/village { Shifts, Village, burning }
 
 type Position = Size where it <= 2
@@ -27,12 +26,14 @@ type Actions = List<Action> where it.size <= 16
 // What Bo would make of his last mail. While he's stoking, `told` is the time that it gave.
 type Belief = resting | called(chamber: Size, at: Moment) | stoking(since: Moment, told: Moment)
 
-fn take_action(village: Village, action: Action, pine: Text?, cedar: Text?) {
+fn take_action(village: Village, action: Action) {
   current = village.board().fire?.chamber else return
   match action {
     :pass(minutes) => move_clock(1m * Int(minutes))
     :give(chamber, is_to_cedar) => village.replan((edit changed) => {
-      changed.chambers[max(chamber, current)].rota = alone(if is_to_cedar { cedar } else { pine })
+      changed.chambers[max(chamber, current)].rota = [
+        if is_to_cedar { village.cedar } else { village.pine },
+      ]
     })
     :set_length(chamber, length) => village.replan((edit changed) => {
       changed.chambers[max(chamber, current)].hours = Hours.units(5 * length)
@@ -50,7 +51,6 @@ fn take_action(village: Village, action: Action, pine: Text?, cedar: Text?) {
 
 fn run(actions: [Action]) {
   village = burning()
-  (pine, cedar) = (village.board().turns[0].turn.crew_id, village.board().turns[1].turn.crew_id)
   village.replan((edit changed) => {
     for edit chamber in changed.chambers { chamber.hours = 1.0 }
   })
@@ -60,11 +60,11 @@ fn run(actions: [Action]) {
     // Each action comes early in a minute, so that the server sees the same board as this does.
     move_clock(70s - 1ms * (village.board().now.ms() % 60_000))
     since = checkpoint()
-    take_action(village, action, pine, cedar)
+    take_action(village, action)
     wait(35s)
     board = village.board()
     subjects = since.outgoing_calls("MAIL bo@").map(it => it.header("subject"))
-    own = board.turns.map(it => it.turn).filter(it => it.crew_id == cedar)
+    own = board.turns.map(it => it.turn).filter(it => it.crew_id == village.cedar)
     expect subjects == expected_mail(edit belief, own, board.now)
   }
 }
@@ -130,15 +130,16 @@ test "whenever a turn begins and however it ends, he's told to rest just if it w
 ) with scenarios {
   set_time_limit(5m)
   play(() => {
-    (Shifts { village, pine, cedar, .. }, since) = called_for_eleven()
+    (village, since) = called_for_eleven()
     if is_relay_down { set_peer("smtp", :down, optional: true) }
     village.skip_to(3h + 10m + 1m * delay + 1s)
-    village.hand_over(if did_bo_press { village.bo } else { village.master }, cedar)
+    village.hand_over(if did_bo_press { village.bo } else { village.master }, village.cedar)
     if length > 0 { wait(45s) }
     village.skip_to(3h + 10m + 1m * (delay + length) + 2s)
     match ending {
-      :handed_back => village.hand_over(village.master, pine)
-      :taken_off_the_rota => village.replan((edit changed) => changed.chambers[0].rota = [pine])
+      :handed_back => village.hand_over(village.master, village.pine)
+      :taken_off_the_rota =>
+        village.replan((edit changed) => changed.chambers[0].rota = [village.pine])
       :firing_ended => village.stop()
     }
 

@@ -7,7 +7,7 @@ import ./people
 import ./people { id_of, invited }
 import ./waking { Waking }
 import ./test_helpers/mailbox { first_line }
-import ./test_helpers/village { Break, Shifts, burning, burning_in_shifts, set_break }
+import ./test_helpers/village { Break, Shifts, burning, burning_in_shifts }
 
 // Whoever has been told this of Cedar, once for each mail.
 fn told(since: Checkpoint, crew: Str = "Cedar") -> List<Text> {
@@ -22,9 +22,8 @@ fn told(since: Checkpoint, crew: Str = "Cedar") -> List<Text> {
 test "a relief that's 15 minutes overdue is reported once, to its people and the masters"
     with scenarios {
   play(() => {
-    (Shifts { village, cedar, .. }, (_, deputy_id)) =
-      (burning_in_shifts(), invited("deputy", :master))
-    village.master.send(Server.crews.assign(deputy_id, cedar))
+    (village, (_, deputy_id)) = (burning_in_shifts().village, invited("deputy", :master))
+    village.master.send(Server.crews.assign(deputy_id, village.cedar))
     since = checkpoint()
     village.skip_to(4h + 14m)
     expect told(since).is_empty()
@@ -38,7 +37,7 @@ test "a relief that's 15 minutes overdue is reported once, to its people and the
     expect told(since).size == 4 and since.outgoing_calls("MAIL master@").size == 1
 
     // The crew's next relief is reported afresh.
-    village.hand_over(village.bo, cedar)
+    village.hand_over(village.bo, village.cedar)
     village.skip_to(8h + 56m)
     expect told(since, "Pine") == ["ann", "deputy", "master"]
   })
@@ -46,12 +45,12 @@ test "a relief that's 15 minutes overdue is reported once, to its people and the
 
 test "whoever is shut out, or wants no mail, isn't told of an overdue relief" with scenarios {
   play(() => {
-    Shifts { village, cedar, .. } = burning_in_shifts()
+    village = burning_in_shifts().village
     (master, (_, deputy_id)) = (copy village.master, invited("deputy", :master))
     _ = master.send(Server.people.set_disabled(deputy_id, true))
     seen = master.send(Server.waking.mine())
     _ = master.send(Server.waking.update(Edit.of(seen, Waking { ..seen, notice: :not_at_all })))
-    set_break(village, id_of(master, "bo"), cedar, each(Break.all), is_on: true)
+    village.set_break(each(Break.all), is_on: true)
     since = checkpoint()
     village.skip_to(4h + 15m)
     expect told(since) == ["di"]
@@ -60,14 +59,14 @@ test "whoever is shut out, or wants no mail, isn't told of an overdue relief" wi
 
 test "an overdue mail waits for the relay, and isn't sent once it's no longer so" with scenarios {
   play(() => {
-    (Shifts { village, cedar, .. }, since) = (burning_in_shifts(), checkpoint())
+    (village, since) = (burning_in_shifts().village, checkpoint())
     set_peer("smtp", :down)
     village.skip_to(4h + 15m)
     wait(45s)
     meanwhile = each(0..5)
     match meanwhile {
       0 => restart()
-      1 => village.hand_over(village.bo, cedar)
+      1 => village.hand_over(village.bo, village.cedar)
       2 => village.fire_chamber(0)
       3 => village.report_ready(0)
       else => village.stop()
@@ -82,8 +81,8 @@ test "an overdue mail waits for the relay, and isn't sent once it's no longer so
 test "an overdue relief is the same one in the next chamber, but not once it has been put off"
     with scenarios {
   play(() => {
-    (Shifts { village, pine, cedar, .. }, since) = (burning_in_shifts(), checkpoint())
-    village.replan((edit changed) => changed.chambers[1].rota = [pine, cedar])
+    (village, since) = (burning_in_shifts().village, checkpoint())
+    village.replan((edit changed) => changed.chambers[1].rota = [village.pine, village.cedar])
     village.skip_to(4h + 15m)
     expect told(since).size == 3
     village.fire_chamber(0)
@@ -119,7 +118,7 @@ test "a rota of one has no relief, and one that's due as a chamber starts is lat
 test "nobody is told while both cones are bent, and then only once if one is taken back"
     with scenarios {
   play(() => {
-    (Shifts { village, .. }, since) = (burning_in_shifts(), checkpoint())
+    (village, since) = (burning_in_shifts().village, checkpoint())
     village.skip_to(4h + 10m)
     for mail_count in [0, 3] {
       village.report_ready(0)
@@ -133,11 +132,11 @@ test "nobody is told while both cones are bent, and then only once if one is tak
 
 test "a relief that a change of plan makes overdue is reported at once" with scenarios {
   play(() => {
-    (Shifts { village, pine, cedar, .. }, since) = (burning_in_shifts(), checkpoint())
-    village.replan((edit changed) => changed.chambers[0].rota = [pine])
+    (village, since) = (burning_in_shifts().village, checkpoint())
+    village.replan((edit changed) => changed.chambers[0].rota = [village.pine])
     village.skip_to(6h)
     expect told(since).is_empty()
-    village.replan((edit changed) => changed.chambers[0].rota = [pine, cedar])
+    village.replan((edit changed) => changed.chambers[0].rota = [village.pine, village.cedar])
     expect told(since) == ["bo", "di", "master"]
   })
 }

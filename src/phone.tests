@@ -44,8 +44,7 @@ test "no screen scrolls sideways, though every name is as long as it can be"
   set_time_limit(5m)
   play(() => {
     (village, letter) = (burning(), each("m", "窯"))
-    (master, pine) =
-      (copy village.master, village.board().turns[0].turn.crew_id else panic("it has one"))
+    (master, pine) = (copy village.master, copy village.pine)
     _ = master.send(Server.account.rename(Edit.of("Kiln master", letter.repeat(100))))
     _ = master.send(Server.crews.rename(pine, Edit.of("Pine", letter.repeat(30))))
     master.send(Server.crews.assign(id_of(master, "master"), pine))

@@ -378,7 +378,7 @@ test "whatever was unsaved, a finished chamber shows its plan, and no other chan
 ) with scenarios, test_tabs {
   set_time_limit(10m)
   play(() => {
-    Shifts { village, pine, cedar, oak, .. } = burning_in_shifts()
+    Shifts { village, oak, .. } = burning_in_shifts()
     var tab = village.master.open_tab("/plan"), expected = saved_plan(village.master)
     for (chamber, made) in [(1, change), (2, :reorder), (3, :add_oak), (3, :bundles)] {
       change_row(tab, chamber, made)
@@ -393,8 +393,13 @@ test "whatever was unsaved, a finished chamber shows its plan, and no other chan
     expect first_row(tab) == ["Firebox", "10.0", "100", "Pine, Cedar"]
     expect tab.texts(css("output")) == ["In all: 20 h and 271 bundles"]
     tab.click("Save the plan")
-    expected.chambers[1].rota = [cedar, oak]
-    expected.chambers[2] = Chamber { ..expected.chambers[2], bundles: 111, rota: [pine, oak] }
+    expected.chambers[1].rota = [village.cedar, oak]
+    expected.chambers[2] = Chamber {
+      ..expected.chambers[2],
+      bundles: 111,
+      rota: [village.pine, oak],
+    }
+
     expect saved_plan(village.master) == expected
   })
 }
@@ -410,13 +415,13 @@ test "that's so even if another master changed the chamber before finishing it" 
 ) with scenarios, test_tabs {
   set_time_limit(5m)
   play(() => {
-    Shifts { village, pine, oak, .. } = burning_in_shifts()
+    Shifts { village, oak, .. } = burning_in_shifts()
     tab = invited("deputy", :master).0.open_tab("/plan")
     change_row(tab, 1, change)
     tab.type("Bundles for chamber 3", "45")
     if is_away { tab.click("Crews") }
     village.replan((edit changed) => {
-      changed.chambers[0] = Chamber { ..changed.chambers[0], hours: 9.0, rota: [oak, pine] }
+      changed.chambers[0] = Chamber { ..changed.chambers[0], hours: 9.0, rota: [oak, village.pine] }
     })
 
     village.fire_chamber(0)

@@ -53,19 +53,19 @@ test "the record sets each chamber against its plan, and outlasts a restart"
 test "a crew that's taken out of the rota keeps its turn in the record, and can't be removed"
     with scenarios, test_tabs {
   play(() => {
-    Shifts { village, pine, cedar, .. } = burning_in_shifts()
+    village = burning_in_shifts().village
     village.skip_to(2h)
     village.replan((edit changed) => {
-      changed.chambers[0].rota = [cedar]
+      changed.chambers[0].rota = [village.cedar]
       changed.chambers[2].rota = []
     })
 
-    expect village.master.send(Server.crews.remove(pine)) fails e
+    expect village.master.send(Server.crews.remove(village.pine)) fails e
       and e.message == "This crew worked a turn in “Spring firing”, so it can't be removed."
     village.skip_to(3h + 50s)
     village.replan((edit changed) => changed.chambers[0].rota = [])
     village.skip_to(3h + 20m + 50s)
-    village.replan((edit changed) => changed.chambers[0].rota = [pine])
+    village.replan((edit changed) => changed.chambers[0].rota = [village.pine])
     village.skip_to(4h + 10s)
     expect turns_worked(village) == [
       "Pine | Mon 1 Mar, 19:00 | Mon 1 Mar, 21:00",

@@ -12,7 +12,7 @@ import ./test_helpers/village { Shifts, burning_in_shifts }
 test "the clock alone changes no crew, and the record has each turn from its press"
     with scenarios, test_tabs {
   play(() => {
-    Shifts { village, pine, .. } = burning_in_shifts()
+    village = burning_in_shifts().village
     village.skip_to(4h + 10m)
     tab = village.bo.open_tab("/")
     expect headline(tab, "my-turn")[0] == "Cedar is needed any moment now"
@@ -30,7 +30,7 @@ test "the clock alone changes no crew, and the record has each turn from its pre
     expect tab.texts(css("#handover p, #handover button"))
       == ["Cedar is on. Pine is due tomorrow at 03:40."]
     village.skip_to(8h + 40m)
-    village.hand_over(village.ann, pine)
+    village.hand_over(village.ann, village.pine)
     wait(3s)
     expect tab.texts(css("#handover p, #handover button")) == [
       "Pine is on. Cedar is next, but isn't expected before Firebox is finished.",
@@ -41,7 +41,7 @@ test "the clock alone changes no crew, and the record has each turn from its pre
     village.fire_chamber(0)
     village.skip_to(11h)
     village.stop()
-    expect village.bo.send(Server.relieving.hand_over(village.firing_id, 3, pine)) fails e
+    expect village.bo.send(Server.relieving.hand_over(village.firing_id, 3, village.pine)) fails e
       and e.message == "This firing is over."
     village.skip_to(20h)
     restart()
@@ -60,22 +60,22 @@ test "the clock alone changes no crew, and the record has each turn from its pre
 test "only the relief takes over, and a master only hands the fire to another crew of the rota"
     with scenarios, test_tabs {
   play(() => {
-    Shifts { village, cy, di, pine, cedar, oak } = burning_in_shifts()
+    Shifts { village, cy, di, oak } = burning_in_shifts()
     village.skip_to(3h + 50m)
     for outsider in [copy village.ann, copy cy] {
       expect outsider.open_tab("/").count(css("#handover button")) == 0
-      expect village.hand_over(outsider, cedar) fails e and e.kind is :forbidden
+      expect village.hand_over(outsider, village.cedar) fails e and e.kind is :forbidden
     }
 
-    for crew_id in [copy oak, copy pine] {
+    for crew_id in [copy oak, copy village.pine] {
       expect village.hand_over(village.master, crew_id) fails e
         and e.message.contains("another crew")
     }
 
     _ = village.master.send(Server.people.set_role(id_of(village.master, "di"), :newcomer))
-    expect village.hand_over(di, cedar) fails e and e.kind is :forbidden
+    expect village.hand_over(di, village.cedar) fails e and e.kind is :forbidden
 
-    village.replan((edit changed) => changed.chambers[0].rota = [pine, cedar, oak])
+    village.replan((edit changed) => changed.chambers[0].rota = [village.pine, village.cedar, oak])
     for stoker in [copy village.bo, copy cy] {
       expect village.hand_over(stoker, oak) fails e and e.kind is :forbidden
     }
@@ -90,15 +90,15 @@ test "only the relief takes over, and a master only hands the fire to another cr
 
 test "two who press together make one handover, and an old screen makes none" with scenarios {
   simulate(only: [], () => play(() => {
-    Shifts { village, di, pine, cedar, .. } = burning_in_shifts()
+    Shifts { village, di, .. } = burning_in_shifts()
     village.skip_to(3h + 50m)
     (relief, press) =
-      ([copy village.bo, di], Server.relieving.hand_over(village.firing_id, 0, cedar))
+      ([copy village.bo, di], Server.relieving.hand_over(village.firing_id, 0, village.cedar))
     were_refused = tasks.map_index(2, i => relief[i].send(press) fails _)
     expect were_refused.count(it => it) == 1 and village.turn_ends()[0] == "Cedar until 02:50"
 
     village.skip_to(7h + 50m)
-    village.hand_over(village.ann, pine)
+    village.hand_over(village.ann, village.pine)
     expect village.bo.send(press) fails e and e.message.contains("already ended")
     expect village.turn_ends()[0] == "Pine until 05:00"
       and village.board().turns[0].turn.number == 2
@@ -107,11 +107,11 @@ test "two who press together make one handover, and an old screen makes none" wi
 
 test "a question that was left open can't end the next turn" with scenarios, test_tabs {
   play(() => {
-    Shifts { village, pine, cedar, .. } = burning_in_shifts()
+    village = burning_in_shifts().village
     tab = village.master.open_tab("/")
     tab.click("Hand the fire to Cedar")
-    village.hand_over(village.bo, cedar)
-    village.hand_over(village.ann, pine)
+    village.hand_over(village.bo, village.cedar)
+    village.hand_over(village.ann, village.pine)
     wait(3s)
     tab.click("Hand it over")
     expect tab.screen().contains("That turn has already ended.")
@@ -122,9 +122,12 @@ test "a question that was left open can't end the next turn" with scenarios, tes
 test "a handover leaves the chambers, cones and wood alone, and the pace stretches no shift"
     with scenarios {
   play(() => {
-    Shifts { village, pine, cedar, .. } = burning_in_shifts()
+    village = burning_in_shifts().village
     village.check_in(village.ann, CheckIn { chamber: 0, bundles: 40, left: :bent })
-    for (after, by, crew_id) in [(4h, copy village.bo, cedar), (8h, copy village.ann, pine)] {
+    for (after, by, crew_id) in [
+      (4h, copy village.bo, village.cedar),
+      (8h, copy village.ann, village.pine),
+    ] {
       village.skip_to(after + 5s)  // so that both looks at the board are in one minute
       before = village.board()
       village.hand_over(by, crew_id)

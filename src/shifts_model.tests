@@ -94,7 +94,9 @@ fn Model.expected(self, board: Board) -> List<Start> {
   starts
 }
 
-fn id_of(shifts: Shifts, crew: Crew) -> Text { [shifts.pine, shifts.cedar, shifts.oak][Int(crew)] }
+fn id_of(shifts: Shifts, crew: Crew) -> Text {
+  [shifts.village.pine, shifts.village.cedar, shifts.oak][Int(crew)]
+}
 
 fn member_of(shifts: Shifts, crew: Crew?) -> TestClient {
   [shifts.village.ann, shifts.village.bo, shifts.cy][Int(crew else return shifts.village.master)]

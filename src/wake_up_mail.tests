@@ -7,9 +7,8 @@ import ./main { play, restart }
 import ./people { id_of }
 import ./plan
 import ./test_helpers/mailbox { called_for_eleven, called_for_five, first_line, subjects }
-import ./test_helpers/samples { alone, spring_plan }
 import ./test_helpers/village {
-  Break, Shifts, Village, burning, burning_in_shifts, planned, saved_plan, set_break,
+  Break, Shifts, Village, burning, burning_in_shifts, planned, saved_plan,
 }
 import ./planning
 
@@ -71,7 +70,6 @@ test "a turn that's split in two gets a second call, however short the rest betw
     with scenarios {
   play(() => {
     village = planned()
-    cedar = village.board().turns[1].turn.crew_id
     village.replan((edit changed) => changed.chambers[1].rota = changed.chambers[0].rota)
     since = checkpoint()
     village.skip_to(0s)
@@ -79,7 +77,11 @@ test "a turn that's split in two gets a second call, however short the rest betw
     expect subjects(since, "ann").size == 1
 
     village.replan((edit changed) => {
-      changed.chambers[1] = plan.Chamber { ..changed.chambers[1], hours: 1.5, rota: alone(cedar) }
+      changed.chambers[1] = plan.Chamber {
+        ..changed.chambers[1],
+        hours: 1.5,
+        rota: [village.cedar],
+      }
     })
 
     village.skip_to(10h)
@@ -94,7 +96,6 @@ test "a turn that's split in two gets a second call, however short the rest betw
 test "a crew that's relieved of the burning chamber is called again for the next" with scenarios {
   play(() => {
     village = planned()
-    cedar = village.board().turns[1].turn.crew_id
     village.replan((edit changed) => {
       changed.chambers[1].rota = changed.chambers[0].rota
       changed.chambers[1].hours = 1.5
@@ -107,7 +108,7 @@ test "a crew that's relieved of the burning chamber is called again for the next
 
     village.skip_to(10h)
     village.fire_chamber(0)
-    village.replan((edit changed) => changed.chambers[1].rota = alone(cedar))
+    village.replan((edit changed) => changed.chambers[1].rota = [village.cedar])
     expect subjects(since, "ann").size == 1
     village.skip_to(10h + 40m)
     expect subjects(since, "ann")[1..] == ["Pine is needed today at 06:30"]
@@ -170,7 +171,6 @@ test "however someone stops being wanted, they get one mail when they're wanted 
     with scenarios {
   play(() => {
     village = burning()
-    (id, cedar) = (id_of(village.master, "bo"), village.board().turns[1].turn.crew_id)
     (kind, was_queued) = (each(Break.all), each(false, true))
     if was_queued {
       set_peer("smtp", :down)
@@ -178,14 +178,14 @@ test "however someone stops being wanted, they get one mail when they're wanted 
       wait(45s)
     }
 
-    set_break(village, id, cedar, kind, is_on: true)
+    village.set_break(kind, is_on: true)
     since = checkpoint()
     set_peer("smtp", :ok)
     village.skip_to(9h + 10m)
     wait(3m)
     expect subjects(since, "bo").is_empty()
 
-    set_break(village, id, cedar, kind, is_on: false)
+    village.set_break(kind, is_on: false)
     expect subjects(since, "bo") == ["Cedar is needed today at 05:00"]
   })
 }
@@ -413,17 +413,16 @@ test "someone who is moved to a resting crew is told that it can rest" with scen
 test "a call still stands if its turn gains an earlier chamber that isn't yet near" with scenarios {
   play(() => {
     (village, since) = (burning(), checkpoint())
-    (pine, cedar) = (village.board().turns[0].turn.crew_id, village.board().turns[1].turn.crew_id)
     village.replan((edit changed) => {
-      changed.chambers[1] = plan.Chamber { ..changed.chambers[1], hours: 0.5, rota: alone(pine) }
-      changed.chambers[2].rota = alone(cedar)
+      changed.chambers[1] = plan.Chamber { ..changed.chambers[1], hours: 0.5, rota: [village.pine] }
+      changed.chambers[2].rota = [village.cedar]
     })
 
     village.skip_to(9h + 30m)
     expect subjects(since, "bo") == ["Cedar is needed today at 05:30"]
     village.replan((edit changed) => {
       changed.chambers[0].hours = 11.0
-      changed.chambers[1].rota = alone(cedar)
+      changed.chambers[1].rota = [village.cedar]
     })
 
     expect subjects(since, "bo").size == 1
@@ -454,8 +453,7 @@ test "whoever gets no mail isn't told that their call has changed" with scenario
   set_time_limit(2m)
   play(() => {
     (village, since) = called_for_five()
-    (id, cedar) = (id_of(village.master, "bo"), village.board().turns[1].turn.crew_id)
-    set_break(village, id, cedar, each(Break.all), is_on: true)
+    village.set_break(each(Break.all), is_on: true)
     if each(false, true) { village.stop() } else { village.fire_chamber(0) }
     expect subjects(since, "bo").is_empty()
   })
@@ -516,7 +514,7 @@ fn calls_to(since: Checkpoint, name: Str) -> List<Text> {
 test "each turn in a chamber has its own call, and whoever presses isn't told that they're needed"
     with scenarios {
   play(() => {
-    (Shifts { village, pine, cedar, .. }, since) = (burning_in_shifts(), checkpoint())
+    (village, since) = (burning_in_shifts().village, checkpoint())
     village.skip_to(3h)
     for name in ["bo", "di"] {
       expect calls_to(since, name) == ["Cedar is needed today at 23:00"]
@@ -524,7 +522,7 @@ test "each turn in a chamber has its own call, and whoever presses isn't told th
     }
 
     village.skip_to(4h + 40m)
-    village.hand_over(village.bo, cedar)
+    village.hand_over(village.bo, village.cedar)
     restart()
     expect calls_to(since, "di")[1..] == ["Cedar is needed now"] and calls_to(since, "bo").size == 1
     expect first_line(since, "di") == "Your crew relieved Pine in Firebox today at 23:40."
@@ -535,23 +533,23 @@ test "each turn in a chamber has its own call, and whoever presses isn't told th
     village.skip_to(7h + 40m)
     expect calls_to(later, "ann") == ["Pine is needed today at 03:40"]
     village.skip_to(8h + 40m)
-    village.hand_over(village.master, pine)
+    village.hand_over(village.master, village.pine)
     expect calls_to(later, "ann").size == 1 and calls_to(later, "bo").is_empty()
   })
 }
 
 test "whoever presses gets no mail, though none had reached them" with scenarios {
   play(() => {
-    Shifts { village, cedar, .. } = burning_in_shifts()
+    village = burning_in_shifts().village
     (by_master, since) = (each(false, true), checkpoint())
-    village.master.send(Server.crews.assign(id_of(village.master, "master"), cedar))
+    village.master.send(Server.crews.assign(id_of(village.master, "master"), village.cedar))
     if each(false, true) {
       set_peer("smtp", :down)
       village.skip_to(3h)
       wait(45s)
     }
 
-    village.hand_over(if by_master { village.master } else { village.bo }, cedar)
+    village.hand_over(if by_master { village.master } else { village.bo }, village.cedar)
     set_peer("smtp", :ok)
     wait(3m)
     expect subjects(since, if by_master { "master" } else { "bo" }).is_empty()
@@ -564,7 +562,7 @@ test "whoever presses gets no mail, though none had reached them" with scenarios
 fn called_for_three(shifts: Shifts) -> Checkpoint {
   village = shifts.village
   village.skip_to(4h)
-  village.hand_over(village.bo, shifts.cedar)
+  village.hand_over(village.bo, village.cedar)
   wait(45s)
   since = checkpoint()
   village.skip_to(7h + 1s)
@@ -590,7 +588,7 @@ test "another turn of the crew's doesn't stand in for that relief, however soon 
   play(() => {
     shifts = burning_in_shifts()
     (village, since) = (copy shifts.village, called_for_three(shifts))
-    crew_id = each(copy shifts.cedar, copy shifts.oak)
+    crew_id = each(copy village.cedar, copy shifts.oak)
     village.replan((edit changed) => {
       changed.chambers[1] = plan.Chamber { ..changed.chambers[1], hours: 2.0, rota: [crew_id] }
     })
@@ -605,9 +603,9 @@ test "another turn of the crew's doesn't stand in for that relief, however soon 
 test "a relief that drifts into the next chamber is still the same turn" with scenarios {
   play(() => {
     shifts = burning_in_shifts()
-    Shifts { village, pine, cedar, .. } = copy shifts
+    village = copy shifts.village
     village.replan((edit changed) => {
-      for edit chamber in changed.chambers { chamber.rota = [pine, cedar] }
+      for edit chamber in changed.chambers { chamber.rota = [village.pine, village.cedar] }
     })
 
     since = called_for_three(shifts)
@@ -618,17 +616,17 @@ test "a relief that drifts into the next chamber is still the same turn" with sc
     restart()
     expect subjects(since, "ann").is_empty()
     village.skip_to(8h)
-    village.hand_over(village.master, pine)
+    village.hand_over(village.master, village.pine)
     expect subjects(since, "ann").is_empty()
   })
 }
 
 test "a turn that drifts back into a late chamber is still the same turn" with scenarios {
   play(() => {
-    Shifts { village, cedar, .. } = burning_in_shifts()
+    village = burning_in_shifts().village
     village.replan((edit changed) => {
       changed.shift = 10.5
-      changed.chambers[1].rota = [cedar]
+      changed.chambers[1].rota = [village.cedar]
     })
 
     since = checkpoint()
@@ -637,7 +635,7 @@ test "a turn that drifts back into a late chamber is still the same turn" with s
     village.skip_to(10h + 20m)
     expect village.board().turns[1].turn.first_chamber == 0 and subjects(since, "bo").size == 1
     village.skip_to(10h + 30m)
-    village.hand_over(village.master, cedar)
+    village.hand_over(village.master, village.cedar)
     expect subjects(since, "bo").size == 1
   })
 }
@@ -665,10 +663,10 @@ test "a call stands when a late chamber fits in one more relief before it" with 
 test "a relief that the master skips can rest, though its next turn is in the same chamber"
     with scenarios {
   play(() => {
-    (Shifts { village, pine, cedar, oak, .. }, since) = (burning_in_shifts(), checkpoint())
+    (Shifts { village, oak, .. }, since) = (burning_in_shifts(), checkpoint())
     village.replan((edit changed) => {
       changed.shift = 1.0
-      changed.chambers[0].rota = [pine, cedar, oak]
+      changed.chambers[0].rota = [village.pine, village.cedar, oak]
     })
 
     expect subjects(since, "bo") == ["Cedar is needed today at 20:00"]
@@ -681,9 +679,9 @@ test "a relief that the master skips can rest, though its next turn is in the sa
 
 test "a crew that a change of rota brings on is needed now" with scenarios {
   play(() => {
-    (Shifts { village, cedar, .. }, since) = (burning_in_shifts(), checkpoint())
+    (village, since) = (burning_in_shifts().village, checkpoint())
     village.skip_to(2h)
-    village.replan((edit changed) => changed.chambers[0].rota = [cedar])
+    village.replan((edit changed) => changed.chambers[0].rota = [village.cedar])
     for name in ["bo", "di"] { expect subjects(since, name) == ["Cedar is needed now"] }
     expect village.turn_ends()[..2] == ["Cedar until 05:00", "Oak until 09:00"]
   })
@@ -694,7 +692,7 @@ test "a crew that a change of rota brings on is needed now" with scenarios {
 test "a crew can rest if a handover to it is taken back within 15 minutes" with scenarios {
   set_time_limit(2m)
   play(() => {
-    (Shifts { village, pine, cedar, .. }, since) = called_for_eleven()
+    (village, since) = called_for_eleven()
     (gap, next) = each(
       (1s, "02:10"),
       (6s, "02:10"),
@@ -704,10 +702,10 @@ test "a crew can rest if a handover to it is taken back within 15 minutes" with 
       (16m, "02:26"),
     )
 
-    village.hand_over(village.master, cedar)
+    village.hand_over(village.master, village.cedar)
     wait(min(gap, 1m))
     village.skip_to(3h + 10m + gap)
-    village.hand_over(village.master, pine)
+    village.hand_over(village.master, village.pine)
     for name in ["bo", "di"] {
       mail = subjects(since, name)
       if gap >= 1m { expect mail[0] == "Cedar is needed now" }
@@ -776,12 +774,12 @@ test "a crew can rest if its turn ends while 'needed now' is on its way" with sc
 
 test "a call that's held up until its turn is cut short goes as 'can rest'" with scenarios {
   play(() => {
-    (Shifts { village, pine, cedar, .. }, since) = called_for_eleven()
+    (village, since) = called_for_eleven()
     set_peer("smtp", :down)
-    village.hand_over(village.master, cedar)
+    village.hand_over(village.master, village.cedar)
     wait(1s * each(30..34))
     village.replan((edit changed) => changed.shift = 1.5)
-    village.hand_over(village.master, pine)
+    village.hand_over(village.master, village.pine)
     set_peer("smtp", :ok)
     wait(3m)
     expect subjects(since, "bo") == ["Cedar can rest"]
@@ -790,20 +788,20 @@ test "a call that's held up until its turn is cut short goes as 'can rest'" with
 
 test "whoever pressed for a turn isn't told when it's cut short" with scenarios {
   play(() => {
-    (Shifts { village, pine, cedar, .. }, since) = called_for_eleven()
-    village.hand_over(village.bo, cedar)
+    (village, since) = called_for_eleven()
+    village.hand_over(village.bo, village.cedar)
     wait(each(1s, 1m))
-    village.hand_over(village.master, pine)
+    village.hand_over(village.master, village.pine)
     expect subjects(since, "di").last() == "Cedar can rest" and subjects(since, "bo").is_empty()
   })
 }
 
 test "a turn that's cut short brings just a fresh call, if the next is near" with scenarios {
   play(() => {
-    (Shifts { village, pine, cedar, .. }, since) = called_for_eleven()
-    village.hand_over(village.master, cedar)
+    (village, since) = called_for_eleven()
+    village.hand_over(village.master, village.cedar)
     village.replan((edit changed) => changed.shift = 1.0)
-    village.hand_over(village.master, pine)
+    village.hand_over(village.master, village.pine)
     expect subjects(since, "bo") == ["Cedar is needed today at 23:10"]
   })
 }

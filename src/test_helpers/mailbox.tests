@@ -22,10 +22,10 @@ pub fn called_for_five() -> (Village, Checkpoint) {
 }
 
 // Bo and Di have been mailed at 22:00 for 23:00, and it's now 22:10. The checkpoint is from then.
-pub fn called_for_eleven() -> (Shifts, Checkpoint) {
-  (shifts, since) = (burning_in_shifts(), checkpoint())
-  shifts.village.skip_to(3h)
+pub fn called_for_eleven() -> (Village, Checkpoint) {
+  (village, since) = (burning_in_shifts().village, checkpoint())
+  village.skip_to(3h)
   expect subjects(since, "bo") == ["Cedar is needed today at 23:00"]
-  shifts.village.skip_to(3h + 10m)
-  (shifts, checkpoint())
+  village.skip_to(3h + 10m)
+  (village, checkpoint())
 }

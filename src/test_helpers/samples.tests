@@ -20,7 +20,7 @@ pub fn spring_plan(pine: Text? = none, cedar: Text? = none) -> Plan {
   }
 }
 
-pub fn alone(crew_id: Text?) -> Rota {
+fn alone(crew_id: Text?) -> Rota {
   if crew_id is some(id) { [id] } else { [] }
 }
 

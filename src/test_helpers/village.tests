@@ -8,7 +8,7 @@ import ../board { Board }
 import ../crews
 import ../kiln_log { Burned, CheckIn }
 import ../leading
-import ../people { invited }
+import ../people { id_of, invited }
 import ../plan { Plan }
 import ../planning
 import ../relieving
@@ -17,7 +17,14 @@ import ../waking { Waking }
 import ./samples { spring_plan }
 
 // Ann is in Pine, which has the firebox and the top chamber. Bo is in Cedar, which has the middle.
-pub data Village { master: TestClient, ann: TestClient, bo: TestClient, firing_id: Text }
+pub data Village {
+  master: TestClient,
+  ann: TestClient,
+  bo: TestClient,
+  pine: Text,
+  cedar: Text,
+  firing_id: Text,
+}
 
 // It's 18:00 at the kiln, and `spring_plan` is on the board.
 pub fn planned() -> Village {
@@ -26,35 +33,26 @@ pub fn planned() -> Village {
   master.send(Server.crews.assign(ann_id, pine))
   master.send(Server.crews.assign(bo_id, cedar))
   firing_id = master.send(Server.planning.create(spring_plan(pine, cedar)))
-  Village { master, ann, bo, firing_id }
+  Village { master, ann, bo, pine, cedar, firing_id }
 }
 
 // The same, with Di in Cedar and Cy in Oak. The firebox has Pine and Cedar, the middle chamber has
 // Oak and Cedar, and the top has Pine, in shifts of 4 hours.
-pub data Shifts {
-  village: Village,
-  cy: TestClient,
-  di: TestClient,
-  pine: Text,
-  cedar: Text,
-  oak: Text,
-}
+pub data Shifts { village: Village, cy: TestClient, di: TestClient, oak: Text }
 
 pub fn burning_in_shifts() -> Shifts {
   (village, (cy, cy_id), (di, di_id)) = (planned(), invited("cy"), invited("di"))
-  [pine, cedar, _] =
-    saved_plan(village.master).chambers.flat_map(it => it.rota) else panic("it has three")
   oak = village.master.send(Server.crews.add("Oak"))
   village.master.send(Server.crews.assign(cy_id, oak))
-  village.master.send(Server.crews.assign(di_id, cedar))
+  village.master.send(Server.crews.assign(di_id, village.cedar))
   village.replan((edit changed) => {
-    changed.chambers[0].rota = [pine, cedar]
-    changed.chambers[1].rota = [oak, cedar]
+    changed.chambers[0].rota = [village.pine, village.cedar]
+    changed.chambers[1].rota = [oak, village.cedar]
   })
 
   village.skip_to(0s)
   village.light()
-  Shifts { village, cy, di, pine, cedar, oak }
+  Shifts { village, cy, di, oak }
 }
 
 // The kiln has been lit at 19:00, as planned.
@@ -130,17 +128,17 @@ pub fn Village.replan(self, change: fn(edit Plan)) {
 // The ways in which Bo can stop being someone who is called.
 pub type Break = disabled | made_newcomer | out_of_the_crew | asked_for_no_mail
 
-pub fn set_break(village: Village, id: Text, crew_id: Text?, kind: Break, is_on: Bool) {
+pub fn Village.set_break(self, kind: Break, is_on: Bool) {
+  id = id_of(@master, "bo")
   match kind {
-    :disabled => _ = village.master.send(Server.people.set_disabled(id, is_on))
+    :disabled => _ = @master.send(Server.people.set_disabled(id, is_on))
     :made_newcomer =>
-      _ = village.master.send(Server.people.set_role(id, if is_on { :newcomer } else { :stoker }))
-    :out_of_the_crew =>
-      village.master.send(Server.crews.assign(id, if is_on { none } else { crew_id }))
+      _ = @master.send(Server.people.set_role(id, if is_on { :newcomer } else { :stoker }))
+    :out_of_the_crew => @master.send(Server.crews.assign(id, if is_on { none } else { @cedar }))
     :asked_for_no_mail => {
-      seen = village.bo.send(Server.waking.mine())
+      seen = @bo.send(Server.waking.mine())
       changed = Waking { ..seen, notice: if is_on { :not_at_all } else { :one_hour } }
-      _ = village.bo.send(Server.waking.update(Edit.of(seen, changed)))
+      _ = @bo.send(Server.waking.update(Edit.of(seen, changed)))
     }
   }
 }
