@@ -3,42 +3,30 @@
 import test_tabs { BrowserTab, css }
 import server/scenarios { wait }
 import ./main { play }
-import ./records
+import ./test_helpers/check_in_form {
+  Entering, Report, enter, form_in, logged_by_bo, press_check_in, typed_count,
+}
 import ./test_helpers/village { Village, burning }
 import ./test_helpers/wandering { Absence, wander }
-
-type Entering = one_more | type_count | bent_cone | note
 
 // The master may finish the chamber while the stoker is away.
 type Step = enter(Entering) | wander(Absence, is_finished: Bool) | finish_chamber | discard | send
 type Steps = List<Step> where it.size <= 6
 
-const names: [Str] = ["Firebox", "Middle", "Top"]
+data Model { finished: Size = 0, begun: Report? = none, sent: List<Report> = [] }
 
-data Begun { chamber: Int, bundles: Int = 0, is_bent: Bool = false, note: Text = "" }
-data Model { finished: Size = 0, begun: Begun? = none, sent: List<Begun> = [] }
+fn Model.shown(self) -> Report { @begun else Report { chamber: min(@finished, 2) } }
 
-fn Model.shown(self) -> Begun { @begun else Begun { chamber: min(@finished, 2) } }
-
-fn enter(tab: BrowserTab, edit begun: Begun, entering: Entering) {
+fn Model.enter(edit self, entering: Entering) {
+  var begun = @shown()
   match entering {
-    :one_more => {
-      tab.click("One more")
-      begun.bundles += 1
-    }
-    :type_count => {
-      tab.type(css("#bundles"), "7")
-      begun.bundles = 7
-    }
-    :bent_cone => {
-      tab.click("Left: Bent")
-      begun.is_bent = true
-    }
-    :note => {
-      tab.type("Note", "Smoke")
-      begun.note = "Smoke"
-    }
+    :one_more => begun.bundles += 1
+    :type_count => begun.bundles = typed_count
+    :bent_cone => begun.is_bent = true
+    :note => begun.note += "x"
   }
+
+  @begun = begun
 }
 
 // The top chamber is left burning, so that its cones can still be chosen.
@@ -54,9 +42,8 @@ fn run(steps: [Step]) {
   for step in steps + [Step.send] {
     match step {
       :enter(entering) => {
-        var begun = model.shown()
-        enter(tab, edit begun, entering)
-        model.begun = begun
+        enter(tab, entering)
+        model.enter(entering)
       }
       :wander(absence, is_finished) => wander(
         village.bo,
@@ -71,7 +58,7 @@ fn run(steps: [Step]) {
         tab.click("Discard")
       }
       :send => if model.begun.take() is some(begun) {
-        tab.click(css("#check-in button.primary"))
+        press_check_in(tab)
         model.sent.push(begun)
       }
     }
@@ -80,20 +67,7 @@ fn run(steps: [Step]) {
     expect form_in(tab) == model.shown()
   }
 
-  lines = village.bo.send(Server.records.one(village.firing_id)).log.reversed()
-  expect lines
-      .filter(it => it.author == "bo")
-      .map(it => (it.chamber, it.bundles, it.left == :bent, it.note))
-    == model.sent.map(it => (some(Text(names[it.chamber])), it.bundles, it.is_bent, it.note))
-}
-
-fn form_in(tab: BrowserTab) -> Begun {
-  Begun {
-    chamber: names.find_where(name => tab.is_visible("Check in for {name}")) else panic("no form"),
-    bundles: tab.value(css("#bundles")).to_int() else panic("the count is a number"),
-    is_bent: tab.attribute("Left: Bent", "aria-pressed") == "true",
-    note: tab.value("Note"),
-  }
+  expect logged_by_bo(village) == model.sent
 }
 
 test "whatever a stoker enters is logged once, for the chamber that they began it in" (

@@ -4,55 +4,46 @@
 import test_tabs { BrowserTab, css }
 import server/scenarios { wait }
 import ./main { play }
-import ./records
+import ./test_helpers/check_in_form {
+  Entering, Report, enter, form_in, logged_by_bo, press_check_in, typed_count,
+}
 import ./test_helpers/village { Village, burning }
 import ./test_helpers/wandering { Absence, wander }
 
-type Entering = one_more | bent_cone | note
 type Fault = cut_off_after_saving | offline | replies_lost | requests_lost
-
 type Step = enter(Entering) | send(Fault?) | reconnect | wander(Absence) | finish_chamber
 
-const names: [Str] = ["Firebox", "Middle", "Top"]
-
-// What was taken for one chamber. Each note is one more letter, so that they can be added up.
+// What was taken for one chamber. `notes` counts their letters.
 data Taken { bundles: Int = 0, cones: Int = 0, notes: Int = 0 }
 
-fn form_in(tab: BrowserTab) -> Taken {
-  Taken {
-    bundles: tab.value(css("#bundles")).to_int() else panic("the count is a number"),
-    cones: if tab.attribute("Left: Bent", "aria-pressed") == "true" { 1 } else { 0 },
-    notes: tab.value("Note").size,
-  }
-}
-
 fn logged(village: Village) -> List<Taken> {
-  lines = village.bo.send(Server.records.one(village.firing_id)).log.filter(it => it.author == "bo")
-  names.map(name => {
-    here = lines.filter(it => it.chamber == name)
+  reports = logged_by_bo(village)
+  List.filled_by(3, chamber => {
+    here = reports.filter(it => it.chamber == chamber)
     Taken {
       bundles: here.sum(it => it.bundles),
-      cones: here.count(it => it.left == :bent),
+      cones: here.count(it => it.is_bent),
       notes: here.sum(it => it.note.size),
     }
   })
 }
 
-fn enter(tab: BrowserTab, edit taken: List<Taken>, entering: Entering) {
-  control = ["One more", "Left: Bent", "Note"][Int(entering)]
-  if tab.is_disabled(control) {
+fn enter_unless_locked(tab: BrowserTab, edit taken: List<Taken>, entering: Entering) {
+  if tab.is_disabled(entering.control) {
     expect tab.has_text(css("#check-in"), "can't take anything more")
     return
   }
 
-  chamber = names.find_where(name => tab.is_visible("Check in for {name}")) else panic("no form")
+  shown = form_in(tab)
+  edit here = taken[shown.chamber]
   match entering {
-    :one_more => taken[chamber].bundles += 1
-    :bent_cone => taken[chamber].cones += 1 - form_in(tab).cones
-    :note => taken[chamber].notes += 1
+    :one_more => here.bundles += 1
+    :type_count => here.bundles += typed_count - shown.bundles
+    :bent_cone => if not shown.is_bent { here.cones += 1 }
+    :note => here.notes += 1
   }
 
-  if entering is :note { tab.type(control, tab.value(control) + "x") } else { tab.click(control) }
+  enter(tab, entering)
 }
 
 fn send(tab: BrowserTab, fault: Fault?) {
@@ -65,7 +56,7 @@ fn send(tab: BrowserTab, fault: Fault?) {
     some(:requests_lost) => tab.set_network(:lost_request(1000), only: path, optional: true)
   }
 
-  tab.click(css("#check-in button.primary"))
+  press_check_in(tab)
   if fault == :cut_off_after_saving { tab.set_network(:offline) }
   wait(1m)
 }
@@ -85,7 +76,7 @@ fn run(steps: [Step]) {
   var finished: Size = 0, is_offline = false
   for step in steps {
     match step {
-      :enter(entering) => enter(tab, edit taken, entering)
+      :enter(entering) => enter_unless_locked(tab, edit taken, entering)
       :send(fault) => {
         say_if_saved(tab, village, earlier)
         if tab.is_enabled("One more") { earlier = logged(village) }
@@ -115,7 +106,8 @@ fn run(steps: [Step]) {
 
   // The form may have set one draft aside for another.
   for _ in 0..2 {
-    if form_in(tab) != Taken {} { send(tab, none) }
+    shown = form_in(tab)
+    if shown != Report { chamber: shown.chamber } { send(tab, none) }
     if tab.count("Continue here") > 0 { tab.click(css("#check-in button", text: "Continue here")) }
   }
 
@@ -127,6 +119,6 @@ test "whatever the form takes in an outage is logged once, for its chamber" (
   step: Step,
 ) with scenarios, test_tabs {
   set_time_limit(10m)
-  entering = Entering.all.map(it => Step.enter(it))
+  entering: List<Step> = [:enter(:one_more), :enter(:bent_cone), :enter(:note)]
   play(() => run([Step.enter(:one_more), :send(fault)] + entering + [step] + entering))
 }

@@ -2,6 +2,7 @@ import tasks
 import test_tabs { BrowserTab, css }
 import server/scenarios { move_clock, wait }
 import ./main { play, restart }
+import ./test_helpers/check_in_form { Entering, enter, press_check_in }
 import ./test_helpers/village { Village, burning, planned }
 
 test "a stoker checks in with wood, a cone and a note" with scenarios, test_tabs {
@@ -117,13 +118,7 @@ test "a check-in that's half made stays with its chamber when the board moves on
   play(() => {
     village = burning()
     tab = village.bo.open_tab("/")
-    match each(0..4) {
-      0 => tab.type(css("#bundles"), "1")
-      1 => tab.click("One more")
-      2 => tab.type("Note", "Nearly there")
-      else => tab.click("Left: Bent")
-    }
-
+    enter(tab, each(Entering.all))
     village.fire_chamber(0)
     wait(3s)
     expect tab.is_visible("Firebox is no longer burning. This check-in will still count for it.")
@@ -164,7 +159,7 @@ test "a count that Back brings up again is still for its own chamber" with scena
     move_clock(6m)
     tab.back()
     wait(2s)
-    tab.click(css("#check-in button.primary"))
+    press_check_in(tab)
     expect village.burned() == [7, 0, 0]
   })
 }
