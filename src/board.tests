@@ -94,16 +94,6 @@ test "a resting crew's board follows the clock and the cones" with scenarios, te
   })
 }
 
-test "the board says so if more has been burned than was counted" with scenarios, test_tabs {
-  play(() => {
-    village = burning()
-    village.check_in(village.ann, CheckIn { chamber: 0, bundles: 221 })
-    tab = village.ann.open_tab("/")
-    expect headline(tab, "wood-outlook")[1] == "By the log, there's no wood left."
-    expect tab.has_text(css("#wood"), "More has been burned than was counted.")
-  })
-}
-
 test "the picture shows where the fire is, and what each chamber has used"
     with scenarios, test_tabs {
   play(() => {

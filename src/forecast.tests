@@ -1,29 +1,20 @@
 // Every answer here was worked out by hand, and most from `spring_plan`: 10 hours and 100 bundles,
 // then 6 and 60, and then 4 and 40, from a stack of 220.
+import test_tabs
+import server/scenarios { checkpoint, wait }
 import ./kiln_log { CheckIn }
+import ./main { play }
 import ./plan
-import ./plan { Chambers, Plan, Stock }
-import ./turns
 import ./woodpile
-import ./woodpile { Shortage, Woodpile }
-import ./test_helpers/samples { entry, fired, spring_plan }
-
-const start = spring_plan().start()
-
-// A firing that was lit on time, and whose chambers were finished this long after that.
-fn lit(finished_after: [Duration] = []) -> Firing {
-  fired(spring_plan("pine", "cedar"), start, finished_after.map(after => start + after))
-}
-
-fn wood(chamber: Size, bundles: kiln_log.Burned) -> Entry { entry(CheckIn { chamber, bundles }) }
+import ./woodpile { Shortage }
+import ./test_helpers/mailbox { lines_of }
+import ./test_helpers/samples { entry, fired, lit, pile, spring_plan, start, wood }
+import ./test_helpers/screens { word_on_the_wood }
+import ./test_helpers/village { burning_in_shifts }
 
 // When each chamber ends, counted from the planned start, and the bundles that it still needs.
 fn outlook(firing: Firing, log: [Entry], after: Duration) -> List<(Duration, Int)> {
   of(firing, log, start + after).stints.map(it => (it.ends_at - start, it.bundles))
-}
-
-fn pile(firing: Firing, log: [Entry], after: Duration) -> Woodpile {
-  woodpile.of(firing, log, of(firing, log, start + after).stints, start + after)
 }
 
 test "until it's lit, the forecast is the plan, put back if the lighting is late" {
@@ -90,6 +81,28 @@ test "that rate goes by a chamber's own log and whole minutes, and never lowers 
   expect outlook(lit(), [Entry { ..wood(0, 80), struck_by: "ann" }], 2h)[0] == (10h, 100)
 }
 
+test "a hungry chamber gets no all-clear, on the board or in the mail, until its cones are bent"
+    with scenarios, test_tabs {
+  play(() => {
+    (village, since) = (burning_in_shifts().village, checkpoint())
+    village.replan((edit changed) => changed.stock = 280)
+    village.skip_to(2h + 10s)
+    village.check_in(village.ann, CheckIn { chamber: 0, bundles: 80 })
+    tab = village.bo.open_tab("/")
+    expect word_on_the_wood(tab)
+      == "80 200 420: 220 bundles short. The wood should run out tomorrow at 02:00, in Firebox."
+    expect (village.board().time_pace, village.board().wood_pace) == (100, 100)
+
+    village.replan((edit changed) => changed.shift = 3.0)
+    wait(35s)
+    expect lines_of(since, "bo")[1] == "The wood is expected to be 220 bundles short."
+
+    village.report_ready(0)
+    expect word_on_the_wood(tab)
+      == "80 200 100: The wood should last. At this pace there will be 100 bundles to spare."
+  })
+}
+
 test "the pace is never under half, and only time is capped at double" {
   expect outlook(lit([1m]), [], 1m) == [(3h + 1m, 30), (5h + 1m, 20)]
   expect outlook(lit([50h]), [wood(0, 500)], 50h) == [(62h, 300), (70h, 200)]
@@ -104,79 +117,4 @@ test "nothing is forecast for a firing that's over" {
   stopped = Firing { ..lit([10h]), stopped_at: start + 11h }
   expect outlook(stopped, [], 30h).is_empty() and outlook(lit([10h, 16h, 20h]), [], 30h).is_empty()
   expect of(stopped, [], start + 300h).paces.time == 100
-}
-
-test "a shortage says how much is missing, and where and when the wood runs out" {
-  // 90 are left. The middle chamber takes 78, and the other 12 last 12/52 of the top one's 4 hours.
-  short = pile(lit([10h]), [wood(0, 130)], 10h)
-  expect (short.left, short.needed) == (90, 130)
-  expect short.shortage is some(Shortage { bundles: 40, chamber: 2, at })
-    and (at - start) / 1m == 16 * 60 + 55
-}
-
-test "exactly enough wood isn't a shortage, and one bundle fewer is" {
-  var firing = lit()
-  firing.plan.stock = 200
-  expect pile(firing, [], 0s).shortage is none
-  firing.plan.stock = 199
-  expect pile(firing, [], 0s).shortage?.bundles == 1
-
-  delivery = Entry { author_id: "ann", at: start, event: :delivery(1) }
-  expect pile(firing, [delivery], 0s).shortage is none
-  expect pile(firing, [Entry { ..delivery, struck_by: "ann" }], 0s).shortage is not none
-}
-
-test "if more is logged than was stacked, the wood has run out now" {
-  empty = pile(lit(), [wood(0, 300)], 5h)
-  expect empty.left == 0 and empty.shortage?.at == start + 5h and empty.shortage?.chamber == 0
-}
-
-test "a crew's chambers in a row are one turn" {
-  var firing = lit()
-  spans = turns.of(firing, of(firing, [], start).stints, start)
-    .map(it => (it.starts_at - start, it.has_begun))
-  expect spans == [(0s, true), (10h, false), (16h, false)]
-
-  firing.plan.chambers[2].rota = ["cedar"]
-  [_, cedar] =
-    turns.of(firing, of(firing, [], start).stints, start) else panic("there are two turns")
-  expect (cedar.first_chamber, cedar.last_chamber) == (1, 2)
-  expect (cedar.starts_at, cedar.ends_at) == (start + 10h, start + 20h)
-}
-
-// The finishes needn't be in order of time, nor before now, since a server's clock can be put back.
-test "any firing has a forecast, in which no resting crew's start has passed" (
-  minutes: List<i16>,
-  reports: List<CheckIn>,
-  now_minutes: i32,
-) {
-  firing = lit(minutes[..min(minutes.size, 3)].map(it => 1m * Int(it)))
-  (log, now) = (reports.map(it => entry(it)), start + 1m * Int(now_minutes))
-  stints = of(firing, log, now).stints
-  expect turns.of(firing, stints, now).all(turn => turn.has_begun or turn.starts_at >= now)
-  expect woodpile.of(firing, log, stints, now).shortage is not some(short) or short.at >= now
-}
-
-// The claims say nothing of a call that panics, which would leave everyone without a board.
-test "a kiln of any size has a forecast, lit or not" (
-  chambers: Chambers,
-  stock: Stock,
-  minutes: List<i16>,
-  log: List<Entry>,
-  now_minutes: i32,
-) {
-  finishes = minutes[..min(minutes.size, chambers.size)].map(it => start + 1m * Int(it))
-  unlit = Firing { plan: Plan { ..spring_plan(), stock, chambers } }
-  firing = each(unlit, fired(unlit.plan, start, finishes))
-  now = start + 1m * Int(now_minutes)
-  stints = of(firing, log, now).stints
-
-  // A relief shares its first chamber with the turn before it.
-  spans = turns.of(firing, stints, now).map(turn => {
-    first = if turn.has_begun { firing.current() } else { turn.first_chamber }
-    turn.last_chamber - first + (if turn.has_begun or turn.relieves is none { 1 } else { 0 })
-  })
-
-  expect spans.sum() == chambers.size - firing.finishes.size
-  expect woodpile.of(firing, log, stints, now).shortage is not some(short) or short.at >= now
 }

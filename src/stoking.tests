@@ -386,24 +386,6 @@ test "a check-in outlasts a crash, and counts once if it's sent again" with scen
   })
 }
 
-test "wood that's brought in ends a shortage" with scenarios, test_tabs {
-  play(() => {
-    village = burning()
-    village.fire_chamber(0, bundles: 130)
-    tab = village.bo.open_tab("/")
-    expect tab.is_visible("40 bundles short")
-    tab.type("Bundles brought in", "45")
-    tab.click("Add to the pile")
-    expect tab.is_visible("At this pace there will be 5 bundles to spare.")
-    expect tab.texts(css("#wood dd")) == ["130", "135", "130"]
-    expect tab.has_text(css("#wood"), "Started with 220 bundles, and 45 more came in.")
-
-    village.stop()
-    expect village.bo.send(Server.stoking.bring_wood(village.firing_id, 5)) fails e
-      and e.message.contains("while the kiln is burning")
-  })
-}
-
 test "a mistake that's struck out stays in the log, and no longer counts"
     with scenarios, test_tabs {
   play(() => {

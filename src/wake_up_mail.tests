@@ -1,16 +1,16 @@
 import calls { Edit, Seen }
 import test_tabs
-import server/scenarios { Checkpoint, checkpoint, last_as_reply, set_peer, wait }
+import server/scenarios { Checkpoint, checkpoint, set_peer, wait }
 import ./crews
 import ./kiln_log { CheckIn }
 import ./main { play, restart }
 import ./people { id_of }
 import ./plan
-import ./test_helpers/mailbox { called_for_eleven, called_for_five, first_line, subjects }
+import ./planning
+import ./test_helpers/mailbox { called_for_eleven, called_for_five, first_line, lines_of, subjects }
 import ./test_helpers/village {
   Break, Shifts, Village, burning, burning_in_shifts, planned, saved_plan,
 }
-import ./planning
 
 fn give_firebox(village: Village, hours: plan.Hours) {
   village.replan((edit changed) => changed.chambers[0].hours = hours)
@@ -25,7 +25,7 @@ test "a resting stoker is called once, an hour before their turn" with scenarios
 
     village.skip_to(9h)
     expect subjects(since, "bo") == ["Cedar is needed today at 05:00"]
-    expect last_as_reply(since.outgoing_calls("MAIL bo@")).body.lines()[..2]
+    expect lines_of(since, "bo")[..2]
       == ["Middle should start today at 05:00.", "The wood is expected to be 55 bundles short."]
 
     restart()

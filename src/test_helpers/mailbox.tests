@@ -8,10 +8,12 @@ pub fn subjects(since: Checkpoint, name: Str) -> List<Text> {
   since.outgoing_calls("MAIL {name}@example.com").map(it => it.header("subject"))
 }
 
-// Of their latest mail.
-pub fn first_line(since: Checkpoint, name: Str) -> Text {
-  last_as_reply(since.outgoing_calls("MAIL {name}@")).body.lines()[0]
+// The lines of their latest mail.
+pub fn lines_of(since: Checkpoint, name: Str) -> List<Text> {
+  last_as_reply(since.outgoing_calls("MAIL {name}@")).body.lines().map(it => Text(it))
 }
+
+pub fn first_line(since: Checkpoint, name: Str) -> Text { lines_of(since, name)[0] }
 
 // Bo has been mailed at 04:00 for 05:00. The checkpoint is from after that.
 pub fn called_for_five() -> (Village, Checkpoint) {

@@ -1,8 +1,11 @@
 // The plan, and the plain firings and entries, that tests start from.
 import time
 import ../firing { Finish, Firing }
-import ../kiln_log { CheckIn, Entry }
+import ../forecast
+import ../kiln_log { Burned, CheckIn, Entry }
 import ../plan { Chamber, Plan, Rota }
+import ../woodpile
+import ../woodpile { Woodpile }
 
 // Scenes begin at 18:00 on Monday 1 March at the kiln. This is to be lit an hour later, and takes
 // 20 hours and 200 bundles.
@@ -33,4 +36,18 @@ pub fn fired(plan: Plan, lit_at: Moment, finished_at: [Moment] = []) -> Firing {
 
 pub fn entry(report: CheckIn) -> Entry {
   Entry { author_id: "ann", at: Moment.epoch(), event: :check_in(report) }
+}
+
+pub const start = spring_plan().start()
+
+// A firing that was lit on time, and whose chambers were finished this long after that.
+pub fn lit(finished_after: [Duration] = []) -> Firing {
+  fired(spring_plan("pine", "cedar"), start, finished_after.map(after => start + after))
+}
+
+pub fn wood(chamber: Size, bundles: Burned) -> Entry { entry(CheckIn { chamber, bundles }) }
+
+// The woodpile this long after the planned start.
+pub fn pile(firing: Firing, log: [Entry], after: Duration) -> Woodpile {
+  woodpile.of(firing, log, forecast.of(firing, log, start + after).stints, start + after)
 }
