@@ -9,7 +9,7 @@ import ../crews
 import ../kiln_log { Burned, CheckIn }
 import ../leading
 import ../people { id_of, invited }
-import ../plan { Plan }
+import ../plan { Hours, Plan }
 import ../planning
 import ../relieving
 import ../stoking
@@ -123,6 +123,10 @@ pub fn Village.replan(self, change: fn(edit Plan)) {
   var changed = copy seen
   change(edit changed)
   _ = @master.send(Server.planning.update(@firing_id, Edit.of(seen, changed)))
+}
+
+pub fn Village.give_firebox(self, hours: Hours) {
+  @replan((edit changed) => changed.chambers[0].hours = hours)
 }
 
 // The ways in which Bo can stop being someone who is called.
