@@ -197,18 +197,26 @@ test "a call still stands if its turn gains an earlier chamber that isn't yet ne
   })
 }
 
+type Ending = chamber_finished | firing_ended | given_away
+
 test "a turn that began on time, and lasts over 15 minutes, ends without a mail" with scenarios {
   play(() => {
     (village, since) = called_for_five()
     village.skip_to(10h)
     village.fire_chamber(0)
-    (ending, is_at_once) = each((0, true), (0, false), (1, true), (1, false), (2, false))
+    (ending, is_at_once) = each(
+      (Ending.chamber_finished, true),
+      (Ending.chamber_finished, false),
+      (Ending.firing_ended, true),
+      (Ending.firing_ended, false),
+      (Ending.given_away, false),
+    )
     if not is_at_once { wait(45s) }
     village.skip_to(10h + 16m)
     match ending {
-      0 => village.fire_chamber(1)
-      1 => village.stop()
-      else => give_middle_to_pine(village)
+      :chamber_finished => village.fire_chamber(1)
+      :firing_ended => village.stop()
+      :given_away => give_middle_to_pine(village)
     }
 
     expect subjects(since, "bo").is_empty()

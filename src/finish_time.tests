@@ -44,7 +44,7 @@ fn turn_starts(village: Village) -> List<Text> {
     .map(it => "{it.crew else "Nobody"} from {clock(it.starts_at)}")
 }
 
-test "the pace, the turns and the mail go by the time that's given, also after a restart"
+test "the pace, the turns and the mail go by a finish's given time, also after a restart"
     with scenarios {
   play(() => {
     (village, since) = (firebox_ready().village, checkpoint())
@@ -69,7 +69,7 @@ test "with no time given, the chamber finishes now" with scenarios {
   })
 }
 
-test "the time can be up to 3 hours ago by the clock's minutes, and only a master gives it"
+test "a finish's time can be up to 3 hours ago by the clock's minutes, and only a master gives it"
     with scenarios {
   play(() => {
     village = firebox_ready().village
@@ -85,7 +85,7 @@ test "the time can be up to 3 hours ago by the clock's minutes, and only a maste
   })
 }
 
-test "a time from before midnight is yesterday's, and a crew that stays on keeps its turn"
+test "a finish's time from before midnight is yesterday's, and a crew that stays on keeps its turn"
     with scenarios {
   play(() => {
     village = burning_in_shifts().village
@@ -172,7 +172,7 @@ test "a chamber can't finish at a time when its cones weren't both reported bent
   })
 }
 
-test "cones that were bent at that time have to be bent still" with scenarios {
+test "cones that were bent at a finish's given time have to be bent still" with scenarios {
   play(() => {
     village = firebox_ready().village
     village.skip_to(10h + 20m)
@@ -278,7 +278,7 @@ test "the record has each finish at its time, and says when a late one was enter
   })
 }
 
-test "a time that's refused stays in its field with the reason, until the question is closed"
+test "a refused finish time stays in its field with the reason, until the question is closed"
     with scenarios, test_tabs {
   play(() => {
     village = firebox_ready().village
@@ -299,7 +299,7 @@ test "a time that's refused stays in its field with the reason, until the questi
   })
 }
 
-test "a time that's half typed isn't taken for a blank" with scenarios, test_tabs {
+test "a finish's time that's half typed isn't taken for a blank" with scenarios, test_tabs {
   play(() => {
     tab = firebox_ready().village.master.open_tab("/")
     tab.click("Finish Firebox")
@@ -309,7 +309,8 @@ test "a time that's half typed isn't taken for a blank" with scenarios, test_tab
   })
 }
 
-test "the time outlasts the board's own changes, and a lost reply" with scenarios, test_tabs {
+test "a finish's typed time outlasts the board's own changes, and a lost reply"
+    with scenarios, test_tabs {
   play(() => {
     village = firebox_ready().village
     village.skip_to(10h + 40m)

@@ -17,7 +17,7 @@ fn outlook(firing: Firing, log: [Entry], after: Duration) -> List<(Duration, Int
   of(firing, log, start + after).stints.map(it => (it.ends_at - start, it.bundles))
 }
 
-test "until it's lit, the forecast is the plan, put back if the lighting is late" {
+test "until the kiln is lit, the forecast is the plan, put back if the lighting is late" {
   unlit = Firing { plan: spring_plan() }
   expect outlook(unlit, [], -5h) == [(10h, 100), (16h, 60), (20h, 40)]
   expect outlook(unlit, [], 3h) == [(13h, 100), (19h, 60), (23h, 40)]
@@ -72,7 +72,7 @@ test "after its first hour, a chamber needs wood at the rate that its log shows"
   expect pile(firing, [wood(0, 20)], 1h).shortage is some(Shortage { bundles: 20, chamber: 2, .. })
 }
 
-test "that rate goes by a chamber's own log and whole minutes, and never lowers its need" {
+test "a chamber's own rate goes by its own log and whole minutes, and never lowers its need" {
   // 31 bundles in 61 whole minutes, with 298 to go, come to 151.4.
   expect outlook(lit([10h]), [wood(0, 100), wood(1, 31)], 11h + 90s)[0] == (16h, 152)
   expect outlook(lit([10h]), [wood(0, 100), wood(1, 31)], 10h + 59m)[0] == (16h, 51)

@@ -69,7 +69,8 @@ fn run(actions: [Action]) {
   }
 }
 
-// This is the ticket's rule, for an hour's notice. `own` has Cedar's turns that are left.
+// These are NOTES.md's rules for the mail, at an hour's notice. `own` has Cedar's turns that are
+// left.
 fn expected_mail(edit belief: Belief, own: [Turn], now: Moment) -> List<Text> {
   was = replace(edit belief, :resting)
   if own.first() is some(next) and next.has_begun {
@@ -121,7 +122,7 @@ type Minutes = Int where 0 <= it <= 100
 type Ending = handed_back | taken_off_the_rota | firing_ended
 
 // Bo has been mailed for 23:00, and `delay` counts from 22:10.
-test "whenever a turn begins and however it ends, he's told to rest just if it was cut short" (
+test "however a turn begins and ends, a stoker is told to rest just if it was cut short" (
   delay: Minutes,
   length: Minutes,
   ending: Ending,

@@ -165,7 +165,8 @@ test "the server agrees with a plain list of entries" (actions: Actions) with sc
   play(() => run(actions))
 }
 
-test "the latest look and the latest firing are so, though the clock was put back" with scenarios {
+test "the last look at a cone and the last firing count, though the clock was put back"
+    with scenarios {
   play(() => run([
     :both_bent,
     :put_clock_back,
@@ -181,13 +182,13 @@ test "the latest look and the latest firing are so, though the clock was put bac
   ]))
 }
 
-test "the server agrees with it to the top of the hill, and after" with scenarios {
+test "the server agrees with a plain list to the top of the hill, and after" with scenarios {
   one_chamber: List<Action> = [:bring_wood(:bo, 9), :both_bent, :finish(:ann, 0), :finish_burning]
   late: List<Action> = [:check_in(:bo, 1, 4, none, none), :strike_out(:master, 0), :finish_burning]
   play(() => run(one_chamber + one_chamber + one_chamber + one_chamber + late))
 }
 
-test "the server agrees with it on wood that nobody logged" with scenarios {
+test "the server agrees with a plain list on wood that nobody logged" with scenarios {
   one_chamber: List<Action> = [:burn_on(150), :both_bent, :put_clock_back, :finish_burning]
   late: List<Action> = [
     :strike_out(:ann, 1),

@@ -9,7 +9,7 @@ import ./waking { Waking }
 import ./test_helpers/mailbox { first_line }
 import ./test_helpers/village { Break, Shifts, burning, burning_in_shifts }
 
-// Whoever has been told this of Cedar, once for each mail.
+// Whoever has been told that this crew hasn't taken over, once for each mail.
 fn told(since: Checkpoint, crew: Str = "Cedar") -> List<Text> {
   wait(45s)
   ["ann", "bo", "cy", "deputy", "di", "master"].flat_map(name => {
@@ -57,24 +57,27 @@ test "whoever is shut out, or wants no mail, isn't told of an overdue relief" wi
   })
 }
 
-test "an overdue mail waits for the relay, and isn't sent once it's no longer so" with scenarios {
+type Meanwhile = restarted | taken_over | chamber_finished | cones_bent | firing_ended
+
+test "an overdue mail waits for the relay, and isn't sent once the relief is no longer overdue"
+    with scenarios {
   play(() => {
     (village, since) = (burning_in_shifts().village, checkpoint())
     set_peer("smtp", :down)
     village.skip_to(4h + 15m)
     wait(45s)
-    meanwhile = each(0..5)
+    meanwhile = each(Meanwhile.all)
     match meanwhile {
-      0 => restart()
-      1 => village.hand_over(village.bo, village.cedar)
-      2 => village.fire_chamber(0)
-      3 => village.report_ready(0)
-      else => village.stop()
+      :restarted => restart()
+      :taken_over => village.hand_over(village.bo, village.cedar)
+      :chamber_finished => village.fire_chamber(0)
+      :cones_bent => village.report_ready(0)
+      :firing_ended => village.stop()
     }
 
     set_peer("smtp", :ok)
     wait(5m)
-    expect told(since).size == if meanwhile == 0 { 3 } else { 0 }
+    expect told(since).size == if meanwhile is :restarted { 3 } else { 0 }
   })
 }
 
@@ -115,7 +118,7 @@ test "a rota of one has no relief, and one that's due as a chamber starts is lat
   })
 }
 
-test "nobody is told while both cones are bent, and then only once if one is taken back"
+test "no relief is reported while both cones are bent, and only once if one is taken back"
     with scenarios {
   play(() => {
     (village, since) = (burning_in_shifts().village, checkpoint())

@@ -77,7 +77,7 @@ test "invitations as a master last just until a master who has joined loses thei
   play(() => run(changes))
 }
 
-test "that goes for a disabled invitation too, and for a master who was made one later"
+test "a disabled invitation as a master is demoted too, whenever a master loses their power"
     with scenarios {
   play(() => run([
     (:cy, :set_disabled(true)),

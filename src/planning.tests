@@ -409,7 +409,7 @@ fn first_row(tab: BrowserTab) -> List<Text> {
     + tab.texts(css("[aria-label='Rota for chamber 1'] .muted"))
 }
 
-test "that's so even if another master changed the chamber before finishing it" (
+test "a finished chamber shows its plan, even if another master changed it before finishing it" (
   change: RowChange,
   is_away: Bool,
 ) with scenarios, test_tabs {

@@ -84,7 +84,7 @@ test "a call for a relief that's no longer expected is taken back" with scenario
   })
 }
 
-test "another turn of the crew's doesn't stand in for that relief, however soon it is"
+test "a crew's next turn, however soon, doesn't stand in for a relief that's no longer expected"
     with scenarios {
   play(() => {
     shifts = burning_in_shifts()

@@ -1,4 +1,4 @@
-// Runs generated firings with rotas, on the server and on a plain model of the ticket's words,
+// Runs generated firings with rotas, on the server and on a plain model of NOTES.md's rules,
 // which steps through the firing a minute at a time. The mail is checked for what would do harm.
 import server/scenarios { TestClient, checkpoint, move_clock, wait }
 import ../share/kiln_time { clock, minute }
@@ -259,7 +259,8 @@ test "the turns, the record and the mail follow the rotas, however a firing goes
   play(() => run(actions))
 }
 
-test "they do so through late reliefs, changed rotas and every chamber" with scenarios {
+test "the turns and the mail follow the rotas through late reliefs and changed rotas"
+    with scenarios {
   one_chamber: List<Action> = [
     :pass(80),
     :restart,
@@ -277,7 +278,8 @@ test "they do so through late reliefs, changed rotas and every chamber" with sce
   play(() => run(one_chamber + one_chamber + one_chamber))
 }
 
-test "they do so while the cones bend and are taken back" with scenarios {
+test "the turns and the mail follow the rotas while the cones bend and are taken back"
+    with scenarios {
   play(() => run([
     :pass(50),
     :cones(true),
@@ -292,7 +294,9 @@ test "they do so while the cones bend and are taken back" with scenarios {
   ]))
 }
 
-test "they do so when the master gives each chamber's time" (minutes_ago: [u8; 3]) with scenarios {
+test "the turns and the mail follow the rotas when the master gives each finish's time" (
+  minutes_ago: [u8; 3],
+) with scenarios {
   set_time_limit(5m)
   actions = minutes_ago.flat_map(ago => {
     one_chamber: List<Action> = [

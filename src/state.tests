@@ -106,19 +106,29 @@ fn after_a_handover(ago: Duration) -> (State, Firing) {
 
 fn given(ago: Duration) -> Finish { Finish { ..word, at: word.at - ago, entered_at: word.at } }
 
+type WrongFinish =
+  | over_3_hours_ago
+  | in_the_future
+  | given_with_no_entry
+  | entered_in_the_past
+  | before_the_cones_bent
+  | before_the_chamber_started
+  | before_the_turn_began
+
 test "a finish is now, or at a time in the last 3 hours when it was possible" {
   var (before, firing) = after_a_handover(3h + 30m)
   expect broken_by_saving("master", before, firing.finished(given(each(0s, 3h)))) == ""
 
   var wrong = given(1h)
-  match each(0..7) {
-    0 => wrong = given(3h + 1s)
-    1 => wrong = given(-1m)
-    2 => wrong.entered_at = none
-    3 => wrong.entered_at = wrong.at
-    4 => _ = before.log.update(("1", "a"), report => { report.at = word.at - 59m })
-    5 => firing.finishes[0].at = word.at - 59m
-    else => firing = after_a_handover(59m).1
+  match each(WrongFinish.all) {
+    :over_3_hours_ago => wrong = given(3h + 1s)
+    :in_the_future => wrong = given(-1m)
+    :given_with_no_entry => wrong.entered_at = none
+    :entered_in_the_past => wrong.entered_at = wrong.at
+    :before_the_cones_bent =>
+      _ = before.log.update(("1", "a"), report => { report.at = word.at - 59m })
+    :before_the_chamber_started => firing.finishes[0].at = word.at - 59m
+    :before_the_turn_began => firing = after_a_handover(59m).1
   }
 
   before.firings.put("1", firing)
@@ -151,16 +161,18 @@ test "only a master declares a count right, for a finished chamber of a burning 
     .contains("replanned")
 }
 
+type Rewrite = finished_chambers_wood | chambers_swapped | chamber_removed | lit_later
+
 test "what has been fired isn't replanned or deleted" {
   var firing = after_finishing(1)
   firing.plan.chambers[1].bundles = 70
   expect broken_by_saving("master", midway(), firing) == ""
 
-  match each(0..4) {
-    0 => firing.plan.chambers[0].bundles = 70
-    1 => firing.plan.chambers.swap(1, 2)
-    2 => firing.plan.chambers.truncate(2)
-    else => firing = fired(spring_plan(), Moment.epoch() + 1h, [word.at])
+  match each(Rewrite.all) {
+    :finished_chambers_wood => firing.plan.chambers[0].bundles = 70
+    :chambers_swapped => firing.plan.chambers.swap(1, 2)
+    :chamber_removed => firing.plan.chambers.truncate(2)
+    :lit_later => firing = fired(spring_plan(), Moment.epoch() + 1h, [word.at])
   }
 
   expect broken_by_saving("master", midway(), firing).contains("replanned")
@@ -198,19 +210,27 @@ test "a crew that has worked a turn stays" {
   expect broken("master", before, state => state.crews.remove("oak")) == ""
 }
 
+type WrongStart =
+  | old_turns_time
+  | old_turns_crew
+  | new_turn_later
+  | new_turn_in_a_lower_chamber
+  | old_turn_removed
+  | two_new_turns
+
 test "a turn begins here and now, one at a time, and is never rewritten" {
   (before, firing) = with_rota(["cedar"])
   changed = firing.replanned(spring_plan("pine", "oak"), word.at)
   expect broken_by_saving("master", before, changed) == ""
 
   var starts = copy changed.starts
-  match each(0..6) {
-    0 => starts[1].at += 1s
-    1 => starts[1].crew_id = "pine"
-    2 => starts[2].at += 1s
-    3 => starts[2].chamber = 0
-    4 => _ = starts.remove(1)
-    else => starts.push(coming_on("oak"))
+  match each(WrongStart.all) {
+    :old_turns_time => starts[1].at += 1s
+    :old_turns_crew => starts[1].crew_id = "pine"
+    :new_turn_later => starts[2].at += 1s
+    :new_turn_in_a_lower_chamber => starts[2].chamber = 0
+    :old_turn_removed => _ = starts.remove(1)
+    :two_new_turns => starts.push(coming_on("oak"))
   }
 
   expect broken_by_saving("master", before, Firing { ..changed, starts }).contains("rewritten")
@@ -242,15 +262,17 @@ test "a stoker only changes a firing by taking over as its relief" {
   }
 }
 
+type WrongHandover = in_anothers_name | to_the_same_crew | with_a_change_of_plan
+
 test "a handover is in the presser's name, to another crew, and changes nothing else" {
   var (before, firing) = with_rota(["pine", "cedar"])
   before.crew_of.put("bo", "cedar")
   by = each("master", "bo")
   var changed = firing.handed_over("cedar", by, word.at)
-  match each(0..3) {
-    0 => changed.starts[1].by = "di"
-    1 => changed.starts[1].crew_id = "pine"
-    else => changed.plan.stock = 1
+  match each(WrongHandover.all) {
+    :in_anothers_name => changed.starts[1].by = "di"
+    :to_the_same_crew => changed.starts[1].crew_id = "pine"
+    :with_a_change_of_plan => changed.plan.stock = 1
   }
 
   expect broken_by_saving(by, before, changed)

@@ -287,6 +287,8 @@ const more_wood_and_cones: [Str] = [
   "One more", "One more", "One more", "One more", "Left: Bent", "Right: Bent",
 ]
 
+type WhileCutOff = waits | presses_again | reloads
+
 test "wood and cones are refused while a check-in waits for its reply, and taken after"
     with scenarios, test_tabs {
   play(() => {
@@ -294,10 +296,10 @@ test "wood and cones are refused while a check-in waits for its reply, and taken
     tab = cut_off_after_five(village)
     expect more_wood_and_cones.all(it => tab.is_disabled(it)) and tab.is_disabled(css("#bundles"))
     expect tab.has_text(css("#check-in"), "can't take anything more")
-    match each(0..3) {
-      0 => {}
-      1 => tab.click("Check in for Firebox")
-      else => tab.reload()
+    match each(WhileCutOff.all) {
+      :waits => {}
+      :presses_again => tab.click("Check in for Firebox")
+      :reloads => tab.reload()
     }
 
     tab.set_network(:ok)

@@ -204,7 +204,8 @@ test "a count that changes while the master decides isn't declared right"
   })
 }
 
-test "a question that's open as the real count comes in is withdrawn" with scenarios, test_tabs {
+test "the question whether a count is right is withdrawn when the real count comes in"
+    with scenarios, test_tabs {
   play(() => {
     village = short_of_wood()
     village.skip_to(10h + 10s)
