@@ -41,6 +41,20 @@ test "before the lighting, each crew sees its planned start in the kiln's time"
   })
 }
 
+test "while the lighting is late, the board says so, and forecasts from now"
+    with scenarios, test_tabs {
+  play(() => {
+    village = planned()
+    village.skip_to(2h)
+    tab = village.bo.open_tab("/")
+    expect tab.is_visible(
+      "It was to be lit today at 19:00. Until it is, the forecast starts from now."
+    )
+    expect headline(tab, "my-turn")[1] == "Middle should start tomorrow at 07:00."
+    expect tab.has_text(css("#turns"), "The firing should end tomorrow at 17:00.")
+  })
+}
+
 test "a slow and hungry firebox puts the crews back, and warns of a shortage"
     with scenarios, test_tabs {
   play(() => {

@@ -6,8 +6,10 @@ import ./main { play, restart }
 import ./people { id_of }
 import ./plan
 import ./planning
-import ./test_helpers/mailbox { called_for_five, first_line, subjects }
-import ./test_helpers/village { Break, Village, burning, planned, saved_plan }
+import ./test_helpers/mailbox { called_for_five, first_line, subjects, subjects_so_far }
+import ./test_helpers/village {
+  Break, Village, burning, burning_in_shifts, choose_notice, planned, saved_plan,
+}
 
 test "a turn that begins over 30 minutes off its time gets one more mail" with scenarios {
   set_time_limit(2m)
@@ -112,6 +114,28 @@ test "a crew whose turn is put well back can rest, and is called again" with sce
     village.skip_to(14h)
     village.fire_chamber(0)
     expect subjects(since, "bo").size == 2
+  })
+}
+
+test "each stoker's own notice decides when they're called, and when they can rest" with scenarios {
+  play(() => {
+    (village, since) = (burning_in_shifts().village, checkpoint())
+    choose_notice(village.bo, :half_hour)
+    village.skip_to(3h)
+    expect subjects(since, "di") == ["Cedar is needed today at 23:00"]
+    village.skip_to(3h + 29m)
+    expect subjects(since, "bo").is_empty()
+    village.skip_to(3h + 30m)
+    expect subjects(since, "bo") == ["Cedar is needed today at 23:00"]
+
+    // Bo's call stands while his turn is within 90 minutes. It's put back to 00:00, then to 00:06.
+    later = checkpoint()
+    village.skip_to(3h + 31m)
+    village.replan((edit changed) => changed.shift = 5.0)
+    expect subjects(later, "bo").is_empty() and subjects_so_far(later, "di").is_empty()
+    village.skip_to(3h + 32m)
+    village.replan((edit changed) => changed.shift = 5.1)
+    expect subjects(later, "bo") == ["Cedar can rest"] and subjects(later, "di").is_empty()
   })
 }
 

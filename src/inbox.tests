@@ -6,7 +6,7 @@ import ./kiln_log { CheckIn }
 import ./main { play, restart }
 import ./plan { Hours }
 import ./turns { Turn }
-import ./test_helpers/mailbox { called_for_eleven }
+import ./test_helpers/mailbox { called_for_eleven, subjects_so_far }
 import ./test_helpers/village { Shifts, Village, burning }
 
 type Position = Size where it <= 2
@@ -63,7 +63,7 @@ fn run(actions: [Action]) {
     take_action(village, action)
     wait(35s)
     board = village.board()
-    subjects = since.outgoing_calls("MAIL bo@").map(it => it.header("subject"))
+    subjects = subjects_so_far(since, "bo")
     own = board.turns.map(it => it.turn).filter(it => it.crew_id == village.cedar)
     expect subjects == expected_mail(edit belief, own, board.now)
   }
@@ -148,7 +148,7 @@ test "however a turn begins and ends, a stoker is told to rest just if it was cu
     wait(5m)
     is_on_time = (delay - 50).abs() <= 30
     is_cut_short = length <= 15 or if is_on_time { delay + length < 50 } else { is_relay_down }
-    subjects = since.outgoing_calls("MAIL bo@").map(it => it.header("subject"))
+    subjects = subjects_so_far(since, "bo")
     is_told = is_cut_short and not did_bo_press
     expect subjects.count(it => it == "Cedar can rest") == if is_told { 1 } else { 0 }
     expect not is_told or subjects.last() == "Cedar can rest"

@@ -5,9 +5,8 @@ import ./kiln_log { CheckIn }
 import ./main { play, restart }
 import ./people
 import ./people { id_of, invited }
-import ./waking { Waking }
-import ./test_helpers/mailbox { first_line }
-import ./test_helpers/village { Break, Shifts, burning, burning_in_shifts }
+import ./test_helpers/mailbox { called_for_eleven, first_line }
+import ./test_helpers/village { Break, burning, burning_in_shifts, choose_notice }
 
 // Whoever has been told that this crew hasn't taken over, once for each mail.
 fn told(since: Checkpoint, crew: Str = "Cedar") -> List<Text> {
@@ -48,8 +47,7 @@ test "whoever is shut out, or wants no mail, isn't told of an overdue relief" wi
     village = burning_in_shifts().village
     (master, (_, deputy_id)) = (copy village.master, invited("deputy", :master))
     _ = master.send(Server.people.set_disabled(deputy_id, true))
-    seen = master.send(Server.waking.mine())
-    _ = master.send(Server.waking.update(Edit.of(seen, Waking { ..seen, notice: :not_at_all })))
+    choose_notice(master, :not_at_all)
     village.set_break(each(Break.all), is_on: true)
     since = checkpoint()
     village.skip_to(4h + 15m)
@@ -141,5 +139,35 @@ test "a relief that a change of plan makes overdue is reported at once" with sce
     expect told(since).is_empty()
     village.replan((edit changed) => changed.chambers[0].rota = [village.pine, village.cedar])
     expect told(since) == ["bo", "di", "master"]
+  })
+}
+
+test "renaming a crew mails nobody, and its overdue relief is reported by the new name"
+    with scenarios {
+  play(() => {
+    (village, since) = called_for_eleven()
+    _ = village.master.send(Server.crews.rename(village.cedar, Edit.of("Cedar", "Plum")))
+    wait(45s)
+    village.skip_to(4h + 14m)
+    wait(45s)
+    expect since.outgoing_calls("MAIL").is_empty()
+    village.skip_to(4h + 15m)
+    expect told(since, "Plum") == ["bo", "di", "master"] and since.outgoing_calls("MAIL").size == 3
+  })
+}
+
+test "an overdue mail that the relay refuses for good is logged, and isn't sent later"
+    with scenarios {
+  play(() => {
+    (village, since) = called_for_eleven()
+    set_peer("smtp", :status(550))
+    village.skip_to(4h + 15m)
+    wait(5m)
+    expect since.log_lines().count(it => it.contains("gave up on a wake-up mail")) == 3
+
+    set_peer("smtp", :ok)
+    after_refusals = checkpoint()
+    wait(10m)
+    expect after_refusals.outgoing_calls("MAIL").is_empty()
   })
 }

@@ -307,6 +307,41 @@ test "a rota that was left unsaved doesn't quietly undo another master's"
   })
 }
 
+test "a crew that's removed while it's in an unsaved rota has to be taken out before saving"
+    with scenarios, test_tabs {
+  play(() => {
+    village = burning_in_shifts().village
+    elm = village.master.send(Server.crews.add("Elm"))
+    tab = village.master.open_tab("/plan")
+    add_crew(tab, "Elm", 3)
+    tab.type("Bundles for chamber 3", "45")
+    village.master.send(Server.crews.remove(elm))
+    scenarios.wait(3s)
+    expect tab.texts(css("[aria-label='Rota for chamber 3'] .name")) == ["Pine", "A removed crew"]
+    tab.click("Save the plan")
+    expect tab.is_visible("One of those crews has been removed. Choose another.")
+
+    tab.click("Take A removed crew out of chamber 3")
+    tab.click("Save the plan")
+    top = saved_plan(village.master).chambers[2]
+    expect top.rota == [village.pine] and top.bundles == 45
+  })
+}
+
+test "the form offers no seventh crew for a rota" with scenarios, test_tabs {
+  play(() => {
+    master = signed_in("master")
+    ids = List.filled_by(7, i => master.send(Server.crews.add("Crew {i}")))
+    var draft = spring_plan()
+    draft.chambers[0].rota = ids[..6].list()
+    draft.chambers[1].rota = ids[..5].list()
+    _ = master.send(Server.planning.create(draft))
+    tab = master.open_tab("/plan")
+    expect not tab.is_visible("Add a crew to chamber 1")
+      and tab.is_visible("Add a crew to chamber 2")
+  })
+}
+
 test "the server refuses a crew twice, seven crews, and a shift that's too short or long"
     with scenarios {
   play(() => {

@@ -50,6 +50,21 @@ test "the record sets each chamber against its plan, and outlasts a restart"
   })
 }
 
+test "a search of the record's log finds a word in a note" with scenarios, test_tabs {
+  play(() => {
+    village = burning_in_shifts().village
+    village.check_in(village.ann, CheckIn { chamber: 0, bundles: 5, note: "Black smoke" })
+    village.check_in(village.bo, CheckIn { chamber: 0, bundles: 7 })
+    village.bo.send(Server.stoking.bring_wood(village.firing_id, 30))
+    tab = village.bo.open_tab("/records/{village.firing_id}")
+    expect rows(tab, "#log", 5).size == 3
+    tab.type(css("#log input[type=search]"), "smoke")
+    wait(1s)
+    expect rows(tab, "#log", 5)
+      == ["Mon 1 Mar, 19:00 | ann | Firebox | Burned 5 bundles. “Black smoke” | "]
+  })
+}
+
 test "a crew that's taken out of the rota keeps its turn in the record, and can't be removed"
     with scenarios, test_tabs {
   play(() => {

@@ -9,6 +9,7 @@ import ./main { play, restart }
 import ./plan { Hours, Shift }
 import ./records
 import ./relieving
+import ./test_helpers/mailbox { subjects_so_far }
 import ./test_helpers/village { Shifts, burning_in_shifts }
 
 type Crew = pine | cedar | oak
@@ -231,7 +232,7 @@ fn run(actions: [Action]) {
     expect board.turns.map(it => (crew_named(it.crew), minute(it.turn.starts_at)))
       == if model.burning < 3 { model.expected(board) } else { [] }
 
-    to_bo = since.outgoing_calls("MAIL bo@").map(it => it.header("subject"))
+    to_bo = subjects_so_far(since, "bo")
     check_calls(edit belief, to_bo.filter(it => not it.contains("taken over")), was, model, board)
     if model.burning > 0 {
       expect board.chambers[model.burning - 1].ends_at.map(it => minute(it)) == model.started

@@ -1,13 +1,16 @@
 // The first mail that calls someone for a turn: who gets it, and when. What may follow it is in
 // changed_calls.tests and short_turns.tests, and a relief's call is in relief_calls.tests.
 import test_tabs
-import server/scenarios { checkpoint, set_peer, wait }
+import server/scenarios { anonymous, checkpoint, set_peer, wait }
+import ./account { mailed_code }
+import ./crews
 import ./kiln_log { CheckIn }
 import ./main { play, restart }
 import ./people { id_of }
 import ./plan
+import ./reset
 import ./test_helpers/mailbox { lines_of, subjects }
-import ./test_helpers/village { Break, burning, planned }
+import ./test_helpers/village { Break, burning, burning_in_shifts, planned }
 
 test "a resting stoker is called once, an hour before their turn" with scenarios {
   play(() => {
@@ -133,6 +136,29 @@ test "a stoker chooses how much notice they get" with scenarios, test_tabs {
     tab.type("Email me", "2 hours before")
     tab.click("Save how to wake me")
     expect subjects(since, "bo") == ["Cedar is needed today at 06:30"]
+  })
+}
+
+test "someone who is invited is called before they accept, unless that's withdrawn" with scenarios {
+  play(() => {
+    (village, before_inviting) = (burning_in_shifts().village, checkpoint())
+    master = village.master
+    for name in ["eve", "fay"] {
+      master.send(Server.people.invite(name, "{name}@example.com", :stoker))
+      master.send(Server.crews.assign(id_of(master, name), village.cedar))
+    }
+
+    code = mailed_code("fay", before_inviting)
+    master.send(Server.people.withdraw(id_of(master, "fay")))
+    expect anonymous().send(Server.reset.set_password(code, "a-password")) fails e
+      and e.kind is :invalid
+    cedar = master.send(Server.crews.roster()).crews.first_where(it => it.name == "Cedar")
+    expect cedar?.stokers.map(it => it.name) == ["bo", "di", "eve"]
+
+    since = checkpoint()
+    village.skip_to(3h)
+    expect subjects(since, "eve") == ["Cedar is needed today at 23:00"]
+    expect subjects(since, "fay").is_empty()
   })
 }
 

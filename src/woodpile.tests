@@ -1,13 +1,13 @@
 // What's left of the wood, and whether it will last. The answers were worked out by hand, from
 // `spring_plan`'s stack of 220.
-import test_tabs { css }
-import server/scenarios
+import test_tabs { BrowserTab, css }
+import server/scenarios { wait }
 import ./kiln_log { CheckIn }
 import ./main { play }
 import ./stoking
 import ./test_helpers/samples { lit, pile, start, wood }
 import ./test_helpers/screens { headline }
-import ./test_helpers/village { burning }
+import ./test_helpers/village { burning, burning_in_shifts }
 
 test "a shortage says how much is missing, and where and when the wood runs out" {
   // 90 are left. The middle chamber takes 78, and the other 12 last 12/52 of the top one's 4 hours.
@@ -41,6 +41,30 @@ test "the board says so if more has been burned than was counted" with scenarios
     tab = village.ann.open_tab("/")
     expect headline(tab, "wood-outlook")[1] == "By the log, there's no wood left."
     expect tab.has_text(css("#wood"), "More has been burned than was counted.")
+  })
+}
+
+// The bundles that are left, and whether the board warns of a miscount.
+fn left_and_warning(tab: BrowserTab) -> (Text, Bool) {
+  wait(3s)
+  (
+    tab.texts(css("#wood dd"))[1],
+    tab.has_text(css("#wood"), "More has been burned than was counted."),
+  )
+}
+
+test "a delivery first makes up for wood that was burned beyond the stack"
+    with scenarios, test_tabs {
+  play(() => {
+    village = burning_in_shifts().village
+    village.check_in(village.ann, CheckIn { chamber: 0, bundles: 230 })
+    village.bo.send(Server.stoking.bring_wood(village.firing_id, 6))
+    tab = village.bo.open_tab("/")
+    expect left_and_warning(tab) == ("0", true)
+    village.bo.send(Server.stoking.bring_wood(village.firing_id, 24))
+    expect left_and_warning(tab) == ("20", false)
+    village.bo.send(Server.stoking.strike_out(village.firing_id, village.board().recent[0].id))
+    expect left_and_warning(tab) == ("0", true)
   })
 }
 

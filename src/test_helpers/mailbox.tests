@@ -5,6 +5,10 @@ import ./village { Shifts, Village, burning, burning_in_shifts }
 // The subjects of the mail that they've had, once the server has had time to send what's due.
 pub fn subjects(since: Checkpoint, name: Str) -> List<Text> {
   wait(45s)
+  subjects_so_far(since, name)
+}
+
+pub fn subjects_so_far(since: Checkpoint, name: Str) -> List<Text> {
   since.outgoing_calls("MAIL {name}@example.com").map(it => it.header("subject"))
 }
 

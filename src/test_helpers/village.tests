@@ -13,6 +13,7 @@ import ../plan { Hours, Plan }
 import ../planning
 import ../relieving
 import ../stoking
+import ../wake_up { Notice }
 import ../waking { Waking }
 import ./samples { spring_plan }
 
@@ -129,6 +130,11 @@ pub fn Village.give_firebox(self, hours: Hours) {
   @replan((edit changed) => changed.chambers[0].hours = hours)
 }
 
+pub fn choose_notice(who: TestClient, notice: Notice) {
+  seen = who.send(Server.waking.mine())
+  _ = who.send(Server.waking.update(Edit.of(seen, Waking { ..seen, notice })))
+}
+
 // The ways in which Bo can stop being someone who is called.
 pub type Break = disabled | made_newcomer | out_of_the_crew | asked_for_no_mail
 
@@ -139,10 +145,6 @@ pub fn Village.set_break(self, kind: Break, is_on: Bool) {
     :made_newcomer =>
       _ = @master.send(Server.people.set_role(id, if is_on { :newcomer } else { :stoker }))
     :out_of_the_crew => @master.send(Server.crews.assign(id, if is_on { none } else { @cedar }))
-    :asked_for_no_mail => {
-      seen = @bo.send(Server.waking.mine())
-      changed = Waking { ..seen, notice: if is_on { :not_at_all } else { :one_hour } }
-      _ = @bo.send(Server.waking.update(Edit.of(seen, changed)))
-    }
+    :asked_for_no_mail => choose_notice(@bo, if is_on { :not_at_all } else { :one_hour })
   }
 }
