@@ -61,5 +61,5 @@ test "an older firing that's burning has the same crew on and starts ahead, and 
   )
 
   step = wake_up.next_step(note, note.fate(firing, left, crew_id), "1", turn, :one_hour, now)
-  expect step == wake_up.Step { note: wake_up.note_for("1", turn) }
+  expect step == wake_up.Step { note: wake_up.Call { firing_id: "1", turn }.noted(turn.starts_at) }
 }

@@ -1,4 +1,9 @@
 // When a resting stoker is called to the kiln, and when they're told that the call has changed.
+//
+// A call is due when their turn is near. Once its mail has gone, `Call.noted` makes a note of it.
+// At each later look, `WakeUp.fate` finds its turn again, and `next_step` brings the note up to
+// date and says whether more mail is due. The note lasts until the turn is over, or another mail
+// has gone.
 import server/store
 import ../share/kiln_time { minute }
 import ./firing { Firing }
@@ -12,11 +17,12 @@ pub table Notice | label: Str          | lead: Duration? {
   not_at_all     | "Don't email me"    | none
 }
 
-// What someone's last mail leaves them waiting for. `begun` is for a turn whose start needs no more
-// mail, and has the minute that the last one gave, or the moment that it went if it said "now".
-// It's broken from when the call no longer stands until they've been told. Only an older release
-// saved `settled`, which has no time.
-pub type Promise = start_at(Moment) | begun(come_at: Moment) | settled | broken
+// What someone's last mail leaves them waiting for.
+pub type Promise =
+  | start_at(Moment)        // Their turn is to begin then, and they're told if it's well off that.
+  | begun(come_at: Moment)  // Its start needs no more mail. They were asked to come at this time.
+  | settled                 // Only an older release saved this. See `WakeUp.with_a_time`.
+  | broken                  // The call no longer stands, and they have yet to be told.
 
 // The turn that someone was last mailed for, as it was last seen. This is saved once the mail has
 // gone. A note that an older release saved has no number.
@@ -48,7 +54,37 @@ const leeway_minutes = 30
 // If a turn is over within this time, they may not have reached the kiln yet.
 const brief_minutes = 15
 
-// `turn` is their crew's current or next one, in the firing that `firing_id` names.
+// ## The call
+
+// The step for someone who has no call to follow up. `turn` is their crew's current or next one.
+pub fn first_step(turn: Turn?, notice: Notice, now: Moment) -> Step {
+  Step { mail: if turn is some(next) and is_near(next, notice, now) { :needed } else { none } }
+}
+
+fn is_near(turn: Turn, notice: Notice, now: Moment, extra: Duration = 0s) -> Bool {
+  notice.lead is some(lead) and (turn.has_begun or turn.starts_at <= now + lead + extra)
+}
+
+// The turn that a mail calls someone for.
+pub data Call { firing_id: Text, turn: Turn }
+
+// A "needed now" asks them to come as it goes, which may be well after the turn began.
+pub fn Call.noted(self, sent_at: Moment) -> WakeUp {
+  claim is_note_of(result, self, sent_at)
+
+  WakeUp {
+    firing_id: @firing_id,
+    first_chamber: @turn.first_chamber,
+    promise: if @turn.has_begun { :begun(sent_at) } else { :start_at(@turn.starts_at) },
+    number: @turn.number,
+    place: @turn.place,
+  }
+}
+
+// ## Following it up
+
+// `turn` is their crew's current or next one, in the firing that `firing_id` names. What's proved
+// of this is in `next_step_keeps_the_rules`.
 pub fn next_step(
   last: WakeUp?,
   fate: Fate,
@@ -57,111 +93,68 @@ pub fn next_step(
   notice: Notice,
   now: Moment,
 ) -> Step {
-  spec is_due = is_within(turn, notice, now, 0s)
-  spec ended = ended_turn(last, fate, firing_id, turn)
-  spec has_fallen = last is some(called)
-    and (no_longer_stands(called, fate, notice, now)
-      or (ended is some(own) and was_cut_short(called, own)))
-  spec was_called = last is some(called)
-    and turn is some(next)
-    and fate is :same(own)
-    and called.firing_id == firing_id
-    and own.number == next.number
-    and not has_fallen
-    and not began_off_time(called, fate)
-
-  // They're called exactly when their turn is within their notice, and no mail holds good for it.
-  claim (result.mail == :needed) == (is_due and not was_called)
-
-  // They're told to rest exactly when their call no longer stands, and no fresh one is due.
-  claim (result.mail == :can_rest) == (has_fallen and not is_due and notice is not :not_at_all)
-
-  // Until it has begun, a call is remembered with the time that it gave, or as one to take back.
-  claim if notice is not :not_at_all and last is some(called) {
-    if has_fallen {
-      result.note?.promise == :broken
-    } else if called.promise is :start_at(_) and is_ahead(fate) {
-      result.note?.promise == called.promise
-    }
-  }
-
-  // Once it has begun, it's forgotten exactly when it's over. Until then, it stays as it was if
-  // they have yet to be told that it began off its time.
-  claim if notice is not :not_at_all and not has_fallen and not is_ahead(fate) {
-    if was_called {
-      result.note?.promise is some(:begun(_))
-    } else if fate is :same(_) and ended is none {
-      result.note?.promise == last?.promise
-    } else {
-      result.note is none
-    }
-  }
-
-  // A call that stands is remembered for its turn as that now is, wherever it has drifted.
-  claim if not has_fallen and result.note is some(note) and fate is :same(own) {
-    note.firing_id == last?.firing_id
-      and (note.first_chamber, note.place) == (own.first_chamber, own.place)
-      and note.number == own.number
-  }
-
-  // Whatever the rules above should be, a crew that's needed never counts as called on the strength
-  // of a mail about some other turn.
-  claim if is_due and turn is some(next) and result.mail != :needed {
-    last?.firing_id == firing_id and fate is :same(own) and own.number == next.number
-  }
-
-  // Nor is anyone left waiting for a time whose turn has ended. Unless they're due another mail,
-  // that time isn't forgotten before it comes.
-  claim if time_given(last) is some(told) and notice is not :not_at_all and result.mail is none {
-    if ended is some(own) {
-      minute(own.ends_at) >= minute(told)
-    } else {
-      minute(now) >= minute(told) or time_given(result.note).map(it => minute(it)) == minute(told)
-    }
-  }
-
-  // Nor is anyone sent to bed while their crew is stoking, or with no call to take back.
-  claim if result.mail == :can_rest { last is not none and turn?.has_begun != true }
-
   if notice is :not_at_all { return Step {} }
-  is_for_turn = fate is :same(own) and turn?.number == own.number and last?.firing_id == firing_id
-  note = last?.reviewed(fate, is_for_turn, notice, now)
-  is_broken = note?.promise == :broken
+
+  // Whether their last mail was for `turn`.
+  is_current = fate is :same(own) and turn?.number == own.number and last?.firing_id == firing_id
+  note = last?.with_a_time(fate)?.reviewed(fate, is_current, notice, now)
+    else return first_step(turn, notice, now)
+  is_broken = note.promise is :broken
   if turn is some(next) and is_near(next, notice, now) {
-    is_off_time = fate is :same(own) and note?.promise.is_missed_by(own) == true
-    is_called = is_for_turn and note is not none and not is_broken and not is_off_time
+    is_off_time = fate is :same(own) and note.promise.is_missed_by(own)
+    is_called = is_current and not is_broken and not is_off_time
     return Step { note, mail: if is_called { none } else { :needed } }
   }
 
   Step { note, mail: if is_broken { :can_rest } else { none } }
 }
 
-// This is none once there's nothing to remember. `is_current` says that it's for the crew's current
-// or next turn.
+// The note as it should be now, or none once there's nothing to follow up.
 fn WakeUp.reviewed(self, fate: Fate, is_current: Bool, notice: Notice, now: Moment) -> WakeUp? {
-  broken = WakeUp { ..self, promise: :broken }
-  match (@promise, fate) {
-    (:start_at(_), :gone) | (:broken, _) => broken
-    (:begun(come_at), :gone) if now < come_at => broken
-    (_, :gone) => none
-    (_, :same(own)) if own.has_begun and not is_current => {
-      if @promise.is_cut_short(own) { broken } else { none }
-    }
-    (:start_at(told), :same(own)) if own.has_begun and not @promise.is_missed_by(own) => {
-      @following(own, :begun(told.round_down(1m)))
-    }
-    (_, :same(own) | :joined_to(own)) if not is_still_wanted(own, notice, now) => broken
+  // Only a mail replaces a call that's broken, whatever becomes of its turn.
+  if @promise is :broken { return self }
 
-    // A note that an older release saved may have no time, so the forecast stands in for it.
-    (:settled, :same(own)) => note_for(@firing_id, own)
-    (:settled, :joined_to(own)) => WakeUp { ..self, promise: :start_at(own.starts_at) }
-    (_, :same(own)) => @following(own, @promise)
-    (_, :joined_to(_)) => self
+  match fate {
+    :same(own) => @following(own, is_current, notice, now)
+    :joined_to(own) => if is_still_wanted(own, notice, now) { self } else { @broken() }
+    :gone => if @promise.is_still_awaited(now) { @broken() } else { none }
   }
 }
 
-fn WakeUp.following(self, turn: Turn, promise: Promise) -> WakeUp {
-  WakeUp { ..note_for(@firing_id, turn), promise }
+// Their turn is first ahead, then under way, and then over.
+fn WakeUp.following(self, turn: Turn, is_current: Bool, notice: Notice, now: Moment) -> WakeUp? {
+  if not turn.has_begun {
+    if is_still_wanted(turn, notice, now) { @moved_to(turn, @promise) } else { @broken() }
+  } else if is_current {
+    @moved_to(turn, @promise.once_begun(turn))
+  } else {
+    if @promise.is_cut_short(turn) { @broken() } else { none }
+  }
+}
+
+fn WakeUp.moved_to(self, turn: Turn, promise: Promise) -> WakeUp {
+  WakeUp {
+    ..self,
+    first_chamber: turn.first_chamber,
+    promise,
+    number: turn.number,
+    place: turn.place,
+  }
+}
+
+fn WakeUp.broken(self) -> WakeUp { WakeUp { ..self, promise: :broken } }
+
+pub fn is_still_wanted(turn: Turn?, notice: Notice, now: Moment) -> Bool {
+  claim result == is_within(turn, notice, now, 1h)
+
+  turn is some(next) and is_near(next, notice, now, extra: slack)
+}
+
+// If the turn began on time, they come when they were told to, and the mail gave no seconds.
+// Otherwise the promise stays as it is, until their "needed now" has gone.
+fn Promise.once_begun(self, turn: Turn) -> Promise {
+  :start_at(told) = self else return self
+  if @is_missed_by(turn) { self } else { :begun(told.round_down(1m)) }
 }
 
 // The turn began well off the time that they were given, so they're owed a "needed now".
@@ -176,25 +169,22 @@ fn Promise.is_cut_short(self, turn: Turn) -> Bool {
   match self {
     :start_at(told) => minute(turn.ends_at) < minute(told) or @is_missed_by(turn)
     :begun(come_at) => turn.ends_at < come_at
-    :settled | :broken => false
+    else => false
   }
 }
 
-// What's remembered of a mail that calls someone for this turn.
-pub fn note_for(firing_id: Str, turn: Turn) -> WakeUp {
-  WakeUp {
-    firing_id,
-    first_chamber: turn.first_chamber,
-    promise: if turn.has_begun { :begun(turn.starts_at) } else { :start_at(turn.starts_at) },
-    number: turn.number,
-    place: turn.place,
+// Whether they may still be coming for a turn that's gone. One that has begun is only gone if
+// they've been moved to another crew. If their time has passed by then, they're taken to be at the
+// kiln, and need no mail.
+fn Promise.is_still_awaited(self, now: Moment) -> Bool {
+  match self {
+    :start_at(_) => true
+    :begun(come_at) => now < come_at
+    else => false
   }
 }
 
-// A "needed now" may have been held up on its way, so it counts from when it has gone.
-pub fn WakeUp.sent_at(self, at: Moment) -> WakeUp {
-  if @promise is :begun(_) { WakeUp { ..self, promise: :begun(at) } } else { self }
-}
+// ## Finding its turn again
 
 // `all` has the firing's turns, worked and expected, and `crew_id` is the person's crew.
 pub fn WakeUp.fate(self, firing: Firing, all: [Turn], crew_id: Str) -> Fate {
@@ -254,17 +244,110 @@ fn WakeUp.is_for(self, turn: Turn, firing: Firing) -> Bool {
   on_the_way.all(it => it.keeps_on(turn.crew_id)) and on_the_way.any(it => it.rota.size > 1)
 }
 
-pub fn is_still_wanted(turn: Turn?, notice: Notice, now: Moment) -> Bool {
-  claim result == is_within(turn, notice, now, 1h)
+// ## An older release's notes
 
-  turn is some(next) and is_near(next, notice, now, extra: slack)
-}
+// A `settled` note has no time, so its turn's start stands in for one. If that turn is gone, the
+// note is dropped. Either way, `reviewed` never sees one.
+fn WakeUp.with_a_time(self, fate: Fate) -> WakeUp? {
+  if @promise is not :settled { return self }
+  promise: Promise = match fate {
+    :same(own) => if own.has_begun { :begun(own.starts_at) } else { :start_at(own.starts_at) }
+    :joined_to(own) => :start_at(own.starts_at)
+    :gone => return none
+  }
 
-pub fn is_near(turn: Turn, notice: Notice, now: Moment, extra: Duration = 0s) -> Bool {
-  notice.lead is some(lead) and (turn.has_begun or turn.starts_at <= now + lead + extra)
+  WakeUp { ..self, promise }
 }
 
 // ## What's proved
+
+pub proof fn next_step_keeps_the_rules(
+  last: WakeUp?,
+  fate: Fate,
+  firing_id: Text?,
+  turn: Turn?,
+  notice: Notice,
+  now: Moment,
+) {
+  spec step = next_step(last, fate, firing_id, turn, notice, now)
+  spec is_due = is_within(turn, notice, now, 0s)
+  spec ended = ended_turn(last, fate, firing_id, turn)
+  spec has_fallen = last is some(called)
+    and (no_longer_stands(called, fate, notice, now)
+      or (ended is some(own) and was_cut_short(called, own)))
+  spec was_called = last is some(called)
+    and turn is some(next)
+    and fate is :same(own)
+    and called.firing_id == firing_id
+    and own.number == next.number
+    and not has_fallen
+    and not began_off_time(called, fate)
+
+  // They're called exactly when their turn is within their notice, and no mail holds good for it.
+  claim (step.mail == :needed) == (is_due and not was_called)
+
+  // They're told to rest exactly when their call no longer stands, and no fresh one is due.
+  claim (step.mail == :can_rest) == (has_fallen and not is_due and notice is not :not_at_all)
+
+  // Until it has begun, a call is remembered with the time that it gave, or as one to take back.
+  claim if notice is not :not_at_all and last is some(called) {
+    if has_fallen {
+      step.note?.promise == :broken
+    } else if called.promise is :start_at(_) and is_ahead(fate) {
+      step.note?.promise == called.promise
+    }
+  }
+
+  // Once it has begun, it's forgotten exactly when it's over. Until then, it stays as it was if
+  // they have yet to be told that it began off its time.
+  claim if notice is not :not_at_all and not has_fallen and not is_ahead(fate) {
+    if was_called {
+      step.note?.promise is some(:begun(_))
+    } else if fate is :same(_) and ended is none {
+      step.note?.promise == last?.promise
+    } else {
+      step.note is none
+    }
+  }
+
+  // A call that stands is remembered for its turn as that now is, wherever it has drifted.
+  claim if not has_fallen and step.note is some(note) and fate is :same(own) {
+    note.firing_id == last?.firing_id
+      and (note.first_chamber, note.place) == (own.first_chamber, own.place)
+      and note.number == own.number
+  }
+
+  // Whatever the rules above should be, a crew that's needed never counts as called on the strength
+  // of a mail about some other turn.
+  claim if is_due and turn is some(next) and step.mail != :needed {
+    last?.firing_id == firing_id and fate is :same(own) and own.number == next.number
+  }
+
+  // Nor is anyone left waiting for a time whose turn has ended. Unless they're due another mail,
+  // that time isn't forgotten before it comes.
+  claim if time_given(last) is some(told) and notice is not :not_at_all and step.mail is none {
+    if ended is some(own) {
+      minute(own.ends_at) >= minute(told)
+    } else {
+      minute(now) >= minute(told) or time_given(step.note).map(it => minute(it)) == minute(told)
+    }
+  }
+
+  // Nor is anyone sent to bed while their crew is stoking, or with no call to take back.
+  claim if step.mail == :can_rest { last is not none and turn?.has_begun != true }
+}
+
+// What's remembered is the turn that the mail was for, and when it asked them to come.
+spec fn is_note_of(note: WakeUp, call: Call, sent_at: Moment) -> Bool {
+  note.firing_id == call.firing_id
+    and (note.first_chamber, note.place) == (call.turn.first_chamber, call.turn.place)
+    and note.number == call.turn.number
+    and if call.turn.has_begun {
+      note.promise == :begun(sent_at)
+    } else {
+      note.promise == :start_at(call.turn.starts_at)
+    }
+}
 
 pub spec fn is_within(turn: Turn?, notice: Notice, now: Moment, extra: Duration) -> Bool {
   next = turn else return false

@@ -19,7 +19,7 @@ import ./state { State, database }
 import ./turns
 import ./turns { Turn }
 import ./wake_up
-import ./wake_up { Fate, Step, WakeUp }
+import ./wake_up { Call, Fate, Step, WakeUp }
 import ./woodpile
 import ./woodpile { Woodpile }
 
@@ -186,8 +186,8 @@ fn Outlook.turn_of(self, crew_id: Str) -> Turn? {
   @turns.first_where(it => it.crew_id == crew_id)
 }
 
-// `note` is what to remember once it has gone.
-data Letter { subject: Text, text: Text, note: WakeUp? }
+// `call` is what to remember once it has gone, and is none if it says to rest.
+data Letter { subject: Text, text: Text, call: Call? }
 
 fn letter_for(db: State, user_id: Str, now: Moment) -> Letter? {
   // A call that has fallen is taken back, unless a fresh one is due.
@@ -219,7 +219,7 @@ fn letter_for(db: State, user_id: Str, now: Moment) -> Letter? {
   Letter {
     subject: "{crew} can rest",
     text: "{ahead}\nThe last call no longer stands.",
-    note: none,
+    call: none,
   }
 }
 
@@ -233,7 +233,7 @@ fn call_letter(db: State, user_id: Str, now: Moment) -> Letter? {
       and not has_taken_over(db, user_id, crew_id) {
     result is some(letter)
       and says_so(letter, crew, turn, outlook.wood, now)
-      and notes_the_turn(letter, outlook.firing_id, turn)
+      and letter.call == Call { firing_id: outlook.firing_id, turn }
   } else {
     result is none
   }
@@ -253,7 +253,7 @@ fn call_letter(db: State, user_id: Str, now: Moment) -> Letter? {
   Letter {
     subject: "{crew} is needed {start}",
     text: "{why_needed(db, outlook.firing, turn, now)}\n{wood}",
-    note: wake_up.note_for(outlook.firing_id, turn),
+    call: Call { firing_id: outlook.firing_id, turn },
   }
 }
 
@@ -311,7 +311,7 @@ pub fn deliver(member: Member, subject: Str, text: Str) {
 fn undeliverable(reason: error.Error) { Log.line("gave up on a wake-up mail: {reason}") }
 
 fn note_as_sent(edit db: State, edit tx: Tx, user_id: Text, sent: Letter?) {
-  if sent is some(letter) { save_note(edit db, user_id, letter.note?.sent_at(tx.now)) }
+  if sent is some(letter) { save_note(edit db, user_id, letter.call?.noted(tx.now)) }
 }
 
 // ## What's proved
@@ -363,7 +363,7 @@ spec fn has_taken_over(db: State, user_id: Str, crew_id: Str) -> Bool {
 
 // It begins with the crew's next start, or word that it has none. The call is then forgotten.
 spec fn says_to_rest(letter: Letter, crew: Str, next: Turn?, now: Moment) -> Bool {
-  letter.subject == "{crew} can rest" and letter.note is none and match next {
+  letter.subject == "{crew} can rest" and letter.call is none and match next {
     some(turn) => letter.text.starts_with(
       "{crew}'s next turn should start {wording.when(turn.starts_at, now)}."
     )
@@ -384,17 +384,4 @@ spec fn says_so(letter: Letter, crew: Str, turn: Turn, wood: Woodpile, now: Mome
       letter.text.ends_with("\nThe wood is expected to be {wording.bundles(short.bundles)} short.")
     none => letter.text.ends_with("\nThe wood should last.")
   }
-}
-
-// What's remembered is the turn that the letter is for, and the start that it gives.
-spec fn notes_the_turn(letter: Letter, firing_id: Str, turn: Turn) -> Bool {
-  letter.note is some(note)
-    and note.firing_id == firing_id
-    and (note.first_chamber, note.place) == (turn.first_chamber, turn.place)
-    and note.number == turn.number
-    and if turn.has_begun {
-      note.promise == :begun(turn.starts_at)
-    } else {
-      note.promise == :start_at(turn.starts_at)
-    }
 }
