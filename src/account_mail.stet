@@ -8,6 +8,7 @@ import server/jobs
 import server/mail
 import server/members
 import server/password_reset
+import ./mail_relay
 import ./mail_settings { Mailer }
 
 // Keeps someone from waiting for a mail that can't come.
@@ -25,14 +26,8 @@ pub fn send_codes<D: email_codes.Database>(database: D) {
 
 // If this fails, it's called again later.
 fn send_code(mailer: Mailer, address: smtp.Address, code: Str) {
-  message = smtp.Mail {
-    sender: smtp.Mailbox { name: "", address: mailer.sender },
-    to: [smtp.Mailbox { name: "", address }],
-    subject: "Your code to join",
-    text: "{code}\n\nEnter that code within an hour. {closing}",
-  }
-
-  with mail.Transport = mailer.relay { jobs.require_sent(mail.try_send("", message)) }
+  text = "{code}\n\nEnter that code within an hour. {closing}"
+  jobs.require_sent(mail_relay.try_send(mailer, address, "Your code to join", text))
 }
 
 // Sends the links to choose a password until the server stops.

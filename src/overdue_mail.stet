@@ -8,11 +8,11 @@ import server/rules
 import server/saved_state { Tx }
 import ../share/wording
 import ./access
+import ./mail_relay
 import ./overdue
 import ./overdue { Awaited }
 import ./roles { Role }
 import ./state { State, database }
-import ./wake_up_mail
 
 // A job holds only a user's id, so a mail that's held up until the relief has come isn't sent.
 data OverdueMails {}
@@ -103,7 +103,7 @@ fn alarm_at(db: State, now: Moment) -> Alarm? {
 
 // Returns what the mail was about, if there was one to send.
 fn send(user_id: Str) -> Awaited? {
-  claim before wake_up_mail.deliver(to, subject, _) {
+  claim before mail_relay.deliver(to, subject, _) {
     last alarm_at(_, _) returned some(alarm)
       and subject == alarm.subject
       and last is_to_be_told(_, to, alarm.about) returned true
@@ -112,7 +112,7 @@ fn send(user_id: Str) -> Awaited? {
   (member, db) = (try database.members().get(user_id), database.state())
   alarm = try alarm_at(db, Clock.now())
   if not is_to_be_told(db, member, alarm.about) { return none }
-  wake_up_mail.deliver(member, alarm.subject, alarm.text)
+  mail_relay.deliver(member, alarm.subject, alarm.text)
   alarm.about
 }
 

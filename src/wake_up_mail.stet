@@ -1,7 +1,5 @@
 // Watches the forecast, and emails each resting stoker when their turn is near, or their call has
 // changed. This acts for nobody, so it reads the tables itself.
-import error
-import smtp
 import tasks
 import server/backend
 import server/jobs
@@ -14,7 +12,7 @@ import ./access
 import ./firing { Firing }
 import ./forecast
 import ./kiln_log { Entry }
-import ./mail_settings
+import ./mail_relay
 import ./state { State, database }
 import ./turns
 import ./turns { Turn }
@@ -286,29 +284,9 @@ fn send(user_id: Str) -> Letter? {
   member = try database.members().get(user_id)
   if not access.can_stoke(member) { return none }
   letter = try letter_for(database.state(), user_id, Clock.now())
-  deliver(member, letter.subject, letter.text)
+  mail_relay.deliver(member, letter.subject, letter.text)
   letter
 }
-
-// This fails if the mail should be tried again.
-pub fn deliver(member: Member, subject: Str, text: Str) {
-  address = smtp.Address.parse_international(member.name)
-    else return undeliverable(error.other("a member's address can't be mailed"))
-  mailer = mail_settings.mailer()
-  message = smtp.Mail {
-    sender: smtp.Mailbox { name: "", address: mailer.sender },
-    to: [smtp.Mailbox { name: "", address }],
-    subject,
-    text: "{text}\n\nTimes may move. The board has the latest:\n{mail_settings.site_url()}\n",
-  }
-
-  verdict = with mail.Transport = mailer.relay { mail.try_send("", message) }
-  if verdict is :give_up(reason, _) { return undeliverable(reason) }
-  jobs.require_sent(verdict)
-}
-
-// This counts as sent, or else it would stay due, and be refused again every 30 seconds.
-fn undeliverable(reason: error.Error) { Log.line("gave up on a wake-up mail: {reason}") }
 
 fn note_as_sent(edit db: State, edit tx: Tx, user_id: Text, sent: Letter?) {
   if sent is some(letter) { save_note(edit db, user_id, letter.call?.noted(tx.now)) }
