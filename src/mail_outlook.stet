@@ -25,10 +25,16 @@ pub fn outlook_at(db: State, now: Moment) -> Outlook? {
     none => result is none
   }
 
+  claim if result is some(outlook) { has_one_saved_start(outlook.turns, outlook.firing) }
+
   (firing_id, firing) = try db.latest_firing()
   log = db.log_of(firing_id)
   stints = forecast.of(firing, log, now).stints
   left = turns.of(firing, stints, now)
+  prove every i in 0..left.size { left[i].number == left[0].number + i } by {
+    turns.are_numbered(left, firing, stints, now, i)
+  }
+
   var ended = turns.worked(firing, now)
   if firing.stage() is :burning { _ = ended.pop() }
   Outlook {
@@ -38,14 +44,6 @@ pub fn outlook_at(db: State, now: Moment) -> Outlook? {
     all_turns: ended + left,
     wood: woodpile.of(firing, log, stints, now),
   }
-}
-
-// They pressed for the handover that brought this crew on, so they know that it's needed.
-pub fn Outlook.was_pressed_by(self, user_id: Str, crew_id: Str) -> Bool {
-  @firing.stage() is :burning
-    and @firing.starts.last() is some(on)
-    and on.by == user_id
-    and on.crew_id == crew_id
 }
 
 pub fn Outlook.turn_of(self, crew_id: Str) -> Turn? {
@@ -78,4 +76,14 @@ spec fn is_right(
         ..saved.starts.size - if saved.stage() is :burning { 1 } else { 0 }
       ] + outlook.turns
     and woodpile.is_right(outlook.wood, saved, log, stints, now)
+}
+
+// Of the turns that are left, just the one that's under way has a saved start, which is the last.
+// So nobody counts as having pressed for any other.
+spec fn has_one_saved_start(left: [Turn], firing: Firing) -> Bool {
+  on = firing.starts.last() else return true
+  first = left.first() else return not firing.is_open()
+  firing.is_open()
+    and (first.number, first.crew_id) == (firing.starts.size - 1, on.crew_id)
+    and every i in 1..left.size { left[i].number >= firing.starts.size }
 }

@@ -190,6 +190,16 @@ proof fn reach(turns: [Turn], firing: Firing, stints: [Stint], now: Moment, i: S
   }
 }
 
+// Their numbers count up from the first's.
+pub proof fn are_numbered(turns: [Turn], firing: Firing, stints: [Stint], now: Moment, i: Size) {
+  require are_right(turns, firing, stints, now) and forecast.climbs_from(firing.current(), stints)
+  require i < turns.size
+
+  claim turns[i].number == turns[0].number + i
+
+  if i > 0 { are_numbered(turns, firing, stints, now, i - 1) }
+}
+
 // With one crew to each chamber there are no reliefs, whatever the shift. A turn starts with its
 // first chamber, ends with its last, and runs on until the crew changes.
 pub proof fn go_by_chambers_alone(turns: [Turn], firing: Firing, stints: [Stint], now: Moment) {

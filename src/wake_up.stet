@@ -65,6 +65,11 @@ fn is_near(turn: Turn, notice: Notice, now: Moment, extra: Duration = 0s) -> Boo
   notice.lead is some(lead) and (turn.has_begun or turn.starts_at <= now + lead + extra)
 }
 
+// Whoever pressed for the handover that began a turn knows of it, and gets no mail about it.
+pub fn has_pressed_for(user_id: Str, turn: Turn, firing: Firing) -> Bool {
+  firing.starts.get(turn.number)?.by == user_id
+}
+
 // The turn that a mail calls someone for.
 pub data Call { firing_id: Text, turn: Turn }
 

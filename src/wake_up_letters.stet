@@ -18,7 +18,7 @@ pub fn letter_for(db: State, user_id: Str, now: Moment) -> Letter? {
       and db.crews.row(crew_id) is some(crew)
       and db.notice_for(user_id) is not :not_at_all {
     next = outlook_at(db, now)?.turn_of(crew_id)
-    if wake_up_steps.step_in_crew(db, user_id, crew_id, now).mail == :can_rest {
+    if wake_up_steps.spec_step_for_stoker(db, user_id, crew_id, now).mail == :can_rest {
       result is some(letter) and says_to_rest(letter, crew, next, now)
     } else {
       result == call_letter(db, user_id, now)
@@ -29,7 +29,7 @@ pub fn letter_for(db: State, user_id: Str, now: Moment) -> Letter? {
 
   // The call may have fallen since the watch last looked.
   (outlook, crew_id) = (outlook_at(db, now), try db.crew_of.get(user_id))
-  if wake_up_steps.stokers_step(db, outlook, user_id, now).mail != :can_rest {
+  if wake_up_steps.step_for_stoker(db, outlook, user_id, now).mail != :can_rest {
     return call_letter(db, user_id, now)
   }
 
@@ -64,7 +64,7 @@ fn call_letter(db: State, user_id: Str, now: Moment) -> Letter? {
   (outlook, crew_id) = (try outlook_at(db, now), try db.crew_of.get(user_id))
   turn = try outlook.turn_of(crew_id)
   if not wake_up.is_still_wanted(turn, db.notice_for(user_id), now) { return none }
-  if outlook.was_pressed_by(user_id, crew_id) { return none }
+  if wake_up.has_pressed_for(user_id, turn, outlook.firing) { return none }
 
   crew = try db.crew_name(crew_id)
   wood = match outlook.wood.shortage {

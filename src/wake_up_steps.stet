@@ -5,45 +5,59 @@ import ./mail_outlook { Outlook, outlook_at }
 import ./state { State }
 import ./turns
 import ./wake_up
-import ./wake_up { Fate, Step, WakeUp }
+import ./wake_up { Fate, Step, WakeUp, has_pressed_for }
 
 pub fn steps_due(db: State, accounts: Members, now: Moment) -> List<(Text, Step)> {
   // Nobody is passed over, and nobody else is called.
   claim every user_id: Text {
-    step = step_for(db, accounts, user_id, now)
+    step = spec_step_for_anyone(db, accounts, user_id, now)
     step == Step { note: db.wake_ups.row(user_id) } or any due in result { due == (user_id, step) }
   }
 
-  claim every due in result { due.1 == step_for(db, accounts, due.0, now) }
+  claim every due in result { due.1 == spec_step_for_anyone(db, accounts, due.0, now) }
 
   outlook = outlook_at(db, now)
   people_to_watch(db).filter_map(user_id => {
-    step = step_of(db, accounts, outlook, user_id, now)
+    step = step_for_anyone(db, accounts, outlook, user_id, now)
     if step == Step { note: db.wake_ups.get(user_id) } { none } else { (user_id, step) }
   })
 }
 
 // Someone who can't be mailed isn't remembered as called.
-fn step_of(db: State, accounts: Members, outlook: Outlook?, user_id: Text, now: Moment) -> Step {
+fn step_for_anyone(
+  db: State,
+  accounts: Members,
+  outlook: Outlook?,
+  user_id: Text,
+  now: Moment,
+) -> Step {
   member = accounts.get(user_id) else return Step {}
-  if access.can_stoke(member) { stokers_step(db, outlook, user_id, now) } else { Step {} }
+  if access.can_stoke(member) { step_for_stoker(db, outlook, user_id, now) } else { Step {} }
 }
 
-// Nor is whoever pressed for a turn, whether that's under way or already over.
-pub fn stokers_step(db: State, outlook: Outlook?, user_id: Str, now: Moment) -> Step {
+// This takes it that they can be mailed.
+pub fn step_for_stoker(db: State, outlook: Outlook?, user_id: Str, now: Moment) -> Step {
   crew_id = db.crew_of.get(user_id) else return Step {}
-  if outlook?.was_pressed_by(user_id, crew_id) == true { return Step {} }
+  (turn, notice) = (outlook?.turn_of(crew_id), db.notice_for(user_id))
 
-  var last = db.wake_ups.get(user_id)
-  (fate, turn) = (fate_of(last, db, outlook, crew_id, now), outlook?.turn_of(crew_id))
-  if who_pressed(db, last, fate) == user_id { last = none }
-  wake_up.next_step(last, fate, outlook?.firing_id, turn, db.notice_for(user_id), now)
-}
+  // They've taken over themselves, so they need no call, and nor does any have to be taken back.
+  if outlook is some(latest)
+      and turn is some(next)
+      and has_pressed_for(user_id, next, latest.firing) {
+    return Step {}
+  }
 
-// Who pressed for the handover that began the turn of this mail, if one did.
-fn who_pressed(db: State, last: WakeUp?, fate: Fate) -> Text? {
-  (some(called), :same(own)) = (last, fate) else return none
-  db.firings.get(called.firing_id)?.starts.get(own.number)?.by
+  last = db.wake_ups.get(user_id)
+  fate = fate_of(last, db, outlook, crew_id, now)
+
+  // They did so for the turn of their last mail, so that isn't followed up, however it ended.
+  if (last, fate) is (some(called), :same(own))
+      and db.firings.get(called.firing_id) is some(firing)
+      and has_pressed_for(user_id, own, firing) {
+    return wake_up.first_step(turn, notice, now)
+  }
+
+  wake_up.next_step(last, fate, outlook?.firing_id, turn, notice, now)
 }
 
 fn people_to_watch(db: State) -> List<Text> {
@@ -80,13 +94,14 @@ fn fate_of(last: WakeUp?, db: State, latest: Outlook?, crew_id: Str, now: Moment
 
 // ## What's proved
 
-spec fn step_for(db: State, accounts: Members, user_id: Text, now: Moment) -> Step {
+// This and the next say again what `step_for_anyone` and `step_for_stoker` should give.
+spec fn spec_step_for_anyone(db: State, accounts: Members, user_id: Text, now: Moment) -> Step {
   (some(member), some(crew_id)) = (accounts.get(user_id), db.crew_of.row(user_id))
     else return Step {}
-  if access.can_stoke(member) { step_in_crew(db, user_id, crew_id, now) } else { Step {} }
+  if access.can_stoke(member) { spec_step_for_stoker(db, user_id, crew_id, now) } else { Step {} }
 }
 
-pub spec fn step_in_crew(db: State, user_id: Str, crew_id: Str, now: Moment) -> Step {
+pub spec fn spec_step_for_stoker(db: State, user_id: Str, crew_id: Str, now: Moment) -> Step {
   if has_taken_over(db, user_id, crew_id) { return Step {} }
 
   (noted, outlook) = (db.wake_ups.row(user_id), outlook_at(db, now))
