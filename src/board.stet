@@ -11,6 +11,7 @@ import ./kiln_log
 import ./kiln_log { Cone, Entry, Side }
 import ./log_lines
 import ./log_lines { Line }
+import ./overdue
 import ./roles { Role }
 import ./state { State }
 import ./turns
@@ -48,8 +49,7 @@ pub data CrewTurn { turn: Turn, crew: Text?, relieves: Text?, is_mine: Bool }
 // A crew that the reader may hand the fire to.
 pub data Taker { key id: Text, name: Text, is_my_relief: Bool }
 
-// Who is to relieve the turn with this number, which is under way. It's only overdue while it's
-// still expected.
+// Who is to relieve the turn with this number, which is under way.
 pub data Handover {
   turn: Size,
   relief: Text,
@@ -138,7 +138,7 @@ fn handover(db: State, user: User, saved: Firing, log: [Entry], now: Moment) -> 
     turn: saved.starts.size - 1,
     relief: try db.crew_name(relief.crew_id),
     due_at: relief.due_at,
-    is_overdue: relief.due_at < now and not kiln_log.is_ready(log, saved.current()),
+    is_overdue: overdue.is_overdue(relief, saved, log, now),
     takers: burning.rota
       .filter(id => saved.can_hand_to(id) and access.may_hand_to(db, user.id, user.role, saved, id))
       .filter_map(id => Taker {

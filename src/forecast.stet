@@ -53,6 +53,10 @@ pub fn of(firing: Firing, log: [Entry], now: Moment) -> Forecast {
     is_never_skimped(stint, firing, log, now)
   }
 
+  prove every stint in stints { keeps_up_with_its_log(stint, firing, log, now) } by {
+    always_keeps_up(stint, firing, log, now)
+  }
+
   Forecast { paces, stints }
 }
 
@@ -66,9 +70,9 @@ fn whole_stint(firing: Firing, paces: Paces, chamber: Size, starts_at: Moment) -
   }
 }
 
-// A chamber whose cones have bent only waits for the master's word. Any other needs the rest of
-// its wood, and at least enough to feed it for the time that it has left, both at the rate that was
-// expected and at its own.
+// A chamber whose cones have bent only waits for the master's word. Any other has three needs,
+// and gets the greatest: the rest of its wood, and enough for the time that it has left at each of
+// two rates.
 fn what_is_left(whole: Stint, log: [Entry], now: Moment) -> Stint {
   proved require not whole.is_ready and whole.bundles >= 0
   claim is_what_is_left(result, whole.ends_at, whole.bundles, log, now)
@@ -78,19 +82,23 @@ fn what_is_left(whole: Stint, log: [Entry], now: Moment) -> Stint {
   }
 
   ends_at = max(whole.ends_at, now + least_time_left)
-  minutes = max((whole.ends_at - whole.starts_at) / 1m, 1)
-  minutes_left = ((ends_at - now) / 1m).clamp(1, minutes)
-  to_keep_burning = (whole.bundles * minutes_left).ceil_div(minutes)
-  logged = kiln_log.burned(log, whole.chamber)
-  at_own_rate = at_the_rate_of(logged, now - whole.starts_at, ends_at - now)
-  Stint {
-    ..whole,
-    ends_at,
-    bundles: max(max(whole.bundles - logged, to_keep_burning), at_own_rate),
-  }
+  (logged, time_left) = (kiln_log.burned(log, whole.chamber), ends_at - now)
+  rest_of_its_wood = whole.bundles - logged
+  at_expected_rate = at_the_expected_rate(whole, time_left)
+  at_own_rate = at_its_own_rate(logged, now - whole.starts_at, time_left)
+  Stint { ..whole, ends_at, bundles: greatest(rest_of_its_wood, at_expected_rate, at_own_rate) }
 }
 
-fn at_the_rate_of(logged: Int, time_burned: Duration, time_left: Duration) -> Int {
+fn greatest(a: Int, b: Int, c: Int) -> Int { max(max(a, b), c) }
+
+// This is a part of the chamber's wood: at least a minute's worth, and never more than all of it,
+// even if the clock has been put back to before its start.
+fn at_the_expected_rate(whole: Stint, time_left: Duration) -> Int {
+  minutes = max((whole.ends_at - whole.starts_at) / 1m, 1)
+  (whole.bundles * (time_left / 1m).clamp(1, minutes)).ceil_div(minutes)
+}
+
+fn at_its_own_rate(logged: Int, time_burned: Duration, time_left: Duration) -> Int {
   minutes = time_burned / 1m
   if minutes < minutes_to_judge_by { 0 } else { (logged * (time_left / 1m)).ceil_div(minutes) }
 }
@@ -196,4 +204,13 @@ proof fn is_never_skimped(stint: Stint, firing: Firing, log: [Entry], now: Momen
   if firing.has_reached(stint.chamber) { return }
   prove planned_below >= 0 and percent * planned_below >= 100 * burned_below
   prove 100 * stint.bundles * planned_below >= planned * percent * planned_below
+}
+
+proof fn always_keeps_up(stint: Stint, firing: Firing, log: [Entry], now: Moment) {
+  require follows_the_plan(stint, firing, log, now)
+  require firing.is_open() and stint.chamber >= firing.current()
+  require not firing.has_reached(stint.chamber)
+    or firing.started_at(stint.chamber) == stint.starts_at
+
+  claim keeps_up_with_its_log(stint, firing, log, now)
 }

@@ -1,10 +1,17 @@
-// When a relief is late enough to tell its people and the masters.
+// When a relief is overdue, which the board shows at once, and when it has been so for long enough
+// to report it to its people and the masters.
 import ./firing { Firing }
 import ./kiln_log
 import ./kiln_log { Entry }
 import ./turns
+import ./turns { Relief }
 
 const grace = 15m
+
+// Once both cones are bent, the chamber only waits for the master's word, and not for a relief.
+pub fn is_overdue(relief: Relief, firing: Firing, log: [Entry], now: Moment) -> Bool {
+  relief.due_at < now and not kiln_log.is_ready(log, firing.current())
+}
 
 // This crew is to relieve the turn with this number. It stays the same as the fire moves up, so
 // long as the same crews are on and next. One is saved for each person whose mail about it has
@@ -24,19 +31,20 @@ pub fn awaited(firing_id: Str, firing: Firing, now: Moment) -> Awaited? {
   Awaited { firing_id, turn: on.number, crew_id: try firing.relief_id() }
 }
 
-// When the relief was due, if that's 15 minutes ago or more and it's still expected.
-pub fn since(firing: Firing, log: [Entry], now: Moment) -> Moment? {
+// When the relief was due, if it has been overdue for 15 minutes or more.
+pub fn to_report(firing: Firing, log: [Entry], now: Moment) -> Moment? {
   spec are_bent = kiln_log.is_ready(log, firing.finishes.size)
   claim result == match turns.relief(firing, now) {
     some(relief) if now - relief.due_at >= 15m and not are_bent => some(relief.due_at)
     else => none
   }
 
-  // A relief that's overdue is always one that's awaited, so its mail can be noted.
+  // A relief that's reported is always one that's awaited, so its mail can be noted.
   claim if result is not none {
     every id: Text { awaited(id, firing, now) is not none }
   }
 
-  due_at = try turns.relief(firing, now)?.due_at
-  if now - due_at >= grace and not kiln_log.is_ready(log, firing.current()) { due_at } else { none }
+  relief = try turns.relief(firing, now)
+  is_past_grace = now - relief.due_at >= grace
+  if is_past_grace and is_overdue(relief, firing, log, now) { relief.due_at } else { none }
 }

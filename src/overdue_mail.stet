@@ -1,5 +1,5 @@
-// Emails a relief that's overdue, and the masters. This acts for nobody, so it reads the tables
-// itself.
+// Emails a relief that's 15 minutes overdue, and the masters. This acts for nobody, so it reads the
+// tables itself.
 import tasks
 import server/backend
 import server/jobs
@@ -77,9 +77,9 @@ fn is_to_be_told(db: State, member: Member, about: Awaited) -> Bool {
 data Alarm { about: Awaited, subject: Text, text: Text }
 
 fn alarm_at(db: State, now: Moment) -> Alarm? {
-  // It's raised exactly while the latest firing's relief is overdue, and names that crew.
+  // It's raised exactly while the latest firing's relief is to be reported, and names that crew.
   claim if db.latest_firing() is some((id, saved))
-      and overdue.since(saved, db.log_of(id), now) is not none
+      and overdue.to_report(saved, db.log_of(id), now) is not none
       and db.crew_name(saved.relief_id()) is some(crew)
       and db.crew_name(saved.starts.last()?.crew_id) is not none {
     result is some(alarm)
@@ -91,7 +91,7 @@ fn alarm_at(db: State, now: Moment) -> Alarm? {
 
   (id, firing) = try db.latest_firing()
   about = try overdue.awaited(id, firing, now)
-  due_at = try overdue.since(firing, db.log_of(id), now)
+  due_at = try overdue.to_report(firing, db.log_of(id), now)
   (crew, on) = (try db.crew_name(about.crew_id), try db.crew_name(firing.starts.last()?.crew_id))
   chamber = try firing.burning_chamber()
   Alarm {
