@@ -23,13 +23,12 @@ pub data Line {
 
 pub Line is fields.Fields
 
-// Newest first.
-pub fn newest(db: State, user: User, firing_id: Str, count: Size = 1 << 50) -> List<Line> {
+// Newest first. With no `count`, this has the whole log.
+pub fn newest(db: State, user: User, firing_id: Str, count: Size? = none) -> List<Line> {
   saved = access.firing(db, user.role, firing_id, :look)
-  newest_first = access.entries_with_ids(db, user.role, firing_id).reversed()
-  newest_first[..min(count, newest_first.size)].map(
-    ((id, entry)) => line(db, user, saved, id, entry)
-  )
+  var newest_first = access.entries_with_ids(db, user.role, firing_id).reversed()
+  if count is some(most) { newest_first.truncate(most) }
+  newest_first.map(((id, entry)) => line(db, user, saved, id, entry))
 }
 
 fn line(db: State, user: User, saved: Firing, id: Str, entry: Entry) -> Line {

@@ -92,9 +92,13 @@ export mutation set_role(
   id: Text,
   role: Role,
 ) -> List<Invitee> {
-  is_ousted = role is not :master and is_joined_master(tx.members.get(id))
+  before = tx.members.get(id)
   members.set_role(edit tx, id, role.rank(), members.as_staff(staff), database)
-  if is_ousted { demote_invited_masters(staff, db, edit tx) } else { [] }
+  if is_ousted(before, tx.members.get(id)) {
+    demote_invited_masters(staff, db, edit tx)
+  } else {
+    []
+  }
 }
 
 // For someone who has left. They're signed out and can't sign in, and their rows stay.
@@ -110,19 +114,28 @@ export mutation set_disabled(
     return []
   }
 
-  was = tx.members.get(id)
+  before = tx.members.get(id)
   members.disable(edit tx, id, members.as_staff(staff), database)
-  is_ousted = is_joined_master(was) and was?.disabled == false
-  if is_ousted { demote_invited_masters(staff, db, edit tx) } else { [] }
+  if is_ousted(before, tx.members.get(id)) {
+    demote_invited_masters(staff, db, edit tx)
+  } else {
+    []
+  }
 }
 
-fn is_joined_master(found: Member?) -> Bool {
-  found is some(member) and not member.invited and roles.with_rank(member.role) is :master
+// A master who has joined is ousted by a change that takes away their role or their sign-in. One
+// who is already disabled has only their role to lose, so disabling them again doesn't count.
+fn is_ousted(before: Member?, after: Member?) -> Bool {
+  (some(was), some(now)) = (before, after) else return false
+  if was.invited or not is_master(was) { return false }
+  not is_master(now) or (now.disabled and not was.disabled)
 }
+
+fn is_master(member: Member) -> Bool { roles.with_rank(member.role) is :master }
 
 // A master who is removed may hold the link to any of these, and could come back by it.
 fn demote_invited_masters(staff: Staff, db: State, edit tx: Tx) -> List<Invitee> {
-  invited = tx.members.list().items.filter(it => it.invited and roles.with_rank(it.role) is :master)
+  invited = tx.members.list().items.filter(it => it.invited and is_master(it))
   for member in invited {
     members.set_role(edit tx, member.id, Role.stoker.rank(), members.as_staff(staff), database)
   }

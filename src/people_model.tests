@@ -77,6 +77,15 @@ test "invitations as a master last just until a master who has joined loses thei
   play(() => run(changes))
 }
 
+test "disabling a disabled master changes no invitation, but demoting them does" with scenarios {
+  play(() => run([
+    (:ann, :set_disabled(true)),
+    (:bo, :invite_again(:master)),
+    (:ann, :set_disabled(true)),
+    (:ann, :set_role(:stoker)),
+  ]))
+}
+
 test "a disabled invitation as a master is demoted too, whenever a master loses their power"
     with scenarios {
   play(() => run([

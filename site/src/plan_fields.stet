@@ -14,6 +14,7 @@ pub view PlanFields(edit plan: Draft<Plan>, sheet: PlanSheet) {
     .filled_by(min(@finished.size, @plan.chambers.size), i => i)
     .filter(i => @plan.chambers[i].value() != @finished[i])
 
+  // An id only has to differ from the other rows', and this range makes a clash too rare to meet.
   fn add_chamber() { @plan.chambers.add().id.set(Random.below(1 << 50)) }
 
   // This goes by the chamber's id, since its row may have moved during a drag.

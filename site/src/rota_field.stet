@@ -2,6 +2,7 @@
 import icons { Icon }
 import extra/sortable { Sortable }
 import widgets/menus
+import ../../src/plan { Rota }
 import ../../src/planning { CrewChoice }
 
 pub view RotaField(
@@ -11,7 +12,8 @@ pub view RotaField(
   is_locked: Bool = false,
   on.change: List<Text>,
 ) {
-  live others = crews.filter(crew => not ids.has(crew.id))
+  // A Rota has no room for a crew that's in it already, or for any once it's full.
+  live addable = crews.filter(crew => Rota.of(ids + [crew.id]) is not none)
 
   fn name_of(id: Str) -> Text {
     crews.first_where(it => it.id == id)?.name else "A removed crew"
@@ -51,10 +53,10 @@ pub view RotaField(
         }
       </Sortable>
     }
-    if not is_locked and not @others.is_empty() and ids.size < 6 {
+    if not is_locked and not @addable.is_empty() {
       <menus.Menu class="small" aria-label="Add a crew to chamber {number}">
         view label() { <Icon name={icons.plus}/>"Add a crew" }
-        for crew in @others {
+        for crew in @addable {
           <menus.MenuItem on.click={on.change(ids + [crew.id])}>{crew.name}</menus.MenuItem>
         }
       </menus.Menu>
