@@ -5,13 +5,16 @@ import test_tabs { BrowserTab, css }
 import server/scenarios { wait }
 import ./main { play }
 import ./test_helpers/check_in_form {
-  Entering, Report, enter, form_in, logged_by_bo, press_check_in, typed_count,
+  Entering, Report, enter, form_in, logged_by_bo, press_check_in,
 }
 import ./test_helpers/village { Village, burning }
 import ./test_helpers/wandering { Absence, wander }
 
 type Fault = cut_off_after_saving | offline | replies_lost | requests_lost
-type Step = enter(Entering) | send(Fault?) | reconnect | wander(Absence) | finish_chamber
+
+// A typed count replaces wood that the form had taken, and this only adds up.
+type Adding = Entering where it is not :type_count
+type Step = enter(Adding) | send(Fault?) | reconnect | wander(Absence) | finish_chamber
 
 // What was taken for one chamber. `notes` counts their letters.
 data Taken { bundles: Int = 0, cones: Int = 0, notes: Int = 0 }
@@ -28,7 +31,7 @@ fn logged(village: Village) -> List<Taken> {
   })
 }
 
-fn enter_unless_locked(tab: BrowserTab, edit taken: List<Taken>, entering: Entering) {
+fn enter_unless_locked(tab: BrowserTab, edit taken: List<Taken>, entering: Adding) {
   if tab.is_disabled(entering.control) {
     expect tab.has_text(css("#check-in"), "can't take anything more")
     return
@@ -38,9 +41,9 @@ fn enter_unless_locked(tab: BrowserTab, edit taken: List<Taken>, entering: Enter
   edit here = taken[shown.chamber]
   match entering {
     :one_more => here.bundles += 1
-    :type_count => here.bundles += typed_count - shown.bundles
     :bent_cone => if not shown.is_bent { here.cones += 1 }
     :note => here.notes += 1
+    :type_count => panic("it isn't an Adding")
   }
 
   enter(tab, entering)
