@@ -41,22 +41,20 @@ The mail:
 
 ## Other rules
 People:
-- All times are the kiln's, in Japan, wherever the reader is.
-- The app is in English. Names and notes can be in any script.
 - There may be several masters. Any of them can give the word, make others masters, and demote or disable the rest.
 - When someone who has joined as a master is demoted or disabled, every open invitation as a master becomes one as a stoker, whoever sent it, and the page says which. Their links, crews and calls stay, and a remaining master can make them masters again. Disabling a master who is already disabled changes no invitation, but demoting one does.
 - A person is in at most one crew. Someone who has been invited can be put in one, and gets its mail, before they accept.
 
 The plan:
-- A firing can't be planned for a day that has passed.
-- Each chamber has a **rota** of up to six different crews, in order. A plan has one **shift**, of 1 to 12 hours in tenths, suggested as 4. The next plan starts from the last one's.
+- A firing can't be planned for a day that has passed, or with a crew that has been removed.
+- Each chamber has a **rota** of crews, in order, and a plan has one **shift**, suggested as 4 hours. The next plan starts from the last one's.
 - The master can change the stack, the shift, and the hours, wood and rota of any unfinished chamber, until the firing is over.
 - Changes to a plan stay on the master's device until they're saved or discarded. If the kiln is lit while the form is open, they're listed, to be entered again.
 - A finished chamber shows the plan that it was fired with. Unsaved changes to it are dropped, and those to other chambers stay in the form. If another master had changed that chamber too, they may be listed instead.
 - A plan from an older release has rotas of one and a shift of 4, and its firing's turns come from its chambers' crews.
 
 Checking in:
-- There's no limit to the number of entries. A count that's left blank is 0.
+- There's no limit to the number of entries. A count that's left blank is 0, and a check-in with no wood, cone or note is refused.
 - Each side's cone is as the latest check-in that looked at it says. So "standing" after "bent" takes that side's readiness back.
 - A check-in that has been begun stays on the stoker's device, with its chamber, until it's sent or discarded.
 - From the press until it's known whether a check-in was saved, its form takes nothing more, and says so. If the page gives up finding out, another press settles it.
@@ -90,7 +88,6 @@ The forecast:
 - While the kiln burns, a master can declare a finished chamber's count right. From then on its log is believed, whatever is added or struck out. That's refused if the count has changed since their screen showed it, and can't be undone.
 
 The mail:
-- The mail goes by the same forecast as the board.
 - Each person in a crew gets one **call** before each of its turns, an hour ahead unless they choose otherwise, or at once if the turn comes sooner than that. A relief's call says whom it relieves, and in which chamber. While a crew is on, it isn't called for its next turn.
 - If a turn begins more than 30 minutes before or after the time that someone's last mail for it gave, they get one more, "Cedar is needed now". Someone who was already told "now" gets no second. The minutes are the clock's, so for 05:00, a start from 04:30:00 to 05:30:59 gets none.
 - When someone's call no longer stands, they get one **"Cedar can rest"**, with the next start of the crew that they're now in, or word that it has none. If a fresh call is due at that moment, they get that alone, and otherwise they're called again when their next turn is near. A call no longer stands in just these cases:
@@ -102,4 +99,4 @@ The mail:
 - A turn that the master makes run on longer is still one turn, and one that's split is two. One that's made to start at another chamber is a new turn, with its own mail.
 - A turn that drifts into another chamber is still the same turn, so long as it keeps its place in the order of turns and its crew is in the rota of each chamber on the way. A relief that the master skips, or moves down the rota, is no longer expected.
 - When a relief is 15 minutes overdue, its people and every master get one mail, "Cedar hasn't taken over". A master needs no crew for this. It goes at once if a change of plan makes the relief that late. It isn't repeated if a cone is bent and then taken back, or if the relief drifts into the next chamber, but is if a longer shift puts the relief off and it's then that late again. One that's held up until the relief has come isn't sent.
-- Someone who is shut out or has asked for no mail gets none of any kind, and someone in no crew gets no call. If that's undone while their turn is near, they get one then.
+- Someone who is shut out or has asked for no mail gets none of any kind, and someone in no crew gets no call or "can rest". If that's undone while their turn is near, they get a call then.
