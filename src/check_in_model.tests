@@ -1,6 +1,6 @@
 // Has a stoker make check-ins on the real page while they wander off and the fire moves on, and
 // compares the form and the log with a plain record after each step.
-import test_tabs { BrowserTab, css }
+import test_tabs
 import server/scenarios { wait }
 import ./main { play }
 import ./test_helpers/check_in_form {

@@ -5,7 +5,6 @@ import server/scenarios { checkpoint, wait }
 import ./kiln_log { CheckIn }
 import ./main { play }
 import ./plan
-import ./woodpile
 import ./woodpile { Shortage }
 import ./test_helpers/mailbox { lines_of }
 import ./test_helpers/samples { entry, fired, lit, pile, spring_plan, start, wood }

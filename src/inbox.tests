@@ -7,7 +7,7 @@ import ./main { play, restart }
 import ./plan { Hours }
 import ./turns { Turn }
 import ./test_helpers/mailbox { called_for_eleven, subjects_so_far }
-import ./test_helpers/village { Shifts, Village, burning }
+import ./test_helpers/village { Village, burning }
 
 type Position = Size where it <= 2
 type Length = Int where 1 <= it <= 8  // in half hours

@@ -4,7 +4,7 @@ import ./crews
 import ./kiln_log { CheckIn }
 import ./main { play, restart }
 import ./people
-import ./people { id_of, invited }
+import ./people { invited }
 import ./test_helpers/mailbox { called_for_eleven, first_line }
 import ./test_helpers/village { Break, burning, burning_in_shifts, choose_notice }
 

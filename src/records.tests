@@ -1,4 +1,4 @@
-import test_tabs { BrowserTab, css }
+import test_tabs { css }
 import server/scenarios { wait }
 import ./crews
 import ./firing { Stage }
@@ -8,7 +8,7 @@ import ./main { play, restart }
 import ./planning
 import ./stoking
 import ./test_helpers/screens { rows, turns_worked }
-import ./test_helpers/village { Shifts, Village, burning, burning_in_shifts, planned, saved_plan }
+import ./test_helpers/village { burning, burning_in_shifts, planned, saved_plan }
 
 test "a firing isn't in the records until it's lit" with scenarios, test_tabs {
   play(() => {

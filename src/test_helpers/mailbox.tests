@@ -1,6 +1,6 @@
 // Reads the mail that a scene's people get.
 import server/scenarios { Checkpoint, checkpoint, last_as_reply, wait }
-import ./village { Shifts, Village, burning, burning_in_shifts }
+import ./village { Village, burning, burning_in_shifts }
 
 // The subjects of the mail that they've had, once the server has had time to send what's due.
 pub fn subjects(since: Checkpoint, name: Str) -> List<Text> {
